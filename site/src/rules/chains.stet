@@ -1,0 +1,198 @@
+// Follows one piece of wording to the next, to find which of two clauses prevails.
+import ./priority { Wording }
+
+// All the wording of a contract that has `clause_count` clauses.
+pub data Ranking { clause_count: Size, wordings: List<Wording> }
+
+// The wording at this position puts one clause directly above another.
+pub data Step { wording: Int, upper: Int, lower: Int }
+
+pub type Chain = List<Step>
+
+pub spec fn Ranking.supports(self, step: Step) -> Bool {
+  0 <= step.upper < @clause_count
+    and 0 <= step.lower < @clause_count
+    and 0 <= step.wording < @wordings.size
+    and @wordings[step.wording].ranks(step.upper, step.lower)
+}
+
+// Whether the steps lead down from one clause to another, each by the contract's own wording.
+pub spec fn Ranking.leads(self, steps: [Step], from: Int, to: Int) -> Bool {
+  if steps.is_empty() { return from == to }
+
+  steps[0].upper == from
+    and steps[steps.size - 1].lower == to
+    and (every step in steps { @supports(step) })
+    and (every i in 1..steps.size { steps[i - 1].lower == steps[i].upper })
+}
+
+// Where the chain that ends at `end` begins.
+pub spec fn top_of(steps: [Step], end: Int) -> Int {
+  if steps.is_empty() { end } else { steps[0].upper }
+}
+
+// No step leads from a clause that has a chain to one that has none.
+pub spec fn Ranking.is_closed(self, chains: [Chain?]) -> Bool {
+  chains.size == @clause_count and every step: Step {
+    if @supports(step) and chains[step.upper] is not none { chains[step.lower] is not none }
+  }
+}
+
+// Each chain leads to its clause from one of the starts.
+pub spec fn Ranking.all_lead(self, chains: [Chain?], starts: [Int]) -> Bool {
+  every clause, found in chains {
+    if found is some(chain) {
+      starts.has(top_of(chain, clause)) and @leads(chain, top_of(chain, clause), clause)
+    }
+  }
+}
+
+// A breadth-first search. A wording puts the same clauses below, whichever clause it's reached
+// from, so each is used only once.
+type Search { chains: List<Chain?>, queue: List<Int>, is_used: List<Bool> }
+
+spec fn Search.is_sound(self, ranking: Ranking, starts: [Int]) -> Bool {
+  @chains.size == ranking.clause_count
+    and @is_used.size == ranking.wordings.size
+    and ranking.all_lead(@chains, starts)
+    and (every start in starts { 0 <= start < @chains.size and @chains[start] is not none })
+    and (every clause in @queue { 0 <= clause < @chains.size and @chains[clause] is not none })
+    and (every clause, found in @chains { found is none or @queue.has(clause) })
+    and every index, wording in ranking.wordings {
+      every lower in 0..@chains.size {
+        if @is_used[index] and wording.puts_below(lower) { @chains[lower] is not none }
+      }
+    }
+}
+
+// Returns, for each clause, a shortest chain down to it from any of the starts.
+pub fn Ranking.descend(self, starts: [Int]) -> List<Chain?> {
+  proved require every start in starts { 0 <= start < @clause_count }
+  claim @is_closed(result) and @all_lead(result, starts)
+  claim every start in starts { result[start] is not none }
+
+  var search = Search {
+    chains: List.filled_by(@clause_count, clause => if starts.has(clause) {
+      some([])
+    } else {
+      none
+    }),
+    queue: starts,
+    is_used: List.filled(@wordings.size, false),
+  }
+
+  var done = 0
+  while done < search.queue.size {
+    invariant search.is_sound(self, starts) and 0 <= done <= search.queue.size
+    invariant every earlier in 0..done {
+      every index, wording in @wordings {
+        if wording.puts_above(search.queue[earlier]) { search.is_used[index] }
+      }
+    }
+
+    search.visit(self, starts, copy search.queue[done])
+    done += 1
+  }
+
+  search.chains
+}
+
+fn Search.visit(edit self, ranking: Ranking, starts: [Int], upper: Int) {
+  proved require @is_sound(ranking, starts) and @queue.has(upper)
+  claim @is_sound(ranking, starts) and (old @queue).is_prefix_of(@queue)
+  claim every index, wording in ranking.wordings {
+    @is_used[index] == (old @is_used[index] or wording.puts_above(upper))
+  }
+
+  for index, wording in ranking.wordings {
+    invariant @is_sound(ranking, starts) and (old @queue).is_prefix_of(@queue)
+    invariant every other in 0..@is_used.size {
+      @is_used[other]
+        == (old @is_used[other] or (other < index and ranking.wordings[other].puts_above(upper)))
+    }
+
+    if not @is_used[index] and wording.puts_above(upper) { @follow(ranking, starts, index, upper) }
+  }
+}
+
+fn Search.follow(edit self, ranking: Ranking, starts: [Int], wording: Int, upper: Int) {
+  proved require @is_sound(ranking, starts) and @queue.has(upper)
+  proved require 0 <= wording < @is_used.size and ranking.wordings[wording].puts_above(upper)
+  claim @is_sound(ranking, starts) and (old @queue).is_prefix_of(@queue)
+  claim @is_used == (old @is_used).with_item_at(wording, true)
+
+  so_far = copy (@chains[upper] else panic("a clause is queued with its chain"))
+  for lower in 0..ranking.clause_count {
+    invariant @is_sound(ranking, starts) and (old @queue).is_prefix_of(@queue)
+    invariant every earlier in 0..lower {
+      if ranking.wordings[wording].puts_below(earlier) { @chains[earlier] is not none }
+    }
+
+    if @chains[lower] is none and ranking.wordings[wording].puts_below(lower) {
+      @chains[lower] = so_far + [Step { wording, upper, lower }]
+      @queue.push(lower)
+    }
+  }
+
+  @is_used[wording] = true
+}
+
+// A search that's closed has missed nothing that a chain leads to.
+pub proof fn stays_within(ranking: Ranking, chains: [Chain?], steps: [Step], from: Int, to: Int) {
+  require ranking.is_closed(chains) and 0 <= from < chains.size and chains[from] is not none
+  require ranking.leads(steps, from, to)
+  claim 0 <= to < chains.size and chains[to] is not none
+  decreases steps.size
+
+  if steps.size > 0 {
+    stays_within(ranking, chains, steps[1..], steps[0].lower, to)
+  }
+}
+
+pub spec fn Ranking.outranks(self, upper: Int, lower: Int) -> Bool {
+  any steps: Chain { @leads(steps, upper, lower) }
+}
+
+pub fn Ranking.chain(self, upper: Int, lower: Int) -> Chain? {
+  require 0 <= upper < @clause_count and 0 <= lower < @clause_count
+  claim if result is some(chain) { @leads(chain, upper, lower) }
+  claim (result is not none) == @outranks(upper, lower)
+
+  chains = @descend([upper])
+  prove every steps: Chain {
+    if @leads(steps, upper, lower) { chains[lower] is not none }
+  } by {
+    if @leads(steps, upper, lower) { stays_within(self, chains, steps, upper, lower) }
+  }
+
+  chains[lower]
+}
+
+pub type Verdict =
+  | unranked
+  | first_prevails(Chain)
+  | second_prevails(Chain)
+  | conflict(for_first: Chain, for_second: Chain)
+
+pub fn Ranking.compare(self, first: Int, second: Int) -> Verdict {
+  require 0 <= first < @clause_count and 0 <= second < @clause_count and first != second
+  claim match result {
+    :unranked => not @outranks(first, second) and not @outranks(second, first)
+    :first_prevails(chain) => @leads(chain, first, second) and not @outranks(second, first)
+    :second_prevails(chain) => @leads(chain, second, first) and not @outranks(first, second)
+    :conflict(down, up) => @leads(down, first, second) and @leads(up, second, first)
+  }
+
+  match (@chain(first, second), @chain(second, first)) {
+    (none, none) => :unranked
+    (some(chain), none) => :first_prevails(chain)
+    (none, some(chain)) => :second_prevails(chain)
+    (some(down), some(up)) => :conflict(down, up)
+  }
+}
+
+// However long a chain is, no link of it is a mere mention.
+pub proof fn never_rests_on_a_mention(ranking: Ranking, steps: [Step], from: Int, to: Int) {
+  require ranking.leads(steps, from, to)
+  claim every step in steps { ranking.wordings[step.wording].force != :mentions }
+}
