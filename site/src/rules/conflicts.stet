@@ -1,0 +1,154 @@
+// Finds the priorities that contradict each other.
+import ./chains { Chain, Ranking, Step, stays_within, top_of }
+import ./priority { Span, Wording }
+
+pub fn claims_everything(wording: Wording) -> Bool {
+  wording.is_blanket and wording.force == :overrides
+}
+
+// Whether each of two wordings claims to override everything, including the other's clause.
+pub fn are_rivals(one: Wording, other: Wording) -> Bool {
+  claims_everything(one) and claims_everything(other) and one.subjects.any(own => {
+    other.subjects.any(its => {
+      one.ranks(own.clause, its.clause) and other.ranks(its.clause, own.clause)
+    })
+  })
+}
+
+// Returns the positions of the wordings that are rivals of the one at `index`.
+pub fn rivals_of(ranking: Ranking, index: Int) -> List<Int> {
+  require 0 <= index < ranking.wordings.size
+  claim every other: Int {
+    result.has(other)
+      == (0 <= other < ranking.wordings.size
+        and are_rivals(ranking.wordings[index], ranking.wordings[other]))
+  }
+
+  var rivals = List<Int>()
+  for other, wording in ranking.wordings {
+    if are_rivals(ranking.wordings[index], wording) { rivals.push(other) }
+  }
+
+  rivals
+}
+
+// The wording is in this clause, claims to override everything, and makes no exception of `other`.
+spec fn claims_over(wording: Wording, own: Span, other: Span) -> Bool {
+  wording.is_blanket
+    and wording.force == :overrides
+    and wording.subjects == [own]
+    and own.has(own.clause)
+    and not own.has(other.clause)
+    and (every span in wording.targets { not span.has(own.clause) or span.clause <= own.clause })
+    and every exception in wording.exceptions { not exception.has(other.clause) }
+}
+
+// Two clauses that each claim to override everything are rivals, and each outranks the other, which
+// `compare` reports as a conflict.
+pub proof fn rivals_conflict(ranking: Ranking, one: Int, other: Int, first: Span, second: Span) {
+  require 0 <= one < ranking.wordings.size and 0 <= other < ranking.wordings.size
+  require 0 <= first.clause < ranking.clause_count and 0 <= second.clause < ranking.clause_count
+  require claims_over(ranking.wordings[one], first, second)
+  require claims_over(ranking.wordings[other], second, first)
+  claim are_rivals(ranking.wordings[one], ranking.wordings[other])
+  claim ranking.outranks(first.clause, second.clause)
+  claim ranking.outranks(second.clause, first.clause)
+
+  (a, b) = (first.clause, second.clause)
+  prove ranking.leads([Step { wording: one, upper: a, lower: b }], a, b)
+  prove ranking.leads([Step { wording: other, upper: b, lower: a }], b, a)
+}
+
+spec fn is_circle(ranking: Ranking, steps: [Step]) -> Bool {
+  not steps.is_empty() and ranking.leads(steps, steps[0].upper, steps[0].upper)
+}
+
+// Whether this wording puts a clause above one that outranks it.
+spec fn is_circular(ranking: Ranking, wording: Int) -> Bool {
+  any step: Step {
+    step.wording == wording and ranking.supports(step) and ranking.outranks(step.lower, step.upper)
+  }
+}
+
+// Returns a shortest circle that ends with this wording.
+fn circle_through(ranking: Ranking, index: Int) -> Chain? {
+  proved require 0 <= index < ranking.wordings.size
+  claim if result is some(circle) { is_circle(ranking, circle) and uses(circle, index) }
+  claim if result is none { not is_circular(ranking, index) }
+
+  wording = ranking.wordings[index]
+  if wording.force == :mentions { return none }
+
+  starts = clauses_below(ranking, wording)
+  chains = ranking.descend(starts)
+  var shortest: Chain? = none
+  for upper, found in chains {
+    invariant if shortest is some(circle) { is_circle(ranking, circle) and uses(circle, index) }
+    invariant every earlier in 0..upper {
+      if shortest is none and wording.puts_above(earlier) { chains[earlier] is none }
+    }
+
+    chain = found else continue
+    if not wording.puts_above(upper) { continue }
+    if shortest is some(circle) and circle.size <= chain.size + 1 { continue }
+    shortest = chain + [Step { wording: index, upper, lower: chain[0].upper }]
+  }
+
+  prove every step: Step {
+    every steps: Chain {
+      if ranking.supports(step)
+          and step.wording == index
+          and ranking.leads(steps, step.lower, step.upper) {
+        chains[step.upper] is not none
+      }
+    }
+  } by {
+    if ranking.supports(step)
+        and step.wording == index
+        and ranking.leads(steps, step.lower, step.upper) {
+      stays_within(ranking, chains, steps, step.lower, step.upper)
+    }
+  }
+
+  shortest
+}
+
+fn clauses_below(ranking: Ranking, wording: Wording) -> List<Int> {
+  claim every clause: Int {
+    result.has(clause) == (0 <= clause < ranking.clause_count and wording.puts_below(clause))
+  }
+
+  var clauses = List<Int>()
+  for clause in 0..ranking.clause_count {
+    if wording.puts_below(clause) { clauses.push(clause) }
+  }
+
+  clauses
+}
+
+fn uses(steps: [Step], wording: Int) -> Bool { steps.any(step => step.wording == wording) }
+
+// A contract can have more circles than anyone could read, so this returns just enough to show all
+// the wording that takes part in one. Rivals are shown as rivals, and get no circle of their own.
+pub fn circles(ranking: Ranking) -> List<Chain> {
+  claim every circle in result { is_circle(ranking, circle) }
+  claim every index in 0..ranking.wordings.size { is_shown(ranking, result, index) }
+
+  var found = List<Chain>()
+  for index, wording in ranking.wordings {
+    invariant every circle in found { is_circle(ranking, circle) }
+    invariant every earlier in 0..index { is_shown(ranking, found, earlier) }
+
+    if ranking.wordings.any(other => are_rivals(wording, other)) { continue }
+    if found.any(circle => uses(circle, index)) { continue }
+    if circle_through(ranking, index) is some(circle) { found.push(circle) }
+  }
+
+  found
+}
+
+spec fn is_shown(ranking: Ranking, found: [Chain], index: Int) -> Bool {
+  not is_circular(ranking, index)
+    or (any circle in found { uses(circle, index) })
+    or any other in ranking.wordings { are_rivals(ranking.wordings[index], other) }
+}

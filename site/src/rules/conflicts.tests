@@ -1,0 +1,56 @@
+import ./chains { flat }
+
+fn blanket(own: Span, exceptions: List<Span> = []) -> Wording {
+  Wording { subjects: [own], force: :overrides, is_blanket: true, exceptions }
+}
+
+const first = Span { clause: 0, end: 2 }
+const part_of_first = Span { clause: 1, end: 2 }
+const second = Span { clause: 2, end: 3 }
+
+fn wordings_in(found: [Chain]) -> List<List<Int>> {
+  found.map(circle => circle.map(step => step.wording))
+}
+
+test "two blankets are rivals, and aren't listed again as a circle" {
+  ranking = Ranking { clause_count: 4, wordings: [blanket(first), blanket(second)] }
+  expect rivals_of(ranking, 0) == [1] and rivals_of(ranking, 1) == [0]
+  expect ranking.compare(0, 2) is :conflict(_, _)
+  expect circles(ranking) == []
+}
+
+test "an exception settles a rivalry" {
+  ranking = Ranking {
+    clause_count: 4,
+    wordings: [blanket(first, exceptions: [second]), blanket(second)],
+  }
+
+  expect rivals_of(ranking, 0) == [] and circles(ranking) == []
+  expect ranking.compare(0, 2) is :second_prevails(_)
+}
+
+test "a clause is no rival of its own subclause" {
+  expect not are_rivals(blanket(first), blanket(part_of_first))
+}
+
+test "a clause that overrides a blanket makes a circle with it" {
+  specific = Wording { subjects: [second], force: :overrides, targets: [first] }
+  ranking = Ranking { clause_count: 4, wordings: [blanket(first), specific] }
+  expect wordings_in(circles(ranking)) == [[1, 0]]
+}
+
+test "a circle is listed once, and a second one through the same clause is listed too" {
+  ranking = flat([
+    (0, :overrides, 1),
+    (1, :overrides, 2),
+    (2, :overrides, 0),
+    (3, :yields, 0),
+    (0, :yields, 3),
+    (4, :yields, 0),
+  ])
+  expect wordings_in(circles(ranking)) == [[1, 2, 0], [4, 3]]
+}
+
+test "a mention closes no circle" {
+  expect circles(flat([(0, :overrides, 1), (1, :mentions, 0)])) == []
+}
