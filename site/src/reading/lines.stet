@@ -1,0 +1,121 @@
+// What a line of pasted text looks like. Text from a PDF has a break at the end of every printed
+// line, so a line may start with a number and still be the middle of a sentence.
+import ./markers { Marker }
+import ./numbers
+import ./outline { Extent }
+
+// A line that isn't blank, without the spaces around it.
+pub data Line { words: Str, extent: Extent, follows_gap: Bool }
+
+// Makes every kind of space and line break plain, and leaves the words alone.
+pub fn with_plain_spaces(text: Str) -> Text {
+  var plain = ""
+  for char in text.replace("\r\n", "\n").chars {
+    match char {
+      '\r' | '\u{c}' | '\u{2028}' | '\u{2029}' => plain.push('\n')
+      '\u{a0}' | '\u{2002}'..='\u{200a}' | '\u{202f}' => plain.push(' ')
+      '\u{200b}' | '\u{feff}' => continue
+      else => plain.push_char(char)
+    }
+  }
+
+  plain
+}
+
+pub fn split(text: Str) -> List<Line> {
+  var lines = List<Line>(), at = 0, follows_gap = true
+  for raw in text.split('\n') {
+    words = raw.trim()
+    from = at + raw.size - raw.trim_start().size
+    if not words.is_empty() {
+      lines.push(Line { words, extent: Extent { from, to: from + words.size }, follows_gap })
+    }
+
+    follows_gap = words.is_empty()
+    at += raw.size + 1
+  }
+
+  lines
+}
+
+// A line shorter than this ended because its author ended it, and not because the page did.
+const least_wrapped_size = 45
+const most_wrapped_size = 140
+
+pub fn are_wrapped(lines: [Line]) -> Bool {
+  lines.all(line => line.words.size <= most_wrapped_size)
+}
+
+pub fn breaks_off(line: Str) -> Bool {
+  line.size >= least_wrapped_size
+    and line[line.size - 1] is 'a'..='z' | ','
+    and not line.ends_with("; and")
+    and not line.ends_with("; or")
+}
+
+pub fn ends_with_stop(line: Str) -> Bool {
+  line.trim_suffix("”").trim_suffix("\"").bytes.last() is some('.' | ';' | ':')
+}
+
+// Whether the line stops partway through a reference, as with "clause" or "clauses 9.1 and".
+pub fn awaits_number(line: Str) -> Bool {
+  words = line.lower_ascii().words().list().map(word => "{word}")
+  last = words.last() else return false
+  if numbers.is_clause_word(last) { return true }
+  number = if last is "and" | "or" | "to" | "through" {
+    words.get(words.size - 2) else return false
+  } else {
+    last.strip_suffix(",") else return false
+  }
+
+  number.get(0) is some('0'..='9')
+    and words[max(words.size - 6, 0)..].any(word => numbers.is_clause_word(word))
+}
+
+pub fn starts_in_lower_case(words: Str) -> Bool { words.get(0) is some('a'..='z') }
+
+const most_heading_words = 10
+
+// Words that make a sentence, or that could be part of a reference. A heading isn't searched for
+// references, so it mustn't have one.
+const sentence_words: List<Text> = [
+  "shall", "must", "may", "will", "is", "are", "means", "applies", "prevails", "overrides", "this",
+  "notwithstanding", "despite", "nothing", "subject",
+]
+
+pub fn is_heading(words: Str) -> Bool {
+  each_word = words.words().list()
+  words.get(0) is some('A'..='Z')
+    and words.bytes.last() is not some('.' | ';' | ':' | ',')
+    and not words.bytes.any(byte => byte.is_digit())
+    and each_word.size <= most_heading_words
+    and not each_word.any(word => sentence_words.has(word.lower_ascii()))
+}
+
+// Splits "Payment Terms. The Customer shall…" into its heading and the rest.
+pub fn cut_heading(words: Str) -> (Str, Str)? {
+  (heading, some(rest)) = words.cut_text(". ") else return none
+  if not is_heading(heading) or heading.words().list().size > 6 { return none }
+  (heading, rest.trim_start())
+}
+
+// A table of contents numbers its lines just as the clauses are numbered. This returns the line
+// that comes after one, or 0 if there's none.
+pub fn after_contents(lines: [Line]) -> Int {
+  first = lines.find_where(line => first_heading(line) is not none) else return 0
+  if markers.read((lines.get(first + 1) else return 0).words) is none { return 0 }
+  for index in first + 1..lines.size {
+    words = lines[index].words
+    if first_heading(lines[index]) == first_heading(lines[first]) { return index }
+    if ends_with_stop(words) and markers.read(words)?.marker is some(:decimal(_, _, _)) { return 0 }
+  }
+
+  0
+}
+
+// The first word of clause 1, if this line begins that.
+fn first_heading(line: Line) -> Text? {
+  marked = try markers.read(line.words)
+  if marked.marker is not :decimal("1", _, _) { return none }
+  marked.rest.cut_in(ascii_set(" \t.")).0.lower_ascii()
+}

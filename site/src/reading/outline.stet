@@ -1,0 +1,61 @@
+// A contract's text, divided into its clauses.
+import ../rules/priority { Span }
+
+// A stretch of the contract's text, in bytes. A quotation is always one of these, and never a copy
+// that was tidied up, so it has the contract's exact words.
+pub data Extent { from: Int, to: Int }
+
+pub data Clause {
+  // What a reference would call it, such as "9.1(a)" or "Schedule 1 para 2".
+  label: Text,
+  // What's printed beside it, such as "(a)".
+  number: Text,
+  heading: Text = "",
+  parent: Int?,
+  depth: Int,
+}
+
+// A clause can have several paragraphs, and one may come after its subclauses.
+pub data Paragraph { clause: Int, is_first: Bool, extent: Extent }
+
+pub data Outline {
+  text: Text,
+  // The lines before the first clause, such as the title and the parties.
+  front: List<Extent> = [],
+  clauses: List<Clause> = [],
+  paragraphs: List<Paragraph> = [],
+}
+
+pub fn Outline.quote(self, extent: Extent) -> Str { @text[extent.from..extent.to] }
+
+pub fn Outline.spans(self) -> List<Span> {
+  depths = @clauses.map(clause => clause.depth)
+  List.filled_by(depths.size, clause => priority.span_of(depths, clause))
+}
+
+pub fn Outline.find(self, label: Str) -> Int? {
+  @clauses.find_where(clause => clause.label == label)
+}
+
+// Returns a clause, and then each that it's a part of.
+pub fn Outline.lineage(self, clause: Int) -> List<Int> {
+  var lineage: List<Int> = [clause]
+  while @clauses[lineage[lineage.size - 1]].parent is some(parent) { lineage.push(parent) }
+  lineage
+}
+
+// The clause's own words, without those of its subclauses.
+pub fn Outline.words_of(self, clause: Int) -> Str {
+  @quote((@paragraphs.first_where(paragraph => paragraph.clause == clause) else return "").extent)
+}
+
+const caption_words = 7
+
+// A few words to know a clause by: its heading, or else how it begins.
+pub fn Outline.caption(self, clause: Int) -> Text {
+  if not @clauses[clause].heading.is_empty() { return @clauses[clause].heading }
+  words = @words_of(clause).words().list()
+  if words.size <= caption_words { words.join(" ") } else { words[..caption_words].join(" ") + "…" }
+}
+
+pub fn Outline.title(self) -> Str { @quote(@front.first() else return "Untitled contract") }

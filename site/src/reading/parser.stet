@@ -1,0 +1,240 @@
+// Divides a pasted contract into clauses, a line at a time.
+import ./lines { Line }
+import ./markers { Form, Marked }
+import ./numbers { Place }
+import ./outline { Clause, Extent, Outline, Paragraph }
+
+// A clause that later lines may still add to.
+data Open { clause: Int, kind: Kind }
+type Kind = schedule | decimal(number: Text, parts: List<Int>) | item(Place)
+
+type Parser { outline: Outline, open: List<Open> = [], is_wrapped: Bool }
+
+// What's around the line that's being read.
+data Context {
+  follows_gap: Bool,
+  follows_stop: Bool,
+  is_mid_sentence: Bool,
+  is_mid_reference: Bool,
+  // The places that the next numbered line could have in a list.
+  next_places: List<Place>,
+}
+
+pub fn parse(pasted: Str) -> Outline {
+  text = lines.with_plain_spaces(pasted)
+  all = lines.split(text)
+  var parser = Parser { outline: Outline { text: copy text }, is_wrapped: lines.are_wrapped(all) }
+  body = lines.after_contents(all)
+  for index, line in all {
+    context = context_of(all, index)
+    if index >= body and parser.begin_clauses(line, context) is some(rest) {
+      parser.add_opening(line, rest, all.get(index + 1)?.words else "")
+    } else {
+      parser.add_words(line, context)
+    }
+  }
+
+  parser.outline
+}
+
+// An item's list is taken to have ended if it doesn't go on within this many lines.
+const lines_ahead = 30
+
+fn context_of(all: [Line], index: Int) -> Context {
+  previous = all.get(index - 1)?.words else ""
+  follows_heading = markers.read(previous) is some(marked) and lines.is_heading(marked.rest)
+  var next_places = List<Place>()
+  for line in all[index + 1..min(index + 1 + lines_ahead, all.size)] {
+    marker = markers.read(line.words)?.marker else continue
+    if marker is :item(name, _) { next_places = numbers.places_of(name) }
+    break
+  }
+
+  Context {
+    follows_gap: all[index].follows_gap,
+    follows_stop: lines.ends_with_stop(previous),
+    is_mid_sentence: not follows_heading
+      and not all[index].follows_gap
+      and lines.breaks_off(previous),
+    is_mid_reference: not follows_heading and lines.awaits_number(previous),
+    next_places,
+  }
+}
+
+// Begins each clause that the line numbers, which is two for "5.2 (a)", and returns the size of
+// what's left of the line.
+fn Parser.begin_clauses(edit self, line: Line, context: Context) -> Int? {
+  var marked = try markers.read(line.words)
+  if not @begin(marked, context) { return none }
+  while markers.read_item(marked.rest) is some(inner) and @begin(inner, context) { marked = inner }
+  marked.rest.size
+}
+
+fn Parser.begin(edit self, marked: Marked, context: Context) -> Bool {
+  match marked.marker {
+    :decimal(number, parts, form) => {
+      if not @takes_decimal(parts, form, marked.rest, context) { return false }
+
+      // Some contracts repeat the number before each item, as in "5.2(a)" and "5.2(b)".
+      is_repeated = @open.any(open => open.kind is :decimal(same, _) and same == number)
+      if not is_repeated or markers.read_item(marked.rest) is none { @begin_decimal(number, parts) }
+    }
+    :item(name, is_bracketed) => {
+      place = @place_for(name, is_bracketed, context) else return false
+      @begin_item(name, place)
+    }
+    :schedule(label) => {
+      is_title =
+        not lines.starts_in_lower_case(marked.rest) and not lines.ends_with_stop(marked.rest)
+      if @open.is_empty() or context.is_mid_sentence or not is_title { return false }
+      @open.clear()
+      @push(label, label, :schedule)
+    }
+  }
+
+  true
+}
+
+fn Parser.takes_decimal(self, parts: [Int], form: Form, rest: Str, context: Context) -> Bool {
+  if context.is_mid_reference { return false }
+
+  current = @current_parts()
+  is_next = numbers.comes_next(current, parts)
+  starts_afresh = not context.is_mid_sentence and not lines.starts_in_lower_case(rest)
+  match form {
+    :dotted => is_next or starts_afresh
+    :named => starts_afresh and parts != current and (is_next or not rest.starts_with("("))
+    :bare => starts_afresh and @takes_bare(parts[0] - (current.first() else 0), rest)
+  }
+}
+
+// A number with no dot could be a date, an address or a page's number, so it has to look the part.
+// `jump` is how far it is past the current clause.
+fn Parser.takes_bare(self, jump: Int, rest: Str) -> Bool {
+  is_heading = lines.is_heading(rest) and not rest.has(',')
+  if @open.is_empty() {
+    return jump == 1 and (is_heading or lines.ends_with_stop(rest))
+  }
+
+  (jump == 1 and not rest.is_empty()) or (jump is 2..=3 and is_heading)
+}
+
+fn Parser.current_parts(self) -> List<Int> {
+  for _, open in reverse @open {
+    if open.kind is :decimal(_, parts) { return parts }
+  }
+
+  []
+}
+
+fn Parser.begin_decimal(edit self, number: Str, parts: [Int]) {
+  while @open.last() is some(open) and not holds(open.kind, number) { _ = @open.pop() }
+
+  // A contract may go straight to 4.1, and a reference to clause 4 should still find it.
+  if number.cut_last('.') is (outer, some(_)) and not @is_innermost(outer) {
+    @begin_decimal(outer, parts[..parts.size - 1])
+  }
+
+  label = match @open.first() {
+    some(Open { clause, kind: :schedule }) =>
+      numbers.paragraph_label(@outline.clauses[clause].label, number)
+    else => "{number}"
+  }
+
+  @push(label, number, :decimal(number, parts))
+}
+
+fn holds(kind: Kind, number: Str) -> Bool {
+  match kind {
+    :schedule => true
+    :decimal(outer, _) => number.starts_with("{outer}.")
+    :item(_) => false
+  }
+}
+
+fn Parser.is_innermost(self, number: Str) -> Bool {
+  @open.last()?.kind is some(:decimal(innermost, _)) and innermost == number
+}
+
+// Decides where an item stands, or returns none if it isn't one, like the "(30)" in "thirty (30)".
+fn Parser.place_for(self, name: Str, is_bracketed: Bool, context: Context) -> Place? {
+  if @open.is_empty() { return none }
+
+  places = numbers.places_of(name)
+  first = places.first_where(place => place.ordinal == 1)
+  if first is some(place) and context.next_places.has(place.next()) { return place }
+  if places.first_where(place => @continues_list(place)) is some(place) { return place }
+  if context.is_mid_sentence or context.is_mid_reference or not is_bracketed { return none }
+
+  first else places.first_where(place => @open_list(place) is not none)
+}
+
+fn Parser.continues_list(self, place: Place) -> Bool {
+  @open.any(open => open.kind is :item(last) and last.next() == place)
+}
+
+// Finds the open item that's in the same style.
+fn Parser.open_list(self, place: Place) -> Int? {
+  @open.find_where(open => open.kind is :item(last) and last.style == place.style)
+}
+
+fn Parser.begin_item(edit self, name: Str, place: Place) {
+  if @open_list(place) is some(level) { @open.truncate(level) }
+  label = "{@outline.clauses[@innermost()].label}({name})"
+  @push(label, "({name})", :item(place))
+}
+
+fn Parser.innermost(self) -> Int { @open[@open.size - 1].clause }
+
+fn Parser.push(edit self, label: Str, number: Str, take kind: Kind) {
+  clause = @outline.clauses.size
+  @outline.clauses.push(Clause { label, number, parent: @open.last()?.clause, depth: @open.size })
+  @outline.paragraphs.push(Paragraph { clause, is_first: true, extent: Extent { from: 0, to: 0 } })
+  @open.push(Open { clause, kind })
+}
+
+// Adds the last `size` bytes of a numbered line, which may be a heading or begin with one.
+fn Parser.add_opening(edit self, line: Line, size: Int, next_line: Str) {
+  words = line.words[line.words.size - size..]
+  is_item = @open[@open.size - 1].kind is :item(_)
+  is_heading = not is_item and lines.is_heading(words) and not lines.starts_in_lower_case(next_line)
+  (heading, body) = if is_heading { (words, "") } else { lines.cut_heading(words) else ("", words) }
+  @outline.clauses[@innermost()].heading = heading
+  @extend_paragraph(Extent { from: line.extent.to - body.size, to: line.extent.to })
+}
+
+fn Parser.extend_paragraph(edit self, more: Extent) {
+  edit extent = @outline.paragraphs[@outline.paragraphs.size - 1].extent
+  extent = Extent {
+    from: if extent.from == extent.to { more.from } else { extent.from },
+    to: more.to,
+  }
+}
+
+// Adds a line that has no number of its own.
+fn Parser.add_words(edit self, line: Line, context: Context) {
+  last = @outline.paragraphs.last() else return @outline.front.push(line.extent)
+  is_blank = last.extent.from == last.extent.to
+  is_untitled = is_blank and @outline.clauses[last.clause].heading.is_empty()
+  is_apart = context.follows_gap or not @is_wrapped or line.words.starts_with("in each case")
+  follows_comma = not is_blank and @outline.text[last.extent.to - 1] == ','
+
+  if is_untitled and lines.is_heading(line.words) and not lines.breaks_off(line.words) {
+    @outline.clauses[last.clause].heading = line.words
+  } else if is_apart and not is_blank and (context.follows_stop or follows_comma) {
+    @leave_finished_list(context)
+    @outline.paragraphs.push(Paragraph {
+      clause: @innermost(),
+      is_first: false,
+      extent: line.extent,
+    })
+  } else {
+    @extend_paragraph(line.extent)
+  }
+}
+
+// A paragraph that comes after a list's last item belongs to the clause that has the list.
+fn Parser.leave_finished_list(edit self, context: Context) {
+  :item(place) = @open[@open.size - 1].kind else return
+  if not context.next_places.has(place.next()) { _ = @open.pop() }
+}
