@@ -1,0 +1,96 @@
+// Works out which clause a number means, from where it's written.
+import ./numbers
+import ./outline { Outline }
+
+// The clause whose words are being read.
+pub data Here { outline: read Outline, clause: Int }
+
+pub fn Here.label(self) -> Str { @outline.clauses[@clause].label }
+
+fn Here.lineage(self) -> List<Text> {
+  @outline.lineage(@clause).map(clause => @outline.clauses[clause].label)
+}
+
+pub fn Here.is_within(self, label: Str) -> Bool { @lineage().has(label) }
+
+pub fn Here.schedule(self) -> Text? { @lineage().last_where(label => not label[0].is_digit()) }
+
+// What "this clause" means in 9.1(a), which is 9.1.
+pub fn Here.numbered(self) -> Text {
+  @lineage().first_where(label => not label.ends_with(")")) else @label()
+}
+
+// What "this Article" means in 9.1(a), which is 9.
+pub fn Here.outermost(self) -> Text {
+  @lineage().last_where(label => label != @schedule()) else @label()
+}
+
+// What "the foregoing" most likely means: the clause before this one at the same level.
+pub fn Here.previous(self) -> Text? {
+  for clause in @outline.lineage(@clause) {
+    parent = @outline.clauses[clause].parent
+    earlier = @outline.clauses[..clause].last_where(other => other.parent == parent)
+    if earlier is some(found) { return found.label }
+  }
+
+  none
+}
+
+// In a schedule, "paragraph 2" is one of the schedule's own, and "clause 2" is the contract's.
+pub fn Here.label_of_number(self, number: Str, is_paragraph: Bool) -> Text {
+  local = numbers.paragraph_label(@schedule() else return number, number)
+  is_only_local = @outline.find(number) is none and @outline.find(local) is not none
+  if is_paragraph or is_only_local { local } else { number }
+}
+
+// A bare "(b)" is an item of the clause that was just cited, or else of a clause around this one.
+pub fn Here.label_of_item(self, item: Str, just_cited: Str?) -> Text {
+  owners = if just_cited is some(label) { owners_of(label) } else { @lineage() }
+  labels = owners.map(owner => owner + item)
+  labels.first_where(label => @outline.find(label) is not none)
+    else labels.first_where(label => label.count("(") == item.count("("))
+    else labels[0]
+}
+
+// For 9.1(a)(ii), these are 9.1(a), 9.1 and then itself.
+fn owners_of(label: Str) -> List<Text> {
+  var owners = List<Text>(), rest = label
+  while rest.cut_last('(') is (owner, some(_)) {
+    owners.push(owner)
+    rest = owner
+  }
+
+  owners.push(label)
+  owners
+}
+
+// Returns the clauses after `first` up to and including `last`, as in "clauses 9.1 to 9.4". If an
+// end is missing, that has to be reported, but the clauses between are still meant.
+pub fn through(outline: Outline, first: Str, last: Str) -> List<Text> {
+  between = match (outline.find(first), outline.find(last)) {
+    (some(from), some(to)) if from < to => placed_between(outline, from, to)
+    else => numbered_between(outline, first, last)
+  }
+
+  between + ["{last}"]
+}
+
+fn placed_between(outline: Outline, from: Int, to: Int) -> List<Text> {
+  var labels = List<Text>(), taken = from
+  for clause in from + 1..to {
+    if outline.lineage(clause).has(taken) or outline.lineage(to).has(clause) { continue }
+    labels.push(outline.clauses[clause].label)
+    taken = clause
+  }
+
+  labels
+}
+
+fn numbered_between(outline: Outline, first: Str, last: Str) -> List<Text> {
+  (some(low), some(high)) =
+    (numbers.decimal_parts(first), numbers.decimal_parts(last)) else return []
+  outline.clauses.filter_map(clause => {
+    parts = try numbers.decimal_parts(clause.label)
+    if parts.size == low.size and low < parts < high { some(clause.label) } else { none }
+  })
+}
