@@ -1,6 +1,6 @@
 // Reads the words that name clauses, such as "clauses 9.1 to 9.3 (other than 9.2(a))".
 import ./labels { Here }
-import ./number_lists { Written, after_caption, after_joint, is_amount, read_numbers }
+import ./number_lists { after_caption, after_joint, is_amount, read_numbers }
 import ./numbers
 import ./sentences { Sentence }
 
@@ -23,7 +23,7 @@ pub data Citation {
 
 // Words that lead up to a clause's number without changing what's meant, as in "subject to the
 // limits set out in clause 9".
-pub const lead_ins: List<Text> = [
+const lead_ins: List<Text> = [
   "the", "any", "all", "every", "each", "both", "either", "other", "anything", "everything", "else",
   "elsewhere", "rest", "remainder", "remaining", "provision", "provisions", "term", "terms",
   "condition", "conditions", "part", "parts", "requirements", "operation", "generality", "limit",
@@ -43,25 +43,71 @@ pub const excepting: List<Text> = [
   "but excluding", "with the exception of",
 ]
 
-// Reads a list of citations, and the exceptions that follow it. After a phrase such as "subject
-// to", a number needs no "clause" before it.
-pub fn read(here: Here, sentence: Sentence, at: Int, allows_bare: Bool = false) -> Citation? {
-  var citation = try read_list(here, sentence, at, allows_bare, none)
-  open = sentence.at(citation.end)
-  start = if open is "(" | "," { citation.end + 1 } else { citation.end }
-  after = sentence.after_any(start, excepting) else return citation
-  excepted = read_list(here, sentence, sentence.skip(after, lead_ins), true, citation.labels.last())
-    else return citation
-  if excepted.labels.is_empty() { return citation }
+// Reads a list of citations, and the exceptions that follow it.
+pub fn read(here: Here, sentence: Sentence, at: Int) -> Citation? {
+  with_exceptions(here, sentence, try read_list(here, sentence, at, false, none))
+}
 
-  citation.exceptions = excepted.labels
-  citation.end = if open == "(" and sentence.at(excepted.end) == ")" {
-    excepted.end + 1
-  } else {
-    excepted.end
+// Reads what a phrase such as "subject to" is about. That may have words leading up to it, or be a
+// number with no "clause" before it, or sweep in the whole contract without naming it.
+pub fn read_object(here: Here, sentence: Sentence, at: Int) -> Citation? {
+  end = after_lead_in(sentence, at)
+  list = read_list(here, sentence, end, true, none) else try read_sweep(sentence, at, end)
+  with_exceptions(here, sentence, list)
+}
+
+fn after_lead_in(sentence: Sentence, at: Int) -> Int {
+  var end = at
+  while sentence.after(end, "other than") is none {
+    is_any_clause =
+      numbers.is_clause_word(sentence.at(end)) and sentence.at(end - 1) is "other" | "any"
+    is_numbered = sentence.kind_at(end + 1) is some(:number | :item)
+    if not lead_ins.has(sentence.at(end)) and (not is_any_clause or is_numbered) { break }
+    end += 1
   }
 
-  citation
+  end
+}
+
+// Reads "any other provision" or "anything to the contrary", unless that goes on to say where, as
+// with "in the Order Form".
+fn read_sweep(sentence: Sentence, from: Int, to: Int) -> Citation? {
+  var end = to
+  while end > from
+      and sentence.at(end - 1) is "the" | "any" | "all" | "each" | "either" | "and" | "liability" {
+    end -= 1
+  }
+
+  if sentence.at(end - 1) is "in" | "of" | "under" | "by" | "on" { return none }
+  words = sentence.tokens[from..end].map(token => token.text)
+  is_general = words.any(word => word is "any" | "all" | "every" | "other")
+  names_provisions =
+    words.any(word => word is "provision" | "provisions" or numbers.is_clause_word(word))
+  names_terms = words.any(word => word is "term" | "terms")
+  is_complete = sentence.kind_at(end) != :word or words.has("contrary") or words.has("else")
+  is_anything = words.has("anything") or words.has("everything")
+  if (is_general and names_provisions)
+      or (is_complete and (is_anything or (is_general and names_terms))) {
+    return Citation { end, is_everything: true }
+  }
+
+  none
+}
+
+fn with_exceptions(here: Here, sentence: Sentence, take list: Citation) -> Citation {
+  open = sentence.at(list.end)
+  start = if open is "(" | "," { list.end + 1 } else { list.end }
+  after = sentence.after_any(start, excepting) else return list
+  excepted = read_list(here, sentence, after_lead_in(sentence, after), true, list.labels.last())
+    else return list
+  if excepted.labels.is_empty() { return list }
+
+  is_closed = open == "(" and sentence.at(excepted.end) == ")"
+  Citation {
+    ..list,
+    exceptions: excepted.labels,
+    end: excepted.end + if is_closed { 1 } else { 0 },
+  }
 }
 
 const verbs: List<Text> = [
@@ -87,9 +133,10 @@ fn read_list(
     has_word = sentence.at(joint) is "and" | "or" | "and/or" | "nor"
     if not has_comma and not has_word { return list }
 
-    start = if has_word { sentence.skip(joint + 1, lead_ins) } else { joint }
+    start = if has_word { after_lead_in(sentence, joint + 1) } else { joint }
     next = read_one(here, sentence, start, false, within) else return list
     if verbs.has(sentence.at(next.end)) and (allows_bare or has_comma) { return list }
+    if has_comma and not next.is_numbered { return list }
     pending = joined(pending, next)
     if has_word or sentence.at(next.end) is "," | "." | ")" | "" { list = copy pending }
   }
@@ -120,13 +167,7 @@ fn read_one(here: Here, sentence: Sentence, at: Int, allows_bare: Bool, within: 
   }
 
   if numbers.is_clause_word(word) {
-    return read_clauses(
-      here,
-      sentence,
-      sentence.skip(at + 1, if word.size <= 5 { [".", "§"] } else { ["§"] }),
-      word,
-      within,
-    )
+    return read_clauses(here, sentence, sentence.skip(at + 1, [".", "§"]), word, within)
   }
 
   is_plainly_a_clause = sentence.kind_at(at) == :item or word.has('.') or word.has('(')
@@ -211,12 +252,7 @@ fn read_clauses(here: Here, sentence: Sentence, at: Int, word: Str, within: Str?
   }
 
   // This is the "Schedule 1" of "paragraph 2 of Schedule 1", or the "9.1" of "(a) of clause 9.1".
-  owner = if sentence.at(after) is "of" | "in" {
-    read_owner(here, sentence, after + 1, written[0])
-  } else {
-    none
-  }
-
+  owner = read_owner(here, sentence, after, written[0].number.starts_with("("))
   owner_label = owner?.labels.first()
 
   var labels = List<Text>()
@@ -236,20 +272,26 @@ fn read_clauses(here: Here, sentence: Sentence, at: Int, word: Str, within: Str?
   Citation { end, labels, is_numbered: true }
 }
 
-fn read_owner(here: Here, sentence: Sentence, at: Int, part: Written) -> Citation? {
-  if sentence.at(at - 1) == "in" and numbers.schedule_word(sentence.at(at)) is none { return none }
-  is_item = part.number.starts_with("(")
-  if numbers.is_clause_word(sentence.at(at)) {
-    (written, end) = try read_numbers(sentence, at + 1, false)
-    if not is_item { return none }
-    return Citation { end, labels: [here.label_of_number(written[0].number, is_paragraph: false)] }
-  }
-
-  if numbers.is_clause_word(sentence.at(at + 1)) and sentence.kind_at(at + 2) == :item {
+fn read_owner(here: Here, sentence: Sentence, at: Int, is_item: Bool) -> Citation? {
+  word = sentence.at(at + 1)
+  if sentence.at(at) != "of" and (sentence.at(at) != "in" or numbers.schedule_word(word) is none) {
     return none
   }
 
-  read_one(here, sentence, at, false, none)
+  if not numbers.is_clause_word(word) and not numbers.is_clause_word(sentence.at(at + 2)) {
+    return read_one(here, sentence, at + 1, false, none)
+  }
+
+  // This goes no further than one clause, so that a long run of "of"s can't overflow the stack.
+  if word == "this" and sentence.kind_at(at + 3) is not some(:number | :item) {
+    return Citation { end: at + 3 }
+  }
+
+  (written, end) = try read_numbers(sentence, at + if word == "this" { 3 } else { 2 }, false)
+  Citation {
+    end,
+    labels: if is_item { [here.label_of_number(written[0].number, false)] } else { [] },
+  }
 }
 
 // What one more label adds to a list: itself, or a whole range if it follows "to".

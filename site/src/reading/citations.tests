@@ -23,7 +23,7 @@ fn cited(words: Str, in_clause: Str = "3") -> Text {
   outline = parser.parse(contract)
   here = Here { outline, clause: outline.find(in_clause) else panic("no such clause") }
   sentence = copy sentences_in(words)[0]
-  citation = read(here, sentence, 0, allows_bare: true) else return "nothing"
+  citation = read_object(here, sentence, 0) else return "nothing"
   var parts = copy citation.labels
   if citation.is_everything { parts.push("everything") }
   if citation.is_outside { parts.push("outside") }
@@ -80,4 +80,14 @@ test "exceptions are read with the citation" {
 test "a section of another document isn't one of this contract's" {
   expect cited("section 2 of the Bribery Act") == "outside | of the bribery act"
   expect cited("clause 2 of its intention") == "2 | of its intention"
+}
+
+test "some words sweep in the whole contract without naming it" {
+  expect cited("any other provision, it") == "everything | , it"
+  expect cited("anything to the contrary the Supplier") == "everything | the supplier"
+  expect cited("every other clause other than clause 2") == "everything, not 2"
+  expect cited("anything to the contrary in clause 2") == "2"
+  expect cited("anything to the contrary in the Order Form") == "nothing"
+  expect cited("any other terms that the Customer sends") == "nothing"
+  expect cited("anything done by the Customer") == "nothing"
 }
