@@ -47,6 +47,10 @@ pub fn are_wrapped(lines: [Line]) -> Bool {
 }
 
 pub fn breaks_off(line: Str) -> Bool {
+  if line.cut_last(' ').1 is some("to" | "in" | "of" | "under" | "with" | "notwithstanding") {
+    return true
+  }
+
   line.size >= least_wrapped_size
     and line[line.size - 1] is 'a'..='z' | ','
     and not line.ends_with("; and")

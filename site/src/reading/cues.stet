@@ -1,0 +1,71 @@
+// The phrases that turn a reference into a priority.
+import ../rules/priority { Force }
+import ./references { Doubt }
+import ./sentences { Sentence }
+
+const yielding: List<Text> = [
+  "subject to", "subject always to", "subject only to", "subject , however , to",
+  "subject in all cases to", "subject in each case to", "subject at all times to",
+  "subject to and in accordance with", "subordinate to", "except as", "save as", "other than as",
+  "except to the extent", "save to the extent", "except where", "save where", "unless otherwise",
+  "qualified by", "limited by", "overridden by", "superseded by",
+]
+
+const yielding_verbs: List<Text> = ["yield to", "yields to", "give way to", "gives way to"]
+
+const overriding: List<Text> = [
+  "notwithstanding", "despite", "in spite of", "regardless of", "irrespective of",
+]
+
+const overriding_verbs: List<Text> = ["override", "overrides", "supersede", "supersedes"]
+
+// These override too when "over" follows them.
+pub const prevailing: List<Text> = [
+  "prevail", "prevails", "take precedence", "takes precedence", "have precedence", "has precedence",
+  "take priority", "takes priority", "have priority", "has priority", "control", "controls",
+  "govern", "governs",
+]
+
+// Lawyers disagree about whether these give priority, so they're read as mentions and flagged.
+const saving: List<Text> = [
+  "without prejudice to", "without limiting", "without limitation to", "without affecting",
+  "not limit", "not affect", "not prejudice", "not restrict",
+]
+
+// The verbs of "nothing in this Agreement limits…". Without one, as in "nothing in this Agreement
+// creates a partnership", the sentence says nothing about priority.
+pub const limiting: List<Text> = [
+  "limit", "limits", "limiting", "exclude", "excludes", "excluding", "restrict", "restricts",
+  "affect", "affects", "prevent", "prevents", "prejudice", "prejudices", "override", "overrides",
+  "relieve", "relieves", "reduce", "reduces", "derogate", "derogates",
+]
+
+pub data Cue { from: Int, end: Int, force: Force, doubt: Doubt? = none }
+
+pub fn read(sentence: Sentence, at: Int) -> Cue? {
+  if sentence.after_any(at, saving) is some(end) {
+    return Cue { from: at, end, force: :mentions, doubt: :saving }
+  }
+
+  if sentence.at(at) is not "not" | "never" { return read_affirmed(sentence, at) }
+
+  // What isn't subject to a clause applies despite it. What doesn't override one needn't yield.
+  denied = try read_affirmed(sentence, sentence.skip(at + 1, ["be"]))
+  force: Force = if denied.force == :yields { :overrides } else { :mentions }
+  Cue { from: at, end: denied.end, force, doubt: :negated }
+}
+
+fn read_affirmed(sentence: Sentence, at: Int) -> Cue? {
+  if (sentence.after_any(at, yielding) else sentence.after_any(at, yielding_verbs)) is some(end) {
+    return Cue { from: at, end, force: :yields }
+  }
+
+  end = sentence.after_any(at, overriding)
+    else sentence.after_any(at, overriding_verbs)
+    else try sentence.after(try sentence.after_any(at, prevailing), "over")
+  Cue { from: at, end, force: :overrides }
+}
+
+pub fn is_verb(sentence: Sentence, at: Int) -> Bool {
+  sentence.after_any(at, yielding_verbs + overriding_verbs + prevailing) is not none
+}

@@ -1,0 +1,188 @@
+// Finds the references in a contract, and takes a first view of what each means. It goes by set
+// phrases, so where it's unsure it reads a mention, which ranks nothing, and says that it's unsure.
+import ../rules/priority { Force }
+import ./citations { Citation }
+import ./cues { Cue }
+import ./labels { Here }
+import ./outline { Outline }
+import ./references { Doubt, Reading, Reference }
+import ./sentences { Sentence }
+
+pub fn read(outline: Outline) -> List<Reference> {
+  outline.paragraphs.flat_map(paragraph => {
+    here = Here { outline, clause: paragraph.clause }
+    sentences.split(outline.text, paragraph.extent)
+      .flat_map(sentence => { Reader { here, sentence }.references() })
+  })
+}
+
+type Reader { here: Here, sentence: Sentence }
+
+// Words that have been read, up to the token `end`. They may turn out to refer to no clause, as
+// with "this Agreement supersedes all other terms".
+data Found { reference: Reference?, end: Int }
+
+fn Reader.references(self) -> List<Reference> {
+  var found = List<Reference>(), at = 0
+  while at < @sentence.tokens.size {
+    next = @nothing_in(at) else @statement(at) else @cued(at) else @mention(at) else {
+      at += 1
+      continue
+    }
+
+    if next.reference is some(reference) { found.push(reference) }
+    at = next.end
+  }
+
+  found
+}
+
+// Reads "subject to clause 9", whose subject is the clause that it's in.
+fn Reader.cued(self, at: Int) -> Found? {
+  cue = try cues.read(@sentence, at)
+  object = citations.read_object(@here, @sentence, cue.end) else return @loosely_cued(cue)
+  @found(at, object.end, @own(), cue, object)
+}
+
+const most_loose_words = 10
+
+// In "subject to approval under clause 9", it's the approval that comes first, and not the clause.
+fn Reader.loosely_cued(self, cue: Cue) -> Found? {
+  for at in cue.end..cue.end + most_loose_words {
+    if @sentence.at(at) is "," | ";" | ":" or cues.read(@sentence, at) is not none { return none }
+    object = citations.read(@here, @sentence, at) else continue
+    if not object.is_numbered { return none }
+    doubted = Cue { ..cue, force: :mentions, doubt: cue.doubt else :loose_cue }
+    return @found(cue.from, object.end, @own(), doubted, object)
+  }
+
+  none
+}
+
+fn Reader.mention(self, at: Int) -> Found? {
+  object = try citations.read(@here, @sentence, at)
+  if not object.is_numbered { return none }
+  cue = Cue { from: at, end: at, force: :mentions }
+  @found(at, object.end, @own(), cue, Citation { ..object, is_everything: false })
+}
+
+const auxiliaries: List<Text> = [
+  "is", "are", "shall", "will", "be", "does", "do", "applies", "apply", "always", "expressly",
+  "each", "both", "remain", "remains",
+]
+
+// Reads a sentence that names its subject, such as "clause 4 prevails over clause 5".
+fn Reader.statement(self, at: Int) -> Found? {
+  if @sentence.at(at - 1) is not "" | "," | ";" | ":" | "and" | "but" | "that" | "then" {
+    return none
+  }
+
+  if @sentence.at(at) == "and" { return none }
+  subject = try citations.read_object(@here, @sentence, at)
+  verb = @sentence.skip(subject.end, auxiliaries)
+  if @sentence.after(verb, "not apply") is some(end) { return @disapplied(at, subject, end) }
+
+  // "Clause 5 notwithstanding, …" is the usual phrase back to front.
+  last = @sentence.after(subject.end, "to the contrary") else subject.end
+  if @sentence.after(last, "notwithstanding ,") is not none {
+    return @found(
+      at,
+      last + 1,
+      @own(),
+      Cue { from: last, end: last + 1, force: :overrides },
+      subject,
+    )
+  }
+
+  // With no verb, as in "clause 4 subject to clause 5", the first number isn't the subject.
+  cue = try cues.read(@sentence, verb)
+  if verb == subject.end and not cues.is_verb(@sentence, verb) { return none }
+
+  object = try citations.read_object(@here, @sentence, cue.end)
+  @found(at, object.end, subject, cue, object)
+}
+
+// Reads "clause 9.1 does not apply", which is overridden by this clause, or by the one that it
+// doesn't apply to.
+fn Reader.disapplied(self, at: Int, subject: Citation, end: Int) -> Found? {
+  cue = Cue { from: subject.end, end, force: :overrides }
+  if @sentence.at(end) == "to" and citations.read_object(@here, @sentence, end + 1) is some(other) {
+    if other.is_numbered or other.is_own { return @found(at, other.end, other, cue, subject) }
+  }
+
+  if subject.is_everything { return none }
+  @found(at, end, @own(), cue, subject)
+}
+
+const negators: List<Text> = ["nothing", "no provision", "no other provision"]
+const most_words_to_verb = 7
+
+// Reads "nothing in this Agreement limits…", which overrides what it names.
+fn Reader.nothing_in(self, at: Int) -> Found? {
+  start = try @sentence.after_any(at, negators)
+  limited = try citations.read_object(@here, @sentence, start)
+  verb = try @limiting_verb(limited.end)
+  end = @sentence.skip(verb, cues.limiting + ["or", "from"])
+  cue = Cue { from: at, end: @sentence.after(start, "in") else start, force: :overrides }
+  if citations.read_object(@here, @sentence, end) is some(saved)
+      and (saved.is_numbered or saved.is_own) {
+    return @found(at, saved.end, saved, cue, limited)
+  }
+
+  // Here "this clause" can't mean just these words, so it means the whole of the clause they're in.
+  is_this_clause = limited.is_own and not limited.is_numbered
+  object = if is_this_clause {
+    Citation { ..limited, labels: [@here.outermost()] }
+  } else {
+    limited
+  }
+
+  @found(at, end, @own(), cue, object)
+}
+
+fn Reader.limiting_verb(self, from: Int) -> Int? {
+  for at in from..from + most_words_to_verb {
+    if cues.limiting.has(@sentence.at(at)) { return at }
+  }
+
+  none
+}
+
+fn Reader.own(self) -> Citation { Citation { end: 0, labels: [@here.label()], is_own: true } }
+
+fn Reader.found(self, from: Int, end: Int, subject: Citation, cue: Cue, object: Citation) -> Found {
+  reading = reading_of(subject, cue.force, object) else return Found { reference: none, end }
+  reference = Reference {
+    clause: @here.clause,
+    sentence: @sentence.whole(),
+    phrase: @sentence.extent(from, end),
+    cue: @sentence.tokens[cue.from..cue.end].map(token => token.text).join(" ").replace(" ,", ","),
+    reading,
+    doubt: if object.is_vague { some(Doubt.foregoing) } else { cue.doubt },
+  }
+
+  Found { reference, end }
+}
+
+// "Clause 4 is subject to this clause" is turned around, so that the clause with the words is the
+// subject wherever it can be. The whole contract is never the subject.
+pub fn reading_of(subject: Citation, force: Force, object: Citation) -> Reading? {
+  if subject.is_outside or (subject.is_everything and object.labels.is_empty()) { return none }
+  if object.is_own and subject.labels == object.labels and not subject.is_everything { return none }
+
+  is_turned = subject.is_everything or (object.is_own and not subject.is_own)
+  (own, other) = if is_turned { (object, subject) } else { (subject, object) }
+  Reading {
+    subjects: own.labels.filter(label => not own.exceptions.has(label)),
+    force: if other.is_outside { :mentions } else if is_turned { opposite(force) } else { force },
+    targets: other.labels,
+    is_blanket: other.is_everything,
+    exceptions: other.exceptions + own.exceptions,
+  }
+}
+
+table opposite(force: Force) -> Force {
+  :yields    => :overrides
+  :overrides => :yields
+  :mentions  => :mentions
+}

@@ -1,0 +1,79 @@
+import ./parser
+
+// Reads the words as clause 2.2 of a small contract, and describes each reference in them.
+pub fn readings(words: Str) -> List<Text> {
+  outline =
+    parser.parse("1. One.\n2. Two\n2.1 First.\n2.2 {words}\n3. Three\n3.1 A.\n3.2 B.\n4. Four.")
+  read(outline).map(reference => {
+    reading = reference.reading
+    targets = reading.targets + if reading.is_blanket { ["all"] } else { [] }
+    var parts = [reading.subjects.join("+"), "{reading.force.name}", targets.join("+")].list()
+    if not reading.exceptions.is_empty() { parts.push("except {reading.exceptions.join("+")}") }
+    if reference.doubt is some(doubt) { parts.push("({doubt.name})") }
+    parts.join(" ").trim().text()
+  })
+}
+
+test "references are sorted into those that yield, override and mention" {
+  expect readings("Subject to clauses 1 and 4, pay as in clause 3, despite clause 2.1.")
+    == ["2.2 yields 1+4", "2.2 mentions 3", "2.2 overrides 2.1"]
+  expect readings("Except as expressly set out in clause 3, pay.") == ["2.2 yields 3"]
+  expect readings("Pay, subject always to the cap in clause 3.1.") == ["2.2 yields 3.1"]
+  expect readings("NOTWITHSTANDING SECTION 3 (OTHER THAN 3.2), PAY.")
+    == ["2.2 overrides 3 except 3.2"]
+  expect readings("Clause 3 notwithstanding, pay.") == ["2.2 overrides 3"]
+  expect readings("Pay in accordance with clause 3.") == ["2.2 mentions 3"]
+}
+
+test "a blanket is read in each of its usual forms" {
+  words = each(
+    "Notwithstanding any other provision of this Agreement, pay.",
+    "Notwithstanding anything to the contrary contained herein, pay.",
+    "Notwithstanding anything else, pay.",
+    "Despite anything in the Agreement, pay.",
+    "Anything herein to the contrary notwithstanding, pay.",
+    "This clause overrides all other clauses.",
+    "This clause 2.2 shall prevail over every other provision of these Terms.",
+    "This clause overrides everything.",
+    "Nothing in this Agreement shall limit or exclude liability for fraud.",
+    "All other provisions of this Agreement are subject to this clause.",
+  )
+  expect readings(words) == ["2.2 overrides all"]
+}
+
+test "a sentence can rank two other clauses" {
+  expect readings("Clause 1 takes precedence over clause 3.") == ["1 overrides 3"]
+  expect readings("Clause 3 (other than 3.2) is subject to clause 4.") == ["3 yields 4 except 3.2"]
+  expect readings("Clause 4 is subject to this clause.") == ["2.2 overrides 4"]
+  expect readings("This clause 2 applies despite clause 4.") == ["2 overrides 4"]
+  expect readings("Nothing in clause 3 limits clause 4.") == ["4 overrides 3"]
+  expect readings("The cap in clause 3.1 does not apply to clause 4.") == ["4 overrides 3.1"]
+  expect readings("Clause 3.1 does not apply to fraud.") == ["2.2 overrides 3.1"]
+  expect readings("Nothing in this clause limits liability for fraud.") == ["2.2 overrides 2"]
+}
+
+test "words of priority that are about something else rank nothing" {
+  expect readings("Pay, subject to approval under clause 3.") == ["2.2 mentions 3 (loose_cue)"]
+  expect readings("Subject to approval, pay under clause 3.") == ["2.2 mentions 3"]
+  expect readings("This survives notwithstanding termination of this Agreement.") == []
+  expect readings("Nothing in this Agreement creates a partnership.") == []
+  expect readings("This Agreement supersedes all other terms.") == []
+  expect readings("Pay, subject to section 3 of the Companies Act.") == ["2.2 mentions"]
+}
+
+test "a reading that's a guess says so" {
+  expect readings("Without prejudice to clause 3, pay.") == ["2.2 mentions 3 (saving)"]
+  expect readings("The indemnity is not subject to clause 3.") == ["2.2 overrides 3 (negated)"]
+  expect readings("Clause 1 does not override clause 3.") == ["1 mentions 3 (negated)"]
+  expect readings("Notwithstanding the foregoing, pay.") == ["2.2 overrides 2.1 (foregoing)"]
+  expect readings("You must pay. Notwithstanding the foregoing, don't.") == []
+}
+
+test "the phrase and its sentence are the contract's own words" {
+  outline =
+    parser.parse("1. You must pay “now”. Subject to\nclause 2 (Term), stop. Go on.\n2. Term")
+  [reference] = read(outline) else panic("there's one reference")
+  expect outline.quote(reference.phrase) == "Subject to\nclause 2 (Term)"
+  expect outline.quote(reference.sentence) == "Subject to\nclause 2 (Term), stop."
+  expect reference.cue == "subject to"
+}

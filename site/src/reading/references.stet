@@ -1,0 +1,35 @@
+// A reference that was found in the contract, and what it's taken to mean.
+import json { Json }
+import ../rules/priority { Force }
+import ./outline { Extent }
+
+// What the words mean, by clauses' labels, any of which may name nothing.
+pub data Reading {
+  subjects: List<Text>,
+  force: Force,
+  targets: List<Text> = [],
+  is_blanket: Bool = false,
+  exceptions: List<Text> = [],
+}
+
+pub Reading is Json
+
+// Why a reading deserves a second look.
+pub table Doubt | explanation: Str {
+  loose_cue     | "Words of priority come before this, but they seem to be about something else."
+  saving        | "Wording like this is sometimes meant to give priority, and sometimes isn’t."
+  negated       | "The words are in the negative, so their direction is a guess."
+  foregoing     | "This could mean more than the one clause before it."
+  tiebreak      | "The sentence settles a conflict, and its two sides were inferred."
+}
+
+pub data Reference {
+  // The clause that the words are in.
+  clause: Int,
+  sentence: Extent,
+  phrase: Extent,
+  // The words that give it its force, such as "subject to", if it has any.
+  cue: Text = "",
+  reading: Reading,
+  doubt: Doubt? = none,
+}
