@@ -44,6 +44,10 @@ pub fn Outline.lineage(self, clause: Int) -> List<Int> {
   lineage
 }
 
+pub fn Outline.is_part_of(self, inner: Str, outer: Str) -> Bool {
+  @lineage(@find(inner) else return false)[1..].any(clause => @clauses[clause].label == outer)
+}
+
 // The clause's own words, without those of its subclauses.
 pub fn Outline.words_of(self, clause: Int) -> Str {
   @quote((@paragraphs.first_where(paragraph => paragraph.clause == clause) else return "").extent)

@@ -7,6 +7,7 @@ import ./labels { Here }
 import ./outline { Outline }
 import ./references { Doubt, Reading, Reference }
 import ./sentences { Sentence }
+import ./tiebreaks { Tiebreak }
 
 pub fn read(outline: Outline) -> List<Reference> {
   outline.paragraphs.flat_map(paragraph => {
@@ -23,9 +24,10 @@ type Reader { here: Here, sentence: Sentence }
 data Found { reference: Reference?, end: Int }
 
 fn Reader.references(self) -> List<Reference> {
+  tiebreak = tiebreaks.read(@here, @sentence)
   var found = List<Reference>(), at = 0
   while at < @sentence.tokens.size {
-    next = @nothing_in(at) else @statement(at) else @cued(at) else @mention(at) else {
+    next = @tiebreak_at(tiebreak, at) else @reference_at(at) else {
       at += 1
       continue
     }
@@ -34,7 +36,38 @@ fn Reader.references(self) -> List<Reference> {
     at = next.end
   }
 
-  found
+  found.map(reference => Reference { ..reference, reading: @with_carve_outs(reference, found) })
+}
+
+fn Reader.reference_at(self, at: Int) -> Found? {
+  @nothing_in(at) else @statement(at) else @cued(at) else @mention(at)
+}
+
+fn Reader.tiebreak_at(self, tiebreak: Tiebreak?, at: Int) -> Found? {
+  it = try tiebreak
+  if at != it.from { return none }
+  cue = Cue { from: it.verb, end: it.end, force: :overrides, doubt: :tiebreak }
+  @found(at, it.end, it.winner, cue, it.loser)
+}
+
+// "Notwithstanding any other provision, but subject to clause 4" doesn't contradict itself. It
+// makes an exception of clause 4, and so does "except for clause 4" elsewhere in the sentence.
+fn Reader.with_carve_outs(self, reference: Reference, others: [Reference]) -> Reading {
+  var reading = copy reference.reading
+  if reading.force == :mentions { return reading }
+
+  for other in others {
+    is_opposed =
+      other.reading.force == opposite(reading.force) and other.reading.subjects == reading.subjects
+    if not is_opposed and not citations.excepting.has(other.cue) { continue }
+    for label in other.reading.targets {
+      is_inside =
+        reading.is_blanket or reading.targets.any(outer => @here.outline.is_part_of(label, outer))
+      if is_inside and not reading.exceptions.has(label) { reading.exceptions.push(label) }
+    }
+  }
+
+  reading
 }
 
 // Reads "subject to clause 9", whose subject is the clause that it's in.
@@ -59,10 +92,17 @@ fn Reader.loosely_cued(self, cue: Cue) -> Found? {
   none
 }
 
+// Reads a citation that has no force, along with any "except for" that leads up to it.
 fn Reader.mention(self, at: Int) -> Found? {
-  object = try citations.read(@here, @sentence, at)
+  excepting = @sentence.after_any(at, citations.excepting)
+  object = if excepting is some(end) {
+    try citations.read_object(@here, @sentence, end)
+  } else {
+    try citations.read(@here, @sentence, at)
+  }
+
   if not object.is_numbered { return none }
-  cue = Cue { from: at, end: at, force: :mentions }
+  cue = Cue { from: at, end: excepting else at, force: :mentions }
   @found(at, object.end, @own(), cue, Citation { ..object, is_everything: false })
 }
 

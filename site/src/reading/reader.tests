@@ -77,3 +77,66 @@ test "the phrase and its sentence are the contract's own words" {
   expect outline.quote(reference.sentence) == "Subject to\nclause 2 (Term), stop."
   expect reference.cue == "subject to"
 }
+
+test "the rest of a sentence can make an exception" {
+  expect readings("Notwithstanding any other provision, but subject to clause 4, pay.")
+    == ["2.2 overrides all except 4", "2.2 yields 4"]
+  expect readings("Subject to clause 3.1, and despite clause 3, pay.")
+    == ["2.2 yields 3.1", "2.2 overrides 3 except 3.1"]
+  expect readings("Except for clause 4, this clause overrides every other provision.")
+    == ["2.2 mentions 4", "2.2 overrides all except 4"]
+  expect readings("Subject to clause 3, and despite clause 3, pay.")
+    == ["2.2 yields 3", "2.2 overrides 3"]
+  expect readings("Despite any other provision, pay under clause 4.")
+    == ["2.2 overrides all", "2.2 mentions 4"]
+}
+
+test "a sentence that settles a conflict ranks its two sides" {
+  expect readings("If clause 1 conflicts with clause 3, clause 3 shall prevail.")
+    == ["3 overrides 1 (tiebreak)"]
+  expect readings(
+    "In any conflict between this clause and any other term of this Agreement, this clause prevails."
+  ) == ["2.2 overrides all (tiebreak)"]
+  expect readings("In the event of a conflict with clause 4, clause 4 controls.")
+    == ["2.2 yields 4 (tiebreak)"]
+  expect readings("Subject to clause 4, in a conflict between clauses 1 and 3, clause 1 governs.")
+    == ["2.2 yields 4", "1 overrides 3 (tiebreak)"]
+  expect readings("In a conflict between clause 1 and the Order Form, clause 1 prevails.")
+    == ["2.2 mentions 1", "2.2 mentions 1"]
+}
+
+table Phrase | text: Str {
+  subject_to | "subject to"
+  despite    | "notwithstanding"
+  nothing    | "nothing in"
+  limits     | "limits"
+  prevails   | "prevails"
+  over       | "over"
+  conflict   | "conflict with"
+  not_apply  | "does not apply"
+  clause     | "clause"
+  this       | "this"
+  agreement  | "Agreement"
+  three      | "3"
+  deep       | "3.1(a)"
+  item       | "(b)"
+  schedule   | "Schedule"
+  of         | "of"
+  to         | "to"
+  also       | "and"
+  other_than | "(other than"
+  anything   | "any other provision"
+  foregoing  | "the foregoing"
+  comma      | ","
+  stop       | ". The"
+}
+
+test "references never overlap, and each lies in its sentence" (phrases: List<Phrase>) {
+  outline = parser.parse("2. Two.\n3. Three\n3.1 So " + phrases.map(it => it.text).join(" "))
+  var reached = 0
+  for reference in read(outline) {
+    (phrase, sentence) = (reference.phrase, reference.sentence)
+    expect max(reached, sentence.from) <= phrase.from < phrase.to <= sentence.to
+    reached = phrase.to
+  }
+}
