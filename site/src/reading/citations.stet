@@ -142,7 +142,7 @@ fn read_list(
   }
 }
 
-pub fn joined(one: Citation, next: Citation) -> Citation {
+pub fn joined(take one: Citation, next: Citation) -> Citation {
   Citation {
     end: next.end,
     labels: one.labels + next.labels.filter(label => not one.labels.has(label)),

@@ -13,7 +13,7 @@ type Parser { outline: Outline, open: List<Open> = [], is_wrapped: Bool }
 // What's around the line that's being read.
 data Context {
   follows_gap: Bool,
-  follows_stop: Bool,
+  follows_pause: Bool,
   is_mid_sentence: Bool,
   is_mid_reference: Bool,
   // The places that the next numbered line could have in a list.
@@ -52,7 +52,7 @@ fn context_of(all: [Line], index: Int) -> Context {
 
   Context {
     follows_gap: all[index].follows_gap,
-    follows_stop: lines.ends_with_stop(previous),
+    follows_pause: lines.ends_with_stop(previous) or previous.ends_with(","),
     is_mid_sentence: not follows_heading
       and not all[index].follows_gap
       and lines.breaks_off(previous),
@@ -217,11 +217,10 @@ fn Parser.add_words(edit self, line: Line, context: Context) {
   is_blank = last.extent.from == last.extent.to
   is_untitled = is_blank and @outline.clauses[last.clause].heading.is_empty()
   is_apart = context.follows_gap or not @is_wrapped or line.words.starts_with("in each case")
-  follows_comma = not is_blank and @outline.text[last.extent.to - 1] == ','
 
   if is_untitled and lines.is_heading(line.words) and not lines.breaks_off(line.words) {
     @outline.clauses[last.clause].heading = line.words
-  } else if is_apart and not is_blank and (context.follows_stop or follows_comma) {
+  } else if is_apart and not is_blank and context.follows_pause {
     @leave_finished_list(context)
     @outline.paragraphs.push(Paragraph {
       clause: @innermost(),

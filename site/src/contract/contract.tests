@@ -1,0 +1,75 @@
+pub fn contract_of(pasted: Str) -> Contract { Contract(Draft { text: pasted }) }
+
+// Says which of two clauses prevails.
+fn winner(contract: Contract, one: Str, other: Str) -> Text {
+  (some(first), some(second)) =
+    (contract.outline.find(one), contract.outline.find(other)) else panic("no such clause")
+  match contract.ranking.compare(first, second) {
+    :unranked => "neither"
+    :first_prevails(_) => one
+    :second_prevails(_) => other
+    :conflict(_, _) => "conflict"
+  }
+}
+
+const text = """
+  1. Liability
+  1.1 Liability is capped.
+  1.2 Despite clause 1.1, fraud is uncapped.
+  2. Subject to clause 1 (other than 1.2), the Supplier shall:
+  (a) refund the Fees; and
+  (b) pay the credits in clause 3.
+  3. Credits are paid monthly. They come second to the refund.
+  """
+
+test "references rank clauses and their subclauses, apart from exceptions and mentions" {
+  contract = contract_of(text)
+  expect contract.links.map(link => summary(link.reading))
+    == ["1.2 overrides 1.1", "2 yields to 1 (except 1.2)", "2(b) mentions 3"]
+  expect winner(contract, "2(a)", "1.1") == "1.1"
+  expect winner(contract, "2(b)", "3") == "neither"
+  expect not contract.ranking.wordings[1].ranks(2, 3)
+}
+
+test "a correction takes the place of the page's reading until it's forgotten" {
+  var draft = Draft { text }
+  mention = copy Contract(draft).links[2]
+  draft.correct(mention.anchor, Reading { ..mention.reading, force: :overrides })
+  expect winner(Contract(draft), "1.2", "3") == "1.2"
+    and Contract(draft).links[2].origin == :corrected
+  draft.correct(mention.anchor, mention.reading)
+  expect winner(Contract(draft), "1.2", "3") == "neither"
+    and Contract(draft).links[2].origin == :confirmed
+  draft.forget(mention.anchor)
+  expect draft == Draft { text }
+}
+
+test "a correction outlasts edits elsewhere, but not one to its own sentence" {
+  var draft = Draft { text }
+  link = copy Contract(draft).links[0]
+  draft.correct(link.anchor, Reading { ..link.reading, force: :yields })
+  draft.text = "TITLE\n"
+    + text.replace("is capped", "is capped under clause 3").replace("fraud is", "fraud\nis")
+  expect winner(Contract(draft), "1.1", "1.2") == "1.1"
+  draft.text = text.replace("fraud", "theft")
+  expect winner(Contract(draft), "1.1", "1.2") == "1.2"
+}
+
+test "links can be added to a sentence that the page found nothing in" {
+  var draft = Draft { text }
+  outline = copy Contract(draft).outline
+  sentence = links.sentences_of(outline, 6)[1]
+  for target in ["2(a)", "1.1"] {
+    anchor = links.new_anchor(outline, draft, 6, sentence)
+    draft.correct(anchor, Reading { subjects: ["3"], force: :yields, targets: [target] })
+  }
+
+  contract = Contract(draft)
+  expect contract.links.size == 5 and winner(contract, "3", "2(a)") == "2(a)"
+  expect outline.quote(contract.links[3].reference.sentence) == "They come second to the refund."
+}
+
+test "words in one of two clauses that share a number don't speak for the other" {
+  contract = contract_of("1. One.\n2. Despite clause 1, pay.\n2. Pay again.")
+  expect contract.ranking.chain(1, 0) is not none and contract.ranking.chain(2, 0) is none
+}
