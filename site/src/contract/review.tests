@@ -1,0 +1,40 @@
+import ./contract { contract_of, summary }
+import ./corrections { Draft }
+import ./sample
+
+test "the sample has one conflict, one circle, one dead end and two doubts" {
+  read = contract_of(sample.text)
+  review = Review(read)
+  said = read.links.map(link => summary(link.reading))
+  expect review.rivals.map(rival => said[rival.link])
+    == ["4.2 overrides every other clause", "6.4 overrides every other clause"]
+  expect review.circles.map(circle => circle.map(step => said[step.wording]))
+    == [["7.2 yields to 3.2", "3.3 yields to 7.2", "3.2 yields to 3.3"]]
+  expect review.dead_ends.map(it => (said[it.link], it.missing)) == [("5.2 yields to 5.4", ["5.4"])]
+  expect review.unsure.map(it => said[it.link]) == ["1.2 mentions 8.1", "7.1 mentions 2.1"]
+  expect review.problem_count() == 3
+}
+
+test "a missing clause is reported from a mention, a list and an exception" {
+  review =
+    Review(contract_of("1. See clause 7.\n2. Despite clauses 1 and 8 (other than 1.1), pay."))
+  expect review.dead_ends
+    == [DeadEnd { link: 0, missing: ["7"] }, DeadEnd { link: 1, missing: ["8", "1.1"] }]
+}
+
+test "a clause that's subject to itself is a dead end" {
+  expect Review(contract_of("1. Subject to clause 1, pay.")).dead_ends
+    == [DeadEnd { link: 0, missing: [] }]
+}
+
+test "a statute's section isn't missing" {
+  expect Review(contract_of("1. Subject to section 9 of the Act, pay.")).problem_count() == 0
+}
+
+test "a reference to a number that's used twice is doubtful until it's confirmed" {
+  var draft = Draft { text: "1. One.\n1. Again.\n2. Subject to clause 1, pay." }
+  expect Review(Contract(draft)).unsure.size == 1
+  link = copy Contract(draft).links[0]
+  draft.correct(link.anchor, link.reading)
+  expect Review(Contract(draft)).unsure == []
+}
