@@ -1,0 +1,28 @@
+// Cuts the contract's paragraphs at the edges of their references, so that those can be marked.
+import ../reading/outline { Extent, Paragraph }
+import ./contract { Contract }
+
+pub data Piece { words: Text, link: Int? = none }
+pub data Block { paragraph: Paragraph, pieces: List<Piece> }
+
+pub fn blocks(contract: Contract) -> List<Block> {
+  contract.outline.paragraphs.map(paragraph => Block {
+    paragraph,
+    pieces: cut(contract, paragraph.extent),
+  })
+}
+
+fn cut(contract: Contract, extent: Extent) -> List<Piece> {
+  var pieces = List<Piece>(), at = extent.from
+  first = contract.links.partition_point(link => link.reference.phrase.from < extent.from)
+  for link in first..contract.links.size {
+    phrase = contract.links[link].reference.phrase
+    if phrase.from > extent.to or extent.from == extent.to { break }
+    pieces.push(Piece { words: contract.outline.quote(Extent { from: at, to: phrase.from }) })
+    pieces.push(Piece { words: contract.outline.quote(phrase), link })
+    at = phrase.to
+  }
+
+  pieces.push(Piece { words: contract.outline.quote(Extent { from: at, to: extent.to }) })
+  pieces
+}

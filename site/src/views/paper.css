@@ -1,0 +1,39 @@
+.paper {
+  max-width: 50rem;
+  margin: 0 auto;
+  padding: 2rem 1rem 3rem;
+  font: 1rem/1.6 var(--font-serif);
+  overflow-wrap: break-word;
+  background: var(--sheet);
+  border-radius: 3px;
+  box-shadow: 0 1px 2px #0002, 0 6px 24px #0000000d;
+}
+.paper > header { padding: 0 1.5rem; text-align: center; }
+.paper h2 { margin: 0 0 0.4rem; font: 600 1.2rem var(--font-serif); letter-spacing: 0.06em; }
+.paper > header p { margin: 0.2rem 0; font-size: 0.92rem; color: var(--muted-foreground); }
+
+.legend {
+  display: flex;
+  flex-wrap: wrap;
+  justify-content: center;
+  gap: 0.4rem 1rem;
+  margin: 1rem 0.5rem 0;
+  padding: 0.7rem 0;
+  font: 0.78rem var(--font-sans);
+  border-block: 1px solid var(--border);
+}
+
+.block {
+  display: grid;
+  grid-template-columns: minmax(2.6rem, auto) minmax(0, 1fr);
+  column-gap: 0.4rem;
+  align-items: baseline;
+  padding: 0.25rem 0.5rem 0.25rem calc(0.25rem + clamp(0, var(--depth) - 1, 4) * 2rem);
+  border-radius: 5px;
+}
+.block > p { grid-column: 2; margin: 0; }
+.block.top { margin-top: 0.9rem; }
+.block.top b { font-size: 1.08rem; }
+.block b { margin-right: 0.2em; }
+
+.clause-number { font: 600 0.85rem var(--font-sans); color: var(--primary-text); }
