@@ -1,6 +1,6 @@
 // Finds the references in a contract, and takes a first view of what each means. It goes by set
 // phrases, so where it's unsure it reads a mention, which ranks nothing, and says that it's unsure.
-import ../rules/priority { Force }
+import ../rules/priority { Force, opposite }
 import ./citations { Citation }
 import ./cues { Cue }
 import ./labels { Here }
@@ -219,10 +219,4 @@ pub fn reading_of(subject: Citation, force: Force, object: Citation) -> Reading?
     is_blanket: other.is_everything,
     exceptions: other.exceptions + own.exceptions,
   }
-}
-
-table opposite(force: Force) -> Force {
-  :yields    => :overrides
-  :overrides => :yields
-  :mentions  => :mentions
 }

@@ -20,6 +20,12 @@ pub fn span_of(depths: [Int], clause: Int) -> Span {
 
 pub type Force = yields | overrides | mentions
 
+pub table opposite(force: Force) -> Force {
+  :yields => :overrides
+  :overrides => :yields
+  :mentions => :mentions
+}
+
 // It reads as a sentence: the subjects yield to, override or mention the targets, other than the
 // exceptions. The subject is usually the clause that the words are in.
 pub data Wording {
