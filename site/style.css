@@ -45,6 +45,45 @@
 
 .paper-pane { height: 100%; padding: 1.25rem; overflow: auto; background: var(--desk); }
 
+.inspector { display: flex; flex-direction: column; height: 100%; background: var(--background); }
+.panel { flex: 1; min-height: 0; padding: 1rem 1.25rem 3rem; overflow: auto; }
+
+.group { display: grid; grid-template-columns: minmax(0, 1fr); gap: 0.6rem; margin-top: 1.5rem; }
+.group h3 { margin: 0; font: 600 1.1rem var(--font-serif); }
+.group > p { margin: 0; }
+
+.trail { display: flex; flex-wrap: wrap; align-items: center; gap: 0.35rem; min-height: 1.6rem; margin-bottom: 0.6rem; color: var(--muted-foreground); }
+
+.tag {
+  display: inline-block;
+  width: auto;
+  padding: 0.05rem 0.45rem;
+  font: 600 0.82rem/1.5 var(--font-sans);
+  color: var(--primary-text);
+  background: var(--secondary);
+  border-radius: 4px;
+}
+.tag.broken { color: var(--ink); background: var(--wash); }
+button.tag:hover { color: var(--primary-foreground); background: var(--primary); }
+
+.link-card {
+  display: grid;
+  grid-template-columns: minmax(0, 1fr);
+  gap: 0.35rem;
+  padding: 0.55rem 0.8rem 0.7rem;
+  background: var(--sheet);
+  border: 1px solid var(--border);
+  border-radius: 8px;
+}
+.link-card > p { margin: 0; font-size: 0.9rem; color: var(--muted-foreground); }
+.card-top { display: flex; flex-wrap: wrap; align-items: center; gap: 0.2rem 0.5rem; }
+.card-top strong { color: var(--ink); }
+.source { margin-inline-start: auto; font-size: 0.85rem; color: var(--muted-foreground); }
+
+blockquote { margin: 0; padding: 0; font: 1rem/1.55 var(--font-serif); color: var(--foreground); overflow-wrap: break-word; border: none; }
+blockquote::before { content: "“"; }
+blockquote::after { content: "”"; }
+
 /* The words of a reference differ by their underline too, and not by color alone. */
 .words {
   padding: 0.05em 0.15em;

@@ -1,15 +1,32 @@
 // A contract browser that follows "subject to" and "notwithstanding" to show which clause prevails.
 import icons { Icon }
+import extra/panes { Pane, Panes }
 import widgets/toasts
 import widgets/tooltips
 import ./desk
+import ./views/follow { Follow }
 import ./views/paper { Paper }
 import ./views/text_dialog { TextDialog }
+
+const layout = [
+  Pane { label: "Contract", least: 360 },
+  Pane { label: "Priorities", size: 560, least: 380 },
+]
 
 view Page() {
   <div class="app">
     <TopBar/>
-    <main><div class="paper-pane"><Paper/></div></main>
+    <main>
+      <Panes panes={layout}>
+        view pane(index) {
+          if index == 0 {
+            <div class="paper-pane"><Paper/></div>
+          } else {
+            <div class="inspector"><div class="panel"><Follow/></div></div>
+          }
+        }
+      </Panes>
+    </main>
     <toasts.ToastList/>
     <tooltips.Tooltips/>
   </div>

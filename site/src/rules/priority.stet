@@ -21,9 +21,9 @@ pub fn span_of(depths: [Int], clause: Int) -> Span {
 pub type Force = yields | overrides | mentions
 
 pub table opposite(force: Force) -> Force {
-  :yields => :overrides
+  :yields    => :overrides
   :overrides => :yields
-  :mentions => :mentions
+  :mentions  => :mentions
 }
 
 // It reads as a sentence: the subjects yield to, override or mention the targets, other than the

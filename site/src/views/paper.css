@@ -36,4 +36,15 @@
 .block.top b { font-size: 1.08rem; }
 .block b { margin-right: 0.2em; }
 
-.clause-number { font: 600 0.85rem var(--font-sans); color: var(--primary-text); }
+.block.central { background: var(--selected); box-shadow: inset 3px 0 var(--primary); }
+
+.clause-number {
+  justify-self: start;
+  width: auto;
+  padding: 0.1rem 0.4rem;
+  font: 600 0.85rem var(--font-sans);
+  color: var(--primary-text);
+  border-radius: 4px;
+  scroll-margin: 5rem 0 8rem;
+}
+.clause-number:hover { color: var(--primary-foreground); background: var(--primary); }

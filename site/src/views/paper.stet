@@ -2,6 +2,7 @@
 import ../contract/contract
 import ../contract/pieces { Block }
 import ../desk
+import ../focus
 import ./parts { force_class }
 
 pub view Paper() {
@@ -27,15 +28,27 @@ pub view Paper() {
 view ClauseBlock(block: Block) {
   index = block.paragraph.clause
   clause = desk.contract.outline.clauses.get(index) else return
+  is_first = block.paragraph.is_first
 
   <div
     class="block"
-    class.top={clause.depth == 0 and block.paragraph.is_first}
+    class.top={clause.depth == 0 and is_first}
+    class.central={focus.center == index}
     style.--depth="{clause.depth}"
   >
-    if block.paragraph.is_first { <span class="clause-number">{clause.number}</span> }
+    if is_first {
+      <button
+        id="clause-{index}"
+        class="clause-number plain"
+        aria-label="Follow {clause.label}"
+        aria-current={if focus.center == index { some("true") } else { none }}
+        on.click={focus.follow(index)}
+      >
+        {clause.number}
+      </button>
+    }
     <p>
-      if block.paragraph.is_first and not clause.heading.is_empty() { <b>"{clause.heading} "</b> }
+      if is_first and not clause.heading.is_empty() { <b>"{clause.heading} "</b> }
       for i, piece in block.pieces key i {
         if piece.link is some(link) {
           <Marked link={link} words={piece.words}/>

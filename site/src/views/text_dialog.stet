@@ -4,6 +4,7 @@ import widgets/dialog
 import widgets/toasts
 import ../contract/sample
 import ../desk
+import ../focus
 import ../reading/parser
 
 pub view TextDialog(is_new: Bool, on.close) {
@@ -14,6 +15,7 @@ pub view TextDialog(is_new: Bool, on.close) {
   fn read() {
     if @clause_count == 0 { return }
     dropped = desk.set_text(@text)
+    if is_new { focus.start_over() }
     if dropped > 0 and not is_new {
       toasts.show(
         "{dropped.with_noun("correction")} went with the wording that changed.",

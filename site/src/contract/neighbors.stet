@@ -1,0 +1,98 @@
+// The links that touch one clause, seen from that clause.
+import ../rules/priority { Force }
+import ./contract { Contract }
+
+pub type Side = above | below | mentioned | mentioning
+
+// What's at the far end of a link. A reference to a clause stands for its subclauses too.
+pub type End = clause(Int) | everything | missing(label: Text)
+
+pub data Neighbor { side: Side, end: End, link: Int }
+
+pub fn of(contract: Contract, center: Int) -> List<Neighbor> {
+  var found = List<Neighbor>()
+  for link, wording in contract.ranking.wordings {
+    reading = contract.links[link].reading
+    if wording.speaks_for(center) {
+      side = side_of(wording.force, is_subject: true)
+      ends: List<End> = if reading.is_blanket {
+        [:everything]
+      } else {
+        ends_of(contract, reading.targets)
+      }
+
+      found.append(ends
+        .filter(end => end != :clause(center))
+        .map(end => Neighbor { side, end, link }))
+    } else if wording.refers_to(center) {
+      side = side_of(wording.force, is_subject: false)
+      found.append(wording.subjects.map(span => Neighbor { side, end: :clause(span.clause), link }))
+    }
+  }
+
+  // Wording that names a clause says more about it than a blanket does, so that comes first.
+  found.sorted_by(neighbor => contract.links[neighbor.link].reading.is_blanket)
+}
+
+table side_of(force: Force, is_subject: Bool) -> Side {
+  :yields    | true  => :above
+  :yields    | false => :below
+  :overrides | true  => :below
+  :overrides | false => :above
+  :mentions  | true  => :mentioned
+  :mentions  | false => :mentioning
+}
+
+fn ends_of(contract: Contract, labels: [Text]) -> List<End> {
+  labels.map(label => if contract.outline.find(label) is some(clause) {
+    End.clause(clause)
+  } else {
+    End.missing(label)
+  })
+}
+
+// Two links may lead to the same clause, which is drawn once.
+pub fn one_for_each_end(neighbors: [Neighbor], side: Side) -> List<Neighbor> {
+  var row = List<Neighbor>()
+  for neighbor in neighbors {
+    if neighbor.side == side and not row.any(other => other.end == neighbor.end) {
+      row.push(neighbor)
+    }
+  }
+
+  row
+}
+
+// The links on these sides, each once.
+pub fn links_on(neighbors: [Neighbor], sides: [Side]) -> List<Int> {
+  var links = List<Int>()
+  for neighbor in neighbors {
+    if sides.has(neighbor.side) and not links.has(neighbor.link) { links.push(neighbor.link) }
+  }
+
+  links
+}
+
+// The priorities that touch a clause's subclauses, but not the clause as a whole.
+pub fn links_within(contract: Contract, center: Int) -> List<Int> {
+  span = contract.spans[center]
+  var links = List<Int>()
+  for link, wording in contract.ranking.wordings {
+    if wording.force == :mentions or wording.speaks_for(center) or wording.refers_to(center) {
+      continue
+    }
+
+    if (wording.subjects + wording.targets).any(named => span.has(named.clause)) {
+      links.push(link)
+    }
+  }
+
+  links
+}
+
+// The clause that most references reach, which is a good place to start.
+pub fn busiest(contract: Contract) -> Int? {
+  specific = contract.ranking.wordings.filter(wording => not wording.is_blanket)
+  counts = contract.spans.map(span => specific.count(wording => wording.refers_to(span.clause)))
+  counts.find(try counts.max())
+}

@@ -1,0 +1,43 @@
+// The links of the clause at the center, as a drawing and then in the contract's own words.
+import ../contract/neighbors
+import ../desk
+import ../focus
+import ./diagram { Diagram }
+import ./parts { ClauseChip, LinkCard }
+
+pub view Follow() {
+  center = focus.center else return
+  label = desk.contract.label(center)
+  all = neighbors.of(desk.contract, center)
+
+  <nav class="trail" aria-label="Clauses followed">
+    if focus.trail.size == 1 {
+      "Choose any clause’s number to put it at the center."
+    } else {
+      for i, clause in focus.trail key i {
+        if i > 0 { <span aria-hidden="true">"›"</span> }
+        <ClauseChip clause={clause}/>
+      }
+    }
+  </nav>
+  <Diagram center={center} all={all}/>
+  <Links title="What prevails over {label}" links={neighbors.links_on(all, [:above])}/>
+  <Links title="What yields to {label}" links={neighbors.links_on(all, [:below])}/>
+  <Links
+    title="Priorities of its subclauses"
+    links={neighbors.links_within(desk.contract, center)}
+  />
+  <Links
+    title="Mentions, which rank nothing"
+    links={neighbors.links_on(all, [:mentioned, :mentioning])}
+  />
+}
+
+view Links(title: Str, links: [Int]) {
+  if not links.is_empty() {
+    <section class="group" aria-label={title}>
+      <h3>{title}</h3>
+      for link in links { <LinkCard link={link}/> }
+    </section>
+  }
+}
