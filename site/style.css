@@ -10,13 +10,10 @@
 }
 
 /* Each meaning has one color, wherever it's shown. */
-.yields { --ink: light-dark(#14628f, #86c6ee); }
-.overrides { --ink: light-dark(#8f5200, #f0b860); }
-.mentions { --ink: light-dark(#66625b, #aaa59c); }
-.broken, .conflict { --ink: light-dark(#b3223a, #ff94a1); }
-.yields, .overrides, .mentions, .broken, .conflict {
-  --wash: color-mix(in oklab, var(--ink) 12%, var(--sheet));
-}
+.yields { --ink: light-dark(#14628f, #86c6ee); --wash: light-dark(#e2f0f9, #1d3140); }
+.overrides { --ink: light-dark(#875000, #f0b860); --wash: light-dark(#fdf0cf, #3a2d15); }
+.mentions { --ink: light-dark(#66625b, #aaa59c); --wash: light-dark(#f0eee9, #2e2c29); }
+.broken, .conflict { --ink: light-dark(#b3223a, #ff94a1); --wash: light-dark(#fde7e9, #432126); }
 
 .app { display: grid; grid-template: auto minmax(0, 1fr) / minmax(0, 1fr); height: 100dvh; }
 .app > main { min-height: 0; }
@@ -43,10 +40,11 @@
   border-radius: 6px;
 }
 
-.paper-pane { height: 100%; padding: 1.25rem; overflow: auto; background: var(--desk); }
+.paper-pane { height: 100%; padding: 1.25rem; overflow: auto; background: var(--desk); container-type: inline-size; }
 
 .inspector { display: flex; flex-direction: column; height: 100%; background: var(--background); }
-.panel { flex: 1; min-height: 0; padding: 1rem 1.25rem 3rem; overflow: auto; }
+.inspector-tabs { flex: none; padding: 0.3rem 1.25rem 0; }
+.panel { flex: 1; min-height: 0; margin: 0; padding: 1rem 1.25rem 3rem; overflow: auto; }
 
 .group { display: grid; grid-template-columns: minmax(0, 1fr); gap: 0.6rem; margin-top: 1.5rem; }
 .group h3 { margin: 0; font: 600 1.1rem var(--font-serif); }
@@ -75,7 +73,8 @@ button.tag:hover { color: var(--primary-foreground); background: var(--primary);
   border: 1px solid var(--border);
   border-radius: 8px;
 }
-.link-card > p { margin: 0; font-size: 0.9rem; color: var(--muted-foreground); }
+.link-card > p { margin: 0; font-size: 0.9rem; }
+.link-card > p:not(.danger) { color: var(--muted-foreground); }
 .card-top { display: flex; flex-wrap: wrap; align-items: center; gap: 0.2rem 0.5rem; }
 .card-top strong { color: var(--ink); }
 .source { margin-inline-start: auto; font-size: 0.85rem; color: var(--muted-foreground); }
@@ -97,6 +96,8 @@ blockquote::after { content: "”"; }
 .words.overrides { border-bottom: 3px double var(--ink); }
 .words.mentions { color: inherit; background: none; border-bottom: 1.5px dotted var(--ink); }
 .words.broken { color: var(--ink); background: var(--wash); border-bottom: 2px dashed var(--ink); }
+
+.clause-list [role="listbox"], .clause-list[role="listbox"] { max-height: 18rem; overflow: auto; }
 
 .text-dialog { width: min(52rem, 100vw - 2rem); max-width: none; }
 .text-dialog textarea { width: 100%; height: 48dvh; max-height: none; font: 1rem/1.5 var(--font-serif); field-sizing: fixed; }

@@ -4,7 +4,7 @@ import extra/panes { Pane, Panes }
 import widgets/toasts
 import widgets/tooltips
 import ./desk
-import ./views/follow { Follow }
+import ./views/inspector { Inspector }
 import ./views/paper { Paper }
 import ./views/text_dialog { TextDialog }
 
@@ -22,7 +22,7 @@ view Page() {
           if index == 0 {
             <div class="paper-pane"><Paper/></div>
           } else {
-            <div class="inspector"><div class="panel"><Follow/></div></div>
+            <Inspector/>
           }
         }
       </Panes>

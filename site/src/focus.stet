@@ -17,6 +17,15 @@ fn find(mark: Bookmark) -> Int? {
   }
 }
 
+pub table Tab | label: Str {
+  follow      | "Follow"
+  compare     | "Compare"
+}
+
+pub var tab = Tab.follow
+
+pub fn show(next: Tab) { @tab = next }
+
 const longest_trail = 6
 
 var visited = List<Bookmark>()
@@ -39,7 +48,33 @@ pub live around: List<Standing> = if @center is some(clause) {
 pub fn follow(clause: Int) {
   kept = copy @trail[..(@trail.find(clause) else @trail.size)]
   @visited = (kept[max(kept.size + 1 - longest_trail, 0)..] + [clause]).map(it => bookmark(it))
+  @tab = :follow
   Window.scroll_into_view("clause-{clause}")
 }
 
-pub fn start_over() { @visited = [] }
+var first_chosen: Bookmark? = none
+var second_chosen: Bookmark? = none
+
+// The two clauses being compared. Until one is chosen, the first is the central one.
+pub live first = if @first_chosen is some(mark) { find(mark) } else { @center }
+pub live second = if @second_chosen is some(mark) { find(mark) } else { none }
+
+pub fn choose_first(clause: Int) { @first_chosen = bookmark(clause) }
+
+pub fn choose_second(clause: Int) {
+  if @first is some(other) { choose_first(other) }
+  @second_chosen = bookmark(clause)
+}
+
+pub fn compare(one: Int, other: Int) {
+  (@first_chosen, @second_chosen, @tab) = (bookmark(one), bookmark(other), :compare)
+}
+
+// Whether the open tab is about this clause.
+pub fn is_chosen(clause: Int) -> Bool {
+  if @tab == :compare { @first == clause or @second == clause } else { @center == clause }
+}
+
+pub fn start_over() {
+  (@visited, @first_chosen, @second_chosen, @tab) = ([], none, none, :follow)
+}

@@ -62,4 +62,6 @@ pub fn Outline.caption(self, clause: Int) -> Text {
   if words.size <= caption_words { words.join(" ") } else { words[..caption_words].join(" ") + "…" }
 }
 
+pub fn Outline.title_of(self, clause: Int) -> Text { "{@clauses[clause].label} {@caption(clause)}" }
+
 pub fn Outline.title(self) -> Str { @quote(@front.first() else return "Untitled contract") }

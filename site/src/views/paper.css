@@ -25,7 +25,7 @@
 
 .block {
   display: grid;
-  grid-template-columns: minmax(2.6rem, auto) minmax(0, 1fr);
+  grid-template-columns: minmax(2.6rem, auto) minmax(0, 1fr) 5.4rem;
   column-gap: 0.4rem;
   align-items: baseline;
   padding: 0.25rem 0.5rem 0.25rem calc(0.25rem + clamp(0, var(--depth) - 1, 4) * 2rem);
@@ -48,3 +48,24 @@
   scroll-margin: 5rem 0 8rem;
 }
 .clause-number:hover { color: var(--primary-foreground); background: var(--primary); }
+
+.standing {
+  justify-self: end;
+  width: auto;
+  max-width: 100%;
+  padding: 0.1rem 0.4rem;
+  overflow: hidden;
+  font: 600 0.7rem var(--font-sans);
+  color: var(--ink);
+  white-space: nowrap;
+  text-overflow: ellipsis;
+  background: var(--wash);
+  border-radius: 1rem;
+}
+.standing:hover { color: var(--sheet); background: var(--ink); }
+
+/* A narrow page has no room for a margin, so the note goes under its clause. */
+@container (width < 30rem) {
+  .block { grid-template-columns: minmax(2.2rem, auto) minmax(0, 1fr); padding-left: calc(clamp(0, var(--depth) - 1, 3) * 1rem); }
+  .standing { grid-column: 2; justify-self: start; margin-top: 0.2rem; }
+}

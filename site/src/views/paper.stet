@@ -3,6 +3,7 @@ import ../contract/contract
 import ../contract/pieces { Block }
 import ../desk
 import ../focus
+import ../rules/standings { Standing }
 import ./parts { force_class }
 
 pub view Paper() {
@@ -33,7 +34,7 @@ view ClauseBlock(block: Block) {
   <div
     class="block"
     class.top={clause.depth == 0 and is_first}
-    class.central={focus.center == index}
+    class.central={focus.is_chosen(index)}
     style.--depth="{clause.depth}"
   >
     if is_first {
@@ -57,7 +58,32 @@ view ClauseBlock(block: Block) {
         }
       }
     </p>
+    if is_first and focus.tab == :follow { <StandingNote clause={index}/> }
   </div>
+}
+
+// Says in the margin how a clause stands against the central one, and leads to the reason.
+view StandingNote(clause: Int) {
+  center = focus.center else return
+  standing = focus.around.get(clause) else return
+  (tone, sign, verb) = note_for(standing) else return
+  (own, other) = (desk.contract.label(clause), desk.contract.label(center))
+
+  <button
+    class="standing plain {tone}"
+    aria-label="Why {own} {verb} {other}"
+    data-tip="See why {own} {verb} {other}"
+    on.click={focus.compare(clause, center)}
+  >
+    "{sign} {other}"
+  </button>
+}
+
+table note_for(standing: Standing) -> (Literal, Str, Str)? {
+  :prevails => ("overrides", "▲ over", "prevails over")
+  :yields   => ("yields", "▼ under", "yields to")
+  :conflict => ("conflict", "◆ against", "conflicts with")
+  :unranked => none
 }
 
 view Marked(link: Int, words: Str) {

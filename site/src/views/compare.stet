@@ -1,0 +1,112 @@
+// Which of two clauses prevails, and the chain of wording that says so.
+import icons { Icon }
+import ../contract/comparison { Difference }
+import ../desk
+import ../focus
+import ../rules/chains { Chain }
+import ./ladder { Ladder }
+import ./parts { LinkCard }
+import ./picker { ClausePicker }
+
+pub view Compare() {
+  <div class="pickers">
+    <ClausePicker label="First clause" chosen={focus.first} on.pick={focus.choose_first(value)}/>
+    <span class="muted">"against"</span>
+    <ClausePicker label="Second clause" chosen={focus.second} on.pick={focus.choose_second(value)}/>
+  </div>
+  match (focus.first, focus.second) {
+    (some(first), some(second)) if first != second => <Outcome first={first} second={second}/>
+    (some(_), some(_)) => <p class="empty">
+      "That’s the same clause twice. Choose two different ones."
+    </p>
+    else => <div class="empty">
+      <Icon name={icons.scale}/>
+      <p>"Choose two clauses to see which prevails, and the chain of wording that says so."</p>
+    </div>
+  }
+}
+
+view Outcome(first: Int, second: Int) {
+  (one, other) = (desk.contract.label(first), desk.contract.label(second))
+
+  match desk.contract.ranking.compare(first, second) {
+    :first_prevails(chain) => <Prevails upper={one} lower={other} chain={chain}/>
+    :second_prevails(chain) => <Prevails upper={other} lower={one} chain={chain}/>
+    :conflict(down, up) => {
+      <Verdict tone="conflict" title="{one} and {other} conflict">
+        "The wording puts each above the other, so it doesn’t settle which prevails."
+      </Verdict>
+      <section class="group"><h3>"For {one}"</h3><Ladder chain={down}/></section>
+      <section class="group"><h3>"For {other}"</h3><Ladder chain={up}/></section>
+    }
+    :unranked => <Verdict tone="mentions" title="Nothing ranks {one} against {other}">
+      "No chain of wording, as it’s read here, leads from either to the other."
+    </Verdict>
+  }
+  <Differences first={first} second={second}/>
+  <Asides first={first} second={second}/>
+}
+
+view Prevails(upper: Str, lower: Str, chain: Chain) {
+  is_contested = chain.any(step => comparison.is_contested(desk.contract, step))
+
+  <Verdict tone="settled" title="{upper} prevails over {lower}">
+    if chain.size == 1 {
+      "The wording says so directly."
+    } else {
+      "It takes a chain of {chain.size} steps."
+    }
+    if is_contested {
+      " The chain passes through a conflict, so check it with care."
+    }
+  </Verdict>
+  <section class="group"><Ladder chain={chain} notes_contests/></section>
+}
+
+view Verdict(tone: Literal, title: Str, children: view()) {
+  <div class="verdict {tone}" role="status"><h2>{title}</h2><p>children()</p></div>
+}
+
+view Differences(first: Int, second: Int) {
+  found = comparison.differences(desk.contract, first, second)
+
+  if not found.is_empty() {
+    <section class="group differences">
+      <h3>"Subclauses that rank differently"</h3>
+      for i, it in found key i {
+        <button class="link" on.click={focus.compare(it.first, it.second)}>{describe(it)}</button>
+      }
+    </section>
+  }
+}
+
+fn describe(difference: Difference) -> Text {
+  (one, other) = (desk.contract.label(difference.first), desk.contract.label(difference.second))
+  match difference.standing {
+    :prevails => "{other} prevails over {one}"
+    :yields => "{one} prevails over {other}"
+    :conflict => "{one} and {other} conflict"
+    :unranked => "Nothing ranks {one} against {other}"
+  }
+}
+
+view Asides(first: Int, second: Int) {
+  links = comparison.asides(desk.contract, first, second)
+
+  if not links.is_empty() {
+    <section class="group asides">
+      <h3>"Wording that doesn’t rank these two"</h3>
+      for link in links {
+        <LinkCard link={link}>
+          <p>
+            if desk.contract.links[link].reading.force == :mentions {
+              "A mere mention never establishes priority."
+            } else {
+              "One of the two is expressly excepted."
+            }
+          </p>
+        </LinkCard>
+      }
+    </section>
+  }
+}
