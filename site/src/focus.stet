@@ -20,6 +20,7 @@ fn find(mark: Bookmark) -> Int? {
 pub table Tab | label: Str {
   follow      | "Follow"
   compare     | "Compare"
+  review      | "Review"
 }
 
 pub var tab = Tab.follow

@@ -16,6 +16,8 @@ pub fn compare(tab: BrowserTab, first: Str, second: Str) -> Text {
   tab.texts(css(".verdict h2")).join("")
 }
 
+pub fn open_review(tab: BrowserTab) { tab.click(css("[role=tab]", showing: "Review")) }
+
 pub fn open_with(text: Str) -> BrowserTab {
   tab = open_tab("/")
   paste_contract(tab, text)

@@ -37,6 +37,7 @@
 }
 .node b { color: var(--ink); }
 .node span { max-width: 100%; overflow: hidden; font-size: 0.82rem; white-space: nowrap; text-overflow: ellipsis; }
+.node em { font-size: 0.72rem; font-style: normal; font-weight: 600; color: var(--ink); }
 button.node { transition: transform 120ms, box-shadow 120ms; }
 button.node:hover { transform: translateY(-1px); box-shadow: 0 3px 10px #0002; }
 .broken .node { border-style: dashed; }

@@ -84,6 +84,7 @@ view Node(neighbor: Neighbor) {
       >
         <b>{desk.contract.label(clause)}</b>
         <span>{desk.contract.outline.caption(clause)}</span>
+        if focus.around.get(clause) == :conflict { <em>"in conflict"</em> }
       </button>
       :everything => <div class="node"><b>"All"</b><span>"Every other clause"</span></div>
       :missing(label) => <div class="node"><b>{label}</b><span>"No such clause"</span></div>

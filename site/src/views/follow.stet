@@ -37,7 +37,13 @@ view Links(title: Str, links: [Int]) {
   if not links.is_empty() {
     <section class="group" aria-label={title}>
       <h3>{title}</h3>
-      for link in links { <LinkCard link={link}/> }
+      for link in links {
+        <LinkCard link={link}>
+          if desk.review.contradicts(link) {
+            <p class="danger">"Other wording contradicts this. See Review."</p>
+          }
+        </LinkCard>
+      }
     </section>
   }
 }

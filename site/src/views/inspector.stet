@@ -1,8 +1,10 @@
 // The tabs beside the contract.
 import widgets/tabs
+import ../desk
 import ../focus { Tab }
 import ./compare { Compare }
 import ./follow { Follow }
+import ./review_list { ReviewList }
 
 pub view Inspector() {
   <div class="inspector">
@@ -14,12 +16,17 @@ pub view Inspector() {
       selected={focus.tab}
       on.select={focus.show(value)}
     >
-      view label(tab) { {tab.label} }
+      view label(tab) {
+        count = desk.review.problem_count()
+        {tab.label}
+        if tab == :review and count > 0 { " " <span class="badge danger">"{count}"</span> }
+      }
     </tabs.Tabs>
     <tabs.Panel id="views" class="panel" key={focus.tab}>
       match focus.tab {
         :follow => <Follow/>
         :compare => <Compare/>
+        :review => <ReviewList/>
       }
     </tabs.Panel>
   </div>

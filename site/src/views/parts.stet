@@ -11,6 +11,12 @@ pub table force_class(force: Force) -> Literal {
   :mentions  => "mentions"
 }
 
+// A link that leads to a missing clause is marked as that, whatever its force.
+pub fn link_class(link: Int) -> Literal {
+  is_broken = not desk.review.missing_from(link).is_empty()
+  if is_broken { "broken" } else { force_class(desk.contract.links[link].reading.force) }
+}
+
 pub view ClauseChip(clause: Int) {
   label = (desk.contract.outline.clauses.get(clause) else return).label
 
@@ -33,7 +39,7 @@ pub view Quote(link: Int) {
   <blockquote>
     {outline.quote(Extent { from: sentence.from, to: phrase.from })}
     if phrase.from < phrase.to {
-      <span class="words {force_class(it.reading.force)}">{outline.quote(phrase)}</span>
+      <span class="words {link_class(link)}">{outline.quote(phrase)}</span>
     }
     {outline.quote(Extent { from: phrase.to, to: sentence.to })}
   </blockquote>

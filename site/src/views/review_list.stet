@@ -1,0 +1,84 @@
+// The review list: contradictions first, then references to nothing, then doubtful readings.
+import browser
+import icons { Icon }
+import ../contract/memo
+import ../desk
+import ./ladder { Ladder }
+import ./parts { LinkCard }
+
+pub view ReviewList() {
+  count = desk.review.problem_count()
+
+  <header class="review-top">
+    <h2>
+      if count == 0 { "Nothing to settle" } else { "{count.with_noun("thing")} to settle" }
+    </h2>
+    <button class="small" on.click={download()}>
+      <Icon name={icons.download}/>"Download as a memo"
+    </button>
+  </header>
+  if count == 0 {
+    <p class="alert success">
+      "Among the {desk.contract.links.size.with_noun("reference")} found, no priorities contradict each other, and none leads to a missing clause."
+    </p>
+  }
+  <Rivals/>
+  for i, circle in desk.review.circles key i {
+    <Finding
+      name="circle"
+      title="Circular priority"
+      detail={memo.circle_title(desk.contract, circle)}
+    >
+      <Ladder chain={circle}/>
+    </Finding>
+  }
+  <DeadEnds/>
+  <Doubts/>
+}
+
+fn download() {
+  Files.download(File([memo.write(desk.contract, desk.review)], "priority-review.txt"))
+}
+
+view Finding(name: Literal, title: Str, detail: Str, children: view()) {
+  <section class="group finding {name}">
+    <hgroup><h3>{title}</h3><p>{detail}</p></hgroup>
+    children()
+  </section>
+}
+
+view Rivals() {
+  if not desk.review.rivals.is_empty() {
+    <Finding name="rivals" title="Conflict" detail="Each of these claims to override everything.">
+      for rival in desk.review.rivals key rival.link {
+        <LinkCard link={rival.link}>
+          <p class="danger">{memo.rivalry_note(desk.contract, rival)}</p>
+        </LinkCard>
+      }
+    </Finding>
+  }
+}
+
+view DeadEnds() {
+  if not desk.review.dead_ends.is_empty() {
+    <Finding
+      name="dead-ends"
+      title="References to nothing"
+      detail="Renumbering often leaves these behind."
+    >
+      for it in desk.review.dead_ends key it.link {
+        <LinkCard link={it.link}><p class="danger">{memo.dead_end_note(it)}</p></LinkCard>
+      }
+    </Finding>
+  }
+}
+
+view Doubts() {
+  if not desk.review.unsure.is_empty() {
+    <Finding name="doubts" title="Readings to check" detail="The page is unsure of these.">
+      for it in desk.review.unsure key it.link {
+        <LinkCard link={it.link}><p>{it.reason}</p></LinkCard>
+      }
+    </Finding>
+  }
+}

@@ -1,0 +1,65 @@
+import test_tabs { BrowserTab, css, open_tab }
+import ../helpers { open_review, open_with }
+
+with test_tabs
+
+test "the sample's conflict, circle, dead end and doubts are all listed" {
+  tab = open_tab("/")
+  open_review(tab)
+  expect tab.texts(css(".review-top h2")) == ["3 things to settle"]
+  expect tab.texts(css("[role=tab] .badge")) == ["3"]
+  expect tab.texts(css(".rivals .danger")) == ["Conflicts with 6.4.", "Conflicts with 4.2."]
+  expect tab.texts(css(".circle hgroup p")) == ["3.2 over 7.2 over 3.3 over 3.2"]
+  expect tab.texts(css(".circle blockquote .words"))
+    == ["Subject to clause 3.2", "Except as provided in clause 7.2", "subject to clause 3.3"]
+  expect tab.texts(css(".dead-ends .danger")) == ["The contract has no clause 5.4."]
+  expect tab.texts(css(".doubts strong")) == ["1.2 mentions 8.1", "7.1 mentions 2.1"]
+}
+
+test "rivals are quoted exactly, and one that's excepted is no rival" {
+  tab = open_with("""
+    1. NOTWITHSTANDING anything else, the “Fees” are due.
+    2. This clause overrides all other provisions (other than clause 3).
+    3. Nothing in this Agreement limits liability for fraud.
+    """)
+  open_review(tab)
+  expect tab.texts(css(".rivals blockquote")) == [
+    "NOTWITHSTANDING anything else, the “Fees” are due.",
+    "This clause overrides all other provisions (other than clause 3).",
+    "Nothing in this Agreement limits liability for fraud.",
+  ]
+  expect tab.texts(css(".rivals .danger"))
+    == ["Conflicts with 2 and 3.", "Conflicts with 1.", "Conflicts with 1."]
+}
+
+test "a sound contract has nothing to settle" {
+  tab = open_with("1. Pay.\n2. Subject to clause 1, stop.")
+  open_review(tab)
+  expect tab.texts(css(".review-top h2")) == ["Nothing to settle"]
+  expect tab.count(css(".finding")) == 0 and tab.count(css("[role=tab] .badge")) == 0
+}
+
+test "the memo has each finding with its words" {
+  tab = open_with("DEAL\n1. Subject to clause 2, pay.\n2. Subject to clauses 1 and 9, stop.")
+  open_review(tab)
+  tab.click("Download as a memo")
+  expect tab.downloads().map(file => file.text()) == [
+    """
+      Review of priorities: DEAL
+
+      CIRCULAR PRIORITY: 1 over 2 over 1
+
+      2 yields to 1 and 9.
+        2: “Subject to clauses 1 and 9, stop.”
+
+      1 yields to 2.
+        1: “Subject to clause 2, pay.”
+
+      REFERENCES TO NOTHING
+
+      2 yields to 1 and 9. The contract has no clause 9.
+        2: “Subject to clauses 1 and 9, stop.”
+
+      """,
+  ]
+}
