@@ -52,6 +52,8 @@
 
 .trail { display: flex; flex-wrap: wrap; align-items: center; gap: 0.35rem; min-height: 1.6rem; margin-bottom: 0.6rem; color: var(--muted-foreground); }
 
+.missed { margin: 1.25rem 0 0; color: var(--muted-foreground); }
+
 .tag {
   display: inline-block;
   width: auto;
@@ -97,7 +99,7 @@ blockquote::after { content: "”"; }
 .words.mentions { color: inherit; background: none; border-bottom: 1.5px dotted var(--ink); }
 .words.broken { color: var(--ink); background: var(--wash); border-bottom: 2px dashed var(--ink); }
 
-.clause-list [role="listbox"], .clause-list[role="listbox"] { max-height: 18rem; overflow: auto; }
+.floating-panel [role="listbox"], .floating-panel[role="listbox"] { max-height: 18rem; overflow: auto; }
 
 .text-dialog { width: min(52rem, 100vw - 2rem); max-width: none; }
 .text-dialog textarea { width: 100%; height: 48dvh; max-height: none; font: 1rem/1.5 var(--font-serif); field-sizing: fixed; }

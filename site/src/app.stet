@@ -3,9 +3,11 @@ import icons { Icon }
 import extra/panes { Pane, Panes }
 import widgets/toasts
 import widgets/tooltips
+import ./correcting
 import ./desk
 import ./views/inspector { Inspector }
 import ./views/paper { Paper }
+import ./views/reading_dialog { ReadingDialog }
 import ./views/text_dialog { TextDialog }
 
 const layout = [
@@ -27,6 +29,7 @@ view Page() {
         }
       </Panes>
     </main>
+    if correcting.open is some(case) { <ReadingDialog case={case}/> }
     <toasts.ToastList/>
     <tooltips.Tooltips/>
   </div>

@@ -11,7 +11,7 @@ test "a pasted contract is shown whole, with each reference marked by its kind" 
   expect tab.texts(css(".block > p"))
     == ["Rent", "Pay, subject to clause 2.", "Despite clause 7, see clause 1.1."]
   expect tab.texts(css(".block .yields")) == ["subject to clause 2"]
-  expect tab.texts(css(".block .overrides.broken")) == ["Despite clause 7"]
+  expect tab.texts(css(".block .broken")) == ["Despite clause 7"]
   expect tab.texts(css(".block .mentions")) == ["clause 1.1"]
   tab.reload()
   expect tab.texts(css(".paper h2")) == ["LEASE"]

@@ -1,9 +1,10 @@
 // The contract that's open, which is kept in this browser.
 import storage
 import ./contract/contract { Contract }
-import ./contract/corrections { Draft }
+import ./contract/corrections { Anchor, Draft }
 import ./contract/review { Review }
 import ./contract/sample
+import ./reading/references { Reading }
 
 live saved = storage.slot("draft", Draft { text: sample.text })
 
@@ -21,3 +22,9 @@ pub fn set_text(text: Str) -> Int {
   @saved.set(next)
   before - next.corrections.size
 }
+
+pub fn correct(anchor: Anchor, reading: Reading) {
+  @saved.change(it => it.correct(anchor, reading))
+}
+
+pub fn forget(anchor: Anchor) { @saved.change(it => it.forget(anchor)) }

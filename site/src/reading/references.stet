@@ -14,6 +14,21 @@ pub data Reading {
 
 pub Reading is Json
 
+// A blanket names no clauses of its own, whatever was chosen before it was made one.
+pub fn Reading.settled(self) -> Reading {
+  if @is_blanket { Reading { ..self, targets: [] } } else { self }
+}
+
+// What stops a reading from being saved. A mention may name nothing, if it's of another document.
+pub fn Reading.problem(self) -> Text? {
+  if @subjects.is_empty() { return "Choose the clause that these words speak for." }
+  if @force != :mentions and @targets.is_empty() and not @is_blanket {
+    return "Choose the clauses that it refers to."
+  }
+
+  none
+}
+
 // Why a reading deserves a second look.
 pub table Doubt | explanation: Str {
   loose_cue     | "Words of priority come before this, but they seem to be about something else."

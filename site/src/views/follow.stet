@@ -1,5 +1,6 @@
 // The links of the clause at the center, as a drawing and then in the contract's own words.
 import ../contract/neighbors
+import ../correcting
 import ../desk
 import ../focus
 import ./diagram { Diagram }
@@ -31,6 +32,12 @@ pub view Follow() {
     title="Mentions, which rank nothing"
     links={neighbors.links_on(all, [:mentioned, :mentioning])}
   />
+  if not desk.contract.outline.words_of(center).is_empty() {
+    <p class="missed">
+      "Did the page miss something in {label}? "
+      <button class="link" on.click={correcting.begin_adding(center)}>"Add a link"</button>
+    </p>
+  }
 }
 
 view Links(title: Str, links: [Int]) {

@@ -38,6 +38,10 @@
 
 .block.central { background: var(--selected); box-shadow: inset 3px 0 var(--primary); }
 
+.block .words { cursor: pointer; }
+.block .words:hover { background: color-mix(in oklab, var(--ink) 22%, var(--sheet)); }
+.words.added { margin-left: 0.4em; font: 0.78rem var(--font-sans); }
+
 .clause-number {
   justify-self: start;
   width: auto;

@@ -1,10 +1,11 @@
 // The contract itself, with its references marked.
 import ../contract/contract
 import ../contract/pieces { Block }
+import ../correcting
 import ../desk
 import ../focus
 import ../rules/standings { Standing }
-import ./parts { force_class }
+import ./parts { link_class }
 
 pub view Paper() {
   live blocks = pieces.blocks(desk.contract)
@@ -86,14 +87,20 @@ table note_for(standing: Standing) -> (Literal, Str, Str)? {
   :unranked => none
 }
 
+// A real button can't break across lines, so this is a span that acts as one.
 view Marked(link: Int, words: Str) {
   reading = (desk.contract.links.get(link) else return).reading
 
   <span
-    class="words {force_class(reading.force)}"
-    class.broken={not desk.review.missing_from(link).is_empty()}
-    data-tip={contract.summary(reading)}
+    class="words {link_class(link)}"
+    class.added={words.is_empty()}
+    role="button"
+    tabindex="0"
+    data-tip="{contract.summary(reading)}. Click to correct."
+    on.click={correcting.begin(link)}
+    on.keydown.enter.prevent={correcting.begin(link)}
+    on.keydown.space.prevent={correcting.begin(link)}
   >
-    {words}
+    if words.is_empty() { "added: {contract.summary(reading)}" } else { {words} }
   </span>
 }

@@ -1,5 +1,7 @@
 // Small pieces that several views share.
+import icons { Icon }
 import ../contract/contract
+import ../correcting
 import ../desk
 import ../focus
 import ../reading/outline { Extent }
@@ -54,6 +56,13 @@ pub view LinkCard(link: Int, children: view()) {
       <strong>{contract.summary(it.reading)}</strong>
       if it.origin != :found { <span class="badge">{it.origin.label}</span> }
       <span class="source">"in " <ClauseChip clause={it.reference.clause}/></span>
+      <button
+        class="ghost small"
+        aria-label="Correct {contract.summary(it.reading)}"
+        on.click={correcting.begin(link)}
+      >
+        <Icon name={icons.pencil}/>"Correct"
+      </button>
     </div>
     <Quote link={link}/>
     children()

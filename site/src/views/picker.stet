@@ -15,7 +15,6 @@ pub view ClausePicker(label: Str, chosen: Int?, on.pick: Int) {
       placeholder={if @title.is_empty() { "Number or words…" } else { @title }}
       mode={:auto_highlight}
       no_options="No such clause"
-      popup_class="clause-list"
       text={@typed else @title}
       options={@options}
       on.focus={@typed = ""}

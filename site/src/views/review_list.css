@@ -6,3 +6,4 @@
 .finding h3 { color: var(--destructive); }
 .finding.doubts h3 { color: inherit; }
 hgroup p { margin: 0; color: var(--muted-foreground); }
+.agree { justify-self: start; }

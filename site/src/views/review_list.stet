@@ -1,6 +1,7 @@
 // The review list: contradictions first, then references to nothing, then doubtful readings.
 import browser
 import icons { Icon }
+import ../contract/contract { summary }
 import ../contract/memo
 import ../desk
 import ./ladder { Ladder }
@@ -77,7 +78,17 @@ view Doubts() {
   if not desk.review.unsure.is_empty() {
     <Finding name="doubts" title="Readings to check" detail="The page is unsure of these.">
       for it in desk.review.unsure key it.link {
-        <LinkCard link={it.link}><p>{it.reason}</p></LinkCard>
+        link = desk.contract.links.get(it.link) else continue
+        <LinkCard link={it.link}>
+          <p>{it.reason}</p>
+          <button
+            class="small agree"
+            aria-label="Confirm {summary(link.reading)}"
+            on.click={desk.correct(link.anchor, link.reading)}
+          >
+            <Icon name={icons.check}/>"Confirm"
+          </button>
+        </LinkCard>
       }
     </Finding>
   }

@@ -1,0 +1,105 @@
+import test_tabs { BrowserTab, css, open_tab, role }
+import ../helpers { compare, open_review, open_with }
+
+with test_tabs
+
+fn choose(tab: BrowserTab, field: Str, label: Str) {
+  tab.type(role(:field, field), label)
+  tab.press("enter")
+}
+
+fn open_words(tab: BrowserTab, words: Str) { tab.click(css(".block .words", text: words)) }
+
+test "a mention that's corrected to a priority ranks its clauses, and is remembered" {
+  tab = open_tab("/")
+  expect compare(tab, "7.1", "2.1") == "Nothing ranks 7.1 against 2.1"
+  open_words(tab, "Without prejudice to clause 2.1")
+  tab.click("Yields to")
+  expect tab.texts(css(".preview")) == ["7.1 yields to 2.1."]
+  tab.click("Save reading")
+  expect tab.texts(css(".verdict h2")) == ["2.1 prevails over 7.1"]
+  expect tab.texts(css(".ladder .badge")) == ["Corrected"]
+
+  tab.reload()
+  expect compare(tab, "7.1", "2.1") == "2.1 prevails over 7.1"
+  tab.click("Correct 7.1 yields to 2.1")
+  tab.click("Back to the page’s reading")
+  expect tab.texts(css(".verdict h2")) == ["Nothing ranks 7.1 against 2.1"]
+}
+
+test "each thing on the review list can be settled by a correction" {
+  tab = open_tab("/")
+  open_review(tab)
+  tab.click("Correct 6.4 overrides every other clause")
+  choose(tab, "Except", "4")
+  tab.click("Save reading")
+  expect tab.texts(css(".review-top h2")) == ["2 things to settle"]
+
+  tab.click("Correct 7.2 yields to 3.2")
+  tab.click("Only mentions")
+  tab.click("Save reading")
+  expect tab.texts(css(".review-top h2")) == ["1 thing to settle"]
+
+  tab.click("Correct 5.2 yields to 5.4")
+  expect tab.texts(css("dialog .chip")) == ["5.2 ×", "5.4 (missing) ×"]
+  tab.click(css("dialog .chip:has(.danger) .chip-remove"))
+  expect tab.is_disabled("Save reading") and tab.is_visible("Choose the clauses that it refers to.")
+  choose(tab, "These clauses", "5.1")
+  tab.click("Save reading")
+  expect tab.texts(css(".review-top h2")) == ["Nothing to settle"]
+
+  tab.click("Confirm 1.2 mentions 8.1")
+  expect tab.texts(css(".doubts strong")) == ["7.1 mentions 2.1"]
+  expect compare(tab, "6.4", "4.2") == "4.2 prevails over 6.4"
+}
+
+test "a form that's cancelled changes nothing, and starts afresh" {
+  tab = open_tab("/")
+  open_words(tab, "Despite clause 6.1")
+  tab.click("Only mentions")
+  tab.click("Every other clause")
+  tab.press("escape")
+  open_words(tab, "Despite clause 6.1")
+  expect tab.texts(css(".preview")) == ["6.2 overrides 6.1."]
+}
+
+test "a link that the page missed can be added to one sentence, and removed" {
+  tab = open_with("1. The cap is £5.\n2. Fraud is different. The cap is no bar to a claim for it.")
+  tab.click("Follow 2")
+  tab.click("Add a link")
+  tab.click("The cap is no bar to a claim for it.")
+  tab.click("Overrides")
+  choose(tab, "These clauses", "1")
+  tab.click("Save reading")
+  expect compare(tab, "1", "2") == "2 prevails over 1"
+  expect tab.texts(css(".ladder blockquote")) == ["The cap is no bar to a claim for it."]
+
+  open_words(tab, "added: 2 overrides 1")
+  tab.click("Remove this link")
+  expect tab.texts(css(".verdict h2")) == ["Nothing ranks 1 against 2"]
+}
+
+test "editing a sentence drops its correction and says so, but keeps the others" {
+  text = "1. Pay now.\n2. See clause 1 first.\n3. See clause 2 next."
+  tab = open_with(text)
+  for words in ["clause 1", "clause 2"] {
+    open_words(tab, words)
+    tab.click("Overrides")
+    tab.click("Save reading")
+  }
+
+  tab.click("Edit text")
+  tab.type("Contract text", text.replace("first", "later"))
+  tab.click("Read it")
+  expect tab.is_visible("1 correction went with the wording that changed.")
+  expect tab.texts(css(".block .overrides.words")) == ["clause 2"]
+}
+
+test "two tabs' corrections are both kept, even with a form open in each" {
+  (tab, other) = (open_tab("/"), open_tab("/"))
+  open_words(tab, "Despite clause 6.1")
+  open_words(other, "Notwithstanding clause 3.1")
+  for it in [tab, other] { it.click("Only mentions") }
+  for it in [tab, other] { it.click("Save reading") }
+  for it in [tab, other] { expect it.count(css(".block .overrides.words")) == 2 }
+}
