@@ -48,6 +48,24 @@ view TopBar() {
       </p>
     }
     <div class="row end">
+      <button
+        class="ghost icon"
+        aria-label="Undo"
+        data-tip="Undo"
+        disabled={not desk.can_undo}
+        on.click={desk.undo_change()}
+      >
+        <Icon name={icons.undo_2}/>
+      </button>
+      <button
+        class="ghost icon"
+        aria-label="Redo"
+        data-tip="Redo"
+        disabled={not desk.can_redo}
+        on.click={desk.redo_change()}
+      >
+        <Icon name={icons.redo_2}/>
+      </button>
       <button class="ghost" aria-label="Edit text" on.click={@writing = :same_contract}>
         <Icon name={icons.pencil}/><span class="wide-only">"Edit text"</span>
       </button>

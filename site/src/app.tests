@@ -1,5 +1,5 @@
-import test_tabs { css, open_tab, role }
-import ./helpers { open_with }
+import test_tabs { css, open_tab }
+import ./helpers { compare, open_with, paste_contract }
 
 with test_tabs
 
@@ -48,4 +48,36 @@ test "the sample can be brought back" {
   tab.click("Use the sample")
   tab.click("Read it")
   expect tab.texts(css(".paper h2")) == ["MANAGED HOSTING AGREEMENT"]
+}
+
+test "undo brings back a contract that was replaced, with its corrections" {
+  tab = open_tab("/")
+  expect tab.is_disabled("Undo") and tab.is_disabled("Redo")
+  tab.click("Correct 6.2 overrides 6.1")
+  tab.click("Only mentions")
+  tab.click("Save reading")
+  paste_contract(tab, "1. Pay.")
+  tab.click("Undo")
+  expect compare(tab, "6.1", "6.2") == "Nothing ranks 6.1 against 6.2"
+  tab.click("Undo")
+  expect tab.texts(css(".verdict h2")) == ["6.2 prevails over 6.1"] and tab.is_disabled("Undo")
+  tab.click("Redo")
+  tab.click("Redo")
+  expect tab.texts(css(".paper h2")) == ["Untitled contract"] and tab.count(css(".verdict")) == 0
+}
+
+test "undo can't erase what another tab has done" {
+  tab = open_with("1. Mine.")
+  paste_contract(open_tab("/"), "THEIRS\n1. Theirs.")
+  expect tab.texts(css(".paper h2")) == ["THEIRS"] and tab.is_disabled("Undo")
+}
+
+test "a contract that the browser can't save can still be read and corrected" {
+  tab = open_tab("/")
+  tab.set_storage_full(true)
+  paste_contract(tab, "1. Pay now.\n2. Despite clause 1, wait.")
+  tab.click("Correct 2 overrides 1")
+  tab.click("Yields to")
+  tab.click("Save reading")
+  expect compare(tab, "1", "2") == "1 prevails over 2"
 }

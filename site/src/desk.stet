@@ -1,30 +1,64 @@
 // The contract that's open, which is kept in this browser.
 import storage
+import extra/undo
 import ./contract/contract { Contract }
 import ./contract/corrections { Anchor, Draft }
 import ./contract/review { Review }
 import ./contract/sample
 import ./reading/references { Reading }
 
-live saved = storage.slot("draft", Draft { text: sample.text })
+var history = undo.History<Draft>.new(max_steps: 100)
+
+// Undoing past another tab's change would erase it.
+live saved = storage.slot("draft", Draft { text: sample.text }, on.outside_change: @history.clear())
 
 pub live draft = @saved.value
 pub live contract = Contract(@draft)
 pub live review = Review(@contract)
 pub live is_sample = @draft.text == sample.text
+pub live can_undo = @history.can_undo()
+pub live can_redo = @history.can_redo()
 
 // Corrections to sentences that are no longer there are dropped. This returns how many those were.
 pub fn set_text(text: Str) -> Int {
-  var next = Draft { ..@draft, text }
+  var next = Draft { ..newest(), text }
   read = Contract(next)
   before = next.corrections.size
   next.corrections.retain(correction => read.link_at(correction.anchor) is not none)
-  @saved.set(next)
+  save(next)
   before - next.corrections.size
 }
 
 pub fn correct(anchor: Anchor, reading: Reading) {
-  @saved.change(it => it.correct(anchor, reading))
+  var next = newest()
+  next.correct(anchor, reading)
+  save(next)
 }
 
-pub fn forget(anchor: Anchor) { @saved.change(it => it.forget(anchor)) }
+pub fn forget(anchor: Anchor) {
+  var next = newest()
+  next.forget(anchor)
+  save(next)
+}
+
+pub fn undo_change() {
+  var next = newest()
+  if @history.undo(edit next) { @saved.set(next) }
+}
+
+pub fn redo_change() {
+  var next = newest()
+  if @history.redo(edit next) { @saved.set(next) }
+}
+
+// Another tab may have saved a moment ago, and this one not have heard yet.
+fn newest() -> Draft {
+  @saved.read_again()
+  @draft
+}
+
+fn save(next: Draft) {
+  if next == @draft { return }
+  @history.record(@draft)
+  @saved.set(next)
+}
