@@ -21,6 +21,7 @@ pub table Tab | label: Str {
   follow      | "Follow"
   compare     | "Compare"
   review      | "Review"
+  all_links   | "All links"
 }
 
 pub var tab = Tab.follow

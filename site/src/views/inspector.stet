@@ -2,6 +2,7 @@
 import widgets/tabs
 import ../desk
 import ../focus { Tab }
+import ./all_links { AllLinks }
 import ./compare { Compare }
 import ./follow { Follow }
 import ./review_list { ReviewList }
@@ -27,6 +28,7 @@ pub view Inspector() {
         :follow => <Follow/>
         :compare => <Compare/>
         :review => <ReviewList/>
+        :all_links => <AllLinks/>
       }
     </tabs.Panel>
   </div>

@@ -13,6 +13,12 @@ pub table force_class(force: Force) -> Literal {
   :mentions  => "mentions"
 }
 
+pub table force_label(force: Force) -> Str {
+  :yields    => "Yields to"
+  :overrides => "Overrides"
+  :mentions  => "Only mentions"
+}
+
 // A link that leads to a missing clause is marked as that, whatever its force.
 pub fn link_class(link: Int) -> Literal {
   is_broken = not desk.review.missing_from(link).is_empty()

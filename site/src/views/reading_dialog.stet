@@ -7,7 +7,7 @@ import ../correcting { Case }
 import ../desk
 import ../reading/references { Reading }
 import ../rules/priority { Force }
-import ./parts { Quote, force_class }
+import ./parts { Quote, force_class, force_label }
 
 pub view ReadingDialog(case: Case) {
   var reading = copy case.reading
@@ -63,12 +63,6 @@ pub view ReadingDialog(case: Case) {
       </button>
     </footer>
   </dialog.AlertDialog>
-}
-
-table force_label(force: Force) -> Str {
-  :yields    => "Yields to"
-  :overrides => "Overrides"
-  :mentions  => "Only mentions"
 }
 
 view ReadingFields(edit reading: Reading) {
