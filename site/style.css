@@ -101,6 +101,20 @@ blockquote::after { content: "”"; }
 
 .floating-panel [role="listbox"], .floating-panel[role="listbox"] { max-height: 18rem; overflow: auto; }
 
+@media (width < 820px) {
+  .top-bar { gap: 0.5rem; padding-inline: 0.6rem; }
+  .inspector-tabs { padding-inline: 0.75rem; }
+  .panel { padding-inline: 0.75rem; }
+  .panel:has(> .paper-pane) { padding: 0; }
+  .paper-pane { padding: 0.5rem; }
+}
+
+@media (width < 480px) {
+  .top-bar h1 { font-size: 1.05rem; }
+  .top-bar .row { --gap: 0; }
+  .sign { display: none; }
+}
+
 .text-dialog { width: min(52rem, 100vw - 2rem); max-width: none; }
 .text-dialog textarea { width: 100%; height: 48dvh; max-height: none; font: 1rem/1.5 var(--font-serif); field-sizing: fixed; }
 .text-dialog [role="status"] { min-height: 1.5em; }

@@ -81,3 +81,34 @@ test "a contract that the browser can't save can still be read and corrected" {
   tab.click("Save reading")
   expect compare(tab, "1", "2") == "1 prevails over 2"
 }
+
+test "the outline marks the clauses with something to settle, and leads to them" {
+  tab = open_tab("/")
+  tab.resize(1400, 900)
+  expect tab.texts(css(".contents .entry:has(+ .dot)")) == [
+    "3 Fees",
+    "4 Data",
+    "5 Intellectual Property",
+    "6 Liability",
+    "6.4 Excluded Losses",
+    "7 Termination",
+  ]
+  tab.click(css(".entry", text: "6.3 Refunds"))
+  expect tab.texts(css(".node.center b")) == ["6.3"]
+}
+
+test "on a phone the contract is a tab, and every tab fits" {
+  tab = open_tab("/")
+  tab.resize(390, 800)
+  for name in ["Follow", "Compare", "Review", "All links", "Contract"] {
+    tab.click(css("[role=tab]", showing: name))
+    expect not tab.overflows_horizontally(css("html"))
+      and not tab.overflows_horizontally(css(".panel"))
+  }
+
+  tab.click("Follow 3.2")
+  expect tab.texts(css(".node.center b")) == ["3.2"]
+  tab.click(css("[role=tab]", showing: "Contract"))
+  tab.resize(1000, 800)
+  expect tab.count(css(".paper")) == 1 and tab.texts(css(".node.center b")) == ["3.2"]
+}

@@ -2,6 +2,7 @@
 import ./contract/neighbors
 import ./desk
 import ./rules/standings { Standing }
+import ./screen
 
 // A clause that was chosen, which can be found again after the text has been edited.
 data Bookmark { clause: Int, label: Text }
@@ -18,15 +19,20 @@ fn find(mark: Bookmark) -> Int? {
 }
 
 pub table Tab | label: Str {
+  contract    | "Contract"
   follow      | "Follow"
   compare     | "Compare"
   review      | "Review"
   all_links   | "All links"
 }
 
-pub var tab = Tab.follow
+var chosen_tab = Tab.follow
 
-pub fn show(next: Tab) { @tab = next }
+// The contract is a tab only where there's no room for it beside the others.
+pub live tabs = Tab.all.filter(it => it != :contract or screen.room == :narrow)
+pub live tab = if @tabs.has(@chosen_tab) { @chosen_tab } else { Tab.follow }
+
+pub fn show(next: Tab) { @chosen_tab = next }
 
 const longest_trail = 6
 
@@ -50,7 +56,7 @@ pub live around: List<Standing> = if @center is some(clause) {
 pub fn follow(clause: Int) {
   kept = copy @trail[..(@trail.find(clause) else @trail.size)]
   @visited = (kept[max(kept.size + 1 - longest_trail, 0)..] + [clause]).map(it => bookmark(it))
-  @tab = :follow
+  @chosen_tab = :follow
   Window.scroll_into_view("clause-{clause}")
 }
 
@@ -69,7 +75,7 @@ pub fn choose_second(clause: Int) {
 }
 
 pub fn compare(one: Int, other: Int) {
-  (@first_chosen, @second_chosen, @tab) = (bookmark(one), bookmark(other), :compare)
+  (@first_chosen, @second_chosen, @chosen_tab) = (bookmark(one), bookmark(other), :compare)
 }
 
 // Whether the open tab is about this clause.
@@ -78,5 +84,6 @@ pub fn is_chosen(clause: Int) -> Bool {
 }
 
 pub fn start_over() {
-  (@visited, @first_chosen, @second_chosen, @tab) = ([], none, none, :follow)
+  (@visited, @first_chosen, @second_chosen, @chosen_tab) = ([], none, none, :follow)
+  Window.scroll("paper", 0, 0)
 }

@@ -33,10 +33,15 @@ pub fn Review.new(contract: Contract) -> Review {
 // However many rivals there are, they're one thing to settle.
 pub fn Review.problem_count(self) -> Int { min(@rivals.size, 1) + @circles.size + @dead_ends.size }
 
+fn Review.contradicted(self) -> List<Int> {
+  @rivals.map(rival => rival.link) + @circles.flat_map(circle => circle.map(step => step.wording))
+}
+
 // Whether the link is quoted in a conflict or a circle.
-pub fn Review.contradicts(self, link: Int) -> Bool {
-  @rivals.any(rival => rival.link == link)
-    or @circles.any(circle => circle.any(step => step.wording == link))
+pub fn Review.contradicts(self, link: Int) -> Bool { @contradicted().has(link) }
+
+pub fn Review.problem_links(self) -> List<Int> {
+  @contradicted() + @dead_ends.map(dead_end => dead_end.link)
 }
 
 pub fn Review.missing_from(self, link: Int) -> List<Text> {

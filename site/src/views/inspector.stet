@@ -1,10 +1,11 @@
 // The tabs beside the contract.
 import widgets/tabs
 import ../desk
-import ../focus { Tab }
+import ../focus
 import ./all_links { AllLinks }
 import ./compare { Compare }
 import ./follow { Follow }
+import ./paper { Paper }
 import ./review_list { ReviewList }
 
 pub view Inspector() {
@@ -13,7 +14,7 @@ pub view Inspector() {
       id="views"
       class="inspector-tabs"
       aria-label="Views"
-      items={Tab.all}
+      items={focus.tabs}
       selected={focus.tab}
       on.select={focus.show(value)}
     >
@@ -25,6 +26,7 @@ pub view Inspector() {
     </tabs.Tabs>
     <tabs.Panel id="views" class="panel" key={focus.tab}>
       match focus.tab {
+        :contract => <Paper/>
         :follow => <Follow/>
         :compare => <Compare/>
         :review => <ReviewList/>

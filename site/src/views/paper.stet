@@ -5,26 +5,36 @@ import ../correcting
 import ../desk
 import ../focus
 import ../rules/standings { Standing }
+import ../screen
 import ./parts { link_class }
 
 pub view Paper() {
   live blocks = pieces.blocks(desk.contract)
 
-  <article class="paper" aria-label="Contract">
-    <header>
-      <h2>{desk.contract.outline.title()}</h2>
-      for i, line in desk.contract.outline.front key i {
-        if i > 0 { <p>{desk.contract.outline.quote(line)}</p> }
-      }
-    </header>
-    <p class="legend">
-      <span class="words yields">"yields"</span>
-      <span class="words overrides">"overrides"</span>
-      <span class="words mentions">"only mentions"</span>
-      <span class="words broken">"refers to nothing"</span>
-    </p>
-    for i, block in @blocks key i { <ClauseBlock block={block}/> }
-  </article>
+  // On a phone the contract is a tab, which should open where its reader was.
+  task return_to_center {
+    if screen.room == :narrow and focus.trail.size > 1 and focus.center is some(clause) {
+      Window.scroll_to("clause-{clause}")
+    }
+  }
+
+  <div id="paper" class="paper-pane">
+    <article class="paper" aria-label="Contract">
+      <header>
+        <h2>{desk.contract.outline.title()}</h2>
+        for i, line in desk.contract.outline.front key i {
+          if i > 0 { <p>{desk.contract.outline.quote(line)}</p> }
+        }
+      </header>
+      <p class="legend">
+        <span class="words yields">"yields"</span>
+        <span class="words overrides">"overrides"</span>
+        <span class="words mentions">"only mentions"</span>
+        <span class="words broken">"refers to nothing"</span>
+      </p>
+      for i, block in @blocks key i { <ClauseBlock block={block}/> }
+    </article>
+  </div>
 }
 
 view ClauseBlock(block: Block) {
@@ -59,7 +69,7 @@ view ClauseBlock(block: Block) {
         }
       }
     </p>
-    if is_first and focus.tab == :follow { <StandingNote clause={index}/> }
+    if is_first and focus.tab is :contract | :follow { <StandingNote clause={index}/> }
   </div>
 }
 
