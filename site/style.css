@@ -46,6 +46,8 @@
 .inspector-tabs { flex: none; padding: 0.3rem 1.25rem 0; }
 .panel { flex: 1; min-height: 0; margin: 0; padding: 1rem 1.25rem 3rem; overflow: auto; }
 
+#panel-top { scroll-margin-top: 2rem; }
+
 .group { display: grid; grid-template-columns: minmax(0, 1fr); gap: 0.6rem; margin-top: 1.5rem; }
 .group h3 { margin: 0; font: 600 1.1rem var(--font-serif); }
 .group > p { margin: 0; }
@@ -77,9 +79,10 @@ button.tag:hover { color: var(--primary-foreground); background: var(--primary);
 }
 .link-card > p { margin: 0; font-size: 0.9rem; }
 .link-card > p:not(.danger) { color: var(--muted-foreground); }
-.card-top { display: flex; flex-wrap: wrap; align-items: center; gap: 0.2rem 0.5rem; }
+.card-top { display: flex; align-items: center; gap: 0.4rem; }
+.card-top > button { flex: none; margin-inline-end: -0.4rem; }
 .card-top strong { color: var(--ink); }
-.source { margin-inline-start: auto; font-size: 0.85rem; color: var(--muted-foreground); }
+.source { margin-inline-start: auto; white-space: nowrap; font-size: 0.85rem; color: var(--muted-foreground); }
 
 blockquote { margin: 0; padding: 0; font: 1rem/1.55 var(--font-serif); color: var(--foreground); overflow-wrap: break-word; border: none; }
 blockquote::before { content: "“"; }

@@ -58,6 +58,7 @@ pub fn follow(clause: Int) {
   @visited = (kept[max(kept.size + 1 - longest_trail, 0)..] + [clause]).map(it => bookmark(it))
   @chosen_tab = :follow
   Window.scroll_into_view("clause-{clause}")
+  Window.scroll_into_view("panel-top")
 }
 
 var first_chosen: Bookmark? = none
@@ -76,6 +77,7 @@ pub fn choose_second(clause: Int) {
 
 pub fn compare(one: Int, other: Int) {
   (@first_chosen, @second_chosen, @chosen_tab) = (bookmark(one), bookmark(other), :compare)
+  Window.scroll_into_view("panel-top")
 }
 
 // Whether the open tab is about this clause.

@@ -12,8 +12,7 @@ data Row { link: Int, place: Int, clause: Text, words: Text, kind: Text, refers_
 Row is fields.Fields
 
 const columns = [
-  data_table.column("place", "In", searchable: false, also_shows: ["clause"]),
-  data_table.column("words", "Words"),
+  data_table.column("words", "Words", also_shows: ["clause"]),
   data_table.column("kind", "Read as", filter: true, also_shows: ["refers_to"]),
 ]
 
@@ -49,10 +48,10 @@ pub view AllLinks() {
     cards={false}
   >
     view cell(row, field) {
-      match field {
-        "place" => <ClauseChip clause={row.place}/>
-        "words" => <span class="written">{row.words}</span>
-        else => <ReadAs row={row}/>
+      if field == "words" {
+        <div class="written"><ClauseChip clause={row.place}/>" {row.words}"</div>
+      } else {
+        <ReadAs row={row}/>
       }
     }
   </data_table.Table>

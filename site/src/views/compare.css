@@ -8,3 +8,6 @@
 .verdict p { margin: 0.2rem 0 0; }
 
 .differences button { justify-self: start; }
+
+.both { display: grid; grid-template-columns: repeat(2, minmax(0, 1fr)); gap: 1.25rem; }
+.both p { margin: 0.3rem 0 0; font: 0.95rem/1.5 var(--font-serif); overflow-wrap: break-word; }

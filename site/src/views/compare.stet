@@ -5,11 +5,11 @@ import ../desk
 import ../focus
 import ../rules/chains { Chain }
 import ./ladder { Ladder }
-import ./parts { LinkCard }
+import ./parts { ClauseChip, LinkCard }
 import ./picker { ClausePicker }
 
 pub view Compare() {
-  <div class="pickers">
+  <div id="panel-top" class="pickers">
     <ClausePicker label="First clause" chosen={focus.first} on.pick={focus.choose_first(value)}/>
     <span class="muted">"against"</span>
     <ClausePicker label="Second clause" chosen={focus.second} on.pick={focus.choose_second(value)}/>
@@ -45,6 +45,25 @@ view Outcome(first: Int, second: Int) {
   }
   <Differences first={first} second={second}/>
   <Asides first={first} second={second}/>
+  <section class="group">
+    <h3>"The two clauses"</h3>
+    <div class="both"><ClauseText clause={first}/><ClauseText clause={second}/></div>
+  </section>
+}
+
+view ClauseText(clause: Int) {
+  outline = desk.contract.outline
+  parts = (desk.contract.spans.get(clause) else return).end - clause - 1
+
+  <div>
+    <ClauseChip clause={clause}/>" "<b>{outline.clauses[clause].heading}</b>
+    for i, paragraph in outline.paragraphs key i {
+      if paragraph.clause == clause { <p>{outline.quote(paragraph.extent)}</p> }
+    }
+    if parts > 0 {
+      <small class="muted">"It has {parts.with_noun("subclause")}."</small>
+    }
+  </div>
 }
 
 view Prevails(upper: Str, lower: Str, chain: Chain) {

@@ -32,6 +32,10 @@ test "two clauses that each override everything are a conflict, in their exact w
 test "a mention is shown, and ranks nothing" {
   tab = open_tab("/")
   expect compare(tab, "6.2", "5.1") == "Nothing ranks 6.2 against 5.1"
+  expect tab.texts(css(".both p")) == [
+    "Despite clause 6.1, the Supplier’s liability under clause 5.1 is limited to £2,000,000.",
+    "The Supplier shall indemnify the Customer against any claim that the Services infringe a third party’s rights.",
+  ]
   expect tab.texts(css(".asides strong")) == ["6.2 mentions 5.1"]
   expect tab.is_visible("A mere mention never establishes priority.")
 }
@@ -39,6 +43,7 @@ test "a mention is shown, and ranks nothing" {
 test "a subclause that's excepted is pointed out, and isn't ranked" {
   tab = open_tab("/")
   expect compare(tab, "2.2", "6") == "6 prevails over 2.2"
+  expect tab.texts(css(".both small")) == ["It has 6 subclauses."]
   expect tab.texts(css(".differences button")) == ["Nothing ranks 2.2 against 6.3"]
   tab.click("Nothing ranks 2.2 against 6.3")
   expect tab.texts(css(".verdict h2")) == ["Nothing ranks 2.2 against 6.3"]

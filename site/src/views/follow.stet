@@ -11,7 +11,7 @@ pub view Follow() {
   label = desk.contract.label(center)
   all = neighbors.of(desk.contract, center)
 
-  <nav class="trail" aria-label="Clauses followed">
+  <nav id="panel-top" class="trail" aria-label="Clauses followed">
     if focus.trail.size == 1 {
       "Choose any clause’s number to put it at the center."
     } else {
