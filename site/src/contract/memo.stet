@@ -13,12 +13,23 @@ pub fn rivalry_note(contract: Contract, rival: Rival) -> Text {
   "Conflicts with {listed(others)}."
 }
 
-pub fn dead_end_note(dead_end: DeadEnd) -> Text {
+pub fn dead_end_note(contract: Contract, dead_end: DeadEnd) -> Text {
   match dead_end.missing {
     [] => "This leads to no clause but its own."
-    [label] => "The contract has no {named(label)}."
+    [label] => running_item_note(contract, label) else "The contract has no {named(label)}."
     else => "The contract has none of {listed(dead_end.missing)}."
   }
+}
+
+// An "(a)" in the middle of a sentence isn't made a clause, but it would be wrong to call it
+// absent.
+fn running_item_note(contract: Contract, label: Str) -> Text? {
+  (owner, some(item)) = label.cut_last('(') else return none
+  if not contract.outline.words_of(try contract.outline.find(owner)).contains("({item}") {
+    return none
+  }
+
+  "The ({item} in {owner} is in running text. To rank it, edit the text so that it begins a line."
 }
 
 fn named(label: Str) -> Text {
@@ -38,7 +49,9 @@ pub fn write(contract: Contract, review: Review) -> Text {
   }
 
   if not review.dead_ends.is_empty() { parts.push("REFERENCES TO NOTHING") }
-  for it in review.dead_ends { parts.push(entry(contract, it.link, dead_end_note(it))) }
+  for it in review.dead_ends {
+    parts.push(entry(contract, it.link, dead_end_note(contract, it)))
+  }
 
   if review.problem_count() == 0 {
     parts.push("No contradictions or references to nothing were found.")

@@ -22,6 +22,17 @@ pub fn with_plain_spaces(text: Str) -> Text {
   plain
 }
 
+// Drops the marks that make a line a heading or bold in Markdown, which would hide its number.
+pub fn without_markdown(text: Str) -> Text {
+  text.lines()
+    .map(line => {
+      unheaded = if line.starts_with("#") { line.trim_start_chars(ascii_set("# ")) } else { line }
+      is_bold = unheaded.starts_with("**") and not unheaded.starts_with("***")
+      if is_bold { unheaded[2..].replace_first("**", "") } else { "{unheaded}" }
+    })
+    .join("\n")
+}
+
 pub fn split(text: Str) -> List<Line> {
   var lines = List<Line>(), at = 0, follows_gap = true
   for raw in text.split('\n') {
@@ -99,7 +110,7 @@ pub fn is_heading(words: Str) -> Bool {
 // Splits "Payment Terms. The Customer shall…" into its heading and the rest.
 pub fn cut_heading(words: Str) -> (Str, Str)? {
   (heading, some(rest)) = words.cut_text(". ") else return none
-  if not is_heading(heading) or heading.words().list().size > 6 { return none }
+  if not is_heading(heading) or heading.has('.') or heading.words().list().size > 6 { return none }
   (heading, rest.trim_start())
 }
 

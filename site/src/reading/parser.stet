@@ -21,7 +21,7 @@ data Context {
 }
 
 pub fn parse(pasted: Str) -> Outline {
-  text = lines.with_plain_spaces(pasted)
+  text = lines.without_markdown(lines.with_plain_spaces(pasted))
   all = lines.split(text)
   var parser = Parser { outline: Outline { text: copy text }, is_wrapped: lines.are_wrapped(all) }
   body = lines.after_contents(all)
@@ -84,8 +84,9 @@ fn Parser.begin(edit self, marked: Marked, context: Context) -> Bool {
       @begin_item(name, place)
     }
     :schedule(label) => {
+      is_sentence = lines.starts_in_lower_case(marked.rest) or lines.ends_with_stop(marked.rest)
       is_title =
-        not lines.starts_in_lower_case(marked.rest) and not lines.ends_with_stop(marked.rest)
+        not is_sentence or (context.follows_gap and lines.is_heading(marked.rest.trim_suffix(".")))
       if @open.is_empty() or context.is_mid_sentence or not is_title { return false }
       @open.clear()
       @push(label, label, :schedule)
@@ -102,7 +103,8 @@ fn Parser.takes_decimal(self, parts: [Int], form: Form, rest: Str, context: Cont
   is_next = numbers.comes_next(current, parts)
   starts_afresh = not context.is_mid_sentence and not lines.starts_in_lower_case(rest)
   match form {
-    :dotted => is_next or starts_afresh
+    :dotted =>
+      starts_afresh or (is_next and (parts.size > 1 or not lines.starts_in_lower_case(rest)))
     :named => starts_afresh and parts != current and (is_next or not rest.starts_with("("))
     :bare => starts_afresh and @takes_bare(parts[0] - (current.first() else 0), rest)
   }

@@ -79,6 +79,7 @@ test "a number that a line break left at the start of a line begins no clause" {
 }
 
 test "a sentence that begins with a clause's number begins no clause" {
+  expect labels("1. Pay 1) rent; and\n2) tax.") == "1"
   expect labels("1. One.\nClause 2 does not apply.\nSchedule 1 lists the fees.") == "1"
 }
 
@@ -96,6 +97,15 @@ test "words that close a list belong to the clause that has it" {
 
 test "spaces and line ends from a word processor are plain ones" {
   expect paragraphs("1.\u{a0}Pay £5.\r\n2.\tStop.") == ["1: Pay £5.", "2: Stop."]
+}
+
+test "Markdown's marks don't hide a number, and a redaction is left alone" {
+  expect paragraphs("## 1. Fees\n**1.1** Pay [***].") == ["1: ", "1.1: Pay [***]."]
+}
+
+test "an initial isn't the end of a heading, and a schedule's title may end in a stop" {
+  expect paragraphs("1. U.S. Users agree.") == ["1: U.S. Users agree."]
+  expect labels("1. One.\n\nEXHIBIT A -Form of Notice.") == "1 Exhibit A"
 }
 
 expect labels("") == "" and labels("No numbers here.\n(a) Not yet.") == ""

@@ -45,6 +45,7 @@ view Stretch(clause: Int) {
 
   <g
     class="stretch"
+    role="presentation"
     data-tip={desk.contract.outline.title_of(clause)}
     on.click={focus.follow(clause)}
   >
@@ -67,6 +68,7 @@ view Arcs(link: Int) {
 
   <g
     class="arcs {tone}"
+    role="presentation"
     data-tip={summary(it.reading)}
     on.click={focus.follow(it.reference.clause)}
   >

@@ -68,7 +68,9 @@ view DeadEnds() {
       detail="Renumbering often leaves these behind."
     >
       for it in desk.review.dead_ends key it.link {
-        <LinkCard link={it.link}><p class="danger">{memo.dead_end_note(it)}</p></LinkCard>
+        <LinkCard link={it.link}>
+          <p class="danger">{memo.dead_end_note(desk.contract, it)}</p>
+        </LinkCard>
       }
     </Finding>
   }

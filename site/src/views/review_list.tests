@@ -63,3 +63,12 @@ test "the memo has each finding with its words" {
       """,
   ]
 }
+
+test "an item in running text is told apart from one that isn't there" {
+  tab = open_with("1. Pay (a) rent and (b) tax.\n2. Despite clause 1(b), wait. See clause 1(c).")
+  open_review(tab)
+  expect tab.texts(css(".dead-ends .danger")) == [
+    "The (b) in 1 is in running text. To rank it, edit the text so that it begins a line.",
+    "The contract has no clause 1(c).",
+  ]
+}
