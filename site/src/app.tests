@@ -112,3 +112,23 @@ test "on a phone the contract is a tab, and every tab fits" {
   tab.resize(1000, 800)
   expect tab.count(css(".paper")) == 1 and tab.texts(css(".node.center b")) == ["3.2"]
 }
+
+test "the page survives whatever is clicked and typed" {
+  set_time_limit(120s)
+  tab = open_tab("/")
+  tab.run_random_steps(150)
+}
+
+test "a saved draft that has no clauses leaves every tab usable" {
+  tab = open_tab("/")
+  paste_contract(tab, "1. Pay.")
+  saved = tab.stored(:local, "draft") else panic("the draft is saved")
+  tab.store(:local, "draft", saved.replace("1. Pay.", ""))
+  for name in ["Compare", "Review", "All links", "Follow"] {
+    tab.click(css("[role=tab]", showing: name))
+  }
+
+  expect tab.count(css(".block")) == 0
+  paste_contract(tab, "1. Pay.")
+  expect tab.texts(css(".node.center b")) == ["1"]
+}
