@@ -14,6 +14,9 @@ pub fn differences(contract: Contract, first: Int, second: Int) -> List<Differen
   var found = List<Difference>()
   if one.has(second) or other.has(first) { return found }
 
+  // Each part of the first clause takes a search, so that should be the smaller of the two.
+  if one.end - first > other.end - second { return differences(contract, second, first) }
+
   rows =
     List.filled_by(one.end - first, offset => standings.standings(contract.ranking, first + offset))
   for a in first..one.end {

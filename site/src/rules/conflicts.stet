@@ -39,7 +39,6 @@ spec fn claims_over(wording: Wording, own: Span, other: Span) -> Bool {
     and wording.subjects == [own]
     and own.has(own.clause)
     and not own.has(other.clause)
-    and (every span in wording.targets { not span.has(own.clause) or span.clause <= own.clause })
     and every exception in wording.exceptions { not exception.has(other.clause) }
 }
 

@@ -45,6 +45,7 @@ test "a subclause that's excepted is pointed out, and isn't ranked" {
   expect compare(tab, "2.2", "6") == "6 prevails over 2.2"
   expect tab.texts(css(".both small")) == ["It has 6 subclauses."]
   expect tab.texts(css(".differences button")) == ["Nothing ranks 2.2 against 6.3"]
+  expect compare(tab, "6", "2.2") == "6 prevails over 2.2"
   tab.click("Nothing ranks 2.2 against 6.3")
   expect tab.texts(css(".verdict h2")) == ["Nothing ranks 2.2 against 6.3"]
   expect tab.is_visible("One of the two is expressly excepted.")

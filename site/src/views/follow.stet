@@ -13,7 +13,7 @@ pub view Follow() {
 
   <nav id="panel-top" class="trail" aria-label="Clauses followed">
     if focus.trail.size == 1 {
-      "Choose any clause’s number to put it at the center."
+      "Click a clause’s number to follow it, or marked words to correct them."
     } else {
       for i, clause in focus.trail key i {
         if i > 0 { <span aria-hidden="true">"›"</span> }

@@ -46,6 +46,7 @@ pub view TextDialog(is_new: Bool, on.close) {
       <p class="muted">
         "Each clause should begin a line with its number, such as 9, 9.1, (a) or Section 9. "
         "The text stays in this browser."
+        if is_new and not desk.is_sample { " It replaces the contract that’s open." }
       </p>
       <uploads.DropZone on.files={if value.first() is some(file) { open_file(file) }}>
         <textarea
