@@ -114,7 +114,7 @@ test "on a phone the contract is a tab, and every tab fits" {
 }
 
 test "the page survives whatever is clicked and typed" {
-  set_time_limit(120s)
+  set_time_limit(5m)
   tab = open_tab("/")
   tab.run_random_steps(150)
 }

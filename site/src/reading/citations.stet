@@ -40,7 +40,7 @@ const contract_words: List<Text> = [
 
 pub const excepting: List<Text> = [
   "other than", "except", "excepting", "excluding", "save", "apart from", "but not",
-  "but excluding", "with the exception of",
+  "and not", "but excluding", "not including", "with the exception of",
 ]
 
 // Reads a list of citations, and the exceptions that follow it.
@@ -170,7 +170,7 @@ fn read_one(here: Here, sentence: Sentence, at: Int, allows_bare: Bool, within: 
     return read_clauses(here, sentence, sentence.skip(at + 1, [".", "§"]), word, within)
   }
 
-  is_plainly_a_clause = sentence.kind_at(at) == :item or word.has('.') or word.has('(')
+  is_plainly_a_clause = word.has('.') or word.has('(') or sentence.at(at + 1) == ")"
   if allows_bare and is_plainly_a_clause and not is_amount(sentence, at) {
     return read_clauses(here, sentence, at, "clause", within)
   }

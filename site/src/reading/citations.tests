@@ -74,6 +74,7 @@ test "exceptions are read with the citation" {
     == "2, not 2.1(a), not 2.3 | , it"
   expect cited("this Agreement, except for 2.2") == "everything, not 2.2"
   expect cited("clause 2.1 (excluding paragraph (b))") == "2.1, not 2.1(b)"
+  expect cited("any other clause (not including 3)") == "everything, not 3"
   expect cited("clause 2, except in winter") == "2 | , except in winter"
 }
 

@@ -1,5 +1,5 @@
 // Finds the references in a contract, and takes a first view of what each means. It goes by set
-// phrases, so where it's unsure it reads a mention, which ranks nothing, and says that it's unsure.
+// phrases, and a reading that's a guess carries a doubt, which puts it on the review list.
 import ../rules/priority { Force, opposite }
 import ./citations { Citation }
 import ./cues { Cue }
@@ -74,7 +74,10 @@ fn Reader.with_carve_outs(self, reference: Reference, others: [Reference]) -> Re
 fn Reader.cued(self, at: Int) -> Found? {
   cue = try cues.read(@sentence, at)
   object = citations.read_object(@here, @sentence, cue.end) else return @loosely_cued(cue)
-  @found(at, object.end, @own(), cue, object)
+
+  // A verb has a subject, and here that's something other than a clause, such as "the Order Form".
+  doubt = if cues.is_verb(@sentence, at) { some(Doubt.unnamed) } else { cue.doubt }
+  @found(at, object.end, @own(), Cue { ..cue, doubt }, object)
 }
 
 const most_loose_words = 10
@@ -125,13 +128,8 @@ fn Reader.statement(self, at: Int) -> Found? {
   // "Clause 5 notwithstanding, …" is the usual phrase back to front.
   last = @sentence.after(subject.end, "to the contrary") else subject.end
   if @sentence.after(last, "notwithstanding ,") is not none {
-    return @found(
-      at,
-      last + 1,
-      @own(),
-      Cue { from: last, end: last + 1, force: :overrides },
-      subject,
-    )
+    cue = Cue { from: last, end: last + 1, force: :overrides }
+    return @found(at, cue.end, @own(), cue, subject)
   }
 
   // With no verb, as in "clause 4 subject to clause 5", the first number isn't the subject.
@@ -206,7 +204,7 @@ fn Reader.found(self, from: Int, end: Int, subject: Citation, cue: Cue, object: 
 
 // "Clause 4 is subject to this clause" is turned around, so that the clause with the words is the
 // subject wherever it can be. The whole contract is never the subject.
-pub fn reading_of(subject: Citation, force: Force, object: Citation) -> Reading? {
+fn reading_of(subject: Citation, force: Force, object: Citation) -> Reading? {
   if subject.is_outside or (subject.is_everything and object.labels.is_empty()) { return none }
   if object.is_own and subject.labels == object.labels and not subject.is_everything { return none }
 

@@ -65,6 +65,7 @@ test "a reading that's a guess says so" {
   expect readings("Without prejudice to clause 3, pay.") == ["2.2 mentions 3 (saving)"]
   expect readings("The indemnity is not subject to clause 3.") == ["2.2 overrides 3 (negated)"]
   expect readings("Clause 1 does not override clause 3.") == ["1 mentions 3 (negated)"]
+  expect readings("The Order Form prevails over clause 3.") == ["2.2 overrides 3 (unnamed)"]
   expect readings("Notwithstanding the foregoing, pay.") == ["2.2 overrides 2.1 (foregoing)"]
   expect readings("You must pay. Notwithstanding the foregoing, don't.") == []
 }
@@ -97,6 +98,11 @@ test "a sentence that settles a conflict ranks its two sides" {
   expect readings(
     "In any conflict between this clause and any other term of this Agreement, this clause prevails."
   ) == ["2.2 overrides all (tiebreak)"]
+  expect readings("If it conflicts with any other provision, this clause prevails.")
+    == ["2.2 overrides all (tiebreak)"]
+  expect readings("In the event of any conflict, this clause shall prevail.")
+    == ["2.2 overrides all (tiebreak)"]
+  expect readings("In the event of any conflict, this Agreement shall prevail.") == []
   expect readings("In the event of a conflict with clause 4, clause 4 controls.")
     == ["2.2 yields 4 (tiebreak)"]
   expect readings("Subject to clause 4, in a conflict between clauses 1 and 3, clause 1 governs.")

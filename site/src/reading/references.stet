@@ -35,6 +35,7 @@ pub table Doubt | explanation: Str {
   saving        | "Wording like this is sometimes meant to give priority, and sometimes isn’t."
   negated       | "The words are in the negative, so their direction is a guess."
   foregoing     | "This could mean more than the one clause before it."
+  unnamed       | "The sentence names no clause as the one that prevails or yields, so this one is assumed."
   tiebreak      | "The sentence settles a conflict, and its two sides were inferred."
 }
 

@@ -16,7 +16,7 @@ pub fn read(here: Here, sentence: Sentence) -> Tiebreak? {
   conflict = try sentence.tokens.find_where(token => conflict_words.has(token.text))
   var sides = Citation { end: 0 }, from = conflict, at = 0
   while at < sentence.tokens.size {
-    cited = citations.read(here, sentence, at) else {
+    cited = cited_at(here, sentence, at) else {
       at += 1
       continue
     }
@@ -24,6 +24,9 @@ pub fn read(here: Here, sentence: Sentence) -> Tiebreak? {
     verb = sentence.skip(cited.end, ["shall", "will"])
     if at > conflict and sentence.after_any(verb, cues.prevailing) is some(end) {
       if sentence.at(end) == "over" { return none }
+
+      // "In the event of conflict," names no side, and so means a conflict with anything.
+      if from == conflict and sentence.at(conflict + 1) == "," { sides.is_everything = true }
       is_implied = from == conflict and sentence.at(conflict + 1) == "with"
       loser = try loser_of(here, sides, cited, is_implied)
       return Tiebreak { from, verb, end, winner: cited, loser }
@@ -40,6 +43,14 @@ pub fn read(here: Here, sentence: Sentence) -> Tiebreak? {
   }
 
   none
+}
+
+fn cited_at(here: Here, sentence: Sentence, at: Int) -> Citation? {
+  if sentence.at(at) is "any" | "all" | "other" | "anything" {
+    return citations.read_object(here, sentence, at)
+  }
+
+  citations.read(here, sentence, at)
 }
 
 fn has_cue(sentence: Sentence, from: Int, to: Int) -> Bool {
