@@ -57,3 +57,14 @@ test "a contract with no references says so" {
   tab.click(role(:tab, "All links"))
   expect tab.is_visible("No references were found.")
 }
+
+test "the filter goes by the reading as it's been corrected" {
+  tab = open_with("1. Pay now.\n2. Despite clause 1, wait.\n3. See clause 1.\n4. See clause 2.")
+  tab.click(role(:tab, "All links"))
+  tab.click("3 mentions 1")
+  tab.click("Overrides")
+  tab.click("Save reading")
+  tab.click(css(".row button", showing: "Read as"))
+  tab.click("Overrides")
+  expect tab.texts(css(".read-as")) == ["2 overrides 1", "3 overrides 1"]
+}

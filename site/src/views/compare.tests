@@ -87,3 +87,16 @@ test "the same clause twice gets no verdict, and a new contract starts with none
   tab.click(role(:tab, "Compare"))
   expect tab.value("Second clause") == ""
 }
+
+test "subclauses are ranked even where their clauses aren't, each in its own direction" {
+  tab = open_with("""
+    1. One
+    1.1 Despite clause 2.1, pay.
+    1.2 Subject to clause 2.2, pay.
+    2. Two
+    2.1 It is capped.
+    2.2 It is late.
+    """)
+  expect compare(tab, "1", "2") == "Nothing ranks 1 against 2"
+  expect tab.texts(css(".differences button")) == ["1.1 prevails over 2.1", "2.2 prevails over 1.2"]
+}

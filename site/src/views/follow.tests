@@ -68,3 +68,12 @@ test "the center stays on its clause when an edit moves that, and moves on if it
     expect tab.texts(css(".node.center b")) == [center]
   }
 }
+
+test "each wire has its words and exceptions, and contradicted wording is pointed out" {
+  tab = open_tab("/")
+  tab.click("Follow 2.2")
+  expect tab.texts(css(".spoke small"))
+    == ["“subject to”, except 6.3", "“notwithstanding” all", "“notwithstanding” all"]
+  expect tab.texts(css(".link-card:has(.danger) strong"))
+    == ["4.2 overrides every other clause", "6.4 overrides every other clause"]
+}

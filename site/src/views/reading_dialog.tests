@@ -103,3 +103,13 @@ test "two tabs' corrections are both kept, even with a form open in each" {
   for it in [tab, other] { it.click("Save reading") }
   for it in [tab, other] { expect it.count(css(".block .overrides.words")) == 2 }
 }
+
+test "a reading that's made a blanket lets go of the clause that it named" {
+  tab = open_with("1. Pay now.\n2. Despite clause 9, wait.")
+  open_words(tab, "Despite clause 9")
+  tab.click("Every other clause")
+  tab.click("Save reading")
+  open_review(tab)
+  expect tab.texts(css(".review-top h2")) == ["Nothing to settle"]
+  expect compare(tab, "1", "2") == "2 prevails over 1"
+}

@@ -72,3 +72,20 @@ test "an item in running text is told apart from one that isn't there" {
     "The contract has no clause 1(c).",
   ]
 }
+
+test "the memo quotes rivals, and lists what's doubtful" {
+  tab = open_with("""
+    1. Despite anything else, pay.
+    2. This clause overrides everything. Without limiting clause 1, stop.
+    """)
+  open_review(tab)
+  tab.click("Download as a memo")
+  expect tab.downloads()[0].text().split_text("\n\n") == [
+    "Review of priorities: Untitled contract",
+    "CLAUSES THAT EACH CLAIM TO OVERRIDE EVERYTHING",
+    "1 overrides every other clause. Conflicts with 2.\n  1: “Despite anything else, pay.”",
+    "2 overrides every other clause. Conflicts with 1.\n  2: “This clause overrides everything.”",
+    "READINGS TO CHECK",
+    "2 mentions 1. Wording like this is sometimes meant to give priority, and sometimes isn’t.\n  2: “Without limiting clause 1, stop.”\n",
+  ]
+}
