@@ -43,15 +43,15 @@ button.node:hover { transform: translateY(-1px); box-shadow: 0 3px 10px #0002; }
 .broken .node { border-style: dashed; }
 .node.center {
   --ink: var(--primary-foreground);
-  width: 11rem;
-  max-width: 40vw;
+  width: 12rem;
+  max-width: 42vw;
   min-height: 4.2rem;
   color: var(--primary-foreground);
   background: var(--primary);
   border: none;
   box-shadow: 0 4px 14px #0003;
 }
-.node.center b { font-size: 1.25rem; }
+.node.center b { font-size: 1.15rem; }
 
 .wires svg { display: block; width: 100%; height: 2.6rem; overflow: visible; }
 .wires path { fill: none; stroke: var(--ink); stroke-width: 2; }

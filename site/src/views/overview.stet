@@ -14,11 +14,11 @@ const tallest = 84.0
 pub view Overview() {
   <figure>
     <svg viewBox="0 0 520 210" role="img" aria-label="Each priority, as an arc between two clauses">
-      for link, it in desk.contract.links key link {
-        if it.reading.force != :mentions { <Arcs link={link}/> }
-      }
       for clause, it in desk.contract.outline.clauses key clause {
         if it.depth == 0 { <Stretch clause={clause}/> }
+      }
+      for link, it in desk.contract.links key link {
+        if it.reading.force != :mentions { <Arcs link={link}/> }
       }
     </svg>
     <figcaption>

@@ -25,7 +25,7 @@
 
 .block {
   display: grid;
-  grid-template-columns: minmax(2.6rem, auto) minmax(0, 1fr) 5.4rem;
+  grid-template-columns: minmax(2.6rem, auto) minmax(0, 1fr) 6rem;
   column-gap: 0.4rem;
   align-items: baseline;
   padding: 0.25rem 0.5rem 0.25rem calc(0.25rem + clamp(0, var(--depth) - 1, 4) * 2rem);

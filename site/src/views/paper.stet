@@ -73,6 +73,8 @@ view ClauseBlock(block: Block) {
   </div>
 }
 
+const longest_in_margin = 6
+
 // Says in the margin how a clause stands against the central one, and leads to the reason.
 view StandingNote(clause: Int) {
   center = focus.center else return
@@ -86,7 +88,7 @@ view StandingNote(clause: Int) {
     data-tip="See why {own} {verb} {other}"
     on.click={focus.compare(clause, center)}
   >
-    "{sign} {other}"
+    if other.size <= longest_in_margin { "{sign} {other}" } else { "{sign} it" }
   </button>
 }
 
