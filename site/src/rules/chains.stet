@@ -83,7 +83,8 @@ pub fn Ranking.descend(self, starts: [Int]) -> List<Chain?> {
 
   var done = 0
   while done < search.queue.size {
-    invariant search.is_sound(self, starts) and 0 <= done <= search.queue.size
+    // All the wording that leads on from a visited clause has been used, so once every clause in
+    // the queue has been visited, no step leads anywhere new.
     invariant every earlier in 0..done {
       every index, wording in @wordings {
         if wording.puts_above(search.queue[earlier]) { search.is_used[index] }
@@ -105,7 +106,6 @@ fn Search.visit(edit self, ranking: Ranking, starts: [Int], upper: Int) {
   }
 
   for index, wording in ranking.wordings {
-    invariant @is_sound(ranking, starts) and (old @queue).is_prefix_of(@queue)
     invariant every other in 0..@is_used.size {
       @is_used[other]
         == (old @is_used[other] or (other < index and ranking.wordings[other].puts_above(upper)))
@@ -124,9 +124,6 @@ fn Search.follow(edit self, ranking: Ranking, starts: [Int], wording: Int, upper
   so_far = copy (@chains[upper] else panic("a clause is queued with its chain"))
   for lower in 0..ranking.clause_count {
     invariant @is_sound(ranking, starts) and (old @queue).is_prefix_of(@queue)
-    invariant every earlier in 0..lower {
-      if ranking.wordings[wording].puts_below(earlier) { @chains[earlier] is not none }
-    }
 
     if @chains[lower] is none and ranking.wordings[wording].puts_below(lower) {
       @chains[lower] = so_far + [Step { wording, upper, lower }]

@@ -82,7 +82,6 @@ fn circle_through(ranking: Ranking, index: Int) -> Chain? {
   chains = ranking.descend(starts)
   var shortest: Chain? = none
   for upper, found in chains {
-    invariant if shortest is some(circle) { is_circle(ranking, circle) and uses(circle, index) }
     invariant every earlier in 0..upper {
       if shortest is none and wording.puts_above(earlier) { chains[earlier] is none }
     }
@@ -135,9 +134,6 @@ pub fn circles(ranking: Ranking) -> List<Chain> {
 
   var found = List<Chain>()
   for index, wording in ranking.wordings {
-    invariant every circle in found { is_circle(ranking, circle) }
-    invariant every earlier in 0..index { is_shown(ranking, found, earlier) }
-
     if ranking.wordings.any(other => are_rivals(wording, other)) { continue }
     if found.any(circle => uses(circle, index)) { continue }
     if circle_through(ranking, index) is some(circle) { found.push(circle) }

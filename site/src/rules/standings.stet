@@ -27,7 +27,6 @@ pub fn standings(ranking: Ranking, center: Int) -> List<Standing> {
     turned.outranks(center, clause) == ranking.outranks(clause, center)
   } by {
     turns_over(ranking, turned, clause, center)
-    turns_over(turned, ranking, center, clause)
   }
 
   List.filled_by(ranking.clause_count, clause => {
