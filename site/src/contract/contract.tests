@@ -73,3 +73,11 @@ test "words in one of two clauses that share a number don't speak for the other"
   contract = contract_of("1. One.\n2. Despite clause 1, pay.\n2. Pay again.")
   expect contract.ranking.chain(1, 0) is not none and contract.ranking.chain(2, 0) is none
 }
+
+test "a correction stays with its words when another reference is found before them" {
+  var draft = Draft { text: "2. Despite the foregoing, pay under clause 3.\n3. Credits." }
+  link = copy Contract(draft).links[0]
+  draft.correct(link.anchor, Reading { ..link.reading, force: :yields })
+  draft.text = "1. Fees.\n" + draft.text
+  expect Contract(draft).links.map(it => summary(it.reading)) == ["2 overrides 1", "2 yields to 3"]
+}
