@@ -1,3 +1,5 @@
+import ../reading/outline { Extent }
+
 pub fn contract_of(pasted: Str) -> Contract { Contract(Draft { text: pasted }) }
 
 // Says which of two clauses prevails.
@@ -80,4 +82,43 @@ test "a correction stays with its words when another reference is found before t
   draft.correct(link.anchor, Reading { ..link.reading, force: :yields })
   draft.text = "1. Fees.\n" + draft.text
   expect Contract(draft).links.map(it => summary(it.reading)) == ["2 overrides 1", "2 yields to 3"]
+}
+
+// "The foregoing" is a reference only if there is a clause before.
+table Remark | words: Str {
+  foregoing  | "despite the foregoing"
+  numbered   | "under clause 3"
+  blanket    | "despite anything else"
+}
+
+// Corrects every link to name itself, by the words from its own to the end of its sentence.
+fn signed(pasted: Str) -> Draft {
+  var draft = Draft { text: pasted }
+  read = Contract(draft)
+  for link in read.links {
+    draft.correct(link.anchor, Reading { ..link.reading, targets: [words_from(read, link)] })
+  }
+
+  draft
+}
+
+fn words_from(contract: Contract, link: Link) -> Text {
+  extent = Extent { from: link.reference.phrase.from, to: link.reference.sentence.to }
+  links.one_line(contract.outline.quote(extent))
+}
+
+test "whatever else is edited, a correction is on the words that it was made for" (
+  remarks: List<Remark>,
+) {
+  clause = "2. Pay, {remarks.map(remark => remark.words).join(", ")}.\n3. Credits."
+  versions: List<Text> = [clause, "1. Fees.\n{clause}", clause.replace(", ", ",\n  ")]
+  for before in versions {
+    draft = signed(before)
+    for after in versions {
+      read = Contract(Draft { ..draft, text: after })
+      corrected = read.links.filter(link => link.origin == :corrected)
+      expect corrected.all(link => link.reading.targets == [words_from(read, link)])
+      expect corrected.size == min(read.links.size, draft.corrections.size)
+    }
+  }
 }
