@@ -16,7 +16,7 @@ The page opens on an invented contract. **Paste a contract** replaces that with 
 - **All links** draws every priority across the contract, and lists every reference.
 - **Correct** a reading by clicking its marked words. If the page missed one, use *Add a link* at the foot of Follow.
 
-One contract and its corrections are saved in the browser. A correction lasts until its sentence or its clause's number is edited. Undo takes back corrections and changes of text, until the page is reloaded or another tab makes a change.
+One contract and its corrections are saved in the browser. A correction stays with the words that it was made for, until their sentence or their clause's number is edited. One that was saved by the page's first edition is dropped if its words are now part of a longer reference, and becomes an added link if the page no longer reads them as a reference. Undo takes back corrections and changes of text, until the page is reloaded or another tab makes a change.
 
 ## The rules that it keeps
 1. A reference to a clause includes its subclauses, unless they're expressly excepted.

@@ -23,3 +23,26 @@ pub fn open_with(text: Str) -> BrowserTab {
   paste_contract(tab, text)
   tab
 }
+
+// Opens the page on what its first edition saved, after the sentence's references at these places
+// were each corrected to "3 overrides 1".
+pub fn open_first_edition(sentence: Str, places: [Int]) -> BrowserTab {
+  corrections = places.map(place => {
+    `{"anchor":{"label":"3","sentence":"`
+      + sentence
+      + `","place":`
+      + "{place}"
+      + `,"is_added":false},`
+      + `"reading":{"subjects":["3"],"force":"overrides","targets":["1"],"is_blanket":false,"exceptions":[]}}`
+  })
+
+  text = `1. Pay.\n2. Caps\n2.1 A.\n2.2 B.\n2.3 C.\n3. ` + sentence
+  tab = open_tab("/")
+  tab.store(
+    :local,
+    "draft",
+    `{"text":"` + text + `","corrections":[` + corrections.join(",") + "]\}",
+  )
+  tab.reload()
+  tab
+}

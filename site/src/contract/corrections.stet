@@ -7,16 +7,27 @@ import ../reading/references { Reading }
 pub data Anchor {
   label: Text,
   sentence: Text,
-  // Which of the sentence's references it is. Those added by hand are counted separately.
+  // Tells apart the links that were added to one sentence by hand. In the page's first edition, it
+  // also counted off the references that were found there (see upgrade.stet).
   place: Int,
   is_added: Bool = false,
+  // It's none for a link that was added, which rests on the whole sentence.
+  words: Words? = none,
 }
+
+// Where a reference's words are in an anchor's sentence, in bytes.
+pub data Words { from: Int, to: Int }
+
+// The place of an anchor that has words. A first edition that's still open in some tab ignores the
+// words, and finds nothing at this place.
+pub const no_place = -1
 
 pub data Correction { anchor: Anchor, reading: Reading }
 
 // All that's saved: the contract as it was pasted, and what's been corrected in it.
 pub data Draft { text: Text, corrections: List<Correction> = [] }
 
+pub Words is Json
 pub Anchor is Json
 pub Correction is Json
 pub Draft is Json

@@ -3,7 +3,7 @@ import ../reading/outline { Extent, Outline }
 import ../reading/reader
 import ../reading/references { Reading, Reference }
 import ../reading/sentences
-import ./corrections { Anchor, Draft }
+import ./corrections { Anchor, Draft, Words, no_place }
 
 pub table Origin | label: Str {
   found          | "As found"
@@ -19,13 +19,7 @@ pub data Link { anchor: Anchor, reference: Reference, reading: Reading, origin: 
 pub fn all(outline: Outline, draft: Draft) -> List<Link> {
   var links = List<Link>()
   for reference in reader.read(outline) {
-    place = match links.last() {
-      some(last) if last.reference.sentence == reference.sentence => last.anchor.place + 1
-      else => 0
-    }
-
-    anchor = anchor_at(outline, reference.clause, reference.sentence, place)
-    links.push(link_for(draft, anchor, reference))
+    links.push(link_for(draft, anchor_of(outline, reference), reference))
   }
 
   for correction in draft.corrections {
@@ -72,7 +66,13 @@ pub fn sentences_of(outline: Outline, clause: Int) -> List<Extent> {
     .flat_map(paragraph => sentences.split(outline.text, paragraph.extent).map(it => it.whole()))
 }
 
-fn anchor_at(outline: Outline, clause: Int, sentence: Extent, place: Int) -> Anchor {
+pub fn anchor_of(outline: Outline, reference: Reference) -> Anchor {
+  to = one_line(outline.quote(Extent { ..reference.sentence, to: reference.phrase.to })).size
+  words = Words { from: to - one_line(outline.quote(reference.phrase)).size, to }
+  Anchor { ..anchor_at(outline, reference.clause, reference.sentence, no_place), words }
+}
+
+pub fn anchor_at(outline: Outline, clause: Int, sentence: Extent, place: Int) -> Anchor {
   Anchor {
     label: outline.clauses[clause].label,
     sentence: one_line(outline.quote(sentence)),

@@ -5,6 +5,8 @@ import ../rules/priority { Span }
 // that was tidied up, so it has the contract's exact words.
 pub data Extent { from: Int, to: Int }
 
+pub fn Extent.covers(self, other: Extent) -> Bool { @from <= other.from and other.to <= @to }
+
 pub data Clause {
   // What a reference would call it, such as "9.1(a)" or "Schedule 1 para 2".
   label: Text,

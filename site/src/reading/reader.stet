@@ -9,9 +9,9 @@ import ./references { Doubt, Reading, Reference }
 import ./sentences { Sentence }
 import ./tiebreaks { Tiebreak }
 
-pub fn read(outline: Outline) -> List<Reference> {
+pub fn read(outline: Outline, is_first_edition: Bool = false) -> List<Reference> {
   outline.paragraphs.flat_map(paragraph => {
-    here = Here { outline, clause: paragraph.clause }
+    here = Here { outline, clause: paragraph.clause, is_first_edition }
     sentences.split(outline.text, paragraph.extent)
       .flat_map(sentence => { Reader { here, sentence }.references() })
   })

@@ -1,5 +1,5 @@
 import test_tabs { BrowserTab, css, open_tab, role }
-import ../helpers { compare, open_review, open_with }
+import ../helpers { compare, open_first_edition, open_review, open_with }
 
 with test_tabs
 
@@ -112,4 +112,19 @@ test "a reading that's made a blanket lets go of the clause that it named" {
   open_review(tab)
   expect tab.texts(css(".review-top h2")) == ["Nothing to settle"]
   expect compare(tab, "1", "2") == "2 prevails over 1"
+}
+
+test "a correction that the first edition saved still applies, and can be taken back" {
+  tab = open_first_edition("Subject to clause 2.1, see clause 1 before clause 2.2.", [1])
+  expect tab.texts(css(".block .overrides.words")) == ["clause 1"]
+  open_words(tab, "clause 2.2")
+  tab.click("Yields to")
+  tab.click("Save reading")
+  tab.reload()
+  expect compare(tab, "1", "3") == "3 prevails over 1"
+  open_words(tab, "clause 1")
+  tab.click("Back to the page’s reading")
+  tab.reload()
+  expect tab.texts(css(".block .mentions.words")) == ["clause 1"]
+  expect tab.texts(css(".block .yields.words")) == ["Subject to clause 2.1", "clause 2.2"]
 }
