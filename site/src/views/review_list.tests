@@ -1,5 +1,6 @@
 import test_tabs { BrowserTab, css, open_tab }
-import ../helpers { open_review, open_with }
+import ../contract/wording { contract_with }
+import ../helpers { compare, open_review, open_with }
 
 with test_tabs
 
@@ -88,4 +89,15 @@ test "the memo quotes rivals, and lists what's doubtful" {
     "READINGS TO CHECK",
     "2 mentions 1. Wording like this is sometimes meant to give priority, and sometimes isn’t.\n  2: “Without limiting clause 1, stop.”\n",
   ]
+}
+
+test "claims to override everything conflict in everyday wording too" {
+  first = "Notwithstanding any other term or condition of this Agreement, the Supplier shall pay for lost data."
+  second = "Notwithstanding anything to the contrary in this Master Services Agreement, nobody pays for lost data."
+  tab = open_with(contract_with("{first}\n3.2 {second}"))
+  expect compare(tab, "3.1", "3.2") == "3.1 and 3.2 conflict"
+  expect compare(tab, "3.1", "2.1") == "3.1 prevails over 2.1"
+  open_review(tab)
+  expect tab.texts(css(".review-top h2")) == ["1 thing to settle"]
+  expect tab.texts(css(".rivals blockquote")) == [first, second]
 }
