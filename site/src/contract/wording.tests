@@ -50,3 +50,59 @@ test "a part of the contract, or another document, isn't everything" {
   expect ranked(words) == "over 3 3.2"
   expect ranked(words.replace("this Section 3", "the Order Form")) == ""
 }
+
+const frames: List<Text> = [
+  "Notwithstanding WORDS, it shall pay.",
+  "Notwithstanding WORDS to the contrary it shall pay.",
+  "WORDS notwithstanding, it shall pay.",
+  "This clause prevails over WORDS.",
+  "WORDS is subject to this clause.",
+]
+
+const provisions: List<Text> = [
+  "anything in", "any other provision of", "any other term or condition of",
+  "any term and/or provision in", "any provision or clause of", "any term or any provision of",
+  "any limitation or exclusion in",
+]
+
+const whole_names: List<Text> = [
+  "this Agreement", "this Amendment", "this DPA", "this Master Services Agreement",
+  "this Statement of Work", "this Sale and Purchase Agreement", "this Non-Disclosure Agreement",
+  "these General Terms",
+]
+
+const other_names: List<Text> = [
+  "this Section", "this Article 3", "this Schedule", "this Service Level Schedule", "this Part",
+  "this Chapter", "this Sentence", "this invoice", "these Fees", "the Order Form",
+]
+
+type Pick = Int where 0 <= it < 1000
+
+fn picked(choices: [Text], pick: Pick) -> Text { choices[pick % choices.size] }
+
+// The ways of writing a sentence that should make no difference to how it's read.
+data Style { frame: Pick, provision: Pick, name: Pick, is_shouted: Bool }
+
+fn claim_over(names: [Text], style: Style) -> Text {
+  object = "{picked(provisions, style.provision)} {picked(names, style.name)}"
+  words = picked(frames, style.frame).replace("WORDS", object)
+  if style.is_shouted { words.upper_ascii() } else { words }
+}
+
+test "any two claims to override everything are a conflict, and are quoted" (
+  one: Style,
+  other: Style,
+) {
+  claims: List<Text> = [claim_over(whole_names, one), claim_over(whole_names, other)]
+  read = contract_of(contract_with(claims.join("\n3.2 ")))
+  review = Review(read)
+  expect review.problem_count() == 1
+  expect review.rivals.map(it => "{read.outline.quote(read.links[it.link].reference.sentence)}")
+    == claims
+}
+
+test "a claim over a part, or over something else, is never one over everything" (style: Style) {
+  // In capitals, there's no telling "this invoice" from a name.
+  words = claim_over(other_names, Style { ..style, is_shouted: false })
+  expect not contract_of(contract_with(words)).links.any(link => link.reading.is_blanket)
+}
