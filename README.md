@@ -29,6 +29,7 @@ Where the brief is silent, these were decided:
 - The page never breaks a tie. A specific override against a blanket one is a circle, and so are two clauses that are each "subject to this Agreement".
 - Two claims to override everything don't conflict if one excepts the other, as "but subject to clause 4" does, or if one clause is part of the other.
 - "Without prejudice to" and "without limiting" are read as mentions, and are listed as readings to check.
+- "This" and a capitalized name, such as "this Amendment" or "this DPA", means the whole contract, unless it's a word for a part of one, such as Section or Schedule. Where a sentence is all in capitals, the name needs a word such as AGREEMENT, or has to follow IN or OF.
 - A section of another document, such as a statute, is a mention, and isn't a reference to nothing.
 
 ## What's proved

@@ -1,4 +1,5 @@
 import ../reading/outline { Extent }
+import ./corrections { Correction }
 
 pub fn contract_of(pasted: Str) -> Contract { Contract(Draft { text: pasted }) }
 
@@ -93,13 +94,13 @@ table Remark | words: Str {
 
 // Corrects every link to name itself, by the words from its own to the end of its sentence.
 fn signed(pasted: Str) -> Draft {
-  var draft = Draft { text: pasted }
-  read = Contract(draft)
-  for link in read.links {
-    draft.correct(link.anchor, Reading { ..link.reading, targets: [words_from(read, link)] })
-  }
+  read = contract_of(pasted)
+  corrections = read.links.map(link => Correction {
+    anchor: link.anchor,
+    reading: Reading { ..link.reading, targets: [words_from(read, link)] },
+  })
 
-  draft
+  Draft { text: pasted, corrections }
 }
 
 fn words_from(contract: Contract, link: Link) -> Text {

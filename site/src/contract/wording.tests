@@ -106,3 +106,15 @@ test "a claim over a part, or over something else, is never one over everything"
   words = claim_over(other_names, Style { ..style, is_shouted: false })
   expect not contract_of(contract_with(words)).links.any(link => link.reading.is_blanket)
 }
+
+test "a name or an \"or\" doesn't change wording that only looks like it" {
+  expect ranked("Notwithstanding any other provision or clause 2.1, it shall pay.") == over_all
+  expect ranked("Notwithstanding any other provision or any cap in clause 2.1, pay.") == over_all
+  expect ranked("Notwithstanding any other provision or limitation of liability, pay.") == over_all
+  expect ranked("NOTHING IN THIS DPA LIMITS LIABILITY FOR FRAUD.") == over_all
+  expect ranked("Nothing in this Exhibit Space Agreement limits liability.") == over_all
+  expect ranked("THIS WARRANTY IS SUBJECT TO SECTION 2.1.") == "under 2.1"
+  expect ranked("NOTHING IN THIS SERVICE LEVEL SCHEDULE LIMITS LIABILITY.") == ""
+  expect ranked("These Fees are subject to clause 2.1.") == "under 2.1"
+  expect ranked("Subject to clause 2.1 of this Amendment, it shall pay.") == "under 2.1"
+}

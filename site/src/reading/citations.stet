@@ -1,5 +1,6 @@
 // Reads the words that name clauses, such as "clauses 9.1 to 9.3 (other than 9.2(a))".
 import ./labels { Here }
+import ./names { after_contract, contract_words }
 import ./number_lists { after_caption, after_joint, is_amount, read_numbers }
 import ./numbers
 import ./sentences { Sentence }
@@ -34,10 +35,6 @@ const lead_ins: List<Text> = [
   "set", "out", "forth", "and", "to", "of", "in", "on", "by", "for", "under",
 ]
 
-const contract_words: List<Text> = [
-  "agreement", "contract", "deed", "lease", "licence", "license", "addendum", "terms", "conditions",
-]
-
 pub const excepting: List<Text> = [
   "other than", "except", "excepting", "excluding", "save", "apart from", "but not",
   "and not", "but excluding", "not including", "with the exception of",
@@ -51,22 +48,55 @@ pub fn read(here: Here, sentence: Sentence, at: Int) -> Citation? {
 // Reads what a phrase such as "subject to" is about. That may have words leading up to it, or be a
 // number with no "clause" before it, or sweep in the whole contract without naming it.
 pub fn read_object(here: Here, sentence: Sentence, at: Int) -> Citation? {
-  end = after_lead_in(sentence, at)
+  end = after_lead_in(here, sentence, at)
   list = read_list(here, sentence, end, true, none) else try read_sweep(sentence, at, end)
   with_exceptions(here, sentence, list)
 }
 
-fn after_lead_in(sentence: Sentence, at: Int) -> Int {
+fn after_lead_in(here: Here, sentence: Sentence, at: Int) -> Int {
   var end = at
   while sentence.after(end, "other than") is none {
-    is_any_clause =
-      numbers.is_clause_word(sentence.at(end)) and sentence.at(end - 1) is "other" | "any"
-    is_numbered = sentence.kind_at(end + 1) is some(:number | :item)
-    if not lead_ins.has(sentence.at(end)) and (not is_any_clause or is_numbered) { break }
-    end += 1
+    is_any_clause = is_bare_clause_word(sentence, end) and sentence.at(end - 1) is "other" | "any"
+    if lead_ins.has(sentence.at(end)) or is_any_clause {
+      end += 1
+    } else {
+      end = after_alternative(here, sentence, at, end) else break
+    }
   }
 
   end
+}
+
+fn is_bare_clause_word(sentence: Sentence, at: Int) -> Bool {
+  numbers.is_clause_word(sentence.at(at)) and sentence.kind_at(at + 1) is not some(:number | :item)
+}
+
+// Skips the "or condition" of "any term or condition of…". In "any other provision or any cap in
+// clause 4", the lead-in that began at `from` is complete, and the "or" starts something new.
+fn after_alternative(here: Here, sentence: Sentence, from: Int, at: Int) -> Int? {
+  if here.is_first_edition or at == from or sentence.at(at) is not "or" | "and/or" { return none }
+
+  word = sentence.at(at + 1)
+  if word.trim_suffix("s") is "term" | "condition" | "provision" { return at + 2 }
+  if is_bare_clause_word(sentence, at + 1)
+      and read_one(here, sentence, at + 1, false, none) is none {
+    return at + 2
+  }
+
+  if word == "the" or not lead_ins.has(word) or read_sweep(sentence, from, at) is not none {
+    return none
+  }
+
+  at + 1
+}
+
+// Whether the word here leads up to a citation, or ends one.
+pub fn is_set_word(sentence: Sentence, at: Int) -> Bool {
+  word = sentence.at(at)
+  word == "or"
+    or lead_ins.has(word)
+    or verbs.has(word)
+    or sentence.after_any(at, excepting) is not none
 }
 
 // Reads "any other provision" or "anything to the contrary", unless that goes on to say where, as
@@ -98,8 +128,13 @@ fn with_exceptions(here: Here, sentence: Sentence, take list: Citation) -> Citat
   open = sentence.at(list.end)
   start = if open is "(" | "," { list.end + 1 } else { list.end }
   after = sentence.after_any(start, excepting) else return list
-  excepted = read_list(here, sentence, after_lead_in(sentence, after), true, list.labels.last())
-    else return list
+  excepted = read_list(
+    here,
+    sentence,
+    after_lead_in(here, sentence, after),
+    true,
+    list.labels.last(),
+  ) else return list
   if excepted.labels.is_empty() { return list }
 
   is_closed = open == "(" and sentence.at(excepted.end) == ")"
@@ -133,7 +168,7 @@ fn read_list(
     has_word = sentence.at(joint) is "and" | "or" | "and/or" | "nor"
     if not has_comma and not has_word { return list }
 
-    start = if has_word { after_lead_in(sentence, joint + 1) } else { joint }
+    start = if has_word { after_lead_in(here, sentence, joint + 1) } else { joint }
     next = read_one(here, sentence, start, false, within) else return list
     if verbs.has(sentence.at(next.end)) and (allows_bare or has_comma) { return list }
     if has_comma and not next.is_numbered { return list }
@@ -156,7 +191,10 @@ pub fn joined(take one: Citation, next: Citation) -> Citation {
 
 fn read_one(here: Here, sentence: Sentence, at: Int, allows_bare: Bool, within: Str?) -> Citation? {
   word = sentence.at(at)
-  if after_contract(sentence, at) is some(end) { return Citation { end, is_everything: true } }
+  if after_contract(here, sentence, at) is some(end) {
+    return Citation { end, is_everything: true }
+  }
+
   if word == "this" { return read_own(here, sentence, at + 1) }
   if word is "foregoing" | "above" | "preceding" and sentence.at(at - 1) == "the" {
     return read_foregoing(here, sentence, at + 1)
@@ -176,17 +214,6 @@ fn read_one(here: Here, sentence: Sentence, at: Int, allows_bare: Bool, within: 
   }
 
   none
-}
-
-// Returns where the words end, if they name the whole contract.
-fn after_contract(sentence: Sentence, at: Int) -> Int? {
-  match sentence.at(at) {
-    "herein" | "hereof" => at + 1
-    "agreement" | "contract" if sentence.at(at - 1) == "the" and sentence.is_capitalized(at) =>
-      at + 1
-    "this" | "these" if contract_words.has(sentence.at(at + 1)) => at + 2
-    else => none
-  }
 }
 
 // `at` is the word after "this".

@@ -128,3 +128,15 @@ test "a correction that the first edition saved still applies, and can be taken 
   expect tab.texts(css(".block .mentions.words")) == ["clause 1"]
   expect tab.texts(css(".block .yields.words")) == ["Subject to clause 2.1", "clause 2.2"]
 }
+
+test "a first edition's correction isn't taken over by a reference that's newly found" {
+  tab = open_first_edition("Subject to any term or condition of this DPA, see clause 1.", [0])
+  expect tab.texts(css(".block .overrides.words")) == ["clause 1"]
+  expect tab.texts(css(".block .yields.words")) == ["Subject to any term or condition of this DPA"]
+}
+
+test "a first edition's correction outlasts the page's own reading of its words" {
+  tab = open_first_edition("This Amendment supersedes all other terms.", [0])
+  expect tab.texts(css(".block .words")) == ["added: 3 overrides 1"]
+  expect compare(tab, "1", "3") == "3 prevails over 1"
+}

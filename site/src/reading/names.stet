@@ -1,0 +1,66 @@
+// The names by which a contract calls itself, such as "this Agreement" and "this DPA".
+import ./citations
+import ./cues
+import ./labels { Here }
+import ./numbers
+import ./sentences { Sentence }
+
+pub const contract_words: List<Text> = [
+  "agreement", "contract", "deed", "lease", "licence", "license", "addendum", "terms", "conditions",
+]
+
+// Returns where the words end, if they name the whole contract.
+pub fn after_contract(here: Here, sentence: Sentence, at: Int) -> Int? {
+  match sentence.at(at) {
+    "herein" | "hereof" => at + 1
+    "agreement" | "contract" if sentence.at(at - 1) == "the" and sentence.is_capitalized(at) =>
+      at + 1
+    "this" | "these" if contract_words.has(sentence.at(at + 1)) => at + 2
+    "this" | "these" if not here.is_first_edition => after_name(sentence, at)
+    else => none
+  }
+}
+
+// `at` is the "this" or "these" before the name.
+fn after_name(sentence: Sentence, at: Int) -> Int? {
+  is_shouted = sentence.tokens[at].written is "THIS" | "THESE"
+  var end = at + 1
+  while is_in_name(sentence, end, is_shouted) {
+    end += 1
+    is_joined = sentence.at(end) is "of" | "and" | "&" and not is_part_word(sentence.at(end + 1))
+    if is_joined and is_in_name(sentence, end + 1, is_shouted) { end += 1 }
+  }
+
+  words = sentence.tokens[at + 1..end].map(token => token.text)
+  if contract_words.has(try words.last()) and not is_shouted { return end }
+  if words.any(word => is_part_word(word)) { return none }
+  if words.any(word => contract_words.has(word)) { return end }
+
+  // "These Fees" aren't a contract, and nor is the subject of "THIS WARRANTY IS SUBJECT TO…".
+  if sentence.at(at) == "these" or (is_shouted and sentence.at(at - 1) is not "in" | "of") {
+    return none
+  }
+
+  end
+}
+
+// Where every word is in capitals, a name ends at the first word that means something else.
+fn is_in_name(sentence: Sentence, at: Int, is_shouted: Bool) -> Bool {
+  if not is_shouted { return sentence.is_capitalized(at) }
+
+  word = sentence.at(at)
+  is_taken = citations.is_set_word(sentence, at)
+    or cues.limiting.has(word)
+    or cues.is_verb(sentence, at)
+    or cues.read(sentence, at) is not none
+  sentence.is_capitalized(at) and (contract_words.has(word) or not is_taken)
+}
+
+const part_words: List<Text> = [
+  "part", "subpart", "chapter", "division", "title", "provision", "sentence", "item", "recital",
+  "preamble",
+]
+
+fn is_part_word(word: Str) -> Bool {
+  part_words.has(word) or numbers.is_clause_word(word) or numbers.schedule_word(word) is not none
+}
