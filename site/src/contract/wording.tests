@@ -118,3 +118,13 @@ test "a name or an \"or\" doesn't change wording that only looks like it" {
   expect ranked("These Fees are subject to clause 2.1.") == "under 2.1"
   expect ranked("Subject to clause 2.1 of this Amendment, it shall pay.") == "under 2.1"
 }
+
+test "a range doesn't stop at its first clause" {
+  expect ranked("Subject to clause 2.1 to clause 2.3, the Supplier shall pay.")
+    == "under 2.1 2.2 2.3"
+  expect ranked("Subject to Section 2.1 through Section 2.3, the Supplier shall pay.")
+    == "under 2.1 2.2 2.3"
+  expect ranked(
+    "Subject to clause 2 (other than clause 2.1 to clause 2.2), the Supplier shall pay."
+  ) == "under 2 2.3"
+}
