@@ -1,0 +1,83 @@
+// Writes a known set of clauses as a list, in each of the ways that a drafter might, and checks
+// that it ranks just those clauses.
+import ./contract { contract_of }
+import ./review { Review }
+
+const labels: List<Text> = ["1", "1.1", "1.2", "2", "2.1", "2.1(a)", "2.1(b)", "2.2", "2.3", "3"]
+const opening = "1. A.\n1.1 B.\n1.2 C.\n2. D.\n2.1 E:\n(a) f;\n(b) g.\n2.2 H.\n2.3 I.\n3. J.\n4. "
+const own = 10
+
+type Label = Int where 0 <= it < 10
+
+fn is_within(inner: Int, outer: Int) -> Bool { labels[inner].starts_with(labels[outer]) }
+
+// It's a range if `last` comes after the whole of `first`, and otherwise just `first`.
+data Run { first: Label, last: Label }
+
+fn Run.is_range(self) -> Bool { @first < @last and not is_within(@last, @first) }
+
+fn Run.has(self, clause: Int) -> Bool {
+  if not @is_range() { return is_within(clause, @first) }
+  is_within(clause, @last) or (@first <= clause < @last and not is_within(@last, clause))
+}
+
+table Noun | one: Str  | many: Str {
+  clause   | "Clause"  | "Clauses"
+  section  | "Section" | "Sections"
+  sign     | "§"       | "§§"
+}
+
+table Through | words: Str {
+  to          | " to "
+  through     | " through "
+  dash        | " – "
+}
+
+data Style { noun: Noun, through: Through, is_repeated: Bool }
+
+fn Style.run(self, run: Run) -> Text {
+  if not run.is_range() { return labels[run.first] }
+  "{labels[run.first]}{@through.words}{@again()}{labels[run.last]}"
+}
+
+fn Style.first(self) -> Str {
+  if @is_repeated { @noun.one } else { @noun.many }
+}
+
+fn Style.again(self) -> Text {
+  if @is_repeated { "{@noun.one} " } else { "" }
+}
+
+// A sentence of clause 4, and whether that puts the list above clause 4 or below it.
+table Frame  | words: Str                                         | is_above: Bool {
+  subject_to | "Subject to LIST, it shall pay."                   | true
+  despite    | "It shall pay notwithstanding LIST."               | false
+  disapplied | "The limits in LIST shall not apply to lost data." | false
+  nothing_in | "Nothing in LIST shall limit liability for fraud." | false
+  prevailing | "LIST shall prevail over this clause."             | true
+}
+
+fn check(frame: Frame, list: Str, is_meant: fn(Int) -> Bool) {
+  sentence = frame.words.replace("LIST", list)
+  read = contract_of(opening + sentence)
+  var above = List<Text>(), below = List<Text>(), meant = List<Text>()
+  for clause, label in labels {
+    if read.ranking.chain(clause, own) is not none { above.push(label) }
+    if read.ranking.chain(own, clause) is not none { below.push(label) }
+    if is_meant(clause) { meant.push(label) }
+  }
+
+  (ranked, reversed) = if frame.is_above { (above, below) } else { (below, above) }
+  expect "{sentence} {ranked.join(" ")}" == "{sentence} {meant.join(" ")}"
+  expect reversed == [] and Review(read).dead_ends.all(it => it.missing == [])
+}
+
+test "a range ranks its clauses, and an excepted one spares them" (
+  run: Run,
+  style: Style,
+  frame: Frame,
+) {
+  range = "{style.first()} {style.run(run)}"
+  check(frame, range, clause => run.has(clause))
+  check(frame, "Clauses 1 to 3 (other than {range})", clause => not run.has(clause))
+}
