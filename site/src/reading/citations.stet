@@ -1,7 +1,9 @@
 // Reads the words that name clauses, such as "clauses 9.1 to 9.3 (other than 9.2(a))".
 import ./labels { Here }
 import ./names { after_contract, contract_words }
-import ./number_lists { after_caption, after_joint, is_amount, read_numbers }
+import ./number_lists {
+  after_caption, after_clause_word, after_joint, is_amount, is_range, read_numbers,
+}
 import ./numbers
 import ./sentences { Sentence }
 
@@ -205,7 +207,7 @@ fn read_one(here: Here, sentence: Sentence, at: Int, allows_bare: Bool, within: 
   }
 
   if numbers.is_clause_word(word) {
-    return read_clauses(here, sentence, sentence.skip(at + 1, [".", "§"]), word, within)
+    return read_clauses(here, sentence, after_clause_word(sentence, at), word, within)
   }
 
   is_plainly_a_clause = word.has('.') or word.has('(') or sentence.at(at + 1) == ")"
@@ -254,13 +256,17 @@ fn read_foregoing(here: Here, sentence: Sentence, at: Int) -> Citation? {
 
 fn read_schedules(here: Here, sentence: Sentence, at: Int, name: Str) -> Citation? {
   is_plural = sentence.at(at - 1).ends_with("s")
-  var labels = List<Text>(), end = at, next = at
+  var labels = List<Text>(), end = at, next = at, joint = ""
   while sentence.tokens.get(next) is some(token) and numbers.is_schedule_number(token.written) {
     label = "{name} {token.written}"
-    labels.append(extension(here, labels, label, sentence.at(next - 1)))
+    labels.append(extension(here, labels, label, joint))
     end = after_caption(sentence, next + 1)
-    if not is_plural { break }
     next = after_joint(sentence, end) else break
+    joint = sentence.at(next - 1)
+
+    // "Annex 1 to Annex 3" is a range, but "Annex 1 to Schedule 3" isn't.
+    is_repeated = is_range(joint) and numbers.schedule_word(sentence.at(next)) == name
+    if is_repeated and not here.is_first_edition { next += 1 } else if not is_plural { break }
   }
 
   if labels.is_empty() { return none }
@@ -273,7 +279,8 @@ fn read_schedules(here: Here, sentence: Sentence, at: Int, name: Str) -> Citatio
 
 // Reads the numbers that follow `word`, which is "clause" or the like.
 fn read_clauses(here: Here, sentence: Sentence, at: Int, word: Str, within: Str?) -> Citation? {
-  (written, after) = try read_numbers(sentence, at, word.ends_with("s"))
+  repeatable = if here.is_first_edition { none } else { some(word) }
+  (written, after) = try read_numbers(sentence, at, repeatable, word.ends_with("s"))
   if is_in_another_document(sentence, after) {
     return Citation { end: after, is_numbered: true, is_outside: true }
   }
@@ -314,7 +321,7 @@ fn read_owner(here: Here, sentence: Sentence, at: Int, is_item: Bool) -> Citatio
     return Citation { end: at + 3 }
   }
 
-  (written, end) = try read_numbers(sentence, at + if word == "this" { 3 } else { 2 }, false)
+  (written, end) = try read_numbers(sentence, at + if word == "this" { 3 } else { 2 }, none, false)
   Citation {
     end,
     labels: if is_item { [here.label_of_number(written[0].number, false)] } else { [] },
@@ -323,8 +330,8 @@ fn read_owner(here: Here, sentence: Sentence, at: Int, is_item: Bool) -> Citatio
 
 // What one more label adds to a list: itself, or a whole range if it follows "to".
 fn extension(here: Here, so_far: [Text], label: Str, joint: Str) -> List<Text> {
-  added: List<Text> = match (so_far.last(), joint) {
-    (some(first), "to" | "through" | "-" | "–") => labels.through(here.outline, first, label)
+  added: List<Text> = match so_far.last() {
+    some(first) if is_range(joint) => labels.through(here.outline, first, label)
     else => [label]
   }
 

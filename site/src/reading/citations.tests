@@ -49,6 +49,15 @@ test "lists and ranges name each clause" {
   expect cited("Schedules 1 and 2") == "Schedule 1, Schedule 2"
 }
 
+test "a range may say what it's a range of at both ends" {
+  expect cited("cl. 1 to cl. 3 (inclusive)") == "1, 2, 3"
+  expect cited("clause 2.1(a) to paragraph (c)") == "2.1(a), 2.1(b), 2.1(c)"
+  expect cited("Schedule 1 to Schedule 2") == "Schedule 1, Schedule 2"
+  expect cited("Schedule 1 to this Agreement") == "Schedule 1 | to this agreement"
+  expect cited("Schedule 1 to Annex 2") == "Schedule 1 | to annex 2"
+  expect cited("clause 1 to the extent") == "1 | to the extent"
+}
+
 test "a range that runs off the end keeps the clauses that are there" {
   expect cited("clauses 2.1 to 2.7") == "2.1, 2.2, 2.3, 2.7"
 }

@@ -5,25 +5,40 @@ import ./sentences { Sentence }
 // A number as it's written, and the word that joins it to the one before.
 pub data Written { number: Text, joint: Text }
 
-// Returns the numbers, and the position after them.
-pub fn read_numbers(sentence: Sentence, at: Int, is_plural: Bool) -> (List<Written>, Int)? {
+// Returns the numbers that follow `word`, which is "clause" or the like, and the position after
+// them. If it's none, they stop where such a word comes again.
+pub fn read_numbers(
+  sentence: Sentence,
+  at: Int,
+  word: Str?,
+  is_plural: Bool,
+) -> (List<Written>, Int)? {
   var written: List<Written> = [Written { number: try number_at(sentence, at), joint: "" }]
   var end = after_caption(sentence, at + 1)
-  while after_joint(sentence, end) is some(next) and number_at(sentence, next) is some(number) {
+  while after_joint(sentence, end) is some(next) {
     joint = sentence.at(next - 1)
+    is_repeated = word is not none and is_range(joint) and numbers.is_clause_word(sentence.at(next))
+    position = if is_repeated { after_clause_word(sentence, next) } else { next }
+    number = number_at(sentence, position) else break
     is_stray = if number.starts_with("(") {
       not written[written.size - 1].number.ends_with(")")
     } else {
-      is_amount(sentence, next) or (joint == "," and not is_plural and not number.has('.'))
+      not is_repeated
+        and (is_amount(sentence, next) or (joint == "," and not is_plural and not number.has('.')))
     }
 
     if is_stray { break }
     written.push(Written { number, joint })
-    end = after_caption(sentence, next + 1)
+    end = after_caption(sentence, position + 1)
   }
 
   (written, sentence.after_any(end, ["inclusive", "( inclusive )"]) else end)
 }
+
+// The word at `at` may be "cl." or "§§".
+pub fn after_clause_word(sentence: Sentence, at: Int) -> Int { sentence.skip(at + 1, [".", "§"]) }
+
+pub fn is_range(joint: Str) -> Bool { joint is "to" | "through" | "-" | "–" }
 
 fn number_at(sentence: Sentence, at: Int) -> Text? {
   token = try sentence.tokens.get(at)

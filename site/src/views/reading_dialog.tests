@@ -140,3 +140,12 @@ test "a first edition's correction outlasts the page's own reading of its words"
   expect tab.texts(css(".block .words")) == ["added: 3 overrides 1"]
   expect compare(tab, "1", "3") == "3 prevails over 1"
 }
+
+test "when two references become one range, the next keeps its correction and takes no other" {
+  sentence = "Subject to clause 2.1 to clause 2.3, see clause 1."
+  place = each(0, 1, 2)
+  tab = open_first_edition(sentence, [place])
+  expect tab.texts(css(".block .yields.words")) == ["Subject to clause 2.1 to clause 2.3"]
+  expect tab.texts(css(".block .overrides.words")).join("")
+    == if place == 2 { "clause 1" } else { "" }
+}
