@@ -128,3 +128,11 @@ test "a range doesn't stop at its first clause" {
     "Subject to clause 2 (other than clause 2.1 to clause 2.2), the Supplier shall pay."
   ) == "under 2 2.3"
 }
+
+test "a carve-out from a cap prevails over each clause that it lists" {
+  expect ranked(
+    "The exclusions and limitations in Section 2.1 and Section 2.2 shall not apply to lost data."
+  ) == "over 2.1 2.2"
+  expect ranked("This clause is subject to clause 2.1 and clause 2.2 applies to refunds.")
+    == "under 2.1"
+}
