@@ -33,7 +33,25 @@ table Through | words: Str {
   dash        | " – "
 }
 
-data Style { noun: Noun, through: Through, is_repeated: Bool }
+table Ending | words: Str {
+  also       | " and "
+  either     | " or "
+  serial     | ", and "
+}
+
+data Style { noun: Noun, through: Through, ending: Ending, is_repeated: Bool }
+
+type Runs = List<Run> where 1 <= it.size <= 4
+
+fn Style.list(self, members: [Text]) -> Text {
+  var text = "{@first()} {members[0]}"
+  for index in 1..members.size {
+    ending = if members.size == 2 and @ending == :serial { Ending.also } else { @ending }
+    text += "{if index == members.size - 1 { ending.words } else { ", " }}{@again()}{members[index]}"
+  }
+
+  text
+}
 
 fn Style.run(self, run: Run) -> Text {
   if not run.is_range() { return labels[run.first] }
@@ -49,12 +67,16 @@ fn Style.again(self) -> Text {
 }
 
 // A sentence of clause 4, and whether that puts the list above clause 4 or below it.
-table Frame  | words: Str                                         | is_above: Bool {
-  subject_to | "Subject to LIST, it shall pay."                   | true
-  despite    | "It shall pay notwithstanding LIST."               | false
-  disapplied | "The limits in LIST shall not apply to lost data." | false
-  nothing_in | "Nothing in LIST shall limit liability for fraud." | false
-  prevailing | "LIST shall prevail over this clause."             | true
+table Frame   | words: Str                                         | is_above: Bool {
+  subject_to  | "Subject to LIST, it shall pay."                   | true
+  despite     | "It shall pay notwithstanding LIST."               | false
+  disapplied  | "The limits in LIST shall not apply to lost data." | false
+  nothing_in  | "Nothing in LIST shall limit liability for fraud." | false
+  prevailing  | "LIST shall prevail over this clause."             | true
+  condition   | "If it is late, LIST shall not apply."             | false
+  breach      | "If it breaches clause 3, LIST shall not apply."   | false
+  breaches    | "If it breaches clause 1 or clause 3, LIST shall not apply to data, ever." | false
+  before_verb | "Subject to LIST, clause 3 applies."               | true
 }
 
 fn check(frame: Frame, list: Str, is_meant: fn(Int) -> Bool) {
@@ -80,4 +102,14 @@ test "a range ranks its clauses, and an excepted one spares them" (
   range = "{style.first()} {style.run(run)}"
   check(frame, range, clause => run.has(clause))
   check(frame, "Clauses 1 to 3 (other than {range})", clause => not run.has(clause))
+}
+
+test "a list ranks its clauses, however often it says \"clause\"" (
+  runs: Runs,
+  style: Style,
+  frame: Frame,
+) {
+  list = style.list(runs.map(run => style.run(run)))
+  check(frame, list, clause => runs.any(run => run.has(clause)))
+  check(frame, "Clauses 1 to 3 (other than {list})", clause => not runs.any(run => run.has(clause)))
 }
