@@ -74,8 +74,8 @@ table Frame   | words: Str                                         | is_above: B
   nothing_in  | "Nothing in LIST shall limit liability for fraud." | false
   prevailing  | "LIST shall prevail over this clause."             | true
   condition   | "If it is late, LIST shall not apply."             | false
-  breach      | "If it breaches clause 3, LIST shall not apply."   | false
-  breaches    | "If it breaches clause 1 or clause 3, LIST shall not apply to data, ever." | false
+  breach      | "If it breaches clause 3, LIST shall not apply to data, ever." | false
+  breaches    | "If it breaches clause 1 or clause 3, LIST do not apply to data, ever." | false
   before_verb | "Subject to LIST, clause 3 applies."               | true
 }
 

@@ -1,5 +1,6 @@
 // Reads the words that name clauses, such as "clauses 9.1 to 9.3 (other than 9.2(a))".
 import ./labels { Here }
+import ./list_ends { Joint, Role, joint_at, verbs }
 import ./names { after_contract, contract_words }
 import ./number_lists {
   after_caption, after_clause_word, after_joint, is_amount, is_range, read_numbers,
@@ -22,6 +23,7 @@ pub data Citation {
   is_vague: Bool = false,
   // It names part of another document, as "section 2 of the Act" does.
   is_outside: Bool = false,
+  joints: List<Joint> = [],
 }
 
 // Words that lead up to a clause's number without changing what's meant, as in "subject to the
@@ -44,15 +46,15 @@ pub const excepting: List<Text> = [
 
 // Reads a list of citations, and the exceptions that follow it.
 pub fn read(here: Here, sentence: Sentence, at: Int) -> Citation? {
-  with_exceptions(here, sentence, try read_list(here, sentence, at, false, none))
+  with_exceptions(here, sentence, try read_list(here, sentence, at, :mention, none), :object)
 }
 
 // Reads what a phrase such as "subject to" is about. That may have words leading up to it, or be a
 // number with no "clause" before it, or sweep in the whole contract without naming it.
-pub fn read_object(here: Here, sentence: Sentence, at: Int) -> Citation? {
+pub fn read_object(here: Here, sentence: Sentence, at: Int, role: Role = :object) -> Citation? {
   end = after_lead_in(here, sentence, at)
-  list = read_list(here, sentence, end, true, none) else try read_sweep(sentence, at, end)
-  with_exceptions(here, sentence, list)
+  list = read_list(here, sentence, end, role, none) else try read_sweep(sentence, at, end)
+  with_exceptions(here, sentence, list, role)
 }
 
 fn after_lead_in(here: Here, sentence: Sentence, at: Int) -> Int {
@@ -126,7 +128,7 @@ fn read_sweep(sentence: Sentence, from: Int, to: Int) -> Citation? {
   none
 }
 
-fn with_exceptions(here: Here, sentence: Sentence, take list: Citation) -> Citation {
+fn with_exceptions(here: Here, sentence: Sentence, take list: Citation, role: Role) -> Citation {
   open = sentence.at(list.end)
   start = if open is "(" | "," { list.end + 1 } else { list.end }
   after = sentence.after_any(start, excepting) else return list
@@ -134,7 +136,7 @@ fn with_exceptions(here: Here, sentence: Sentence, take list: Citation) -> Citat
     here,
     sentence,
     after_lead_in(here, sentence, after),
-    true,
+    role,
     list.labels.last(),
   ) else return list
   if excepted.labels.is_empty() { return list }
@@ -147,35 +149,25 @@ fn with_exceptions(here: Here, sentence: Sentence, take list: Citation) -> Citat
   }
 }
 
-const verbs: List<Text> = [
-  "shall", "will", "is", "are", "does", "do", "applies", "apply", "prevails", "prevail",
-  "overrides", "takes",
-]
+fn read_list(here: Here, sentence: Sentence, at: Int, role: Role, within: Str?) -> Citation? {
+  run = try read_run(here, sentence, at, role != :mention, within)
+  end = list_ends.early_end(here, sentence, run.joints, run.end, role) else return run
+  read_run(here, sentence.before(end), at, role != :mention, within)
+}
 
-fn read_list(
-  here: Here,
-  sentence: Sentence,
-  at: Int,
-  allows_bare: Bool,
-  within: Str?,
-) -> Citation? {
-  var list = try read_one(here, sentence, at, allows_bare, within)
-
-  // In "subject to clause 4, clause 5 applies", the comma ends the list. So what follows a comma is
-  // only kept once an "and" or an "or" has come, and a list with a cue stops short of a verb.
-  var pending = copy list
+// Reads as many citations as are joined together, whether or not they're all one list.
+fn read_run(here: Here, sentence: Sentence, at: Int, allows_bare: Bool, within: Str?) -> Citation? {
+  var run = try read_one(here, sentence, at, allows_bare, within)
   loop {
-    has_comma = sentence.at(pending.end) == ","
-    joint = if has_comma { pending.end + 1 } else { pending.end }
-    has_word = sentence.at(joint) is "and" | "or" | "and/or" | "nor"
-    if not has_comma and not has_word { return list }
+    joint = joint_at(sentence, run.end)
+    if not joint.has_comma and not joint.has_word { return run }
 
-    start = if has_word { after_lead_in(here, sentence, joint + 1) } else { joint }
-    next = read_one(here, sentence, start, false, within) else return list
-    if verbs.has(sentence.at(next.end)) and (allows_bare or has_comma) { return list }
-    if has_comma and not next.is_numbered { return list }
-    pending = joined(pending, next)
-    if has_word or sentence.at(next.end) is "," | "." | ")" | "" { list = copy pending }
+    word = if joint.has_comma { run.end + 1 } else { run.end }
+    start = if joint.has_word { after_lead_in(here, sentence, word + 1) } else { word }
+    next = read_one(here, sentence, start, false, within) else return run
+    if joint.has_comma and not next.is_numbered { return run }
+    run.joints.push(joint)
+    run = joined(run, next)
   }
 }
 
@@ -188,6 +180,7 @@ pub fn joined(take one: Citation, next: Citation) -> Citation {
     is_own: one.is_own and next.is_own,
     is_vague: one.is_vague or next.is_vague,
     is_outside: one.is_outside and next.is_outside,
+    joints: one.joints + next.joints,
   }
 }
 
@@ -256,10 +249,9 @@ fn read_foregoing(here: Here, sentence: Sentence, at: Int) -> Citation? {
 
 fn read_schedules(here: Here, sentence: Sentence, at: Int, name: Str) -> Citation? {
   is_plural = sentence.at(at - 1).ends_with("s")
-  var labels = List<Text>(), end = at, next = at, joint = ""
+  var listed = List<(Text, Text)>(), end = at, next = at, joint = ""
   while sentence.tokens.get(next) is some(token) and numbers.is_schedule_number(token.written) {
-    label = "{name} {token.written}"
-    labels.append(extension(here, labels, label, joint))
+    listed.push(("{name} {token.written}", joint))
     end = after_caption(sentence, next + 1)
     next = after_joint(sentence, end) else break
     joint = sentence.at(next - 1)
@@ -269,41 +261,56 @@ fn read_schedules(here: Here, sentence: Sentence, at: Int, name: Str) -> Citatio
     if is_repeated and not here.is_first_edition { next += 1 } else if not is_plural { break }
   }
 
-  if labels.is_empty() { return none }
+  if listed.is_empty() { return none }
   if is_in_another_document(sentence, end) {
     return Citation { end, is_numbered: true, is_outside: true }
   }
 
-  Citation { end, labels, is_numbered: true }
+  Citation { end, labels: spelled_out(here, listed), is_numbered: true }
 }
 
 // Reads the numbers that follow `word`, which is "clause" or the like.
 fn read_clauses(here: Here, sentence: Sentence, at: Int, word: Str, within: Str?) -> Citation? {
-  repeatable = if here.is_first_edition { none } else { some(word) }
-  (written, after) = try read_numbers(sentence, at, repeatable, word.ends_with("s"))
+  (written, after) = try read_numbers(here, sentence, at, word)
+  joints = written.filter_map(it => it.parting)
   if is_in_another_document(sentence, after) {
-    return Citation { end: after, is_numbered: true, is_outside: true }
+    // In "Section 2.1 and Section 365 of the Code", only the second is numbered as a statute is.
+    dotted = written.find_last_where(it => it.number.has('.'))
+    if dotted is some(index) and written.get(index + 1)?.parting is some(joint) {
+      return read_clauses(here, sentence.before(joint.at), at, word, within)
+    }
+
+    return Citation { end: after, is_numbered: true, is_outside: true, joints }
   }
 
   // This is the "Schedule 1" of "paragraph 2 of Schedule 1", or the "9.1" of "(a) of clause 9.1".
   owner = read_owner(here, sentence, after, written[0].number.starts_with("("))
   owner_label = owner?.labels.first()
 
-  var labels = List<Text>()
+  var listed = List<(Text, Text)>()
   for each in written {
     label = if each.number.starts_with("(") {
-      here.label_of_item(each.number, labels.last() else owner_label else within)
+      here.label_of_item(each.number, listed.last()?.0 else owner_label else within)
     } else if owner_label is some(schedule) and not schedule[0].is_digit() {
       numbers.paragraph_label(schedule, each.number)
     } else {
       here.label_of_number(each.number, is_paragraph: owner is none and word.contains("para"))
     }
 
-    labels.append(extension(here, labels, label, each.joint))
+    listed.push((label, each.joint))
+  }
+
+  labels = spelled_out(here, listed)
+
+  // In "Section 2.1 and Section 3 of Exhibit A", the 2.1 is the contract's if the exhibit has none.
+  is_astray =
+    owner_label is not none and not word.contains("para") and here.outline.find(labels[0]) is none
+  if is_astray and joints.first() is some(joint) {
+    return read_clauses(here, sentence.before(joint.at), at, word, within)
   }
 
   end = sentence.skip(owner?.end else after, ["above", "below", "hereof", "herein"])
-  Citation { end, labels, is_numbered: true }
+  Citation { end, labels, is_numbered: true, joints }
 }
 
 fn read_owner(here: Here, sentence: Sentence, at: Int, is_item: Bool) -> Citation? {
@@ -321,21 +328,27 @@ fn read_owner(here: Here, sentence: Sentence, at: Int, is_item: Bool) -> Citatio
     return Citation { end: at + 3 }
   }
 
-  (written, end) = try read_numbers(sentence, at + if word == "this" { 3 } else { 2 }, none, false)
+  (written, end) = try read_numbers(here, sentence, at + if word == "this" { 3 } else { 2 }, none)
   Citation {
     end,
     labels: if is_item { [here.label_of_number(written[0].number, false)] } else { [] },
   }
 }
 
-// What one more label adds to a list: itself, or a whole range if it follows "to".
-fn extension(here: Here, so_far: [Text], label: Str, joint: Str) -> List<Text> {
-  added: List<Text> = match so_far.last() {
-    some(first) if is_range(joint) => labels.through(here.outline, first, label)
-    else => [label]
+// Spells out a list's ranges. Each label comes with the word that joins it to the one before.
+fn spelled_out(here: Here, listed: [(Text, Text)]) -> List<Text> {
+  var all = List<Text>()
+  for index, (label, joint) in listed {
+    added: List<Text> = if is_range(joint) {
+      labels.through(here.outline, listed[index - 1].0, label)
+    } else {
+      [label]
+    }
+
+    all.append(added.filter(other => not all.has(other)))
   }
 
-  added.filter(other => not so_far.has(other))
+  all
 }
 
 fn is_in_another_document(sentence: Sentence, at: Int) -> Bool {

@@ -43,10 +43,20 @@ test "numbers are read in each of the usual forms" {
 test "lists and ranges name each clause" {
   expect cited("clauses 1, 2.2 and 3") == "1, 2.2, 3"
   expect cited("clause 1 (One), clause 2.2 or the terms of Schedule 1") == "1, 2.2, Schedule 1"
+  expect cited("§§ 1, 2 and 3") == "1, 2, 3"
   expect cited("clauses 1 to 3 (inclusive)") == "1, 2, 3"
+  expect cited("clauses 2.1, 3 and 2.1 to 2.3") == "2.1, 3, 2.2, 2.3"
   expect cited("clauses 1–2.2") == "1, 2.1, 2.2"
   expect cited("clauses 2.1(a) to (c)") == "2.1(a), 2.1(b), 2.1(c)"
   expect cited("Schedules 1 and 2") == "Schedule 1, Schedule 2"
+}
+
+test "what follows a list says where all of it is" {
+  expect cited("paragraph (a) and paragraph (c) of clause 2.1") == "2.1(a), 2.1(c)"
+  expect cited("paragraph 1 and paragraph 2 of Schedule 1")
+    == "Schedule 1 para 1, Schedule 1 para 2"
+  expect cited("Section 2.1 and Section 1 of Schedule 1") == "2.1, Schedule 1 para 1"
+  expect cited("paragraph (a) of clause 2.1 and clause 3") == "2.1(a), 3"
 }
 
 test "a range may say what it's a range of at both ends" {

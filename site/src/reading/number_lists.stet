@@ -1,23 +1,26 @@
 // Reads the numbers in a citation, such as the "4 (Fees), 5 and 7 to 9" that follows "clauses".
+import ./labels { Here }
+import ./list_ends { Joint, joint_at }
 import ./numbers
 import ./sentences { Sentence }
 
 // A number as it's written, and the word that joins it to the one before.
-pub data Written { number: Text, joint: Text }
+pub data Written {
+  number: Text,
+  joint: Text,
+  // Where the list would end, if this number turns out to begin something else.
+  parting: Joint? = none,
+}
 
 // Returns the numbers that follow `word`, which is "clause" or the like, and the position after
-// them. If it's none, they stop where such a word comes again.
-pub fn read_numbers(
-  sentence: Sentence,
-  at: Int,
-  word: Str?,
-  is_plural: Bool,
-) -> (List<Written>, Int)? {
+// them. With no word, they stop where another comes.
+pub fn read_numbers(here: Here, sentence: Sentence, at: Int, word: Str?) -> (List<Written>, Int)? {
   var written: List<Written> = [Written { number: try number_at(sentence, at), joint: "" }]
   var end = after_caption(sentence, at + 1)
+  var is_plural = word is some(first) and names_several(here, sentence, at, first)
   while after_joint(sentence, end) is some(next) {
     joint = sentence.at(next - 1)
-    is_repeated = word is not none and is_range(joint) and numbers.is_clause_word(sentence.at(next))
+    is_repeated = word is some(first) and repeats(here, first, joint, sentence.at(next))
     position = if is_repeated { after_clause_word(sentence, next) } else { next }
     number = number_at(sentence, position) else break
     is_stray = if number.starts_with("(") {
@@ -28,11 +31,24 @@ pub fn read_numbers(
     }
 
     if is_stray { break }
-    written.push(Written { number, joint })
+    if is_repeated { is_plural = names_several(here, sentence, position, sentence.at(next)) }
+    parting = if is_repeated and not is_range(joint) { some(joint_at(sentence, end)) } else { none }
+    written.push(Written { number, joint, parting })
     end = after_caption(sentence, position + 1)
   }
 
   (written, sentence.after_any(end, ["inclusive", "( inclusive )"]) else end)
+}
+
+// `at` is the number that follows the word.
+fn names_several(here: Here, sentence: Sentence, at: Int, word: Str) -> Bool {
+  word.ends_with("s") or (sentence.at(at - 2) == "§" and not here.is_first_edition)
+}
+
+// In "clause 4 and section 5 of the Act", the change of word shows that they're separate.
+fn repeats(here: Here, first: Str, joint: Str, word: Str) -> Bool {
+  if here.is_first_edition { return false }
+  word.trim_suffix("s") == first.trim_suffix("s") or (is_range(joint) and numbers.is_clause_word(word))
 }
 
 // The word at `at` may be "cl." or "§§".

@@ -4,6 +4,7 @@ import ../rules/priority { Force, opposite }
 import ./citations { Citation }
 import ./cues { Cue }
 import ./labels { Here }
+import ./list_ends { Role }
 import ./outline { Outline }
 import ./references { Doubt, Reading, Reference }
 import ./sentences { Sentence }
@@ -121,7 +122,7 @@ fn Reader.statement(self, at: Int) -> Found? {
   }
 
   if @sentence.at(at) == "and" { return none }
-  subject = try citations.read_object(@here, @sentence, at)
+  subject = try citations.read_object(@here, @sentence, at, role: @role_at(at))
   verb = @sentence.skip(subject.end, auxiliaries)
   if @sentence.after(verb, "not apply") is some(end) { return @disapplied(at, subject, end) }
 
@@ -138,6 +139,15 @@ fn Reader.statement(self, at: Int) -> Found? {
 
   object = try citations.read_object(@here, @sentence, cue.end)
   @found(at, object.end, subject, cue, object)
+}
+
+// The role of a list where a statement could begin. "Under clause 4, …" isn't the subject of one.
+fn Reader.role_at(self, at: Int) -> Role {
+  if @sentence.at(at) is "in" | "under" | "for" | "by" | "on" | "to" | "of" | "contrary" {
+    return :object
+  }
+
+  if @sentence.at(at - 1) is "," | "and" | "but" { :possible_subject } else { :subject }
 }
 
 // Reads "clause 9.1 does not apply", which is overridden by this clause, or by the one that it
@@ -158,7 +168,7 @@ const most_words_to_verb = 7
 // Reads "nothing in this Agreement limits…", which overrides what it names.
 fn Reader.nothing_in(self, at: Int) -> Found? {
   start = try @sentence.after_any(at, negators)
-  limited = try citations.read_object(@here, @sentence, start)
+  limited = try citations.read_object(@here, @sentence, start, role: :subject)
   verb = try @limiting_verb(limited.end)
   end = @sentence.skip(verb, cues.limiting + ["or", "from"])
   cue = Cue { from: at, end: @sentence.after(start, "in") else start, force: :overrides }
@@ -196,10 +206,19 @@ fn Reader.found(self, from: Int, end: Int, subject: Citation, cue: Cue, object: 
     phrase: @sentence.extent(from, end),
     cue: @sentence.tokens[cue.from..cue.end].map(token => token.text).join(" ").replace(" ,", ","),
     reading,
-    doubt: if object.is_vague { some(Doubt.foregoing) } else { cue.doubt },
+    doubt: doubt_of(cue, object),
   }
 
   Found { reference, end }
+}
+
+fn doubt_of(cue: Cue, object: Citation) -> Doubt? {
+  if object.is_vague { return :foregoing }
+  if object.is_outside and not object.joints.is_empty() and cue.force != :mentions {
+    return :all_outside
+  }
+
+  cue.doubt
 }
 
 // "Clause 4 is subject to this clause" is turned around, so that the clause with the words is the

@@ -70,6 +70,35 @@ test "a reading that's a guess says so" {
   expect readings("You must pay. Notwithstanding the foregoing, don't.") == []
 }
 
+test "a verb takes just the clauses that are its subject" {
+  expect readings("Clause 1, clause 3 shall not apply.") == ["2.2 overrides 1+3"]
+  expect readings("Subject to clause 1, clause 3 and clause 4 shall not apply.")
+    == ["2.2 yields 1", "2.2 overrides 3+4"]
+  expect readings("Subject to clause 1, clause 2.1, clause 3, and clause 4 shall not apply.")
+    == ["2.2 yields 1", "2.2 overrides 2.1+3+4"]
+  expect readings("Under clause 1, clause 3 and clause 4 shall not apply to fraud, theft or fire.")
+    == ["2.2 mentions 1", "2.2 overrides 3+4"]
+  expect readings("Obey the law and clause 1, and clause 3 shall not apply.")
+    == ["2.2 mentions 1", "2.2 overrides 3"]
+  expect readings("If clause 1, clause 3 or clause 4 does not apply, pay.")
+    == ["2.2 mentions 1+3+4"]
+  expect readings("Subject to clause 1, clause 3 survives.") == ["2.2 yields 1", "2.2 mentions 3"]
+  expect readings("Subject to clause 1, clause 3: pay.") == ["2.2 yields 1+3"]
+  expect readings("If it conflicts with clause 1, clause 3 and clause 4 shall prevail.")
+    == ["3+4 overrides 1 (tiebreak)"]
+}
+
+test "a list that ends in another document is that document's, unless its words differ" {
+  expect readings("Subject to sections 1 and 3 of the Act, pay.") == ["2.2 mentions"]
+  expect readings("Subject to section 1 and section 3 of the Act, pay.")
+    == ["2.2 mentions  (all_outside)"]
+  expect readings("See section 1 and section 3 of the Act.") == ["2.2 mentions"]
+  expect readings("Subject to clause 1 and section 3 of the Act, pay.") == ["2.2 yields 1"]
+  expect readings("Subject to Section 3.1 and Section 365 of the Code, pay.") == ["2.2 yields 3.1"]
+  expect readings("Subject to clause 1, clause 3 of the Order applies.")
+    == ["2.2 yields 1", "2.2 mentions"]
+}
+
 test "the phrase and its sentence are the contract's own words" {
   outline =
     parser.parse("1. You must pay “now”. Subject to\nclause 2 (Term), stop. Go on.\n2. Term")

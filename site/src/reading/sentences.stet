@@ -27,6 +27,9 @@ pub fn Sentence.extent(self, from: Int, to: Int) -> Extent {
 
 pub fn Sentence.whole(self) -> Extent { @extent(0, @tokens.size) }
 
+// The sentence as it would be if it stopped at `end`.
+pub fn Sentence.before(self, end: Int) -> Sentence { Sentence { tokens: @tokens[..end] } }
+
 // Returns where the phrase ends, if it's at this position.
 pub fn Sentence.after(self, at: Int, phrase: Str) -> Int? {
   if not phrase.starts_with(@at(at)) { return none }
