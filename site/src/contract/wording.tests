@@ -136,3 +136,14 @@ test "a carve-out from a cap prevails over each clause that it lists" {
   expect ranked("This clause is subject to clause 2.1 and clause 2.2 applies to refunds.")
     == "under 2.1"
 }
+
+test "an exception neither cuts its list short nor is lost" {
+  expect ranked(
+    "Subject to clause 2 (other than clause 2.3) and clause 1.1, the Supplier shall pay."
+  ) == "under 1.1 2 2.1 2.2"
+
+  words = "Subject to Section 2 (other than Section 2.3 thereof), the Supplier shall pay."
+  expect ranked(words) == "under 2 2.1 2.2"
+  expect contract_of(contract_with(words)).links.map(link => summary(link.reading))
+    == ["3.1 yields to 2 (except 2.3)"]
+}
