@@ -77,6 +77,8 @@ table Frame   | words: Str                                         | is_above: B
   breach      | "If it breaches clause 3, LIST shall not apply to data, ever." | false
   breaches    | "If it breaches clause 1 or clause 3, LIST do not apply to data, ever." | false
   before_verb | "Subject to LIST, clause 3 applies."               | true
+  by_number   | "LIST shall prevail over clause 4."                | true
+  tiebreak    | "If this clause conflicts with LIST, this clause prevails." | false
 }
 
 fn check(frame: Frame, list: Str, is_meant: fn(Int) -> Bool) {
@@ -112,4 +114,37 @@ test "a list ranks its clauses, however often it says \"clause\"" (
   list = style.list(runs.map(run => style.run(run)))
   check(frame, list, clause => runs.any(run => run.has(clause)))
   check(frame, "Clauses 1 to 3 (other than {list})", clause => not runs.any(run => run.has(clause)))
+}
+
+table Bracket | opening: Str   | closing: Str {
+  plain       | "(other than " | ")"
+  thereof     | "(other than " | " thereof)"
+  save        | "(save for "   | " above)"
+  remark      | "(excluding "  | ", which deals with fraud)"
+}
+
+data Member { run: Run, exception: Run?, bracket: Bracket }
+
+type Members = List<Member> where 1 <= it.size <= 3
+
+fn Style.member(self, member: Member) -> Text {
+  exception = member.exception else return @run(member.run)
+  "{@run(member.run)} {member.bracket.opening}{@first()} {@run(exception)}{member.bracket.closing}"
+}
+
+test "any clause in a list can have an exception, which is never ranked" (
+  members: Members,
+  style: Style,
+  frame: Frame,
+) {
+  // "Section 3 thereof" would be 2.3, so only parts of a clause are excepted in that way.
+  said = members.map(it => {
+    is_whole = it.exception is some(run) and [run.first, run.last].any(end => labels[end].size == 1)
+    if is_whole and it.bracket == :thereof { Member { ..it, bracket: :plain } } else { it }
+  })
+
+  check(frame, style.list(said.map(member => style.member(member))), clause => {
+    members.any(it => it.run.has(clause))
+      and not members.any(it => it.exception is some(run) and run.has(clause))
+  })
 }
