@@ -1,9 +1,10 @@
 // Reads the words that name clauses, such as "clauses 9.1 to 9.3 (other than 9.2(a))".
+import ./exceptions { add_trailing, excepting, read_bracket }
 import ./labels { Here }
 import ./list_ends { Joint, Role, joint_at, verbs }
 import ./names { after_contract, contract_words }
 import ./number_lists {
-  after_caption, after_clause_word, after_joint, is_amount, is_range, read_numbers,
+  after_aside, after_clause_word, after_caption, after_joint, is_amount, is_range, read_numbers,
 }
 import ./numbers
 import ./sentences { Sentence }
@@ -39,14 +40,9 @@ const lead_ins: List<Text> = [
   "set", "out", "forth", "and", "to", "of", "in", "on", "by", "for", "under",
 ]
 
-pub const excepting: List<Text> = [
-  "other than", "except", "excepting", "excluding", "save", "apart from", "but not",
-  "and not", "but excluding", "not including", "with the exception of",
-]
-
 // Reads a list of citations, and the exceptions that follow it.
 pub fn read(here: Here, sentence: Sentence, at: Int) -> Citation? {
-  with_exceptions(here, sentence, try read_list(here, sentence, at, :mention, none), :object)
+  add_trailing(here, sentence, try read_list(here, sentence, at, :mention, none), :object)
 }
 
 // Reads what a phrase such as "subject to" is about. That may have words leading up to it, or be a
@@ -54,7 +50,7 @@ pub fn read(here: Here, sentence: Sentence, at: Int) -> Citation? {
 pub fn read_object(here: Here, sentence: Sentence, at: Int, role: Role = :object) -> Citation? {
   end = after_lead_in(here, sentence, at)
   list = read_list(here, sentence, end, role, none) else try read_sweep(sentence, at, end)
-  with_exceptions(here, sentence, list, role)
+  add_trailing(here, sentence, list, role)
 }
 
 fn after_lead_in(here: Here, sentence: Sentence, at: Int) -> Int {
@@ -82,8 +78,7 @@ fn after_alternative(here: Here, sentence: Sentence, from: Int, at: Int) -> Int?
 
   word = sentence.at(at + 1)
   if word.trim_suffix("s") is "term" | "condition" | "provision" { return at + 2 }
-  if is_bare_clause_word(sentence, at + 1)
-      and read_one(here, sentence, at + 1, false, none) is none {
+  if is_bare_clause_word(sentence, at + 1) and not starts_at(here, sentence, at + 1) {
     return at + 2
   }
 
@@ -128,41 +123,46 @@ fn read_sweep(sentence: Sentence, from: Int, to: Int) -> Citation? {
   none
 }
 
-fn with_exceptions(here: Here, sentence: Sentence, take list: Citation, role: Role) -> Citation {
-  open = sentence.at(list.end)
-  start = if open is "(" | "," { list.end + 1 } else { list.end }
-  after = sentence.after_any(start, excepting) else return list
-  excepted = read_list(
-    here,
-    sentence,
-    after_lead_in(here, sentence, after),
-    role,
-    list.labels.last(),
-  ) else return list
-  if excepted.labels.is_empty() { return list }
-
-  is_closed = open == "(" and sentence.at(excepted.end) == ")"
-  Citation {
-    ..list,
-    exceptions: excepted.labels,
-    end: excepted.end + if is_closed { 1 } else { 0 },
-  }
+// Reads what follows words such as "other than", which make an exception to `within`.
+pub fn read_excepted(
+  here: Here,
+  sentence: Sentence,
+  at: Int,
+  role: Role,
+  within: [Text],
+) -> Citation? {
+  read_list(here, sentence, after_lead_in(here, sentence, at), role, within)
 }
 
-fn read_list(here: Here, sentence: Sentence, at: Int, role: Role, within: Str?) -> Citation? {
+pub fn starts_at(here: Here, sentence: Sentence, at: Int) -> Bool {
+  read_one(here, sentence, at, false, none) is not none
+}
+
+fn read_list(here: Here, sentence: Sentence, at: Int, role: Role, within: [Text]?) -> Citation? {
   run = try read_run(here, sentence, at, role != :mention, within)
   end = list_ends.early_end(here, sentence, run.joints, run.end, role) else return run
   read_run(here, sentence.before(end), at, role != :mention, within)
 }
 
 // Reads as many citations as are joined together, whether or not they're all one list.
-fn read_run(here: Here, sentence: Sentence, at: Int, allows_bare: Bool, within: Str?) -> Citation? {
+fn read_run(
+  here: Here,
+  sentence: Sentence,
+  at: Int,
+  allows_bare: Bool,
+  within: [Text]?,
+) -> Citation? {
   var run = try read_one(here, sentence, at, allows_bare, within)
   loop {
-    joint = joint_at(sentence, run.end)
+    bracket = read_bracket(here, sentence, run.end, run.labels)
+    if bracket is some(it) and not it.labels.is_empty() {
+      run = Citation { ..run, end: it.end, exceptions: merged(run.exceptions, it.labels) }
+    }
+
+    joint = joint_at(sentence, bracket?.end else run.end)
     if not joint.has_comma and not joint.has_word { return run }
 
-    word = if joint.has_comma { run.end + 1 } else { run.end }
+    word = if joint.has_comma { joint.at + 1 } else { joint.at }
     start = if joint.has_word { after_lead_in(here, sentence, word + 1) } else { word }
     next = read_one(here, sentence, start, false, within) else return run
     if joint.has_comma and not next.is_numbered { return run }
@@ -171,10 +171,15 @@ fn read_run(here: Here, sentence: Sentence, at: Int, allows_bare: Bool, within: 
   }
 }
 
+pub fn merged(labels: [Text], more: [Text]) -> List<Text> {
+  labels + more.filter(label => not labels.has(label))
+}
+
 pub fn joined(take one: Citation, next: Citation) -> Citation {
   Citation {
     end: next.end,
-    labels: one.labels + next.labels.filter(label => not one.labels.has(label)),
+    labels: merged(one.labels, next.labels),
+    exceptions: merged(one.exceptions, next.exceptions),
     is_everything: one.is_everything or next.is_everything,
     is_numbered: one.is_numbered or next.is_numbered,
     is_own: one.is_own and next.is_own,
@@ -184,7 +189,13 @@ pub fn joined(take one: Citation, next: Citation) -> Citation {
   }
 }
 
-fn read_one(here: Here, sentence: Sentence, at: Int, allows_bare: Bool, within: Str?) -> Citation? {
+fn read_one(
+  here: Here,
+  sentence: Sentence,
+  at: Int,
+  allows_bare: Bool,
+  within: [Text]?,
+) -> Citation? {
   word = sentence.at(at)
   if after_contract(here, sentence, at) is some(end) {
     return Citation { end, is_everything: true }
@@ -249,11 +260,11 @@ fn read_foregoing(here: Here, sentence: Sentence, at: Int) -> Citation? {
 
 fn read_schedules(here: Here, sentence: Sentence, at: Int, name: Str) -> Citation? {
   is_plural = sentence.at(at - 1).ends_with("s")
-  var listed = List<(Text, Text)>(), end = at, next = at, joint = ""
+  var listed = List<Listed>(), end = at, next = at, joint = ""
   while sentence.tokens.get(next) is some(token) and numbers.is_schedule_number(token.written) {
-    listed.push(("{name} {token.written}", joint))
-    end = after_caption(sentence, next + 1)
-    next = after_joint(sentence, end) else break
+    end = after_caption(here, sentence, next + 1)
+    listed.push(Listed { label: "{name} {token.written}", joint, end })
+    next = after_joint(sentence, after_aside(here, sentence, end)) else break
     joint = sentence.at(next - 1)
 
     // "Annex 1 to Annex 3" is a range, but "Annex 1 to Schedule 3" isn't.
@@ -266,14 +277,16 @@ fn read_schedules(here: Here, sentence: Sentence, at: Int, name: Str) -> Citatio
     return Citation { end, is_numbered: true, is_outside: true }
   }
 
-  Citation { end, labels: spelled_out(here, listed), is_numbered: true }
+  citation_of(here, sentence, listed, end)
 }
 
-// Reads the numbers that follow `word`, which is "clause" or the like.
-fn read_clauses(here: Here, sentence: Sentence, at: Int, word: Str, within: Str?) -> Citation? {
+// Reads the numbers that follow `word`, which is "clause" or the like. In an exception, `within`
+// has the clauses that it's an exception to.
+fn read_clauses(here: Here, sentence: Sentence, at: Int, word: Str, within: [Text]?) -> Citation? {
   (written, after) = try read_numbers(here, sentence, at, word)
   joints = written.filter_map(it => it.parting)
-  if is_in_another_document(sentence, after) {
+  is_thereof = within is not none and sentence.at(after) == "thereof" and not here.is_first_edition
+  if is_in_another_document(sentence, after) and not is_thereof {
     // In "Section 2.1 and Section 365 of the Code", only the second is numbered as a statute is.
     dotted = written.find_last_where(it => it.number.has('.'))
     if dotted is some(index) and written.get(index + 1)?.parting is some(joint) {
@@ -286,31 +299,39 @@ fn read_clauses(here: Here, sentence: Sentence, at: Int, word: Str, within: Str?
   // This is the "Schedule 1" of "paragraph 2 of Schedule 1", or the "9.1" of "(a) of clause 9.1".
   owner = read_owner(here, sentence, after, written[0].number.starts_with("("))
   owner_label = owner?.labels.first()
+  outer = if owner is none { within else [] } else { [] }
 
-  var listed = List<(Text, Text)>()
+  var listed = List<Listed>()
   for each in written {
     label = if each.number.starts_with("(") {
-      here.label_of_item(each.number, listed.last()?.0 else owner_label else within)
+      here.label_of_item(each.number, listed.last()?.label else owner_label else within?.last())
     } else if owner_label is some(schedule) and not schedule[0].is_digit() {
       numbers.paragraph_label(schedule, each.number)
     } else {
-      here.label_of_number(each.number, is_paragraph: owner is none and word.contains("para"))
+      exceptions.inner_label(here, outer, word, each.number, is_thereof) else here.label_of_number(
+        each.number,
+        is_paragraph: owner is none and word.contains("para"),
+      )
     }
 
-    listed.push((label, each.joint))
+    listed.push(Listed { label, joint: each.joint, end: each.end })
   }
 
-  labels = spelled_out(here, listed)
-
   // In "Section 2.1 and Section 3 of Exhibit A", the 2.1 is the contract's if the exhibit has none.
-  is_astray =
-    owner_label is not none and not word.contains("para") and here.outline.find(labels[0]) is none
+  is_astray = owner_label is not none
+    and not word.contains("para")
+    and here.outline.find(listed[0].label) is none
   if is_astray and joints.first() is some(joint) {
     return read_clauses(here, sentence.before(joint.at), at, word, within)
   }
 
-  end = sentence.skip(owner?.end else after, ["above", "below", "hereof", "herein"])
-  Citation { end, labels, is_numbered: true, joints }
+  end = if is_thereof {
+    after + 1
+  } else {
+    sentence.skip(owner?.end else after, number_lists.places)
+  }
+
+  Citation { ..citation_of(here, sentence, listed, end), joints }
 }
 
 fn read_owner(here: Here, sentence: Sentence, at: Int, is_item: Bool) -> Citation? {
@@ -335,20 +356,27 @@ fn read_owner(here: Here, sentence: Sentence, at: Int, is_item: Bool) -> Citatio
   }
 }
 
-// Spells out a list's ranges. Each label comes with the word that joins it to the one before.
-fn spelled_out(here: Here, listed: [(Text, Text)]) -> List<Text> {
-  var all = List<Text>()
-  for index, (label, joint) in listed {
-    added: List<Text> = if is_range(joint) {
-      labels.through(here.outline, listed[index - 1].0, label)
+// One of a list's clauses, the word that joins it to the one before, and the token after it.
+data Listed { label: Text, joint: Text, end: Int }
+
+// Spells out a list's ranges, and gathers the exceptions that come before its end.
+fn citation_of(here: Here, sentence: Sentence, listed: [Listed], end: Int) -> Citation {
+  var citation = Citation { end, is_numbered: true }
+  for index, it in listed {
+    added: List<Text> = if is_range(it.joint) {
+      labels.through(here.outline, listed[index - 1].label, it.label)
     } else {
-      [label]
+      [it.label]
     }
 
-    all.append(added.filter(other => not all.has(other)))
+    citation.labels = merged(citation.labels, added)
+    open = number_lists.after_inclusive(sentence, it.end)
+    if open < end and read_bracket(here, sentence, open, added) is some(bracket) {
+      citation.exceptions = merged(citation.exceptions, bracket.labels)
+    }
   }
 
-  all
+  citation
 }
 
 fn is_in_another_document(sentence: Sentence, at: Int) -> Bool {

@@ -97,6 +97,37 @@ test "exceptions are read with the citation" {
   expect cited("clause 2, except in winter") == "2 | , except in winter"
 }
 
+test "a list goes on after an exception, whatever it's a list of" {
+  expect cited("clauses 2 (other than 2.3) and 1") == "2, 1, not 2.3"
+  expect cited("clause 2 of this Agreement (other than 2.3) and Schedule 2")
+    == "2, Schedule 2, not 2.3"
+  expect cited("clause 2 (other than 2.3) of this Agreement and clause 1") == "2, 1, not 2.3"
+  expect cited("clauses 2.1 to 2.3 (inclusive) (other than 2.2) and 1")
+    == "2.1, 2.2, 2.3, 1, not 2.2"
+  expect cited("Schedules 1 (other than paragraph 1) and 2")
+    == "Schedule 1, Schedule 2, not Schedule 1 para 1"
+  expect cited("clause 2 (except for fraud) and clause 1") == "2, 1"
+  expect cited("clause 2 (except for fraud), it") == "2 | ( except for fraud ) , it"
+  expect cited("clause 2 (other than 2.1 (save 2.1(a))) and clause 1") == "2, 1, not 2.1"
+  expect cited("clause 2 (other than 2.3), clause 1 applies") == "2, not 2.3 | , clause 1 applies"
+  expect cited("clause 2 (other than 2.3, as clause 1 says)") == "2, not 2.3 | , as clause 1 says )"
+  expect cited("SECTION 2.1 (OTHER THAN PARAGRAPH (b))") == "2.1, not 2.1(b)"
+  expect cited("clause 2.1 above to clause 2.3 below") == "2.1, 2.2, 2.3"
+}
+
+test "in an exception, \"thereof\" means what it's an exception to" {
+  expect cited("Section 2, except Section 2.2 thereof and Section 2.3 thereof, it")
+    == "2, not 2.2, not 2.3 | , it"
+  expect cited("Section 2 to the contrary (other than Section 2.3 thereof)") == "2, not 2.3"
+  expect cited("Section 2.1 (other than paragraph (b) thereof)") == "2.1, not 2.1(b)"
+  expect cited("Article II (other than Section 3 thereof)") == "2, not 2.3"
+  expect cited("Sections 1 to 3 (other than Section 2 thereof)") == "1, 2, 3, not 2"
+  expect cited("Schedule 1 (other than clause 1 thereof)") == "Schedule 1, not Schedule 1 para 1"
+  expect cited("clause 1 and Schedule 1 (other than clause 1)") == "1, Schedule 1, not 1"
+  expect cited("this Agreement (other than Section 2 thereof)") == "everything, not 2"
+  expect cited("Section 2 thereof") == "outside | thereof"
+}
+
 test "a section of another document isn't one of this contract's" {
   expect cited("section 2 of the Bribery Act") == "outside | of the bribery act"
   expect cited("clause 2 of its intention") == "2 | of its intention"

@@ -76,5 +76,6 @@ const openers: List<Text> = [
 fn ends_opening(sentence: Sentence, comma: Int, verb: Int) -> Bool {
   openers.has(sentence.at(0))
     and sentence.tokens[..comma].all(token => token.text != ",")
-    and (sentence.at(verb) is "shall" | "will" or sentence.tokens[verb..].all(token => token.text != ","))
+    and (sentence.at(verb) is "shall" | "will"
+      or sentence.tokens[verb..].all(token => token.text != ","))
 }

@@ -1,4 +1,5 @@
 // Reads the numbers in a citation, such as the "4 (Fees), 5 and 7 to 9" that follows "clauses".
+import ./exceptions { read_bracket }
 import ./labels { Here }
 import ./list_ends { Joint, joint_at }
 import ./numbers
@@ -8,6 +9,8 @@ import ./sentences { Sentence }
 pub data Written {
   number: Text,
   joint: Text,
+  // The token after the number and its heading.
+  end: Int,
   // Where the list would end, if this number turns out to begin something else.
   parting: Joint? = none,
 }
@@ -15,10 +18,13 @@ pub data Written {
 // Returns the numbers that follow `word`, which is "clause" or the like, and the position after
 // them. With no word, they stop where another comes.
 pub fn read_numbers(here: Here, sentence: Sentence, at: Int, word: Str?) -> (List<Written>, Int)? {
-  var written: List<Written> = [Written { number: try number_at(sentence, at), joint: "" }]
-  var end = after_caption(sentence, at + 1)
+  var end = after_caption(here, sentence, at + 1)
+  var written: List<Written> = [Written { number: try number_at(sentence, at), joint: "", end }]
   var is_plural = word is some(first) and names_several(here, sentence, at, first)
-  while after_joint(sentence, end) is some(next) {
+  loop {
+    start = if word is none { end } else { after_aside(here, sentence, end) }
+    if sentence.at(start) == "of" { return (written, start) }
+    next = after_joint(sentence, start) else break
     joint = sentence.at(next - 1)
     is_repeated = word is some(first) and repeats(here, first, joint, sentence.at(next))
     position = if is_repeated { after_clause_word(sentence, next) } else { next }
@@ -31,13 +37,37 @@ pub fn read_numbers(here: Here, sentence: Sentence, at: Int, word: Str?) -> (Lis
     }
 
     if is_stray { break }
-    if is_repeated { is_plural = names_several(here, sentence, position, sentence.at(next)) }
-    parting = if is_repeated and not is_range(joint) { some(joint_at(sentence, end)) } else { none }
-    written.push(Written { number, joint, parting })
-    end = after_caption(sentence, position + 1)
+    if is_repeated {
+      is_plural = names_several(here, sentence, position, sentence.at(next))
+    }
+
+    parting = if is_repeated and not is_range(joint) {
+      some(joint_at(sentence, start))
+    } else {
+      none
+    }
+
+    end = after_caption(here, sentence, position + 1)
+    written.push(Written { number, joint, end, parting })
   }
 
-  (written, sentence.after_any(end, ["inclusive", "( inclusive )"]) else end)
+  (written, after_inclusive(sentence, end))
+}
+
+pub fn after_inclusive(sentence: Sentence, at: Int) -> Int {
+  sentence.after_any(at, ["inclusive", "( inclusive )"]) else at
+}
+
+pub const places: List<Text> = ["above", "below", "hereof", "herein"]
+
+// Skips what can follow a number without ending its list, such as an exception.
+pub fn after_aside(here: Here, sentence: Sentence, at: Int) -> Int {
+  if here.is_first_edition { return at }
+  place = sentence.after_any(at, places + ["thereof", "of this agreement"])
+  if place is some(end) and is_range(sentence.at(end)) { return end }
+
+  open = after_inclusive(sentence, at)
+  read_bracket(here, sentence, open, [])?.end else open
 }
 
 // `at` is the number that follows the word.
@@ -48,7 +78,8 @@ fn names_several(here: Here, sentence: Sentence, at: Int, word: Str) -> Bool {
 // In "clause 4 and section 5 of the Act", the change of word shows that they're separate.
 fn repeats(here: Here, first: Str, joint: Str, word: Str) -> Bool {
   if here.is_first_edition { return false }
-  word.trim_suffix("s") == first.trim_suffix("s") or (is_range(joint) and numbers.is_clause_word(word))
+  word.trim_suffix("s") == first.trim_suffix("s")
+    or (is_range(joint) and numbers.is_clause_word(word))
 }
 
 // The word at `at` may be "cl." or "§§".
@@ -83,8 +114,9 @@ pub fn is_amount(sentence: Sentence, at: Int) -> Bool {
 const most_caption_tokens = 12
 
 // Skips a reminder of the clause's heading, as in "clause 9 (Liability)".
-pub fn after_caption(sentence: Sentence, at: Int) -> Int {
+pub fn after_caption(here: Here, sentence: Sentence, at: Int) -> Int {
   if sentence.at(at) != "(" or not sentence.is_capitalized(at + 1) { return at }
+  if read_bracket(here, sentence, at, []) is some(it) and not it.labels.is_empty() { return at }
   for end in at + 1..at + most_caption_tokens {
     if sentence.kind_at(end) == :number { return at }
     if sentence.at(end) == ")" { return end + 1 }

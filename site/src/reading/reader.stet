@@ -3,6 +3,7 @@
 import ../rules/priority { Force, opposite }
 import ./citations { Citation }
 import ./cues { Cue }
+import ./exceptions
 import ./labels { Here }
 import ./list_ends { Role }
 import ./outline { Outline }
@@ -60,7 +61,7 @@ fn Reader.with_carve_outs(self, reference: Reference, others: [Reference]) -> Re
   for other in others {
     is_opposed =
       other.reading.force == opposite(reading.force) and other.reading.subjects == reading.subjects
-    if not is_opposed and not citations.excepting.has(other.cue) { continue }
+    if not is_opposed and not exceptions.excepting.has(other.cue) { continue }
     for label in other.reading.targets {
       is_inside =
         reading.is_blanket or reading.targets.any(outer => @here.outline.is_part_of(label, outer))
@@ -98,7 +99,7 @@ fn Reader.loosely_cued(self, cue: Cue) -> Found? {
 
 // Reads a citation that has no force, along with any "except for" that leads up to it.
 fn Reader.mention(self, at: Int) -> Found? {
-  excepting = @sentence.after_any(at, citations.excepting)
+  excepting = @sentence.after_any(at, exceptions.excepting)
   object = if excepting is some(end) {
     try citations.read_object(@here, @sentence, end)
   } else {
@@ -199,7 +200,8 @@ fn Reader.limiting_verb(self, from: Int) -> Int? {
 fn Reader.own(self) -> Citation { Citation { end: 0, labels: [@here.label()], is_own: true } }
 
 fn Reader.found(self, from: Int, end: Int, subject: Citation, cue: Cue, object: Citation) -> Found {
-  reading = reading_of(subject, cue.force, object) else return Found { reference: none, end }
+  reading = reading_of(@here.outline, subject, cue.force, object)
+    else return Found { reference: none, end }
   reference = Reference {
     clause: @here.clause,
     sentence: @sentence.whole(),
@@ -223,17 +225,20 @@ fn doubt_of(cue: Cue, object: Citation) -> Doubt? {
 
 // "Clause 4 is subject to this clause" is turned around, so that the clause with the words is the
 // subject wherever it can be. The whole contract is never the subject.
-fn reading_of(subject: Citation, force: Force, object: Citation) -> Reading? {
+fn reading_of(outline: Outline, subject: Citation, force: Force, object: Citation) -> Reading? {
   if subject.is_outside or (subject.is_everything and object.labels.is_empty()) { return none }
   if object.is_own and subject.labels == object.labels and not subject.is_everything { return none }
 
   is_turned = subject.is_everything or (object.is_own and not subject.is_own)
-  (own, other) = if is_turned { (object, subject) } else { (subject, object) }
+  own = if is_turned { object } else { subject }
+  other = if is_turned { subject } else { object }
   Reading {
-    subjects: own.labels.filter(label => not own.exceptions.has(label)),
+    subjects: own.labels.filter(label => {
+      not own.exceptions.any(outer => label == outer or outline.is_part_of(label, outer))
+    }),
     force: if other.is_outside { :mentions } else if is_turned { opposite(force) } else { force },
     targets: other.labels,
     is_blanket: other.is_everything,
-    exceptions: other.exceptions + own.exceptions,
+    exceptions: citations.merged(other.exceptions, own.exceptions),
   }
 }

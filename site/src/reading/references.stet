@@ -37,7 +37,7 @@ pub table Doubt | explanation: Str {
   foregoing     | "This could mean more than the one clause before it."
   unnamed       | "The sentence names no clause as the one that prevails or yields, so this one is assumed."
   tiebreak      | "The sentence settles a conflict, and its two sides were inferred."
-  all_outside | "These are all read as parts of the other document, but the first could be this contract’s."
+  all_outside   | "These are all read as parts of the other document, but the first could be this contract’s."
 }
 
 pub data Reference {

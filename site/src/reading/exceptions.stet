@@ -1,0 +1,80 @@
+// Reads what a citation leaves out, as in "clause 9 (other than clause 9.3)".
+import ./citations { Citation }
+import ./labels { Here }
+import ./list_ends { Role }
+import ./numbers
+import ./sentences { Sentence }
+
+pub const excepting: List<Text> = [
+  "other than", "except", "excepting", "excluding", "save", "apart from", "but not",
+  "and not", "but excluding", "not including", "with the exception of",
+]
+
+// Adds the exceptions that follow the whole of a list, with or without brackets.
+pub fn add_trailing(here: Here, sentence: Sentence, take list: Citation, role: Role) -> Citation {
+  contrary = if here.is_first_edition { none } else { sentence.after(list.end, "to the contrary") }
+  at = contrary else list.end
+  open = sentence.at(at)
+  after =
+    sentence.after_any(if open is "(" | "," { at + 1 } else { at }, excepting) else return list
+  excepted = citations.read_excepted(here, sentence, after, role, list.labels) else return list
+  if excepted.labels.is_empty() { return list }
+
+  is_closed = open == "(" and sentence.at(excepted.end) == ")"
+  Citation {
+    ..list,
+    exceptions: citations.merged(list.exceptions, excepted.labels),
+    end: excepted.end + if is_closed { 1 } else { 0 },
+  }
+}
+
+// An exception in brackets. It may name no clause, as "(except for fraud)" doesn't.
+pub data Bracket { labels: List<Text>, end: Int }
+
+// Reads one that opens at `at`, and follows the clauses `within`. It's none if the brackets go on
+// to cite something else, which would be lost inside them.
+pub fn read_bracket(here: Here, sentence: Sentence, at: Int, within: [Text]) -> Bracket? {
+  if here.is_first_edition or sentence.at(at) != "(" { return none }
+
+  start = try sentence.after_any(at + 1, excepting)
+  close = try closing(sentence, start)
+  excepted = citations.read_excepted(here, sentence, start, :object, within)
+    else Citation { end: start }
+  for rest in excepted.end..close {
+    if citations.starts_at(here, sentence, rest) { return none }
+  }
+
+  Bracket { labels: excepted.labels, end: close + 1 }
+}
+
+// Reading brackets within brackets is recursive, so there's a limit to how deep they're followed.
+const deepest_brackets = 3
+
+fn closing(sentence: Sentence, from: Int) -> Int? {
+  var depth = 1
+  for at in from..sentence.tokens.size {
+    if sentence.at(at) == "(" { depth += 1 }
+    if sentence.at(at) == ")" { depth -= 1 }
+    if depth == 0 { return at }
+    if depth > deepest_brackets { return none }
+  }
+
+  none
+}
+
+// An excepted number may be counted within what it's excepted from, as it is in "Schedule 1 (other
+// than paragraph 3)" and "Article 2 (other than Section 3 thereof)".
+pub fn inner_label(here: Here, within: [Text], word: Str, number: Str, is_thereof: Bool) -> Text? {
+  outer = try within.last()
+  (schedule, paragraph) = outer.cut_text(" para ")
+  label = if not outer[0].is_digit() and (is_thereof or word != "clause" or paragraph is not none) {
+    numbers.paragraph_label(schedule, number)
+  } else if is_thereof and not number.has('.') and not within.has(number.cut('(').0) {
+    "{outer}.{number}"
+  } else {
+    return none
+  }
+
+  if here.outline.find(label) is none { return none }
+  label
+}
