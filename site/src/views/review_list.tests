@@ -101,3 +101,22 @@ test "claims to override everything conflict in everyday wording too" {
   expect tab.texts(css(".review-top h2")) == ["1 thing to settle"]
   expect tab.texts(css(".rivals blockquote")) == [first, second]
 }
+
+test "a guess at which clause yields is a reading to check" {
+  tab = open_with(
+    contract_with("The Supplier's obligations under clause 1.1 are subject to clause 2.1.")
+  )
+  expect compare(tab, "3.1", "2.1") == "2.1 prevails over 3.1"
+  open_review(tab)
+  expect tab.texts(css(".doubts strong")) == ["3.1 yields to 2.1"]
+  tab.click("Confirm 3.1 yields to 2.1")
+  expect tab.count(css(".doubts")) == 0
+}
+
+test "a clause that's plainly the subject is no guess" {
+  tab = open_with(contract_with("Clause 1.1 is subject to clause 2.1."))
+  expect compare(tab, "1.1", "2.1") == "2.1 prevails over 1.1"
+  open_review(tab)
+  expect tab.texts(css(".review-top h2")) == ["Nothing to settle"]
+    and tab.count(css(".doubts")) == 0
+}
