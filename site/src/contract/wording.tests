@@ -147,3 +147,38 @@ test "an exception neither cuts its list short nor is lost" {
   expect contract_of(contract_with(words)).links.map(link => summary(link.reading))
     == ["3.1 yields to 2 (except 2.3)"]
 }
+
+const lead_ups: List<Text> = [
+  "The duties under", "The limits in", "Fees due despite", "It agrees that", "Nothing in",
+  "Subject to clause 2.3, the rights in", "Pay under clause 2.3 or",
+]
+
+// How a clause is cited, and its label.
+const cited: List<(Text, Text)> = [
+  ("clause 1.1", "1.1"), ("Section 1 (Services)", "1"), ("1.1", "1.1"), ("clause 1.1 above", "1.1"),
+  ("clause 3.1", "3.1"), ("this clause 3", "3"), ("clauses 1.1 and 3.1", "1.1"),
+]
+
+const linking_verbs: List<Text> = ["is", "are", "shall be", "are expressly"]
+const priorities: List<Text> = ["subject to", "limited by", "notwithstanding", "not subject to"]
+
+test "a number before \"is subject to\" is the subject, or else the reading is one to check" (
+  lead_up: Pick,
+  number: Pick,
+  verb: Pick,
+  priority: Pick,
+) {
+  (citation, label) = cited[number % cited.size]
+  words = [
+    picked(lead_ups, lead_up),
+    citation,
+    picked(linking_verbs, verb),
+    picked(priorities, priority),
+  ]
+  read = contract_of(contract_with("{words.join(" ")} clause 2.1."))
+  link = read.links.size - 1
+  reading = read.links[link].reading
+  is_guess = not reading.subjects.has(label) or picked(priorities, priority) == "not subject to"
+  expect reading.force != :mentions and reading.targets == ["2.1"]
+  expect Review(read).unsure.any(it => it.link == link) == is_guess
+}
