@@ -51,6 +51,8 @@ The proofs begin once the text has been divided into clauses and each reference 
 - That quotations are exact. Each is a slice of the pasted text, in which only unusual spaces and Markdown's marks at the start of a line have been made plain.
 - That a chain is a shortest one, and everything that's drawn, saved or downloaded.
 
+The words can't always settle which clause yields. "The Supplier's obligations under clause 1.1 are subject to clause 2.1" is read as being about the clause that it's in, though it may be about 1.1. So whenever a clause's number comes directly before "is", "are" or "shall be" and words of priority, and the page takes a different clause as the one that yields or overrides, that's listed among the readings to check.
+
 It doesn't read text before the first clause, lists of documents in order of precedence, defined terms, or an "(a)" in the middle of a line. By hand, a generated contract of 1,500 clauses took about a second to read.
 
 ## The code

@@ -78,8 +78,30 @@ fn Reader.cued(self, at: Int) -> Found? {
   object = citations.read_object(@here, @sentence, cue.end) else return @loosely_cued(cue)
 
   // A verb has a subject, and here that's something other than a clause, such as "the Order Form".
-  doubt = if cues.is_verb(@sentence, at) { some(Doubt.unnamed) } else { cue.doubt }
+  var doubt = if cues.is_verb(@sentence, at) { some(Doubt.unnamed) } else { cue.doubt }
+  if doubt is none and not object.is_outside and @follows_other_clause(at) {
+    doubt = :nearby_clause
+  }
+
   @found(at, object.end, @own(), Cue { ..cue, doubt }, object)
+}
+
+// Whether the words of priority at `cue` come after another clause's number and "is", "are" or
+// "shall be", as in "its duties under clause 4 are subject to…". They may be about that clause.
+fn Reader.follows_other_clause(self, cue: Int) -> Bool {
+  var verb = cue
+  while auxiliaries.has(@sentence.at(verb - 1)) { verb -= 1 }
+  if not @sentence.tokens[verb..cue].any(token => token.text is "is" | "are" | "be") {
+    return false
+  }
+
+  for at in 0..verb {
+    cited = citations.read(@here, @sentence, at) else continue
+    if cited.is_numbered and cited.end == verb { return cited.labels != [@here.label()] }
+  }
+
+  bare = @sentence.at(verb - 1)
+  bare.has('.') and bare != @here.label() and @here.outline.find(bare) is not none
 }
 
 const most_loose_words = 10
@@ -107,7 +129,12 @@ fn Reader.mention(self, at: Int) -> Found? {
   }
 
   if not object.is_numbered { return none }
-  cue = Cue { from: at, end: excepting else at, force: :mentions }
+
+  // "Its duties under clause 4 are subject to this clause" has no other reference to carry a doubt.
+  next = @sentence.skip(object.end, auxiliaries)
+  is_unread = @cued(next) is some(it) and it.reference is none and @follows_other_clause(next)
+  doubt = if is_unread { some(Doubt.nearby_clause) } else { none }
+  cue = Cue { from: at, end: excepting else at, force: :mentions, doubt }
   @found(at, object.end, @own(), cue, Citation { ..object, is_everything: false })
 }
 

@@ -68,6 +68,10 @@ test "a reading that's a guess says so" {
   expect readings("The Order Form prevails over clause 3.") == ["2.2 overrides 3 (unnamed)"]
   expect readings("Notwithstanding the foregoing, pay.") == ["2.2 overrides 2.1 (foregoing)"]
   expect readings("You must pay. Notwithstanding the foregoing, don't.") == []
+  expect readings("Duties under clause 1 are subject to this clause.")
+    == ["2.2 mentions 1 (nearby_clause)"]
+  expect readings("Tier 1 is subject to clause 3.") == ["2.2 yields 3"]
+  expect readings("Duties under this clause are subject to clause 3.") == ["2.2 yields 3"]
 }
 
 test "a verb takes just the clauses that are its subject" {
