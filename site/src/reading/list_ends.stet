@@ -60,11 +60,18 @@ fn joints_before_subject(sentence: Sentence, joints: [Joint], end: Int, role: Ro
     if joints[index].has_comma and joints[index - 1].has_word { return index }
   }
 
-  if last == 0 and joints[0].has_comma { return 0 }
+  if joints[0].has_comma and joints[0].has_word { return 0 }
   first_comma = joints.find_where(joint => joint.has_comma)
   if role == :object { return first_comma else last }
+  if joints[last].has_comma and follows_verb(sentence, joints[0].at) { return last }
   if first_comma is some(index) and ends_opening(sentence, joints[index].at, end) { return index }
   joints.size
+}
+
+// In "It shall obey clause 1, clause 2, and clause 3 shall not apply", the list has a verb already.
+fn follows_verb(sentence: Sentence, at: Int) -> Bool {
+  latest = sentence.tokens[..at].last_where(token => token.text is "," | "that" or verbs.has(token.text))
+  latest is some(token) and verbs.has(token.text)
 }
 
 const openers: List<Text> = [

@@ -86,6 +86,12 @@ test "a verb takes just the clauses that are its subject" {
     == ["2.2 mentions 1", "2.2 overrides 3"]
   expect readings("If clause 1, clause 3 or clause 4 does not apply, pay.")
     == ["2.2 mentions 1+3+4"]
+  expect readings("Pay under clause 1, and clause 3 and clause 4 shall not apply.")
+    == ["2.2 mentions 1", "2.2 overrides 3+4"]
+  expect readings("It shall obey clause 1, clause 4, and clause 3 shall not apply.")
+    == ["2.2 mentions 1+4", "2.2 overrides 3"]
+  expect readings("In any conflict, clause 1, clause 3, and clause 4 shall prevail.")
+    == ["1+3+4 overrides all (tiebreak)"]
   expect readings("Subject to clause 1, clause 3 survives.") == ["2.2 yields 1", "2.2 mentions 3"]
   expect readings("Subject to clause 1, clause 3: pay.") == ["2.2 yields 1+3"]
   expect readings("If it conflicts with clause 1, clause 3 and clause 4 shall prevail.")
