@@ -74,6 +74,7 @@ const whole_names: List<Text> = [
 const other_names: List<Text> = [
   "this Section", "this Article 3", "this Schedule", "this Service Level Schedule", "this Part",
   "this Chapter", "this Sentence", "this invoice", "these Fees", "the Order Form",
+  "this Schedule A Terms", "this Schedule of Conditions",
 ]
 
 type Pick = Int where 0 <= it < 1000

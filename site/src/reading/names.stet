@@ -26,6 +26,7 @@ fn after_name(sentence: Sentence, at: Int) -> Int? {
   is_shouted = sentence.tokens[at].written is "THIS" | "THESE"
   var end = at + 1
   while is_in_name(sentence, end, is_shouted) {
+    if begins_part(sentence, end) { return none }
     end += 1
     is_joined = sentence.at(end) is "of" | "and" | "&" and not is_part_word(sentence.at(end + 1))
     if is_joined and is_in_name(sentence, end + 1, is_shouted) { end += 1 }
@@ -60,6 +61,12 @@ const part_words: List<Text> = [
   "part", "subpart", "chapter", "division", "title", "provision", "sentence", "item", "recital",
   "preamble",
 ]
+
+// "Schedule A Terms" and "Schedule of Conditions" are parts, though "Exhibit Space Agreement" isn't.
+fn begins_part(sentence: Sentence, at: Int) -> Bool {
+  next = sentence.tokens.get(at + 1) else return false
+  is_part_word(sentence.at(at)) and (next.text == "of" or numbers.is_schedule_number(next.written))
+}
 
 fn is_part_word(word: Str) -> Bool {
   part_words.has(word) or numbers.is_clause_word(word) or numbers.schedule_word(word) is not none
