@@ -33,7 +33,7 @@ Where the brief is silent, these were decided:
 - A section of another document, such as a statute, is a mention, and isn't a reference to nothing.
 - A list or a range means the same whether "clause" is written once or before each number. So "section 2 and section 3 of the Act" are both the Act's, which is listed as a reading to check if it would have ranked something. The first stays this contract's if the words differ, as in "clause 2 and section 3 of the Act", or if only it has a dot, as in "Section 2.1 and Section 365 of the Code".
 - A list stops short of a clause that begins a new statement, as in "subject to clause 2.1 and clause 2.2 applies to refunds".
-- Any clause in a list may have its own bracketed exception, in which "thereof" means that clause. What's excepted is left out of the whole reference, even if another part of the list names it. A list ends at a bracket that goes on to cite some other clause.
+- Any clause in a list may have its own bracketed exception, in which "thereof" means that clause. What's excepted is left out of the whole reference, even if another part of the list names it. A list ends at brackets that say more than that about a clause, such as "(except as provided in clause 2.3)", and is then a reading to check if it seems to go on.
 
 ## What's proved
 The proofs begin once the text has been divided into clauses and each reference has a reading, whether the page's or yours.

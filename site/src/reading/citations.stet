@@ -24,6 +24,9 @@ pub data Citation {
   is_vague: Bool = false,
   // It names part of another document, as "section 2 of the Act" does.
   is_outside: Bool = false,
+  // More of the list seems to follow an exception that couldn't be read.
+  is_cut_short: Bool = false,
+  // The places where the list could have ended.
   joints: List<Joint> = [],
 }
 
@@ -50,7 +53,8 @@ pub fn read(here: Here, sentence: Sentence, at: Int) -> Citation? {
 pub fn read_object(here: Here, sentence: Sentence, at: Int, role: Role = :object) -> Citation? {
   end = after_lead_in(here, sentence, at)
   list = read_list(here, sentence, end, role, none) else try read_sweep(sentence, at, end)
-  add_trailing(here, sentence, list, role)
+  is_cut_short = exceptions.cuts_list_short(here, sentence, list.end)
+  add_trailing(here, sentence, Citation { ..list, is_cut_short }, role)
 }
 
 fn after_lead_in(here: Here, sentence: Sentence, at: Int) -> Int {

@@ -2,6 +2,7 @@
 import ./citations { Citation }
 import ./labels { Here }
 import ./list_ends { Role }
+import ./number_lists
 import ./numbers
 import ./sentences { Sentence }
 
@@ -45,6 +46,15 @@ pub fn read_bracket(here: Here, sentence: Sentence, at: Int, within: [Text]) -> 
   }
 
   Bracket { labels: excepted.labels, end: close + 1 }
+}
+
+// Whether a list goes on past brackets at `at` that open as an exception, but can't be read as one.
+pub fn cuts_list_short(here: Here, sentence: Sentence, at: Int) -> Bool {
+  if sentence.at(at) != "(" or read_bracket(here, sentence, at, []) is not none { return false }
+  start = sentence.after_any(at + 1, excepting) else return false
+  close = closing(sentence, start) else return false
+  next = number_lists.after_joint(sentence, close + 1) else return false
+  sentence.kind_at(next) == :number or citations.starts_at(here, sentence, next)
 }
 
 // Reading brackets within brackets is recursive, so there's a limit to how deep they're followed.

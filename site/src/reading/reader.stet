@@ -95,9 +95,11 @@ fn Reader.follows_other_clause(self, cue: Int) -> Bool {
     return false
   }
 
-  for at in 0..verb {
-    cited = citations.read(@here, @sentence, at) else continue
+  var at = 0
+  while at < verb {
+    cited = citations.read(@here, @sentence, at) else Citation { end: at + 1 }
     if cited.is_numbered and cited.end == verb { return cited.labels != [@here.label()] }
+    at = cited.end
   }
 
   bare = @sentence.at(verb - 1)
@@ -243,10 +245,9 @@ fn Reader.found(self, from: Int, end: Int, subject: Citation, cue: Cue, object: 
 
 fn doubt_of(cue: Cue, object: Citation) -> Doubt? {
   if object.is_vague { return :foregoing }
-  if object.is_outside and not object.joints.is_empty() and cue.force != :mentions {
-    return :all_outside
-  }
-
+  if cue.force == :mentions { return cue.doubt }
+  if object.is_outside and not object.joints.is_empty() { return :all_outside }
+  if object.is_cut_short { return :cut_short }
   cue.doubt
 }
 

@@ -70,6 +70,10 @@ test "a reading that's a guess says so" {
   expect readings("You must pay. Notwithstanding the foregoing, don't.") == []
   expect readings("Duties under clause 1 are subject to this clause.")
     == ["2.2 mentions 1 (nearby_clause)"]
+  expect readings("Despite clause 3 (except as set out in clause 3.2) and clause 1, pay.")
+    == ["2.2 overrides 3 except 3.2 (cut_short)", "2.2 yields 3.2", "2.2 mentions 1"]
+  expect readings("Despite clause 3 (except as set out in clause 3.2), pay.")
+    == ["2.2 overrides 3 except 3.2", "2.2 yields 3.2"]
   expect readings("Tier 1 is subject to clause 3.") == ["2.2 yields 3"]
   expect readings("Duties under this clause are subject to clause 3.") == ["2.2 yields 3"]
 }
