@@ -47,7 +47,8 @@ The proofs begin once the text has been divided into clauses and each reference 
 
 ## What's only tested
 - **Dividing the text into clauses, finding references, and reading them.** That goes by set English phrases, so it will miss or misread some wording. "Unranked" means only that no chain was found among the readings. It isn't legal advice.
-- Passing those readings and your corrections to the proved rules. Small generated contracts are written out, read back, and compared with a slow model.
+- Passing those readings and your corrections to the proved rules. Small generated contracts are written out, read back, and compared with a slow model. So are lists, ranges and exceptions in each style, and pairs of claims to override everything.
+- That a correction stays with its words. The first edition saved a correction by counting the references in its sentence, so the reader can still read as that edition did, and a checksum from that release tests that it does.
 - That quotations are exact. Each is a slice of the pasted text, in which only unusual spaces and Markdown's marks at the start of a line have been made plain.
 - That a chain is a shortest one, and everything that's drawn, saved or downloaded.
 
@@ -60,7 +61,7 @@ It doesn't read text before the first clause, lists of documents in order of pre
 |-|-|
 | rules/ | What wording ranks, chains, standings and conflicts, with their proofs |
 | reading/ | From text to clauses, sentences, citations and references |
-| contract/ | Corrections, the review list, and what each tab shows |
+| contract/ | Corrections and their upgrade, the review list, and what each tab shows |
 | desk, focus, correcting, screen | The page's state |
 | views/ | The page |
 
