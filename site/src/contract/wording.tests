@@ -179,7 +179,11 @@ test "a number before \"is subject to\" is the subject, or else the reading is o
   read = contract_of(contract_with("{words.join(" ")} clause 2.1."))
   link = read.links.size - 1
   reading = read.links[link].reading
-  is_guess = not reading.subjects.has(label) or picked(priorities, priority) == "not subject to"
+
+  // After "clause 2.3 or", the number is in a list with a clause that isn't the subject.
+  is_guess = not reading.subjects.has(label)
+    or picked(lead_ups, lead_up).ends_with(" or")
+    or picked(priorities, priority) == "not subject to"
   expect reading.force != :mentions and reading.targets == ["2.1"]
   expect Review(read).unsure.any(it => it.link == link) == is_guess
 }

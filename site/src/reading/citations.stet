@@ -4,7 +4,7 @@ import ./labels { Here }
 import ./list_ends { Joint, Role, joint_at, verbs }
 import ./names { after_contract, contract_words }
 import ./number_lists {
-  after_aside, after_clause_word, after_caption, after_joint, is_amount, is_range, read_numbers,
+  after_aside, after_caption, after_clause_word, after_joint, is_amount, is_range, read_numbers,
 }
 import ./numbers
 import ./sentences { Sentence }

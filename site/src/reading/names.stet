@@ -62,7 +62,7 @@ const part_words: List<Text> = [
   "preamble",
 ]
 
-// "Schedule A Terms" and "Schedule of Conditions" are parts, though "Exhibit Space Agreement" isn't.
+// "Schedule A Terms" and "Schedule of Conditions" are parts, unlike "Exhibit Space Agreement".
 fn begins_part(sentence: Sentence, at: Int) -> Bool {
   next = sentence.tokens.get(at + 1) else return false
   is_part_word(sentence.at(at)) and (next.text == "of" or numbers.is_schedule_number(next.written))
