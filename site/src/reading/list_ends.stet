@@ -70,7 +70,8 @@ fn joints_before_subject(sentence: Sentence, joints: [Joint], end: Int, role: Ro
 
 // In "It shall obey clause 1, clause 2, and clause 3 shall not apply", the list has a verb already.
 fn follows_verb(sentence: Sentence, at: Int) -> Bool {
-  latest = sentence.tokens[..at].last_where(token => token.text is "," | "that" or verbs.has(token.text))
+  latest =
+    sentence.tokens[..at].last_where(token => token.text is "," | "that" or verbs.has(token.text))
   latest is some(token) and verbs.has(token.text)
 }
 
