@@ -8,6 +8,16 @@ pub fn claims_everything(wording: Wording) -> Bool {
 
 // Whether each of two wordings claims to override everything, including the other's clause.
 pub fn are_rivals(one: Wording, other: Wording) -> Bool {
+  claim if result { one.is_blanket and one.force == :overrides }
+  claim if result { other.is_blanket and other.force == :overrides }
+  claim if result {
+    any own in one.subjects {
+      any its in other.subjects {
+        one.ranks(own.clause, its.clause) and other.ranks(its.clause, own.clause)
+      }
+    }
+  }
+
   claims_everything(one) and claims_everything(other) and one.subjects.any(own => {
     other.subjects.any(its => {
       one.ranks(own.clause, its.clause) and other.ranks(its.clause, own.clause)
@@ -32,13 +42,14 @@ pub fn rivals_of(ranking: Ranking, index: Int) -> List<Int> {
   rivals
 }
 
-// The wording is in this clause, claims to override everything, and makes no exception of `other`.
+// The wording speaks for this clause and not for `other`, claims to override everything, and makes
+// no exception of `other`.
 spec fn claims_over(wording: Wording, own: Span, other: Span) -> Bool {
   wording.is_blanket
     and wording.force == :overrides
-    and wording.subjects == [own]
+    and wording.subjects.has(own)
     and own.has(own.clause)
-    and not own.has(other.clause)
+    and (every subject in wording.subjects { not subject.has(other.clause) })
     and every exception in wording.exceptions { not exception.has(other.clause) }
 }
 

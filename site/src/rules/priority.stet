@@ -42,6 +42,14 @@ fn covers(spans: [Span], clause: Int) -> Bool { spans.any(span => span.has(claus
 // When clause 9 opens with "subject to clause 9.3", it speaks for all of its subclauses but that
 // one, which is on the other side.
 pub fn Wording.speaks_for(self, clause: Int) -> Bool {
+  claim if result {
+    any subject in @subjects { subject.clause <= clause < subject.end }
+  }
+
+  claim every subject in @subjects {
+    if subject.clause == clause and clause < subject.end { result }
+  }
+
   @subjects.any(subject => {
     subject.has(clause)
       and not singles_out(@targets, subject, clause)
@@ -95,6 +103,15 @@ pub proof fn includes_subclauses(wording: Wording, target: Span, own: Int, part:
   claim wording.ranks(part, own) == (wording.force == :yields)
 }
 
+// A blanket does the same for every clause of the contract.
+pub proof fn includes_everything(wording: Wording, own: Int, other: Int) {
+  require wording.is_blanket and wording.speaks_for(own)
+  require every span in wording.subjects { other < span.clause or span.end <= other }
+  require every span in wording.exceptions { other < span.clause or span.end <= other }
+  claim wording.ranks(own, other) == (wording.force == :overrides)
+  claim wording.ranks(other, own) == (wording.force == :yields)
+}
+
 // A reference never reaches what it excepts, nor any part of that.
 pub proof fn spares_exceptions(wording: Wording, exception: Span, part: Int, other: Int) {
   require wording.exceptions.has(exception) and exception.clause <= part < exception.end
@@ -116,4 +133,11 @@ pub proof fn speaks_for_subclauses(wording: Wording, subject: Span, part: Int) {
   require every span in wording.targets { not subject.has(span.clause) }
   require every span in wording.exceptions { not subject.has(span.clause) }
   claim wording.speaks_for(part)
+}
+
+// They stop speaking for a part of it that they name or except.
+pub proof fn leaves_named_parts(wording: Wording, subject: Span, named: Span, part: Int) {
+  require wording.subjects == [subject] and subject.clause < named.clause <= part < named.end
+  require wording.targets.has(named) or wording.exceptions.has(named)
+  claim not wording.speaks_for(part)
 }

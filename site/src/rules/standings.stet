@@ -11,14 +11,23 @@ pub table standing_of(is_above: Bool, is_below: Bool) -> Standing {
   false | false => :unranked
 }
 
+// What each standing means. The code goes by the table above, so this checks that too.
+pub spec fn stands(ranking: Ranking, clause: Int, standing: Standing, center: Int) -> Bool {
+  match standing {
+    :prevails => ranking.outranks(clause, center) and not ranking.outranks(center, clause)
+    :yields => ranking.outranks(center, clause) and not ranking.outranks(clause, center)
+    :conflict => ranking.outranks(clause, center) and ranking.outranks(center, clause)
+    :unranked => not ranking.outranks(clause, center) and not ranking.outranks(center, clause)
+  }
+}
+
 // Says how each clause stands against `center`, which is unranked against itself.
 pub fn standings(ranking: Ranking, center: Int) -> List<Standing> {
   require 0 <= center < ranking.clause_count
   claim result.size == ranking.clause_count
+  claim result[center] == :unranked
   claim every clause, standing in result {
-    if clause != center {
-      standing == standing_of(ranking.outranks(clause, center), ranking.outranks(center, clause))
-    }
+    if clause != center { stands(ranking, clause, standing, center) }
   }
 
   turned = upside_down(ranking)
