@@ -15,7 +15,54 @@ pub type Contract {
   pub readonly ranking: Ranking,
 }
   claim @ranking.clause_count == @outline.clauses.size and @ranking.wordings.size == @links.size
-  claim every index, link in @links { @ranking.wordings[index].force == link.reading.force }
+  claim @outline.has_spans(@spans)
+  claim every index, link in @links {
+    is_wording_of(@outline.clauses, @spans, link, @ranking.wordings[index])
+  }
+
+// The wording says all that the link's reading says, and no more.
+pub spec fn is_wording_of(clauses: [Clause], spans: [Span], link: Link, wording: Wording) -> Bool {
+  spans.size == clauses.size
+    and wording.force == link.reading.force
+    and wording.is_blanket == link.reading.is_blanket
+    and are_named(clauses, spans, link.reading.targets, wording.targets)
+    and are_named(clauses, spans, link.reading.exceptions, wording.exceptions)
+    and are_subjects(clauses, spans, link, wording.subjects)
+}
+
+// `named` has the span of each clause that has one of these labels, and no other.
+pub spec fn are_named(clauses: [Clause], spans: [Span], labels: [Text], named: [Span]) -> Bool {
+  spans.size == clauses.size
+    and (every index, clause in clauses {
+      if labels.has(clause.label) { named.has(spans[index]) }
+    })
+    and every span in named {
+      any index, clause in clauses { span == spans[index] and labels.has(clause.label) }
+    }
+}
+
+pub spec fn are_subjects(clauses: [Clause], spans: [Span], link: Link, subjects: [Span]) -> Bool {
+  (every index, span in spans {
+    if is_subject(clauses, spans, link, index) { subjects.has(span) }
+  })
+    and every subject in subjects {
+      any index, span in spans { subject == span and is_subject(clauses, spans, link, index) }
+    }
+}
+
+pub spec fn is_subject(clauses: [Clause], spans: [Span], link: Link, index: Int) -> Bool {
+  0 <= index < clauses.size
+    and link.reading.subjects.has(clauses[index].label)
+    and is_meant(clauses, spans, index, link.reference.clause)
+}
+
+// If two clauses have the same number, words in one don't speak for the other. `own` has the words.
+spec fn is_meant(clauses: [Clause], spans: [Span], index: Int, own: Int) -> Bool {
+  0 <= index < clauses.size == spans.size
+    and (spans[index].has(own) or every twin, clause in clauses {
+      if clause.label == clauses[index].label { not spans[twin].has(own) }
+    })
+}
 
 pub fn Contract.new(draft: Draft) -> Contract {
   outline = parser.parse(draft.text)
@@ -27,19 +74,10 @@ pub fn Contract.new(draft: Draft) -> Contract {
 }
 
 fn wording_of(outline: Outline, spans: [Span], link: Link) -> Wording {
-  claim result.force == link.reading.force and result.is_blanket == link.reading.is_blanket
-  claim result.targets == spans_named(outline.clauses, spans, link.reading.targets)
-  claim result.exceptions == spans_named(outline.clauses, spans, link.reading.exceptions)
-
-  // If two clauses have the same number, words in one don't speak for the other.
-  own = link.reference.clause
-  subjects = link.reading.subjects.flat_map(label => {
-    named = spans_named(outline.clauses, spans, [label])
-    if named.any(span => span.has(own)) { named.filter(span => span.has(own)) } else { named }
-  })
+  claim is_wording_of(outline.clauses, spans, link, result)
 
   Wording {
-    subjects,
+    subjects: subjects_of(outline.clauses, spans, link),
     force: link.reading.force,
     targets: spans_named(outline.clauses, spans, link.reading.targets),
     is_blanket: link.reading.is_blanket,
@@ -47,15 +85,37 @@ fn wording_of(outline: Outline, spans: [Span], link: Link) -> Wording {
   }
 }
 
-fn spans_named(clauses: [Clause], spans: [Span], labels: [Text]) -> List<Span> {
+fn subjects_of(clauses: [Clause], spans: [Span], link: Link) -> List<Span> {
+  require spans.size == clauses.size
+  claim are_subjects(clauses, spans, link, result)
+
+  var subjects = List<Span>()
+  for label in link.reading.subjects {
+    subjects.append(subjects_named(clauses, spans, label, link.reference.clause))
+  }
+
+  subjects
+}
+
+fn subjects_named(clauses: [Clause], spans: [Span], label: Text, own: Int) -> List<Span> {
   require spans.size == clauses.size
   claim every index, clause in clauses {
-    if labels.has(clause.label) { result.has(spans[index]) }
+    if clause.label == label and is_meant(clauses, spans, index, own) { result.has(spans[index]) }
   }
 
   claim every span in result {
-    any index, clause in clauses { span == spans[index] and labels.has(clause.label) }
+    any index, clause in clauses {
+      span == spans[index] and clause.label == label and is_meant(clauses, spans, index, own)
+    }
   }
+
+  named = spans_named(clauses, spans, [label])
+  if named.any(span => span.has(own)) { named.filter(span => span.has(own)) } else { named }
+}
+
+fn spans_named(clauses: [Clause], spans: [Span], labels: [Text]) -> List<Span> {
+  require spans.size == clauses.size
+  claim are_named(clauses, spans, labels, result)
 
   var named = List<Span>()
   for index, clause in clauses {

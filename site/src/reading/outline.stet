@@ -30,7 +30,25 @@ pub data Outline {
 
 pub fn Outline.quote(self, extent: Extent) -> Str { @text[extent.from..extent.to] }
 
+// Whether `inner` is the clause `outer`, or is one of the deeper clauses that come straight after
+// it.
+pub spec fn Outline.includes(self, outer: Int, inner: Int) -> Bool {
+  0 <= outer <= inner < @clauses.size
+    and every between in outer + 1..=inner { @clauses[between].depth > @clauses[outer].depth }
+}
+
+// Each clause has a span, which has that clause, its subclauses and nothing else.
+pub spec fn Outline.has_spans(self, spans: [Span]) -> Bool {
+  spans.size == @clauses.size and every outer, span in spans {
+    span.clause == outer
+      and outer < span.end <= spans.size
+      and every inner in 0..spans.size { span.has(inner) == @includes(outer, inner) }
+  }
+}
+
 pub fn Outline.spans(self) -> List<Span> {
+  claim @has_spans(result)
+
   depths = @clauses.map(clause => clause.depth)
   List.filled_by(depths.size, clause => priority.span_of(depths, clause))
 }
