@@ -1,6 +1,7 @@
 // A contract that has been read: its clauses, its links, and the ranking that they make.
 import ../reading/outline { Clause, Outline }
 import ../reading/parser
+import ../reading/reader
 import ../reading/references { Reading }
 import ../rules/chains { Ranking }
 import ../rules/priority { Span, Wording }
@@ -65,9 +66,12 @@ spec fn is_meant(clauses: [Clause], spans: [Span], index: Int, own: Int) -> Bool
 }
 
 pub fn Contract.new(draft: Draft) -> Contract {
+  claim result.outline == parser.parse(draft.text)
+  claim links.are_links_of(result.outline, draft, reader.read(result.outline), result.links)
+
   outline = parser.parse(draft.text)
   spans = outline.spans()
-  all = links.all(outline, draft)
+  all = links.all(outline, draft, reader.read(outline))
   wordings = all.map(link => wording_of(outline, spans, link))
   ranking = Ranking { clause_count: outline.clauses.size, wordings }
   Contract { outline, spans, links: all, ranking }
