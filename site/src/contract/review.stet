@@ -2,7 +2,7 @@
 // nowhere, and readings that the page is unsure of.
 import ../reading/outline { Clause }
 import ../reading/references { Reading }
-import ../rules/chains { Chain }
+import ../rules/chains { Chain, Ranking }
 import ../rules/conflicts
 import ./contract { Contract }
 
@@ -22,6 +22,15 @@ pub data Review {
 }
 
 pub fn Review.new(contract: Contract) -> Review {
+  claim are_the_rivals(contract.ranking, result.rivals)
+  claim every circle in result.circles { conflicts.is_circle(contract.ranking, circle) }
+  claim every link in 0..contract.links.size {
+    if conflicts.is_circular(contract.ranking, link) { result.quotes(link) }
+  }
+
+  claim are_the_dead_ends(contract, result.dead_ends)
+  claim are_the_doubts(contract, result.unsure)
+
   Review {
     rivals: rivals_in(contract),
     circles: conflicts.circles(contract.ranking),
@@ -31,14 +40,28 @@ pub fn Review.new(contract: Contract) -> Review {
 }
 
 // However many rivals there are, they're one thing to settle.
-pub fn Review.problem_count(self) -> Int { min(@rivals.size, 1) + @circles.size + @dead_ends.size }
+pub fn Review.problem_count(self) -> Int {
+  claim (result == 0) == (@rivals.is_empty() and @circles.is_empty() and @dead_ends.is_empty())
+
+  min(@rivals.size, 1) + @circles.size + @dead_ends.size
+}
+
+// Whether the link is quoted in a conflict or a circle.
+pub spec fn Review.quotes(self, link: Int) -> Bool {
+  (any rival in @rivals { rival.link == link }) or any circle in @circles {
+    any step in circle { step.wording == link }
+  }
+}
 
 fn Review.contradicted(self) -> List<Int> {
   @rivals.map(rival => rival.link) + @circles.flat_map(circle => circle.map(step => step.wording))
 }
 
-// Whether the link is quoted in a conflict or a circle.
-pub fn Review.contradicts(self, link: Int) -> Bool { @contradicted().has(link) }
+pub fn Review.contradicts(self, link: Int) -> Bool {
+  claim result == @quotes(link)
+
+  @contradicted().has(link)
+}
 
 pub fn Review.problem_links(self) -> List<Int> {
   @contradicted() + @dead_ends.map(dead_end => dead_end.link)
@@ -48,14 +71,32 @@ pub fn Review.missing_from(self, link: Int) -> List<Text> {
   @dead_ends.first_where(dead_end => dead_end.link == link)?.missing else []
 }
 
-fn rivals_in(contract: Contract) -> List<Rival> {
-  claim every link, wording in contract.ranking.wordings {
-    every other, its in contract.ranking.wordings {
-      if conflicts.are_rivals(wording, its) {
-        any rival in result { rival.link == link and rival.against.has(other) }
+// Each link that has rivals is listed once, with all of them, and no other link is.
+pub spec fn are_the_rivals(ranking: Ranking, rivals: [Rival]) -> Bool {
+  is_complete = every link in 0..ranking.wordings.size {
+    every other in 0..ranking.wordings.size {
+      if are_rivals_at(ranking, link, other) {
+        any rival in rivals { rival.link == link and rival.against.has(other) }
       }
     }
   }
+
+  is_true = every rival in rivals {
+    not rival.against.is_empty()
+      and every other in rival.against { are_rivals_at(ranking, rival.link, other) }
+  }
+
+  is_complete and is_true and every i in 1..rivals.size { rivals[i - 1].link < rivals[i].link }
+}
+
+spec fn are_rivals_at(ranking: Ranking, link: Int, other: Int) -> Bool {
+  0 <= link < ranking.wordings.size
+    and 0 <= other < ranking.wordings.size
+    and conflicts.are_rivals(ranking.wordings[link], ranking.wordings[other])
+}
+
+fn rivals_in(contract: Contract) -> List<Rival> {
+  claim are_the_rivals(contract.ranking, result)
 
   var rivals = List<Rival>()
   for link in 0..contract.links.size {
@@ -70,35 +111,87 @@ fn labels_in(reading: Reading) -> List<Text> {
   reading.subjects + reading.targets + reading.exceptions
 }
 
+// Whether the reading has this number in any of its parts, and no clause has it.
+pub spec fn lacks(clauses: [Clause], reading: Reading, label: Text) -> Bool {
+  (reading.subjects.has(label) or reading.targets.has(label) or reading.exceptions.has(label))
+    and every clause in clauses { clause.label != label }
+}
+
 fn missing(clauses: [Clause], reading: Reading) -> List<Text> {
-  claim every label: Text {
-    result.has(label)
-      == (labels_in(reading).has(label) and every clause in clauses { clause.label != label })
-  }
+  claim every label: Text { result.has(label) == lacks(clauses, reading, label) }
 
   labels_in(reading).filter(label => not clauses.any(clause => clause.label == label))
 }
 
-fn dead_ends_in(contract: Contract) -> List<DeadEnd> {
-  claim every link, it in contract.links {
-    labels = missing(contract.outline.clauses, it.reading)
-    labels.is_empty()
-      or any dead_end in result { dead_end.link == link and dead_end.missing == labels }
+// Each dead end is listed once, with just the numbers that it lacks, and no other link is.
+pub spec fn are_the_dead_ends(contract: Contract, dead_ends: [DeadEnd]) -> Bool {
+  is_complete = every link in 0..contract.links.size {
+    if is_dead_end(contract, link) {
+      any it in dead_ends { it.link == link }
+    }
   }
 
-  var dead_ends = List<DeadEnd>()
-  for link, it in contract.links {
-    labels = missing(contract.outline.clauses, it.reading)
-    if not labels.is_empty() or ranks_nothing(contract, link) {
-      dead_ends.push(DeadEnd { link, missing: labels })
+  is_true = every it in dead_ends {
+    is_dead_end(contract, it.link) and lists_lacking(contract, it)
+  }
+
+  is_complete
+    and is_true
+    and every i in 1..dead_ends.size { dead_ends[i - 1].link < dead_ends[i].link }
+}
+
+spec fn lists_lacking(contract: Contract, dead_end: DeadEnd) -> Bool {
+  opaque
+  0 <= dead_end.link < contract.links.size and every label: Text {
+    dead_end.missing.has(label)
+      == lacks(contract.outline.clauses, contract.links[dead_end.link].reading, label)
+  }
+}
+
+spec fn is_dead_end(contract: Contract, link: Int) -> Bool {
+  opaque
+  0 <= link < contract.links.size
+    and (is_idle(contract, link) or any label: Text {
+      lacks(contract.outline.clauses, contract.links[link].reading, label)
+    })
+}
+
+// The link gives priority to or over particular clauses, and yet it ranks no two.
+spec fn is_idle(contract: Contract, link: Int) -> Bool {
+  0 <= link < contract.links.size
+    and contract.links[link].reading.force != :mentions
+    and not contract.links[link].reading.is_blanket
+    and every upper in 0..contract.ranking.clause_count {
+      every lower in 0..contract.ranking.clause_count {
+        not contract.ranking.wordings[link].ranks(upper, lower)
+      }
     }
+}
+
+fn dead_ends_in(contract: Contract) -> List<DeadEnd> {
+  claim are_the_dead_ends(contract, result)
+
+  var dead_ends = List<DeadEnd>()
+  for link in 0..contract.links.size {
+    if dead_end_at(contract, link) is some(dead_end) { dead_ends.push(dead_end) }
   }
 
   dead_ends
 }
 
+fn dead_end_at(contract: Contract, link: Int) -> DeadEnd? {
+  claim (result is not none) == is_dead_end(contract, link)
+  claim if result is some(it) { it.link == link and lists_lacking(contract, it) }
+
+  labels = missing(contract.outline.clauses, contract.links[link].reading)
+  if labels.is_empty() and not ranks_nothing(contract, link) { return none }
+  DeadEnd { link, missing: labels }
+}
+
 // Renumbering can leave clause 5 "subject to clause 5".
 fn ranks_nothing(contract: Contract, link: Int) -> Bool {
+  claim result == is_idle(contract, link)
+
   wording = contract.ranking.wordings[link]
   wording.force != :mentions
     and not wording.is_blanket
@@ -106,7 +199,22 @@ fn ranks_nothing(contract: Contract, link: Int) -> Bool {
       and contract.spans.any(span => wording.puts_below(span.clause)))
 }
 
+// Each reading that the reader doubted is listed until the lawyer gives her own, and hers never is.
+pub spec fn are_the_doubts(contract: Contract, unsure: [Unsure]) -> Bool {
+  is_complete = every link, it in contract.links {
+    if it.origin == :found and it.reference.doubt is not none {
+      any listed in unsure { listed.link == link }
+    }
+  }
+
+  is_complete and every listed in unsure {
+    0 <= listed.link < contract.links.size and contract.links[listed.link].origin == :found
+  }
+}
+
 fn unsure_in(contract: Contract) -> List<Unsure> {
+  claim are_the_doubts(contract, result)
+
   var unsure = List<Unsure>()
   for link, it in contract.links {
     if it.origin != :found { continue }

@@ -69,12 +69,12 @@ pub proof fn rivals_conflict(ranking: Ranking, one: Int, other: Int, first: Span
   prove ranking.leads([Step { wording: other, upper: b, lower: a }], b, a)
 }
 
-spec fn is_circle(ranking: Ranking, steps: [Step]) -> Bool {
+pub spec fn is_circle(ranking: Ranking, steps: [Step]) -> Bool {
   not steps.is_empty() and ranking.leads(steps, steps[0].upper, steps[0].upper)
 }
 
 // Whether this wording puts a clause above one that outranks it.
-spec fn is_circular(ranking: Ranking, wording: Int) -> Bool {
+pub spec fn is_circular(ranking: Ranking, wording: Int) -> Bool {
   any step: Step {
     step.wording == wording and ranking.supports(step) and ranking.outranks(step.lower, step.upper)
   }
@@ -153,7 +153,7 @@ pub fn circles(ranking: Ranking) -> List<Chain> {
   found
 }
 
-spec fn is_shown(ranking: Ranking, found: [Chain], index: Int) -> Bool {
+pub spec fn is_shown(ranking: Ranking, found: [Chain], index: Int) -> Bool {
   not is_circular(ranking, index)
     or (any circle in found { uses(circle, index) })
     or any other in ranking.wordings { are_rivals(ranking.wordings[index], other) }
