@@ -1,8 +1,10 @@
-// The README's rules about a single reading, in terms of clauses' numbers and how they're nested.
-// These don't go by spans or by a wording's own methods, so a slip in those can't hide here.
+// The README's rules, in terms of readings, clauses' numbers and how clauses are nested. These
+// don't go by the helpers that the code uses to rank clauses, so a slip in those can't hide here.
 import ../reading/outline { Outline }
-import ../rules/chains { Step }
+import ../rules/chains { Chain, Step }
+import ../rules/conflicts
 import ./contract { Contract, is_subject }
+import ./review { Review, Rival }
 
 // Whether the clause has one of these labels, or is part of a clause that has.
 spec fn is_under(outline: Outline, labels: [Text], clause: Int) -> Bool {
@@ -50,4 +52,88 @@ pub proof fn ranks_nothing_else(contract: Contract, step: Step) {
       and (reading.is_blanket or is_under(contract.outline, reading.targets, other))
       and not is_under(contract.outline, reading.exceptions, other)
   }
+}
+
+// The link says that `own` overrides everything, and it neither excepts `other` nor speaks for it.
+spec fn claims_over(contract: Contract, link: Int, own: Int, other: Int) -> Bool {
+  if not (0 <= link < contract.links.size) { return false }
+
+  reading = contract.links[link].reading
+  reading.is_blanket
+    and reading.force == :overrides
+    and is_subject(contract.outline.clauses, contract.spans, contract.links[link], own)
+    and not is_under(contract.outline, reading.subjects, other)
+    and not is_under(contract.outline, reading.exceptions, other)
+}
+
+spec fn are_in_conflict(contract: Contract, first: Int, second: Int) -> Bool {
+  first != second
+    and contract.ranking.outranks(first, second)
+    and contract.ranking.outranks(second, first)
+}
+
+// Two clauses that each claim to override everything conflict, and are listed against each other.
+pub proof fn lists_blankets(contract: Contract, one: Int, other: Int, first: Int, second: Int) {
+  require claims_over(contract, one, first, second) and claims_over(contract, other, second, first)
+  claim are_in_conflict(contract, first, second)
+  claim any rival in Review(contract).rivals { rival.link == one and rival.against.has(other) }
+
+  conflicts.rivals_conflict(
+    contract.ranking,
+    one,
+    other,
+    contract.spans[first],
+    contract.spans[second],
+  )
+}
+
+// The lawyer is never sent to settle a conflict that isn't there.
+pub proof fn lists_no_false_rivals(contract: Contract, rival: Rival, other: Int) {
+  require Review(contract).rivals.has(rival) and rival.against.has(other)
+  claim every link in [rival.link, other] {
+    contract.links[link].reading.is_blanket and contract.links[link].reading.force == :overrides
+  }
+
+  claim any first in contract.ranking.wordings[rival.link].subjects {
+    any second in contract.ranking.wordings[other].subjects {
+      are_in_conflict(contract, first.clause, second.clause)
+    }
+  }
+
+  prove every first in contract.ranking.wordings[rival.link].subjects {
+    every second in contract.ranking.wordings[other].subjects {
+      (a, b) = (first.clause, second.clause)
+      if contract.ranking.wordings[rival.link].ranks(a, b)
+          and contract.ranking.wordings[other].ranks(b, a) {
+        contract.ranking.leads([Step { wording: rival.link, upper: a, lower: b }], a, b)
+          and contract.ranking.leads([Step { wording: other, upper: b, lower: a }], b, a)
+      }
+    }
+  }
+}
+
+// She's never told that there's nothing to settle while Compare would show a conflict.
+pub proof fn hides_no_conflict(
+  contract: Contract,
+  first: Int,
+  second: Int,
+  down: Chain,
+  up: Chain,
+) {
+  require first != second and conflicts.fit_in_a_list(down, up)
+  require contract.ranking.leads(down, first, second) and contract.ranking.leads(up, second, first)
+  claim every step in down { Review(contract).quotes(step.wording) }
+  claim Review(contract).problem_count() > 0
+
+  prove every i, step in down { conflicts.is_circular(contract.ranking, step.wording) } by {
+    conflicts.closes_circle(contract.ranking, down, up, first, second, i)
+  }
+}
+
+// Nor while any reading has a number that no clause has.
+pub proof fn hides_no_missing_clause(contract: Contract, link: Int, label: Text) {
+  require 0 <= link < contract.links.size
+  require review.lacks(contract.outline.clauses, contract.links[link].reading, label)
+  claim any it in Review(contract).dead_ends { it.link == link and it.missing.has(label) }
+  claim Review(contract).problem_count() > 0
 }

@@ -80,6 +80,26 @@ pub spec fn is_circular(ranking: Ranking, wording: Int) -> Bool {
   }
 }
 
+// When two clauses each outrank the other, every step between them is part of a circle.
+pub proof fn closes_circle(ranking: Ranking, down: Chain, up: Chain, top: Int, end: Int, at: Int) {
+  require ranking.leads(down, top, end) and ranking.leads(up, end, top) and 0 <= at < down.size
+  require fit_in_a_list(down, up)
+  claim is_circular(ranking, down[at].wording)
+
+  back = down[at + 1..] + up + down[..at]
+  prove ranking.leads(down[at + 1..] + up, down[at].lower, top)
+  prove ranking.leads(back, down[at].lower, down[at].upper)
+  is_a_chain(ranking, back, down[at].lower, down[at].upper)
+}
+
+proof fn is_a_chain(ranking: Ranking, steps: Chain, upper: Int, lower: Int) {
+  require ranking.leads(steps, upper, lower)
+  claim ranking.outranks(upper, lower)
+}
+
+// This is the language's limit on a list, which is far more than any browser has room for.
+pub spec fn fit_in_a_list(one: Chain, other: Chain) -> Bool { one.size + other.size <= 1 << 48 }
+
 // Returns a shortest circle that ends with this wording.
 fn circle_through(ranking: Ranking, index: Int) -> Chain? {
   proved require 0 <= index < ranking.wordings.size
