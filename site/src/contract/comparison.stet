@@ -1,40 +1,58 @@
 // What a lawyer needs to know about two clauses, besides the verdict on them.
 import ../rules/chains { Step }
-import ../rules/priority { Wording }
+import ../rules/priority { Span, Wording }
 import ../rules/standings { Standing }
 import ./contract { Contract }
 
 // Two parts of the clauses being compared, and how the second stands against the first.
 pub data Difference { first: Int, second: Int, standing: Standing }
 
-// Finds the subclauses that rank differently from the clauses that they're in. Those that only
-// follow their parent are left out.
+// Whether a difference is about these two clauses, or about ones that they're part of.
+fn Difference.covers(self, spans: [Span], first: Int, second: Int) -> Bool {
+  spans[@first].has(first) and spans[@second].has(second)
+}
+
+// Finds the subclauses that rank differently from the clauses that they're in. A pair is left out
+// if the verdict, or else the closest differences that are listed, give it the right standing.
 pub fn differences(contract: Contract, first: Int, second: Int) -> List<Difference> {
   (one, other) = (contract.spans[first], contract.spans[second])
-  var found = List<Difference>()
-  if one.has(second) or other.has(first) { return found }
+  if one.has(second) or other.has(first) { return [] }
 
   // Each part of the first clause takes a search, so that should be the smaller of the two.
-  if one.end - first > other.end - second { return differences(contract, second, first) }
+  if one.end - first > other.end - second {
+    differences_between(contract, second, first)
+  } else {
+    differences_between(contract, first, second)
+  }
+}
 
-  rows =
-    List.filled_by(one.end - first, offset => standings.standings(contract.ranking, first + offset))
-  for a in first..one.end {
-    for b in second..other.end {
-      standing = rows[a - first][b]
-      follows_first = a != first and rows[parent(contract, a) - first][b] == standing
-      follows_second = b != second and rows[a - first][parent(contract, b)] == standing
-      if (a, b) != (first, second) and not follows_first and not follows_second {
-        found.push(Difference { first: a, second: b, standing })
-      }
+fn differences_between(contract: Contract, first: Int, second: Int) -> List<Difference> {
+  verdict = standings.standings(contract.ranking, first)[second]
+  var found = List<Difference>()
+  for a in first..contract.spans[first].end {
+    row = standings.standings(contract.ranking, a)
+    var nearby = found.filter(it => contract.spans[it.first].has(a))
+    for b in second..contract.spans[second].end {
+      pair = Difference { first: a, second: b, standing: row[b] }
+      if is_implied(contract.spans, verdict, nearby, pair) { continue }
+      nearby.push(pair)
+      found.push(pair)
     }
   }
 
   found
 }
 
-fn parent(contract: Contract, clause: Int) -> Int {
-  contract.outline.clauses[clause].parent else panic("a subclause has a parent")
+fn is_implied(spans: [Span], verdict: Standing, found: [Difference], pair: Difference) -> Bool {
+  around = found.filter(it => it.covers(spans, pair.first, pair.second))
+  if around.is_empty() { return pair.standing == verdict }
+
+  around.all(it => {
+    it.standing == pair.standing or around.any(closer => {
+      (closer.first, closer.second) != (it.first, it.second)
+        and it.covers(spans, closer.first, closer.second)
+    })
+  })
 }
 
 // The links by which one of two clauses mentions the other or excepts it. They rank neither, though
