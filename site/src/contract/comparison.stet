@@ -1,8 +1,10 @@
 // What a lawyer needs to know about two clauses, besides the verdict on them.
 import ../rules/chains { Step }
 import ../rules/priority { Span, Wording }
-import ../rules/standings { Standing }
+import ../rules/standings { Standing, standing_against }
 import ./contract { Contract }
+
+part proofs/comparison
 
 // Two parts of the clauses being compared, and how the second stands against the first.
 pub data Difference { first: Int, second: Int, standing: Standing }
@@ -12,9 +14,80 @@ fn Difference.covers(self, spans: [Span], first: Int, second: Int) -> Bool {
   spans[@first].has(first) and spans[@second].has(second)
 }
 
+// The list is true of the two clauses' parts, and leaves a reader with no wrong idea of any two.
+pub spec fn are_differences(
+  contract: Contract,
+  first: Int,
+  second: Int,
+  found: [Difference],
+) -> Bool {
+  if not (0 <= first < contract.spans.size and 0 <= second < contract.spans.size) { return false }
+
+  (one, other) = (contract.spans[first], contract.spans[second])
+  verdict = standing_against(contract.ranking, second, first)
+  are_true = every it in found {
+    one.has(it.first)
+      and other.has(it.second)
+      and it.standing == standing_against(contract.ranking, it.second, it.first)
+  }
+
+  are_true and are_needed(contract.spans, verdict, found) and every a in first..one.end {
+    every b in second..other.end {
+      tells(contract.spans, verdict, found, a, b, standing_against(contract.ranking, b, a))
+    }
+  }
+}
+
+// A reader takes two clauses to rank as the closest entries that include them do, or if there's
+// none, as the verdict says.
+spec fn tells(
+  spans: [Span],
+  verdict: Standing,
+  found: [Difference],
+  a: Int,
+  b: Int,
+  standing: Standing,
+) -> Bool {
+  opaque
+  (standing == verdict or any it in found { includes(spans, it, a, b) }) and every it in found {
+    if includes(spans, it, a, b) and it.standing != standing {
+      any closer in found {
+        includes(spans, closer, a, b) and is_wider(spans, it, closer)
+      }
+    }
+  }
+}
+
+// Each entry differs from the verdict, or from a wider entry.
+spec fn are_needed(spans: [Span], verdict: Standing, found: [Difference]) -> Bool {
+  every it in found {
+    it.standing != verdict
+      or any wider in found { wider.standing != it.standing and is_wider(spans, wider, it) }
+  }
+}
+
+spec fn includes(spans: [Span], it: Difference, a: Int, b: Int) -> Bool {
+  0 <= it.first < spans.size
+    and 0 <= it.second < spans.size
+    and it.first <= a < spans[it.first].end
+    and it.second <= b < spans[it.second].end
+}
+
+spec fn is_wider(spans: [Span], it: Difference, other: Difference) -> Bool {
+  includes(spans, it, other.first, other.second)
+    and (it.first != other.first or it.second != other.second)
+}
+
 // Finds the subclauses that rank differently from the clauses that they're in. A pair is left out
 // if the verdict, or else the closest differences that are listed, give it the right standing.
 pub fn differences(contract: Contract, first: Int, second: Int) -> List<Difference> {
+  claim if are_separate(contract, first, second) {
+    are_differences(contract, first, second, result)
+      or are_differences(contract, second, first, result)
+  } else {
+    result.is_empty()
+  }
+
   (one, other) = (contract.spans[first], contract.spans[second])
   if one.has(second) or other.has(first) { return [] }
 
@@ -26,15 +99,35 @@ pub fn differences(contract: Contract, first: Int, second: Int) -> List<Differen
   }
 }
 
+pub spec fn are_separate(contract: Contract, first: Int, second: Int) -> Bool {
+  not contract.outline.includes(first, second) and not contract.outline.includes(second, first)
+}
+
 fn differences_between(contract: Contract, first: Int, second: Int) -> List<Difference> {
+  proved require 0 <= first < contract.spans.size and 0 <= second < contract.spans.size
+  proved require contract.spans[first].end <= second or contract.spans[second].end <= first
+  claim are_differences(contract, first, second, result)
+
   verdict = standings.standings(contract.ranking, first)[second]
   var found = List<Difference>()
   for a in first..contract.spans[first].end {
+    invariant is_done_up_to(contract, first, second, found, a, second)
+
     row = standings.standings(contract.ranking, a)
     var nearby = found.filter(it => contract.spans[it.first].has(a))
     for b in second..contract.spans[second].end {
+      invariant is_done_up_to(contract, first, second, found, a, b)
+      invariant every it in found {
+        if a < contract.spans[it.first].end { nearby.has(it) }
+      }
+
+      invariant every it in nearby { found.has(it) }
+
       pair = Difference { first: a, second: b, standing: row[b] }
+      proof tells_alike(contract.spans, verdict, found, nearby, pair)
       if is_implied(contract.spans, verdict, nearby, pair) { continue }
+
+      proof tells_with(contract.spans, verdict, found, pair)
       nearby.push(pair)
       found.push(pair)
     }
@@ -44,6 +137,10 @@ fn differences_between(contract: Contract, first: Int, second: Int) -> List<Diff
 }
 
 fn is_implied(spans: [Span], verdict: Standing, found: [Difference], pair: Difference) -> Bool {
+  proved require every index, span in spans { span.clause == index }
+  proved require every it in found { 0 <= it.first < spans.size and 0 <= it.second < spans.size }
+  claim result == tells(spans, verdict, found, pair.first, pair.second, pair.standing)
+
   around = found.filter(it => it.covers(spans, pair.first, pair.second))
   if around.is_empty() { return pair.standing == verdict }
 
@@ -58,6 +155,11 @@ fn is_implied(spans: [Span], verdict: Standing, found: [Difference], pair: Diffe
 // The links by which one of two clauses mentions the other or excepts it. They rank neither, though
 // a reader might expect them to.
 pub fn asides(contract: Contract, first: Int, second: Int) -> List<Int> {
+  claim every link in result {
+    not contract.ranking.wordings[link].ranks(first, second)
+      and not contract.ranking.wordings[link].ranks(second, first)
+  }
+
   var links = List<Int>()
   for link, wording in contract.ranking.wordings {
     if is_aside(wording, first, second) or is_aside(wording, second, first) { links.push(link) }
@@ -73,6 +175,8 @@ fn is_aside(wording: Wording, own: Int, other: Int) -> Bool {
 
 // Whether other wording ranks this step's two clauses the other way.
 pub fn is_contested(contract: Contract, step: Step) -> Bool {
+  claim result == contract.ranking.outranks(step.lower, step.upper)
+
   contract.ranking.chain(step.lower, step.upper) is not none
 }
 

@@ -12,12 +12,12 @@ pub table standing_of(is_above: Bool, is_below: Bool) -> Standing {
 }
 
 // What each standing means. The code goes by the table above, so this checks that too.
-pub spec fn stands(ranking: Ranking, clause: Int, standing: Standing, center: Int) -> Bool {
-  match standing {
-    :prevails => ranking.outranks(clause, center) and not ranking.outranks(center, clause)
-    :yields => ranking.outranks(center, clause) and not ranking.outranks(clause, center)
-    :conflict => ranking.outranks(clause, center) and ranking.outranks(center, clause)
-    :unranked => not ranking.outranks(clause, center) and not ranking.outranks(center, clause)
+pub spec fn standing_against(ranking: Ranking, clause: Int, center: Int) -> Standing {
+  opaque
+  if ranking.outranks(clause, center) {
+    if ranking.outranks(center, clause) { :conflict } else { :prevails }
+  } else {
+    if ranking.outranks(center, clause) { :yields } else { :unranked }
   }
 }
 
@@ -27,7 +27,7 @@ pub fn standings(ranking: Ranking, center: Int) -> List<Standing> {
   claim result.size == ranking.clause_count
   claim result[center] == :unranked
   claim every clause, standing in result {
-    if clause != center { stands(ranking, clause, standing, center) }
+    if clause != center { standing == standing_against(ranking, clause, center) }
   }
 
   turned = upside_down(ranking)
