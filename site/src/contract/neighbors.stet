@@ -9,21 +9,28 @@ pub type End = clause(Int) | everything | missing(label: Text)
 
 pub data Neighbor { side: Side, end: End, link: Int }
 
+// A clause is drawn above or below the center only if the link ranks it so, and a mention never is.
+pub spec fn is_drawn_truly(contract: Contract, center: Int, neighbor: Neighbor) -> Bool {
+  if not (0 <= neighbor.link < contract.links.size) { return false }
+
+  wording = contract.ranking.wordings[neighbor.link]
+  match (neighbor.side, neighbor.end) {
+    (:mentioned | :mentioning, _) => wording.force == :mentions
+    (:above, :clause(other)) => wording.ranks(other, center)
+    (:below, :clause(other)) => wording.ranks(center, other)
+    (:above, _) => wording.puts_below(center)
+    (:below, _) => wording.puts_above(center)
+  }
+}
+
 pub fn of(contract: Contract, center: Int) -> List<Neighbor> {
+  claim every neighbor in result { is_drawn_truly(contract, center, neighbor) }
+
   var found = List<Neighbor>()
   for link, wording in contract.ranking.wordings {
-    reading = contract.links[link].reading
     if wording.speaks_for(center) {
       side = side_of(wording.force, is_subject: true)
-      ends: List<End> = if reading.is_blanket {
-        [:everything]
-      } else {
-        ends_of(contract, reading.targets)
-      }
-
-      found.append(ends
-        .filter(end => end != :clause(center))
-        .map(end => Neighbor { side, end, link }))
+      found.append(ends_of(contract, link).map(end => Neighbor { side, end, link }))
     } else if wording.refers_to(center) {
       side = side_of(wording.force, is_subject: false)
       found.append(wording.subjects.map(span => Neighbor { side, end: :clause(span.clause), link }))
@@ -43,12 +50,16 @@ table side_of(force: Force, is_subject: Bool) -> Side {
   :mentions  | false => :mentioning
 }
 
-fn ends_of(contract: Contract, labels: [Text]) -> List<End> {
-  labels.map(label => if contract.outline.find(label) is some(clause) {
-    End.clause(clause)
-  } else {
-    End.missing(label)
-  })
+fn ends_of(contract: Contract, link: Int) -> List<End> {
+  claim every end in result {
+    if end is :clause(other) { contract.ranking.wordings[link].refers_to(other) }
+  }
+
+  wording = contract.ranking.wordings[link]
+  if wording.is_blanket { return [:everything] }
+
+  missing = contract.links[link].reading.targets.filter(label => contract.outline.find(label) is none)
+  wording.reached_targets().map(span => End.clause(span.clause)) + missing.map(label => End.missing(label))
 }
 
 // Two links may lead to the same clause, which is drawn once.

@@ -67,6 +67,11 @@ pub fn Wording.refers_to(self, clause: Int) -> Bool {
     and not @speaks_for(clause)
 }
 
+// A target may be out of reach, as 3 is in "clauses 2 to 4 (other than clause 3)".
+pub fn Wording.reached_targets(self) -> List<Span> {
+  @targets.filter(target => @refers_to(target.clause))
+}
+
 pub fn Wording.puts_above(self, clause: Int) -> Bool {
   match @force {
     :overrides => @speaks_for(clause)

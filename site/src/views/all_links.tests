@@ -52,6 +52,15 @@ test "an arc joins its two clauses, with a dot at the one that prevails" {
   expect tab.attribute(css(".arcs.overrides circle"), "cx")?.to_float() == 197.0
 }
 
+test "no arc goes to a clause that's excepted from a range" {
+  tab = open_with(
+    "1. Subject to clauses 2 to 4 (other than clauses 2 and 3), pay.\n2. A.\n3. B.\n4. C."
+  )
+  tab.click(role(:tab, "All links"))
+  expect tab.count(css(".arcs circle")) == 1
+  expect tab.attribute(css(".arcs circle"), "cx")?.to_float() == 449.0
+}
+
 test "a contract with no references says so" {
   tab = open_with("1. Pay.")
   tab.click(role(:tab, "All links"))

@@ -77,3 +77,21 @@ test "each wire has its words and exceptions, and contradicted wording is pointe
   expect tab.texts(css(".link-card:has(.danger) strong"))
     == ["4.2 overrides every other clause", "6.4 overrides every other clause"]
 }
+
+test "a clause that's excepted from a range isn't drawn as prevailing" {
+  tab = open_with("1. Subject to clauses 2 to 4 (other than clause 3), pay.\n2. A.\n3. B.\n4. C.")
+  tab.click("Follow 1")
+  expect tier(tab, "Prevails over it") == ["2", "4"]
+}
+
+test "a clause that's subject to itself isn't drawn above its own subclause" {
+  tab = open_with("1. Subject to clause 1, pay.\n1.1 Monthly.")
+  tab.click("Follow 1.1")
+  expect tier(tab, "Prevails over it") == []
+}
+
+test "a reference to a number that's used twice is drawn to both clauses" {
+  tab = open_with("1. One.\n1. Again.\n2. Subject to clause 1, pay.")
+  tab.click("Follow 2")
+  expect tab.texts(css(".spoke .node span")) == ["One.", "Again."]
+}

@@ -75,7 +75,7 @@ view Arcs(link: Int) {
     for i, subject in wording.subjects key i {
       from = middle(subject.clause)
       if wording.is_blanket { <path class="flag" d={flag(from, is_above)}/> }
-      for j, target in wording.targets key j {
+      for j, target in wording.reached_targets() key j {
         to = middle(target.clause)
         <path d={arc(from, to, is_above)}/>
         <circle cx={if is_above { from } else { to }} cy={level(0.0, is_above)} r="3"/>
