@@ -36,6 +36,13 @@ pub fn correct(anchor: Anchor, reading: Reading) {
   save(next)
 }
 
+// Another tab may have added a link to the same sentence while this one's form was open.
+pub fn add(sentence: Anchor, reading: Reading) {
+  var next = newest()
+  next.add(sentence, reading)
+  save(next)
+}
+
 pub fn forget(anchor: Anchor) {
   var next = newest()
   next.forget(anchor)

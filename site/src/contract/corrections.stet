@@ -42,9 +42,31 @@ pub fn Draft.reading_at(self, anchor: Anchor) -> Reading? {
 pub fn Draft.correct(edit self, anchor: Anchor, reading: Reading) {
   claim @text == old @text and @reading_at(anchor) == reading
   claim every other in old @corrections { other.anchor == anchor or @corrections.has(other) }
+  claim every other in @corrections { other == Correction { anchor, reading } or (old @corrections).has(other) }
 
   @forget(anchor)
   @corrections.push(Correction { anchor, reading })
+}
+
+// Adds a link by hand, beside any that its sentence has already.
+pub fn Draft.add(edit self, sentence: Anchor, reading: Reading) {
+  claim @text == old @text and @corrections.size == (old @corrections).size + 1
+  claim (old @corrections).is_prefix_of(@corrections)
+  claim @corrections.last() is some(it)
+    and it.reading == reading
+    and it.anchor == Anchor { ..sentence, place: it.anchor.place }
+    and every other in old @corrections { other.anchor != it.anchor }
+
+  @corrections.push(Correction { anchor: @unused(sentence), reading })
+}
+
+// Returns the anchor, at a later place if it has a correction already.
+pub fn Draft.unused(self, wanted: Anchor) -> Anchor {
+  claim @reading_at(result) is none and result == Anchor { ..wanted, place: result.place }
+
+  var anchor = copy wanted
+  while @reading_at(anchor) is not none { anchor.place += 1 }
+  anchor
 }
 
 pub fn Draft.forget(edit self, anchor: Anchor) {

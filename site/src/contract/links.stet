@@ -177,9 +177,7 @@ pub fn anchor_at(outline: Outline, clause: Int, sentence: Extent, place: Int) ->
 
 // Returns an anchor for one more link that's added to this sentence by hand.
 pub fn new_anchor(outline: Outline, draft: Draft, clause: Int, sentence: Extent) -> Anchor {
-  var anchor = Anchor { ..anchor_at(outline, clause, sentence, 0), is_added: true }
-  while draft.reading_at(anchor) is not none { anchor.place += 1 }
-  anchor
+  draft.unused(Anchor { ..anchor_at(outline, clause, sentence, 0), is_added: true })
 }
 
 pub fn one_line(words: Str) -> Text { words.words().list().join(" ") }

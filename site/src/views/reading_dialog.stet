@@ -17,7 +17,7 @@ pub view ReadingDialog(case: Case) {
   live problem = @settled.problem()
 
   fn save() {
-    desk.correct(@anchor, @settled)
+    if case.origin is none { desk.add(@anchor, @settled) } else { desk.correct(@anchor, @settled) }
     correcting.close()
   }
 

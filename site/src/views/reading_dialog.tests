@@ -104,6 +104,21 @@ test "two tabs' corrections are both kept, even with a form open in each" {
   for it in [tab, other] { expect it.count(css(".block .overrides.words")) == 2 }
 }
 
+test "two tabs that each add a link to the same sentence keep both" {
+  tab = open_with("1. Pay now.\n2. Stop now.\n3. Fraud is different.")
+  other = open_tab("/")
+  for (it, target) in [(tab, "1"), (other, "2")] {
+    it.click("Follow 3")
+    it.click("Add a link")
+    choose(it, "These clauses", target)
+  }
+
+  for it in [tab, other] { it.click("Save reading") }
+  for it in [tab, other] {
+    expect it.texts(css(".block .words")) == ["added: 3 yields to 1", "added: 3 yields to 2"]
+  }
+}
+
 test "a reading that's made a blanket lets go of the clause that it named" {
   tab = open_with("1. Pay now.\n2. Despite clause 9, wait.")
   open_words(tab, "Despite clause 9")
