@@ -42,7 +42,9 @@ pub fn Draft.reading_at(self, anchor: Anchor) -> Reading? {
 pub fn Draft.correct(edit self, anchor: Anchor, reading: Reading) {
   claim @text == old @text and @reading_at(anchor) == reading
   claim every other in old @corrections { other.anchor == anchor or @corrections.has(other) }
-  claim every other in @corrections { other == Correction { anchor, reading } or (old @corrections).has(other) }
+  claim every other in @corrections {
+    other == Correction { anchor, reading } or (old @corrections).has(other)
+  }
 
   @forget(anchor)
   @corrections.push(Correction { anchor, reading })

@@ -58,8 +58,10 @@ fn ends_of(contract: Contract, link: Int) -> List<End> {
   wording = contract.ranking.wordings[link]
   if wording.is_blanket { return [:everything] }
 
-  missing = contract.links[link].reading.targets.filter(label => contract.outline.find(label) is none)
-  wording.reached_targets().map(span => End.clause(span.clause)) + missing.map(label => End.missing(label))
+  missing =
+    contract.links[link].reading.targets.filter(label => contract.outline.find(label) is none)
+  wording.reached_targets().map(span => End.clause(span.clause))
+    + missing.map(label => End.missing(label))
 }
 
 // Two links may lead to the same clause, which is drawn once.

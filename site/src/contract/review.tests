@@ -27,6 +27,15 @@ test "a clause that's subject to itself is a dead end" {
     == [DeadEnd { link: 0, missing: [] }]
 }
 
+test "so is one that ranks its own number against \"this clause\"" {
+  text = each(
+    "1. Clause 1 shall prevail over this provision.",
+    "1. Pay:\n(a) the Fees. Clause 1 is subject to this clause.",
+  )
+  expect Review(contract_of(text)).dead_ends == [DeadEnd { link: 0, missing: [] }]
+  expect contract_of("1. Except as set out in this clause, pay.").links == []
+}
+
 test "a statute's section isn't missing" {
   expect Review(contract_of("1. Subject to section 9 of the Act, pay.")).problem_count() == 0
 }

@@ -229,8 +229,7 @@ fn Reader.limiting_verb(self, from: Int) -> Int? {
 fn Reader.own(self) -> Citation { Citation { end: 0, labels: [@here.label()], is_own: true } }
 
 fn Reader.found(self, from: Int, end: Int, subject: Citation, cue: Cue, object: Citation) -> Found {
-  reading = reading_of(@here.outline, subject, cue.force, object)
-    else return Found { reference: none, end }
+  reading = reading_of(@here, subject, cue.force, object) else return Found { reference: none, end }
   reference = Reference {
     clause: @here.clause,
     sentence: @sentence.whole(),
@@ -253,16 +252,20 @@ fn doubt_of(cue: Cue, object: Citation) -> Doubt? {
 
 // "Clause 4 is subject to this clause" is turned around, so that the clause with the words is the
 // subject wherever it can be. The whole contract is never the subject.
-fn reading_of(outline: Outline, subject: Citation, force: Force, object: Citation) -> Reading? {
+fn reading_of(here: Here, subject: Citation, force: Force, object: Citation) -> Reading? {
   if subject.is_outside or (subject.is_everything and object.labels.is_empty()) { return none }
-  if object.is_own and subject.labels == object.labels and not subject.is_everything { return none }
+
+  // "Except as set out in this clause" ranks nothing. But "clause 5 is subject to this clause" was
+  // meant to, so if that turns out to be clause 5 it's kept, for the review list to show.
+  is_same = object.is_own and subject.labels == object.labels and not subject.is_everything
+  if is_same and (subject.is_own or here.is_first_edition) { return none }
 
   is_turned = subject.is_everything or (object.is_own and not subject.is_own)
   own = if is_turned { object } else { subject }
   other = if is_turned { subject } else { object }
   Reading {
     subjects: own.labels.filter(label => {
-      not own.exceptions.any(outer => label == outer or outline.is_part_of(label, outer))
+      not own.exceptions.any(outer => label == outer or here.outline.is_part_of(label, outer))
     }),
     force: if other.is_outside { :mentions } else if is_turned { opposite(force) } else { force },
     targets: other.labels,
