@@ -3,47 +3,50 @@
 import ./contract { contract_of }
 import ./review { Review }
 
-const labels: List<Text> = ["1", "1.1", "1.2", "2", "2.1", "2.1(a)", "2.1(b)", "2.2", "2.3", "3"]
+pub const labels: List<Text> = [
+  "1", "1.1", "1.2", "2", "2.1", "2.1(a)", "2.1(b)", "2.2", "2.3", "3",
+]
+
 const opening = "1. A.\n1.1 B.\n1.2 C.\n2. D.\n2.1 E:\n(a) f;\n(b) g.\n2.2 H.\n2.3 I.\n3. J.\n4. "
 const own = 10
 
-type Label = Int where 0 <= it < 10
+pub type Label = Int where 0 <= it < 10
 
 fn is_within(inner: Int, outer: Int) -> Bool { labels[inner].starts_with(labels[outer]) }
 
 // It's a range if `last` comes after the whole of `first`, and otherwise just `first`.
-data Run { first: Label, last: Label }
+pub data Run { first: Label, last: Label }
 
 fn Run.is_range(self) -> Bool { @first < @last and not is_within(@last, @first) }
 
-fn Run.has(self, clause: Int) -> Bool {
+pub fn Run.has(self, clause: Int) -> Bool {
   if not @is_range() { return is_within(clause, @first) }
   is_within(clause, @last) or (@first <= clause < @last and not is_within(@last, clause))
 }
 
-table Noun | one: Str  | many: Str {
-  clause   | "Clause"  | "Clauses"
-  section  | "Section" | "Sections"
-  sign     | "§"       | "§§"
+pub table Noun | one: Str  | many: Str {
+  clause       | "Clause"  | "Clauses"
+  section      | "Section" | "Sections"
+  sign         | "§"       | "§§"
 }
 
-table Through | words: Str {
-  to          | " to "
-  through     | " through "
-  dash        | " – "
+pub table Through | words: Str {
+  to              | " to "
+  through         | " through "
+  dash            | " – "
 }
 
-table Ending | words: Str {
-  also       | " and "
-  either     | " or "
-  serial     | ", and "
+pub table Ending | words: Str {
+  also           | " and "
+  either         | " or "
+  serial         | ", and "
 }
 
-data Style { noun: Noun, through: Through, ending: Ending, is_repeated: Bool }
+pub data Style { noun: Noun, through: Through, ending: Ending, is_repeated: Bool }
 
 type Runs = List<Run> where 1 <= it.size <= 4
 
-fn Style.list(self, members: [Text]) -> Text {
+pub fn Style.list(self, members: [Text]) -> Text {
   var text = "{@first()} {members[0]}"
   for index in 1..members.size {
     ending = if members.size == 2 and @ending == :serial { Ending.also } else { @ending }
@@ -53,7 +56,7 @@ fn Style.list(self, members: [Text]) -> Text {
   text
 }
 
-fn Style.run(self, run: Run) -> Text {
+pub fn Style.run(self, run: Run) -> Text {
   if not run.is_range() { return labels[run.first] }
   "{labels[run.first]}{@through.words}{@again()}{labels[run.last]}"
 }
