@@ -2,9 +2,14 @@
 // a slow model that knows nothing of the parser, of spans or of searches.
 import ../reading/references { Reading }
 import ../rules/chains { Step }
+import ../rules/standings { Standing }
+import ./comparison { Difference }
 import ./contract { Contract }
 import ./drafting { Action, Drafting, Expected, Said }
 import ./lists { labels }
+import ./memo
+import ./neighbors { Side }
+import ./pieces
 import ./review { Review }
 
 const count = 10
@@ -82,6 +87,9 @@ fn check(drafting: Drafting) {
   check_links(read, drafting.expected)
   check_verdicts(read, model)
   check_review(read, model, drafting.expected)
+  check_differences(read, model)
+  check_paper(read)
+  for center in 0..count { check_follow(read, model, center) }
 }
 
 fn in_order(names: [Text]) -> List<Text> { Set.of(names).keys().sorted() }
@@ -132,6 +140,7 @@ fn Model.are_rivals(self, one: Int, other: Int) -> Bool {
 
 fn check_review(read: Contract, model: Model, expected: [Expected]) {
   review = Review(read)
+  written = memo.write(read, review)
   all = List.filled_by(expected.size, link => link)
   for link, reading in model.readings {
     against = review.rivals.first_where(it => it.link == link)?.against else []
@@ -142,8 +151,77 @@ fn check_review(read: Contract, model: Model, expected: [Expected]) {
     is_idle = reading.force != :mentions and not reading.is_blanket and model.pairs[link] == []
     expect in_order(review.missing_from(link)) == in_order(missing)
     expect review.dead_ends.any(it => it.link == link) == (missing != [] or is_idle)
+
+    is_listed = review.contradicts(link) or missing != [] or is_idle
+    quotation = "{labels[expected[link].own]}: “{expected[link].sentence}”"
+    expect not is_listed or written.contains(quotation)
   }
 
   expect review.unsure.map(it => it.link)
     == all.filter(link => expected[link].is_doubtful and expected[link].correction is none)
+}
+
+fn Model.standing(self, clause: Int, center: Int) -> Standing {
+  match (@is_above(clause, center), @is_above(center, clause)) {
+    (true, true) => :conflict
+    (true, false) => :prevails
+    (false, true) => :yields
+    (false, false) => :unranked
+  }
+}
+
+fn is_inside(inner: Difference, outer: Difference) -> Bool {
+  is_within(inner.first, labels[outer.first]) and is_within(inner.second, labels[outer.second])
+}
+
+// A pair is listed just if one of the closest entries around it, or the verdict, says otherwise.
+fn check_differences(read: Contract, model: Model) {
+  // These are 1 and 2, 1.1 and 2.1, and 3 and 2, each with the smaller first.
+  for (first, second) in [(0, 3), (1, 4), (9, 3)] {
+    listed = comparison.differences(read, first, second)
+    expect comparison.differences(read, second, first) == listed
+
+    verdict = Difference { first, second, standing: model.standing(second, first) }
+    var needed = List<Difference>()
+    for a in 0..count {
+      for b in 0..count {
+        pair = Difference { first: a, second: b, standing: model.standing(b, a) }
+        around = (listed + [verdict]).filter(it => it != pair and is_inside(pair, it))
+        closest = around.filter(it => around.all(other => other == it or not is_inside(other, it)))
+        if closest.any(it => it.standing != pair.standing) { needed.push(pair) }
+      }
+    }
+
+    expect listed == needed
+  }
+}
+
+// The margin ranks every clause, and Follow draws every one that's directly ranked, as itself, as a
+// clause that it's part of, or as "All".
+fn check_follow(read: Contract, model: Model, center: Int) {
+  expect standings.standings(read.ranking, center) == List.filled_by(count, clause => {
+    if clause == center { Standing.unranked } else { model.standing(clause, center) }
+  })
+
+  drawn = neighbors.of(read, center)
+  for link, pairs in model.pairs {
+    for (upper, lower) in pairs {
+      if center != upper and center != lower { continue }
+      (side, other) = if center == lower { (Side.above, upper) } else { (Side.below, lower) }
+      expect drawn.any(it => {
+        is_shown =
+          it.end == :everything or (it.end is :clause(end) and is_within(other, labels[end]))
+        it.link == link and it.side == side and is_shown
+      })
+    }
+  }
+}
+
+// The contract is shown word for word, and each link is marked once, where it can be corrected.
+fn check_paper(read: Contract) {
+  blocks = pieces.blocks(read)
+  expect blocks.map(block => block.pieces.map(piece => piece.words).join(""))
+    == read.outline.text.lines().map(line => "{line.cut(' ').1 else ""}")
+  expect blocks.flat_map(block => block.pieces.filter_map(piece => piece.link))
+    == List.filled_by(read.links.size, link => link)
 }
