@@ -198,6 +198,12 @@ fn Parser.push(edit self, label: Str, number: Str, take kind: Kind) {
 // Adds the last `size` bytes of a numbered line, which may be a heading or begin with one.
 fn Parser.add_opening(edit self, line: Line, size: Int, next_line: Str) {
   words = line.words[line.words.size - size..]
+
+  // A repeated number may begin no clause, as in a "5.2(b)" with no (a), and 5.2 keeps its heading.
+  if not @outline.clauses[@innermost()].heading.is_empty() {
+    return @extend_paragraph(Extent { from: line.extent.to - size, to: line.extent.to })
+  }
+
   is_item = @open[@open.size - 1].kind is :item(_)
   is_heading = not is_item and lines.is_heading(words) and not lines.starts_in_lower_case(next_line)
   (heading, body) = if is_heading { (words, "") } else { lines.cut_heading(words) else ("", words) }

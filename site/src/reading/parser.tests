@@ -42,6 +42,12 @@ test "a clause is made for a number that has only subclauses" {
   expect labels("4.1 One.\n4.2 (a) Two;\n4.2(b) Three.") == "4 4.1 4.2 4.2(a) 4.2(b)"
 }
 
+test "a clause keeps its heading when its number is repeated before a stray item" {
+  outline = parse("1. Fees\n1. (b) Pay.")
+  expect outline.clauses.map(clause => clause.heading) == ["Fees"]
+  expect outline.words_of(0) == "(b) Pay."
+}
+
 test "a subclause that's out of order is still under its own number" {
   expect labels("1. One.\n2. Two.\n1.4 Stray.") == "1 2 1 1.4"
 }
@@ -136,5 +142,21 @@ test "every clause is inside the one whose label it extends" (pieces: List<Piece
 
     expect spans.count(span => span.has(index)) == outline.lineage(index).size
     _ = outline.caption(index)
+  }
+}
+
+test "no words are lost, repeated or changed, and paragraphs keep their order" (
+  pieces: List<Piece>,
+) {
+  pasted = pieces.map(piece => piece.text).join("")
+  outline = parse(pasted)
+  expect outline.text.trim_end() == pasted.trim_end()
+
+  extents = outline.front + outline.paragraphs.map(it => it.extent).filter(it => it.from < it.to)
+  for index in 1..extents.size { expect extents[index - 1].to < extents[index].from }
+
+  shown = extents.map(it => "{outline.quote(it)}") + outline.clauses.map(clause => clause.heading)
+  for words in ["Fees", "pay “é” under clause", "Now"] {
+    expect shown.sum(text => text.count(words)) == pasted.count(words)
   }
 }
