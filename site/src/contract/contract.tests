@@ -77,6 +77,14 @@ test "words in one of two clauses that share a number don't speak for the other"
   expect contract.ranking.chain(1, 0) is not none and contract.ranking.chain(2, 0) is none
 }
 
+test "a sentence that's repeated shares its correction within a clause, but not with another" {
+  twice = "This is subject to clause 1. So is tax. This is subject to clause 1."
+  var draft = Draft { text: "1. Pay.\n2. {twice}\n3. This is subject to clause 1." }
+  link = copy Contract(draft).links[1]
+  draft.correct(link.anchor, Reading { ..link.reading, force: :mentions })
+  expect Contract(draft).links.map(it => it.origin) == [:corrected, :corrected, :found]
+}
+
 test "a correction stays with its words when another reference is found before them" {
   var draft = Draft { text: "2. Despite the foregoing, pay under clause 3.\n3. Credits." }
   link = copy Contract(draft).links[0]
