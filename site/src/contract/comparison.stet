@@ -111,6 +111,7 @@ fn differences_between(contract: Contract, first: Int, second: Int) -> List<Diff
   verdict = standings.standings(contract.ranking, first)[second]
   var found = List<Difference>()
   for a in first..contract.spans[first].end {
+    // Pairs are taken in the contract's order, so each comes after all those that include it.
     invariant is_done_up_to(contract, first, second, found, a, second)
 
     row = standings.standings(contract.ranking, a)
@@ -120,8 +121,6 @@ fn differences_between(contract: Contract, first: Int, second: Int) -> List<Diff
       invariant every it in found {
         if a < contract.spans[it.first].end { nearby.has(it) }
       }
-
-      invariant every it in nearby { found.has(it) }
 
       pair = Difference { first: a, second: b, standing: row[b] }
       proof tells_alike(contract.spans, verdict, found, nearby, pair)

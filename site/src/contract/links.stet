@@ -93,7 +93,6 @@ pub fn all(outline: Outline, draft: Draft, found: [Reference]) -> List<Link> {
   var links = found.map(reference => link_for(outline, draft, reference))
   prove links.count(link => link.origin != :added) == found.size
   links.append(added_links(outline, draft))
-  prove links.count(link => link.origin != :added) == found.size
   links.sort_by(link => link.reference.phrase.from)
   links
 }

@@ -87,14 +87,7 @@ pub proof fn closes_circle(ranking: Ranking, down: Chain, up: Chain, top: Int, e
   claim is_circular(ranking, down[at].wording)
 
   back = down[at + 1..] + up + down[..at]
-  prove ranking.leads(down[at + 1..] + up, down[at].lower, top)
   prove ranking.leads(back, down[at].lower, down[at].upper)
-  is_a_chain(ranking, back, down[at].lower, down[at].upper)
-}
-
-proof fn is_a_chain(ranking: Ranking, steps: Chain, upper: Int, lower: Int) {
-  require ranking.leads(steps, upper, lower)
-  claim ranking.outranks(upper, lower)
 }
 
 // This is the language's limit on a list, which is far more than any browser has room for.
