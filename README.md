@@ -11,12 +11,12 @@ A contract browser that follows phrases such as *subject to* and *notwithstandin
 The page opens on an invented contract. **Paste a contract** replaces that with your own, in which each clause begins a line with its number, such as `9`, `9.1`, `(a)`, `Section 9` or `Schedule 1`.
 
 - **Follow.** Click a clause's number to see what prevails over it, what yields to it and what only mentions it. The margin ranks the other clauses against it, and a click there shows why.
-- **Compare.** Choose two clauses to see the chain of wording that ranks them, and any subclauses that rank differently.
+- **Compare.** Choose two clauses to see the chain of wording that ranks them, and any subclauses that rank differently. Two subclauses that aren't listed rank as the closest entry that includes them does, or else as the two clauses do. None are listed if one of the two clauses is part of the other.
 - **Review** lists conflicts, circular priorities, references to nothing, and readings that the page is unsure of. It downloads as a memo.
 - **All links** draws every priority across the contract, and lists every reference.
 - **Correct** a reading by clicking its marked words. If the page missed one, use *Add a link* at the foot of Follow.
 
-One contract and its corrections are saved in the browser. A correction stays with the words that it was made for, until their sentence or their clause's number is edited. One that was saved by the page's first edition is dropped if its words are now part of a longer reference, and becomes an added link if the page no longer reads them as a reference. Undo takes back corrections and changes of text, until the page is reloaded or another tab makes a change.
+One contract and its corrections are saved in the browser. A correction stays with the words that it was made for, until their sentence or their clause's number is edited. A sentence that's repeated word for word under the same number shares one correction, and a link that's added to it rests on the first. A correction that was saved by the page's first edition is dropped if its words are now part of a longer reference, and becomes an added link if the page no longer reads them as a reference. Undo takes back corrections and changes of text, until the page is reloaded or another tab makes a change.
 
 ## The rules that it keeps
 1. A reference to a clause includes its subclauses, unless they're expressly excepted.
@@ -28,6 +28,7 @@ Where the brief is silent, these were decided:
 - Priority carries along a chain. So a clause that one reference excepts may still be ranked by way of another, and Compare then shows both the chain and the exception.
 - The page never breaks a tie. A specific override against a blanket one is a circle, and so are two clauses that are each "subject to this Agreement".
 - Two claims to override everything don't conflict if one excepts the other, as "but subject to clause 4" does, or if one clause is part of the other.
+- A priority that names clauses but ranks no two, such as "subject to clause 5" or "clause 5 is subject to this clause" in clause 5, is listed with the references to nothing.
 - "Without prejudice to" and "without limiting" are read as mentions, and are listed as readings to check.
 - "This" and a capitalized name, such as "this Amendment" or "this DPA", means the whole contract, unless it's a word for a part of one, such as Section or Schedule. Where a sentence is all in capitals, the name needs a word such as AGREEMENT, or has to follow IN or OF.
 - A section of another document, such as a statute, is a mention, and isn't a reference to nothing.
@@ -36,21 +37,35 @@ Where the brief is silent, these were decided:
 - Any clause in a list may have its own bracketed exception, in which "thereof" means that clause. What's excepted is left out of the whole reference, even if another part of the list names it. A list ends at brackets that say more than that about a clause, such as "(except as provided in clause 2.3)", and is then a reading to check if it seems to go on.
 
 ## What's proved
-The proofs begin once the text has been divided into clauses and each reference has a reading, whether the page's or yours.
+The proofs begin with the clauses and references that were found in the text, and your corrections. They end with the answers that the page is given to draw. A clause's subclauses are the more deeply nested clauses that follow it. site/src/contract/promises.stet has the main rules in one place.
 
+**Links**
+- Every reference that was found is a link, just once. It has your reading if one is saved for its words, and otherwise the page's. A link that you added is there if its sentence is found, and there are no others.
+- Saving or taking back one correction changes no other, and adding a link replaces none.
+
+**Ranking**
 - A reading that yields or overrides ranks each clause that it names and all of its subclauses, in the direction that it gives, apart from its exceptions and the clauses that it speaks for. It never reaches an excepted clause or any part of one. Unless it refers to everything, it never ranks a clause outside those that it names or speaks for.
 - A mention ranks nothing, and is never a step in a chain.
 - Each step of a chain rests on a reading, and joins the next. One clause is said to prevail only if there's no chain the other way, and two are said to be unranked only if there's no chain either way. The margin's rankings follow the same rule.
-- Two separate clauses that each override everything, and don't except each other, are a conflict when compared, and are both on the review list.
-- Each circle on the review list is real. Every reading that takes part in any circle is in a listed circle or in that conflict.
-- Every number in a reading that no clause has is on the review list.
+- Each of Compare's differences is true. Any two parts of two separate clauses rank as the closest entries that include them say, or if there's none, as the verdict says. What's shown as "wording that doesn't rank these two" ranks neither over the other.
+- Follow puts a clause above or below the central one only if that link ranks them so, and never for a mention.
+
+**Review**
+- Two separate clauses that each override everything, and don't except each other, are a conflict when compared, and are listed against each other. Whatever is listed in that way does claim to override everything, and does conflict.
+- Each circle on the list is real. Every reading that takes part in any circle is in a listed circle or in that conflict.
+- Every number in a reading that no clause has is listed, and no other number is called missing. The only other references to nothing are the priorities that name clauses but rank no two.
+- There's something to settle whenever two clauses conflict or a number is missing.
+- Every reading that the page doubted as it read the sentence is listed, until you confirm or correct it.
+
+These are about calls that finish. It isn't proved that the page never panics or hangs. That a chosen clause is in the contract, and that two being compared are different, is checked on every call.
 
 ## What's only tested
-- **Dividing the text into clauses, finding references, and reading them.** That goes by set English phrases, so it will miss or misread some wording. "Unranked" means only that no chain was found among the readings. It isn't legal advice.
-- Passing those readings and your corrections to the proved rules. Small generated contracts are written out, read back, and compared with a slow model. So are lists, ranges and exceptions in each style, and pairs of claims to override everything.
-- That a correction stays with its words. The first edition saved a correction by counting the references in its sentence, so the reader can still read as that edition did, and a checksum from that release tests that it does.
-- That quotations are exact. Each is a slice of the pasted text, in which only unusual spaces and Markdown's marks at the start of a line have been made plain.
-- That a chain is a shortest one, and everything that's drawn, saved or downloaded.
+- **Dividing the text into clauses, nesting them, finding references, and reading them.** That goes by set English phrases, so it will miss or misread some wording. "Unranked" means only that no chain was found among the readings. It isn't legal advice. Lists, ranges and exceptions are generated in each style, and so are pairs of claims to override everything.
+- The way from text to answers as a whole. Small contracts are written a sentence at a time, with lists, ranges, exceptions, blankets and missing clauses, while links are corrected, added and taken back. After each action, the links, verdicts, margin, differences, Follow, review list and memo's quotations are compared with a slow model. Numbers that are used twice, and schedules, are only in tests written by hand.
+- Which words a correction is saved for, and finding them again after an edit. The first edition saved a correction by counting the references in its sentence, so the reader can still read as that edition did, and a checksum from that release tests that it does.
+- That quotations are exact. Each is a slice of the pasted text, in which only unusual spaces and Markdown's marks at the start of a line have been made plain. The memo and All links also close up line breaks and runs of spaces.
+- That a chain is a shortest one, that Follow leaves no priority out, that Compare lists no difference needlessly, and that a reference to a number that's used twice is a reading to check.
+- Everything that's drawn, saved or downloaded, including undo and two tabs that save at once.
 
 The words can't always settle which clause yields. "The Supplier's obligations under clause 1.1 are subject to clause 2.1" is read as being about the clause that it's in, though it may be about 1.1. So whenever a clause's number comes directly before "is", "are" or "shall be" and words of priority, and the page takes a different clause as the one that yields or overrides, that's listed among the readings to check.
 
@@ -61,7 +76,7 @@ It doesn't read text before the first clause, lists of documents in order of pre
 |-|-|
 | rules/ | What wording ranks, chains, standings and conflicts, with their proofs |
 | reading/ | From text to clauses, sentences, citations and references |
-| contract/ | Corrections and their upgrade, the review list, and what each tab shows |
+| contract/ | Corrections and their upgrade, the review list, and what each tab shows, with their proofs and the slow model |
 | desk, focus, correcting, screen | The page's state |
 | views/ | The page |
 
