@@ -1,5 +1,5 @@
 import test_tabs { BrowserTab, css, open_tab, role }
-import ../helpers { compare, open_first_edition, open_review, open_with }
+import ../helpers { compare, open_first_edition, open_review, open_with, paste_contract }
 
 with test_tabs
 
@@ -163,4 +163,24 @@ test "when two references become one range, the next keeps its correction and ta
   expect tab.texts(css(".block .yields.words")) == ["Subject to clause 2.1 to clause 2.3"]
   expect tab.texts(css(".block .overrides.words")).join("")
     == if place == 2 { "clause 1" } else { "" }
+}
+
+test "a correction whose words have gone is shown, until it's dismissed" {
+  tab = open_with("1. Pay.\n2. Despite clause 1, go.")
+  tab.click("Correct 2 overrides 1")
+  paste_contract(open_tab("/"), "1. Pay.\n2. Despite clause 1, go now.")
+  tab.click("Yields to")
+  tab.click("Save reading")
+  expect tab.is_visible("Review lists 1 correction that the page can no longer apply.")
+  open_review(tab)
+  expect tab.texts(css(".stranded strong")) == ["2 yields to 1"]
+  expect tab.texts(css(".stranded blockquote")) == ["Despite clause 1, go."]
+  tab.click("Dismiss 2 yields to 1")
+  expect tab.count(css(".stranded")) == 0
+}
+
+test "so is a first edition's, whose words are now part of a longer reference" {
+  tab = open_first_edition("Subject to clause 2.1 to clause 2.3, pay.", [1])
+  open_review(tab)
+  expect tab.texts(css(".stranded strong")) == ["3 overrides 1"]
 }
