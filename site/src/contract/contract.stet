@@ -5,7 +5,7 @@ import ../reading/reader
 import ../reading/references { Reading }
 import ../rules/chains { Ranking }
 import ../rules/priority { Span, Wording }
-import ./corrections { Anchor, Draft }
+import ./corrections { Anchor, Correction, Draft }
 import ./links { Link }
 
 // A link and its wording have the same position, so a step in a chain leads back to its words.
@@ -14,6 +14,8 @@ pub type Contract {
   pub readonly spans: List<Span>,
   pub readonly links: List<Link>,
   pub readonly ranking: Ranking,
+  // The corrections whose words are gone, or are no longer read as one reference.
+  pub readonly stranded: List<Correction>,
 }
   claim @ranking.clause_count == @outline.clauses.size and @ranking.wordings.size == @links.size
   claim @outline.has_spans(@spans)
@@ -69,12 +71,19 @@ pub fn Contract.new(draft: Draft) -> Contract {
   claim result.outline == parser.parse(draft.text)
   claim links.are_links_of(result.outline, draft, reader.read(result.outline), result.links)
 
+  // Each correction is on a link, or else is there to tell the lawyer about.
+  claim every it in draft.corrections {
+    result.stranded.has(it) == every link in result.links { link.anchor != it.anchor }
+  }
+
+  claim every it in result.stranded { draft.corrections.has(it) }
+
   outline = parser.parse(draft.text)
   spans = outline.spans()
   all = links.all(outline, draft, reader.read(outline))
   wordings = all.map(link => wording_of(outline, spans, link))
   ranking = Ranking { clause_count: outline.clauses.size, wordings }
-  Contract { outline, spans, links: all, ranking }
+  Contract { outline, spans, links: all, ranking, stranded: [] }
 }
 
 fn wording_of(outline: Outline, spans: [Span], link: Link) -> Wording {

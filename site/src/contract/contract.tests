@@ -1,5 +1,4 @@
 import ../reading/outline { Extent }
-import ./corrections { Correction }
 
 pub fn contract_of(pasted: Str) -> Contract { Contract(Draft { text: pasted }) }
 

@@ -65,9 +65,12 @@ test "a first edition's correction keeps to its words, unless they're in a longe
     match read.links.filter(
       link => link.reading.subjects == ["{index}"] and link.origin != :found
     ) {
-      [] => expect read.links.any(link => {
-        link.reference.phrase != it.phrase and link.reference.phrase.covers(it.phrase)
-      })
+      [] => {
+        expect read.stranded.any(kept => kept.reading.subjects == ["{index}"])
+        expect read.links.any(link => {
+          link.reference.phrase != it.phrase and link.reference.phrase.covers(it.phrase)
+        })
+      }
       [link] if link.origin == :added => {
         expect link.reference.sentence == it.sentence
         expect not read.links.any(other => other.reference.phrase == it.phrase)
