@@ -44,6 +44,7 @@
 
 .inspector { display: flex; flex-direction: column; height: 100%; background: var(--background); }
 .inspector-tabs { flex: none; padding: 0.3rem 1.25rem 0; }
+.inspector > .alert { margin: 0.75rem 1.25rem 0; }
 .panel { flex: 1; min-height: 0; margin: 0; padding: 1rem 1.25rem 3rem; overflow: auto; }
 
 #panel-top { scroll-margin-top: 2rem; }

@@ -83,7 +83,8 @@ pub fn Contract.new(draft: Draft) -> Contract {
   all = links.all(outline, draft, reader.read(outline))
   wordings = all.map(link => wording_of(outline, spans, link))
   ranking = Ranking { clause_count: outline.clauses.size, wordings }
-  Contract { outline, spans, links: all, ranking, stranded: [] }
+  stranded = draft.corrections.filter(it => all.all(link => link.anchor != it.anchor))
+  Contract { outline, spans, links: all, ranking, stranded }
 }
 
 fn wording_of(outline: Outline, spans: [Span], link: Link) -> Wording {

@@ -23,6 +23,7 @@ pub view ReviewList() {
       "Among the {desk.contract.links.size.with_noun("reference")} found, no priorities contradict each other, and none leads to a missing clause."
     </p>
   }
+  <Stranded/>
   <Rivals/>
   for i, circle in desk.review.circles key i {
     <Finding
@@ -46,6 +47,33 @@ view Finding(name: Literal, title: Str, detail: Str, children: view()) {
     <hgroup><h3>{title}</h3><p>{detail}</p></hgroup>
     children()
   </section>
+}
+
+view Stranded() {
+  if not desk.contract.stranded.is_empty() {
+    <Finding
+      name="stranded"
+      title="Corrections that no longer apply"
+      detail="Their words were changed, or the page now reads more or fewer of them."
+    >
+      for i, it in desk.contract.stranded key i {
+        <div class="link-card mentions">
+          <div class="card-top">
+            <strong>{summary(it.reading)}</strong>
+            <span class="source">"in {it.anchor.label}"</span>
+            <button
+              class="ghost small"
+              aria-label="Dismiss {summary(it.reading)}"
+              on.click={desk.forget(it.anchor)}
+            >
+              "Dismiss"
+            </button>
+          </div>
+          <blockquote>{it.anchor.sentence}</blockquote>
+        </div>
+      }
+    </Finding>
+  }
 }
 
 view Rivals() {
