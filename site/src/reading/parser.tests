@@ -94,6 +94,12 @@ test "a table of contents is left before the first clause" {
   expect paragraphs(text) == ["1: Pay them.", "2: A year."]
 }
 
+test "a contract isn't a table of contents because its schedule begins with the same word" {
+  text =
+    "1. The Supplier\n(a) shall host.\n2. The Customer shall\npay.\nSchedule 1\n1. The fee is £5."
+  expect labels(text) == "1 1(a) 2 Schedule 1 Schedule 1 para 1"
+}
+
 test "words that close a list belong to the clause that has it" {
   expect paragraphs("1. Supply:\n(a) goods; and\n(b) services,\nin each case on time.")
     == ["1: Supply:", "1(a): goods; and", "1(b): services,", "1: in each case on time."]
