@@ -1,0 +1,74 @@
+// Lays a known contract out in the ways that a word processor or a PDF might, and checks that it
+// has the same clauses and links in each.
+import ./contract { contract_of, summary }
+
+// A subclause's words, and what they say if OWN is its number.
+table Body | words: Str | said: Str {
+  plain    | "The Supplier shall host the platform with all due care and skill at all times." | ""
+  yielding | "The Customer shall pay each of the invoices that it is sent, subject to clause 1." | "OWN yields to 1"
+  blanket  | "Notwithstanding any other provision of this Agreement, neither party is liable." | "OWN overrides every other clause"
+}
+
+type Bodies = List<Body> where 1 <= it.size <= 5
+type Width = Int where 55 <= it <= 130
+
+data Layout {
+  width: Width?,
+  has_gaps: Bool,
+  has_contents: Bool,
+  has_recitals: Bool,
+  // Otherwise the schedule opens with the same heading as the contract.
+  has_own_heading: Bool,
+}
+
+fn wrapped(paragraph: Str, width: Int) -> Text {
+  var lines = List<Text>()
+  for word in paragraph.words() {
+    if lines.last() is some(line) and line.size + word.size < width {
+      lines[lines.size - 1] += " {word}"
+    } else {
+      lines.push(word)
+    }
+  }
+
+  lines.join("\n")
+}
+
+fn Layout.text(self, bodies: [Body]) -> Text {
+  var contents = "Contents\n", clauses = ""
+  for index, body in bodies {
+    contents += "{index + 1}. Duties {index + 2}\n"
+    clauses += "{index + 1}. Duties\n{index + 1}.1 {body.words}\n"
+  }
+
+  text = [
+    if @has_contents { "{contents}Exhibit A Prices 9\n" } else { "" },
+    if @has_recitals {
+      "It is made between:\n(1) Acme Limited; and\n(2) Best Limited.\n"
+    } else {
+      ""
+    },
+    clauses,
+    "Exhibit A\n1. {if @has_own_heading { "Prices" } else { "Duties" }}\nThe fee is £5.",
+  ].join("")
+  text.lines()
+    .map(line => wrapped(line, @width else line.size + 1))
+    .join(if @has_gaps { "\n\n" } else { "\n" })
+}
+
+test "a contract has the same clauses and links however it's laid out" (
+  bodies: Bodies,
+  layout: Layout,
+) {
+  var labels = List<Text>(), said = List<Text>()
+  for index, body in bodies {
+    own = "{index + 1}.1"
+    labels += ["{index + 1}", own]
+    if body.said != "" { said.push(body.said.replace("OWN", own)) }
+  }
+
+  read = contract_of(layout.text(bodies))
+  expect read.outline.clauses.map(clause => clause.label)
+    == labels + ["Exhibit A", "Exhibit A para 1"]
+  expect read.links.map(link => summary(link.reading)) == said
+}
