@@ -119,10 +119,20 @@ pub fn cut_heading(words: Str) -> (Str, Str)? {
 pub fn after_contents(lines: [Line]) -> Int {
   first = lines.find_where(line => first_heading(line) is not none) else return 0
   if markers.read((lines.get(first + 1) else return 0).words) is none { return 0 }
+
+  // Sentences may follow a table of contents, as recitals do, but none comes among its entries.
+  var follows_sentence = false
   for index in first + 1..lines.size {
-    words = lines[index].words
     if first_heading(lines[index]) == first_heading(lines[first]) { return index }
-    if ends_with_stop(words) and markers.read(words)?.marker is some(:decimal(_, _, _)) { return 0 }
+    is_sentence = ends_with_stop(lines[index].words)
+    match markers.read(lines[index].words)?.marker {
+      // A number with no dot may begin a party's address.
+      some(:decimal(_, _, :bare)) => if is_sentence { return 0 }
+      some(:decimal(_, _, _) | :schedule(_)) => if is_sentence or follows_sentence { return 0 }
+      else => {}
+    }
+
+    follows_sentence = follows_sentence or is_sentence
   }
 
   0
