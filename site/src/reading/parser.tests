@@ -89,6 +89,24 @@ test "a sentence that begins with a clause's number begins no clause" {
   expect labels("1. One.\nClause 2 does not apply.\nSchedule 1 lists the fees.") == "1"
 }
 
+test "nor does one in capitals, or with a heading or an item after the number" {
+  sentence = each("SECTION 1 SHALL NOT APPLY.", "Clause 3 (Fees) is void.", "Section 3(a) is void.")
+  expect labels("1. One.\n2. Two.\n{sentence}\n3. Three.") == "1 2 3"
+}
+
+test "an item that follows a reference and \"; and\" is a clause" {
+  expect labels("1. Pay:\n1.1 sums under clause 2; and\n1.2 tax.") == "1 1.1 1.2"
+}
+
+test "a clause that lists the exhibits doesn't begin them" {
+  expect labels("1. These are attached:\nExhibit A Prices\nExhibit B Levels\n2. Caps\n2.1 None.")
+    == "1 2 2.1"
+}
+
+test "a short sentence that names an exhibit is no heading" {
+  expect paragraphs("1. Except as in Exhibit A. Pay.") == ["1: Except as in Exhibit A. Pay."]
+}
+
 test "a table of contents is left before the first clause" {
   text = "Contents\n1. Fees 2\n2. Term 3\nSchedule 1 Prices\n\n1. Fees\nPay them.\n2. Term\nA year."
   expect paragraphs(text) == ["1: Pay them.", "2: A year."]

@@ -13,6 +13,7 @@ expect tokens_in("Under clause 9.1. Acme Inc. Pays (Café).")
 expect tokens_in("It is “done.” “Fees” means cl. 4.")
   == ["it|is|“|done|.|”", "“|fees|”|means|cl|.|4|."]
 
+expect tokens_in("See Exhibit A. Ask J. Smith.") == ["see|exhibit|a|.", "ask|j|.|smith|."]
 expect tokens_in(" ") == []
 
 test "the tokens are the text, in order, without its spaces" (text: Text) {
