@@ -3,13 +3,18 @@
 import ./contract { contract_of, summary }
 
 // A subclause's words, and what they say if OWN is its number.
-table Body | words: Str | said: Str {
-  plain    | "The Supplier shall host the platform with all due care and skill at all times." | ""
-  yielding | "The Customer shall pay each of the invoices that it is sent, subject to clause 1." | "OWN yields to 1"
-  blanket  | "Notwithstanding any other provision of this Agreement, neither party is liable." | "OWN overrides every other clause"
+table Body  | words: Str                               | said: Str {
+  plain     | "The Supplier shall host the platform with all due care and skill at all times." | ""
+  yielding  | "The Customer shall pay each of the invoices that it is sent, subject to clause 1." | "OWN yields to 1"
+  blanket   | "Notwithstanding any other provision of this Agreement, neither party is liable." | "OWN overrides every other clause"
+  listed    | "sums that fall due under clause 1; and" | "OWN mentions 1"
+  shouted   | "It is liable for fraud.\nSECTION 1 SHALL NOT APPLY TO FRAUD." | "OWN overrides 1"
+  captioned | "It is liable for theft.\nClause 2 (Duties) is subject to clause 1." | "2 yields to 1"
+  attached  | "These are attached:\nExhibit A Prices"  | "OWN mentions Exhibit A"
+  lettered  | "Except as in Exhibit A. Despite anything else, it shall pay." | "OWN yields to Exhibit A; OWN overrides every other clause"
 }
 
-type Bodies = List<Body> where 1 <= it.size <= 5
+type Bodies = List<Body> where it.size <= 5
 type Width = Int where 55 <= it <= 130
 
 data Layout {
@@ -60,15 +65,17 @@ test "a contract has the same clauses and links however it's laid out" (
   bodies: Bodies,
   layout: Layout,
 ) {
+  // A contract doesn't end partway through a list.
+  all = bodies + [Body.plain]
   var labels = List<Text>(), said = List<Text>()
-  for index, body in bodies {
+  for index, body in all {
     own = "{index + 1}.1"
     labels += ["{index + 1}", own]
     if body.said != "" { said.push(body.said.replace("OWN", own)) }
   }
 
-  read = contract_of(layout.text(bodies))
+  read = contract_of(layout.text(all))
   expect read.outline.clauses.map(clause => clause.label)
     == labels + ["Exhibit A", "Exhibit A para 1"]
-  expect read.links.map(link => summary(link.reading)) == said
+  expect read.links.map(link => summary(link.reading)).join("; ") == said.join("; ")
 }
