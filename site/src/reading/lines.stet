@@ -1,5 +1,6 @@
 // What a line of pasted text looks like. Text from a PDF has a break at the end of every printed
 // line, so a line may start with a number and still be the middle of a sentence.
+import ./list_ends
 import ./markers { Marker }
 import ./numbers
 import ./outline { Extent }
@@ -84,6 +85,7 @@ pub fn awaits_number(line: Str) -> Bool {
   }
 
   number.get(0) is some('0'..='9')
+    and not number.ends_with(";")
     and words[max(words.size - 6, 0)..].any(word => numbers.is_clause_word(word))
 }
 
@@ -105,6 +107,26 @@ pub fn is_heading(words: Str) -> Bool {
     and not words.bytes.any(byte => byte.is_digit())
     and each_word.size <= most_heading_words
     and not each_word.any(word => sentence_words.has(word.lower_ascii()))
+    and not names_lettered_part(each_word)
+}
+
+fn names_lettered_part(words: [Str]) -> Bool {
+  for index in 1..words.size {
+    if numbers.takes_number(words[index - 1].lower_ascii()) and numbers.is_schedule_number(words[index]) {
+      return true
+    }
+  }
+
+  false
+}
+
+// Whether the words that follow a clause's number say something about it, as in "SECTION 9 SHALL
+// NOT APPLY" and "Clause 9 (Fees) is void".
+pub fn is_predicate(rest: Str) -> Bool {
+  var words = rest
+  while words.starts_with("(") and words.cut(')').1 is some(after) { words = after.trim_start() }
+  first = words.cut(' ').0
+  list_ends.verbs.has(first.lower_ascii()) and (first == first.lower_ascii() or first == first.upper_ascii())
 }
 
 // Splits "Payment Terms. The Customer shall…" into its heading and the rest.

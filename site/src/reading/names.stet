@@ -69,5 +69,5 @@ fn begins_part(sentence: Sentence, at: Int) -> Bool {
 }
 
 fn is_part_word(word: Str) -> Bool {
-  part_words.has(word) or numbers.is_clause_word(word) or numbers.schedule_word(word) is not none
+  part_words.has(word) or numbers.takes_number(word)
 }

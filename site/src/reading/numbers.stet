@@ -7,7 +7,7 @@ pub const clause_words: List<Text> = [
 
 pub const schedule_words: List<Text> = ["schedule", "annex", "appendix", "exhibit", "attachment"]
 
-// These two take a word in lower case, which may be a plural.
+// These three take a word in lower case, which may be a plural.
 pub fn is_clause_word(word: Str) -> Bool { clause_words.has(word.trim_suffix("s")) }
 
 pub fn schedule_word(word: Str) -> Text? {
@@ -20,6 +20,8 @@ pub fn schedule_word(word: Str) -> Text? {
   if not schedule_words.has(singular) { return none }
   singular.first_bytes(1).upper_ascii() + singular[1..]
 }
+
+pub fn takes_number(word: Str) -> Bool { is_clause_word(word) or schedule_word(word) is not none }
 
 const capitals = ascii_set_where(c => c is 'A'..='Z')
 

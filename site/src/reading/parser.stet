@@ -18,6 +18,8 @@ data Context {
   is_mid_reference: Bool,
   // The places that the next numbered line could have in a list.
   next_places: List<Place>,
+  // The next line's number that is one such as "9" or "9.1".
+  next_parts: List<Int>,
 }
 
 pub fn parse(pasted: Str) -> Outline {
@@ -43,13 +45,7 @@ const lines_ahead = 30
 fn context_of(all: [Line], index: Int) -> Context {
   previous = all.get(index - 1)?.words else ""
   follows_heading = markers.read(previous) is some(marked) and lines.is_heading(marked.rest)
-  var next_places = List<Place>()
-  for line in all[index + 1..min(index + 1 + lines_ahead, all.size)] {
-    marker = markers.read(line.words)?.marker else continue
-    if marker is :item(name, _) { next_places = numbers.places_of(name) }
-    break
-  }
-
+  ahead = all[index + 1..min(index + 1 + lines_ahead, all.size)]
   Context {
     follows_gap: all[index].follows_gap,
     follows_pause: lines.ends_with_stop(previous) or previous.ends_with(","),
@@ -57,8 +53,26 @@ fn context_of(all: [Line], index: Int) -> Context {
       and not all[index].follows_gap
       and lines.breaks_off(previous),
     is_mid_reference: not follows_heading and lines.awaits_number(previous),
-    next_places,
+    next_places: first_places(ahead),
+    next_parts: first_parts(ahead),
   }
+}
+
+fn first_places(ahead: [Line]) -> List<Place> {
+  for line in ahead {
+    marker = markers.read(line.words)?.marker else continue
+    return if marker is :item(name, _) { numbers.places_of(name) } else { [] }
+  }
+
+  []
+}
+
+fn first_parts(ahead: [Line]) -> List<Int> {
+  for line in ahead {
+    if markers.read(line.words)?.marker is some(:decimal(_, parts, _)) { return parts }
+  }
+
+  []
 }
 
 // Begins each clause that the line numbers, which is two for "5.2 (a)", and returns the size of
@@ -88,12 +102,18 @@ fn Parser.begin(edit self, marked: Marked, context: Context) -> Bool {
       is_title =
         not is_sentence or (context.follows_gap and lines.is_heading(marked.rest.trim_suffix(".")))
       if @open.is_empty() or context.is_mid_sentence or not is_title { return false }
+      if @only_lists_schedule(context) { return false }
       @open.clear()
       @push(label, label, :schedule)
     }
   }
 
   true
+}
+
+// A clause may list the schedules by their titles, and then the contract's own numbers carry on.
+fn Parser.only_lists_schedule(self, context: Context) -> Bool {
+  @open[0].kind is not :schedule and numbers.comes_next(@current_parts(), context.next_parts)
 }
 
 fn Parser.takes_decimal(self, parts: [Int], form: Form, rest: Str, context: Context) -> Bool {
@@ -105,7 +125,10 @@ fn Parser.takes_decimal(self, parts: [Int], form: Form, rest: Str, context: Cont
   match form {
     :dotted =>
       starts_afresh or (is_next and (parts.size > 1 or not lines.starts_in_lower_case(rest)))
-    :named => starts_afresh and parts != current and (is_next or not rest.starts_with("("))
+    :named => starts_afresh
+      and parts != current
+      and not lines.is_predicate(rest)
+      and (is_next or not rest.starts_with("("))
     :bare => starts_afresh and @takes_bare(parts[0] - (current.first() else 0), rest)
   }
 }
