@@ -32,6 +32,14 @@ fn ranked(words: Str) -> Text {
   parts.join(", ")
 }
 
+// Gives each reading, with a question mark if it's one to check.
+fn said(words: Str) -> Text {
+  read = contract_of(contract_with(words))
+  read.links
+    .map(link => summary(link.reading) + if link.reference.doubt is none { "" } else { "?" })
+    .join("; ")
+}
+
 const over_all = "over 1 1.1 2 2.1 2.2 2.3 3"
 
 test "a claim to override everything is seen" {
@@ -186,4 +194,16 @@ test "a number before \"is subject to\" is the subject, or else the reading is o
     or picked(priorities, priority) == "not subject to"
   expect reading.force != :mentions and reading.targets == ["2.1"]
   expect Review(read).unsure.any(it => it.link == link) == is_guess
+}
+
+test "a priority that's denied isn't read as given" {
+  expect ranked("The indemnity shall not be reduced or limited by clause 2.1.") == "over 2.1"
+  expect ranked("No claim for fraud is subject to clause 2.1.") == "over 2.1"
+  expect ranked("Nothing in this clause supersedes clause 2.1.") == ""
+}
+
+test "an adverb doesn't part a clause from its verb" {
+  expect said("Clause 1.1 shall at all times be subject to clause 2.1.") == "1.1 yields to 2.1"
+  expect said("Clause 1.1 prevails over clause 2.2 but is subject to clause 2.1.")
+    == "1.1 overrides 2.2; 3.1 yields to 2.1?"
 }
