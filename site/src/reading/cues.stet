@@ -48,11 +48,13 @@ pub fn read(sentence: Sentence, at: Int) -> Cue? {
   }
 
   if sentence.at(at) is not "not" | "never" { return read_affirmed(sentence, at) }
+  (try read_affirmed(sentence, sentence.skip(at + 1, ["be"]))).denied(at)
+}
 
-  // What isn't subject to a clause applies despite it. What doesn't override one needn't yield.
-  denied = try read_affirmed(sentence, sentence.skip(at + 1, ["be"]))
-  force: Force = if denied.force == :yields { :overrides } else { :mentions }
-  Cue { from: at, end: denied.end, force, doubt: :negated }
+// What isn't subject to a clause applies despite it. What doesn't override one needn't yield.
+pub fn Cue.denied(self, from: Int) -> Cue {
+  force: Force = if @force == :yields { :overrides } else { :mentions }
+  Cue { from, end: @end, force, doubt: :negated }
 }
 
 fn read_affirmed(sentence: Sentence, at: Int) -> Cue? {

@@ -7,6 +7,7 @@ import ./exceptions
 import ./labels { Here }
 import ./list_ends { Role }
 import ./outline { Outline }
+import ./predicates { auxiliaries }
 import ./references { Doubt, Reading, Reference }
 import ./sentences { Sentence }
 import ./tiebreaks { Tiebreak }
@@ -72,10 +73,14 @@ fn Reader.with_carve_outs(self, reference: Reference, others: [Reference]) -> Re
   reading
 }
 
+fn Reader.cue_at(self, at: Int) -> Cue? {
+  predicates.as_meant(@sentence, try cues.read(@sentence, at))
+}
+
 // Reads "subject to clause 9", whose subject is the clause that it's in.
 fn Reader.cued(self, at: Int) -> Found? {
-  cue = try cues.read(@sentence, at)
-  object = citations.read_object(@here, @sentence, cue.end) else return @loosely_cued(cue)
+  cue = try @cue_at(at)
+  object = citations.read_object(@here, @sentence, cue.end) else return @loosely_cued(at, cue)
 
   // A verb has a subject, and here that's something other than a clause, such as "the Order Form".
   var doubt = if cues.is_verb(@sentence, at) { some(Doubt.unnamed) } else { cue.doubt }
@@ -86,36 +91,37 @@ fn Reader.cued(self, at: Int) -> Found? {
   @found(at, object.end, @own(), Cue { ..cue, doubt }, object)
 }
 
-// Whether the words of priority at `cue` come after another clause's number and "is", "are" or
-// "shall be", as in "its duties under clause 4 are subject to…". They may be about that clause.
+// Whether the words of priority at `cue` come after another clause's number and a verb, as in "its
+// duties under clause 4 are subject to…". They may be about that clause.
 fn Reader.follows_other_clause(self, cue: Int) -> Bool {
-  var verb = cue
-  while auxiliaries.has(@sentence.at(verb - 1)) { verb -= 1 }
-  if not @sentence.tokens[verb..cue].any(token => token.text is "is" | "are" | "be") {
-    return false
-  }
-
-  var at = 0
-  while at < verb {
-    cited = citations.read(@here, @sentence, at) else Citation { end: at + 1 }
-    if cited.is_numbered and cited.end == verb { return cited.labels != [@here.label()] }
+  var at = @sentence.tokens[..cue].find_last_where(token => token.text == ";") else 0
+  while at < cue {
+    cited = citations.read(@here, @sentence, at) else @bare_number(at) else Citation { end: at + 1 }
+    is_subject =
+      cited.is_numbered and cited.end < cue and predicates.begins_verb(@sentence, cited.end)
+    if is_subject and cited.labels != [@here.label()] { return true }
     at = cited.end
   }
 
-  bare = @sentence.at(verb - 1)
-  bare.has('.') and bare != @here.label() and @here.outline.find(bare) is not none
+  false
+}
+
+fn Reader.bare_number(self, at: Int) -> Citation? {
+  word = @sentence.at(at)
+  if not word.has('.') or @here.outline.find(word) is none { return none }
+  Citation { end: at + 1, labels: [word], is_numbered: true }
 }
 
 const most_loose_words = 10
 
 // In "subject to approval under clause 9", it's the approval that comes first, and not the clause.
-fn Reader.loosely_cued(self, cue: Cue) -> Found? {
+fn Reader.loosely_cued(self, from: Int, cue: Cue) -> Found? {
   for at in cue.end..cue.end + most_loose_words {
     if @sentence.at(at) is "," | ";" | ":" or cues.read(@sentence, at) is not none { return none }
     object = citations.read(@here, @sentence, at) else continue
     if not object.is_numbered { return none }
     doubted = Cue { ..cue, force: :mentions, doubt: cue.doubt else :loose_cue }
-    return @found(cue.from, object.end, @own(), doubted, object)
+    return @found(from, object.end, @own(), doubted, object)
   }
 
   none
@@ -140,11 +146,6 @@ fn Reader.mention(self, at: Int) -> Found? {
   @found(at, object.end, @own(), cue, Citation { ..object, is_everything: false })
 }
 
-const auxiliaries: List<Text> = [
-  "is", "are", "shall", "will", "be", "does", "do", "applies", "apply", "always", "expressly",
-  "each", "both", "remain", "remains",
-]
-
 // Reads a sentence that names its subject, such as "clause 4 prevails over clause 5".
 fn Reader.statement(self, at: Int) -> Found? {
   if @sentence.at(at - 1) is not "" | "," | ";" | ":" | "and" | "but" | "that" | "then" {
@@ -164,11 +165,22 @@ fn Reader.statement(self, at: Int) -> Found? {
   }
 
   // With no verb, as in "clause 4 subject to clause 5", the first number isn't the subject.
-  cue = try cues.read(@sentence, verb)
-  if verb == subject.end and not cues.is_verb(@sentence, verb) { return none }
+  start = if @here.is_first_edition { verb } else { try @cue_after_verb(subject.end) }
+  if start == subject.end and not cues.is_verb(@sentence, start) { return none }
 
+  cue = try @cue_at(start)
   object = try citations.read_object(@here, @sentence, cue.end)
   @found(at, object.end, subject, cue, object)
+}
+
+// Finds the words of priority that the verb at `verb` leads up to.
+fn Reader.cue_after_verb(self, verb: Int) -> Int? {
+  for at in verb..verb + predicates.most_verb_tokens {
+    if @cue_at(at) is none { continue }
+    return if predicates.verb_start(@sentence, at) == verb { some(at) } else { none }
+  }
+
+  none
 }
 
 // The role of a list where a statement could begin. "Under clause 4, …" isn't the subject of one.

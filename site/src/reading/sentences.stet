@@ -48,6 +48,37 @@ pub fn Sentence.after_any(self, at: Int, phrases: [Text]) -> Int? {
   phrases.filter_map(phrase => @after(at, phrase)).max()
 }
 
+// Returns where the longest of these phrases begins, if one ends just before `end`.
+pub fn Sentence.before_any(self, end: Int, phrases: [Text]) -> Int? {
+  phrases
+    .filter_map(phrase => {
+      from = end - phrase.count(" ") - 1
+      if @after(from, phrase) == end { some(from) } else { none }
+    })
+    .min()
+}
+
+// Returns the first position from `from` up to `to` at which one of the phrases begins.
+pub fn Sentence.find_any(self, from: Int, to: Int, phrases: [Text]) -> Int? {
+  for at in from..to {
+    if @after_any(at, phrases) is not none { return at }
+  }
+
+  none
+}
+
+const most_between_commas = 8
+
+// Steps back over a few words between commas, such as ", for the avoidance of doubt,".
+pub fn Sentence.before_commas(self, end: Int) -> Int? {
+  if @at(end - 1) != "," { return none }
+  for at in reverse end - 2 - most_between_commas..end - 1 {
+    if @at(at) == "," { return at }
+  }
+
+  none
+}
+
 // Returns the first position, from `at` on, that has none of these words.
 pub fn Sentence.skip(self, at: Int, words: [Text]) -> Int {
   var end = at

@@ -1,0 +1,85 @@
+// Reads the verb that leads up to words of priority, such as the "shall not in any way be" before
+// "limited by". It says whether they're denied, and their subject comes just before it.
+import ./cues { Cue }
+import ./list_ends { verbs }
+import ./sentences { Sentence }
+
+pub const auxiliaries: List<Text> = [
+  "is", "are", "shall", "will", "be", "does", "do", "applies", "apply", "always", "expressly",
+  "each", "both", "remain", "remains",
+]
+
+const linking_verbs: List<Text> = [
+  "is", "are", "isn", "aren", "be", "remain", "remains", "have effect", "has effect", "take effect",
+  "takes effect",
+]
+
+const denials: List<Text> = [
+  "not", "never", "cannot", "neither", "' t", "’ t", "no longer", "in no way", "in no event",
+]
+
+const verb_words: List<Text> = auxiliaries + linking_verbs + denials + [
+  "must", "may", "can", "doesn", "won", "deemed", "deemed to", "read", "construed", "interpreted",
+  "continue to", "continues to", "survive", "survives", "also", "however", "therefore", "further",
+  "hereby", "otherwise", "itself", "at all times", "at any time", "in all cases", "in each case",
+  "in all respects", "in any way", "in any event",
+]
+
+pub fn begins_verb(sentence: Sentence, at: Int) -> Bool {
+  verbs.has(sentence.at(at)) or sentence.at(at) is "must" | "may" or cues.is_verb(sentence, at)
+}
+
+pub const most_verb_tokens = 20
+
+// Returns where the verb before the words at `cue` begins, which is `cue` if there's none.
+pub fn verb_start(sentence: Sentence, cue: Int) -> Int {
+  var start = cue, at = cue
+  while at > cue - most_verb_tokens {
+    if sentence.before_any(at, verb_words) is some(from) {
+      (start, at) = (from, from)
+    } else {
+      at = before_interruption(sentence, at) else break
+    }
+  }
+
+  start
+}
+
+// Steps back over another verb, as in "be reduced or limited by", or over words between commas.
+fn before_interruption(sentence: Sentence, at: Int) -> Int? {
+  match (sentence.at(at - 2), sentence.at(at - 1)) {
+    ("to" | "by", "or" | "nor") => at - 3
+    (_, "or" | "nor") => at - 2
+    (word, ",") if word.ends_with("ed") => at - 2
+    else => sentence.before_commas(at)
+  }
+}
+
+// Returns the cue as the sentence means it, which may be to deny it.
+pub fn as_meant(sentence: Sentence, cue: Cue) -> Cue {
+  if cue.doubt is none and denial_of(sentence, cue) is some(at) { cue.denied(at) } else { cue }
+}
+
+fn denial_of(sentence: Sentence, cue: Cue) -> Int? {
+  start = verb_start(sentence, cue.from)
+  is_adjective = sentence.at(cue.from) is "subject" | "subordinate" or sentence.at(cue.end - 1) == "by"
+  is_linked = is_adjective and sentence.find_any(start, cue.from, linking_verbs) is not none
+  if not is_linked and not cues.is_verb(sentence, cue.from) { return none }
+
+  sentence.find_any(start, cue.from, denials) else denied_subject(sentence, start)
+}
+
+const denying_subjects: List<Text> = ["no", "none", "nothing", "neither", "in no", "under no"]
+const breaks: List<Text> = ["", ",", ";", ":", "but", "that", "which", "if", "unless", "where"]
+
+// Finds the "no" of "no claim is…", or of "in no event shall a claim be…".
+fn denied_subject(sentence: Sentence, verb: Int) -> Int? {
+  for at in reverse 0..verb {
+    is_first = breaks.has(sentence.at(at - 1)) or sentence.at(at - 1) == "and"
+    if is_first and sentence.after_any(at, denying_subjects) is not none { return at }
+    if breaks.has(sentence.at(at)) { return none }
+    if begins_verb(sentence, at) and sentence.at(at - 3) is not "in" | "under" { return none }
+  }
+
+  none
+}
