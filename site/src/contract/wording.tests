@@ -251,3 +251,21 @@ test "a denial of something else leaves a priority as it is" {
   expect said("{opening} {each("subject to", "except as provided in")} clause 2.1.")
     == "3.1 yields to 2.1"
 }
+
+test "a remark or a sign doesn't end a list" {
+  expect ranked("Subject to clauses 2.1 (the cap) and 2.2 (lost profit), pay.") == "under 2.1 2.2"
+  expect ranked("Subject to clauses 2.1 above and 2.2 below, pay.") == "under 2.1 2.2"
+  expect ranked("Subject to clause 2.1 (and clause 2.2), pay.") == "under 2.1 2.2"
+  expect ranked("Subject to clauses 1.1 & 2.1—2.3, pay.") == "under 1.1 2.1 2.2 2.3"
+}
+
+test "a list that may go on after other words is a reading to check" {
+  expect said("Subject to clause 2.1 and, for fraud, clause 2.2, pay.")
+    == "3.1 yields to 2.1?; 3.1 mentions 2.2"
+  expect said("Subject to clause 2.1 as well as clause 2.2, pay.")
+    == "3.1 yields to 2.1?; 3.1 mentions 2.2"
+  expect said("Subject to section 5 of the Data Act 2018 and clause 2.1, pay.")
+    == "3.1 mentions another document?; 3.1 mentions 2.1"
+  expect said("Pay subject to clause 2.1 and, for fraud, clause 2.2 applies.")
+    == "3.1 yields to 2.1; 3.1 mentions 2.2"
+}

@@ -70,6 +70,8 @@ test "a range may say what it's a range of at both ends" {
 
 test "a range that runs off the end keeps the clauses that are there" {
   expect cited("clauses 2.1 to 2.7") == "2.1, 2.2, 2.3, 2.7"
+  expect cited("clauses 2.1(a) to (e)") == "2.1(a), 2.1(b), 2.1(c), 2.1(e)"
+  expect cited("Schedules 1 to 4") == "Schedule 1, Schedule 2, Schedule 4"
 }
 
 test "a list stops where the sentence goes on" {
