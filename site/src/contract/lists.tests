@@ -34,12 +34,26 @@ pub table Through | words: Str {
   to              | " to "
   through         | " through "
   dash            | " – "
+  long_dash       | "—"
+  fixed_hyphen    | "\u{2011}"
+  through_to      | " through to "
 }
 
 pub table Ending | words: Str {
   also           | " and "
   either         | " or "
   serial         | ", and "
+  sign           | " & "
+}
+
+// What follows each of a list's members.
+table Remark | words: Str {
+  heading    | " (Fees)"
+  quoted     | " (“Fees”)"
+  numbered   | " (Year 1 Fees)"
+  lower      | " (limitation of liability)"
+  long       | " (which says how much each party may have to pay to the other in a year)"
+  place      | " above"
 }
 
 pub data Style { noun: Noun, through: Through, ending: Ending, is_repeated: Bool }
@@ -115,6 +129,17 @@ test "a list ranks its clauses, however often it says \"clause\"" (
   frame: Frame,
 ) {
   list = style.list(runs.map(run => style.run(run)))
+  check(frame, list, clause => runs.any(run => run.has(clause)))
+  check(frame, "Clauses 1 to 3 (other than {list})", clause => not runs.any(run => run.has(clause)))
+}
+
+test "a remark after each clause changes nothing" (
+  runs: Runs,
+  remark: Remark,
+  style: Style,
+  frame: Frame,
+) {
+  list = style.list(runs.map(run => style.run(run) + remark.words))
   check(frame, list, clause => runs.any(run => run.has(clause)))
   check(frame, "Clauses 1 to 3 (other than {list})", clause => not runs.any(run => run.has(clause)))
 }
