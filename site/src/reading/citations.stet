@@ -24,7 +24,7 @@ pub data Citation {
   is_vague: Bool = false,
   // It names part of another document, as "section 2 of the Act" does.
   is_outside: Bool = false,
-  // More of the list seems to follow an exception that couldn't be read.
+  // More of the list seems to follow words that couldn't be read.
   is_cut_short: Bool = false,
   // The places where the list could have ended.
   joints: List<Joint> = [],
@@ -53,8 +53,27 @@ pub fn read(here: Here, sentence: Sentence, at: Int) -> Citation? {
 pub fn read_object(here: Here, sentence: Sentence, at: Int, role: Role = :object) -> Citation? {
   end = after_lead_in(here, sentence, at)
   list = read_list(here, sentence, end, role, none) else try read_sweep(sentence, at, end)
-  is_cut_short = exceptions.cuts_list_short(here, sentence, list.end)
+  is_cut_short =
+    exceptions.cuts_list_short(here, sentence, list.end) or may_go_on(here, sentence, list)
   add_trailing(here, sentence, Citation { ..list, is_cut_short }, role)
+}
+
+// Whether another clause seems to be joined on, as by "and, for fraud," or "of the Act and".
+fn may_go_on(here: Here, sentence: Sentence, list: Citation) -> Bool {
+  var at = list.end
+  while list.is_outside
+      and (sentence.at(at) is "of" | "the"
+        or sentence.is_capitalized(at)
+        or sentence.kind_at(at) == :number) {
+    at += 1
+  }
+
+  joint = sentence.after_any(at, ["and", "or", "as well as", "together with"]) else return false
+  start = after_lead_in(here, sentence, sentence.after_commas(joint) else joint)
+  read(here, sentence, start) is some(next)
+    and next.is_numbered
+    and not next.is_outside
+    and not verbs.has(sentence.at(next.end))
 }
 
 fn after_lead_in(here: Here, sentence: Sentence, at: Int) -> Int {
@@ -163,6 +182,11 @@ fn read_run(
       run = Citation { ..run, end: it.end, exceptions: merged(run.exceptions, it.labels) }
     }
 
+    if read_addition(here, sentence, run.end, within) is some(added) {
+      run = joined(run, added)
+      continue
+    }
+
     joint = joint_at(sentence, bracket?.end else run.end)
     if not joint.has_comma and not joint.has_word { return run }
 
@@ -173,6 +197,15 @@ fn read_run(
     run.joints.push(joint)
     run = joined(run, next)
   }
+}
+
+// Reads more of a list that's in brackets, as in "clause 4 (and clause 5)".
+fn read_addition(here: Here, sentence: Sentence, at: Int, within: [Text]?) -> Citation? {
+  if here.is_first_edition { return none }
+
+  start = try sentence.after_any(at, ["( and", "( or"])
+  added = try read_one(here, sentence, after_lead_in(here, sentence, start), true, within)
+  Citation { ..added, end: try sentence.after(added.end, ")") }
 }
 
 pub fn merged(labels: [Text], more: [Text]) -> List<Text> {

@@ -60,7 +60,7 @@ pub fn cuts_list_short(here: Here, sentence: Sentence, at: Int) -> Bool {
 // Reading brackets within brackets is recursive, so there's a limit to how deep they're followed.
 const deepest_brackets = 3
 
-fn closing(sentence: Sentence, from: Int) -> Int? {
+pub fn closing(sentence: Sentence, from: Int) -> Int? {
   var depth = 1
   for at in from..sentence.tokens.size {
     if sentence.at(at) == "(" { depth += 1 }

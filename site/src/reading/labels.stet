@@ -93,10 +93,25 @@ fn placed_between(outline: Outline, from: Int, to: Int) -> List<Text> {
 }
 
 fn numbered_between(outline: Outline, first: Str, last: Str) -> List<Text> {
-  (some(low), some(high)) =
-    (numbers.decimal_parts(first), numbers.decimal_parts(last)) else return []
-  outline.clauses.filter_map(clause => {
-    parts = try numbers.decimal_parts(clause.label)
-    if parts.size == low.size and low < parts < high { some(clause.label) } else { none }
-  })
+  for low in positions_of(first) {
+    high = positions_of(last).first_where(it => it.series == low.series) else continue
+    return outline.clauses.map(clause => clause.label).filter(label => {
+      positions_of(label).any(it => {
+        it.series == low.series and it.parts.size == low.parts.size and low.parts < it.parts < high.parts
+      })
+    })
+  }
+
+  []
+}
+
+// Where a label comes among those that differ from it only in their last number or letter.
+data Position { series: Text, parts: List<Int> }
+
+// There may be two, since "(i)" is both a numeral and a letter.
+fn positions_of(label: Str) -> List<Position> {
+  start = (label.find_last('(') else label.find_last(' ') else -1) + 1
+  (prefix, number) = (label[..start], label[start..].trim_suffix(")"))
+  if numbers.decimal_parts(number) is some(parts) { return [Position { series: prefix, parts }] }
+  numbers.places_of(number).map(it => Position { series: "{prefix}{it.style.name}", parts: [it.ordinal] })
 }

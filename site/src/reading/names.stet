@@ -28,7 +28,7 @@ fn after_name(sentence: Sentence, at: Int) -> Int? {
   while is_in_name(sentence, end, is_shouted) {
     if begins_part(sentence, end) { return none }
     end += 1
-    is_joined = sentence.at(end) is "of" | "and" | "&" and not is_part_word(sentence.at(end + 1))
+    is_joined = sentence.at(end) is "of" | "and" and not is_part_word(sentence.at(end + 1))
     if is_joined and is_in_name(sentence, end + 1, is_shouted) { end += 1 }
   }
 

@@ -1,8 +1,10 @@
 // Reads the numbers in a citation, such as the "4 (Fees), 5 and 7 to 9" that follows "clauses".
+import ./cues
 import ./exceptions { read_bracket }
 import ./labels { Here }
 import ./list_ends { Joint, joint_at }
 import ./numbers
+import ./predicates
 import ./sentences { Sentence }
 
 // A number as it's written, and the word that joins it to the one before.
@@ -65,6 +67,7 @@ pub fn after_aside(here: Here, sentence: Sentence, at: Int) -> Int {
   if here.is_first_edition { return at }
   place = sentence.after_any(at, places + ["thereof", "of this agreement"])
   if place is some(end) and is_range(sentence.at(end)) { return end }
+  if sentence.after(at, "through to") is not none { return at + 1 }
 
   open = after_inclusive(sentence, at)
   read_bracket(here, sentence, open, [])?.end else open
@@ -113,8 +116,40 @@ pub fn is_amount(sentence: Sentence, at: Int) -> Bool {
 
 const most_caption_tokens = 12
 
-// Skips a reminder of the clause's heading, as in "clause 9 (Liability)".
+// Skips a reminder of the clause's heading, as in "clause 9 (Liability)", and any other remark that
+// has a verb or more of the citation after it.
 pub fn after_caption(here: Here, sentence: Sentence, at: Int) -> Int {
+  end = after_heading(here, sentence, at)
+  if here.is_first_edition { return end }
+  further = after_remark(sentence, end) else return end
+  if has_more(sentence, further) { further } else { end }
+}
+
+// A remark says where a clause is, or is in brackets and neither cites nor excepts anything.
+fn after_remark(sentence: Sentence, at: Int) -> Int? {
+  if places.has(sentence.at(at)) { return at + 1 }
+  if sentence.at(at) != "(" or sentence.after_any(at + 1, exceptions.excepting) is not none { return none }
+
+  close = try exceptions.closing(sentence, at + 1)
+  for inner in at + 1..close {
+    word = sentence.at(inner)
+    is_dotted = word.has('.') and word != "."
+    if is_dotted or numbers.takes_number(word) or word is "this" | "provision" or cues.read(sentence, inner) is not none {
+      return none
+    }
+  }
+
+  close + 1
+}
+
+fn has_more(sentence: Sentence, at: Int) -> Bool {
+  if sentence.at(at) is "of" | "(" or predicates.begins_verb(sentence, at) { return true }
+
+  next = after_joint(sentence, at) else return false
+  sentence.kind_at(next) is some(:number | :item) or numbers.takes_number(sentence.at(next))
+}
+
+fn after_heading(here: Here, sentence: Sentence, at: Int) -> Int {
   if sentence.at(at) != "(" or not sentence.is_capitalized(at + 1) { return at }
   if read_bracket(here, sentence, at, []) is some(it) and not it.labels.is_empty() { return at }
   for end in at + 1..at + most_caption_tokens {

@@ -15,8 +15,12 @@ import ./tiebreaks { Tiebreak }
 pub fn read(outline: Outline, is_first_edition: Bool = false) -> List<Reference> {
   outline.paragraphs.flat_map(paragraph => {
     here = Here { outline, clause: paragraph.clause, is_first_edition }
-    sentences.split(outline.text, paragraph.extent)
-      .flat_map(sentence => { Reader { here, sentence }.references() })
+    sentences.split(outline.text, paragraph.extent).flat_map(sentence => {
+      Reader {
+        here,
+        sentence: if is_first_edition { sentence } else { sentence.plain() },
+      }.references()
+    })
   })
 }
 

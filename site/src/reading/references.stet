@@ -38,7 +38,7 @@ pub table Doubt | explanation: Str {
   unnamed       | "The sentence names no clause as the one that prevails or yields, so this one is assumed."
   nearby_clause | "Another clause’s number comes before the words of priority, so they may be about that clause."
   tiebreak      | "The sentence settles a conflict, and its two sides were inferred."
-  cut_short     | "The list seems to go on after the brackets, and that part of it hasn’t been ranked."
+  cut_short     | "The list seems to go on after these words, and that part of it hasn’t been ranked."
   all_outside   | "These are all read as parts of the other document, but the first could be this contract’s."
 }
 

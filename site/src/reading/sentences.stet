@@ -30,6 +30,19 @@ pub fn Sentence.whole(self) -> Extent { @extent(0, @tokens.size) }
 // The sentence as it would be if it stopped at `end`.
 pub fn Sentence.before(self, end: Int) -> Sentence { Sentence { tokens: @tokens[..end] } }
 
+// Reads a typesetter's signs as their plain forms. What's written, and so quoted, stays as it is.
+pub fn Sentence.plain(self) -> Sentence {
+  Sentence { tokens: @tokens.map(token => Token { ..token, text: plain_form(token.text) }) }
+}
+
+fn plain_form(text: Str) -> Text {
+  match text {
+    "&" => "and"
+    "—" | "\u{2010}" | "\u{2011}" | "\u{2012}" | "\u{2212}" => "–"
+    else => text
+  }
+}
+
 // Returns where the phrase ends, if it's at this position.
 pub fn Sentence.after(self, at: Int, phrase: Str) -> Int? {
   if not phrase.starts_with(@at(at)) { return none }
@@ -69,7 +82,12 @@ pub fn Sentence.find_any(self, from: Int, to: Int, phrases: [Text]) -> Int? {
 
 const most_between_commas = 8
 
-// Steps back over a few words between commas, such as ", for the avoidance of doubt,".
+// These two step over a few words between commas, such as ", for the avoidance of doubt,".
+pub fn Sentence.after_commas(self, from: Int) -> Int? {
+  if @at(from) != "," { return none }
+  (try @find_any(from + 1, from + 2 + most_between_commas, [","])) + 1
+}
+
 pub fn Sentence.before_commas(self, end: Int) -> Int? {
   if @at(end - 1) != "," { return none }
   for at in reverse end - 2 - most_between_commas..end - 1 {
