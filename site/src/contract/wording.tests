@@ -269,3 +269,24 @@ test "a list that may go on after other words is a reading to check" {
   expect said("Pay subject to clause 2.1 and, for fraud, clause 2.2 applies.")
     == "3.1 yields to 2.1; 3.1 mentions 2.2"
 }
+
+test "a clause that's excepted in roundabout words is excepted" {
+  expect said("Subject to clause 2 (other than clause 2.1 and, for fraud, clause 2.2), pay.")
+    == "3.1 yields to 2 (except 2.1 and 2.2)?; 3.1 mentions 2.2"
+  expect ranked("Subject to clause 2 (other than in respect of clause 2.1), pay.")
+    == "under 2 2.2 2.3"
+}
+
+test "an exception from a range makes no circle" {
+  expect ranked("Despite clauses 2.1 to 2.3 (except as provided in clause 2.2), pay.")
+    == "under 2.2, over 2.1 2.3"
+}
+
+test "what's excepted from a subject can be its object" {
+  expect said("Clause 2 (other than clause 2.3) is subject to clause 2.3.") == "2 yields to 2.3"
+}
+
+test "an exception that may be about something else is a reading to check" {
+  expect said("Despite any other provision, it may not stop other than under clause 2.")
+    == "3.1 overrides every other clause (except 2)?; 3.1 mentions 2"
+}
