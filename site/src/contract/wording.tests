@@ -290,3 +290,38 @@ test "an exception that may be about something else is a reading to check" {
   expect said("Despite any other provision, it may not stop other than under clause 2.")
     == "3.1 overrides every other clause (except 2)?; 3.1 mentions 2"
 }
+
+// Whether one link says that the first clause prevails over the second.
+fn is_over(read: Contract, upper: Str, lower: Str) -> Bool {
+  (some(a), some(b)) =
+    (read.outline.find(upper), read.outline.find(lower)) else panic("no such clause")
+  read.ranking.wordings.any(wording => wording.ranks(a, b))
+}
+
+test "however a clause is excepted, it's spared, the rest aren't, and there's nothing to settle" {
+  whole =
+    each("clause 2", "clauses 2.1 to 2.3", "any other provision", "this Agreement to the contrary")
+  exception = each(
+    "other than in respect of clause 2.2",
+    "except for the Supplier's duties in clause 2.2",
+    "but not, for the avoidance of doubt, clause 2.2",
+    "other than clause 1.1 and, for fraud, clause 2.2",
+    "except as provided in clause 2.2",
+    "clause 2.2 excepted",
+  )
+  read = contract_of(contract_with("Despite {whole} ({exception}), pay."))
+  expect ["2.1", "2.2", "2.3"].filter(label => is_over(read, "3.1", label)) == ["2.1", "2.3"]
+  expect Review(read).problem_count() == 0
+}
+
+test "an exception from one side of a statement takes nothing from the other" {
+  whole = each("Clause 2", "Clauses 2.1 to 2.3", "This Agreement")
+  parts: List<Text> = ["2.1", "2.2", "2.3"]
+  part = parts[each(0..3)]
+  (verb, is_above) = each(("be subject to", false), ("prevail over", true))
+  read =
+    contract_of(contract_with("{whole} (other than clause {part}) shall {verb} clause {part}."))
+  for other in parts.filter(label => label != part) {
+    expect (is_over(read, other, part), is_over(read, part, other)) == (is_above, not is_above)
+  }
+}
