@@ -26,6 +26,8 @@ pub data Citation {
   is_outside: Bool = false,
   // More of the list seems to follow words that couldn't be read.
   is_cut_short: Bool = false,
+  // One of its exceptions was put in words that could mean less than the whole of that clause.
+  has_loose_exception: Bool = false,
   // The places where the list could have ended.
   joints: List<Joint> = [],
 }
@@ -55,7 +57,8 @@ pub fn read_object(here: Here, sentence: Sentence, at: Int, role: Role = :object
   list = read_list(here, sentence, end, role, none) else try read_sweep(sentence, at, end)
   is_cut_short =
     exceptions.cuts_list_short(here, sentence, list.end) or may_go_on(here, sentence, list)
-  add_trailing(here, sentence, Citation { ..list, is_cut_short }, role)
+  whole = add_trailing(here, sentence, Citation { ..list, is_cut_short }, role)
+  exceptions.add_roundabout(here, sentence, list.end, whole)
 }
 
 // Whether another clause seems to be joined on, as by "and, for fraud," or "of the Act and".

@@ -1,5 +1,6 @@
 // Reads what a citation leaves out, as in "clause 9 (other than clause 9.3)".
 import ./citations { Citation }
+import ./cues
 import ./labels { Here }
 import ./list_ends { Role }
 import ./number_lists
@@ -27,6 +28,31 @@ pub fn add_trailing(here: Here, sentence: Sentence, take list: Citation, role: R
     exceptions: citations.merged(list.exceptions, excepted.labels),
     end: excepted.end + if is_closed { 1 } else { 0 },
   }
+}
+
+// Adds the rest of the list's clauses that are named in excepting brackets at `at`, as in "(other
+// than in respect of clause 9.3)". Brackets such as "(except as…)" have a force of their own.
+pub fn add_roundabout(here: Here, sentence: Sentence, at: Int, take list: Citation) -> Citation {
+  start = sentence.after_any(at, ["(", "to the contrary ("]) else return list
+  close = closing(sentence, start) else return list
+  is_excepting = sentence.after_any(start, excepting) is not none or sentence.at(close - 1) is "excepted" | "excluded"
+  if not is_excepting or cues.read(sentence, start) is not none { return list }
+
+  var inner = max(start, list.end)
+  while inner < close {
+    cited = citations.read(here, sentence, inner) else Citation { end: inner + 1 }
+    for label in cited.labels {
+      is_inside = list.is_everything or list.labels.any(outer => here.outline.is_in(label, outer))
+      if is_inside and not list.exceptions.has(label) {
+        list.exceptions.push(label)
+        list.has_loose_exception = true
+      }
+    }
+
+    inner = cited.end
+  }
+
+  list
 }
 
 // An exception in brackets. It may name no clause, as "(except for fraud)" doesn't.

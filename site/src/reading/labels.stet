@@ -1,6 +1,7 @@
 // Works out which clause a number means, from where it's written.
 import ./numbers
 import ./outline { Outline }
+import ./sentences { Token }
 
 // The clause whose words are being read.
 pub data Here {
@@ -68,6 +69,14 @@ fn owners_of(label: Str) -> List<Text> {
 
   owners.push(label)
   owners
+}
+
+// Whether the token is the label's own number, as "(b)" is of 9.1(b), and "II" is of 2.
+pub fn is_written_as(label: Str, token: Token) -> Bool {
+  number = label.cut_last(' ').1 else label
+  number == token.text or number == token.written
+    or (token.kind == :item and number.ends_with(token.text))
+    or (numbers.roman_value(token.text) is some(value) and number == "{value}")
 }
 
 // Returns the clauses after `first` up to and including `last`, as in "clauses 9.1 to 9.4". If an

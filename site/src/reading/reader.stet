@@ -43,7 +43,7 @@ fn Reader.references(self) -> List<Reference> {
     at = next.end
   }
 
-  found.map(reference => Reference { ..reference, reading: @with_carve_outs(reference, found) })
+  found.map(reference => @with_carve_outs(reference, found))
 }
 
 fn Reader.reference_at(self, at: Int) -> Found? {
@@ -59,22 +59,38 @@ fn Reader.tiebreak_at(self, tiebreak: Tiebreak?, at: Int) -> Found? {
 
 // "Notwithstanding any other provision, but subject to clause 4" doesn't contradict itself. It
 // makes an exception of clause 4, and so does "except for clause 4" elsewhere in the sentence.
-fn Reader.with_carve_outs(self, reference: Reference, others: [Reference]) -> Reading {
-  var reading = copy reference.reading
-  if reading.force == :mentions { return reading }
+fn Reader.with_carve_outs(self, reference: Reference, others: [Reference]) -> Reference {
+  reading = reference.reading
+  if reading.force == :mentions { return reference }
 
+  var carved = copy reference
   for other in others {
     is_opposed =
       other.reading.force == opposite(reading.force) and other.reading.subjects == reading.subjects
     if not is_opposed and not exceptions.excepting.has(other.cue) { continue }
     for label in other.reading.targets {
-      is_inside =
-        reading.is_blanket or reading.targets.any(outer => @here.outline.is_part_of(label, outer))
-      if is_inside and not reading.exceptions.has(label) { reading.exceptions.push(label) }
+      if not @sweeps_in(reference, label) or carved.reading.exceptions.has(label) { continue }
+      carved.reading.exceptions.push(label)
+
+      // In "…it may not end this other than under clause 4", the exception is to something else.
+      if not is_opposed and other.phrase.from > reference.phrase.from {
+        carved.doubt = reference.doubt else :exception
+      }
     }
   }
 
-  reading
+  carved
+}
+
+// Whether a reference takes in this clause without naming it, as a part or the middle of a range.
+fn Reader.sweeps_in(self, reference: Reference, label: Str) -> Bool {
+  is_named = @sentence.tokens.any(token => {
+    reference.phrase.covers(token.extent) and labels.is_written_as(label, token)
+  })
+
+  reference.reading.is_blanket or reference.reading.targets.any(outer => {
+    @here.outline.is_part_of(label, outer) or (label == outer and not is_named)
+  })
 }
 
 fn Reader.cue_at(self, at: Int) -> Cue? {
@@ -252,17 +268,18 @@ fn Reader.found(self, from: Int, end: Int, subject: Citation, cue: Cue, object: 
     phrase: @sentence.extent(from, end),
     cue: @sentence.tokens[cue.from..cue.end].map(token => token.text).join(" ").replace(" ,", ","),
     reading,
-    doubt: doubt_of(cue, object),
+    doubt: doubt_of(subject, cue, object),
   }
 
   Found { reference, end }
 }
 
-fn doubt_of(cue: Cue, object: Citation) -> Doubt? {
+fn doubt_of(subject: Citation, cue: Cue, object: Citation) -> Doubt? {
   if object.is_vague { return :foregoing }
   if cue.force == :mentions { return cue.doubt }
   if object.is_outside and not object.joints.is_empty() { return :all_outside }
   if object.is_cut_short { return :cut_short }
+  if subject.has_loose_exception or object.has_loose_exception { return :exception }
   cue.doubt
 }
 
@@ -279,13 +296,16 @@ fn reading_of(here: Here, subject: Citation, force: Force, object: Citation) -> 
   is_turned = subject.is_everything or (object.is_own and not subject.is_own)
   own = if is_turned { object } else { subject }
   other = if is_turned { subject } else { object }
+  subjects =
+    own.labels.filter(label => not own.exceptions.any(outer => here.outline.is_in(label, outer)))
+
+  // A reading's exceptions apply to both sides, so the subject's mustn't be taken from the targets.
+  own_exceptions = own.exceptions.filter(label => not other.labels.has(label))
   Reading {
-    subjects: own.labels.filter(label => {
-      not own.exceptions.any(outer => label == outer or here.outline.is_part_of(label, outer))
-    }),
+    subjects,
     force: if other.is_outside { :mentions } else if is_turned { opposite(force) } else { force },
     targets: other.labels,
     is_blanket: other.is_everything,
-    exceptions: citations.merged(other.exceptions, own.exceptions),
+    exceptions: citations.merged(other.exceptions, own_exceptions),
   }
 }
