@@ -325,3 +325,17 @@ test "an exception from one side of a statement takes nothing from the other" {
     expect (is_over(read, other, part), is_over(read, part, other)) == (is_above, not is_above)
   }
 }
+
+test "a claim over one clause, or over another document, isn't one over everything" {
+  expect ranked("Notwithstanding anything to the contrary appearing in clause 2.1, pay.")
+    == "over 2.1"
+  expect ranked("Notwithstanding any provision to the contrary therein, pay.") == ""
+  expect ranked("Subject to any provision agreed in writing, pay.") == ""
+}
+
+test "a claim over everything is one, though it names something else first" {
+  expect ranked("Despite clause 2.1, clause 2.2, or any other provision of this Agreement, pay.")
+    == over_all
+  expect ranked("Despite anything to the contrary in any Order Form or this Agreement, pay.")
+    == over_all
+}
