@@ -339,3 +339,42 @@ test "a claim over everything is one, though it names something else first" {
   expect ranked("Despite anything to the contrary in any Order Form or this Agreement, pay.")
     == over_all
 }
+
+test "general words reach just as far as the place that they name" {
+  general = each(
+    "anything to the contrary",
+    "anything whatsoever",
+    "any language to the contrary",
+    "any other provision",
+  )
+  (place, reach) = each(
+    ("this Agreement", over_all),
+    ("clause 2.1", "over 2.1"),
+    ("the Order Form", ""),
+    ("the Order Form or in this Agreement", over_all),
+  )
+  for link in [
+    " in",
+    " within",
+    " appearing in",
+    " found in",
+    " that may be contained in",
+    ", express or implied, in",
+    " (whether express or implied) in",
+  ] {
+    expect (link, ranked("Notwithstanding {general}{link} {place}, pay.")) == (link, "{reach}")
+  }
+}
+
+test "a list that ends in everything is a claim over everything" {
+  list = each("clause 2.1", "clause 2.1, clause 2.2", "clauses 2.1 to 2.3")
+  joint = each(" or REST", ", or REST", " and REST", " (or REST)")
+  for rest in [
+    "any other provision",
+    "anything to the contrary",
+    "anything else in this Agreement",
+  ] {
+    expect (rest, ranked("Notwithstanding {list}{joint.replace("REST", rest)}, pay."))
+      == (rest, "{over_all}")
+  }
+}
