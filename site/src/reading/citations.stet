@@ -45,6 +45,13 @@ const lead_ins: List<Text> = [
   "set", "out", "forth", "and", "to", "of", "in", "on", "by", "for", "under",
 ]
 
+// These lead in only if more of a lead-in follows, as in "anything appearing in clause 9".
+const linking_lead_ins: List<Text> = [
+  "appearing", "found", "included", "expressed", "implied", "whatsoever", "language", "wording",
+  "that may be", "which may be", "express or implied", ", express or implied ,",
+  "( express or implied )", ", whether express or implied ,", "( whether express or implied )",
+]
+
 // Reads a list of citations, and the exceptions that follow it.
 pub fn read(here: Here, sentence: Sentence, at: Int) -> Citation? {
   add_trailing(here, sentence, try read_list(here, sentence, at, :mention, none), :object)
@@ -54,7 +61,9 @@ pub fn read(here: Here, sentence: Sentence, at: Int) -> Citation? {
 // number with no "clause" before it, or sweep in the whole contract without naming it.
 pub fn read_object(here: Here, sentence: Sentence, at: Int, role: Role = :object) -> Citation? {
   end = after_lead_in(here, sentence, at)
-  list = read_list(here, sentence, end, role, none) else try read_sweep(sentence, at, end)
+  list = read_list(here, sentence, end, role, none)
+    else read_sweep(here, sentence, at, end)
+    else try read_after_document(here, sentence, end)
   is_cut_short =
     exceptions.cuts_list_short(here, sentence, list.end) or may_go_on(here, sentence, list)
   whole = add_trailing(here, sentence, Citation { ..list, is_cut_short }, role)
@@ -83,7 +92,9 @@ fn after_lead_in(here: Here, sentence: Sentence, at: Int) -> Int {
   var end = at
   while sentence.after(end, "other than") is none {
     is_any_clause = is_bare_clause_word(sentence, end) and sentence.at(end - 1) is "other" | "any"
-    if lead_ins.has(sentence.at(end)) or is_any_clause {
+    if end > at and after_linking(here, sentence, end) is some(after) {
+      end = after
+    } else if lead_ins.has(sentence.at(end)) or is_any_clause {
       end += 1
     } else {
       end = after_alternative(here, sentence, at, end) else break
@@ -91,6 +102,29 @@ fn after_lead_in(here: Here, sentence: Sentence, at: Int) -> Int {
   }
 
   end
+}
+
+fn after_linking(here: Here, sentence: Sentence, at: Int) -> Int? {
+  if here.is_first_edition { return none }
+  if sentence.at(at) == "within" and sentence.kind_at(at + 1) != :number { return at + 1 }
+
+  end = try sentence.after_any(at, linking_lead_ins)
+  goes_on = lead_ins.has(sentence.at(end))
+    or linking_lead_ins.any(it => sentence.after(end, it) is not none)
+    or sentence.at(end) is "within" | "herein"
+  if goes_on and sentence.at(end + 1) != "no" { end } else { none }
+}
+
+// Reads the "Order Form or this Agreement" of "anything in any Order Form or this Agreement".
+fn read_after_document(here: Here, sentence: Sentence, at: Int) -> Citation? {
+  if here.is_first_edition or sentence.find_any(at - 2, at, ["in", "within", "of"]) is none {
+    return none
+  }
+
+  var joint = sentence.skip(at, ["a", "an"])
+  while sentence.is_capitalized(joint) and sentence.at(joint) != "or" { joint += 1 }
+  start = after_lead_in(here, sentence, try sentence.after(joint, "or"))
+  Citation { end: try after_contract(here, sentence, start), is_everything: true }
 }
 
 fn is_bare_clause_word(sentence: Sentence, at: Int) -> Bool {
@@ -108,7 +142,7 @@ fn after_alternative(here: Here, sentence: Sentence, from: Int, at: Int) -> Int?
     return at + 2
   }
 
-  if word == "the" or not lead_ins.has(word) or read_sweep(sentence, from, at) is not none {
+  if word == "the" or not lead_ins.has(word) or read_sweep(here, sentence, from, at) is not none {
     return none
   }
 
@@ -126,19 +160,20 @@ pub fn is_set_word(sentence: Sentence, at: Int) -> Bool {
 
 // Reads "any other provision" or "anything to the contrary", unless that goes on to say where, as
 // with "in the Order Form".
-fn read_sweep(sentence: Sentence, from: Int, to: Int) -> Citation? {
+fn read_sweep(here: Here, sentence: Sentence, from: Int, to: Int) -> Citation? {
   var end = to
   while end > from
       and sentence.at(end - 1) is "the" | "any" | "all" | "each" | "either" | "and" | "liability" {
     end -= 1
   }
 
-  if sentence.at(end - 1) is "in" | "of" | "under" | "by" | "on" { return none }
+  if sentence.at(end - 1) is "in" | "within" | "of" | "under" | "by" | "on" { return none }
+  if says_where(sentence, end) and not here.is_first_edition { return none }
   words = sentence.tokens[from..end].map(token => token.text)
   is_general = words.any(word => word is "any" | "all" | "every" | "other")
   names_provisions =
     words.any(word => word is "provision" | "provisions" or numbers.is_clause_word(word))
-  names_terms = words.any(word => word is "term" | "terms")
+  names_terms = words.any(word => word is "term" | "terms" | "language" | "wording")
   is_complete = sentence.kind_at(end) != :word or words.has("contrary") or words.has("else")
   is_anything = words.has("anything") or words.has("everything")
   if (is_general and names_provisions)
@@ -147,6 +182,13 @@ fn read_sweep(sentence: Sentence, from: Int, to: Int) -> Citation? {
   }
 
   none
+}
+
+// Whether these are words such as "therein" or "agreed in writing".
+fn says_where(sentence: Sentence, at: Int) -> Bool {
+  sentence.at(at) is "therein" | "thereof" | "thereunder"
+    or (sentence.at(at) is "agreed" | "imposed"
+      and sentence.at(at + 1) is "in" | "by" | "under" | "between")
 }
 
 // Reads what follows words such as "other than", which make an exception to `within`.
@@ -195,11 +237,25 @@ fn read_run(
 
     word = if joint.has_comma { joint.at + 1 } else { joint.at }
     start = if joint.has_word { after_lead_in(here, sentence, word + 1) } else { word }
-    next = read_one(here, sentence, start, false, within) else return run
-    if joint.has_comma and not next.is_numbered { return run }
+    may_sweep = allows_bare and joint.has_word and within is none and not here.is_first_edition
+    sweep = if may_sweep { read_last_sweep(here, sentence, word + 1, start) } else { none }
+    next = read_one(here, sentence, start, false, within) else sweep else return run
+    is_the_rest =
+      may_sweep and next.is_everything and sentence.at(word) == "or" and start > word + 2
+    if joint.has_comma and not next.is_numbered and not is_the_rest { return run }
     run.joints.push(joint)
     run = joined(run, next)
   }
+}
+
+// Reads the "any other provision" that ends a list, unless the sentence goes on to say which.
+fn read_last_sweep(here: Here, sentence: Sentence, from: Int, to: Int) -> Citation? {
+  sweep = try read_sweep(here, sentence, from, to)
+  if sentence.kind_at(sweep.end) == :word and sentence.at(sweep.end - 1) != "contrary" {
+    return none
+  }
+
+  sweep
 }
 
 // Reads more of a list that's in brackets, as in "clause 4 (and clause 5)".
@@ -207,7 +263,9 @@ fn read_addition(here: Here, sentence: Sentence, at: Int, within: [Text]?) -> Ci
   if here.is_first_edition { return none }
 
   start = try sentence.after_any(at, ["( and", "( or"])
-  added = try read_one(here, sentence, after_lead_in(here, sentence, start), true, within)
+  end = after_lead_in(here, sentence, start)
+  added =
+    read_one(here, sentence, end, true, within) else try read_sweep(here, sentence, start, end)
   Citation { ..added, end: try sentence.after(added.end, ")") }
 }
 
