@@ -378,3 +378,12 @@ test "a list that ends in everything is a claim over everything" {
       == (rest, "{over_all}")
   }
 }
+
+test "words of priority still rank when they're interrupted, or set by a printer" {
+  expect ranked("Subject in all respects to clause 2.1, pay.") == "under 2.1"
+  expect ranked("Subject to, and in accordance with, clause 2.1, pay.") == "under 2.1"
+  expect ranked("This clause shall prevail in the event of any conflict with any other provision.")
+    == over_all
+  expect ranked("In the event of any con\u{fb02}ict, this clause prevails.") == over_all
+  expect ranked("Except as speci\u{fb01}ed in clause 2.1, pay.") == "under 2.1"
+}
