@@ -387,3 +387,25 @@ test "words of priority still rank when they're interrupted, or set by a printer
   expect ranked("In the event of any con\u{fb02}ict, this clause prevails.") == over_all
   expect ranked("Except as speci\u{fb01}ed in clause 2.1, pay.") == "under 2.1"
 }
+
+test "an aside changes nothing, wherever it comes in the words of priority" {
+  aside = each(
+    ", however,",
+    ", in the case of refunds,",
+    " in all respects",
+    " also",
+    " (where relevant)",
+  )
+  for (words, reach) in [
+    ("SubjectASIDE to clause 2.1, pay.", "under 2.1"),
+    ("Subject toASIDE clause 2.1, pay.", "under 2.1"),
+    ("This clause is subjectASIDE to clause 2.1.", "under 2.1"),
+    ("This clause is not subjectASIDE to clause 2.1.", "over 2.1"),
+    ("This clause prevailsASIDE over clause 2.1.", "over 2.1"),
+    ("Clause 2.1 prevailsASIDE if it conflicts with this clause.", "under 2.1"),
+    ("It shall refer the data subjectASIDE to clause 2.1.", ""),
+  ] {
+    sentence = words.replace("ASIDE", aside)
+    expect (sentence, ranked(sentence)) == (sentence, "{reach}")
+  }
+}
