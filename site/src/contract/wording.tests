@@ -403,7 +403,7 @@ test "an aside changes nothing, wherever it comes in the words of priority" {
     ("This clause is not subjectASIDE to clause 2.1.", "over 2.1"),
     ("This clause prevailsASIDE over clause 2.1.", "over 2.1"),
     ("Clause 2.1 prevailsASIDE if it conflicts with this clause.", "under 2.1"),
-    ("It shall refer the data subjectASIDE to clause 2.1.", ""),
+    ("It shall keep the data subjectASIDE to clause 2.1.", "under 2.1"),
   ] {
     sentence = words.replace("ASIDE", aside)
     expect (sentence, ranked(sentence)) == (sentence, "{reach}")

@@ -1,7 +1,9 @@
 // The phrases that turn a reference into a priority.
 import ../rules/priority { Force }
+import ./predicates
 import ./references { Doubt }
 import ./sentences { Sentence }
+import ./tiebreaks { conflict_words }
 
 const yielding: List<Text> = [
   "subject to", "subject always to", "subject only to", "subject , however , to",
@@ -66,6 +68,30 @@ fn read_affirmed(sentence: Sentence, at: Int) -> Cue? {
     else sentence.after_any(at, overriding_verbs)
     else try sentence.after(try sentence.after_any(at, prevailing), "over")
   Cue { from: at, end, force: :overrides }
+}
+
+// Reads words of priority that have others among them, as in "subject, for refunds, to" and
+// "prevails in the event of any conflict with".
+pub fn read_interrupted(sentence: Sentence, at: Int) -> Cue? {
+  if sentence.at(at) == "subject" {
+    end = try sentence.after(try predicates.after_aside(sentence, at + 1), "to")
+    return Cue { from: at, end, force: :yields }
+  }
+
+  verb_end = try sentence.after_any(at, prevailing)
+  rest = predicates.after_aside(sentence, verb_end) else verb_end
+  end = sentence.after(rest, "over") else try after_conflict_with(sentence, rest)
+  Cue { from: at, end, force: :overrides }
+}
+
+const conditions: List<Text> = [
+  "if", "where", "in", "the", "event", "case", "of", "to", "extent", "that", "any", "a", "an", "it",
+  "they", "there", "is", "are", "or",
+]
+
+fn after_conflict_with(sentence: Sentence, at: Int) -> Int? {
+  end = sentence.skip(at, conditions + conflict_words)
+  if conflict_words.has(sentence.at(end - 1)) { sentence.after(end, "with") } else { none }
 }
 
 pub fn is_verb(sentence: Sentence, at: Int) -> Bool {

@@ -126,7 +126,7 @@ pub fn after_caption(here: Here, sentence: Sentence, at: Int) -> Int {
 }
 
 // A remark says where a clause is, or is in brackets and neither cites nor excepts anything.
-fn after_remark(sentence: Sentence, at: Int) -> Int? {
+pub fn after_remark(sentence: Sentence, at: Int) -> Int? {
   if places.has(sentence.at(at)) { return at + 1 }
   if sentence.at(at) != "(" or sentence.after_any(at + 1, exceptions.excepting) is not none { return none }
 

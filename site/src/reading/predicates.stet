@@ -2,6 +2,8 @@
 // "limited by". It says whether they're denied, and their subject comes just before it.
 import ./cues { Cue }
 import ./list_ends { verbs }
+import ./number_lists
+import ./numbers
 import ./sentences { Sentence }
 
 pub const auxiliaries: List<Text> = [
@@ -18,12 +20,23 @@ const denials: List<Text> = [
   "not", "never", "cannot", "neither", "' t", "’ t", "no longer", "in no way", "in no event",
 ]
 
-const verb_words: List<Text> = auxiliaries + linking_verbs + denials + [
-  "must", "may", "can", "doesn", "won", "deemed", "deemed to", "read", "construed", "interpreted",
-  "continue to", "continues to", "survive", "survives", "also", "however", "therefore", "further",
-  "hereby", "otherwise", "itself", "at all times", "at any time", "in all cases", "in each case",
-  "in all respects", "in any way", "in any event",
+const adverbs: List<Text> = [
+  "also", "always", "however", "therefore", "further", "hereby", "at all times", "at any time",
+  "in all cases", "in each case", "in all respects", "in any way", "in any event",
 ]
+
+const verb_words: List<Text> = auxiliaries + linking_verbs + denials + adverbs + [
+  "must", "may", "can", "doesn", "won", "deemed", "deemed to", "read", "construed", "interpreted",
+  "continue to", "continues to", "survive", "survives", "otherwise", "itself",
+]
+
+// Skips an adverb, or a few words between commas or brackets that cite nothing.
+pub fn after_aside(sentence: Sentence, at: Int) -> Int? {
+  if sentence.at(at) == "(" { return number_lists.after_remark(sentence, at) }
+
+  end = sentence.after_any(at, adverbs) else try sentence.after_commas(at)
+  if sentence.tokens[at..end].any(token => numbers.takes_number(token.text)) { none } else { end }
+}
 
 pub fn begins_verb(sentence: Sentence, at: Int) -> Bool {
   verbs.has(sentence.at(at)) or sentence.at(at) is "must" | "may" or cues.is_verb(sentence, at)

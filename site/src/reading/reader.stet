@@ -94,13 +94,25 @@ fn Reader.sweeps_in(self, reference: Reference, label: Str) -> Bool {
 }
 
 fn Reader.cue_at(self, at: Int) -> Cue? {
-  predicates.as_meant(@sentence, try cues.read(@sentence, at))
+  if @here.is_first_edition { return cues.read(@sentence, at) }
+
+  cue = cues.read(@sentence, at) else try cues.read_interrupted(@sentence, at)
+  predicates.as_meant(@sentence, cue)
+}
+
+fn Reader.object_of(self, cue: Cue) -> Citation? {
+  object = citations.read_object(@here, @sentence, cue.end)
+  if object is not none or @here.is_first_edition or @sentence.at(cue.end - 1) != "to" {
+    return object
+  }
+
+  citations.read_object(@here, @sentence, try predicates.after_aside(@sentence, cue.end))
 }
 
 // Reads "subject to clause 9", whose subject is the clause that it's in.
 fn Reader.cued(self, at: Int) -> Found? {
   cue = try @cue_at(at)
-  object = citations.read_object(@here, @sentence, cue.end) else return @loosely_cued(at, cue)
+  object = @object_of(cue) else return @loosely_cued(at, cue)
 
   // A verb has a subject, and here that's something other than a clause, such as "the Order Form".
   var doubt = if cues.is_verb(@sentence, at) { some(Doubt.unnamed) } else { cue.doubt }
@@ -189,7 +201,7 @@ fn Reader.statement(self, at: Int) -> Found? {
   if start == subject.end and not cues.is_verb(@sentence, start) { return none }
 
   cue = try @cue_at(start)
-  object = try citations.read_object(@here, @sentence, cue.end)
+  object = try @object_of(cue)
   @found(at, object.end, subject, cue, object)
 }
 

@@ -39,7 +39,7 @@ fn plain_form(text: Str) -> Text {
   match text {
     "&" => "and"
     "—" | "\u{2010}" | "\u{2011}" | "\u{2012}" | "\u{2212}" => "–"
-    else => text
+    else => text.replace("\u{fb00}", "ff").replace("\u{fb01}", "fi").replace("\u{fb02}", "fl")
   }
 }
 

@@ -8,7 +8,7 @@ import ./sentences { Sentence }
 // Its tokens run from `from` to `end`, and its verb begins at `verb`.
 pub data Tiebreak { from: Int, verb: Int, end: Int, winner: Citation, loser: Citation }
 
-const conflict_words: List<Text> = [
+pub const conflict_words: List<Text> = [
   "conflict", "conflicts", "inconsistent", "inconsistency", "inconsistencies", "discrepancy",
 ]
 
