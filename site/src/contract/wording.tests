@@ -409,3 +409,8 @@ test "an aside changes nothing, wherever it comes in the words of priority" {
     expect (sentence, ranked(sentence)) == (sentence, "{reach}")
   }
 }
+
+test "a statute's section never ranks this contract's clause of the same number" {
+  expect ranked("Subject to section 2 of the 1996 Act, pay.") == ""
+  expect ranked("Subject to paragraph 2 of Schedule 1 of the Act, pay.") == ""
+}
