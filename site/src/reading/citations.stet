@@ -2,7 +2,7 @@
 import ./exceptions { add_trailing, excepting, read_bracket }
 import ./labels { Here }
 import ./list_ends { Joint, Role, joint_at, verbs }
-import ./names { after_contract, contract_words }
+import ./names { after_contract, is_in_another_document }
 import ./number_lists {
   after_aside, after_caption, after_clause_word, after_joint, is_amount, is_range, read_numbers,
 }
@@ -371,7 +371,7 @@ fn read_schedules(here: Here, sentence: Sentence, at: Int, name: Str) -> Citatio
   }
 
   if listed.is_empty() { return none }
-  if is_in_another_document(sentence, end) {
+  if is_in_another_document(here, sentence, end) {
     return Citation { end, is_numbered: true, is_outside: true }
   }
 
@@ -384,7 +384,7 @@ fn read_clauses(here: Here, sentence: Sentence, at: Int, word: Str, within: [Tex
   (written, after) = try read_numbers(here, sentence, at, word)
   joints = written.filter_map(it => it.parting)
   is_thereof = within is not none and sentence.at(after) == "thereof" and not here.is_first_edition
-  if is_in_another_document(sentence, after) and not is_thereof {
+  if is_in_another_document(here, sentence, after) and not is_thereof {
     // In "Section 2.1 and Section 365 of the Code", only the second is numbered as a statute is.
     dotted = written.find_last_where(it => it.number.has('.'))
     if dotted is some(index) and written.get(index + 1)?.parting is some(joint) {
@@ -396,6 +396,13 @@ fn read_clauses(here: Here, sentence: Sentence, at: Int, word: Str, within: [Tex
 
   // This is the "Schedule 1" of "paragraph 2 of Schedule 1", or the "9.1" of "(a) of clause 9.1".
   owner = read_owner(here, sentence, after, written[0].number.starts_with("("))
+  if owner is some(it)
+      and not here.is_first_edition
+      and not it.is_everything
+      and is_in_another_document(here, sentence, it.end) {
+    return Citation { end: it.end, is_numbered: true, is_outside: true, joints }
+  }
+
   owner_label = owner?.labels.first()
   outer = if owner is none { within else [] } else { [] }
 
@@ -475,17 +482,4 @@ fn citation_of(here: Here, sentence: Sentence, listed: [Listed], end: Int) -> Ci
   }
 
   citation
-}
-
-fn is_in_another_document(sentence: Sentence, at: Int) -> Bool {
-  if sentence.at(at) is "gdpr" | "thereof" { return true }
-  if sentence.at(at) != "of" { return false }
-
-  name = sentence.skip(at + 1, ["the", "that", "any", "each", "an", "a"])
-  word = sentence.at(name)
-  sentence.is_capitalized(name)
-    and word is not "this" | "these"
-    and not contract_words.has(word)
-    and not numbers.is_clause_word(word)
-    and numbers.schedule_word(word) is none
 }

@@ -3,6 +3,7 @@ import ./cues
 import ./exceptions { read_bracket }
 import ./labels { Here }
 import ./list_ends { Joint, joint_at }
+import ./names
 import ./numbers
 import ./predicates
 import ./sentences { Sentence }
@@ -122,7 +123,7 @@ pub fn after_caption(here: Here, sentence: Sentence, at: Int) -> Int {
   end = after_heading(here, sentence, at)
   if here.is_first_edition { return end }
   further = after_remark(sentence, end) else return end
-  if has_more(sentence, further) { further } else { end }
+  if has_more(sentence, further) or names.is_in_another_document(here, sentence, further) { further } else { end }
 }
 
 // A remark says where a clause is, or is in brackets and neither cites nor excepts anything.
