@@ -1,0 +1,30 @@
+// Checks that each way to cite a clause finds it, and that a broken citation is listed.
+import ./contract { Contract, contract_of, summary }
+import ./review { Review }
+
+fn contract_with(words: Str) -> Contract {
+  contract_of("1.0 Fees\n2.0 Caps\n2.1 A:\n(a) b.\n2.2 C.\n3.0 {words}\nSchedule 1\n1. D.\n2. E.")
+}
+
+fn said(words: Str) -> List<Text> {
+  contract_with(words).links.map(link => summary(link.reading))
+}
+
+test "a number that's counted within an article or a schedule isn't the contract's own" {
+  expect said("Subject to Schedule 1, paragraph 2, pay.") == ["3 yields to Schedule 1 para 2"]
+  expect said("Subject to Section 1 of Article II, pay.") == ["3 yields to 2.1"]
+  expect said("Subject to Schedule 1, Section 2 applies.")
+    == ["3 yields to Schedule 1", "3 mentions 2"]
+  expect said("Subject to Schedule 1, Section 1 and Section 2, pay.")
+    == ["3 yields to Schedule 1, 1 and 2"]
+}
+
+test "a clause that's there isn't called missing" {
+  expect said("NOTWITHSTANDING SECTION 2.1(A), PAY.") == ["3 overrides 2.1(a)"]
+  expect said("Subject to Section 2.0, pay.") == ["3 yields to 2"]
+}
+
+test "a cross-reference that a word processor has lost is a reference to nothing" {
+  read = contract_with("Subject to clause Error! Reference source not found., pay.")
+  expect Review(read).dead_ends.size == 1
+}
