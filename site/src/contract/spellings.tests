@@ -28,3 +28,40 @@ test "a cross-reference that a word processor has lost is a reference to nothing
   read = contract_with("Subject to clause Error! Reference source not found., pay.")
   expect Review(read).dead_ends.size == 1
 }
+
+const frames: List<Text> = ["Subject to CITED, pay.", "Pay despite CITED.", "See CITED."]
+
+test "each way to cite a clause finds just that clause, in capitals or not" {
+  (cited, label) = each(
+    ("Section 2.0", "2"),
+    ("Article II", "2"),
+    ("Section 1 of Article II", "2.1"),
+    ("Section 2.1 of Article 2", "2.1"),
+    ("Article II, Section 1", "2.1"),
+    ("Article 2, Section 2.1", "2.1"),
+    ("Section 2.1(a)", "2.1(a)"),
+    ("paragraph (a) of Section 2.1", "2.1(a)"),
+    ("Article II, Section 1(a)", "2.1(a)"),
+    ("clause [2.2]", "2.2"),
+    ("paragraph 2 of Schedule 1", "Schedule 1 para 2"),
+    ("Schedule 1, paragraph 2", "Schedule 1 para 2"),
+    ("Schedule 1 Section 2", "Schedule 1 para 2"),
+  )
+  for frame in frames {
+    words = frame.replace("CITED", cited)
+    for written in [words, words.upper_ascii()] {
+      expect (
+        written,
+        contract_with(written).links.flat_map(link => link.reading.targets).join("; "),
+      ) == (written, "{label}")
+    }
+  }
+}
+
+test "each kind of gap where a number should be is listed, in its own words" {
+  gap = each("Error! Reference source not found", "[●]", "[ ]", "[X]", "[insert number]")
+  for frame in frames {
+    read = contract_with(frame.replace("CITED", "clause {gap}"))
+    expect Review(read).dead_ends.flat_map(it => it.missing) == ["clause {gap}"]
+  }
+}
