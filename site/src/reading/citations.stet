@@ -305,11 +305,13 @@ fn read_one(
   }
 
   if numbers.schedule_word(word) is some(name) {
-    return read_schedules(here, sentence, at + 1, name)
+    return narrowed(here, sentence, try read_schedules(here, sentence, at + 1, name))
   }
 
   if numbers.is_clause_word(word) {
-    return read_clauses(here, sentence, after_clause_word(sentence, at), word, within)
+    cited = read_clauses(here, sentence, after_clause_word(sentence, at), word, within)
+      else return read_gap(here, sentence, at)
+    return if word == "article" { narrowed(here, sentence, cited) } else { cited }
   }
 
   is_plainly_a_clause = word.has('.') or word.has('(') or sentence.at(at + 1) == ")"
@@ -318,6 +320,52 @@ fn read_one(
   }
 
   none
+}
+
+// Reads the rest of "Schedule 1, paragraph 2" or "Article II, Section 3". After a comma, that could
+// instead be the next in a list, or the start of a statement, so no word may follow it.
+fn narrowed(here: Here, sentence: Sentence, take whole: Citation) -> Citation {
+  at = sentence.after(whole.end, ",") else whole.end
+  word = sentence.at(at)
+  if here.is_first_edition or word is not "paragraph" | "para" | "section" { return whole }
+
+  [outer] = whole.labels else return whole
+  (written, end) = read_numbers(here, sentence, at + 1, word) else return whole
+  [inner] = written else return whole
+  if at > whole.end and sentence.kind_at(end) == :word { return whole }
+  label = here.label_within(outer, here.as_numbered(inner.number, sentence.is_shouted(at)))
+    else return whole
+  Citation { ..whole, end, labels: [label] }
+}
+
+const most_gap_tokens = 4
+
+// Reads "clause [●]", or what Word leaves when a cross-reference has lost its target. The words
+// themselves stand for the label that's missing. A number in the brackets is read as that number.
+fn read_gap(here: Here, sentence: Sentence, at: Int) -> Citation? {
+  if here.is_first_edition { return none }
+  if sentence.after(at + 1, "error ! reference source not found") is some(end) {
+    return Citation { end, labels: ["clause Error! Reference source not found"], is_numbered: true }
+  }
+
+  start = try sentence.after(at + 1, "[")
+  close = try sentence.find_any(start, start + most_gap_tokens, ["]"])
+  if is_in_another_document(here, sentence, close + 1) {
+    return Citation { end: close + 1, is_numbered: true, is_outside: true }
+  }
+
+  if sentence.kind_at(start) != :word
+      and read_clauses(here, sentence.before(close), start, sentence.at(at), none) is some(cited) {
+    return Citation { ..cited, end: close + 1 }
+  }
+
+  gap = if start == close {
+    " "
+  } else {
+    sentence.tokens[start..close].map(token => token.written).join(" ")
+  }
+
+  Citation { end: close + 1, labels: ["clause [{gap}]"], is_numbered: true }
 }
 
 // `at` is the word after "this".
@@ -408,15 +456,16 @@ fn read_clauses(here: Here, sentence: Sentence, at: Int, word: Str, within: [Tex
 
   var listed = List<Listed>()
   for each in written {
-    label = if each.number.starts_with("(") {
-      here.label_of_item(each.number, listed.last()?.label else owner_label else within?.last())
+    number = here.as_numbered(each.number, sentence.is_shouted(at - 1))
+    label = if number.starts_with("(") {
+      here.label_of_item(number, listed.last()?.label else owner_label else within?.last())
     } else if owner_label is some(schedule) and not schedule[0].is_digit() {
-      numbers.paragraph_label(schedule, each.number)
+      numbers.paragraph_label(schedule, number)
+    } else if owner_label is some(article) and here.label_within(article, number) is some(inner) {
+      inner
     } else {
-      exceptions.inner_label(here, outer, word, each.number, is_thereof) else here.label_of_number(
-        each.number,
-        is_paragraph: owner is none and word.contains("para"),
-      )
+      exceptions.inner_label(here, outer, word, number, is_thereof)
+        else here.label_of_number(number, is_paragraph: owner is none and word.contains("para"))
     }
 
     listed.push(Listed { label, joint: each.joint, end: each.end })
@@ -455,9 +504,14 @@ fn read_owner(here: Here, sentence: Sentence, at: Int, is_item: Bool) -> Citatio
   }
 
   (written, end) = try read_numbers(here, sentence, at + if word == "this" { 3 } else { 2 }, none)
+  is_article = word == "article" and not here.is_first_edition
   Citation {
     end,
-    labels: if is_item { [here.label_of_number(written[0].number, false)] } else { [] },
+    labels: if is_item or is_article {
+      [here.label_of_number(written[0].number, false)]
+    } else {
+      []
+    },
   }
 }
 

@@ -50,6 +50,26 @@ pub fn Here.label_of_number(self, number: Str, is_paragraph: Bool) -> Text {
   if is_paragraph or is_only_local { local } else { number }
 }
 
+// Finds a number that's counted within a schedule or an article, as "Section 1 of Article II" is.
+pub fn Here.label_within(self, outer: Str, number: Str) -> Text? {
+  label = if not outer[0].is_digit() {
+    numbers.paragraph_label(outer, number)
+  } else if number.starts_with("{outer}.") {
+    "{number}"
+  } else {
+    "{outer}.{number}"
+  }
+
+  if @outline.find(label) is none { none } else { label }
+}
+
+// "2.0" is clause 2. Where all is in capitals, "(A)" is "(a)", unless the contract has an "(A)".
+pub fn Here.as_numbered(self, number: Str, is_shouted: Bool) -> Text {
+  (decimal, some(items)) = number.cut('(') else return number.trim_suffix(".0")
+  if not is_shouted or @outline.clauses.any(clause => clause.label.ends_with(number)) { return number }
+  "{decimal}({items.lower_ascii()}"
+}
+
 // A bare "(b)" is an item of the clause that was just cited, or else of a clause around this one.
 pub fn Here.label_of_item(self, item: Str, just_cited: Str?) -> Text {
   owners = if just_cited is some(label) { owners_of(label) } else { @lineage() }

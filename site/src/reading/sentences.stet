@@ -20,6 +20,10 @@ pub fn Sentence.is_capitalized(self, at: Int) -> Bool {
   @tokens.get(at) is some(token) and token.written[0] is 'A'..='Z'
 }
 
+pub fn Sentence.is_shouted(self, at: Int) -> Bool {
+  @is_capitalized(at) and @tokens[at].written == @tokens[at].written.upper_ascii()
+}
+
 // Where the tokens from `from` up to `to` are in the contract.
 pub fn Sentence.extent(self, from: Int, to: Int) -> Extent {
   Extent { from: @tokens[from].extent.from, to: @tokens[to - 1].extent.to }
