@@ -47,3 +47,10 @@ test "a reference to a number that's used twice is doubtful until it's confirmed
   draft.correct(link.anchor, link.reading)
   expect Review(Contract(draft)).unsure == []
 }
+
+test "so is one whose subject or exception is such a number, but not words that are only in one" {
+  opening = "1. One.\n2. Two.\n2. Despite clause 1, go.\n3. "
+  sentence =
+    each("Clause 2 is subject to clause 1.", "Despite anything else (other than clause 2), pay.")
+  expect Review(contract_of(opening + sentence)).unsure.map(it => it.link) == [1]
+}
