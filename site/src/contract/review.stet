@@ -4,6 +4,7 @@ import ../reading/outline { Clause }
 import ../reading/references { Reading }
 import ../rules/chains { Chain, Ranking }
 import ../rules/conflicts
+import ../rules/priority { Span }
 import ./contract { Contract }
 
 // A link that claims to override everything, and the others that claim the same against it.
@@ -199,16 +200,33 @@ fn ranks_nothing(contract: Contract, link: Int) -> Bool {
       and contract.spans.any(span => wording.puts_below(span.clause)))
 }
 
-// Each reading that the reader doubted is listed until the lawyer gives her own, and hers never is.
+// Each reading that the reader doubted, or that takes one number for two clauses, is listed until
+// the lawyer gives her own, and hers never is.
 pub spec fn are_the_doubts(contract: Contract, unsure: [Unsure]) -> Bool {
   is_complete = every link, it in contract.links {
-    if it.origin == :found and it.reference.doubt is not none {
+    if it.origin == :found and (it.reference.doubt is not none or is_ambiguous(contract, link)) {
       any listed in unsure { listed.link == link }
     }
   }
 
   is_complete and every listed in unsure {
     0 <= listed.link < contract.links.size and contract.links[listed.link].origin == :found
+  }
+}
+
+spec fn is_ambiguous(contract: Contract, link: Int) -> Bool {
+  contract.ranking.wordings.get(link) is some(wording)
+    and (has_twins(contract.outline.clauses, wording.subjects)
+      or has_twins(contract.outline.clauses, wording.targets)
+      or has_twins(contract.outline.clauses, wording.exceptions))
+}
+
+spec fn has_twins(clauses: [Clause], named: [Span]) -> Bool {
+  any one in named {
+    any other in named {
+      0 <= one.clause < other.clause < clauses.size
+        and clauses[one.clause].label == clauses[other.clause].label
+    }
   }
 }
 

@@ -35,7 +35,8 @@ pub fn add_trailing(here: Here, sentence: Sentence, take list: Citation, role: R
 pub fn add_roundabout(here: Here, sentence: Sentence, at: Int, take list: Citation) -> Citation {
   start = sentence.after_any(at, ["(", "to the contrary ("]) else return list
   close = closing(sentence, start) else return list
-  is_excepting = sentence.after_any(start, excepting) is not none or sentence.at(close - 1) is "excepted" | "excluded"
+  is_excepting = sentence.after_any(start, excepting) is not none
+    or sentence.at(close - 1) is "excepted" | "excluded"
   if not is_excepting or cues.read(sentence, start) is not none { return list }
 
   var inner = max(start, list.end)

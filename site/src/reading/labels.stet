@@ -66,7 +66,10 @@ pub fn Here.label_within(self, outer: Str, number: Str) -> Text? {
 // "2.0" is clause 2. Where all is in capitals, "(A)" is "(a)", unless the contract has an "(A)".
 pub fn Here.as_numbered(self, number: Str, is_shouted: Bool) -> Text {
   (decimal, some(items)) = number.cut('(') else return number.trim_suffix(".0")
-  if not is_shouted or @outline.clauses.any(clause => clause.label.ends_with(number)) { return number }
+  if not is_shouted or @outline.clauses.any(clause => clause.label.ends_with(number)) {
+    return number
+  }
+
   "{decimal}({items.lower_ascii()}"
 }
 
@@ -94,7 +97,8 @@ fn owners_of(label: Str) -> List<Text> {
 // Whether the token is the label's own number, as "(b)" is of 9.1(b), and "II" is of 2.
 pub fn is_written_as(label: Str, token: Token) -> Bool {
   number = label.cut_last(' ').1 else label
-  number == token.text or number == token.written
+  number == token.text
+    or number == token.written
     or (token.kind == :item and number.ends_with(token.text))
     or (numbers.roman_value(token.text) is some(value) and number == "{value}")
 }
@@ -126,7 +130,9 @@ fn numbered_between(outline: Outline, first: Str, last: Str) -> List<Text> {
     high = positions_of(last).first_where(it => it.series == low.series) else continue
     return outline.clauses.map(clause => clause.label).filter(label => {
       positions_of(label).any(it => {
-        it.series == low.series and it.parts.size == low.parts.size and low.parts < it.parts < high.parts
+        it.series == low.series
+          and it.parts.size == low.parts.size
+          and low.parts < it.parts < high.parts
       })
     })
   }
@@ -142,5 +148,6 @@ fn positions_of(label: Str) -> List<Position> {
   start = (label.find_last('(') else label.find_last(' ') else -1) + 1
   (prefix, number) = (label[..start], label[start..].trim_suffix(")"))
   if numbers.decimal_parts(number) is some(parts) { return [Position { series: prefix, parts }] }
-  numbers.places_of(number).map(it => Position { series: "{prefix}{it.style.name}", parts: [it.ordinal] })
+  numbers.places_of(number)
+    .map(it => Position { series: "{prefix}{it.style.name}", parts: [it.ordinal] })
 }

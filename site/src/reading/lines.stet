@@ -112,7 +112,8 @@ pub fn is_heading(words: Str) -> Bool {
 
 fn names_lettered_part(words: [Str]) -> Bool {
   for index in 1..words.size {
-    if numbers.takes_number(words[index - 1].lower_ascii()) and numbers.is_schedule_number(words[index]) {
+    if numbers.takes_number(words[index - 1].lower_ascii())
+        and numbers.is_schedule_number(words[index]) {
       return true
     }
   }
@@ -126,7 +127,8 @@ pub fn is_predicate(rest: Str) -> Bool {
   var words = rest
   while words.starts_with("(") and words.cut(')').1 is some(after) { words = after.trim_start() }
   first = words.cut(' ').0
-  list_ends.verbs.has(first.lower_ascii()) and (first == first.lower_ascii() or first == first.upper_ascii())
+  list_ends.verbs.has(first.lower_ascii())
+    and (first == first.lower_ascii() or first == first.upper_ascii())
 }
 
 // Splits "Payment Terms. The Customer shall…" into its heading and the rest.

@@ -68,9 +68,7 @@ fn begins_part(sentence: Sentence, at: Int) -> Bool {
   is_part_word(sentence.at(at)) and (next.text == "of" or numbers.is_schedule_number(next.written))
 }
 
-fn is_part_word(word: Str) -> Bool {
-  part_words.has(word) or numbers.takes_number(word)
-}
+fn is_part_word(word: Str) -> Bool { part_words.has(word) or numbers.takes_number(word) }
 
 // Whether the words that follow a number, at `at`, put it in some other document.
 pub fn is_in_another_document(here: Here, sentence: Sentence, at: Int) -> Bool {
@@ -80,7 +78,11 @@ pub fn is_in_another_document(here: Here, sentence: Sentence, at: Int) -> Bool {
   if not here.is_first_edition {
     if sentence.after_any(at, ["uk gdpr", "eu gdpr"]) is not none { return true }
     if sentence.at(at) is "of" | "to" and names_statute(sentence, name) { return true }
-    if sentence.after_any(at, ["of that", "of such"]) is some(next) and contract_words.has(sentence.at(next)) { return true }
+    if sentence.after_any(at, ["of that", "of such"]) is some(next)
+        and contract_words.has(sentence.at(next)) {
+      return true
+    }
+
     name = sentence.skip(name, ["such", "applicable", "relevant"])
   }
 
@@ -98,7 +100,10 @@ const most_statute_words = 6
 fn names_statute(sentence: Sentence, from: Int) -> Bool {
   for at in from..from + most_statute_words {
     word = sentence.at(at)
-    is_named = sentence.is_capitalized(at) and word is not "this" | "these" and not citations.is_set_word(sentence, at) and not numbers.takes_number(word)
+    is_named = sentence.is_capitalized(at)
+      and word is not "this" | "these"
+      and not citations.is_set_word(sentence, at)
+      and not numbers.takes_number(word)
     is_year = word.size == 4 and word.parse_digits(10) is not none
     if not is_named and not is_year { return false }
     if word is "act" | "code" | "regulation" | "regulations" | "directive" { return true }

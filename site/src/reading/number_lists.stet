@@ -123,19 +123,28 @@ pub fn after_caption(here: Here, sentence: Sentence, at: Int) -> Int {
   end = after_heading(here, sentence, at)
   if here.is_first_edition { return end }
   further = after_remark(sentence, end) else return end
-  if has_more(sentence, further) or names.is_in_another_document(here, sentence, further) { further } else { end }
+  if has_more(sentence, further) or names.is_in_another_document(here, sentence, further) {
+    further
+  } else {
+    end
+  }
 }
 
 // A remark says where a clause is, or is in brackets and neither cites nor excepts anything.
 pub fn after_remark(sentence: Sentence, at: Int) -> Int? {
   if places.has(sentence.at(at)) { return at + 1 }
-  if sentence.at(at) != "(" or sentence.after_any(at + 1, exceptions.excepting) is not none { return none }
+  if sentence.at(at) != "(" or sentence.after_any(at + 1, exceptions.excepting) is not none {
+    return none
+  }
 
   close = try exceptions.closing(sentence, at + 1)
   for inner in at + 1..close {
     word = sentence.at(inner)
     is_dotted = word.has('.') and word != "."
-    if is_dotted or numbers.takes_number(word) or word is "this" | "provision" or cues.read(sentence, inner) is not none {
+    if is_dotted
+        or numbers.takes_number(word)
+        or word is "this" | "provision"
+        or cues.read(sentence, inner) is not none {
       return none
     }
   }

@@ -68,7 +68,9 @@ pub fn Outline.is_part_of(self, inner: Str, outer: Str) -> Bool {
   @lineage(@find(inner) else return false)[1..].any(clause => @clauses[clause].label == outer)
 }
 
-pub fn Outline.is_in(self, inner: Str, outer: Str) -> Bool { inner == outer or @is_part_of(inner, outer) }
+pub fn Outline.is_in(self, inner: Str, outer: Str) -> Bool {
+  inner == outer or @is_part_of(inner, outer)
+}
 
 // The clause's own words, without those of its subclauses.
 pub fn Outline.words_of(self, clause: Int) -> Str {

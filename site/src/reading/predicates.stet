@@ -75,7 +75,8 @@ pub fn as_meant(sentence: Sentence, cue: Cue) -> Cue {
 
 fn denial_of(sentence: Sentence, cue: Cue) -> Int? {
   start = verb_start(sentence, cue.from)
-  is_adjective = sentence.at(cue.from) is "subject" | "subordinate" or sentence.at(cue.end - 1) == "by"
+  is_adjective =
+    sentence.at(cue.from) is "subject" | "subordinate" or sentence.at(cue.end - 1) == "by"
   is_linked = is_adjective and sentence.find_any(start, cue.from, linking_verbs) is not none
   if not is_linked and not cues.is_verb(sentence, cue.from) { return none }
 

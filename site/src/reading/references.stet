@@ -39,7 +39,7 @@ pub table Doubt | explanation: Str {
   nearby_clause | "Another clause’s number comes before the words of priority, so they may be about that clause."
   tiebreak      | "The sentence settles a conflict, and its two sides were inferred."
   cut_short     | "The list seems to go on after these words, and that part of it hasn’t been ranked."
-  exception | "Its exception is put in words that may mean less than the whole of that clause."
+  exception     | "Its exception is put in words that may mean less than the whole of that clause."
   all_outside   | "These are all read as parts of the other document, but the first could be this contract’s."
 }
 
