@@ -236,9 +236,10 @@ fn unsure_in(contract: Contract) -> List<Unsure> {
   var unsure = List<Unsure>()
   for link, it in contract.links {
     if it.origin != :found { continue }
-    shared = it.reading.targets.first_where(label => {
-      contract.outline.clauses.count(clause => clause.label == label) > 1
-    })
+    (clauses, wording) = (contract.outline.clauses, contract.ranking.wordings[link])
+    shared = shared_label(clauses, wording.targets)
+      else shared_label(clauses, wording.subjects)
+      else shared_label(clauses, wording.exceptions)
 
     if it.reference.doubt is some(doubt) {
       unsure.push(Unsure { link, reason: doubt.explanation })
@@ -251,4 +252,17 @@ fn unsure_in(contract: Contract) -> List<Unsure> {
   }
 
   unsure
+}
+
+fn shared_label(clauses: [Clause], named: [Span]) -> Text? {
+  claim (result is not none) == has_twins(clauses, named)
+
+  twin = try named.first_where(one => {
+    named.any(
+      other => one.clause < other.clause
+        and clauses[one.clause].label == clauses[other.clause].label
+    )
+  })
+
+  clauses[twin.clause].label
 }
