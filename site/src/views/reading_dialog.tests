@@ -184,3 +184,14 @@ test "so is a first edition's, whose words are now part of a longer reference" {
   open_review(tab)
   expect tab.texts(css(".stranded strong")) == ["3 overrides 1"]
 }
+
+test "a range that was confirmed takes in a clause that's put inside it, and is to be checked again" {
+  text = "1. Pay.\n3. Go.\n4. It is not subject to clauses 1 to 3."
+  tab = open_with(text)
+  open_review(tab)
+  tab.click("Confirm 4 overrides 1 and 3")
+  tab.click("Edit text")
+  tab.type("Contract text", text.replace("3. Go.", "2. Stop.\n3. Go."))
+  tab.click("Read it")
+  expect tab.texts(css(".doubts strong")) == ["4 overrides 1, 2 and 3"]
+}
