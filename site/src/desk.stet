@@ -1,7 +1,7 @@
 // The contract that's open, which is kept in this browser.
 import storage
 import extra/undo
-import ./contract/contract { Contract }
+import ./contract/contract { Contract, revised }
 import ./contract/corrections { Anchor, Draft }
 import ./contract/review { Review }
 import ./contract/sample
@@ -20,14 +20,12 @@ pub live is_sample = @draft.text == sample.text
 pub live can_undo = @history.can_undo()
 pub live can_redo = @history.can_redo()
 
-// Corrections to sentences that are no longer there are dropped. This returns how many those were.
+// Returns how many corrections were dropped.
 pub fn set_text(text: Str) -> Int {
-  var next = Draft { ..newest(), text }
-  read = Contract(next)
-  before = next.corrections.size
-  next.corrections.retain(correction => read.link_at(correction.anchor) is not none)
+  before = newest()
+  next = revised(before, text)
   save(next)
-  before - next.corrections.size
+  before.corrections.size - next.corrections.size
 }
 
 pub fn correct(anchor: Anchor, reading: Reading) {

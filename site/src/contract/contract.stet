@@ -145,6 +145,12 @@ pub fn Contract.link_at(self, anchor: Anchor) -> Int? {
   @links.find_where(link => link.anchor == anchor)
 }
 
+// Returns the draft with a new text, and without the corrections to words that are no longer there.
+pub fn revised(draft: Draft, text: Str) -> Draft {
+  after = Contract(Draft { ..draft, text })
+  Draft { text, corrections: draft.corrections.filter(it => not after.stranded.has(it)) }
+}
+
 // Puts a reading in a few words, such as "5.1 yields to 9 (except 9.3)".
 pub fn summary(reading: Reading) -> Text {
   "{listed(reading.subjects)} {verb(reading)} {objects(reading)}"

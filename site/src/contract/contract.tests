@@ -130,3 +130,23 @@ test "whatever else is edited, a correction is on the words that it was made for
     }
   }
 }
+
+// Has each of the clauses 1 to 5 whose bit is set, and then one whose meaning depends on them.
+fn version(bits: u8) -> Text {
+  var pasted = ""
+  for number in 1..=5 {
+    if (bits >> number) & 1 == 1 { pasted += "{number}. Pay.\n" }
+  }
+
+  pasted + "6. Despite the foregoing, go. Subject to clauses 1 to 5, stop. See clause 1."
+}
+
+test "confirming a reading never changes what a later text is read as" (before: u8, after: u8) {
+  var draft = Draft { text: version(before) }
+  for link in contract_of(version(before)).links { draft.correct(link.anchor, link.reading) }
+
+  read = Contract(revised(draft, version(after)))
+  expect read.links.map(link => link.reading)
+    == contract_of(version(after)).links.map(link => link.reading)
+  expect read.links.last()?.origin == :confirmed
+}
