@@ -6,7 +6,7 @@ import ../reading/references { Reading }
 import ../rules/chains { Ranking }
 import ../rules/priority { Span, Wording }
 import ./corrections { Anchor, Correction, Draft }
-import ./links { Link }
+import ./links { Link, Origin }
 
 // A link and its wording have the same position, so a step in a chain leads back to its words.
 pub type Contract {
@@ -146,10 +146,18 @@ pub fn Contract.link_at(self, anchor: Anchor) -> Int? {
 }
 
 // Returns the draft with a new text, and without the corrections to words that are no longer there.
+// A confirmation goes too if its words now mean something else, as a range does with a new clause.
 pub fn revised(draft: Draft, text: Str) -> Draft {
-  after = Contract(Draft { ..draft, text })
-  Draft { text, corrections: draft.corrections.filter(it => not after.stranded.has(it)) }
+  (before, after) = (Contract(draft), Contract(Draft { ..draft, text }))
+  corrections = draft.corrections.filter(it => {
+    origin = after.origin_at(it.anchor) else return false
+    origin == :confirmed or before.origin_at(it.anchor) != :confirmed
+  })
+
+  Draft { text, corrections }
 }
+
+fn Contract.origin_at(self, anchor: Anchor) -> Origin? { @links[try @link_at(anchor)].origin }
 
 // Puts a reading in a few words, such as "5.1 yields to 9 (except 9.3)".
 pub fn summary(reading: Reading) -> Text {
