@@ -1,0 +1,27 @@
+import test_tabs { css, open_tab }
+import ../helpers { open_with, paste_contract }
+
+with test_tabs
+
+test "Escape asks before it throws away what was typed" {
+  tab = open_with("1. Pay.")
+  tab.click("Edit text")
+  tab.type("Contract text", "1. Pay.\n2. Stop.")
+  tab.press("escape")
+  tab.click("Keep editing")
+  expect tab.value("Contract text") == "1. Pay.\n2. Stop."
+  tab.press("escape")
+  tab.click("Discard")
+  expect tab.count(css("dialog")) == 0 and tab.count(css(".block")) == 1
+}
+
+test "a form that was left open asks before it replaces another tab's contract" {
+  tab = open_with("MINE\n1. Pay.")
+  tab.click("Edit text")
+  other = open_tab("/")
+  paste_contract(other, "THEIRS\n1. Stop.")
+  tab.click("Read it")
+  expect other.texts(css(".paper h2")) == ["THEIRS"]
+  tab.click("Replace it")
+  expect other.texts(css(".paper h2")) == ["MINE"]
+}
