@@ -25,3 +25,21 @@ test "a form that was left open asks before it replaces another tab's contract" 
   tab.click("Replace it")
   expect other.texts(css(".paper h2")) == ["MINE"]
 }
+
+test "the form asks just when closing it would lose someone's text, and a no loses nothing" {
+  (tab, other) = (open_with("OLD\n1. Pay."), open_tab("/"))
+  (button, is_typed) = each(("Edit text", true), ("Edit text", false), ("Paste a contract", true))
+  (is_overtaken, is_saved) = (each(true, false), each(true, false))
+  tab.click(button)
+  if is_typed { tab.type("Contract text", "MINE\n1. Go.") }
+  if is_overtaken { paste_contract(other, "THEIRS\n1. Stop.") }
+
+  (typed, saved) = (tab.value("Contract text"), other.texts(css(".paper h2")))
+  if is_saved { tab.click("Read it") } else { tab.press("escape") }
+  if (is_saved and is_overtaken) or (not is_saved and is_typed) {
+    tab.click("Keep editing")
+    expect tab.value("Contract text") == typed and other.texts(css(".paper h2")) == saved
+  } else {
+    expect tab.count(css("dialog")) == 0
+  }
+}
