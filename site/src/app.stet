@@ -1,5 +1,6 @@
 // A contract browser that follows "subject to" and "notwithstanding" to show which clause prevails.
 import extra/panes { Pane, Panes }
+import widgets/dialog
 import widgets/toasts
 import widgets/tooltips
 import ./correcting
@@ -33,6 +34,7 @@ view Page() {
       }
     </main>
     if correcting.open is some(case) { <ReadingDialog case={case}/> }
+    <dialog.ConfirmDialog/>
     <toasts.ToastList/>
     <tooltips.Tooltips/>
   </div>

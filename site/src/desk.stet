@@ -58,7 +58,7 @@ pub fn redo_change() {
 }
 
 // Another tab may have saved a moment ago, and this one not have heard yet.
-fn newest() -> Draft {
+pub fn newest() -> Draft {
   @saved.read_again()
   @draft
 }

@@ -1,4 +1,5 @@
 // Where a contract is pasted, or the open one is edited.
+import router
 import uploads
 import widgets/dialog
 import widgets/toasts
@@ -9,11 +10,32 @@ import ../reading/parser
 
 pub view TextDialog(is_new: Bool, on.close) {
   var text: Text = if is_new { "" } else { copy desk.draft.text }
+  var opened_on = copy desk.draft.text
   var problem = ""
+  live is_changed = not @text.is_blank() and @text != @opened_on
   live clause_count = parser.parse(@text).clauses.size
 
-  fn read() {
+  task guard_changes {
+    run while @is_changed
+
+    await router.ask_before_leaving("Leave without reading this text?")
+  }
+
+  action escape() {
+    skip if running
+
+    if not @is_changed or await allows("Discard what you’ve typed?", "Discard") { await on.close() }
+  }
+
+  action read() {
+    skip if running
+
     if @clause_count == 0 { return }
+    if desk.newest().text != @opened_on
+        and not await allows("Another tab has changed the contract. Replace it?", "Replace it") {
+      return
+    }
+
     dropped = desk.set_text(@text)
     if is_new { focus.start_over() }
     if dropped > 0 and not is_new {
@@ -23,7 +45,7 @@ pub view TextDialog(is_new: Bool, on.close) {
       )
     }
 
-    on.close()
+    await on.close()
   }
 
   action open_file(file: File) {
@@ -38,7 +60,7 @@ pub view TextDialog(is_new: Bool, on.close) {
   }
 
   // A stray click outside shouldn't throw away an edit, so this is the kind that ignores one.
-  <dialog.AlertDialog class="text-dialog" aria-labelledby="text-title" on.close={on.close()}>
+  <dialog.AlertDialog class="text-dialog" aria-labelledby="text-title" on.close={escape()}>
     <form on.submit={read()}>
       <h2 id="text-title">
         if is_new { "Paste a contract" } else { "Edit the contract" }
@@ -88,4 +110,8 @@ pub view TextDialog(is_new: Bool, on.close) {
       </footer>
     </form>
   </dialog.AlertDialog>
+}
+
+fn allows(question: Str, accept: Str) -> Bool {
+  await dialog.confirm(question, accept: accept, decline: "Keep editing", is_destructive: true)
 }
