@@ -109,8 +109,12 @@ test "a guess at which clause yields is a reading to check" {
   expect compare(tab, "3.1", "2.1") == "2.1 prevails over 3.1"
   open_review(tab)
   expect tab.texts(css(".doubts strong")) == ["3.1 yields to 2.1"]
+  expect tab.texts(css(".review-top h2")) == ["1 reading to check"]
+    and tab.count(css(".success")) == 0
   tab.click("Confirm 3.1 yields to 2.1")
   expect tab.count(css(".doubts")) == 0
+  expect tab.texts(css(".review-top h2")) == ["Nothing to settle"]
+    and tab.count(css(".success")) == 1
 }
 
 test "a clause that's plainly the subject is no guess" {
