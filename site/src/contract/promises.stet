@@ -137,3 +137,10 @@ pub proof fn hides_no_missing_clause(contract: Contract, link: Int, label: Text)
   claim any it in Review(contract).dead_ends { it.link == link and it.missing.has(label) }
   claim Review(contract).problem_count() > 0
 }
+
+// Nor while the page is unsure of a reading.
+pub proof fn hides_no_doubt(contract: Contract) {
+  require Review(contract).is_clear()
+  claim Review(contract).problem_count() == 0
+  claim every link in contract.links { link.origin != :found or link.reference.doubt is none }
+}

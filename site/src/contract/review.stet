@@ -47,6 +47,9 @@ pub fn Review.problem_count(self) -> Int {
   min(@rivals.size, 1) + @circles.size + @dead_ends.size
 }
 
+// Whether the lawyer can be told that there's nothing to settle.
+pub fn Review.is_clear(self) -> Bool { @problem_count() == 0 }
+
 // Whether the link is quoted in a conflict or a circle.
 pub spec fn Review.quotes(self, link: Int) -> Bool {
   (any rival in @rivals { rival.link == link }) or any circle in @circles {
