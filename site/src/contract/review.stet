@@ -48,7 +48,7 @@ pub fn Review.problem_count(self) -> Int {
 }
 
 // Whether the lawyer can be told that there's nothing to settle.
-pub fn Review.is_clear(self) -> Bool { @problem_count() == 0 }
+pub fn Review.is_clear(self) -> Bool { @problem_count() == 0 and @unsure.is_empty() }
 
 // Whether the link is quoted in a conflict or a circle.
 pub spec fn Review.quotes(self, link: Int) -> Bool {

@@ -46,7 +46,7 @@ test "each thing on the review list can be settled by a correction" {
   expect tab.is_disabled("Save reading") and tab.is_visible("Choose the clauses that it refers to.")
   choose(tab, "These clauses", "5.1")
   tab.click("Save reading")
-  expect tab.texts(css(".review-top h2")) == ["Nothing to settle"]
+  expect tab.texts(css(".review-top h2")) == ["2 readings to check"]
 
   tab.click("Confirm 1.2 mentions 8.1")
   expect tab.texts(css(".doubts strong")) == ["7.1 mentions 2.1"]

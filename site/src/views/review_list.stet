@@ -12,13 +12,19 @@ pub view ReviewList() {
 
   <header class="review-top">
     <h2>
-      if count == 0 { "Nothing to settle" } else { "{count.with_noun("thing")} to settle" }
+      if desk.review.is_clear() {
+        "Nothing to settle"
+      } else if count == 0 {
+        "{desk.review.unsure.size.with_noun("reading")} to check"
+      } else {
+        "{count.with_noun("thing")} to settle"
+      }
     </h2>
     <button class="small" on.click={download()}>
       <Icon name={icons.download}/>"Download as a memo"
     </button>
   </header>
-  if count == 0 {
+  if desk.review.is_clear() {
     <p class="alert success">
       "Among the {desk.contract.links.size.with_noun("reference")} found, no priorities contradict each other, and none leads to a missing clause."
     </p>
