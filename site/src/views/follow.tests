@@ -95,3 +95,10 @@ test "a reference to a number that's used twice is drawn to both clauses" {
   tab.click("Follow 2")
   expect tab.texts(css(".spoke .node span")) == ["One.", "Again."]
 }
+
+test "a link can be added to a clause whose only words come after its list" {
+  tab = open_with("1. Duties\n(a) Pay.\n(b) Host.\n\nThe cap comes first.\n2. The cap is £5.")
+  tab.click("Follow 1")
+  tab.click("Add a link")
+  expect tab.is_checked("The cap comes first.")
+}
