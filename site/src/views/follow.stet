@@ -1,4 +1,5 @@
 // The links of the clause at the center, as a drawing and then in the contract's own words.
+import ../contract/links { sentences_of }
 import ../contract/neighbors
 import ../correcting
 import ../desk
@@ -32,7 +33,7 @@ pub view Follow() {
     title="Mentions, which rank nothing"
     links={neighbors.links_on(all, [:mentioned, :mentioning])}
   />
-  if not desk.contract.outline.words_of(center).is_empty() {
+  if not sentences_of(desk.contract.outline, center).is_empty() {
     <p class="missed">
       "Did the page miss something in {label}? "
       <button class="link" on.click={correcting.begin_adding(center)}>"Add a link"</button>
