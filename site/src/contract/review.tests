@@ -1,3 +1,4 @@
+import random
 import ./contract { contract_of, summary }
 import ./corrections { Draft }
 import ./sample
@@ -53,4 +54,25 @@ test "so is one whose subject or exception is such a number, but not words that 
   sentence =
     each("Clause 2 is subject to clause 1.", "Despite anything else (other than clause 2), pay.")
   expect Review(contract_of(opening + sentence)).unsure.map(it => it.link) == [1]
+}
+
+// The page works the list out again at every correction. This takes a few seconds, and would take
+// minutes if each search for a circle tried every wording against every clause.
+test "a long contract with a priority in every clause is reviewed in good time" {
+  set_time_limit(60s)
+  var rng = random.new(1), text = ""
+  for outer in 1..=200 {
+    for inner in 1..=14 {
+      other = 1 + rng.below(200)
+      words = if inner % 2 == 0 {
+        "Subject to clause {other}"
+      } else {
+        "Despite clause {other}.{1 + rng.below(14)}"
+      }
+
+      text += "{outer}.{inner} {words}, pay.\n"
+    }
+  }
+
+  expect Review(contract_of(text)).circles.size > 100
 }
