@@ -1,5 +1,6 @@
 // Follows one piece of wording to the next, to find which of two clauses prevails.
 import ./priority { Wording }
+import ./routing { Routes }
 
 // All the wording of a contract that has `clause_count` clauses.
 pub data Ranking { clause_count: Size, wordings: List<Wording> }
@@ -66,8 +67,10 @@ spec fn Search.is_sound(self, ranking: Ranking, starts: [Int]) -> Bool {
 }
 
 // Returns, for each clause, a shortest chain down to it from any of the starts.
-pub fn Ranking.descend(self, starts: [Int]) -> List<Chain?> {
+pub fn Ranking.descend(self, starts: [Int], edit routes: Routes) -> List<Chain?> {
+  proved require routes.are_of(self)
   proved require every start in starts { 0 <= start < @clause_count }
+  claim routes.are_of(self)
   claim @is_closed(result) and @all_lead(result, starts)
   claim every start in starts { result[start] is not none }
 
@@ -91,41 +94,51 @@ pub fn Ranking.descend(self, starts: [Int]) -> List<Chain?> {
       }
     }
 
-    search.visit(self, starts, copy search.queue[done])
+    search.visit(self, starts, copy search.queue[done], edit routes)
     done += 1
   }
 
   search.chains
 }
 
-fn Search.visit(edit self, ranking: Ranking, starts: [Int], upper: Int) {
-  proved require @is_sound(ranking, starts) and @queue.has(upper)
-  claim @is_sound(ranking, starts) and (old @queue).is_prefix_of(@queue)
+fn Search.visit(edit self, ranking: Ranking, starts: [Int], upper: Int, edit routes: Routes) {
+  proved require @is_sound(ranking, starts) and @queue.has(upper) and routes.are_of(ranking)
+  claim @is_sound(ranking, starts) and (old @queue).is_prefix_of(@queue) and routes.are_of(ranking)
   claim every index, wording in ranking.wordings {
     @is_used[index] == (old @is_used[index] or wording.puts_above(upper))
   }
 
-  for index, wording in ranking.wordings {
+  leading = routes.wordings_from(ranking, upper)
+  for done, index in leading {
     invariant every other in 0..@is_used.size {
-      @is_used[other]
-        == (old @is_used[other] or (other < index and ranking.wordings[other].puts_above(upper)))
+      @is_used[other] == (old @is_used[other] or leading[..done].has(other))
     }
 
-    if not @is_used[index] and wording.puts_above(upper) { @follow(ranking, starts, index, upper) }
+    if not @is_used[index] {
+      @follow(ranking, starts, index, upper, routes.clauses_below(ranking, index))
+    }
   }
 }
 
-fn Search.follow(edit self, ranking: Ranking, starts: [Int], wording: Int, upper: Int) {
+fn Search.follow(
+  edit self,
+  ranking: Ranking,
+  starts: [Int],
+  wording: Int,
+  upper: Int,
+  lowers: [Int],
+) {
   proved require @is_sound(ranking, starts) and @queue.has(upper)
   proved require 0 <= wording < @is_used.size and ranking.wordings[wording].puts_above(upper)
+  proved require routing.are_below(ranking, wording, lowers)
   claim @is_sound(ranking, starts) and (old @queue).is_prefix_of(@queue)
   claim @is_used == (old @is_used).with_item_at(wording, true)
 
   so_far = copy (@chains[upper] else panic("a clause is queued with its chain"))
-  for lower in 0..ranking.clause_count {
+  for lower in lowers {
     invariant @is_sound(ranking, starts) and (old @queue).is_prefix_of(@queue)
 
-    if @chains[lower] is none and ranking.wordings[wording].puts_below(lower) {
+    if @chains[lower] is none {
       @chains[lower] = so_far + [Step { wording, upper, lower }]
       @queue.push(lower)
     }
@@ -155,7 +168,8 @@ pub fn Ranking.chain(self, upper: Int, lower: Int) -> Chain? {
   claim if result is some(chain) { @leads(chain, upper, lower) }
   claim (result is not none) == @outranks(upper, lower)
 
-  chains = @descend([upper])
+  var routes = Routes()
+  chains = @descend([upper], edit routes)
   prove every steps: Chain {
     if @leads(steps, upper, lower) { chains[lower] is not none }
   } by {

@@ -1,6 +1,7 @@
 // Finds the priorities that contradict each other.
 import ./chains { Chain, Ranking, Step, stays_within, top_of }
 import ./priority { Span, Wording }
+import ./routing { Routes }
 
 pub fn claims_everything(wording: Wording) -> Bool {
   wording.is_blanket and wording.force == :overrides
@@ -94,16 +95,17 @@ pub proof fn closes_circle(ranking: Ranking, down: Chain, up: Chain, top: Int, e
 pub spec fn fit_in_a_list(one: Chain, other: Chain) -> Bool { one.size + other.size <= 1 << 48 }
 
 // Returns a shortest circle that ends with this wording.
-fn circle_through(ranking: Ranking, index: Int) -> Chain? {
-  proved require 0 <= index < ranking.wordings.size
+fn circle_through(ranking: Ranking, index: Int, edit routes: Routes) -> Chain? {
+  proved require 0 <= index < ranking.wordings.size and routes.are_of(ranking)
+  claim routes.are_of(ranking)
   claim if result is some(circle) { is_circle(ranking, circle) and uses(circle, index) }
   claim if result is none { not is_circular(ranking, index) }
 
   wording = ranking.wordings[index]
   if wording.force == :mentions { return none }
 
-  starts = clauses_below(ranking, wording)
-  chains = ranking.descend(starts)
+  starts = routes.clauses_below(ranking, index)
+  chains = ranking.descend(starts, edit routes)
   var shortest: Chain? = none
   for upper, found in chains {
     invariant every earlier in 0..upper {
@@ -135,19 +137,6 @@ fn circle_through(ranking: Ranking, index: Int) -> Chain? {
   shortest
 }
 
-fn clauses_below(ranking: Ranking, wording: Wording) -> List<Int> {
-  claim every clause: Int {
-    result.has(clause) == (0 <= clause < ranking.clause_count and wording.puts_below(clause))
-  }
-
-  var clauses = List<Int>()
-  for clause in 0..ranking.clause_count {
-    if wording.puts_below(clause) { clauses.push(clause) }
-  }
-
-  clauses
-}
-
 fn uses(steps: [Step], wording: Int) -> Bool { steps.any(step => step.wording == wording) }
 
 // A contract can have more circles than anyone could read, so this returns just enough to show all
@@ -156,11 +145,11 @@ pub fn circles(ranking: Ranking) -> List<Chain> {
   claim every circle in result { is_circle(ranking, circle) }
   claim every index in 0..ranking.wordings.size { is_shown(ranking, result, index) }
 
-  var found = List<Chain>()
+  var found = List<Chain>(), routes = Routes()
   for index, wording in ranking.wordings {
     if ranking.wordings.any(other => are_rivals(wording, other)) { continue }
     if found.any(circle => uses(circle, index)) { continue }
-    if circle_through(ranking, index) is some(circle) { found.push(circle) }
+    if circle_through(ranking, index, edit routes) is some(circle) { found.push(circle) }
   }
 
   found

@@ -1,6 +1,7 @@
 // Ranks every clause against one, in two searches and not two for each clause.
 import ./chains { Chain, Ranking, Step, stays_within }
 import ./priority { Wording, opposite }
+import ./routing { Routes }
 
 pub type Standing = prevails | yields | conflict | unranked
 
@@ -48,7 +49,8 @@ fn outranked(ranking: Ranking, upper: Int) -> List<Bool> {
   claim result.size == ranking.clause_count
   claim every lower, is_below in result { is_below == ranking.outranks(upper, lower) }
 
-  found = ranking.descend([upper])
+  var routes = Routes()
+  found = ranking.descend([upper], edit routes)
   prove every lower in 0..found.size {
     every steps: Chain {
       if ranking.leads(steps, upper, lower) { found[lower] is not none }
