@@ -191,7 +191,8 @@ test "a number before \"is subject to\" is the subject, or else the reading is o
   // After "clause 2.3 or", the number is in a list with a clause that isn't the subject.
   is_guess = not reading.subjects.has(label)
     or picked(lead_ups, lead_up).ends_with(" or")
-    or picked(lead_ups, lead_up) == "Nothing in"
+    or (picked(lead_ups, lead_up) == "Nothing in"
+      and picked(priorities, priority) != "notwithstanding")
     or picked(priorities, priority) == "not subject to"
   expect reading.force != :mentions and reading.targets == ["2.1"]
   expect Review(read).unsure.any(it => it.link == link) == is_guess
