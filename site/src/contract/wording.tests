@@ -248,6 +248,13 @@ test "a denial of something else leaves a priority as it is" {
     "No refund is due and the Fees are",
     "Fees paid no later than May are",
     "Order No. 5 is",
+    "It shall not be assigned or transferred,",
+    "No refund shall be granted,",
+    "This Agreement may be terminated,",
+    "This Agreement shall, on notice,",
+    "No party has any right and all rights are",
+    "The Fees whether paid or not are",
+    "All sums, whether or not invoiced, are",
   )
   expect said("{opening} {each("subject to", "except as provided in")} clause 2.1.")
     == "3.1 yields to 2.1"
@@ -432,4 +439,23 @@ test "any kind of part of another document is a mention of that, and nothing mor
     expect (document, said("Subject to {part} {document}, pay."))
       == (document, "3.1 mentions another document")
   }
+}
+
+test "the words that follow a reference aren't taken into it" {
+  (reference, reach) = each(
+    ("clause 2.1 above,", "over 2.1"),
+    ("clauses 2.1 and 2.2 (the caps),", "over 2.1 2.2"),
+    ("anything to the contrary", over_all),
+    ("any other provision, express or implied,", over_all),
+  )
+  for rest in ["2.3 units are free", "2 copies are due", "within thirty days it shall pay"] {
+    expect (rest, ranked("Despite {reference} {rest}.")) == (rest, "{reach}")
+  }
+
+  for rest in ["in the event of loss", "on termination"] {
+    expect ranked("Despite any other provision, express or implied, {rest} it shall pay.")
+      == over_all
+  }
+
+  expect ranked("IT IS FREE DESPITE SECTION 2.1 TO ACT.") == "over 2.1"
 }

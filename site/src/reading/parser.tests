@@ -103,6 +103,11 @@ test "a clause that lists the exhibits doesn't begin them" {
     == "1 2 2.1"
 }
 
+test "a schedule may carry on the contract's numbers, and a heading may begin with a verb" {
+  expect labels("1. Pay.\nSchedule 1\n2. Fees.") == "1 Schedule 1 Schedule 1 para 2"
+  expect labels("1. Pay.\nSection 2. DO NOT CALL") == "1 2"
+}
+
 test "a short sentence that names an exhibit is no heading" {
   expect paragraphs("1. Except as in Exhibit A. Pay.") == ["1: Except as in Exhibit A. Pay."]
 }
