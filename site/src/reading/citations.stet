@@ -106,13 +106,22 @@ fn after_lead_in(here: Here, sentence: Sentence, at: Int) -> Int {
 
 fn after_linking(here: Here, sentence: Sentence, at: Int) -> Int? {
   if here.is_first_edition { return none }
-  if sentence.at(at) == "within" and sentence.kind_at(at + 1) != :number { return at + 1 }
+  if sentence.at(at) == "within" and names_place(sentence, at + 1) { return at + 1 }
 
   end = try sentence.after_any(at, linking_lead_ins)
-  goes_on = lead_ins.has(sentence.at(end))
-    or linking_lead_ins.any(it => sentence.after(end, it) is not none)
-    or sentence.at(end) is "within" | "herein"
-  if goes_on and sentence.at(end + 1) != "no" { end } else { none }
+  goes_on = sentence.after_any(
+    end,
+    linking_lead_ins + ["contained", "set", "to the contrary", "herein"],
+  ) is not none or (sentence.at(end) is "in" | "within" | "of" and names_place(sentence, end + 1))
+  if goes_on { end } else { none }
+}
+
+// Whether a document or a part of one is named here, and not "the event of…" or "thirty days".
+fn names_place(sentence: Sentence, at: Int) -> Bool {
+  name = sentence.skip(at, ["the", "any", "other"])
+  sentence.at(name) is "this" | "these" | "provision"
+    or numbers.takes_number(sentence.at(name))
+    or sentence.is_capitalized(name)
 }
 
 // Reads the "Order Form or this Agreement" of "anything in any Order Form or this Agreement".
@@ -207,6 +216,10 @@ pub fn starts_at(here: Here, sentence: Sentence, at: Int) -> Bool {
 }
 
 fn read_list(here: Here, sentence: Sentence, at: Int, role: Role, within: [Text]?) -> Citation? {
+  // In "despite anything to the contrary clause 4 applies", the clause begins a new statement.
+  is_after_sweep = sentence.at(at - 1) == "contrary" and sentence.at(at) is not "herein" | "hereof"
+  if is_after_sweep and role == :object and not here.is_first_edition { return none }
+
   run = try read_run(here, sentence, at, role != :mention, within)
   end = list_ends.early_end(here, sentence, run.joints, run.end, role) else return run
   read_run(here, sentence.before(end), at, role != :mention, within)

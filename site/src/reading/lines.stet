@@ -1,6 +1,5 @@
 // What a line of pasted text looks like. Text from a PDF has a break at the end of every printed
 // line, so a line may start with a number and still be the middle of a sentence.
-import ./list_ends
 import ./markers { Marker }
 import ./numbers
 import ./outline { Extent }
@@ -121,13 +120,15 @@ fn names_lettered_part(words: [Str]) -> Bool {
   false
 }
 
+const singular_verbs: List<Text> = ["shall", "will", "is", "does", "applies", "prevails", "overrides", "takes"]
+
 // Whether the words that follow a clause's number say something about it, as in "SECTION 9 SHALL
 // NOT APPLY" and "Clause 9 (Fees) is void".
 pub fn is_predicate(rest: Str) -> Bool {
   var words = rest
   while words.starts_with("(") and words.cut(')').1 is some(after) { words = after.trim_start() }
   first = words.cut(' ').0
-  list_ends.verbs.has(first.lower_ascii())
+  singular_verbs.has(first.lower_ascii())
     and (first == first.lower_ascii() or first == first.upper_ascii())
 }
 

@@ -113,7 +113,10 @@ fn Parser.begin(edit self, marked: Marked, context: Context) -> Bool {
 
 // A clause may list the schedules by their titles, and then the contract's own numbers carry on.
 fn Parser.only_lists_schedule(self, context: Context) -> Bool {
-  @open[0].kind is not :schedule and numbers.comes_next(@current_parts(), context.next_parts)
+  is_introduced = @outline.words_of(@innermost()).has(':')
+  is_introduced
+    and @open[0].kind is not :schedule
+    and numbers.comes_next(@current_parts(), context.next_parts)
 }
 
 fn Parser.takes_decimal(self, parts: [Int], form: Form, rest: Str, context: Context) -> Bool {

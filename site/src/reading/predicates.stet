@@ -16,6 +16,8 @@ const linking_verbs: List<Text> = [
   "takes effect",
 ]
 
+const standing_verbs: List<Text> = ["apply", "applies", "survive", "survives"]
+
 const denials: List<Text> = [
   "not", "never", "cannot", "neither", "' t", "’ t", "no longer", "in no way", "in no event",
 ]
@@ -25,9 +27,9 @@ const adverbs: List<Text> = [
   "in all cases", "in each case", "in all respects", "in any way", "in any event",
 ]
 
-const verb_words: List<Text> = auxiliaries + linking_verbs + denials + adverbs + [
+const verb_words: List<Text> = auxiliaries + linking_verbs + standing_verbs + denials + adverbs + [
   "must", "may", "can", "doesn", "won", "deemed", "deemed to", "read", "construed", "interpreted",
-  "continue to", "continues to", "survive", "survives", "otherwise", "itself",
+  "continue to", "continues to", "otherwise", "itself",
 ]
 
 // Skips an adverb, or a few words between commas or brackets that cite nothing.
@@ -60,12 +62,20 @@ pub fn verb_start(sentence: Sentence, cue: Int) -> Int {
 
 // Steps back over another verb, as in "be reduced or limited by", or over words between commas.
 fn before_interruption(sentence: Sentence, at: Int) -> Int? {
-  match (sentence.at(at - 2), sentence.at(at - 1)) {
-    ("to" | "by", "or" | "nor") => at - 3
-    (_, "or" | "nor") => at - 2
-    (word, ",") if word.ends_with("ed") => at - 2
-    else => sentence.before_commas(at)
+  if sentence.at(at - 1) is not "or" | "nor" { return sentence.before_commas(at) }
+
+  var start = if sentence.at(at - 2) is "to" | "by" { at - 3 } else { at - 2 }
+  while sentence.at(start - 1) == "," and sentence.at(start - 2).ends_with("ed") { start -= 2 }
+  start
+}
+
+// Whether the verb at `verb` is whole by the end of the cue. "Shall, on notice, subject to" isn't.
+pub fn is_complete(sentence: Sentence, verb: Int, cue: Cue) -> Bool {
+  for at in verb..cue.end {
+    if cues.is_verb(sentence, at) or sentence.after_any(at, linking_verbs + standing_verbs) is not none { return true }
   }
+
+  false
 }
 
 // Returns the cue as the sentence means it, which may be to deny it.
@@ -80,16 +90,18 @@ fn denial_of(sentence: Sentence, cue: Cue) -> Int? {
   is_linked = is_adjective and sentence.find_any(start, cue.from, linking_verbs) is not none
   if not is_linked and not cues.is_verb(sentence, cue.from) { return none }
 
-  sentence.find_any(start, cue.from, denials) else denied_subject(sentence, start)
+  // "Whether paid or not" denies nothing.
+  from = if sentence.at(start - 1) == "or" and sentence.at(start) == "not" { start + 1 } else { start }
+  sentence.find_any(from, cue.from, denials) else denied_subject(sentence, start)
 }
 
 const denying_subjects: List<Text> = ["no", "none", "nothing", "neither", "in no", "under no"]
-const breaks: List<Text> = ["", ",", ";", ":", "but", "that", "which", "if", "unless", "where"]
+const breaks: List<Text> = ["", ",", ";", ":", "and", "but", "that", "which", "if", "unless", "where"]
 
 // Finds the "no" of "no claim is…", or of "in no event shall a claim be…".
 fn denied_subject(sentence: Sentence, verb: Int) -> Int? {
   for at in reverse 0..verb {
-    is_first = breaks.has(sentence.at(at - 1)) or sentence.at(at - 1) == "and"
+    is_first = breaks.has(sentence.at(at - 1))
     if is_first and sentence.after_any(at, denying_subjects) is not none { return at }
     if breaks.has(sentence.at(at)) { return none }
     if begins_verb(sentence, at) and sentence.at(at - 3) is not "in" | "under" { return none }

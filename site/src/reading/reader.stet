@@ -208,8 +208,10 @@ fn Reader.statement(self, at: Int) -> Found? {
 // Finds the words of priority that the verb at `verb` leads up to.
 fn Reader.cue_after_verb(self, verb: Int) -> Int? {
   for at in verb..verb + predicates.most_verb_tokens {
-    if @cue_at(at) is none { continue }
-    return if predicates.verb_start(@sentence, at) == verb { some(at) } else { none }
+    cue = @cue_at(at) else continue
+    is_its_own =
+      predicates.verb_start(@sentence, at) == verb and predicates.is_complete(@sentence, verb, cue)
+    return if is_its_own { some(at) } else { none }
   }
 
   none
