@@ -65,6 +65,7 @@ test "a reading that's a guess says so" {
   expect readings("Without prejudice to clause 3, pay.") == ["2.2 mentions 3 (saving)"]
   expect readings("The indemnity is not subject to clause 3.") == ["2.2 overrides 3 (negated)"]
   expect readings("Clause 1 does not override clause 3.") == ["1 mentions 3 (negated)"]
+  expect readings("Clause 1 does not limit clause 3.") == ["1 mentions 3 (saving)"]
   expect readings("The Order Form prevails over clause 3.") == ["2.2 overrides 3 (unnamed)"]
   expect readings("Notwithstanding the foregoing, pay.") == ["2.2 overrides 2.1 (foregoing)"]
   expect readings("You must pay. Notwithstanding the foregoing, don't.") == []
