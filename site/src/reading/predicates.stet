@@ -71,6 +71,8 @@ fn before_interruption(sentence: Sentence, at: Int) -> Int? {
 
 // Whether the verb at `verb` is whole by the end of the cue. "Shall, on notice, subject to" isn't.
 pub fn is_complete(sentence: Sentence, verb: Int, cue: Cue) -> Bool {
+  if cue.doubt == :saving { return true }
+
   for at in verb..cue.end {
     if cues.is_verb(sentence, at) or sentence.after_any(at, linking_verbs + standing_verbs) is not none { return true }
   }
