@@ -1,6 +1,6 @@
 // The names by which a contract calls itself, such as "this Agreement" and "this DPA".
-import ./citations
 import ./cues
+import ./general_words { is_set_word }
 import ./labels { Here }
 import ./numbers
 import ./sentences { Sentence }
@@ -50,7 +50,7 @@ fn is_in_name(sentence: Sentence, at: Int, is_shouted: Bool) -> Bool {
   if not is_shouted { return sentence.is_capitalized(at) }
 
   word = sentence.at(at)
-  is_taken = citations.is_set_word(sentence, at)
+  is_taken = is_set_word(sentence, at)
     or cues.limiting.has(word)
     or cues.is_verb(sentence, at)
     or cues.read(sentence, at) is not none
@@ -102,7 +102,7 @@ fn names_statute(sentence: Sentence, from: Int) -> Bool {
     word = sentence.at(at)
     is_named = sentence.is_capitalized(at)
       and word is not "this" | "these"
-      and not citations.is_set_word(sentence, at)
+      and not is_set_word(sentence, at)
       and not numbers.takes_number(word)
     is_year = word.size == 4 and word.parse_digits(10) is not none
     if not is_named and not is_year { return false }
