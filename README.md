@@ -12,11 +12,13 @@ The page opens on an invented contract. **Paste a contract** replaces that with 
 
 - **Follow.** Click a clause's number to see what prevails over it, what yields to it and what only mentions it. The margin ranks the other clauses against it, and a click there shows why.
 - **Compare.** Choose two clauses to see the chain of wording that ranks them, and any subclauses that rank differently. Two subclauses that aren't listed rank as the closest entry that includes them does, or else as the two clauses do. None are listed if one of the two clauses is part of the other.
-- **Review** lists conflicts, circular priorities, references to nothing, and readings that the page is unsure of. It downloads as a memo.
+- **Review** lists conflicts, circular priorities, references to nothing, and readings that the page is unsure of. Those download as a memo. It also lists any correction that no longer applies.
 - **All links** draws every priority across the contract, and lists every reference.
 - **Correct** a reading by clicking its marked words. If the page missed one, use *Add a link* at the foot of Follow.
 
-One contract and its corrections are saved in the browser. A correction stays with the words that it was made for, until their sentence or their clause's number is edited. A sentence that's repeated word for word under the same number shares one correction, and a link that's added to it rests on the first. A correction that was saved by the page's first edition is dropped if its words are now part of a longer reference, and becomes an added link if the page no longer reads them as a reference. Undo takes back corrections and changes of text, until the page is reloaded or another tab makes a change.
+One contract and its corrections are saved in the browser. A correction stays with the words that it was made for, until their sentence or their clause's number is edited. A sentence that's repeated word for word under the same number shares one correction, and a link that's added to it rests on the first. A confirmation also goes if an edit changes what its words mean, as a new clause in a range does. A reading that you changed keeps just the clauses that you gave it.
+
+If another tab changed a correction's sentence, or the page now reads more or fewer of its words, it's listed in Review until you dismiss it or next change the text. One that was saved by the page's first edition becomes an added link if the page no longer reads its words as a reference. Undo takes back corrections and changes of text, until the page is reloaded or another tab makes a change. The text form asks before Escape or a reload discards an edit, and before it replaces text that another tab has changed.
 
 ## The rules that it keeps
 1. A reference to a clause includes its subclauses, unless they're expressly excepted.
@@ -30,17 +32,21 @@ Where the brief is silent, these were decided:
 - Two claims to override everything don't conflict if one excepts the other, as "but subject to clause 4" does, or if one clause is part of the other.
 - A priority that names clauses but ranks no two, such as "subject to clause 5" or "clause 5 is subject to this clause" in clause 5, is listed with the references to nothing.
 - "Without prejudice to" and "without limiting" are read as mentions, and are listed as readings to check.
+- What's said not to be subject to a clause overrides it, and what's said not to override a clause only mentions it. Both are readings to check.
+- A clause that's named in roundabout words inside an exception's brackets, as in "(other than in respect of clause 2.1)", is wholly excepted, and that's a reading to check.
+- "Clause [●]", and Word's "clause Error! Reference source not found", are references to nothing.
 - "This" and a capitalized name, such as "this Amendment" or "this DPA", means the whole contract, unless it's a word for a part of one, such as Section or Schedule. Where a sentence is all in capitals, the name needs a word such as AGREEMENT, or has to follow IN or OF.
 - A section of another document, such as a statute, is a mention, and isn't a reference to nothing.
 - A list or a range means the same whether "clause" is written once or before each number. So "section 2 and section 3 of the Act" are both the Act's, which is listed as a reading to check if it would have ranked something. The first stays this contract's if the words differ, as in "clause 2 and section 3 of the Act", or if only it has a dot, as in "Section 2.1 and Section 365 of the Code". So does the 2.1 of "Section 2.1 and Section 3 of Exhibit A", if the exhibit has no 2.1.
 - A list stops short of a clause that begins a new statement, as in "subject to clause 2.1 and clause 2.2 applies to refunds". A last "clause" that has only a comma before it, and more words after it, is taken to begin one too.
-- Any clause in a list may have its own bracketed exception, in which "thereof" means that clause. What's excepted is left out of the whole reference, even if another part of the list names it. A list ends at brackets that say more than that about a clause, such as "(except as provided in clause 2.3)", and is then a reading to check if it seems to go on.
+- Any clause in a list may have its own bracketed exception, in which "thereof" means that clause. What's excepted is left out of the whole reference, even if another part of the list names it. A list ends at brackets that say more than that about a clause, such as "(except as provided in clause 2.3)", or at words such as "and, for fraud,". It's then a reading to check if it seems to go on.
 
 ## What's proved
 The proofs begin with the clauses and references that were found in the text, and your corrections. They end with the answers that the page is given to draw. A clause's subclauses are the more deeply nested clauses that follow it. site/src/contract/promises.stet has the main rules in one place.
 
 **Links**
 - Every reference that was found is a link, just once. It has your reading if one is saved for its words, and otherwise the page's. A link that you added is there if its sentence is found, and there are no others.
+- Each correction is either on a link or among those that no longer apply, and never both.
 - Saving or taking back one correction changes no other, and adding a link replaces none.
 
 **Ranking**
@@ -55,21 +61,32 @@ The proofs begin with the clauses and references that were found in the text, an
 - Each circle on the list is real. Every reading that takes part in any circle is in a listed circle or in that conflict.
 - Every number in a reading that no clause has is listed, and no other number is called missing. The only other references to nothing are the priorities that name clauses but rank no two.
 - There's something to settle whenever two clauses conflict or a number is missing.
-- Every reading that the page doubted as it read the sentence is listed, until you confirm or correct it.
+- Every reading that the page doubted as it read the sentence is listed, until you confirm or correct it. So is one that takes one number to mean two clauses.
+- The list counts as clear only if it has no conflict, circle, reference to nothing or doubted reading.
 
 These are about calls that finish. It isn't proved that the page never panics or hangs. That a chosen clause is in the contract, and that two being compared are different, is checked on every call.
 
 ## What's only tested
-- **Dividing the text into clauses, nesting them, finding references, and reading them.** That goes by set English phrases, so it will miss or misread some wording. "Unranked" means only that no chain was found among the readings. It isn't legal advice. Lists, ranges and exceptions are generated in each style, and so are pairs of claims to override everything.
+- **Dividing the text into clauses, nesting them, finding references, and reading them.** That goes by set English phrases, so it will miss or misread some wording. "Unranked" means only that no chain was found among the readings. It isn't legal advice. Lists, ranges and exceptions are generated in each style, and so are pairs of claims to override everything, and a PDF's layouts. Sets of verbs, denials, asides and ways to cite a clause are tried in combination.
 - The way from text to answers as a whole. Small contracts are written a sentence at a time, with lists, ranges, exceptions, blankets and missing clauses, while links are corrected, added and taken back. After each action, the links, verdicts, margin, differences, Follow, review list and memo's quotations are compared with a slow model. Numbers that are used twice, and schedules, are only in tests written by hand.
 - Which words a correction is saved for, and finding them again after an edit. The first edition saved a correction by counting the references in its sentence, so the reader can still read as that edition did, and a checksum from that release tests that it does.
 - That quotations are exact. Each is a slice of the pasted text, in which only unusual spaces and Markdown's marks at the start of a line have been made plain. The memo and All links also close up line breaks and runs of spaces.
-- That a chain is a shortest one, that Follow leaves no priority out, that Compare lists no difference needlessly, and that a reference to a number that's used twice is a reading to check.
-- Everything that's drawn, saved or downloaded, including undo and two tabs that save at once.
+- That a chain is a shortest one, that Follow leaves no priority out, that Compare lists no difference needlessly, and that a sound contract gets "Nothing to settle".
+- Everything that's drawn, saved or downloaded, including undo and two tabs that save at once. The question before a reload has no test.
 
-The words can't always settle which clause yields. "The Supplier's obligations under clause 1.1 are subject to clause 2.1" is read as being about the clause that it's in, though it may be about 1.1. So whenever a clause's number comes directly before "is", "are" or "shall be" and words of priority, and the page takes a different clause as the one that yields or overrides, that's listed among the readings to check.
+The words can't always settle which clause yields. "The Supplier's obligations under clause 1.1 are subject to clause 2.1" is read as being about the clause that it's in, though it may be about 1.1. So whenever a clause's number has a verb such as "is" or "shall" straight after it, words of priority follow before any semicolon, and the page takes a different clause as the one that yields or overrides, that's listed among the readings to check.
 
-It doesn't read text before the first clause, lists of documents in order of precedence, defined terms, or an "(a)" in the middle of a line. By hand, a generated contract of 1,500 clauses took about a second to read.
+It doesn't read text before the first clause, lists of documents in order of precedence, defined terms, or an "(a)" in the middle of a line. By hand, a generated contract of 1,500 clauses, nearly all with a priority, took about four seconds to paste and review in the test browser.
+
+These are known to be missed or misread with no doubt shown, and have to be corrected by hand:
+- A list that's set out after "subject to:", or is divided by semicolons.
+- "The latter prevails", "unless clause 2 provides otherwise", "subject as provided in", "neither clause 1 nor clause 2 shall apply", "(exclusive of clause 2.1)" and "the other provisions of this clause".
+- "Nothing in this Agreement" with seven or more words before its "limit", which is missed, or with an unrelated "excluding" soon after it, which is taken to override.
+- A schedule's Parts, a number such as "2.1a", and a word that's hyphenated across lines.
+- "Clause 2 of the Lease" and "Section 2 in the Order Form" are taken as this contract's. "Section 2 of the Master Services Agreement" is taken as another's.
+- Words that follow a list's last item may be taken as that item's, unless a blank line comes between.
+
+Sections that are numbered afresh in each Article aren't nested under it, and Roman numerals need the word "Article" or "Section".
 
 ## The code
 | In site/src | What it has |
