@@ -120,7 +120,9 @@ fn names_lettered_part(words: [Str]) -> Bool {
   false
 }
 
-const singular_verbs: List<Text> = ["shall", "will", "is", "does", "applies", "prevails", "overrides", "takes"]
+const singular_verbs: List<Text> = [
+  "shall", "will", "is", "does", "applies", "prevails", "overrides", "takes",
+]
 
 // Whether the words that follow a clause's number say something about it, as in "SECTION 9 SHALL
 // NOT APPLY" and "Clause 9 (Fees) is void".

@@ -77,7 +77,10 @@ pub fn is_in_another_document(here: Here, sentence: Sentence, at: Int) -> Bool {
   var name = sentence.skip(at + 1, ["the", "that", "any", "each", "an", "a"])
   if not here.is_first_edition {
     if sentence.after_any(at, ["uk gdpr", "eu gdpr"]) is not none { return true }
-    if sentence.after_any(at, ["of", "to the"]) is not none and names_statute(sentence, name) { return true }
+    if sentence.after_any(at, ["of", "to the"]) is not none and names_statute(sentence, name) {
+      return true
+    }
+
     if sentence.after_any(at, ["of that", "of such"]) is some(next)
         and contract_words.has(sentence.at(next)) {
       return true

@@ -156,10 +156,15 @@ fn has_more(sentence: Sentence, at: Int) -> Bool {
   if sentence.at(at) is "of" | "(" or predicates.begins_verb(sentence, at) { return true }
 
   next = after_joint(sentence, at) else return false
-  if sentence.kind_at(next) is not some(:number | :item) { return numbers.takes_number(sentence.at(next)) }
+  if sentence.kind_at(next) is not some(:number | :item) {
+    return numbers.takes_number(sentence.at(next))
+  }
 
   // In "clause 4 above, 2.5 units are due", the number after the comma is no part of a list.
-  sentence.at(next - 1) != "," or after_joint(sentence, next + 1) is not none or places.has(sentence.at(next + 1)) or sentence.at(next + 1) == "("
+  sentence.at(next - 1) != ","
+    or after_joint(sentence, next + 1) is not none
+    or places.has(sentence.at(next + 1))
+    or sentence.at(next + 1) == "("
 }
 
 fn after_heading(here: Here, sentence: Sentence, at: Int) -> Int {

@@ -16,7 +16,7 @@ const linking_verbs: List<Text> = [
   "takes effect",
 ]
 
-const standing_verbs: List<Text> = ["apply", "applies", "survive", "survives"]
+const main_verbs: List<Text> = linking_verbs + ["apply", "applies", "survive", "survives"]
 
 const denials: List<Text> = [
   "not", "never", "cannot", "neither", "' t", "’ t", "no longer", "in no way", "in no event",
@@ -27,7 +27,7 @@ const adverbs: List<Text> = [
   "in all cases", "in each case", "in all respects", "in any way", "in any event",
 ]
 
-const verb_words: List<Text> = auxiliaries + linking_verbs + standing_verbs + denials + adverbs + [
+const verb_words: List<Text> = auxiliaries + main_verbs + denials + adverbs + [
   "must", "may", "can", "doesn", "won", "deemed", "deemed to", "read", "construed", "interpreted",
   "continue to", "continues to", "otherwise", "itself",
 ]
@@ -74,7 +74,7 @@ pub fn is_complete(sentence: Sentence, verb: Int, cue: Cue) -> Bool {
   if cue.doubt == :saving { return true }
 
   for at in verb..cue.end {
-    if cues.is_verb(sentence, at) or sentence.after_any(at, linking_verbs + standing_verbs) is not none { return true }
+    if cues.is_verb(sentence, at) or sentence.after_any(at, main_verbs) is not none { return true }
   }
 
   false
@@ -93,12 +93,20 @@ fn denial_of(sentence: Sentence, cue: Cue) -> Int? {
   if not is_linked and not cues.is_verb(sentence, cue.from) { return none }
 
   // "Whether paid or not" denies nothing.
-  from = if sentence.at(start - 1) == "or" and sentence.at(start) == "not" { start + 1 } else { start }
+  from = if sentence.at(start - 1) == "or" and sentence.at(start) == "not" {
+    start + 1
+  } else {
+    start
+  }
+
   sentence.find_any(from, cue.from, denials) else denied_subject(sentence, start)
 }
 
 const denying_subjects: List<Text> = ["no", "none", "nothing", "neither", "in no", "under no"]
-const breaks: List<Text> = ["", ",", ";", ":", "and", "but", "that", "which", "if", "unless", "where"]
+
+const breaks: List<Text> = [
+  "", ",", ";", ":", "and", "but", "that", "which", "if", "unless", "where",
+]
 
 // Finds the "no" of "no claim is…", or of "in no event shall a claim be…".
 fn denied_subject(sentence: Sentence, verb: Int) -> Int? {

@@ -1,7 +1,10 @@
 // Remembers where each clause and each wording leads, so that many searches work it out only once.
 import ./chains { Ranking }
 
-pub type Routes { from_clause: Map<Int, List<Int>> = Map(), from_wording: Map<Int, List<Int>> = Map() }
+pub type Routes {
+  from_clause: Map<Int, List<Int>> = Map(),
+  from_wording: Map<Int, List<Int>> = Map(),
+}
 
 pub fn Routes.new() -> Routes { Routes {} }
 
@@ -12,13 +15,15 @@ pub spec fn Routes.are_of(self, ranking: Ranking) -> Bool {
 
 pub spec fn lead_from(ranking: Ranking, upper: Int, wordings: [Int]) -> Bool {
   every index: Int {
-    wordings.has(index) == (0 <= index < ranking.wordings.size and ranking.wordings[index].puts_above(upper))
+    wordings.has(index)
+      == (0 <= index < ranking.wordings.size and ranking.wordings[index].puts_above(upper))
   }
 }
 
 pub spec fn are_below(ranking: Ranking, wording: Int, clauses: [Int]) -> Bool {
   0 <= wording < ranking.wordings.size and every clause: Int {
-    clauses.has(clause) == (0 <= clause < ranking.clause_count and ranking.wordings[wording].puts_below(clause))
+    clauses.has(clause)
+      == (0 <= clause < ranking.clause_count and ranking.wordings[wording].puts_below(clause))
   }
 }
 
