@@ -18,7 +18,7 @@ The page opens on an invented contract. **Paste a contract** replaces that with 
 
 One contract and its corrections are saved in the browser. A correction stays with the words that it was made for, until their sentence or their clause's number is edited. A sentence that's repeated word for word under the same number shares one correction, and a link that's added to it rests on the first. A confirmation also goes if an edit changes what its words mean, as a new clause in a range does. A reading that you changed keeps just the clauses that you gave it.
 
-If another tab changed a correction's sentence, or the page now reads more or fewer of its words, it's listed in Review until you dismiss it or next change the text. One that was saved by the page's first edition becomes an added link if the page no longer reads its words as a reference. Undo takes back corrections and changes of text, until the page is reloaded or another tab makes a change. The text form asks before Escape or a reload discards an edit, and before it replaces text that another tab has changed.
+If another tab changed a correction's sentence, or the page now reads more or fewer of its words, it's listed in Review until you dismiss it or next change the text. So is a correction that the page's first edition saved, though a link that was added in it still applies. Undo takes back corrections and changes of text, until the page is reloaded or another tab makes a change. The text form asks before Escape or a reload discards an edit, and before it replaces text that another tab has changed.
 
 ## The rules that it keeps
 1. A reference to a clause includes its subclauses, unless they're expressly excepted.
@@ -69,7 +69,7 @@ These are about calls that finish. It isn't proved that the page never panics or
 ## What's only tested
 - **Dividing the text into clauses, nesting them, finding references, and reading them.** That goes by set English phrases, so it will miss or misread some wording. "Unranked" means only that no chain was found among the readings. It isn't legal advice. Lists, ranges and exceptions are generated in each style, and so are pairs of claims to override everything, and a PDF's layouts. Sets of verbs, denials, asides and ways to cite a clause are tried in combination.
 - The way from text to answers as a whole. Small contracts are written a sentence at a time, with lists, ranges, exceptions, blankets and missing clauses, while links are corrected, added and taken back. After each action, the links, verdicts, margin, differences, Follow, review list and memo's quotations are compared with a slow model. Numbers that are used twice, and schedules, are only in tests written by hand.
-- Which words a correction is saved for, and finding them again after an edit. The first edition saved a correction by counting the references in its sentence, so the reader can still read as that edition did, and a checksum from that release tests that it does.
+- Which words a correction is saved for, and finding them again after an edit.
 - That quotations are exact. Each is a slice of the pasted text, in which only unusual spaces and Markdown's marks at the start of a line have been made plain. The memo and All links also close up line breaks and runs of spaces.
 - That a chain is a shortest one, that Follow leaves no priority out, that Compare lists no difference needlessly, and that a sound contract gets "Nothing to settle".
 - Everything that's drawn, saved or downloaded, including undo and two tabs that save at once. The question before a reload has no test.
@@ -93,7 +93,7 @@ Sections that are numbered afresh in each Article aren't nested under it, and Ro
 |-|-|
 | rules/ | What wording ranks, chains, standings and conflicts, with their proofs |
 | reading/ | From text to clauses, sentences, citations and references |
-| contract/ | Corrections and their upgrade, the review list, and what each tab shows, with their proofs and the slow model |
+| contract/ | Corrections, the review list, and what each tab shows, with their proofs and the slow model |
 | desk, focus, correcting, screen | The page's state |
 | views/ | The page |
 

@@ -5,7 +5,6 @@ import ./contract/contract { Contract, revised }
 import ./contract/corrections { Anchor, Draft }
 import ./contract/review { Review }
 import ./contract/sample
-import ./contract/upgrade { upgraded }
 import ./reading/references { Reading }
 
 var history = undo.History<Draft>.new(max_steps: 100)
@@ -13,7 +12,7 @@ var history = undo.History<Draft>.new(max_steps: 100)
 // Undoing past another tab's change would erase it.
 live saved = storage.slot("draft", Draft { text: sample.text }, on.outside_change: @history.clear())
 
-pub live draft = upgraded(@saved.value)
+pub live draft = @saved.value
 pub live contract = Contract(@draft)
 pub live review = Review(@contract)
 pub live is_sample = @draft.text == sample.text

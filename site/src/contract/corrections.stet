@@ -7,8 +7,8 @@ import ../reading/references { Reading }
 pub data Anchor {
   label: Text,
   sentence: Text,
-  // Tells apart the links that were added to one sentence by hand. In the page's first edition, it
-  // also counted off the references that were found there (see upgrade.stet).
+  // Tells apart the links that were added to one sentence by hand. The page's first edition also
+  // counted off a sentence's references by it, and no link has such an anchor now.
   place: Int,
   is_added: Bool = false,
   // It's none for a link that was added, which rests on the whole sentence.

@@ -43,7 +43,7 @@ pub fn read(here: Here, sentence: Sentence, at: Int) -> Citation? {
 pub fn read_object(here: Here, sentence: Sentence, at: Int, role: Role = :object) -> Citation? {
   end = after_lead_in(here, sentence, at)
   list = read_list(here, sentence, end, role, none)
-    else read_sweep(here, sentence, at, end)
+    else read_sweep(sentence, at, end)
     else try read_after_document(here, sentence, end)
   is_cut_short =
     exceptions.cuts_list_short(here, sentence, list.end) or may_go_on(here, sentence, list)
@@ -87,10 +87,10 @@ pub fn starts_at(here: Here, sentence: Sentence, at: Int) -> Bool {
 fn read_list(here: Here, sentence: Sentence, at: Int, role: Role, within: [Text]?) -> Citation? {
   // In "despite anything to the contrary clause 4 applies", the clause begins a new statement.
   is_after_sweep = sentence.at(at - 1) == "contrary" and sentence.at(at) is not "herein" | "hereof"
-  if is_after_sweep and role == :object and not here.is_first_edition { return none }
+  if is_after_sweep and role == :object { return none }
 
   run = try read_run(here, sentence, at, role != :mention, within)
-  end = list_ends.early_end(here, sentence, run.joints, run.end, role) else return run
+  end = list_ends.early_end(sentence, run.joints, run.end, role) else return run
   read_run(here, sentence.before(end), at, role != :mention, within)
 }
 
@@ -119,8 +119,8 @@ fn read_run(
 
     word = if joint.has_comma { joint.at + 1 } else { joint.at }
     start = if joint.has_word { after_lead_in(here, sentence, word + 1) } else { word }
-    may_sweep = allows_bare and joint.has_word and within is none and not here.is_first_edition
-    sweep = if may_sweep { read_last_sweep(here, sentence, word + 1, start) } else { none }
+    may_sweep = allows_bare and joint.has_word and within is none
+    sweep = if may_sweep { read_last_sweep(sentence, word + 1, start) } else { none }
     next = read_one(here, sentence, start, false, within) else sweep else return run
     is_the_rest =
       may_sweep and next.is_everything and sentence.at(word) == "or" and start > word + 2
@@ -132,12 +132,9 @@ fn read_run(
 
 // Reads more of a list that's in brackets, as in "clause 4 (and clause 5)".
 fn read_addition(here: Here, sentence: Sentence, at: Int, within: [Text]?) -> Citation? {
-  if here.is_first_edition { return none }
-
   start = try sentence.after_any(at, ["( and", "( or"])
   end = after_lead_in(here, sentence, start)
-  added =
-    read_one(here, sentence, end, true, within) else try read_sweep(here, sentence, start, end)
+  added = read_one(here, sentence, end, true, within) else try read_sweep(sentence, start, end)
   Citation { ..added, end: try sentence.after(added.end, ")") }
 }
 
@@ -167,9 +164,7 @@ fn read_one(
   within: [Text]?,
 ) -> Citation? {
   word = sentence.at(at)
-  if after_contract(here, sentence, at) is some(end) {
-    return Citation { end, is_everything: true }
-  }
+  if after_contract(sentence, at) is some(end) { return Citation { end, is_everything: true } }
 
   if word == "this" { return read_own(here, sentence, at + 1) }
   if word is "foregoing" | "above" | "preceding" and sentence.at(at - 1) == "the" {
@@ -199,7 +194,7 @@ fn read_one(
 fn narrowed(here: Here, sentence: Sentence, take whole: Citation) -> Citation {
   at = sentence.after(whole.end, ",") else whole.end
   word = sentence.at(at)
-  if here.is_first_edition or word is not "paragraph" | "para" | "section" { return whole }
+  if word is not "paragraph" | "para" | "section" { return whole }
 
   [outer] = whole.labels else return whole
   (written, end) = read_numbers(here, sentence, at + 1, word) else return whole
@@ -215,14 +210,13 @@ const most_gap_tokens = 4
 // Reads "clause [●]", or what Word leaves when a cross-reference has lost its target. The words
 // themselves stand for the label that's missing. A number in the brackets is read as that number.
 fn read_gap(here: Here, sentence: Sentence, at: Int) -> Citation? {
-  if here.is_first_edition { return none }
   if sentence.after(at + 1, "error ! reference source not found") is some(end) {
     return Citation { end, labels: ["clause Error! Reference source not found"], is_numbered: true }
   }
 
   start = try sentence.after(at + 1, "[")
   close = try sentence.find_any(start, start + most_gap_tokens, ["]"])
-  if is_in_another_document(here, sentence, close + 1) {
+  if is_in_another_document(sentence, close + 1) {
     return Citation { end: close + 1, is_numbered: true, is_outside: true }
   }
 
@@ -287,11 +281,11 @@ fn read_schedules(here: Here, sentence: Sentence, at: Int, name: Str) -> Citatio
 
     // "Annex 1 to Annex 3" is a range, but "Annex 1 to Schedule 3" isn't.
     is_repeated = is_range(joint) and numbers.schedule_word(sentence.at(next)) == name
-    if is_repeated and not here.is_first_edition { next += 1 } else if not is_plural { break }
+    if is_repeated { next += 1 } else if not is_plural { break }
   }
 
   if listed.is_empty() { return none }
-  if is_in_another_document(here, sentence, end) {
+  if is_in_another_document(sentence, end) {
     return Citation { end, is_numbered: true, is_outside: true }
   }
 
@@ -303,8 +297,8 @@ fn read_schedules(here: Here, sentence: Sentence, at: Int, name: Str) -> Citatio
 fn read_clauses(here: Here, sentence: Sentence, at: Int, word: Str, within: [Text]?) -> Citation? {
   (written, after) = try read_numbers(here, sentence, at, word)
   joints = written.filter_map(it => it.parting)
-  is_thereof = within is not none and sentence.at(after) == "thereof" and not here.is_first_edition
-  if is_in_another_document(here, sentence, after) and not is_thereof {
+  is_thereof = within is not none and sentence.at(after) == "thereof"
+  if is_in_another_document(sentence, after) and not is_thereof {
     // In "Section 2.1 and Section 365 of the Code", only the second is numbered as a statute is.
     dotted = written.find_last_where(it => it.number.has('.'))
     if dotted is some(index) and written.get(index + 1)?.parting is some(joint) {
@@ -316,10 +310,7 @@ fn read_clauses(here: Here, sentence: Sentence, at: Int, word: Str, within: [Tex
 
   // This is the "Schedule 1" of "paragraph 2 of Schedule 1", or the "9.1" of "(a) of clause 9.1".
   owner = read_owner(here, sentence, after, written[0].number.starts_with("("))
-  if owner is some(it)
-      and not here.is_first_edition
-      and not it.is_everything
-      and is_in_another_document(here, sentence, it.end) {
+  if owner is some(it) and not it.is_everything and is_in_another_document(sentence, it.end) {
     return Citation { end: it.end, is_numbered: true, is_outside: true, joints }
   }
 
@@ -376,7 +367,7 @@ fn read_owner(here: Here, sentence: Sentence, at: Int, is_item: Bool) -> Citatio
   }
 
   (written, end) = try read_numbers(here, sentence, at + if word == "this" { 3 } else { 2 }, none)
-  is_article = word == "article" and not here.is_first_edition
+  is_article = word == "article"
   Citation {
     end,
     labels: if is_item or is_article {

@@ -14,8 +14,7 @@ pub const excepting: List<Text> = [
 
 // Adds the exceptions that follow the whole of a list, with or without brackets.
 pub fn add_trailing(here: Here, sentence: Sentence, take list: Citation, role: Role) -> Citation {
-  contrary = if here.is_first_edition { none } else { sentence.after(list.end, "to the contrary") }
-  at = contrary else list.end
+  at = sentence.after(list.end, "to the contrary") else list.end
   open = sentence.at(at)
   after =
     sentence.after_any(if open is "(" | "," { at + 1 } else { at }, excepting) else return list
@@ -62,7 +61,7 @@ pub data Bracket { labels: List<Text>, end: Int }
 // Reads one that opens at `at`, and follows the clauses `within`. It's none if the brackets go on
 // to cite something else, which would be lost inside them.
 pub fn read_bracket(here: Here, sentence: Sentence, at: Int, within: [Text]) -> Bracket? {
-  if here.is_first_edition or sentence.at(at) != "(" { return none }
+  if sentence.at(at) != "(" { return none }
 
   start = try sentence.after_any(at + 1, excepting)
   close = try closing(sentence, start)

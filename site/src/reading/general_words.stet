@@ -32,7 +32,7 @@ pub fn after_lead_in(here: Here, sentence: Sentence, at: Int) -> Int {
   var end = at
   while sentence.after(end, "other than") is none {
     is_any_clause = is_bare_clause_word(sentence, end) and sentence.at(end - 1) is "other" | "any"
-    if end > at and after_linking(here, sentence, end) is some(after) {
+    if end > at and after_linking(sentence, end) is some(after) {
       end = after
     } else if lead_ins.has(sentence.at(end)) or is_any_clause {
       end += 1
@@ -44,8 +44,7 @@ pub fn after_lead_in(here: Here, sentence: Sentence, at: Int) -> Int {
   end
 }
 
-fn after_linking(here: Here, sentence: Sentence, at: Int) -> Int? {
-  if here.is_first_edition { return none }
+fn after_linking(sentence: Sentence, at: Int) -> Int? {
   if sentence.at(at) == "within" and names_place(sentence, at + 1) { return at + 1 }
 
   end = try sentence.after_any(at, linking_lead_ins)
@@ -64,14 +63,12 @@ fn names_place(sentence: Sentence, at: Int) -> Bool {
 
 // Reads the "Order Form or this Agreement" of "anything in any Order Form or this Agreement".
 pub fn read_after_document(here: Here, sentence: Sentence, at: Int) -> Citation? {
-  if here.is_first_edition or sentence.find_any(at - 2, at, ["in", "within", "of"]) is none {
-    return none
-  }
+  if sentence.find_any(at - 2, at, ["in", "within", "of"]) is none { return none }
 
   var joint = sentence.skip(at, ["a", "an"])
   while sentence.is_capitalized(joint) and sentence.at(joint) != "or" { joint += 1 }
   start = after_lead_in(here, sentence, try sentence.after(joint, "or"))
-  Citation { end: try after_contract(here, sentence, start), is_everything: true }
+  Citation { end: try after_contract(sentence, start), is_everything: true }
 }
 
 fn is_bare_clause_word(sentence: Sentence, at: Int) -> Bool {
@@ -81,7 +78,7 @@ fn is_bare_clause_word(sentence: Sentence, at: Int) -> Bool {
 // Skips the "or condition" of "any term or condition of…". In "any other provision or any cap in
 // clause 4", the lead-in that began at `from` is complete, and the "or" starts something new.
 fn after_alternative(here: Here, sentence: Sentence, from: Int, at: Int) -> Int? {
-  if here.is_first_edition or at == from or sentence.at(at) is not "or" | "and/or" { return none }
+  if at == from or sentence.at(at) is not "or" | "and/or" { return none }
 
   word = sentence.at(at + 1)
   if word.trim_suffix("s") is "term" | "condition" | "provision" { return at + 2 }
@@ -89,7 +86,7 @@ fn after_alternative(here: Here, sentence: Sentence, from: Int, at: Int) -> Int?
     return at + 2
   }
 
-  if word == "the" or not lead_ins.has(word) or read_sweep(here, sentence, from, at) is not none {
+  if word == "the" or not lead_ins.has(word) or read_sweep(sentence, from, at) is not none {
     return none
   }
 
@@ -107,7 +104,7 @@ pub fn is_set_word(sentence: Sentence, at: Int) -> Bool {
 
 // Reads "any other provision" or "anything to the contrary", unless that goes on to say where, as
 // with "in the Order Form".
-pub fn read_sweep(here: Here, sentence: Sentence, from: Int, to: Int) -> Citation? {
+pub fn read_sweep(sentence: Sentence, from: Int, to: Int) -> Citation? {
   var end = to
   while end > from
       and sentence.at(end - 1) is "the" | "any" | "all" | "each" | "either" | "and" | "liability" {
@@ -115,7 +112,7 @@ pub fn read_sweep(here: Here, sentence: Sentence, from: Int, to: Int) -> Citatio
   }
 
   if sentence.at(end - 1) is "in" | "within" | "of" | "under" | "by" | "on" { return none }
-  if says_where(sentence, end) and not here.is_first_edition { return none }
+  if says_where(sentence, end) { return none }
   words = sentence.tokens[from..end].map(token => token.text)
   is_general = words.any(word => word is "any" | "all" | "every" | "other")
   names_provisions =
@@ -139,8 +136,8 @@ fn says_where(sentence: Sentence, at: Int) -> Bool {
 }
 
 // Reads the "any other provision" that ends a list, unless the sentence goes on to say which.
-pub fn read_last_sweep(here: Here, sentence: Sentence, from: Int, to: Int) -> Citation? {
-  sweep = try read_sweep(here, sentence, from, to)
+pub fn read_last_sweep(sentence: Sentence, from: Int, to: Int) -> Citation? {
+  sweep = try read_sweep(sentence, from, to)
   if sentence.kind_at(sweep.end) == :word and sentence.at(sweep.end - 1) != "contrary" {
     return none
   }

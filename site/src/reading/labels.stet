@@ -4,13 +4,7 @@ import ./outline { Outline }
 import ./sentences { Token }
 
 // The clause whose words are being read.
-pub data Here {
-  outline: read Outline,
-  clause: Int,
-  // Reads as the page's first edition did, which is the only way to tell what its saved corrections
-  // are about. So wording that the reader has learned since then is passed over when this is set.
-  is_first_edition: Bool = false,
-}
+pub data Here { outline: read Outline, clause: Int }
 
 pub fn Here.label(self) -> Str { @outline.clauses[@clause].label }
 

@@ -1,6 +1,5 @@
 // Decides how much of a run of citations is one list. In "subject to clause 4, clause 5 applies",
 // the comma ends the list, and what follows it is the subject of a verb.
-import ./labels { Here }
 import ./sentences { Sentence }
 
 // The part that a list plays in its sentence.
@@ -27,23 +26,16 @@ pub const verbs: List<Text> = [
 ]
 
 // Returns where the list ends, if that's short of `end`.
-pub fn early_end(here: Here, sentence: Sentence, joints: [Joint], end: Int, role: Role) -> Int? {
-  last = try joints.last()
-  if role == :subject and not here.is_first_edition { return none }
+pub fn early_end(sentence: Sentence, joints: [Joint], end: Int, role: Role) -> Int? {
+  if joints.is_empty() or role == :subject { return none }
 
   var kept = joints.size
-  if verbs.has(sentence.at(end)) {
-    if not here.is_first_edition {
-      kept = joints_before_subject(sentence, joints, end, role)
-    } else if role != :mention or last.has_comma {
-      kept -= 1
-    }
-  }
+  if verbs.has(sentence.at(end)) { kept = joints_before_subject(sentence, joints, end, role) }
 
   // What follows a comma is only kept once an "and" or an "or" has come, or a pause.
   while kept > 0 and not joints[kept - 1].has_word {
     after = sentence.at(joints.get(kept)?.at else end)
-    if after is "," | "." | ")" | "" or (after is ";" | ":" and not here.is_first_edition) { break }
+    if after is "," | "." | ")" | "" | ";" | ":" { break }
     kept -= 1
   }
 

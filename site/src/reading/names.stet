@@ -1,7 +1,6 @@
 // The names by which a contract calls itself, such as "this Agreement" and "this DPA".
 import ./cues
 import ./general_words { is_set_word }
-import ./labels { Here }
 import ./numbers
 import ./sentences { Sentence }
 
@@ -10,13 +9,13 @@ pub const contract_words: List<Text> = [
 ]
 
 // Returns where the words end, if they name the whole contract.
-pub fn after_contract(here: Here, sentence: Sentence, at: Int) -> Int? {
+pub fn after_contract(sentence: Sentence, at: Int) -> Int? {
   match sentence.at(at) {
     "herein" | "hereof" => at + 1
     "agreement" | "contract" if sentence.at(at - 1) == "the" and sentence.is_capitalized(at) =>
       at + 1
     "this" | "these" if contract_words.has(sentence.at(at + 1)) => at + 2
-    "this" | "these" if not here.is_first_edition => after_name(sentence, at)
+    "this" | "these" => after_name(sentence, at)
     else => none
   }
 }
@@ -71,24 +70,21 @@ fn begins_part(sentence: Sentence, at: Int) -> Bool {
 fn is_part_word(word: Str) -> Bool { part_words.has(word) or numbers.takes_number(word) }
 
 // Whether the words that follow a number, at `at`, put it in some other document.
-pub fn is_in_another_document(here: Here, sentence: Sentence, at: Int) -> Bool {
+pub fn is_in_another_document(sentence: Sentence, at: Int) -> Bool {
   if sentence.at(at) is "gdpr" | "thereof" { return true }
+  if sentence.after_any(at, ["uk gdpr", "eu gdpr"]) is not none { return true }
 
-  var name = sentence.skip(at + 1, ["the", "that", "any", "each", "an", "a"])
-  if not here.is_first_edition {
-    if sentence.after_any(at, ["uk gdpr", "eu gdpr"]) is not none { return true }
-    if sentence.after_any(at, ["of", "to the"]) is not none and names_statute(sentence, name) {
-      return true
-    }
-
-    if sentence.after_any(at, ["of that", "of such"]) is some(next)
-        and contract_words.has(sentence.at(next)) {
-      return true
-    }
-
-    name = sentence.skip(name, ["such", "applicable", "relevant"])
+  start = sentence.skip(at + 1, ["the", "that", "any", "each", "an", "a"])
+  if sentence.after_any(at, ["of", "to the"]) is not none and names_statute(sentence, start) {
+    return true
   }
 
+  if sentence.after_any(at, ["of that", "of such"]) is some(next)
+      and contract_words.has(sentence.at(next)) {
+    return true
+  }
+
+  name = sentence.skip(start, ["such", "applicable", "relevant"])
   word = sentence.at(name)
   sentence.at(at) == "of"
     and sentence.is_capitalized(name)

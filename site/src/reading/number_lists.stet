@@ -23,13 +23,13 @@ pub data Written {
 pub fn read_numbers(here: Here, sentence: Sentence, at: Int, word: Str?) -> (List<Written>, Int)? {
   var end = after_caption(here, sentence, at + 1)
   var written: List<Written> = [Written { number: try number_at(sentence, at), joint: "", end }]
-  var is_plural = word is some(first) and names_several(here, sentence, at, first)
+  var is_plural = word is some(first) and names_several(sentence, at, first)
   loop {
     start = if word is none { end } else { after_aside(here, sentence, end) }
     if sentence.at(start) == "of" { return (written, start) }
     next = after_joint(sentence, start) else break
     joint = sentence.at(next - 1)
-    is_repeated = word is some(first) and repeats(here, first, joint, sentence.at(next))
+    is_repeated = word is some(first) and repeats(first, joint, sentence.at(next))
     position = if is_repeated { after_clause_word(sentence, next) } else { next }
     number = number_at(sentence, position) else break
     is_stray = if number.starts_with("(") {
@@ -41,7 +41,7 @@ pub fn read_numbers(here: Here, sentence: Sentence, at: Int, word: Str?) -> (Lis
 
     if is_stray { break }
     if is_repeated {
-      is_plural = names_several(here, sentence, position, sentence.at(next))
+      is_plural = names_several(sentence, position, sentence.at(next))
     }
 
     parting = if is_repeated and not is_range(joint) {
@@ -65,7 +65,6 @@ pub const places: List<Text> = ["above", "below", "hereof", "herein"]
 
 // Skips what can follow a number without ending its list, such as an exception.
 pub fn after_aside(here: Here, sentence: Sentence, at: Int) -> Int {
-  if here.is_first_edition { return at }
   place = sentence.after_any(at, places + ["thereof", "of this agreement"])
   if place is some(end) and is_range(sentence.at(end)) { return end }
   if sentence.after(at, "through to") is not none { return at + 1 }
@@ -75,13 +74,12 @@ pub fn after_aside(here: Here, sentence: Sentence, at: Int) -> Int {
 }
 
 // `at` is the number that follows the word.
-fn names_several(here: Here, sentence: Sentence, at: Int, word: Str) -> Bool {
-  word.ends_with("s") or (sentence.at(at - 2) == "§" and not here.is_first_edition)
+fn names_several(sentence: Sentence, at: Int, word: Str) -> Bool {
+  word.ends_with("s") or sentence.at(at - 2) == "§"
 }
 
 // In "clause 4 and section 5 of the Act", the change of word shows that they're separate.
-fn repeats(here: Here, first: Str, joint: Str, word: Str) -> Bool {
-  if here.is_first_edition { return false }
+fn repeats(first: Str, joint: Str, word: Str) -> Bool {
   word.trim_suffix("s") == first.trim_suffix("s")
     or (is_range(joint) and numbers.is_clause_word(word))
 }
@@ -121,9 +119,8 @@ const most_caption_tokens = 12
 // has a verb or more of the citation after it.
 pub fn after_caption(here: Here, sentence: Sentence, at: Int) -> Int {
   end = after_heading(here, sentence, at)
-  if here.is_first_edition { return end }
   further = after_remark(sentence, end) else return end
-  if has_more(sentence, further) or names.is_in_another_document(here, sentence, further) {
+  if has_more(sentence, further) or names.is_in_another_document(sentence, further) {
     further
   } else {
     end

@@ -12,15 +12,11 @@ import ./references { Doubt, Reading, Reference }
 import ./sentences { Sentence }
 import ./tiebreaks { Tiebreak }
 
-pub fn read(outline: Outline, is_first_edition: Bool = false) -> List<Reference> {
+pub fn read(outline: Outline) -> List<Reference> {
   outline.paragraphs.flat_map(paragraph => {
-    here = Here { outline, clause: paragraph.clause, is_first_edition }
-    sentences.split(outline.text, paragraph.extent).flat_map(sentence => {
-      Reader {
-        here,
-        sentence: if is_first_edition { sentence } else { sentence.plain() },
-      }.references()
-    })
+    here = Here { outline, clause: paragraph.clause }
+    sentences.split(outline.text, paragraph.extent)
+      .flat_map(sentence => { Reader { here, sentence: sentence.plain() }.references() })
   })
 }
 
@@ -94,17 +90,13 @@ fn Reader.sweeps_in(self, reference: Reference, label: Str) -> Bool {
 }
 
 fn Reader.cue_at(self, at: Int) -> Cue? {
-  if @here.is_first_edition { return cues.read(@sentence, at) }
-
   cue = cues.read(@sentence, at) else try cues.read_interrupted(@sentence, at)
   predicates.as_meant(@sentence, cue)
 }
 
 fn Reader.object_of(self, cue: Cue) -> Citation? {
   object = citations.read_object(@here, @sentence, cue.end)
-  if object is not none or @here.is_first_edition or @sentence.at(cue.end - 1) != "to" {
-    return object
-  }
+  if object is not none or @sentence.at(cue.end - 1) != "to" { return object }
 
   citations.read_object(@here, @sentence, try predicates.after_aside(@sentence, cue.end))
 }
@@ -197,7 +189,7 @@ fn Reader.statement(self, at: Int) -> Found? {
   }
 
   // With no verb, as in "clause 4 subject to clause 5", the first number isn't the subject.
-  start = if @here.is_first_edition { verb } else { try @cue_after_verb(subject.end) }
+  start = try @cue_after_verb(subject.end)
   if start == subject.end and not cues.is_verb(@sentence, start) { return none }
 
   cue = try @cue_at(start)
@@ -305,7 +297,7 @@ fn reading_of(here: Here, subject: Citation, force: Force, object: Citation) -> 
   // "Except as set out in this clause" ranks nothing. But "clause 5 is subject to this clause" was
   // meant to, so if that turns out to be clause 5 it's kept, for the review list to show.
   is_same = object.is_own and subject.labels == object.labels and not subject.is_everything
-  if is_same and (subject.is_own or here.is_first_edition) { return none }
+  if is_same and subject.is_own { return none }
 
   is_turned = subject.is_everything or (object.is_own and not subject.is_own)
   own = if is_turned { object } else { subject }

@@ -129,42 +129,6 @@ test "a reading that's made a blanket lets go of the clause that it named" {
   expect compare(tab, "1", "2") == "2 prevails over 1"
 }
 
-test "a correction that the first edition saved still applies, and can be taken back" {
-  tab = open_first_edition("Subject to clause 2.1, see clause 1 before clause 2.2.", [1])
-  expect tab.texts(css(".block .overrides.words")) == ["clause 1"]
-  open_words(tab, "clause 2.2")
-  tab.click("Yields to")
-  tab.click("Save reading")
-  tab.reload()
-  expect compare(tab, "1", "3") == "3 prevails over 1"
-  open_words(tab, "clause 1")
-  tab.click("Back to the page’s reading")
-  tab.reload()
-  expect tab.texts(css(".block .mentions.words")) == ["clause 1"]
-  expect tab.texts(css(".block .yields.words")) == ["Subject to clause 2.1", "clause 2.2"]
-}
-
-test "a first edition's correction isn't taken over by a reference that's newly found" {
-  tab = open_first_edition("Subject to any term or condition of this DPA, see clause 1.", [0])
-  expect tab.texts(css(".block .overrides.words")) == ["clause 1"]
-  expect tab.texts(css(".block .yields.words")) == ["Subject to any term or condition of this DPA"]
-}
-
-test "a first edition's correction outlasts the page's own reading of its words" {
-  tab = open_first_edition("This Amendment supersedes all other terms.", [0])
-  expect tab.texts(css(".block .words")) == ["added: 3 overrides 1"]
-  expect compare(tab, "1", "3") == "3 prevails over 1"
-}
-
-test "when two references become one range, the next keeps its correction and takes no other" {
-  sentence = "Subject to clause 2.1 to clause 2.3, see clause 1."
-  place = each(0, 1, 2)
-  tab = open_first_edition(sentence, [place])
-  expect tab.texts(css(".block .yields.words")) == ["Subject to clause 2.1 to clause 2.3"]
-  expect tab.texts(css(".block .overrides.words")).join("")
-    == if place == 2 { "clause 1" } else { "" }
-}
-
 test "a correction whose words have gone is shown, until it's dismissed" {
   tab = open_with("1. Pay.\n2. Despite clause 1, go.")
   tab.click("Correct 2 overrides 1")
@@ -179,10 +143,18 @@ test "a correction whose words have gone is shown, until it's dismissed" {
   expect tab.count(css(".stranded")) == 0
 }
 
-test "so is a first edition's, whose words are now part of a longer reference" {
-  tab = open_first_edition("Subject to clause 2.1 to clause 2.3, pay.", [1])
+test "so is each of the first edition's, and it's put on no other words" {
+  tab = open_first_edition("Subject to clause 2.1, see clause 1 before clause 2.2.", [
+    each(0, 1, 2),
+  ])
+  expect tab.texts(css(".block .yields.words")) == ["Subject to clause 2.1"]
+  expect tab.texts(css(".block .mentions.words")) == ["clause 1", "clause 2.2"]
   open_review(tab)
   expect tab.texts(css(".stranded strong")) == ["3 overrides 1"]
+  tab.click("Dismiss 3 overrides 1")
+  tab.reload()
+  open_review(tab)
+  expect tab.count(css(".stranded")) == 0
 }
 
 test "a range that was confirmed takes in a clause that's put inside it, and is to be checked again" {

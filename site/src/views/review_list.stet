@@ -60,7 +60,7 @@ view Stranded() {
     <Finding
       name="stranded"
       title="Corrections that no longer apply"
-      detail="Their words were changed, or the page now reads more or fewer of them."
+      detail="Their words were changed, or the page now reads or numbers them differently."
     >
       for i, it in desk.contract.stranded key i {
         <div class="link-card mentions">
