@@ -72,7 +72,7 @@ These are about calls that finish. It isn't proved that the page never panics or
 - Which words a correction is saved for, and finding them again after an edit.
 - That quotations are exact. Each is a slice of the pasted text, in which only unusual spaces and Markdown's marks at the start of a line have been made plain. The memo and All links also close up line breaks and runs of spaces.
 - That a chain is a shortest one, that Follow leaves no priority out, that Compare lists no difference needlessly, and that a sound contract gets "Nothing to settle".
-- Everything that's drawn, saved or downloaded, including undo and two tabs that save at once. The question before a reload has no test.
+- Everything that's drawn, saved or downloaded, including undo, two tabs that save at once, and the question before a reload.
 
 The words can't always settle which clause yields. "The Supplier's obligations under clause 1.1 are subject to clause 2.1" is read as being about the clause that it's in, though it may be about 1.1. So whenever a clause's number has a verb such as "is" or "shall" straight after it, words of priority follow before any semicolon, and the page takes a different clause as the one that yields or overrides, that's listed among the readings to check.
 

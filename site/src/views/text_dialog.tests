@@ -1,4 +1,5 @@
 import test_tabs { css, open_tab }
+import ../contract/wording { contract_with }
 import ../helpers { open_with, paste_contract }
 
 with test_tabs
@@ -42,4 +43,26 @@ test "the form asks just when closing it would lose someone's text, and a no los
   } else {
     expect tab.count(css("dialog")) == 0
   }
+}
+
+test "a reload asks first if the form has an edit, and not otherwise" {
+  tab = open_with(contract_with("Pay."))
+  tab.click("Edit text")
+  tab.reload()
+  expect tab.browser_messages() == []
+
+  tab.click("Edit text")
+  tab.type("Contract text", contract_with("Pay now."))
+  tab.reload()
+  expect tab.browser_messages() == ["Leave site?"]
+}
+
+test "a reload doesn't ask about an edit that was read, cancelled or taken back" {
+  tab = open_with("1. Pay.")
+  tab.click("Edit text")
+  tab.type("Contract text", "1. Pay now.")
+  button = each("Read it", "Cancel", "")
+  if button == "" { tab.type("Contract text", "1. Pay.") } else { tab.click(button) }
+  tab.reload()
+  expect tab.browser_messages() == []
 }
