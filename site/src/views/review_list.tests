@@ -124,3 +124,33 @@ test "a clause that's plainly the subject is no guess" {
   expect tab.texts(css(".review-top h2")) == ["Nothing to settle"]
     and tab.count(css(".doubts")) == 0
 }
+
+const outer_claim =
+  "Notwithstanding any other provision of this Agreement, the Supplier shall pay for lost data."
+
+const inner_claim =
+  "Notwithstanding any other provision of this Agreement, nobody pays for lost email."
+
+test "a clause and its own subclause conflict if each claims to override everything" {
+  tab = open_with(contract_with("{outer_claim}\n3.1.1 {inner_claim}"))
+  expect compare(tab, "3.1", "3.1.1") == "3.1 and 3.1.1 conflict"
+  expect compare(tab, "3.1", "2.1") == "3.1 prevails over 2.1"
+  expect compare(tab, "3.1.1", "2.1") == "3.1.1 prevails over 2.1"
+  open_review(tab)
+  expect tab.texts(css(".review-top h2")) == ["1 thing to settle"]
+  expect tab.texts(css(".rivals blockquote")) == [outer_claim, inner_claim]
+}
+
+test "they don't if one excepts the other, or if the subclause claims less" {
+  (outer, inner, verdict) = each(
+    (", but subject to clause 3.1.1", "any other provision", "3.1.1 prevails over 3.1"),
+    ("", "clause 3.1", "3.1.1 prevails over 3.1"),
+    ("", "any other provision, but subject to clause 3.1", "3.1 prevails over 3.1.1"),
+    ("", "any other provision (other than clause 3.1)", "Nothing ranks 3.1 against 3.1.1"),
+  )
+  first = outer_claim.replace("Agreement", "Agreement{outer}")
+  tab = open_with(contract_with("{first}\n3.1.1 Notwithstanding {inner}, nobody pays."))
+  expect compare(tab, "3.1", "3.1.1") == verdict
+  open_review(tab)
+  expect tab.texts(css(".review-top h2")) == ["Nothing to settle"]
+}
