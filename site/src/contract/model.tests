@@ -19,23 +19,40 @@ fn is_within(inner: Int, outer: Str) -> Bool { labels[inner].starts_with(outer) 
 
 fn is_named(clause: Int, names: [Text]) -> Bool { names.any(name => is_within(clause, name)) }
 
-fn is_own(reading: Reading, clause: Int) -> Bool {
+fn claims_everything(reading: Reading) -> Bool {
+  reading.is_blanket and reading.force == :overrides
+}
+
+// The subclauses that make the same claim to override everything, without excepting their clause.
+fn rival_parts(reading: Reading, all: [Reading]) -> List<Text> {
+  all.filter(other => claims_everything(reading) and claims_everything(other)).flat_map(other => {
+    other.subjects.filter(part => {
+      reading.subjects.any(own => {
+        part != own
+          and part.starts_with(own)
+          and not other.exceptions.any(it => own.starts_with(it))
+      })
+    })
+  })
+}
+
+fn is_own(reading: Reading, all: [Reading], clause: Int) -> Bool {
+  apart = reading.targets + reading.exceptions + rival_parts(reading, all)
   reading.subjects.any(subject => {
-    parts =
-      (reading.targets + reading.exceptions).filter(it => it != subject and it.starts_with(subject))
+    parts = apart.filter(it => it != subject and it.starts_with(subject))
     is_within(clause, subject) and not is_named(clause, parts)
   })
 }
 
-fn is_other(reading: Reading, clause: Int) -> Bool {
+fn is_other(reading: Reading, all: [Reading], clause: Int) -> Bool {
   (reading.is_blanket or is_named(clause, reading.targets))
     and not is_named(clause, reading.exceptions)
-    and not is_own(reading, clause)
+    and not is_own(reading, all, clause)
 }
 
-fn ranks(reading: Reading, upper: Int, lower: Int) -> Bool {
-  (reading.force == :overrides and is_own(reading, upper) and is_other(reading, lower))
-    or (reading.force == :yields and is_own(reading, lower) and is_other(reading, upper))
+fn ranks(reading: Reading, all: [Reading], upper: Int, lower: Int) -> Bool {
+  (own, other) = if reading.force == :overrides { (upper, lower) } else { (lower, upper) }
+  reading.force != :mentions and is_own(reading, all, own) and is_other(reading, all, other)
 }
 
 // The pairs that each link ranks, and the fewest steps from each clause down to each other.
@@ -43,7 +60,7 @@ data Model { readings: List<Reading>, pairs: List<List<(Int, Int)>>, steps: List
 
 fn Model.new(readings: [Reading]) -> Model {
   every_pair = List.filled_by(count * count, index => (index / count, index % count))
-  pairs = readings.map(reading => every_pair.filter(((a, b)) => ranks(reading, a, b)))
+  pairs = readings.map(reading => every_pair.filter(((a, b)) => ranks(reading, readings, a, b)))
   var steps = List.filled(count, List.filled(count, far))
   for ranked in pairs {
     for (a, b) in ranked { steps[a][b] = 1 }
@@ -130,12 +147,11 @@ fn check_verdicts(read: Contract, model: Model) {
 }
 
 fn Model.are_rivals(self, one: Int, other: Int) -> Bool {
-  [one, other].all(link => @readings[link].is_blanket and @readings[link].force == :overrides)
-    and @pairs[one].any(((a, b)) => {
-      @readings[one].subjects.has(labels[a])
-        and @readings[other].subjects.has(labels[b])
-        and @pairs[other].has((b, a))
-    })
+  [one, other].all(link => claims_everything(@readings[link])) and @pairs[one].any(((a, b)) => {
+    @readings[one].subjects.has(labels[a])
+      and @readings[other].subjects.has(labels[b])
+      and @pairs[other].has((b, a))
+  })
 }
 
 fn check_review(read: Contract, model: Model, expected: [Expected]) {

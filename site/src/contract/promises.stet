@@ -54,7 +54,8 @@ pub proof fn ranks_nothing_else(contract: Contract, step: Step) {
   }
 }
 
-// The link says that `own` overrides everything, and it neither excepts `other` nor speaks for it.
+// The link says that `own` overrides everything, and doesn't except `other`. That may be a part of
+// `own`, but not of another clause that the same words speak for.
 spec fn claims_over(contract: Contract, link: Int, own: Int, other: Int) -> Bool {
   if not (0 <= link < contract.links.size) { return false }
 
@@ -62,8 +63,13 @@ spec fn claims_over(contract: Contract, link: Int, own: Int, other: Int) -> Bool
   reading.is_blanket
     and reading.force == :overrides
     and is_subject(contract.outline.clauses, contract.spans, contract.links[link], own)
-    and not is_under(contract.outline, reading.subjects, other)
     and not is_under(contract.outline, reading.exceptions, other)
+    and own != other
+    and every subject, it in contract.outline.clauses {
+      if subject != own and contract.outline.includes(subject, other) {
+        not reading.subjects.has(it.label)
+      }
+    }
 }
 
 spec fn are_in_conflict(contract: Contract, first: Int, second: Int) -> Bool {
