@@ -29,7 +29,7 @@ Where the brief is silent, these were decided:
 - Words in a clause speak for its subclauses too, and for the whole of the clause even if they qualify only one sentence.
 - Priority carries along a chain. So a clause that one reference excepts may still be ranked by way of another, and Compare then shows both the chain and the exception.
 - The page never breaks a tie. A specific override against a blanket one is a circle, and so are two clauses that are each "subject to this Agreement".
-- Two claims to override everything don't conflict if one excepts the other, as "but subject to clause 4" does, or if one clause is part of the other.
+- Two claims to override everything don't conflict if one excepts the other, as "but subject to clause 4" does. Otherwise they do, even if one clause is part of the other, and the outer one's claim then doesn't speak for the inner.
 - A priority that names clauses but ranks no two, such as "subject to clause 5" or "clause 5 is subject to this clause" in clause 5, is listed with the references to nothing.
 - "Without prejudice to" and "without limiting" are read as mentions, and are listed as readings to check.
 - What's said not to be subject to a clause overrides it, and what's said not to override a clause only mentions it. Both are readings to check.
@@ -57,7 +57,7 @@ The proofs begin with the clauses and references that were found in the text, an
 - Follow puts a clause above or below the central one only if that link ranks them so, and never for a mention.
 
 **Review**
-- Two separate clauses that each override everything, and don't except each other, are a conflict when compared, and are listed against each other. Whatever is listed in that way does claim to override everything, and does conflict.
+- Two clauses that each override everything, and don't except each other, are a conflict when compared, and are listed against each other, even if one is part of the other. That leaves out two that the same words speak for, as in "clauses 1 and 2 override everything". Whatever is listed in that way does claim to override everything, and does conflict.
 - Each circle on the list is real. Every reading that takes part in any circle is in a listed circle or in that conflict.
 - Every number in a reading that no clause has is listed, and no other number is called missing. The only other references to nothing are the priorities that name clauses but rank no two.
 - There's something to settle whenever two clauses conflict or a number is missing.

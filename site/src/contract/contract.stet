@@ -4,6 +4,7 @@ import ../reading/parser
 import ../reading/reader
 import ../reading/references { Reading }
 import ../rules/chains { Ranking }
+import ../rules/conflicts
 import ../rules/priority { Span, Wording }
 import ./corrections { Anchor, Correction, Draft }
 import ./links { Link, Origin }
@@ -21,6 +22,9 @@ pub type Contract {
   claim @outline.has_spans(@spans)
   claim every index, link in @links {
     is_wording_of(@outline.clauses, @spans, link, @ranking.wordings[index])
+  }
+  claim every it in @ranking.wordings {
+    conflicts.are_rival_parts(it, @ranking.wordings, it.rival_parts)
   }
 
 // The wording says all that the link's reading says, and no more.
@@ -81,7 +85,7 @@ pub fn Contract.new(draft: Draft) -> Contract {
   outline = parser.parse(draft.text)
   spans = outline.spans()
   all = links.all(outline, draft, reader.read(outline))
-  wordings = all.map(link => wording_of(outline, spans, link))
+  wordings = conflicts.with_rival_parts(all.map(link => wording_of(outline, spans, link)))
   ranking = Ranking { clause_count: outline.clauses.size, wordings }
   stranded = draft.corrections.filter(it => all.all(link => link.anchor != it.anchor))
   Contract { outline, spans, links: all, ranking, stranded }

@@ -11,7 +11,31 @@ spec fn is_under(outline: Outline, labels: [Text], clause: Int) -> Bool {
   any outer, it in outline.clauses { labels.has(it.label) and outline.includes(outer, clause) }
 }
 
-// `own` is in one of the link's subjects, but not in a part of it that the link names or excepts.
+// The link says that `own` overrides everything, and makes no exception of `other`.
+spec fn claims_all(contract: Contract, link: Int, own: Int, other: Int) -> Bool {
+  if not (0 <= link < contract.links.size) { return false }
+
+  reading = contract.links[link].reading
+  reading.is_blanket
+    and reading.force == :overrides
+    and is_subject(contract.outline.clauses, contract.spans, contract.links[link], own)
+    and not is_under(contract.outline, reading.exceptions, other)
+}
+
+// The link says that a clause overrides everything, and this part of it claims the same against it.
+spec fn is_rival_part(contract: Contract, link: Int, part: Int) -> Bool {
+  0 <= link < contract.links.size
+    and contract.links[link].reading.is_blanket
+    and contract.links[link].reading.force == :overrides
+    and any whole in 0..part {
+      is_subject(contract.outline.clauses, contract.spans, contract.links[link], whole)
+        and contract.outline.includes(whole, part)
+        and any other in 0..contract.links.size { claims_all(contract, other, part, whole) }
+    }
+}
+
+// `own` is in one of the link's subjects, but not in a part of it that the link names or excepts,
+// or that's its rival.
 spec fn is_spoken_for(contract: Contract, link: Int, subject: Int, own: Int) -> Bool {
   0 <= link < contract.links.size
     and is_subject(contract.outline.clauses, contract.spans, contract.links[link], subject)
@@ -19,7 +43,9 @@ spec fn is_spoken_for(contract: Contract, link: Int, subject: Int, own: Int) -> 
     and every part, it in contract.outline.clauses {
       reading = contract.links[link].reading
       if part > subject and contract.outline.includes(part, own) {
-        not reading.targets.has(it.label) and not reading.exceptions.has(it.label)
+        not reading.targets.has(it.label)
+          and not reading.exceptions.has(it.label)
+          and not is_rival_part(contract, link, part)
       }
     }
 }
@@ -36,6 +62,10 @@ pub proof fn ranks_all_it_names(contract: Contract, link: Int, subject: Int, own
     :overrides => contract.ranking.supports(Step { wording: link, upper: own, lower: other })
     :yields => contract.ranking.supports(Step { wording: link, upper: other, lower: own })
     :mentions => true
+  }
+
+  prove every part in contract.ranking.wordings[link].rival_parts {
+    contract.spans.get(part.clause) == part and is_rival_part(contract, link, part.clause)
   }
 }
 
@@ -54,20 +84,13 @@ pub proof fn ranks_nothing_else(contract: Contract, step: Step) {
   }
 }
 
-// The link says that `own` overrides everything, and doesn't except `other`. That may be a part of
-// `own`, but not of another clause that the same words speak for.
+// `other` may be a part of `own`, but isn't in another clause that the same words speak for.
 spec fn claims_over(contract: Contract, link: Int, own: Int, other: Int) -> Bool {
-  if not (0 <= link < contract.links.size) { return false }
-
-  reading = contract.links[link].reading
-  reading.is_blanket
-    and reading.force == :overrides
-    and is_subject(contract.outline.clauses, contract.spans, contract.links[link], own)
-    and not is_under(contract.outline, reading.exceptions, other)
+  claims_all(contract, link, own, other)
     and own != other
     and every subject, it in contract.outline.clauses {
       if subject != own and contract.outline.includes(subject, other) {
-        not reading.subjects.has(it.label)
+        not contract.links[link].reading.subjects.has(it.label)
       }
     }
 }

@@ -7,6 +7,39 @@ pub fn claims_everything(wording: Wording) -> Bool {
   wording.is_blanket and wording.force == :overrides
 }
 
+// Whether `inner`, which `other` speaks for, is part of a clause that the wording speaks for, and
+// claims to override that along with everything else.
+pub fn rises_against(wording: Wording, other: Wording, inner: Span) -> Bool {
+  claims_everything(other) and wording.subjects.any(own => {
+    own.clause < inner.clause < own.end and not other.exceptions.any(span => span.has(own.clause))
+  })
+}
+
+pub spec fn are_rival_parts(wording: Wording, all: [Wording], parts: [Span]) -> Bool {
+  every inner: Span {
+    parts.has(inner)
+      == (claims_everything(wording) and any other in all {
+        other.subjects.has(inner) and rises_against(wording, other, inner)
+      })
+  }
+}
+
+fn rival_parts(wording: Wording, all: [Wording]) -> List<Span> {
+  claim are_rival_parts(wording, all, result)
+
+  if not claims_everything(wording) { return [] }
+  all.flat_map(other => other.subjects.filter(inner => rises_against(wording, other, inner)))
+}
+
+// A clause's words speak for its subclauses, which would hide a conflict with one of them.
+pub fn with_rival_parts(all: [Wording]) -> List<Wording> {
+  claim result.size == all.size
+  claim every index, it in result { it == Wording { ..all[index], rival_parts: it.rival_parts } }
+  claim every it in result { are_rival_parts(it, result, it.rival_parts) }
+
+  all.map(wording => Wording { ..wording, rival_parts: rival_parts(wording, all) })
+}
+
 // Whether each of two wordings claims to override everything, including the other's clause.
 pub fn are_rivals(one: Wording, other: Wording) -> Bool {
   claim if result { one.is_blanket and one.force == :overrides }
@@ -50,7 +83,11 @@ spec fn claims_over(wording: Wording, own: Span, other: Span) -> Bool {
     and wording.force == :overrides
     and wording.subjects.has(own)
     and own.has(own.clause)
-    and (every subject in wording.subjects { not subject.has(other.clause) })
+    and (every subject in wording.subjects {
+      if subject.has(other.clause) {
+        subject.clause < other.clause and other.has(other.clause) and wording.rival_parts.has(other)
+      }
+    })
     and every exception in wording.exceptions { not exception.has(other.clause) }
 }
 

@@ -29,8 +29,13 @@ test "an exception settles a rivalry" {
   expect ranking.compare(0, 2) is :second_prevails(_)
 }
 
-test "a clause is no rival of its own subclause" {
-  expect not are_rivals(blanket(first), blanket(part_of_first))
+test "a clause is a rival of its own subclause, unless one excepts the other" {
+  (of_whole, of_part) = (each(false, true), each(false, true))
+  wordings = with_rival_parts([
+    blanket(first, exceptions: if of_whole { [part_of_first] } else { [] }),
+    blanket(part_of_first, exceptions: if of_part { [first] } else { [] }),
+  ])
+  expect are_rivals(wordings[0], wordings[1]) == (not of_whole and not of_part)
 }
 
 test "a clause that overrides a blanket makes a circle with it" {

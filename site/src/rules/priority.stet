@@ -35,6 +35,9 @@ pub data Wording {
   // A blanket refers to the whole contract, as "notwithstanding any other provision" does.
   is_blanket: Bool = false,
   exceptions: List<Span> = [],
+  // Where it claims to override everything, the parts of its subjects that claim the same against
+  // them. They're on the other side, so it doesn't speak for them.
+  rival_parts: List<Span> = [],
 }
 
 fn covers(spans: [Span], clause: Int) -> Bool { spans.any(span => span.has(clause)) }
@@ -54,6 +57,7 @@ pub fn Wording.speaks_for(self, clause: Int) -> Bool {
     subject.has(clause)
       and not singles_out(@targets, subject, clause)
       and not singles_out(@exceptions, subject, clause)
+      and not singles_out(@rival_parts, subject, clause)
   })
 }
 
@@ -132,11 +136,12 @@ pub proof fn ignores_strangers(wording: Wording, stranger: Int, other: Int) {
   claim not wording.ranks(stranger, other) and not wording.ranks(other, stranger)
 }
 
-// Words speak for the whole of their subject, when all that they name is outside it.
+// Words speak for the whole of their subject, when all that they name or rival is outside it.
 pub proof fn speaks_for_subclauses(wording: Wording, subject: Span, part: Int) {
   require wording.subjects.has(subject) and subject.clause <= part < subject.end
   require every span in wording.targets { not subject.has(span.clause) }
   require every span in wording.exceptions { not subject.has(span.clause) }
+  require every span in wording.rival_parts { not subject.has(span.clause) }
   claim wording.speaks_for(part)
 }
 
