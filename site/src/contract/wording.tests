@@ -16,7 +16,7 @@ pub fn contract_with(words: Str) -> Text {
 }
 
 // Says which clauses prevail over 3.1, and which it prevails over.
-fn ranked(words: Str) -> Text {
+pub fn ranked(words: Str) -> Text {
   read = contract_of(contract_with(words))
   own = read.outline.find("3.1") else panic("no such clause")
   var above = List<Text>(), below = List<Text>()
@@ -33,14 +33,14 @@ fn ranked(words: Str) -> Text {
 }
 
 // Gives each reading, with a question mark if it's one to check.
-fn said(words: Str) -> Text {
+pub fn said(words: Str) -> Text {
   read = contract_of(contract_with(words))
   read.links
     .map(link => summary(link.reading) + if link.reference.doubt is none { "" } else { "?" })
     .join("; ")
 }
 
-const over_all = "over 1 1.1 2 2.1 2.2 2.3 3"
+pub const over_all = "over 1 1.1 2 2.1 2.2 2.3 3"
 
 test "a claim to override everything is seen" {
   object = each(
@@ -300,7 +300,7 @@ test "an exception that may be about something else is a reading to check" {
 }
 
 // Whether one link says that the first clause prevails over the second.
-fn is_over(read: Contract, upper: Str, lower: Str) -> Bool {
+pub fn is_over(read: Contract, upper: Str, lower: Str) -> Bool {
   (some(a), some(b)) =
     (read.outline.find(upper), read.outline.find(lower)) else panic("no such clause")
   read.ranking.wordings.any(wording => wording.ranks(a, b))
