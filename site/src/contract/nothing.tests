@@ -50,6 +50,9 @@ const limiting: List<Text> = [
   "places any limit on",
   "shall ASIDE be construed as granting a licence or as limiting",
   "shall ASIDE require the Supplier to break the law or otherwise operate to exclude",
+  "shall as a matter of law or to any degree limit",
+  "should ASIDE be seen as an attempt to limit",
+  "shall ASIDE be understood by the Supplier and the Customer to limit",
   "shall: (a) create a partnership; or (b) limit",
 ]
 
@@ -71,6 +74,8 @@ const others: List<Text> = [
   "is a waiver of the right to limit",
   "shall ASIDE be enforceable by any person who may wish to limit",
   "increases the limits of",
+  "shall ASIDE be waived and consent shall not affect",
+  "shall ASIDE be treated as confidential excluding",
   "creates a partnership, without prejudice to",
   "depends on laws that restrict",
 ]

@@ -22,7 +22,7 @@ const denials: List<Text> = [
   "not", "never", "cannot", "neither", "' t", "’ t", "no longer", "in no way", "in no event",
 ]
 
-const adverbs: List<Text> = [
+pub const adverbs: List<Text> = [
   "also", "always", "however", "therefore", "further", "hereby", "at all times", "at any time",
   "in all cases", "in each case", "in all respects", "in any way", "in any event",
 ]

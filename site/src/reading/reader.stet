@@ -5,6 +5,7 @@ import ./citations { Citation }
 import ./cues { Cue }
 import ./exceptions
 import ./labels { Here }
+import ./limiting
 import ./list_ends { Role }
 import ./outline { Outline }
 import ./predicates { auxiliaries }
@@ -231,18 +232,20 @@ fn Reader.disapplied(self, at: Int, subject: Citation, end: Int) -> Found? {
 }
 
 const negators: List<Text> = ["nothing", "no provision", "no other provision"]
-const most_words_to_verb = 7
 
 // Reads "nothing in this Agreement limits…", which overrides what it names.
 fn Reader.nothing_in(self, at: Int) -> Found? {
   start = try @sentence.after_any(at, negators)
   limited = try citations.read_object(@here, @sentence, start, role: :subject)
-  verb = try @limiting_verb(limited.end)
+  verb = try limiting.verb_after(@sentence, limited.end)
   end = @sentence.skip(verb, cues.limiting + ["or", "from"])
   cue = Cue { from: at, end: @sentence.after(start, "in") else start, force: :overrides }
+
+  // References can't overlap, so this one stops short of any that's on the way to its verb.
+  early_end = if @has_reference(limited.end, verb) { some(limited.end) } else { none }
   if citations.read_object(@here, @sentence, end) is some(saved)
       and (saved.is_numbered or saved.is_own) {
-    return @found(at, saved.end, saved, cue, limited)
+    return @found(at, early_end else saved.end, saved, cue, limited)
   }
 
   // Here "this clause" can't mean just these words, so it means the whole of the clause they're in.
@@ -253,15 +256,16 @@ fn Reader.nothing_in(self, at: Int) -> Found? {
     limited
   }
 
-  @found(at, end, @own(), cue, object)
+  @found(at, early_end else end, @own(), cue, object)
 }
 
-fn Reader.limiting_verb(self, from: Int) -> Int? {
-  for at in from..from + most_words_to_verb {
-    if cues.limiting.has(@sentence.at(at)) { return at }
+// Whether a reference could begin at one of these tokens.
+fn Reader.has_reference(self, from: Int, to: Int) -> Bool {
+  for at in from..to {
+    if @cued(at) is not none or @mention(at) is not none { return true }
   }
 
-  none
+  false
 }
 
 fn Reader.own(self) -> Citation { Citation { end: 0, labels: [@here.label()], is_own: true } }
