@@ -154,3 +154,11 @@ test "they don't if one excepts the other, or if the subclause claims less" {
   open_review(tab)
   expect tab.texts(css(".review-top h2")) == ["Nothing to settle"]
 }
+
+test "a list's item is quoted with the words that open the list" {
+  tab = open_with(contract_with("Payment is subject to:\n(a) clause 2.1; and\n(b) clause 9."))
+  expect compare(tab, "3.1", "2.1") == "2.1 prevails over 3.1"
+  expect tab.texts(css(".ladder blockquote")) == ["Payment is subject to: … clause 2.1; and"]
+  open_review(tab)
+  expect tab.texts(css(".dead-ends blockquote")) == ["Payment is subject to: … clause 9."]
+}
