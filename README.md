@@ -40,6 +40,7 @@ Where the brief is silent, these were decided:
 - A section of another document, such as a statute, is a mention, and isn't a reference to nothing.
 - A list or a range means the same whether "clause" is written once or before each number. So "section 2 and section 3 of the Act" are both the Act's, which is listed as a reading to check if it would have ranked something. The first stays this contract's if the words differ, as in "clause 2 and section 3 of the Act", or if only it has a dot, as in "Section 2.1 and Section 365 of the Code". So does the 2.1 of "Section 2.1 and Section 3 of Exhibit A", if the exhibit has no 2.1.
 - A list stops short of a clause that begins a new statement, as in "subject to clause 2.1 and clause 2.2 applies to refunds". A last "clause" that has only a comma before it, and more words after it, is taken to begin one too.
+- A list may also follow a colon, have semicolons, or be lettered, on one line or several. Each item that begins with a clause's number takes the force of the words that open the list, for the clause that they speak for, and is quoted with them. Other items only mention, and one such as "the cap in clause 2.1" is a reading to check. But "any other provision" in a list after "notwithstanding" still overrides everything.
 - Any clause in a list may have its own bracketed exception, in which "thereof" means that clause. What's excepted is left out of the whole reference, even if another part of the list names it. A list ends at brackets that say more than that about a clause, such as "(except as provided in clause 2.3)", or at words such as "and, for fraud,". It's then a reading to check if it seems to go on.
 
 ## What's proved
@@ -77,10 +78,9 @@ These are about calls that finish. It isn't proved that the page never panics or
 
 The words can't always settle which clause yields. "The Supplier's obligations under clause 1.1 are subject to clause 2.1" is read as being about the clause that it's in, though it may be about 1.1. So whenever a clause's number has a verb such as "is" or "shall" straight after it, words of priority follow before any semicolon, and the page takes a different clause as the one that yields or overrides, that's listed among the readings to check.
 
-It doesn't read text before the first clause, lists of documents in order of precedence, defined terms, or an "(a)" in the middle of a line. By hand, a generated contract of 1,500 clauses, nearly all with a priority, took about four seconds to paste and review in the test browser.
+It doesn't read text before the first clause, lists of documents in order of precedence, or defined terms, and an "(a)" in the middle of a line begins no clause. By hand, a generated contract of 1,500 clauses, nearly all with a priority, took about four seconds to paste and review in the test browser.
 
 These are known to be missed or misread with no doubt shown, and have to be corrected by hand:
-- A list that's set out after "subject to:", or is divided by semicolons.
 - "The latter prevails", "unless clause 2 provides otherwise", "subject as provided in", "neither clause 1 nor clause 2 shall apply", "(exclusive of clause 2.1)" and "the other provisions of this clause".
 - "Nothing in this Agreement shall:", where the verbs are items on lines of their own.
 - A schedule's Parts, a number such as "2.1a", and a word that's hyphenated across lines.

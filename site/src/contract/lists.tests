@@ -7,7 +7,9 @@ pub const labels: List<Text> = [
   "1", "1.1", "1.2", "2", "2.1", "2.1(a)", "2.1(b)", "2.2", "2.3", "3",
 ]
 
-pub const opening = "1. A.\n1.1 B.\n1.2 C.\n2. D.\n2.1 E:\n(a) f;\n(b) g.\n2.2 H.\n2.3 I.\n3. J.\n4. "
+pub const opening =
+  "1. A.\n1.1 B.\n1.2 C.\n2. D.\n2.1 E:\n(a) f;\n(b) g.\n2.2 H.\n2.3 I.\n3. J.\n4. "
+
 pub const own = 10
 
 pub type Label = Int where 0 <= it < 10

@@ -66,7 +66,8 @@ pub fn write(contract: Contract, review: Review) -> Text {
 fn entry(contract: Contract, link: Int, note: Str) -> Text {
   it = contract.links[link]
   origin = if it.origin == :found { "" } else { " ({it.origin.name} by hand)" }
-  words = one_line(contract.outline.quote(it.reference.sentence))
+  opening = it.reference.earlier_opening().map(extent => "{contract.outline.quote(extent)} … ")
+  words = one_line("{opening else ""}{contract.outline.quote(it.reference.sentence)}")
   heading = "{summary(it.reading)}{origin}. {note}"
   "{heading.trim()}\n  {contract.label(it.reference.clause)}: “{words}”"
 }

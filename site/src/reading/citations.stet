@@ -38,6 +38,11 @@ pub fn read(here: Here, sentence: Sentence, at: Int) -> Citation? {
   add_trailing(here, sentence, try read_list(here, sentence, at, :mention, none), :object)
 }
 
+// Reads numbers whose `word`, such as "clauses", came earlier in the sentence.
+pub fn read_after(here: Here, sentence: Sentence, at: Int, word: Str) -> Citation? {
+  add_trailing(here, sentence, try read_clauses(here, sentence, at, word, none), :object)
+}
+
 // Reads what a phrase such as "subject to" is about. That may have words leading up to it, or be a
 // number with no "clause" before it, or sweep in the whole contract without naming it.
 pub fn read_object(here: Here, sentence: Sentence, at: Int, role: Role = :object) -> Citation? {

@@ -1,13 +1,14 @@
-// Finds whether the verb of "nothing in this Agreement…" is one such as "limit". Any number of words
-// may lead up to it, as "shall operate or be construed so as to" does. But in "obliges it to limit"
-// and "transfers any rights, excluding", the verb is another, which has an object of its own.
+// Finds whether the verb of "nothing in this Agreement…" is one such as "limit". Any number of
+// words may lead up to it, as "shall operate or be construed so as to" does. But in "obliges it to
+// limit" and "transfers any rights, excluding", another verb has taken an object first.
 import ./cues
 import ./exceptions
 import ./predicates
 import ./sentences { Sentence }
 
 const modals: List<Text> = [
-  "shall", "will", "may", "must", "can", "should", "would", "could", "does", "do", "is", "are", "be",
+  "shall", "will", "may", "must", "can", "should", "would", "could", "does", "do", "is", "are",
+  "be",
 ]
 
 const determiners: List<Text> = [
@@ -75,9 +76,13 @@ fn Walk.is_over(self, bare: Sentence, at: Int) -> Bool {
   if word == ";" { return next is not "or" | "nor" }
   if not @has_verb { return false }
   if conditions.has(word) { return not modals.has(before) }
-  if word is "that" | "which" { return @has_object or before is not "way" | "manner" | "extent" }
+  if word is "that" | "which" {
+    return @has_object or before is not "way" | "manner" | "extent"
+  }
+
   if word == "and" and not modals.has(next) {
-    return before == "," or (@has_object and determiners.has(next) and not follows(bare, at, "between"))
+    return before == ","
+      or (@has_object and determiners.has(next) and not follows(bare, at, "between"))
   }
 
   is_verb = modals.has(word) and word != "be" and not joints.has(before)
@@ -93,7 +98,9 @@ fn follows(bare: Sentence, at: Int, word: Str) -> Bool {
 fn Walk.step(edit self, bare: Sentence, at: Int) {
   (word, next) = (bare.at(at), bare.at(at + 1))
   if word is "as" | "effect" { @takes_gerund = true }
-  if modals.has(word) or (at == 0 and is_plain(bare, at) and word.ends_with("s")) { @has_verb = true }
+  if modals.has(word) or (at == 0 and is_plain(bare, at) and word.ends_with("s")) {
+    @has_verb = true
+  }
 
   if resumes(bare, at) {
     (@has_object, @has_infinitive) = (false, false)

@@ -30,6 +30,10 @@ pub data Outline {
 
 pub fn Outline.quote(self, extent: Extent) -> Str { @text[extent.from..extent.to] }
 
+pub fn Outline.begins_line(self, extent: Extent) -> Bool {
+  @text[..extent.from].trim_end_chars(ascii_set(" \t")).ends_with("\n")
+}
+
 // Whether `inner` is the clause `outer`, or is one of the deeper clauses that come straight after
 // it.
 pub spec fn Outline.includes(self, outer: Int, inner: Int) -> Bool {

@@ -16,6 +16,7 @@ data Context {
   follows_pause: Bool,
   is_mid_sentence: Bool,
   is_mid_reference: Bool,
+  is_mid_list: Bool,
   // The places that the next numbered line could have in a list.
   next_places: List<Place>,
   // The next line's number that is one such as "9" or "9.1".
@@ -53,6 +54,7 @@ fn context_of(all: [Line], index: Int) -> Context {
       and not all[index].follows_gap
       and lines.breaks_off(previous),
     is_mid_reference: not follows_heading and lines.awaits_number(previous),
+    is_mid_list: [":", ";", "; and", "; or"].any(ending => previous.ends_with(ending)),
     next_places: first_places(ahead),
     next_parts: first_parts(ahead),
   }
@@ -125,15 +127,21 @@ fn Parser.takes_decimal(self, parts: [Int], form: Form, rest: Str, context: Cont
   current = @current_parts()
   is_next = numbers.comes_next(current, parts)
   starts_afresh = not context.is_mid_sentence and not lines.starts_in_lower_case(rest)
+  is_listed = context.is_mid_list and not @open.is_empty() and only_cites(rest)
   match form {
     :dotted =>
       starts_afresh or (is_next and (parts.size > 1 or not lines.starts_in_lower_case(rest)))
     :named => starts_afresh
       and parts != current
       and not lines.is_predicate(rest)
-      and (is_next or not rest.starts_with("("))
+      and (is_next or not (rest.starts_with("(") or is_listed))
     :bare => starts_afresh and @takes_bare(parts[0] - (current.first() else 0), rest)
   }
+}
+
+// Whether the rest of a line, after "Section 9", is no more than the end of a reference.
+fn only_cites(rest: Str) -> Bool {
+  rest.is_empty() or rest[0].is_digit() or numbers.is_clause_word(rest.cut(' ').0.lower_ascii())
 }
 
 // A number with no dot could be a date, an address or a page's number, so it has to look the part.

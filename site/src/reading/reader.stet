@@ -1,24 +1,46 @@
 // Finds the references in a contract, and takes a first view of what each means. It goes by set
 // phrases, and a reading that's a guess carries a doubt, which puts it on the review list.
 import ../rules/priority { Force, opposite }
+import ./carve_outs
 import ./citations { Citation }
 import ./cues { Cue }
 import ./exceptions
+import ./general_words
+import ./item_lists { Item }
 import ./labels { Here }
 import ./limiting
 import ./list_ends { Role }
-import ./outline { Outline }
+import ./outline { Extent, Outline }
 import ./predicates { auxiliaries }
 import ./references { Doubt, Reading, Reference }
 import ./sentences { Sentence }
 import ./tiebreaks { Tiebreak }
 
 pub fn read(outline: Outline) -> List<Reference> {
-  outline.paragraphs.flat_map(paragraph => {
+  // A clause's latest words may leave a list open, whose items are its subclauses or paragraphs.
+  var found = List<Reference>(), left_open = Map<Int, Opening>()
+  for index, paragraph in outline.paragraphs {
     here = Here { outline, clause: paragraph.clause }
-    sentences.split(outline.text, paragraph.extent)
-      .flat_map(sentence => { Reader { here, sentence: sentence.plain() }.references() })
-  })
+    var carried = copy left_open.get(list_owner(outline, index) else -1)
+    for sentence in sentences.split(outline.text, paragraph.extent) {
+      reader = Reader { here, sentence: sentence.plain() }
+      lists = reader.lists(carried.take())
+      found.append(reader.references(lists))
+      _ = left_open.swap_remove(paragraph.clause)
+      if lists.first_where(it => item_lists.is_left_open(reader.sentence, it.items)) is some(list) {
+        left_open[paragraph.clause] = list.opening
+      }
+    }
+  }
+
+  carve_outs.applied(outline, found)
+}
+
+// The clause whose list the paragraph at `index` could be an item of.
+fn list_owner(outline: Outline, index: Int) -> Int? {
+  paragraph = outline.paragraphs[index]
+  if paragraph.is_first { return outline.clauses[paragraph.clause].parent }
+  if outline.paragraphs[index - 1].clause == paragraph.clause { paragraph.clause } else { none }
 }
 
 type Reader { here: Here, sentence: Sentence }
@@ -27,20 +49,125 @@ type Reader { here: Here, sentence: Sentence }
 // with "this Agreement supersedes all other terms".
 data Found { reference: Reference?, end: Int }
 
-fn Reader.references(self) -> List<Reference> {
+// The words of priority that open a list, and what they say of each item.
+data Opening {
+  extent: Extent,
+  subject: Citation,
+  cue: Text,
+  force: Force,
+  doubt: Doubt?,
+  clause_word: Text?,
+}
+
+// A list, and those of its items that are in this sentence.
+data ItemList { opening: Opening, items: List<Item> }
+
+fn Reader.references(self, lists: [ItemList]) -> List<Reference> {
   tiebreak = tiebreaks.read(@here, @sentence)
   var found = List<Reference>(), at = 0
   while at < @sentence.tokens.size {
-    next = @tiebreak_at(tiebreak, at) else @reference_at(at) else {
+    next = @tiebreak_at(tiebreak, at) else @item_at(lists, at) else @reference_in(lists, at) else {
       at += 1
       continue
     }
 
-    if next.reference is some(reference) { found.push(reference) }
+    // With only semicolons, a list's first item is read along with the words that open it.
+    if next.reference is some(it) {
+      opened = lists.map(list => list.opening.extent)
+        .first_where(words => it.phrase.from < words.to < it.phrase.to)
+      found.push(Reference { ..it, opening: it.opening else opened })
+    }
+
     at = next.end
   }
 
-  found.map(reference => @with_carve_outs(reference, found))
+  found
+}
+
+// Finds the sentence's lists. It may carry on one that an earlier paragraph opened.
+fn Reader.lists(self, carried: Opening?) -> List<ItemList> {
+  var lists = List<ItemList>(), at = 0
+  if carried is some(opening) {
+    letter = item_lists.places_of(@here.outline.clauses[@here.clause].number)
+    lists.push(ItemList {
+      opening,
+      items: item_lists.divide(@here, @sentence, 0, true, known: letter),
+    })
+  }
+
+  has_signs = @sentence.tokens.any(token => token.kind == :item or token.text is ":" | ";")
+  if not has_signs and @sentence.at(@sentence.tokens.size - 1) == "." { return lists }
+
+  while at < @sentence.tokens.size {
+    cue = @cue_at(at)
+    if cue is some(it) and @list_after(at, it) is some(list) { lists.push(list) }
+    at = cue?.end else (at + 1)
+  }
+
+  lists
+}
+
+fn Reader.list_after(self, at: Int, cue: Cue) -> ItemList? {
+  marked = item_lists.marked_start(@here, @sentence, cue.end)
+  start = marked else cue.end
+  items = item_lists.divide(@here, @sentence, start, marked is not none)
+  if marked is none and (items.size < 2 or item_lists.is_in_outer_list(@sentence, at)) {
+    return none
+  }
+
+  subject = @subject_before(cue)
+  opening = Opening {
+    extent: @sentence.extent(0, start),
+    subject: subject else @own(),
+    cue: @words_of(cue),
+    force: cue.force,
+    doubt: if subject is none { @doubt_without_subject(at, cue, false) } else { cue.doubt },
+    clause_word: item_lists.clause_word(@sentence, cue.end, items.first()?.to else start),
+  }
+
+  ItemList { opening, items: if marked is none { items[1..] } else { items } }
+}
+
+fn Reader.subject_before(self, cue: Cue) -> Citation? {
+  for at in 0..cue.from {
+    subject = @subject_at(at) else continue
+    if @cue_of(subject)?.end == cue.end { return subject }
+  }
+
+  none
+}
+
+fn Reader.item_at(self, lists: [ItemList], at: Int) -> Found? {
+  list = try lists.first_where(it => it.items.any(item => item.from == at))
+  (opening, item) = (list.opening, try list.items.first_where(it => it.from == at))
+  object = try item_lists.cited(@here, @sentence, item, opening.clause_word)
+  if not object.is_numbered and not object.is_everything { return none }
+
+  // Only a number at the very start has the list's force, but no claim over everything is lost.
+  start = if object.is_everything { at } else { general_words.after_lead_in(@here, @sentence, at) }
+  has_force = if object.is_everything { opening.force == :overrides } else { start == at }
+  cue = if has_force {
+    Cue { from: at, end: at, force: opening.force, doubt: opening.doubt }
+  } else {
+    Cue { from: at, end: at, force: :mentions, doubt: :later_in_item }
+  }
+
+  read = @found(start, object.end, opening.subject, cue, object)
+  reference =
+    read.reference.map(it => Reference { ..it, cue: opening.cue, opening: opening.extent })
+  Found { ..read, reference }
+}
+
+// A reference stops at the end of its item, or "2.1(a) and (b) notice" would name 2.1(b).
+fn Reader.reference_in(self, lists: [ItemList], at: Int) -> Found? {
+  next = try @reference_at(at)
+  item = lists.flat_map(list => list.items).first_where(it => it.from <= at < it.to < next.end)
+    else return next
+  shorter = try Reader { here: @here, sentence: @sentence.before(item.to) }.reference_at(at)
+  Found {
+    ..shorter,
+    reference: shorter.reference.map(it => Reference { ..it, sentence: @sentence.whole() }),
+  }
 }
 
 fn Reader.reference_at(self, at: Int) -> Found? {
@@ -54,45 +181,13 @@ fn Reader.tiebreak_at(self, tiebreak: Tiebreak?, at: Int) -> Found? {
   @found(at, it.end, it.winner, cue, it.loser)
 }
 
-// "Notwithstanding any other provision, but subject to clause 4" doesn't contradict itself. It
-// makes an exception of clause 4, and so does "except for clause 4" elsewhere in the sentence.
-fn Reader.with_carve_outs(self, reference: Reference, others: [Reference]) -> Reference {
-  reading = reference.reading
-  if reading.force == :mentions { return reference }
-
-  var carved = copy reference
-  for other in others {
-    is_opposed =
-      other.reading.force == opposite(reading.force) and other.reading.subjects == reading.subjects
-    if not is_opposed and not exceptions.excepting.has(other.cue) { continue }
-    for label in other.reading.targets {
-      if not @sweeps_in(reference, label) or carved.reading.exceptions.has(label) { continue }
-      carved.reading.exceptions.push(label)
-
-      // In "…it may not end this other than under clause 4", the exception is to something else.
-      if not is_opposed and other.phrase.from > reference.phrase.from {
-        carved.doubt = reference.doubt else :exception
-      }
-    }
-  }
-
-  carved
-}
-
-// Whether a reference takes in this clause without naming it, as a part or the middle of a range.
-fn Reader.sweeps_in(self, reference: Reference, label: Str) -> Bool {
-  is_named = @sentence.tokens.any(token => {
-    reference.phrase.covers(token.extent) and labels.is_written_as(label, token)
-  })
-
-  reference.reading.is_blanket or reference.reading.targets.any(outer => {
-    @here.outline.is_part_of(label, outer) or (label == outer and not is_named)
-  })
-}
-
 fn Reader.cue_at(self, at: Int) -> Cue? {
   cue = cues.read(@sentence, at) else try cues.read_interrupted(@sentence, at)
   predicates.as_meant(@sentence, cue)
+}
+
+fn Reader.opens_list(self, cue: Cue) -> Bool {
+  item_lists.marked_start(@here, @sentence, cue.end) is not none
 }
 
 fn Reader.object_of(self, cue: Cue) -> Citation? {
@@ -105,15 +200,19 @@ fn Reader.object_of(self, cue: Cue) -> Citation? {
 // Reads "subject to clause 9", whose subject is the clause that it's in.
 fn Reader.cued(self, at: Int) -> Found? {
   cue = try @cue_at(at)
+  if @opens_list(cue) { return none }
+
   object = @object_of(cue) else return @loosely_cued(at, cue)
-
-  // A verb has a subject, and here that's something other than a clause, such as "the Order Form".
-  var doubt = if cues.is_verb(@sentence, at) { some(Doubt.unnamed) } else { cue.doubt }
-  if doubt is none and not object.is_outside and @follows_other_clause(at) {
-    doubt = :nearby_clause
-  }
-
+  doubt = @doubt_without_subject(at, cue, object.is_outside)
   @found(at, object.end, @own(), Cue { ..cue, doubt }, object)
+}
+
+// Why the words of priority at `at` may not be about the clause that they're in.
+fn Reader.doubt_without_subject(self, at: Int, cue: Cue, is_outside: Bool) -> Doubt? {
+  // A verb has a subject, and here that's something other than a clause, such as "the Order Form".
+  if cues.is_verb(@sentence, at) { return :unnamed }
+  if cue.doubt is none and not is_outside and @follows_other_clause(at) { return :nearby_clause }
+  cue.doubt
 }
 
 // Whether the words of priority at `cue` come after another clause's number and a verb, as in "its
@@ -173,12 +272,7 @@ fn Reader.mention(self, at: Int) -> Found? {
 
 // Reads a sentence that names its subject, such as "clause 4 prevails over clause 5".
 fn Reader.statement(self, at: Int) -> Found? {
-  if @sentence.at(at - 1) is not "" | "," | ";" | ":" | "and" | "but" | "that" | "then" {
-    return none
-  }
-
-  if @sentence.at(at) == "and" { return none }
-  subject = try citations.read_object(@here, @sentence, at, role: @role_at(at))
+  subject = try @subject_at(at)
   verb = @sentence.skip(subject.end, auxiliaries)
   if @sentence.after(verb, "not apply") is some(end) { return @disapplied(at, subject, end) }
 
@@ -189,13 +283,27 @@ fn Reader.statement(self, at: Int) -> Found? {
     return @found(at, cue.end, @own(), cue, subject)
   }
 
+  cue = try @cue_of(subject)
+  if @opens_list(cue) { return none }
+  object = try @object_of(cue)
+  @found(at, object.end, subject, cue, object)
+}
+
+// Reads the clauses that a statement could begin with here.
+fn Reader.subject_at(self, at: Int) -> Citation? {
+  if @sentence.at(at - 1) is not "" | "," | ";" | ":" | "and" | "but" | "that" | "then" {
+    return none
+  }
+
+  if @sentence.at(at) == "and" { return none }
+  citations.read_object(@here, @sentence, at, role: @role_at(at))
+}
+
+fn Reader.cue_of(self, subject: Citation) -> Cue? {
   // With no verb, as in "clause 4 subject to clause 5", the first number isn't the subject.
   start = try @cue_after_verb(subject.end)
   if start == subject.end and not cues.is_verb(@sentence, start) { return none }
-
-  cue = try @cue_at(start)
-  object = try @object_of(cue)
-  @found(at, object.end, subject, cue, object)
+  @cue_at(start)
 }
 
 // Finds the words of priority that the verb at `verb` leads up to.
@@ -276,12 +384,16 @@ fn Reader.found(self, from: Int, end: Int, subject: Citation, cue: Cue, object: 
     clause: @here.clause,
     sentence: @sentence.whole(),
     phrase: @sentence.extent(from, end),
-    cue: @sentence.tokens[cue.from..cue.end].map(token => token.text).join(" ").replace(" ,", ","),
+    cue: @words_of(cue),
     reading,
     doubt: doubt_of(subject, cue, object),
   }
 
   Found { reference, end }
+}
+
+fn Reader.words_of(self, cue: Cue) -> Text {
+  @sentence.tokens[cue.from..cue.end].map(token => token.text).join(" ").replace(" ,", ",")
 }
 
 fn doubt_of(subject: Citation, cue: Cue, object: Citation) -> Doubt? {

@@ -39,6 +39,7 @@ pub table Doubt | explanation: Str {
   nearby_clause | "Another clause’s number comes before the words of priority, so they may be about that clause."
   tiebreak      | "The sentence settles a conflict, and its two sides were inferred."
   cut_short     | "The list seems to go on after these words, and that part of it hasn’t been ranked."
+  later_in_item | "Words of priority open its list, but its item doesn’t begin with a clause’s number."
   exception     | "Its exception is put in words that may mean less than the whole of that clause."
   all_outside   | "These are all read as parts of the other document, but the first could be this contract’s."
 }
@@ -52,4 +53,12 @@ pub data Reference {
   cue: Text = "",
   reading: Reading,
   doubt: Doubt? = none,
+  // For a list's item, the words that open the list, from the start of their sentence.
+  opening: Extent? = none,
+}
+
+// The words that open its list, if they have to be quoted as well as its own sentence.
+pub fn Reference.earlier_opening(self) -> Extent? {
+  opening = try @opening
+  if opening.to <= @sentence.from { opening } else { none }
 }

@@ -45,6 +45,7 @@ pub view Quote(link: Int) {
   outline = desk.contract.outline
 
   <blockquote>
+    if it.reference.earlier_opening() is some(opening) { "{outline.quote(opening)} … " }
     {outline.quote(Extent { from: sentence.from, to: phrase.from })}
     if phrase.from < phrase.to {
       <span class="words {link_class(link)}">{outline.quote(phrase)}</span>

@@ -1,0 +1,81 @@
+// Finds the exceptions that one reference makes to another in the same sentence. A list's items
+// count as part of the sentence that opens it.
+import ../rules/priority { opposite }
+import ./citations
+import ./exceptions
+import ./labels
+import ./outline { Outline }
+import ./references { Reference }
+import ./sentences
+
+pub fn applied(outline: Outline, found: [Reference]) -> List<Reference> {
+  var by_sentence = Map<Int, List<Int>>()
+  for index, reference in found {
+    for start in starts_of(reference) { by_sentence.get_or_insert(start, []).push(index) }
+  }
+
+  found.map(reference => {
+    var narrowed = copy reference
+    for start in starts_of(reference) {
+      for other in by_sentence.get(start) else continue {
+        carve(outline, edit narrowed, found[other])
+      }
+    }
+
+    narrowed
+  })
+}
+
+// Where each sentence that the reference is part of begins.
+fn starts_of(reference: Reference) -> List<Int> {
+  if reference.earlier_opening() is some(opening) {
+    [opening.from, reference.sentence.from]
+  } else {
+    [reference.sentence.from]
+  }
+}
+
+// "Notwithstanding any other provision, but subject to clause 4" doesn't contradict itself. It
+// makes an exception of clause 4, and so does "except for clause 4" elsewhere in the sentence.
+fn carve(outline: Outline, edit reference: Reference, other: Reference) {
+  if reference.reading.force == :mentions { return }
+
+  // What one item of a list excepts is left out of the others too.
+  if reference.opening is not none and other.opening == reference.opening {
+    shared = other.reading.exceptions.filter(label => overlaps(outline, reference, label))
+    reference.reading.exceptions = citations.merged(reference.reading.exceptions, shared)
+  }
+
+  is_in_item = reference.earlier_opening() is not none and other.sentence == reference.sentence
+  is_opposed = other.reading.force == opposite(reference.reading.force)
+    and (other.reading.subjects == reference.reading.subjects or is_in_item)
+  if not is_opposed and not exceptions.excepting.has(other.cue) { return }
+
+  for label in other.reading.targets {
+    if not sweeps_in(outline, reference, label) or reference.reading.exceptions.has(label) {
+      continue
+    }
+
+    reference.reading.exceptions.push(label)
+
+    // In "…it may not end this other than under clause 4", the exception is to something else.
+    if not is_opposed and other.phrase.from > reference.phrase.from {
+      reference.doubt = reference.doubt else :exception
+    }
+  }
+}
+
+fn overlaps(outline: Outline, reference: Reference, label: Str) -> Bool {
+  reference.reading.is_blanket or reference.reading.targets.any(target => {
+    outline.is_in(label, target) or outline.is_in(target, label)
+  })
+}
+
+// Whether a reference takes in this clause without naming it, as a part or the middle of a range.
+fn sweeps_in(outline: Outline, reference: Reference, label: Str) -> Bool {
+  is_named = sentences.split(outline.text, reference.phrase)
+    .any(words => words.tokens.any(token => labels.is_written_as(label, token)))
+  reference.reading.is_blanket or reference.reading.targets.any(outer => {
+    outline.is_part_of(label, outer) or (label == outer and not is_named)
+  })
+}
