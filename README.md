@@ -32,6 +32,7 @@ Where the brief is silent, these were decided:
 - Two claims to override everything don't conflict if one excepts the other, as "but subject to clause 4" does. Otherwise they do, even if one clause is part of the other, and the outer one's claim then doesn't speak for the inner.
 - A priority that names clauses but ranks no two, such as "subject to clause 5" or "clause 5 is subject to this clause" in clause 5, is listed with the references to nothing.
 - "Nothing in this Agreement" overrides everything if its own verb is one such as "limit" or "exclude", however many words lead up to that. With any other verb, as in "transfers any rights, excluding the licence", it ranks nothing.
+- "Unless clause 2 provides otherwise" and "subject as provided in" yield. "Neither clause 1 nor clause 2 shall apply" overrides both. "The latter prevails" and "the former prevails" settle a conflict as if that clause were named, which is a reading to check.
 - "Without prejudice to" and "without limiting" are read as mentions, and are listed as readings to check.
 - What's said not to be subject to a clause overrides it, and what's said not to override a clause only mentions it. Both are readings to check.
 - A clause that's named in roundabout words inside an exception's brackets, as in "(other than in respect of clause 2.1)", is wholly excepted, and that's a reading to check.
@@ -81,7 +82,7 @@ The words can't always settle which clause yields. "The Supplier's obligations u
 It doesn't read text before the first clause, lists of documents in order of precedence, or defined terms, and an "(a)" in the middle of a line begins no clause. By hand, a generated contract of 1,500 clauses, nearly all with a priority, took about four seconds to paste and review in the test browser.
 
 These are known to be missed or misread with no doubt shown, and have to be corrected by hand:
-- "The latter prevails", "unless clause 2 provides otherwise", "subject as provided in", "neither clause 1 nor clause 2 shall apply", "(exclusive of clause 2.1)" and "the other provisions of this clause".
+- "The other provisions of this clause".
 - "Nothing in this Agreement shall:", where the verbs are items on lines of their own.
 - A schedule's Parts, a number such as "2.1a", and a word that's hyphenated across lines.
 - "Clause 2 of the Lease" and "Section 2 in the Order Form" are taken as this contract's. "Section 2 of the Master Services Agreement" is taken as another's.

@@ -36,7 +36,10 @@ const alike: List<(Text, Text)> = [
     "Clause 1 and CITED shall not apply to data.",
   ),
   ("If so, neither CITED nor clause 1 applies.", "If so, CITED and clause 1 do not apply."),
-  ("Neither CITED nor 1.1 will apply to clause 3.", "CITED and 1.1 will not apply to clause 3."),
+  (
+    "Neither clause 1 nor 1.1 nor CITED will apply to clause 3.",
+    "Clause 1 and 1.1 and CITED will not apply to clause 3.",
+  ),
   (
     "Despite anything else (exclusive of CITED), pay.",
     "Despite anything else (other than CITED), pay.",
@@ -91,6 +94,8 @@ test "they may share a word, or be named again, or follow the only clause that's
     == "2.1 overrides 1.1?"
   expect said("If clause 1.1 conflicts with clause 2.1, the former prevails over the latter.")
     == "1.1 overrides 2.1?"
+  expect said("If clause 1.1 conflicts with clause 2.1, the former prevails over clause 2.")
+    == "1.1 overrides 2?"
   expect said("In a conflict with clause 2.1, the latter prevails.") == "3.1 yields to 2.1?"
 }
 

@@ -1,5 +1,7 @@
 // The phrases that turn a reference into a priority.
 import ../rules/priority { Force }
+import ./citations { Citation }
+import ./labels { Here }
 import ./predicates
 import ./references { Doubt }
 import ./sentences { Sentence }
@@ -74,6 +76,11 @@ fn read_affirmed(sentence: Sentence, at: Int) -> Cue? {
 // "prevails in the event of any conflict with".
 pub fn read_interrupted(sentence: Sentence, at: Int) -> Cue? {
   if sentence.at(at) == "subject" {
+    next = predicates.after_aside(sentence, at + 1) else (at + 1)
+    if sentence.at(next) == "as" and provided_words.has(sentence.at(next + 1)) {
+      return Cue { from: at, end: next + 1, force: :yields }
+    }
+
     end = try sentence.after(try predicates.after_aside(sentence, at + 1), "to")
     return Cue { from: at, end, force: :yields }
   }
@@ -82,6 +89,38 @@ pub fn read_interrupted(sentence: Sentence, at: Int) -> Cue? {
   rest = predicates.after_aside(sentence, verb_end) else verb_end
   end = sentence.after(rest, "over") else try after_conflict_with(sentence, rest)
   Cue { from: at, end, force: :overrides }
+}
+
+// These follow "subject as", which otherwise is only "the same subject as".
+const provided_words: List<Text> = [
+  "provided", "stated", "specified", "mentioned", "set", "otherwise", "expressly",
+]
+
+// Reads the "unless" of "unless clause 4 provides otherwise".
+pub fn read_unless(here: Here, sentence: Sentence, at: Int) -> Cue? {
+  if sentence.at(at) != "unless" or providing_otherwise(here, sentence, at + 1) is none {
+    return none
+  }
+
+  Cue { from: at, end: at + 1, force: :yields }
+}
+
+// Reads the rest of that.
+pub fn providing_otherwise(here: Here, sentence: Sentence, at: Int) -> Citation? {
+  cited = try citations.read_object(here, sentence, at, role: :subject)
+  Citation { ..cited, end: try after_provides_otherwise(sentence, cited.end) }
+}
+
+const providing: List<Text> = [
+  "provide", "provides", "state", "states", "say", "says", "specify", "specifies", "require",
+  "requires", "permit", "permits", "allow", "allows",
+]
+
+pub fn after_provides_otherwise(sentence: Sentence, at: Int) -> Int? {
+  verb = sentence.skip(at, ["shall", "expressly", "specifically", "otherwise"])
+  if not providing.has(sentence.at(verb)) { return none }
+  if sentence.find_any(at, verb, ["otherwise"]) is not none { return verb + 1 }
+  sentence.after_any(verb + 1, ["otherwise", "to the contrary"])
 }
 
 const conditions: List<Text> = [

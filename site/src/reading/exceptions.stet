@@ -9,7 +9,7 @@ import ./sentences { Sentence }
 
 pub const excepting: List<Text> = [
   "other than", "except", "excepting", "excluding", "save", "apart from", "but not",
-  "and not", "but excluding", "not including", "with the exception of",
+  "and not", "but excluding", "not including", "with the exception of", "exclusive of",
 ]
 
 // Adds the exceptions that follow the whole of a list, with or without brackets.

@@ -73,7 +73,8 @@ fn Reader.references(self, lists: [ItemList]) -> List<Reference> {
 
     // With only semicolons, a list's first item is read along with the words that open it.
     if next.reference is some(it) {
-      opened = lists.map(list => list.opening.extent)
+      opened = lists
+        .map(list => list.opening.extent)
         .first_where(words => it.phrase.from < words.to < it.phrase.to)
       found.push(Reference { ..it, opening: it.opening else opened })
     }
@@ -171,7 +172,7 @@ fn Reader.reference_in(self, lists: [ItemList], at: Int) -> Found? {
 }
 
 fn Reader.reference_at(self, at: Int) -> Found? {
-  @nothing_in(at) else @statement(at) else @cued(at) else @mention(at)
+  @nothing_in(at) else @neither(at) else @statement(at) else @cued(at) else @mention(at)
 }
 
 fn Reader.tiebreak_at(self, tiebreak: Tiebreak?, at: Int) -> Found? {
@@ -182,7 +183,9 @@ fn Reader.tiebreak_at(self, tiebreak: Tiebreak?, at: Int) -> Found? {
 }
 
 fn Reader.cue_at(self, at: Int) -> Cue? {
-  cue = cues.read(@sentence, at) else try cues.read_interrupted(@sentence, at)
+  cue = cues.read(@sentence, at)
+    else cues.read_interrupted(@sentence, at)
+    else try cues.read_unless(@here, @sentence, at)
   predicates.as_meant(@sentence, cue)
 }
 
@@ -191,6 +194,10 @@ fn Reader.opens_list(self, cue: Cue) -> Bool {
 }
 
 fn Reader.object_of(self, cue: Cue) -> Citation? {
+  if @sentence.at(cue.end - 1) == "unless" {
+    return cues.providing_otherwise(@here, @sentence, cue.end)
+  }
+
   object = citations.read_object(@here, @sentence, cue.end)
   if object is not none or @sentence.at(cue.end - 1) != "to" { return object }
 
@@ -274,7 +281,9 @@ fn Reader.mention(self, at: Int) -> Found? {
 fn Reader.statement(self, at: Int) -> Found? {
   subject = try @subject_at(at)
   verb = @sentence.skip(subject.end, auxiliaries)
-  if @sentence.after(verb, "not apply") is some(end) { return @disapplied(at, subject, end) }
+  if @sentence.after(verb, "not apply") is some(end) {
+    return @disapplied(at, subject, Cue { from: subject.end, end, force: :overrides }, end)
+  }
 
   // "Clause 5 notwithstanding, …" is the usual phrase back to front.
   last = @sentence.after(subject.end, "to the contrary") else subject.end
@@ -289,13 +298,13 @@ fn Reader.statement(self, at: Int) -> Found? {
   @found(at, object.end, subject, cue, object)
 }
 
+fn Reader.begins_statement(self, at: Int) -> Bool {
+  @sentence.at(at - 1) is "" | "," | ";" | ":" | "and" | "but" | "that" | "then"
+}
+
 // Reads the clauses that a statement could begin with here.
 fn Reader.subject_at(self, at: Int) -> Citation? {
-  if @sentence.at(at - 1) is not "" | "," | ";" | ":" | "and" | "but" | "that" | "then" {
-    return none
-  }
-
-  if @sentence.at(at) == "and" { return none }
+  if not @begins_statement(at) or @sentence.at(at) == "and" { return none }
   citations.read_object(@here, @sentence, at, role: @role_at(at))
 }
 
@@ -329,14 +338,24 @@ fn Reader.role_at(self, at: Int) -> Role {
 
 // Reads "clause 9.1 does not apply", which is overridden by this clause, or by the one that it
 // doesn't apply to.
-fn Reader.disapplied(self, at: Int, subject: Citation, end: Int) -> Found? {
-  cue = Cue { from: subject.end, end, force: :overrides }
+fn Reader.disapplied(self, at: Int, subject: Citation, cue: Cue, end: Int) -> Found? {
   if @sentence.at(end) == "to" and citations.read_object(@here, @sentence, end + 1) is some(other) {
     if other.is_numbered or other.is_own { return @found(at, other.end, other, cue, subject) }
   }
 
   if subject.is_everything { return none }
   @found(at, end, @own(), cue, subject)
+}
+
+// Reads "neither clause 4 nor clause 5 shall apply" in the same way.
+fn Reader.neither(self, at: Int) -> Found? {
+  if @sentence.at(at) != "neither" or not @begins_statement(at) { return none }
+
+  subject = try citations.read_object(@here, @sentence, at + 1, role: :subject)
+  modal = @sentence.skip(subject.end, ["shall", "will"])
+  verb = predicates.after_aside(@sentence, modal) else modal
+  end = try @sentence.after_any(verb, ["apply", "applies"])
+  @disapplied(at, subject, Cue { from: at, end: at + 1, force: :overrides }, end)
 }
 
 const negators: List<Text> = ["nothing", "no provision", "no other provision"]

@@ -3,6 +3,7 @@
 import ./citations { Citation }
 import ./cues
 import ./labels { Here }
+import ./numbers
 import ./sentences { Sentence }
 
 // Its tokens run from `from` to `end`, and its verb begins at `verb`.
@@ -14,16 +15,22 @@ pub const conflict_words: List<Text> = [
 
 pub fn read(here: Here, sentence: Sentence) -> Tiebreak? {
   conflict = try sentence.tokens.find_where(token => conflict_words.has(token.text))
-  var sides = Citation { end: 0 }, from = conflict, at = 0
+  var sides = Citation { end: 0 }, starts = List<Int>(), from = conflict, at = 0
   while at < sentence.tokens.size {
-    cited = cited_at(here, sentence, at) else {
+    pointed = if at > conflict { pointed_at(here, sentence, at, starts, conflict) } else { none }
+    cited = pointed else cited_at(here, sentence, at) else {
       at += 1
       continue
     }
 
     verb = sentence.skip(cited.end, ["shall", "will"])
-    if at > conflict and sentence.after_any(verb, cues.prevailing) is some(end) {
-      if sentence.at(end) == "over" { return none }
+    if at > conflict and sentence.after_any(verb, cues.prevailing) is some(verb_end) {
+      end = sentence.after_any(verb_end, ["over the former", "over the latter"]) else verb_end
+      if sentence.at(end) == "over" {
+        // A winner that's named is the subject of a statement, which is read in the usual way.
+        loser = try citations.read_object(here, sentence, end + 1)
+        return Tiebreak { from, verb, end: loser.end, winner: try pointed, loser }
+      }
 
       // "In the event of conflict," names no side, and so means a conflict with anything.
       if from == conflict and sentence.at(conflict + 1) == "," { sides.is_everything = true }
@@ -33,9 +40,11 @@ pub fn read(here: Here, sentence: Sentence) -> Tiebreak? {
     }
 
     // Words with a force of their own would be lost inside the tiebreak.
-    if has_cue(sentence, from, at) { return none }
-    if not has_cue(sentence, 0, at) or at > conflict {
+    if has_cue(here, sentence, from, at) { return none }
+    is_side = at > conflict or sentence.before_any(at, [", if", ", where"]) is not none
+    if is_side or not has_cue(here, sentence, 0, at) {
       sides = citations.joined(sides, cited)
+      if pointed is none { starts.push(at) }
       from = min(from, at)
     }
 
@@ -53,9 +62,39 @@ fn cited_at(here: Here, sentence: Sentence, at: Int) -> Citation? {
   citations.read(here, sentence, at)
 }
 
-fn has_cue(sentence: Sentence, from: Int, to: Int) -> Bool {
+// Reads "the former" or "the latter" as one of the last two sides, which begin at `starts`.
+fn pointed_at(here: Here, sentence: Sentence, at: Int, starts: [Int], conflict: Int) -> Citation? {
+  after = try sentence.after_any(at, ["the former", "the latter"])
+  start = try starts.last()
+  last = try cited_at(here, sentence, start)
+
+  // Both sides may have been read as one list, as in "if clauses 4 and 5 conflict".
+  is_pair = sentence.at(last.end) != "and"
+    and sentence.at(conflict + 1) != "with"
+    and (starts.size == 1 or sentence.at(start - 1) == "between")
+  (former, latter): (Citation?, Citation) = if is_pair and halves(here, sentence, start, last) is some((first, second)) {
+    (some(first), second)
+  } else if starts.size > 1 {
+    (cited_at(here, sentence, starts[starts.size - 2]), last)
+  } else {
+    (none, last)
+  }
+
+  side = if sentence.at(at + 1) == "former" { try former } else { latter }
+  Citation { ..side, end: if numbers.is_clause_word(sentence.at(after)) { after + 1 } else { after } }
+}
+
+fn halves(here: Here, sentence: Sentence, start: Int, both: Citation) -> (Citation, Citation)? {
+  joint = start + try sentence.tokens[start..both.end].find_last_where(token => token.text == "and")
+  first = try cited_at(here, sentence.before(joint), start)
+  second = citations.read_object(here, sentence.before(both.end), joint + 1)
+    else Citation { ..both, labels: both.labels.filter(label => not first.labels.has(label)) }
+  (first, second)
+}
+
+fn has_cue(here: Here, sentence: Sentence, from: Int, to: Int) -> Bool {
   for at in from..to {
-    if cues.read(sentence, at) is not none { return true }
+    if (cues.read(sentence, at) else cues.read_unless(here, sentence, at)) is not none { return true }
   }
 
   false
