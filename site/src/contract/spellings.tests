@@ -1,6 +1,7 @@
 // Checks that each way to cite a clause finds it, and that a broken citation is listed.
 import ./contract { Contract, contract_of, summary }
 import ./review { Review }
+import ./wording
 
 fn contract_with(words: Str) -> Contract {
   contract_of("1.0 Fees\n2.0 Caps\n2.1 A:\n(a) b.\n2.2 C.\n3.0 {words}\nSchedule 1\n1. D.\n2. E.")
@@ -64,4 +65,12 @@ test "each kind of gap where a number should be is listed, in its own words" {
     read = contract_with(frame.replace("CITED", "clause {gap}"))
     expect Review(read).dead_ends.flat_map(it => it.missing) == ["clause {gap}"]
   }
+}
+
+test "a number that ends in a small letter is a clause, or else a reference to nothing" {
+  text = wording.contract_with("Subject to clause 2.1a, the Supplier shall pay.")
+  expect Review(contract_of(text)).dead_ends.map(it => it.missing) == [["2.1a"]]
+
+  read = contract_of(text.replace("2.2 Lost", "2.1a Refunds are capped.\n2.2 Lost"))
+  expect Review(read).is_clear() and wording.is_over(read, "2.1a", "3.1")
 }
