@@ -74,3 +74,41 @@ test "a number that ends in a small letter is a clause, or else a reference to n
   read = contract_of(text.replace("2.2 Lost", "2.1a Refunds are capped.\n2.2 Lost"))
   expect Review(read).is_clear() and wording.is_over(read, "2.1a", "3.1")
 }
+
+// Each clause's label and depth, and then each reading and each missing number.
+fn all_read(text: Str) -> Text {
+  read = contract_of(text)
+  parts = read.outline.clauses.map(it => "{it.label} at {it.depth}")
+    + read.links.map(link => summary(link.reading))
+    + Review(read).dead_ends.flat_map(it => it.missing)
+  parts.join("; ")
+}
+
+test "a small letter after a number reads just as a capital does" {
+  clauses = each("", "2.1A Refunds.\n", "2.1A Refunds:\n(b) fees.\n2.1A.1 Tax.\n", "2A. Refunds.\n")
+  cited = each(
+    "clause 2.1A",
+    "2.1A",
+    "clauses 2.1 and 2.1A",
+    "clauses 2.1A to 2.2",
+    "clause 2.1A(b)",
+    "clause 2A",
+  )
+  for frame in frames {
+    text = "1. Fees.\n2. Caps.\n2.1 None.\n{clauses}2.2 Some.\n3. {frame.replace("CITED", cited)}"
+    expect all_read(text.replace("A", "a")) == all_read(text).replace("A", "a")
+  }
+}
+
+test "a reference finds such a clause in either case, but prefers its own" {
+  (number, cited) = (each("1a", "1A"), each("1a", "1A"))
+  expect all_read("{number}. Pay.\n2. DESPITE CLAUSE {cited}, GO.")
+    .ends_with("2 overrides {number}")
+  expect all_read("1a. Pay.\n1A. Stop.\n2. Despite clause {cited}, go.")
+    .ends_with("2 overrides {cited}")
+}
+
+test "an amount such as 2.5m is neither a clause nor a reference" {
+  expect all_read("1. It is capped,\n1.1m in all, subject to 1.5x the Fees.") == "1 at 0"
+  expect said("Pay subject to clause 2.1 and 2x the Fees.") == ["3 yields to 2.1"]
+}
