@@ -8,7 +8,7 @@ A contract browser that follows phrases such as *subject to* and *notwithstandin
     stet release        # writes the site to site/dist
 
 ## Using it
-The page opens on an invented contract. **Paste a contract** replaces that with your own, in which each clause begins a line with its number, such as `9`, `9.1`, `(a)`, `Section 9` or `Schedule 1`.
+The page opens on an invented contract. **Paste a contract** replaces that with your own, in which each clause begins a line with its number, such as `9`, `9.1`, `9.1a`, `(a)`, `Section 9` or `Schedule 1`.
 
 - **Follow.** Click a clause's number to see what prevails over it, what yields to it and what only mentions it. The margin ranks the other clauses against it, and a click there shows why.
 - **Compare.** Choose two clauses to see the chain of wording that ranks them, and any subclauses that rank differently. Two subclauses that aren't listed rank as the closest entry that includes them does, or else as the two clauses do. None are listed if one of the two clauses is part of the other.
@@ -84,7 +84,7 @@ It doesn't read text before the first clause, lists of documents in order of pre
 These are known to be missed or misread with no doubt shown, and have to be corrected by hand:
 - "The other provisions of this clause".
 - "Nothing in this Agreement shall:", where the verbs are items on lines of their own.
-- A schedule's Parts, a number such as "2.1a", and a word that's hyphenated across lines.
+- A schedule's Parts, and a word that's hyphenated across lines.
 - "Clause 2 of the Lease" and "Section 2 in the Order Form" are taken as this contract's. "Section 2 of the Master Services Agreement" is taken as another's.
 - Words that follow a list's last item may be taken as that item's, unless a blank line comes between.
 

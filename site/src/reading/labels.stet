@@ -59,12 +59,19 @@ pub fn Here.label_within(self, outer: Str, number: Str) -> Text? {
 
 // "2.0" is clause 2. Where all is in capitals, "(A)" is "(a)", unless the contract has an "(A)".
 pub fn Here.as_numbered(self, number: Str, is_shouted: Bool) -> Text {
-  (decimal, some(items)) = number.cut('(') else return number.trim_suffix(".0")
-  if not is_shouted or @outline.clauses.any(clause => clause.label.ends_with(number)) {
-    return number
-  }
+  (written, rest) = number.cut('(')
+  decimal = @as_lettered(written)
+  items = rest else return decimal.trim_suffix(".0")
+  is_kept = not is_shouted or @outline.clauses.any(clause => clause.label.ends_with(number))
+  if is_kept { "{decimal}({items}" } else { "{decimal}({items.lower_ascii()}" }
+}
 
-  "{decimal}({items.lower_ascii()}"
+// "2.1a" and "2.1A" are the same clause, unless the contract has both.
+fn Here.as_lettered(self, number: Str) -> Text {
+  if number.lower_ascii() == number.upper_ascii() { return number }
+
+  alike = @outline.clauses.map(clause => clause.number).filter(it => it.equals_no_case_ascii(number))
+  if alike.has(number) { number } else { alike.first() else number }
 }
 
 // A bare "(b)" is an item of the clause that was just cited, or else of a clause around this one.

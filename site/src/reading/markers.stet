@@ -44,6 +44,8 @@ fn read_decimal(line: Str, is_named: Bool = false) -> Marked? {
     "{written}"
   }
 
+  if not is_named and numbers.has_unit(number) { return none }
+
   parts = try numbers.decimal_parts(number)
   form: Form = if is_named {
     :named

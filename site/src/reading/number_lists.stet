@@ -110,7 +110,7 @@ const units: List<Text> = [
 
 pub fn is_amount(sentence: Sentence, at: Int) -> Bool {
   unit = sentence.at(at + 1)
-  units.has(unit) or units.has(unit.trim_suffix("s"))
+  units.has(unit) or units.has(unit.trim_suffix("s")) or numbers.has_unit(sentence.at(at))
 }
 
 const most_caption_tokens = 12

@@ -24,12 +24,13 @@ pub fn schedule_word(word: Str) -> Text? {
 pub fn takes_number(word: Str) -> Bool { is_clause_word(word) or schedule_word(word) is not none }
 
 const capitals = ascii_set_where(c => c is 'A'..='Z')
+const letters = ascii_set_where(c => c is 'A'..='Z' | 'a'..='z')
 
-// Reads "9.1" as [9, 1]. A clause that was added later may end in a capital, as "9.1A" does.
+// Reads "9.1" as [9, 1]. A clause that was added later may end in a letter, as "9.1A" does.
 pub fn decimal_parts(number: Str) -> List<Int>? {
   var parts = List<Int>()
   for part in number.split('.') {
-    digits = part.trim_end_chars(capitals)
+    digits = part.trim_end_chars(letters)
     if digits.size > 3 or part.size > digits.size + 1 { return none }
     parts.push(try digits.parse_digits(10))
   }
@@ -37,6 +38,9 @@ pub fn decimal_parts(number: Str) -> List<Int>? {
   if parts.size > 8 { return none }
   parts
 }
+
+// With no "clause" before it, a number such as "2.5m" or "2x" is an amount.
+pub fn has_unit(number: Str) -> Bool { number.bytes is [.., '0'..='9', 'k' | 'm' | 'p' | 'x'] }
 
 const roman_units: List<Text> = ["", "i", "ii", "iii", "iv", "v", "vi", "vii", "viii", "ix"]
 
