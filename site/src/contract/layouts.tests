@@ -1,6 +1,7 @@
 // Lays a known contract out in the ways that a word processor or a PDF might, and checks that it
 // has the same clauses and links in each.
 import ./contract { contract_of, summary }
+import ./wording { contract_with, ranked }
 
 // A subclause's words, and what they say if OWN is its number.
 table Body  | words: Str                               | said: Str {
@@ -67,15 +68,23 @@ test "a contract has the same clauses and links however it's laid out" (
 ) {
   // A contract doesn't end partway through a list.
   all = bodies + [Body.plain]
-  var labels = List<Text>(), said = List<Text>()
+  var labels = List<Text>(), meant = List<Text>()
   for index, body in all {
     own = "{index + 1}.1"
     labels += ["{index + 1}", own]
-    if body.said != "" { said.push(body.said.replace("OWN", own)) }
+    if body.said != "" { meant.push(body.said.replace("OWN", own)) }
   }
 
   read = contract_of(layout.text(all))
   expect read.outline.clauses.map(clause => clause.label)
     == labels + ["Exhibit A", "Exhibit A para 1"]
-  expect read.links.map(link => summary(link.reading)).join("; ") == said.join("; ")
+  expect read.links.map(link => summary(link.reading)).join("; ") == meant.join("; ")
+}
+
+test "a word of priority that's hyphenated is read whole, and quoted as it was pasted" {
+  words = "Not-\nwithstanding clause 2.1, the Supplier shall pay."
+  expect ranked(words) == "over 2.1"
+
+  read = contract_of(contract_with(words))
+  expect read.outline.quote(read.links[0].reference.sentence) == words
 }
