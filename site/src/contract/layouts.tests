@@ -1,7 +1,7 @@
 // Lays a known contract out in the ways that a word processor or a PDF might, and checks that it
 // has the same clauses and links in each.
 import ./contract { contract_of, summary }
-import ./wording { contract_with, ranked }
+import ./wording { contract_with, ranked, said }
 
 // A subclause's words, and what they say if OWN is its number.
 table Body  | words: Str                               | said: Str {
@@ -87,4 +87,29 @@ test "a word of priority that's hyphenated is read whole, and quoted as it was p
 
   read = contract_of(contract_with(words))
   expect read.outline.quote(read.links[0].reference.sentence) == words
+}
+
+test "a sentence reads the same wherever one of its words is hyphenated" {
+  sentence = each(
+    "Notwithstanding any other provision of this Agreement, pay.",
+    "Subject to subsection 2.1.",
+    "Nothing herein shall exclude liability.",
+    "Clause 1.1 takes precedence over clause 2 (excluding clause 2.1).",
+  )
+  hyphen = each("-\n", "- \n  ", "-\n\n", "\u{2010}\n", "\u{ad}\n")
+  for words in [sentence, sentence.upper_ascii()] {
+    for at in 2..words.size - 1 {
+      if not words.bytes[at - 2..at + 2].all(byte => byte is 'a'..='z' | 'A'..='Z') { continue }
+      broken = "{words[..at]}{hyphen}{words[at..]}"
+      expect (broken, said(broken)) == (broken, said(words))
+
+      read = contract_of(contract_with(broken))
+      expect read.outline.quote(read.links[0].reference.sentence) == broken
+    }
+  }
+}
+
+test "a dash at the end of a line doesn't swallow the reference after it" {
+  expect ranked("It shall pay-\nsubject to clause 2.1.") == "under 2.1"
+  expect said("It shall obey-\nclause 2.1 at once.") == "3.1 mentions 2.1"
 }
