@@ -38,6 +38,7 @@ Where the brief is silent, these were decided:
 - A clause that's named in roundabout words inside an exception's brackets, as in "(other than in respect of clause 2.1)", is wholly excepted, and that's a reading to check.
 - "Clause [●]", and Word's "clause Error! Reference source not found", are references to nothing.
 - "This" and a capitalized name, such as "this Amendment" or "this DPA", means the whole contract, unless it's a word for a part of one, such as Section or Schedule. Where a sentence is all in capitals, the name needs a word such as AGREEMENT, or has to follow IN or OF.
+- A word that's hyphenated across lines is read whole, and quoted as it was pasted.
 - A section of another document, such as a statute, is a mention, and isn't a reference to nothing.
 - A list or a range means the same whether "clause" is written once or before each number. So "section 2 and section 3 of the Act" are both the Act's, which is listed as a reading to check if it would have ranked something. The first stays this contract's if the words differ, as in "clause 2 and section 3 of the Act", or if only it has a dot, as in "Section 2.1 and Section 365 of the Code". So does the 2.1 of "Section 2.1 and Section 3 of Exhibit A", if the exhibit has no 2.1.
 - A list stops short of a clause that begins a new statement, as in "subject to clause 2.1 and clause 2.2 applies to refunds". A last "clause" that has only a comma before it, and more words after it, is taken to begin one too.
@@ -84,7 +85,7 @@ It doesn't read text before the first clause, lists of documents in order of pre
 These are known to be missed or misread with no doubt shown, and have to be corrected by hand:
 - "The other provisions of this clause".
 - "Nothing in this Agreement shall:", where the verbs are items on lines of their own.
-- A schedule's Parts, and a word that's hyphenated across lines.
+- A schedule's Parts.
 - "Clause 2 of the Lease" and "Section 2 in the Order Form" are taken as this contract's. "Section 2 of the Master Services Agreement" is taken as another's.
 - Words that follow a list's last item may be taken as that item's, unless a blank line comes between.
 

@@ -3,6 +3,7 @@
 import ./markers { Marker }
 import ./numbers
 import ./outline { Extent }
+import ./sentences { hyphens }
 
 // A line that isn't blank, without the spaces around it.
 pub data Line { words: Str, extent: Extent, follows_gap: Bool }
@@ -76,7 +77,7 @@ pub fn ends_with_stop(line: Str) -> Bool {
 pub fn awaits_number(line: Str) -> Bool {
   words = line.lower_ascii().words().list().map(word => "{word}")
   last = words.last() else return false
-  if numbers.is_clause_word(last) { return true }
+  if numbers.is_clause_word(last) or hyphens.any(hyphen => last == "sub{hyphen}") { return true }
   number = if last is "and" | "or" | "to" | "through" {
     words.get(words.size - 2) else return false
   } else {
@@ -103,10 +104,15 @@ pub fn is_heading(words: Str) -> Bool {
   each_word = words.words().list()
   words.get(0) is some('A'..='Z')
     and words.bytes.last() is not some('.' | ';' | ':' | ',')
+    and not is_hyphenated(words)
     and not words.bytes.any(byte => byte.is_digit())
     and each_word.size <= most_heading_words
     and not each_word.any(word => sentence_words.has(word.lower_ascii()))
     and not names_lettered_part(each_word)
+}
+
+fn is_hyphenated(line: Str) -> Bool {
+  hyphens.any(hyphen => line.ends_with(hyphen) and not line.ends_with(" {hyphen}"))
 }
 
 fn names_lettered_part(words: [Str]) -> Bool {

@@ -6,7 +6,7 @@ import ./outline { Extent }
 // A number is one such as "9.1(a)", and an item is one such as "(a)" or "(a)(ii)" on its own.
 pub type Kind = word | number | item | mark
 
-// A word's text is in lower case, so that it's easy to compare, and `written` is as it was.
+// A word's text is whole and in lower case, so that it's easy to compare. `written` is as it was.
 pub data Token { kind: Kind, text: Text, written: Text, extent: Extent }
 
 pub data Sentence { tokens: List<Token> }
@@ -150,11 +150,42 @@ fn tokenize(text: Str, from: Int) -> List<Token> {
     (kind, end) = token_at(text, at)
     written = text[at..end]
     plain = if kind == :word { written.lower_ascii() } else { written.replace(" ", "") }
-    tokens.push(Token { kind, text: plain, written, extent: Extent { from: at, to: end } })
+    token = Token { kind, text: plain, written, extent: Extent { from: at, to: end } }
+    tokens.push(
+      if is_hyphenated(text, tokens, token) { rejoined(text, edit tokens, token) } else { token }
+    )
     at = end
   }
 
   tokens
+}
+
+pub const hyphens: List<Text> = ["-", "\u{ad}", "\u{2010}"]
+
+// A hyphen before one of these, or before a word such as "clause", is standing in for a dash.
+const first_words: List<Text> = [
+  "notwithstanding", "despite", "subject", "except", "save", "unless", "nothing", "without",
+]
+
+// Whether `rest` is the rest of a word that was broken at the end of the line before.
+fn is_hyphenated(text: Str, tokens: [Token], rest: Token) -> Bool {
+  [.., start, hyphen] = tokens else return false
+  hyphens.has(hyphen.text)
+    and start.kind == :word
+    and start.text.size > 1
+    and rest.kind == :word
+    and start.extent.to == hyphen.extent.from
+    and text[hyphen.extent.to..rest.extent.from].has('\n')
+    and not first_words.has(rest.text)
+    and (start.text == "sub" or not numbers.takes_number(rest.text))
+}
+
+// Takes the word's start and its hyphen off the tokens, and returns the whole word.
+fn rejoined(text: Str, edit tokens: List<Token>, rest: Token) -> Token {
+  start = copy tokens[tokens.size - 2]
+  tokens.truncate(tokens.size - 2)
+  extent = Extent { from: start.extent.from, to: rest.extent.to }
+  Token { kind: :word, text: start.text + rest.text, written: text[extent.from..extent.to], extent }
 }
 
 fn token_at(text: Str, at: Int) -> (Kind, Int) {
