@@ -70,7 +70,8 @@ pub fn Here.as_numbered(self, number: Str, is_shouted: Bool) -> Text {
 fn Here.as_lettered(self, number: Str) -> Text {
   if number.lower_ascii() == number.upper_ascii() { return number }
 
-  alike = @outline.clauses.map(clause => clause.number).filter(it => it.equals_no_case_ascii(number))
+  alike =
+    @outline.clauses.map(clause => clause.number).filter(it => it.equals_no_case_ascii(number))
   if alike.has(number) { number } else { alike.first() else number }
 }
 

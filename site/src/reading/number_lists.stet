@@ -99,7 +99,9 @@ fn number_at(sentence: Sentence, at: Int) -> Text? {
   }
 }
 
-const joints: List<Text> = [",", "and", "or", "nor", "and/or", ", and", ", or", ", nor", "to", "through", "-", "–"]
+const joints: List<Text> = [
+  ",", "and", "or", "nor", "and/or", ", and", ", or", ", nor", "to", "through", "-", "–",
+]
 
 pub fn after_joint(sentence: Sentence, at: Int) -> Int? { sentence.after_any(at, joints) }
 

@@ -72,7 +72,8 @@ fn pointed_at(here: Here, sentence: Sentence, at: Int, starts: [Int], conflict: 
   is_pair = sentence.at(last.end) != "and"
     and sentence.at(conflict + 1) != "with"
     and (starts.size == 1 or sentence.at(start - 1) == "between")
-  (former, latter): (Citation?, Citation) = if is_pair and halves(here, sentence, start, last) is some((first, second)) {
+  (former, latter): (Citation?, Citation) = if is_pair
+      and halves(here, sentence, start, last) is some((first, second)) {
     (some(first), second)
   } else if starts.size > 1 {
     (cited_at(here, sentence, starts[starts.size - 2]), last)
@@ -81,7 +82,10 @@ fn pointed_at(here: Here, sentence: Sentence, at: Int, starts: [Int], conflict: 
   }
 
   side = if sentence.at(at + 1) == "former" { try former } else { latter }
-  Citation { ..side, end: if numbers.is_clause_word(sentence.at(after)) { after + 1 } else { after } }
+  Citation {
+    ..side,
+    end: if numbers.is_clause_word(sentence.at(after)) { after + 1 } else { after },
+  }
 }
 
 fn halves(here: Here, sentence: Sentence, start: Int, both: Citation) -> (Citation, Citation)? {
@@ -94,7 +98,9 @@ fn halves(here: Here, sentence: Sentence, start: Int, both: Citation) -> (Citati
 
 fn has_cue(here: Here, sentence: Sentence, from: Int, to: Int) -> Bool {
   for at in from..to {
-    if (cues.read(sentence, at) else cues.read_unless(here, sentence, at)) is not none { return true }
+    if (cues.read(sentence, at) else cues.read_unless(here, sentence, at)) is not none {
+      return true
+    }
   }
 
   false

@@ -1,6 +1,7 @@
 import test_tabs { BrowserTab, css, open_tab }
+import ../contract/divisions { articles, parts }
 import ../contract/wording { contract_with }
-import ../helpers { compare, open_review, open_with }
+import ../helpers { compare, open_review, open_with, paste_contract }
 
 with test_tabs
 
@@ -161,4 +162,33 @@ test "a list's item is quoted with the words that open the list" {
   expect tab.texts(css(".ladder blockquote")) == ["Payment is subject to: … clause 2.1; and"]
   open_review(tab)
   expect tab.texts(css(".dead-ends blockquote")) == ["Payment is subject to: … clause 9."]
+}
+
+test "Sections and Parts can be compared by their names, and make nothing to settle" {
+  tab = open_with(articles)
+  expect compare(tab, "Article 1 Section 2", "Article 2 Section 1")
+    == "Article 2 Section 1 prevails over Article 1 Section 2"
+  expect compare(tab, "Section 1", "Article 2")
+    == "Nothing ranks Article 1 Section 1 against Article 2"
+  open_review(tab)
+  expect tab.texts(css(".review-top h2")) == ["Nothing to settle"]
+
+  paste_contract(tab, parts)
+  expect compare(tab, "1.1", "Schedule 1 Part 2 para 1")
+    == "Schedule 1 Part 2 para 1 prevails over 1.1"
+}
+
+test "a correction that was saved under a Section's old number is listed, and ranks nothing" {
+  tab = open_with("1. Pay.\n2. Subject to Article II, it shall keep backups.")
+  tab.click("Correct 2 yields to 2")
+  tab.click("Overrides")
+  tab.click("Save reading")
+  saved = tab.stored(:local, "draft") else panic("the draft is saved")
+  before = `1. Pay.\n2. Subject to Article II, it shall keep backups.`
+  tab.store(:local, "draft", saved.replace(before, articles.replace("\n", `\n`)))
+  tab.reload()
+  expect compare(tab, "Article 1 Section 2", "Article 2")
+    == "Article 2 prevails over Article 1 Section 2"
+  open_review(tab)
+  expect tab.texts(css(".stranded strong")) == ["2 overrides 2"]
 }
