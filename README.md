@@ -8,7 +8,7 @@ A contract browser that follows phrases such as *subject to* and *notwithstandin
     stet release        # writes the site to site/dist
 
 ## Using it
-The page opens on an invented contract. **Paste a contract** replaces that with your own, in which each clause begins a line with its number, such as `9`, `9.1`, `9.1a`, `(a)`, `Section 9` or `Schedule 1`.
+The page opens on an invented contract. **Paste a contract** replaces that with your own, in which each clause begins a line with its number, such as `9`, `9.1`, `9.1a`, `(a)`, `Section 9`, `Article IX`, `Schedule 1` or, in a schedule, `Part 2`.
 
 - **Follow.** Click a clause's number to see what prevails over it, what yields to it and what only mentions it. The margin ranks the other clauses against it, and a click there shows why.
 - **Compare.** Choose two clauses to see the chain of wording that ranks them, and any subclauses that rank differently. Two subclauses that aren't listed rank as the closest entry that includes them does, or else as the two clauses do. None are listed if one of the two clauses is part of the other.
@@ -18,10 +18,10 @@ The page opens on an invented contract. **Paste a contract** replaces that with 
 
 One contract and its corrections are saved in the browser. A correction stays with the words that it was made for, until their sentence or their clause's number is edited. A sentence that's repeated word for word under the same number shares one correction, and a link that's added to it rests on the first. A confirmation also goes if an edit changes what its words mean, as a new clause in a range does. A reading that you changed keeps just the clauses that you gave it.
 
-If another tab changed a correction's sentence, or the page now reads more or fewer of its words, it's listed in Review until you dismiss it or next change the text. So is a correction that the page's first edition saved, though a link that was added in it still applies. Undo takes back corrections and changes of text, until the page is reloaded or another tab makes a change. The text form asks before Escape or a reload discards an edit, and before it replaces text that another tab has changed.
+If another tab changed a correction's sentence, or the page now reads more or fewer of its words, or now names its clause by an Article or a Part, it's listed in Review until you dismiss it or next change the text. One that names another clause by such an old number is listed as a reference to nothing. A correction that the page's first edition saved is listed as no longer applying, though a link that was added in it still applies. Undo takes back corrections and changes of text, until the page is reloaded or another tab makes a change. The text form asks before Escape or a reload discards an edit, and before it replaces text that another tab has changed.
 
 ## The rules that it keeps
-1. A reference to a clause includes its subclauses, unless they're expressly excepted.
+1. A reference to a clause, an Article or a Part includes its subclauses, unless they're expressly excepted.
 2. A mere mention never establishes priority.
 3. Two clauses that each claim to override everything are shown as a conflict, with their exact words quoted.
 
@@ -39,6 +39,8 @@ Where the brief is silent, these were decided:
 - "Clause [●]", and Word's "clause Error! Reference source not found", are references to nothing.
 - "This" and a capitalized name, such as "this Amendment" or "this DPA", means the whole contract, unless it's a word for a part of one, such as Section or Schedule. Where a sentence is all in capitals, the name needs a word such as AGREEMENT, or has to follow IN or OF.
 - A word that's hyphenated across lines is read whole, and quoted as it was pasted.
+- Sections in an Article, and paragraphs in a schedule's Part, are its subclauses. Where they have numbers of their own, they're named as "Article 2 Section 1" and "Schedule 1 Part 2 para 1", and that Article as "Article 2". One that has 2.1 and 2.2 is just "2".
+- A bare number means the one in the same Article or Part, if there is one. Otherwise it means each that has that number, and is a reading to check if there are several. But anywhere in a schedule, "clause 1" is the contract's if the contract has one. A Part that's cited with no schedule is that of the schedule it's cited in, or else is a reading to check.
 - A section of another document, such as a statute, is a mention, and isn't a reference to nothing.
 - A list or a range means the same whether "clause" is written once or before each number. So "section 2 and section 3 of the Act" are both the Act's, which is listed as a reading to check if it would have ranked something. The first stays this contract's if the words differ, as in "clause 2 and section 3 of the Act", or if only it has a dot, as in "Section 2.1 and Section 365 of the Code". So does the 2.1 of "Section 2.1 and Section 3 of Exhibit A", if the exhibit has no 2.1.
 - A list stops short of a clause that begins a new statement, as in "subject to clause 2.1 and clause 2.2 applies to refunds". A last "clause" that has only a comma before it, and more words after it, is taken to begin one too.
@@ -85,11 +87,10 @@ It doesn't read text before the first clause, lists of documents in order of pre
 These are known to be missed or misread with no doubt shown, and have to be corrected by hand:
 - "The other provisions of this clause".
 - "Nothing in this Agreement shall:", where the verbs are items on lines of their own.
-- A schedule's Parts.
 - "Clause 2 of the Lease" and "Section 2 in the Order Form" are taken as this contract's. "Section 2 of the Master Services Agreement" is taken as another's.
 - Words that follow a list's last item may be taken as that item's, unless a blank line comes between.
 
-Sections that are numbered afresh in each Article aren't nested under it, and Roman numerals need the word "Article" or "Section".
+Only a schedule has Parts, and a Roman numeral needs a word such as "Article", "Section" or "Part" before it.
 
 ## The code
 | In site/src | What it has |

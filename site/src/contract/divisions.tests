@@ -225,3 +225,12 @@ test "numbers that don't start afresh in an Article keep their names" {
     expect contract_of(text).outline.clauses.map(clause => clause.label).join(", ") == names
   }
 }
+
+test "numbers that start afresh aren't taken for a table of contents" {
+  read =
+    contract_of("ARTICLE IV\nSection 1. The Fees are due.\nARTICLE V\nSection 1. The Term ends.")
+  expect read.outline.clauses.size == 4
+
+  contents = "ARTICLE I SERVICES\nSection 1. Services 2\nARTICLE II LIABILITY\nSection 1. Cap 3\n"
+  expect pairs(contract_of(contents + articles)) == pairs(contract_of(articles))
+}

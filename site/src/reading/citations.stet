@@ -1,4 +1,5 @@
 // Reads the words that name clauses, such as "clauses 9.1 to 9.3 (other than 9.2(a))".
+import ./divisions { narrowed, read_owner, read_parts, read_schedules }
 import ./exceptions { add_trailing, excepting, read_bracket }
 import ./general_words { after_lead_in, read_after_document, read_last_sweep, read_sweep }
 import ./labels { Here }
@@ -29,6 +30,8 @@ pub data Citation {
   is_cut_short: Bool = false,
   // One of its exceptions was put in words that could mean less than the whole of that clause.
   has_loose_exception: Bool = false,
+  // One of its numbers could be in any of several Articles, Parts or schedules.
+  is_unplaced: Bool = false,
   // The places where the list could have ended.
   joints: List<Joint> = [],
 }
@@ -156,12 +159,13 @@ pub fn joined(take one: Citation, next: Citation) -> Citation {
     is_numbered: one.is_numbered or next.is_numbered,
     is_own: one.is_own and next.is_own,
     is_vague: one.is_vague or next.is_vague,
+    is_unplaced: one.is_unplaced or next.is_unplaced,
     is_outside: one.is_outside and next.is_outside,
     joints: one.joints + next.joints,
   }
 }
 
-fn read_one(
+pub fn read_one(
   here: Here,
   sentence: Sentence,
   at: Int,
@@ -177,13 +181,17 @@ fn read_one(
   }
 
   if numbers.schedule_word(word) is some(name) {
-    return narrowed(here, sentence, try read_schedules(here, sentence, at + 1, name))
+    return narrowed(here, sentence, at, try read_schedules(here, sentence, at + 1, name))
+  }
+
+  if word is "part" | "parts" {
+    return narrowed(here, sentence, at, try read_parts(here, sentence, at + 1, within))
   }
 
   if numbers.is_clause_word(word) {
     cited = read_clauses(here, sentence, after_clause_word(sentence, at), word, within)
       else return read_gap(here, sentence, at)
-    return if word == "article" { narrowed(here, sentence, cited) } else { cited }
+    return if word == "article" { narrowed(here, sentence, at, cited) } else { cited }
   }
 
   is_plainly_a_clause = word.has('.') or word.has('(') or sentence.at(at + 1) == ")"
@@ -192,22 +200,6 @@ fn read_one(
   }
 
   none
-}
-
-// Reads the rest of "Schedule 1, paragraph 2" or "Article II, Section 3". After a comma, that could
-// instead be the next in a list, or the start of a statement, so no word may follow it.
-fn narrowed(here: Here, sentence: Sentence, take whole: Citation) -> Citation {
-  at = sentence.after(whole.end, ",") else whole.end
-  word = sentence.at(at)
-  if word is not "paragraph" | "para" | "section" { return whole }
-
-  [outer] = whole.labels else return whole
-  (written, end) = read_numbers(here, sentence, at + 1, word) else return whole
-  [inner] = written else return whole
-  if at > whole.end and sentence.kind_at(end) == :word { return whole }
-  label = here.label_within(outer, here.as_numbered(inner.number, sentence.is_shouted(at)))
-    else return whole
-  Citation { ..whole, end, labels: [label] }
 }
 
 const most_gap_tokens = 4
@@ -243,13 +235,15 @@ fn read_gap(here: Here, sentence: Sentence, at: Int) -> Citation? {
 fn read_own(here: Here, sentence: Sentence, at: Int) -> Citation? {
   word = sentence.at(at)
   is_schedule = numbers.schedule_word(word) is not none
-  if not is_schedule and not numbers.is_clause_word(word) and word != "provision" { return none }
+  if not numbers.takes_number(word) and word is not "provision" | "part" { return none }
   if read_one(here, sentence, at, false, none) is some(numbered) {
     return Citation { ..numbered, is_own: numbered.labels.all(label => here.is_within(label)) }
   }
 
   label = if is_schedule {
-    try here.schedule()
+    try here.around(:schedule)
+  } else if word == "part" {
+    try here.around(:part)
   } else if word == "article" {
     here.outermost()
   } else if word.starts_with("sub") or word is "paragraph" | "provision" {
@@ -275,35 +269,17 @@ fn read_foregoing(here: Here, sentence: Sentence, at: Int) -> Citation? {
   }
 }
 
-fn read_schedules(here: Here, sentence: Sentence, at: Int, name: Str) -> Citation? {
-  is_plural = sentence.at(at - 1).ends_with("s")
-  var listed = List<Listed>(), end = at, next = at, joint = ""
-  while sentence.tokens.get(next) is some(token) and numbers.is_schedule_number(token.written) {
-    end = after_caption(here, sentence, next + 1)
-    listed.push(Listed { label: "{name} {token.written}", joint, end })
-    next = after_joint(sentence, after_aside(here, sentence, end)) else break
-    joint = sentence.at(next - 1)
-
-    // "Annex 1 to Annex 3" is a range, but "Annex 1 to Schedule 3" isn't.
-    is_repeated = is_range(joint) and numbers.schedule_word(sentence.at(next)) == name
-    if is_repeated { next += 1 } else if not is_plural { break }
-  }
-
-  if listed.is_empty() { return none }
-  if is_in_another_document(sentence, end) {
-    return Citation { end, is_numbered: true, is_outside: true }
-  }
-
-  citation_of(here, sentence, listed, end)
-}
-
 // Reads the numbers that follow `word`, which is "clause" or the like. In an exception, `within`
 // has the clauses that it's an exception to.
 fn read_clauses(here: Here, sentence: Sentence, at: Int, word: Str, within: [Text]?) -> Citation? {
   (written, after) = try read_numbers(here, sentence, at, word)
   joints = written.filter_map(it => it.parting)
   is_thereof = within is not none and sentence.at(after) == "thereof"
-  if is_in_another_document(sentence, after) and not is_thereof {
+
+  // This is the "Schedule 1" of "paragraph 2 of Schedule 1", or the "9.1" of "(a) of clause 9.1".
+  owner = read_owner(here, sentence, after, written[0].number.starts_with("("))
+  is_in_part = owner is not none and sentence.at(after + 1) == "part"
+  if is_in_another_document(sentence, after) and not is_thereof and not is_in_part {
     // In "Section 2.1 and Section 365 of the Code", only the second is numbered as a statute is.
     dotted = written.find_last_where(it => it.number.has('.'))
     if dotted is some(index) and written.get(index + 1)?.parting is some(joint) {
@@ -313,36 +289,48 @@ fn read_clauses(here: Here, sentence: Sentence, at: Int, word: Str, within: [Tex
     return Citation { end: after, is_numbered: true, is_outside: true, joints }
   }
 
-  // This is the "Schedule 1" of "paragraph 2 of Schedule 1", or the "9.1" of "(a) of clause 9.1".
-  owner = read_owner(here, sentence, after, written[0].number.starts_with("("))
   if owner is some(it) and not it.is_everything and is_in_another_document(sentence, it.end) {
     return Citation { end: it.end, is_numbered: true, is_outside: true, joints }
   }
 
-  owner_label = owner?.labels.first()
+  owners = owner?.labels else []
   outer = if owner is none { within else [] } else { [] }
+
+  // "Paragraph 2 of this Agreement" is the contract's, and a bare "2.1" has no word to go by.
+  is_said = sentence.find_any(at - 2, at, [word]) is not none
+  said = if numbers.is_article_word(word) or (owner is none and is_said) {
+    word
+  } else if owner is none {
+    ""
+  } else {
+    "clause"
+  }
 
   var listed = List<Listed>()
   for each in written {
     number = here.as_numbered(each.number, sentence.is_shouted(at - 1))
-    label = if number.starts_with("(") {
-      here.label_of_item(number, listed.last()?.label else owner_label else within?.last())
-    } else if owner_label is some(schedule) and not schedule[0].is_digit() {
-      numbers.paragraph_label(schedule, number)
-    } else if owner_label is some(article) and here.label_within(article, number) is some(inner) {
+    inner = owners.flat_map(label => here.labels_within(label, number, word) else [])
+    found: List<Text> = if number.starts_with("(") {
+      [
+        here.label_of_item(
+          number,
+          listed.last()?.labels.first() else owners.first() else within?.last(),
+        ),
+      ]
+    } else if not inner.is_empty() {
       inner
     } else {
-      exceptions.inner_label(here, outer, word, number, is_thereof)
-        else here.label_of_number(number, is_paragraph: owner is none and word.contains("para"))
+      exceptions.inner_labels(here, outer, word, number, is_thereof)
+        else here.labels_of_number(number, said)
     }
 
-    listed.push(Listed { label, joint: each.joint, end: each.end })
+    listed.push(Listed { labels: found, joint: each.joint, end: each.end })
   }
 
   // In "Section 2.1 and Section 3 of Exhibit A", the 2.1 is the contract's if the exhibit has none.
-  is_astray = owner_label is not none
+  is_astray = not owners.is_empty()
     and not word.contains("para")
-    and here.outline.find(listed[0].label) is none
+    and not here.outline.has(listed[0].labels[0])
   if is_astray and joints.first() is some(joint) {
     return read_clauses(here, sentence.before(joint.at), at, word, within)
   }
@@ -353,47 +341,27 @@ fn read_clauses(here: Here, sentence: Sentence, at: Int, word: Str, within: [Tex
     sentence.skip(owner?.end else after, number_lists.places)
   }
 
-  Citation { ..citation_of(here, sentence, listed, end), joints }
+  cited = citation_of(here, sentence, listed, end)
+  Citation { ..cited, joints, is_unplaced: cited.is_unplaced or owner?.is_unplaced == true }
 }
 
-fn read_owner(here: Here, sentence: Sentence, at: Int, is_item: Bool) -> Citation? {
-  word = sentence.at(at + 1)
-  if sentence.at(at) != "of" and (sentence.at(at) != "in" or numbers.schedule_word(word) is none) {
-    return none
-  }
-
-  if not numbers.is_clause_word(word) and not numbers.is_clause_word(sentence.at(at + 2)) {
-    return read_one(here, sentence, at + 1, false, none)
-  }
-
-  // This goes no further than one clause, so that a long run of "of"s can't overflow the stack.
-  if word == "this" and sentence.kind_at(at + 3) is not some(:number | :item) {
-    return Citation { end: at + 3 }
-  }
-
-  (written, end) = try read_numbers(here, sentence, at + if word == "this" { 3 } else { 2 }, none)
-  is_article = word == "article"
-  Citation {
-    end,
-    labels: if is_item or is_article {
-      [here.label_of_number(written[0].number, false)]
-    } else {
-      []
-    },
-  }
-}
-
-// One of a list's clauses, the word that joins it to the one before, and the token after it.
-data Listed { label: Text, joint: Text, end: Int }
+// What one of a list's numbers may mean, the word that joins it to the one before, and the token
+// after it.
+pub data Listed { labels: List<Text>, joint: Text, end: Int }
 
 // Spells out a list's ranges, and gathers the exceptions that come before its end.
-fn citation_of(here: Here, sentence: Sentence, listed: [Listed], end: Int) -> Citation {
-  var citation = Citation { end, is_numbered: true }
+pub fn citation_of(here: Here, sentence: Sentence, listed: [Listed], end: Int) -> Citation {
+  var citation = Citation {
+    end,
+    is_numbered: true,
+    is_unplaced: listed.any(it => it.labels.size > 1),
+  }
+
   for index, it in listed {
     added: List<Text> = if is_range(it.joint) {
-      labels.through(here.outline, listed[index - 1].label, it.label)
+      merged(labels.through(here.outline, listed[index - 1].labels[0], it.labels[0]), it.labels)
     } else {
-      [it.label]
+      it.labels
     }
 
     citation.labels = merged(citation.labels, added)

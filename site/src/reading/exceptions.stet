@@ -25,6 +25,7 @@ pub fn add_trailing(here: Here, sentence: Sentence, take list: Citation, role: R
   Citation {
     ..list,
     exceptions: citations.merged(list.exceptions, excepted.labels),
+    is_unplaced: list.is_unplaced or excepted.is_unplaced,
     end: excepted.end + if is_closed { 1 } else { 0 },
   }
 }
@@ -100,17 +101,29 @@ pub fn closing(sentence: Sentence, from: Int) -> Int? {
 
 // An excepted number may be counted within what it's excepted from, as it is in "Schedule 1 (other
 // than paragraph 3)" and "Article 2 (other than Section 3 thereof)".
-pub fn inner_label(here: Here, within: [Text], word: Str, number: Str, is_thereof: Bool) -> Text? {
+pub fn inner_labels(
+  here: Here,
+  within: [Text],
+  word: Str,
+  number: Str,
+  is_thereof: Bool,
+) -> List<Text>? {
   outer = try within.last()
-  (schedule, paragraph) = outer.cut_text(" para ")
-  label = if not outer[0].is_digit() and (is_thereof or word != "clause" or paragraph is not none) {
-    numbers.paragraph_label(schedule, number)
+  division = outer.cut_text(" para ").0.cut_text(" Section ").0
+  kind = numbers.division_of(division)
+  is_inner = if kind == :article {
+    not numbers.is_article_word(word)
+  } else {
+    is_thereof or word != "clause" or division != outer
+  }
+
+  found: List<Text> = if kind is not none and is_inner {
+    try here.labels_within(division, number, word)
   } else if is_thereof and not number.has('.') and not within.has(number.cut('(').0) {
-    "{outer}.{number}"
+    ["{outer}.{number}"]
   } else {
     return none
   }
 
-  if here.outline.find(label) is none { return none }
-  label
+  if here.outline.has(found[0]) { found } else { none }
 }

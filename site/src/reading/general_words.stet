@@ -31,6 +31,8 @@ const linking_lead_ins: List<Text> = [
 pub fn after_lead_in(here: Here, sentence: Sentence, at: Int) -> Int {
   var end = at
   while sentence.after(end, "other than") is none {
+    if sentence.at(end) is "part" | "parts" and starts_at(here, sentence, end) { break }
+
     is_any_clause = is_bare_clause_word(sentence, end) and sentence.at(end - 1) is "other" | "any"
     if end > at and after_linking(sentence, end) is some(after) {
       end = after

@@ -17,6 +17,7 @@ pub data Item { from: Int, to: Int, is_marked: Bool, is_joined: Bool }
 const dashes: List<Text> = ["-", "–"]
 const bullets: List<Text> = dashes + ["•", "·", "▪", "*"]
 const joints: List<Text> = ["and", "or", "and/or", "nor"]
+const separators: List<Text> = joints + [";", ","]
 
 // Returns where a marked list begins, if one follows the words of priority that end at `at`. It may
 // begin after the sentence's last token, in the paragraphs that follow.
@@ -76,7 +77,7 @@ pub fn divide(
     from = if not letter.is_empty() or sentence.at(at) == bullet { at + 1 } else { at }
     to = item_end(here, sentence, from, is_marked, places, bullet)
     items.push(Item { from, to, is_marked, is_joined })
-    at = sentence.skip(to, joints + [";", ","])
+    at = sentence.skip(to, separators)
     is_joined = joints.has(sentence.at(at - 1))
   }
 
@@ -95,7 +96,7 @@ fn item_end(
   var at = from, has_gone_on = false
   while at < sentence.tokens.size {
     word = sentence.at(at)
-    next = sentence.skip(at, joints + [";", ","])
+    next = sentence.skip(at, separators)
     letter = if next > at { letter_at(sentence, next) } else { [] }
     if places.any(place => letter.has(place.next())) or (word == ";" and not has_gone_on) {
       return at

@@ -1,5 +1,5 @@
 // Works out which clause a number means, from where it's written.
-import ./numbers
+import ./numbers { Division, division_of, label_in }
 import ./outline { Outline }
 import ./sentences { Token }
 
@@ -14,7 +14,9 @@ fn Here.lineage(self) -> List<Text> {
 
 pub fn Here.is_within(self, label: Str) -> Bool { @lineage().has(label) }
 
-pub fn Here.schedule(self) -> Text? { @lineage().last_where(label => not label[0].is_digit()) }
+pub fn Here.around(self, division: Division) -> Text? {
+  @lineage().first_where(label => division_of(label) == division)
+}
 
 // What "this clause" means in 9.1(a), which is 9.1.
 pub fn Here.numbered(self) -> Text {
@@ -23,7 +25,12 @@ pub fn Here.numbered(self) -> Text {
 
 // What "this Article" means in 9.1(a), which is 9.
 pub fn Here.outermost(self) -> Text {
-  @lineage().last_where(label => label != @schedule()) else @label()
+  @lineage().last_where(label => division_of(label) is not some(:schedule | :part)) else @label()
+}
+
+// The same, but it stops at a Section whose numbers start afresh.
+pub fn Here.outermost_numbered(self) -> Text {
+  @lineage().last_where(label => division_of(label) is none) else @label()
 }
 
 // What "the foregoing" most likely means: the clause before this one at the same level.
@@ -37,24 +44,95 @@ pub fn Here.previous(self) -> Text? {
   none
 }
 
-// In a schedule, "paragraph 2" is one of the schedule's own, and "clause 2" is the contract's.
-pub fn Here.label_of_number(self, number: Str, is_paragraph: Bool) -> Text {
-  local = numbers.paragraph_label(@schedule() else return number, number)
-  is_only_local = @outline.find(number) is none and @outline.find(local) is not none
-  if is_paragraph or is_only_local { local } else { number }
-}
+// Returns what a number may mean, after a `word` such as "section", or after none. That's the one
+// in the same Article or Part, if there is one. Otherwise, in a schedule, "paragraph 2" is one of
+// the schedule's own. "Clause 2" is the contract's anywhere in a schedule.
+pub fn Here.labels_of_number(self, number: Str, word: Str) -> List<Text> {
+  if numbers.is_article_word(word) { return [@label_of_article(number)] }
 
-// Finds a number that's counted within a schedule or an article, as "Section 1 of Article II" is.
-pub fn Here.label_within(self, outer: Str, number: Str) -> Text? {
-  label = if not outer[0].is_digit() {
-    numbers.paragraph_label(outer, number)
-  } else if number.starts_with("{outer}.") {
-    "{number}"
-  } else {
-    "{outer}.{number}"
+  (schedule, division) = (@around(:schedule), @around(:article) else @around(:part))
+  in_body = counted_in(@outline, none, number)
+  is_the_contracts = schedule is not none and word.contains("cl") and not in_body.is_empty()
+  if division is some(it)
+      and not is_the_contracts
+      and @outline.has(label_in(it, number.cut('(').0)) {
+    return [label_in(it, number)]
   }
 
-  if @outline.find(label) is none { none } else { label }
+  if schedule is some(it) {
+    own = counted_in(@outline, it, number)
+    if word.contains("para") and own.is_empty() { return [label_in(division else it, number)] }
+    if not own.is_empty() and (word.contains("para") or in_body.is_empty()) { return own }
+  }
+
+  if not in_body.is_empty()
+      and not (@around(:article) is not none and is_article(@outline, in_body[0])) {
+    return in_body
+  }
+
+  [if @around(:article) is some(article) { label_in(article, number) } else { "{number}" }]
+}
+
+fn Here.label_of_article(self, number: Str) -> Text {
+  var labels: List<Text> = ["Article {number}", number]
+  if @around(:schedule) is some(it) { labels += ["{it} Article {number}", label_in(it, number)] }
+  labels.first_where(label => @outline.has(label.cut('(').0))
+    else labels[if has_sections(@outline) { 0 } else { 1 }]
+}
+
+// Returns what a number may mean within another clause, as in "Section 1 of Article II". It's none
+// if the number isn't counted within that.
+pub fn Here.labels_within(self, outer: Str, number: Str, word: Str) -> List<Text>? {
+  if division_of(outer) is not none {
+    article = "{outer} Article {number}"
+    if numbers.is_article_word(word) and @outline.has(article) { return [article] }
+    found = counted_in(@outline, outer, number)
+    return if found.is_empty() { [label_in(outer, number)] } else { found }
+  }
+
+  own_number = outer.cut_last(' ').1 else outer
+  label = "{outer}.{number.trim_prefix("{own_number}.")}"
+  if @outline.has(label) { return [label] }
+
+  // Where Sections start afresh, it mustn't be taken for another Article's.
+  if is_article(@outline, outer) and has_sections(@outline) {
+    return [label_in("Article {outer}", number)]
+  }
+
+  none
+}
+
+// The clauses of a division, or else of the contract's body, that have this number. If it has no
+// such clause of its own, each of its Articles or Parts may.
+pub fn counted_in(outline: Outline, outer: Text?, number: Str) -> List<Text> {
+  own = if outer is some(it) { label_in(it, number) } else { "{number}" }
+  if outline.has(own) and not is_article(outline, own) { return [own] }
+
+  prefix = "{outer else "Article"} "
+  inner = outline.clauses
+    .filter(it => it.label.starts_with(prefix) and division_of(it.label) is not none)
+    .map(it => label_in(it.label, number))
+    .filter(label => outline.has(label))
+  if inner.is_empty() and outline.has(own) { [own] } else { inner }
+}
+
+fn is_article(outline: Outline, label: Str) -> Bool {
+  outline.find(label) is some(clause) and outline.clauses[clause].is_article
+}
+
+fn has_sections(outline: Outline) -> Bool {
+  outline.clauses.any(it => it.is_article and it.label.starts_with("Article "))
+}
+
+// Returns what "Part 2" may mean with no schedule named. That's the one in the schedule that it's
+// near, if that has Parts, and otherwise each that the contract has.
+pub fn parts_named(outline: Outline, name: Str, near: Text?) -> List<Text> {
+  parts = outline.clauses.filter(it => division_of(it.label) == :part)
+  if near is some(schedule) and parts.any(it => it.label.starts_with("{schedule} ")) {
+    return ["{schedule} {name}"]
+  }
+
+  parts.filter(it => it.number == name).map(it => it.label)
 }
 
 // "2.0" is clause 2. Where all is in capitals, "(A)" is "(a)", unless the contract has an "(A)".

@@ -6,9 +6,10 @@ pub type Marker =
   | decimal(number: Text, parts: List<Int>, form: Form)
   | item(name: Text, is_bracketed: Bool)
   | schedule(label: Text)
+  | part(label: Text)
 
-// "9 Liability" is bare, "9." and "9.1" are dotted, and "Section 9" is named.
-pub type Form = bare | dotted | named
+// "9 Liability" is bare, "9." and "9.1" are dotted, and "Section 9" is named, as is "Article 9.1".
+pub type Form = bare | dotted | named | article
 
 // A marker, and the rest of its line.
 pub data Marked { marker: Marker, rest: Str }
@@ -20,9 +21,10 @@ pub fn read(line: Str) -> Marked? {
   if read_item(line) is some(marked) { return marked }
   (word, rest) = first_word(line)
   lower = word.lower_ascii()
-  if lower is "clause" | "section" | "article" | "§" { return read_decimal(rest, is_named: true) }
+  if lower is "clause" | "section" | "article" | "§" { return read_decimal(rest, after: word) }
+  if lower == "part" { return read_part(rest) }
   if numbers.schedule_words.has(lower) { return read_schedule(word, rest) }
-  read_decimal(line, is_named: false)
+  read_decimal(line)
 }
 
 fn first_word(line: Str) -> (Str, Str) {
@@ -35,7 +37,8 @@ fn after_dash(rest: Str) -> Str {
   rest.trim_prefix(":").trim_prefix("-").trim_prefix("–").trim_prefix("—").trim_start()
 }
 
-fn read_decimal(line: Str, is_named: Bool = false) -> Marked? {
+fn read_decimal(line: Str, after: Str = "") -> Marked? {
+  is_named = not after.is_empty()
   (word, rest) = first_word(line)
   written = word.trim_suffix(")").trim_suffix(".").trim_suffix(".0")
   number = if is_named and numbers.roman_value(written) is some(value) {
@@ -47,7 +50,9 @@ fn read_decimal(line: Str, is_named: Bool = false) -> Marked? {
   if not is_named and numbers.has_unit(number) { return none }
 
   parts = try numbers.decimal_parts(number)
-  form: Form = if is_named {
+  form: Form = if after.lower_ascii() == "article" and parts.size == 1 {
+    :article
+  } else if is_named {
     :named
   } else if word == written and parts.size == 1 {
     :bare
@@ -66,6 +71,13 @@ fn read_schedule(word: Str, line: Str) -> Marked? {
   Marked { marker: :schedule("{name} {number}"), rest: after_dash(rest) }
 }
 
+fn read_part(line: Str) -> Marked? {
+  (written, rest) = first_word(line)
+  number = written.trim_suffix(".")
+  if not numbers.is_schedule_number(number) or rest.get(0) is some('a'..='z') { return none }
+  Marked { marker: :part("Part {number}"), rest: after_dash(rest) }
+}
+
 // Reads "(a)", "a)" or "a.".
 pub fn read_item(line: Str) -> Marked? {
   is_bracketed = line.starts_with("(")
@@ -77,7 +89,7 @@ pub fn read_item(line: Str) -> Marked? {
 }
 
 expect read("9.1\tThe cap") == Marked { marker: :decimal("9.1", [9, 1], :dotted), rest: "The cap" }
-expect read("ARTICLE IV – FEES") == Marked { marker: :decimal("4", [4], :named), rest: "FEES" }
+expect read("ARTICLE IV – FEES") == Marked { marker: :decimal("4", [4], :article), rest: "FEES" }
 expect read("30 days") == Marked { marker: :decimal("30", [30], :bare), rest: "days" }
 expect read("SCHEDULE 2: Fees") == Marked { marker: :schedule("Schedule 2"), rest: "Fees" }
 expect read("(iv) fraud") == Marked { marker: :item("iv", true), rest: "fraud" }

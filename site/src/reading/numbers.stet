@@ -104,8 +104,25 @@ pub fn is_schedule_number(number: Str) -> Bool {
     or (number == number.upper_ascii() and not places_of(number).is_empty())
 }
 
-// A schedule's paragraphs start again from 1, so their labels include the schedule.
-pub fn paragraph_label(schedule: Str, number: Str) -> Text { "{schedule} para {number}" }
+// Numbers start again from 1 in each of these, so its clauses' labels include its own. An Article
+// is one only if it has such Sections, and otherwise its label is just its number.
+pub type Division = schedule | part | article
+
+// Says what a label such as "Schedule 1 Part 2" names, whether or not the contract has it.
+pub fn division_of(label: Str) -> Division? {
+  (rest, some(number)) = label.cut_last(' ') else return none
+  word = rest.cut_last(' ').1 else rest
+  if number.has('(') { return none }
+  if word == "Part" { return :part }
+  if word == "Article" { return :article }
+  if schedule_words.has(word.lower_ascii()) { :schedule } else { none }
+}
+
+pub fn label_in(division: Str, number: Str) -> Text {
+  "{division} {if division_of(division) == :article { "Section" } else { "para" }} {number}"
+}
+
+pub fn is_article_word(word: Str) -> Bool { word.trim_suffix("s") is "article" | "art" }
 
 expect decimal_parts("9.01.2A") == some([9, 1, 2])
 

@@ -8,13 +8,14 @@ pub data Extent { from: Int, to: Int }
 pub fn Extent.covers(self, other: Extent) -> Bool { @from <= other.from and other.to <= @to }
 
 pub data Clause {
-  // What a reference would call it, such as "9.1(a)" or "Schedule 1 para 2".
+  // What a reference would call it, such as "9.1(a)", "Schedule 1 para 2" or "Article 2 Section 1".
   label: Text,
   // What's printed beside it, such as "(a)".
   number: Text,
   heading: Text = "",
   parent: Int?,
   depth: Int,
+  is_article: Bool = false,
 }
 
 // A clause can have several paragraphs, and one may come after its subclauses.
@@ -60,6 +61,8 @@ pub fn Outline.spans(self) -> List<Span> {
 pub fn Outline.find(self, label: Str) -> Int? {
   @clauses.find_where(clause => clause.label == label)
 }
+
+pub fn Outline.has(self, label: Str) -> Bool { @find(label) is not none }
 
 // Returns a clause, and then each that it's a part of.
 pub fn Outline.lineage(self, clause: Int) -> List<Int> {

@@ -6,9 +6,22 @@ import ./outline { Clause, Extent, Outline, Paragraph }
 
 // A clause that later lines may still add to.
 data Open { clause: Int, kind: Kind }
-type Kind = schedule | decimal(number: Text, parts: List<Int>) | item(Place)
 
-type Parser { outline: Outline, open: List<Open> = [], is_wrapped: Bool }
+// An Article is a decimal like any other, until a Section with a number of its own divides it.
+type Kind =
+  | schedule
+  | part
+  | divided_article(parts: List<Int>)
+  | decimal(number: Text, parts: List<Int>)
+  | item(Place)
+
+type Parser {
+  outline: Outline,
+  open: List<Open> = [],
+  is_wrapped: Bool,
+  // The last number of the Article or Part before, which the next one's may carry on from.
+  carried: List<Int> = [],
+}
 
 // What's around the line that's being read.
 data Context {
@@ -82,6 +95,12 @@ fn first_parts(ahead: [Line]) -> List<Int> {
 fn Parser.begin_clauses(edit self, line: Line, context: Context) -> Int? {
   var marked = try markers.read(line.words)
   if not @begin(marked, context) { return none }
+  if marked.marker is :schedule(_)
+      and part_in(marked.rest) is some(part)
+      and @begin(part, context) {
+    marked = part
+  }
+
   while markers.read_item(marked.rest) is some(inner) and @begin(inner, context) { marked = inner }
   marked.rest.size
 }
@@ -89,49 +108,130 @@ fn Parser.begin_clauses(edit self, line: Line, context: Context) -> Int? {
 fn Parser.begin(edit self, marked: Marked, context: Context) -> Bool {
   match marked.marker {
     :decimal(number, parts, form) => {
-      if not @takes_decimal(parts, form, marked.rest, context) { return false }
+      is_first_section = @divides_article(parts, form, marked.rest)
+      if not @numbers_before(form, is_first_section)
+          .any(current => @takes_decimal(current, parts, form, marked.rest, context)) {
+        return false
+      }
+
+      if is_first_section { @divide_article() }
+      if form == :article and @open_article() is some(level) { @leave(level) }
 
       // Some contracts repeat the number before each item, as in "5.2(a)" and "5.2(b)".
       is_repeated = @open.any(open => open.kind is :decimal(same, _) and same == number)
       if not is_repeated or markers.read_item(marked.rest) is none { @begin_decimal(number, parts) }
+      if form == :article { @outline.clauses[@innermost()].is_article = true }
     }
     :item(name, is_bracketed) => {
       place = @place_for(name, is_bracketed, context) else return false
       @begin_item(name, place)
     }
     :schedule(label) => {
-      is_sentence = lines.starts_in_lower_case(marked.rest) or lines.ends_with_stop(marked.rest)
-      is_title =
-        not is_sentence or (context.follows_gap and lines.is_heading(marked.rest.trim_suffix(".")))
-      if @open.is_empty() or context.is_mid_sentence or not is_title { return false }
+      if @open.is_empty() or not is_title(marked.rest, context) { return false }
       if @only_lists_schedule(context) { return false }
-      @open.clear()
+
+      // Some repeat the schedule before each of its Parts.
+      if @outline.clauses[@open[0].clause].label == label and part_in(marked.rest) is not none {
+        return true
+      }
+
+      (@open, @carried) = ([], [])
       @push(label, label, :schedule)
+    }
+    :part(name) => {
+      if @open.first()?.kind is not some(:schedule) or not is_title(marked.rest, context) {
+        return false
+      }
+
+      @leave(1)
+      @push("{@outline.clauses[@innermost()].label} {name}", name, :part)
     }
   }
 
   true
 }
 
+// Whether these words, after "Schedule 1" or "Part 1", make the line a title.
+fn is_title(rest: Str, context: Context) -> Bool {
+  is_sentence = lines.starts_in_lower_case(rest) or lines.ends_with_stop(rest)
+  not context.is_mid_sentence
+    and (not is_sentence or (context.follows_gap and lines.is_heading(rest.trim_suffix("."))))
+}
+
+fn part_in(rest: Str) -> Marked? {
+  marked = try markers.read(rest)
+  if marked.marker is :part(_) { marked } else { none }
+}
+
+// Closes an Article or a Part, and everything in it.
+fn Parser.leave(edit self, level: Int) {
+  if not @current_parts().is_empty() { @carried = @current_parts() }
+  @open.truncate(level)
+}
+
+fn Parser.open_article(self) -> Int? { @open.find_where(open => open.kind is :divided_article(_)) }
+
+// The numbers that the next one could follow.
+fn Parser.numbers_before(self, form: Form, is_first_section: Bool) -> List<List<Int>> {
+  for open in @open {
+    if form == :article and open.kind is :divided_article(parts) { return [parts] }
+  }
+
+  current = if is_first_section { [] } else { @current_parts() }
+  if current.is_empty() { [current, @carried] } else { [current] }
+}
+
+// Whether this is the first Section of an Article, and isn't numbered after it as 2.1 is after 2.
+fn Parser.divides_article(self, parts: [Int], form: Form, rest: Str) -> Bool {
+  open = @open.last_where(it => it.kind is not :item(_)) else return false
+  :decimal(_, own) = open.kind else return false
+  if form == :article or not @outline.clauses[open.clause].is_article { return false }
+  if parts.size > 1 { return parts[0] < own[0] }
+  if parts == own and markers.read_item(rest) is not none { return false }
+
+  // A number with no dot may begin a date.
+  form == :named
+    or ((parts == [1] or not @carried.is_empty()) and (form == :dotted or lines.is_heading(rest)))
+}
+
+// Renames the Article, since its number is no longer enough to tell it from a Section.
+fn Parser.divide_article(edit self) {
+  while @open[@open.size - 1].kind is :item(_) { _ = @open.pop() }
+  Open { clause, kind: :decimal(number, parts) } =
+    copy @open[@open.size - 1] else panic("an Article is open")
+  before = copy @outline.clauses[clause].label
+  name = "Article {number}"
+  label = before.trim_suffix(number).trim_suffix("para ") + name
+  for edit it in @outline.clauses[clause..] { it.label = label + it.label.trim_prefix(before) }
+  @outline.clauses[clause].number = name
+  @open[@open.size - 1].kind = :divided_article(parts)
+}
+
 // A clause may list the schedules by their titles, and then the contract's own numbers carry on.
 fn Parser.only_lists_schedule(self, context: Context) -> Bool {
   is_introduced = @outline.words_of(@innermost()).has(':')
-  is_introduced
-    and @open[0].kind is not :schedule
-    and numbers.comes_next(@current_parts(), context.next_parts)
+  is_introduced and @open[0].kind is not :schedule and [Form.named, Form.article].any(form => {
+    numbers.comes_next(@numbers_before(form, false)[0], context.next_parts)
+  })
 }
 
-fn Parser.takes_decimal(self, parts: [Int], form: Form, rest: Str, context: Context) -> Bool {
+fn Parser.takes_decimal(
+  self,
+  current: [Int],
+  parts: [Int],
+  form: Form,
+  rest: Str,
+  context: Context,
+) -> Bool {
   if context.is_mid_reference { return false }
 
-  current = @current_parts()
   is_next = numbers.comes_next(current, parts)
   starts_afresh = not context.is_mid_sentence and not lines.starts_in_lower_case(rest)
   is_listed = context.is_mid_list and not @open.is_empty() and only_cites(rest)
   match form {
     :dotted =>
       starts_afresh or (is_next and (parts.size > 1 or not lines.starts_in_lower_case(rest)))
-    :named => starts_afresh
+    :named | :article => starts_afresh
       and parts != current
       and not lines.is_predicate(rest)
       and (is_next or not (rest.starts_with("(") or is_listed))
@@ -171,10 +271,11 @@ fn Parser.begin_decimal(edit self, number: Str, parts: [Int]) {
     @begin_decimal(outer, parts[..parts.size - 1])
   }
 
-  label = match @open.first() {
-    some(Open { clause, kind: :schedule }) =>
-      numbers.paragraph_label(@outline.clauses[clause].label, number)
-    else => "{number}"
+  division = @open.last_where(open => open.kind is not :decimal(_, _))
+  label = if division is some(it) {
+    numbers.label_in(@outline.clauses[it.clause].label, number)
+  } else {
+    "{number}"
   }
 
   @push(label, number, :decimal(number, parts))
@@ -182,7 +283,7 @@ fn Parser.begin_decimal(edit self, number: Str, parts: [Int]) {
 
 fn holds(kind: Kind, number: Str) -> Bool {
   match kind {
-    :schedule => true
+    :schedule | :part | :divided_article(_) => true
     :decimal(outer, _) => number.starts_with("{outer}.")
     :item(_) => false
   }

@@ -239,8 +239,14 @@ fn Reader.follows_other_clause(self, cue: Int) -> Bool {
 
 fn Reader.bare_number(self, at: Int) -> Citation? {
   word = @sentence.at(at)
-  if not word.has('.') or @here.outline.find(word) is none { return none }
-  Citation { end: at + 1, labels: [word], is_numbered: true }
+  if not word.has('.') or @sentence.kind_at(at) != :number { return none }
+
+  labels = @here.labels_of_number(word, "")
+  if @here.outline.has(labels[0]) {
+    Citation { end: at + 1, labels, is_numbered: true }
+  } else {
+    none
+  }
 }
 
 const most_loose_words = 10
@@ -376,12 +382,11 @@ fn Reader.nothing_in(self, at: Int) -> Found? {
   }
 
   // Here "this clause" can't mean just these words, so it means the whole of the clause they're in.
-  is_this_clause = limited.is_own and not limited.is_numbered
-  object = if is_this_clause {
-    Citation { ..limited, labels: [@here.outermost()] }
-  } else {
-    limited
-  }
+  whole = @here.outermost_numbered()
+  is_this_clause = limited.is_own
+    and not limited.is_numbered
+    and limited.labels.all(label => @here.outline.is_in(label, whole))
+  object = if is_this_clause { Citation { ..limited, labels: [whole] } } else { limited }
 
   @found(at, early_end else end, @own(), cue, object)
 }
@@ -417,6 +422,7 @@ fn Reader.words_of(self, cue: Cue) -> Text {
 
 fn doubt_of(subject: Citation, cue: Cue, object: Citation) -> Doubt? {
   if object.is_vague { return :foregoing }
+  if subject.is_unplaced or object.is_unplaced { return :unplaced }
   if cue.force == :mentions { return cue.doubt }
   if object.is_outside and not object.joints.is_empty() { return :all_outside }
   if object.is_cut_short { return :cut_short }

@@ -126,7 +126,8 @@ const abbreviations: List<Text> = ["no", "inc", "ltd", "co", "corp", "mr", "ms",
 
 fn ends_sentence(tokens: [Token], next: Token) -> Bool {
   [.., before, stop] = tokens else return false
-  is_cited = tokens.get(tokens.size - 3) is some(word) and numbers.takes_number(word.text)
+  is_cited = tokens.get(tokens.size - 3) is some(word)
+    and (numbers.takes_number(word.text) or word.text == "part")
   is_initial = before.kind == :word and before.text.size == 1 and not is_cited
   is_stop = if stop.text == "." {
     not is_initial and not abbreviations.has(before.text)

@@ -41,7 +41,7 @@ fn middle(clause: Int) -> F64 { (edge(clause) + edge(clause + 1)) / 2.0 }
 view Stretch(clause: Int) {
   span = desk.contract.spans.get(clause) else return
   (left, right) = (edge(clause), edge(span.end))
-  name = desk.contract.label(clause).replace("Schedule", "Sch")
+  name = desk.contract.label(clause).replace("Schedule", "Sch").replace("Article ", "")
 
   <g
     class="stretch"

@@ -180,6 +180,7 @@ test "Sections and Parts can be compared by their names, and make nothing to set
 
 test "a correction that was saved under a Section's old number is listed, and ranks nothing" {
   tab = open_with("1. Pay.\n2. Subject to Article II, it shall keep backups.")
+  open_review(tab)
   tab.click("Correct 2 yields to 2")
   tab.click("Overrides")
   tab.click("Save reading")
