@@ -41,6 +41,7 @@ pub table Doubt | explanation: Str {
   cut_short     | "The list seems to go on after these words, and that part of it hasn’t been ranked."
   later_in_item | "Words of priority open its list, but its item doesn’t begin with a clause’s number."
   unplaced      | "It doesn’t say which Article, Part or schedule this number is in."
+  named_document | "A document’s name follows the number, so it could be this contract’s clause or that document’s."
   exception     | "Its exception is put in words that may mean less than the whole of that clause."
   all_outside   | "These are all read as parts of the other document, but the first could be this contract’s."
 }
