@@ -82,13 +82,16 @@ These are about calls that finish. It isn't proved that the page never panics or
 
 The words can't always settle which clause yields. "The Supplier's obligations under clause 1.1 are subject to clause 2.1" is read as being about the clause that it's in, though it may be about 1.1. So whenever a clause's number has a verb such as "is" or "shall" straight after it, words of priority follow before any semicolon, and the page takes a different clause as the one that yields or overrides, that's listed among the readings to check.
 
+Nor can the words settle these, so each is a reading to check:
+- **Whose clause it is,** where words of priority govern a number that this contract has, and "of" or "in" and a document's name follow it. "Clause 2 of the Lease" and "Section 2 in the Order Form" are taken as this contract's, and "Section 2 of the Master Services Agreement" as another's. "Of this…" and "of the Agreement" aren't doubted. After "in the", most capitalized names are taken for documents.
+- **What a subject such as "This Warranty" covers.** It's taken as the whole contract, or as the clause that it's in if it's in capitals or ends in a word such as Schedule. Only "This Agreement" and "This Contract" aren't doubted.
+- **Whether words of priority that begin a line after a list's last item are for the whole list.** They're taken as that item's. After a lettered item, a blank line gives them to the whole list, with no doubt.
+- **How far "the other provisions of this clause" reach,** or "except as otherwise provided in this Section". They're taken to mean the top-level clause that they're in, which in a schedule is one of its paragraphs. In the top-level clause's own words they only mention it.
+
 It doesn't read text before the first clause, lists of documents in order of precedence, or defined terms, and an "(a)" in the middle of a line begins no clause. By hand, a generated contract of 1,500 clauses, nearly all with a priority, took about four seconds to paste and review in the test browser.
 
 These are known to be missed or misread with no doubt shown, and have to be corrected by hand:
-- "The other provisions of this clause".
 - "Nothing in this Agreement shall:", where the verbs are items on lines of their own.
-- "Clause 2 of the Lease" and "Section 2 in the Order Form" are taken as this contract's. "Section 2 of the Master Services Agreement" is taken as another's.
-- Words that follow a list's last item may be taken as that item's, unless a blank line comes between.
 
 Only a schedule has Parts, and a Roman numeral needs a word such as "Article", "Section" or "Part" before it.
 

@@ -436,8 +436,10 @@ test "any kind of part of another document is a mention of that, and nothing mor
     "of the Act", "of the 1996 Act", "of the Contract Act 1872", "to the Data Protection Act 2018",
     "UK GDPR", "of the applicable Order Form", "of such Order Form", "of that agreement",
   ] {
+    // It's to be checked if "of" follows a number that this contract has too.
+    is_guess = part.starts_with("section") and document.starts_with("of")
     expect (document, said("Subject to {part} {document}, pay."))
-      == (document, "3.1 mentions another document")
+      == (document, "3.1 mentions another document{if is_guess { "?" } else { "" }}")
   }
 }
 

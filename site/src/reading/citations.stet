@@ -1,4 +1,5 @@
 // Reads the words that name clauses, such as "clauses 9.1 to 9.3 (other than 9.2(a))".
+import ./cues
 import ./divisions { narrowed, read_owner, read_parts, read_schedules }
 import ./exceptions { add_trailing, excepting, read_bracket }
 import ./general_words { after_lead_in, read_after_document, read_last_sweep, read_sweep }
@@ -9,6 +10,7 @@ import ./number_lists {
   after_aside, after_caption, after_clause_word, after_joint, is_amount, is_range, read_numbers,
 }
 import ./numbers
+import ./references { Doubt }
 import ./sentences { Sentence }
 
 pub data Citation {
@@ -30,8 +32,8 @@ pub data Citation {
   is_cut_short: Bool = false,
   // One of its exceptions was put in words that could mean less than the whole of that clause.
   has_loose_exception: Bool = false,
-  // One of its numbers could be in any of several Articles, Parts or schedules.
-  is_unplaced: Bool = false,
+  // Why it may not mean the clauses that it's taken to.
+  guess: Doubt? = none,
   // The places where the list could have ended.
   joints: List<Joint> = [],
 }
@@ -159,7 +161,7 @@ pub fn joined(take one: Citation, next: Citation) -> Citation {
     is_numbered: one.is_numbered or next.is_numbered,
     is_own: one.is_own and next.is_own,
     is_vague: one.is_vague or next.is_vague,
-    is_unplaced: one.is_unplaced or next.is_unplaced,
+    guess: one.guess else next.guess,
     is_outside: one.is_outside and next.is_outside,
     joints: one.joints + next.joints,
   }
@@ -240,6 +242,17 @@ fn read_own(here: Here, sentence: Sentence, at: Int) -> Citation? {
     return Citation { ..numbered, is_own: numbered.labels.all(label => here.is_within(label)) }
   }
 
+  is_rest = general_words.leads_to_rest(sentence, at - 1)
+    or cues.after_provides_otherwise(sentence, at + 1) is not none
+  if is_rest and word is "clause" | "section" | "paragraph" {
+    return Citation {
+      end: at + 1,
+      labels: [here.outermost()],
+      is_own: true,
+      guess: :rest_of_clause,
+    }
+  }
+
   label = if is_schedule {
     try here.around(:schedule)
   } else if word == "part" {
@@ -279,22 +292,15 @@ fn read_clauses(here: Here, sentence: Sentence, at: Int, word: Str, within: [Tex
   // This is the "Schedule 1" of "paragraph 2 of Schedule 1", or the "9.1" of "(a) of clause 9.1".
   owner = read_owner(here, sentence, after, written[0].number.starts_with("("))
   is_in_part = owner is not none and sentence.at(after + 1) == "part"
-  if is_in_another_document(sentence, after) and not is_thereof and not is_in_part {
-    // In "Section 2.1 and Section 365 of the Code", only the second is numbered as a statute is.
-    dotted = written.find_last_where(it => it.number.has('.'))
-    if dotted is some(index) and written.get(index + 1)?.parting is some(joint) {
-      return read_clauses(here, sentence.before(joint.at), at, word, within)
-    }
+  is_outside = is_in_another_document(sentence, after) and not is_thereof and not is_in_part
 
-    return Citation { end: after, is_numbered: true, is_outside: true, joints }
+  // In "Section 2.1 and Section 365 of the Code", only the second is numbered as a statute is.
+  dotted = written.find_last_where(it => it.number.has('.'))
+  if is_outside and dotted is some(index) and written.get(index + 1)?.parting is some(joint) {
+    return read_clauses(here, sentence.before(joint.at), at, word, within)
   }
 
-  if owner is some(it) and not it.is_everything and is_in_another_document(sentence, it.end) {
-    return Citation { end: it.end, is_numbered: true, is_outside: true, joints }
-  }
-
-  owners = owner?.labels else []
-  outer = if owner is none { within else [] } else { [] }
+  if owner is some(it) and it.is_outside { return Citation { ..it, joints } }
 
   // "Paragraph 2 of this Agreement" is the contract's, and a bare "2.1" has no word to go by.
   is_said = sentence.find_any(at - 2, at, [word]) is not none
@@ -306,17 +312,15 @@ fn read_clauses(here: Here, sentence: Sentence, at: Int, word: Str, within: [Tex
     "clause"
   }
 
+  owners = owner?.labels else []
+  outer = if owner is none { within else [] } else { [] }
   var listed = List<Listed>()
   for each in written {
     number = here.as_numbered(each.number, sentence.is_shouted(at - 1))
     inner = owners.flat_map(label => here.labels_within(label, number, word) else [])
+    just_cited = listed.last()?.labels.first() else owners.first() else within?.last()
     found: List<Text> = if number.starts_with("(") {
-      [
-        here.label_of_item(
-          number,
-          listed.last()?.labels.first() else owners.first() else within?.last(),
-        ),
-      ]
+      [here.label_of_item(number, just_cited)]
     } else if not inner.is_empty() {
       inner
     } else {
@@ -325,6 +329,14 @@ fn read_clauses(here: Here, sentence: Sentence, at: Int, word: Str, within: [Tex
     }
 
     listed.push(Listed { labels: found, joint: each.joint, end: each.end })
+  }
+
+  if is_outside {
+    return Citation { ..outside(here, sentence, listed, after), joints }
+  }
+
+  if owner is some(it) and not it.is_everything and is_in_another_document(sentence, it.end) {
+    return Citation { ..outside(here, sentence, listed, it.end), joints }
   }
 
   // In "Section 2.1 and Section 3 of Exhibit A", the 2.1 is the contract's if the exhibit has none.
@@ -342,7 +354,7 @@ fn read_clauses(here: Here, sentence: Sentence, at: Int, word: Str, within: [Tex
   }
 
   cited = citation_of(here, sentence, listed, end)
-  Citation { ..cited, joints, is_unplaced: cited.is_unplaced or owner?.is_unplaced == true }
+  Citation { ..cited, joints, guess: cited.guess else owner?.guess }
 }
 
 // What one of a list's numbers may mean, the word that joins it to the one before, and the token
@@ -351,12 +363,7 @@ pub data Listed { labels: List<Text>, joint: Text, end: Int }
 
 // Spells out a list's ranges, and gathers the exceptions that come before its end.
 pub fn citation_of(here: Here, sentence: Sentence, listed: [Listed], end: Int) -> Citation {
-  var citation = Citation {
-    end,
-    is_numbered: true,
-    is_unplaced: listed.any(it => it.labels.size > 1),
-  }
-
+  var citation = Citation { end, is_numbered: true, guess: guess_at(here, sentence, listed, end) }
   for index, it in listed {
     added: List<Text> = if is_range(it.joint) {
       merged(labels.through(here.outline, listed[index - 1].labels[0], it.labels[0]), it.labels)
@@ -372,4 +379,24 @@ pub fn citation_of(here: Here, sentence: Sentence, listed: [Listed], end: Int) -
   }
 
   citation
+}
+
+// The same for a list that's taken to be another document's.
+pub fn outside(here: Here, sentence: Sentence, listed: [Listed], end: Int) -> Citation {
+  guess = guess_at(here, sentence, listed, end)
+  Citation {
+    end,
+    is_numbered: true,
+    is_outside: true,
+    guess: if guess == :unplaced { none } else { guess },
+  }
+}
+
+fn guess_at(here: Here, sentence: Sentence, listed: [Listed], end: Int) -> Doubt? {
+  if names.after_document(sentence, end) is not none
+      and listed.any(it => here.outline.has(it.labels[0])) {
+    return :named_document
+  }
+
+  if listed.any(it => it.labels.size > 1) { some(:unplaced) } else { none }
 }

@@ -11,10 +11,7 @@ import ./sentences { Sentence }
 pub fn read_schedules(here: Here, sentence: Sentence, at: Int, name: Str) -> Citation? {
   listed = read_names(here, sentence, at, name)
   end = (try listed.last()).end
-  if is_in_another_document(sentence, end) {
-    return Citation { end, is_numbered: true, is_outside: true }
-  }
-
+  if is_in_another_document(sentence, end) { return citations.outside(here, sentence, listed, end) }
   citation_of(here, sentence, listed, end)
 }
 
@@ -54,7 +51,7 @@ pub fn read_parts(here: Here, sentence: Sentence, at: Int, within: [Text]?) -> C
 
   cited = citation_of(here, sentence, listed, sentence.skip(end, number_lists.places))
   is_near = near is some(schedule) and cited.labels.all(label => label.starts_with("{schedule} "))
-  Citation { ..cited, is_unplaced: not is_near }
+  if is_near { cited } else { Citation { ..cited, guess: :unplaced } }
 }
 
 fn read_schedule_after(here: Here, sentence: Sentence, at: Int) -> Citation? {
@@ -151,5 +148,10 @@ pub fn read_owner(here: Here, sentence: Sentence, at: Int, is_item: Bool) -> Cit
   number = written[0].number
   found = outer?.labels.flat_map(label => here.labels_within(label, number, noun) else []) else []
   labels = if found.is_empty() { here.labels_of_number(number, noun) } else { found }
-  Citation { end: outer?.end else end, labels, is_unplaced: labels.size > 1 }
+  if outer is some(it) and it.is_outside { return it }
+  Citation {
+    end: outer?.end else end,
+    labels,
+    guess: if labels.size > 1 { some(:unplaced) } else { outer?.guess },
+  }
 }

@@ -19,13 +19,15 @@ pub fn add_trailing(here: Here, sentence: Sentence, take list: Citation, role: R
   after =
     sentence.after_any(if open is "(" | "," { at + 1 } else { at }, excepting) else return list
   excepted = citations.read_excepted(here, sentence, after, role, list.labels) else return list
-  if excepted.labels.is_empty() { return list }
+  if excepted.labels.is_empty() {
+    return Citation { ..list, guess: list.guess else excepted.guess }
+  }
 
   is_closed = open == "(" and sentence.at(excepted.end) == ")"
   Citation {
     ..list,
     exceptions: citations.merged(list.exceptions, excepted.labels),
-    is_unplaced: list.is_unplaced or excepted.is_unplaced,
+    guess: list.guess else excepted.guess,
     end: excepted.end + if is_closed { 1 } else { 0 },
   }
 }

@@ -95,6 +95,26 @@ fn after_alternative(here: Here, sentence: Sentence, from: Int, at: Int) -> Int?
   at + 1
 }
 
+const others: List<Text> = [
+  "other", "otherwise", "else", "elsewhere", "rest", "remainder", "remaining", "contrary",
+]
+
+const provisions: List<Text> = [
+  "provision", "provisions", "term", "terms", "condition", "conditions", "part", "parts",
+  "provided", "stated", "specified", "permitted", "required", "contained", "expressly",
+  "specifically", "set", "out", "forth", "for", "of", "in", "within", "by",
+]
+
+// Whether the words before `at` mean the rest of what's cited, as "the other provisions of" do.
+pub fn leads_to_rest(sentence: Sentence, at: Int) -> Bool {
+  var start = at
+  while provisions.has(sentence.at(start - 1)) or numbers.is_clause_word(sentence.at(start - 1)) {
+    start -= 1
+  }
+
+  start < at and others.has(sentence.at(start - 1))
+}
+
 // Whether the word here leads up to a citation, or ends one.
 pub fn is_set_word(sentence: Sentence, at: Int) -> Bool {
   word = sentence.at(at)

@@ -52,6 +52,7 @@ fn is_in_name(sentence: Sentence, at: Int, is_shouted: Bool) -> Bool {
   is_taken = is_set_word(sentence, at)
     or cues.limiting.has(word)
     or cues.is_verb(sentence, at)
+    or cues.after_provides_otherwise(sentence, at) is not none
     or cues.read(sentence, at) is not none
   sentence.is_capitalized(at) and (contract_words.has(word) or not is_taken)
 }
@@ -103,10 +104,63 @@ fn names_statute(sentence: Sentence, from: Int) -> Bool {
       and word is not "this" | "these"
       and not is_set_word(sentence, at)
       and not numbers.takes_number(word)
-    is_year = word.size == 4 and word.parse_digits(10) is not none
-    if not is_named and not is_year { return false }
+    if not is_named and not is_year(word) { return false }
     if word is "act" | "code" | "regulation" | "regulations" | "directive" { return true }
   }
 
   false
+}
+
+fn is_year(word: Str) -> Bool { word.size == 4 and word.parse_digits(10) is not none }
+
+const document_words: List<Text> = contract_words
+  + ["form", "order", "statement", "policy", "plan", "specification", "manual", "act", "code"]
+
+// Defined terms that often follow "in the", and aren't documents.
+const settings: List<Text> = ["territory", "term", "period", "area", "kingdom", "states", "union"]
+
+// Returns where the words end, if they're "of" or "in" and the name of a document that may or may
+// not be this contract. "This…" and "the Agreement" leave no doubt.
+pub fn after_document(sentence: Sentence, at: Int) -> Int? {
+  if sentence.at(at) is not "of" | "in" { return none }
+
+  start = sentence.skip(at + 1, [
+    "the", "that", "any", "each", "an", "a", "such", "applicable", "relevant",
+  ])
+  if sentence.at(start) is "this" | "these" or is_part_word(sentence.at(start)) { return none }
+
+  is_shouted = sentence.is_shouted(at)
+  var end = if start > at + 1 and contract_words.has(sentence.at(start)) {
+    start + 1
+  } else {
+    start
+  }
+
+  while is_in_name(sentence, end, is_shouted) or is_year(sentence.at(end)) {
+    end += 1
+    if sentence.at(end) == "of" and is_in_name(sentence, end + 1, is_shouted) { end += 1 }
+  }
+
+  words = sentence.tokens[start..end].map(token => token.text)
+  if words.is_empty() or (words == ["agreement"] and sentence.at(start - 1) == "the") {
+    return none
+  }
+
+  if sentence.at(at) == "of" or words.any(word => document_words.has(word)) { return end }
+
+  // "In" also leads to places, times and people, and capitals don't show which words are a name.
+  is_name = start > at + 1
+    and not is_shouted
+    and not settings.has(words[words.size - 1])
+    and sentence.at(end) is not "'" | "’"
+  if is_name { end } else { none }
+}
+
+// Whether "this" and a name begin here that could mean the whole contract, or only a part of it.
+pub fn is_unclear(sentence: Sentence, at: Int) -> Bool {
+  word = sentence.at(at + 1)
+  sentence.at(at) == "this"
+    and (sentence.is_capitalized(at + 1) or contract_words.has(word))
+    and word is not "agreement" | "contract"
+    and not is_part_word(word)
 }

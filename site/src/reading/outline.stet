@@ -79,6 +79,15 @@ pub fn Outline.is_in(self, inner: Str, outer: Str) -> Bool {
   inner == outer or @is_part_of(inner, outer)
 }
 
+// Whether the paragraph at `index` is in a list's last item, and no part of that item follows it.
+pub fn Outline.ends_list(self, index: Int) -> Bool {
+  clause = @clauses[@paragraphs[index].clause]
+  parent = clause.parent else return false
+  next = @paragraphs[index + 1..].first_where(paragraph => paragraph.is_first)
+  (clause.number.starts_with("(") or @words_of(parent).ends_with(":"))
+    and (next is not some(it) or @clauses[it.clause].depth < clause.depth)
+}
+
 // The clause's own words, without those of its subclauses.
 pub fn Outline.words_of(self, clause: Int) -> Str {
   @quote((@paragraphs.first_where(paragraph => paragraph.clause == clause) else return "").extent)

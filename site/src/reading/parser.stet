@@ -271,8 +271,7 @@ fn Parser.begin_decimal(edit self, number: Str, parts: [Int]) {
     @begin_decimal(outer, parts[..parts.size - 1])
   }
 
-  division = @open.last_where(open => open.kind is not :decimal(_, _))
-  label = if division is some(it) {
+  label = if @open.last_where(open => open.kind is not :decimal(_, _)) is some(it) {
     numbers.label_in(@outline.clauses[it.clause].label, number)
   } else {
     "{number}"

@@ -10,6 +10,7 @@ import ./item_lists { Item }
 import ./labels { Here }
 import ./limiting
 import ./list_ends { Role }
+import ./names
 import ./outline { Extent, Outline }
 import ./predicates { auxiliaries }
 import ./references { Doubt, Reading, Reference }
@@ -23,7 +24,7 @@ pub fn read(outline: Outline) -> List<Reference> {
     here = Here { outline, clause: paragraph.clause }
     var carried = copy left_open.get(list_owner(outline, index) else -1)
     for sentence in sentences.split(outline.text, paragraph.extent) {
-      reader = Reader { here, sentence: sentence.plain() }
+      reader = Reader { here, paragraph: index, sentence: sentence.plain() }
       lists = reader.lists(carried.take())
       found.append(reader.references(lists))
       _ = left_open.swap_remove(paragraph.clause)
@@ -43,7 +44,7 @@ fn list_owner(outline: Outline, index: Int) -> Int? {
   if outline.paragraphs[index - 1].clause == paragraph.clause { paragraph.clause } else { none }
 }
 
-type Reader { here: Here, sentence: Sentence }
+type Reader { here: Here, paragraph: Int, sentence: Sentence }
 
 // Words that have been read, up to the token `end`. They may turn out to refer to no clause, as
 // with "this Agreement supersedes all other terms".
@@ -119,7 +120,7 @@ fn Reader.list_after(self, at: Int, cue: Cue) -> ItemList? {
   subject = @subject_before(cue)
   opening = Opening {
     extent: @sentence.extent(0, start),
-    subject: subject else @own(),
+    subject: subject else @own(at),
     cue: @words_of(cue),
     force: cue.force,
     doubt: if subject is none { @doubt_without_subject(at, cue, false) } else { cue.doubt },
@@ -132,7 +133,7 @@ fn Reader.list_after(self, at: Int, cue: Cue) -> ItemList? {
 fn Reader.subject_before(self, cue: Cue) -> Citation? {
   for at in 0..cue.from {
     subject = @subject_at(at) else continue
-    if @cue_of(subject)?.end == cue.end { return subject }
+    if @cue_of(subject)?.end == cue.end { return @as_subject(at, subject) }
   }
 
   none
@@ -164,7 +165,7 @@ fn Reader.reference_in(self, lists: [ItemList], at: Int) -> Found? {
   next = try @reference_at(at)
   item = lists.flat_map(list => list.items).first_where(it => it.from <= at < it.to < next.end)
     else return next
-  shorter = try Reader { here: @here, sentence: @sentence.before(item.to) }.reference_at(at)
+  shorter = try Reader { ..self, sentence: @sentence.before(item.to) }.reference_at(at)
   Found {
     ..shorter,
     reference: shorter.reference.map(it => Reference { ..it, sentence: @sentence.whole() }),
@@ -211,7 +212,7 @@ fn Reader.cued(self, at: Int) -> Found? {
 
   object = @object_of(cue) else return @loosely_cued(at, cue)
   doubt = @doubt_without_subject(at, cue, object.is_outside)
-  @found(at, object.end, @own(), Cue { ..cue, doubt }, object)
+  @found(at, object.end, @own(at), Cue { ..cue, doubt }, object)
 }
 
 // Why the words of priority at `at` may not be about the clause that they're in.
@@ -219,7 +220,16 @@ fn Reader.doubt_without_subject(self, at: Int, cue: Cue, is_outside: Bool) -> Do
   // A verb has a subject, and here that's something other than a clause, such as "the Order Form".
   if cues.is_verb(@sentence, at) { return :unnamed }
   if cue.doubt is none and not is_outside and @follows_other_clause(at) { return :nearby_clause }
+  if cue.doubt is none and not is_outside and @follows_unclear_name(at) { return :this_name }
   cue.doubt
+}
+
+// Whether the verb before `cue` has a subject such as "THIS WARRANTY", that wasn't read as one.
+fn Reader.follows_unclear_name(self, cue: Int) -> Bool {
+  verb = predicates.verb_start(@sentence, cue)
+  var at = verb - 1
+  while @sentence.is_capitalized(at) and @sentence.at(at) != "this" { at -= 1 }
+  verb < cue and at + 1 < verb and names.is_unclear(@sentence, at)
 }
 
 // Whether the words of priority at `cue` come after another clause's number and a verb, as in "its
@@ -258,7 +268,7 @@ fn Reader.loosely_cued(self, from: Int, cue: Cue) -> Found? {
     object = citations.read(@here, @sentence, at) else continue
     if not object.is_numbered { return none }
     doubted = Cue { ..cue, force: :mentions, doubt: cue.doubt else :loose_cue }
-    return @found(from, object.end, @own(), doubted, object)
+    return @found(from, object.end, @own(from), doubted, object)
   }
 
   none
@@ -278,9 +288,27 @@ fn Reader.mention(self, at: Int) -> Found? {
   // "Its duties under clause 4 are subject to this clause" has no other reference to carry a doubt.
   next = @sentence.skip(object.end, auxiliaries)
   is_unread = @cued(next) is some(it) and it.reference is none and @follows_other_clause(next)
-  doubt = if is_unread { some(Doubt.nearby_clause) } else { none }
+  doubt = if is_unread {
+    some(Doubt.nearby_clause)
+  } else if object.guess == :named_document and @has_priority_after_name(object.end) {
+    object.guess
+  } else {
+    none
+  }
+
   cue = Cue { from: at, end: excepting else at, force: :mentions, doubt }
-  @found(at, object.end, @own(), cue, Citation { ..object, is_everything: false })
+  @found(at, object.end, @own(at), cue, Citation { ..object, is_everything: false })
+}
+
+// In "clause 4 of the Lease shall not apply", the name keeps the number from being read as a
+// subject.
+fn Reader.has_priority_after_name(self, at: Int) -> Bool {
+  end = names.after_document(@sentence, at) else return false
+  verb = @sentence.skip(end, auxiliaries)
+  @cue_after_verb(end) is not none
+    or cues.is_verb(@sentence, verb)
+    or @sentence.after_any(verb, ["not apply", "notwithstanding ,"]) is not none
+    or cues.after_provides_otherwise(@sentence, end) is not none
 }
 
 // Reads a sentence that names its subject, such as "clause 4 prevails over clause 5".
@@ -295,13 +323,22 @@ fn Reader.statement(self, at: Int) -> Found? {
   last = @sentence.after(subject.end, "to the contrary") else subject.end
   if @sentence.after(last, "notwithstanding ,") is not none {
     cue = Cue { from: last, end: last + 1, force: :overrides }
-    return @found(at, cue.end, @own(), cue, subject)
+    return @found(at, cue.end, @own(at), cue, subject)
   }
 
   cue = try @cue_of(subject)
   if @opens_list(cue) { return none }
   object = try @object_of(cue)
-  @found(at, object.end, subject, cue, object)
+  @found(at, object.end, @as_subject(at, subject), cue, object)
+}
+
+// "This Warranty" is read as the whole contract, which as a subject is a guess.
+fn Reader.as_subject(self, from: Int, take subject: Citation) -> Citation {
+  for at in from..subject.end {
+    if names.is_unclear(@sentence, at) { subject.guess = subject.guess else :this_name }
+  }
+
+  subject
 }
 
 fn Reader.begins_statement(self, at: Int) -> Bool {
@@ -350,7 +387,7 @@ fn Reader.disapplied(self, at: Int, subject: Citation, cue: Cue, end: Int) -> Fo
   }
 
   if subject.is_everything { return none }
-  @found(at, end, @own(), cue, subject)
+  @found(at, end, @own(at), cue, subject)
 }
 
 // Reads "neither clause 4 nor clause 5 shall apply" in the same way.
@@ -388,7 +425,7 @@ fn Reader.nothing_in(self, at: Int) -> Found? {
     and limited.labels.all(label => @here.outline.is_in(label, whole))
   object = if is_this_clause { Citation { ..limited, labels: [whole] } } else { limited }
 
-  @found(at, early_end else end, @own(), cue, object)
+  @found(at, early_end else end, @own(at), cue, object)
 }
 
 // Whether a reference could begin at one of these tokens.
@@ -400,9 +437,33 @@ fn Reader.has_reference(self, from: Int, to: Int) -> Bool {
   false
 }
 
-fn Reader.own(self) -> Citation { Citation { end: 0, labels: [@here.label()], is_own: true } }
+// The clause that has the words, as the subject of those that begin at `at`.
+fn Reader.own(self, at: Int) -> Citation {
+  guess = if @follows_list(at) { some(Doubt.after_list) } else { none }
+  Citation { end: 0, labels: [@here.label()], is_own: true, guess }
+}
+
+const connectives: List<Text> = ["and", "but", "all", "always", "in each case", ","]
+
+// Whether the words begin a line that follows a list's last item, and were taken as part of that.
+fn Reader.follows_list(self, at: Int) -> Bool {
+  outline = @here.outline
+  var start = at
+  while not outline.begins_line(@sentence.tokens[start].extent) {
+    start = @sentence.before_any(start, connectives) else return false
+  }
+
+  paragraph = outline.paragraphs[@paragraph]
+  is_opening = paragraph.is_first and paragraph.extent.from == @sentence.tokens[start].extent.from
+  not is_opening and outline.ends_list(@paragraph)
+}
 
 fn Reader.found(self, from: Int, end: Int, subject: Citation, cue: Cue, object: Citation) -> Found {
+  // Another document's clause can't be a subject, but a guess that it's one still has to be listed.
+  if subject.is_outside and subject.guess is not none {
+    return @found(from, end, @own(from), cue, subject)
+  }
+
   reading = reading_of(@here, subject, cue.force, object) else return Found { reference: none, end }
   reference = Reference {
     clause: @here.clause,
@@ -422,12 +483,12 @@ fn Reader.words_of(self, cue: Cue) -> Text {
 
 fn doubt_of(subject: Citation, cue: Cue, object: Citation) -> Doubt? {
   if object.is_vague { return :foregoing }
-  if subject.is_unplaced or object.is_unplaced { return :unplaced }
+  if subject.guess == :unplaced or object.guess == :unplaced { return :unplaced }
   if cue.force == :mentions { return cue.doubt }
   if object.is_outside and not object.joints.is_empty() { return :all_outside }
   if object.is_cut_short { return :cut_short }
   if subject.has_loose_exception or object.has_loose_exception { return :exception }
-  cue.doubt
+  cue.doubt else object.guess else if object.is_outside { none } else { subject.guess }
 }
 
 // "Clause 4 is subject to this clause" is turned around, so that the clause with the words is the
@@ -438,7 +499,11 @@ fn reading_of(here: Here, subject: Citation, force: Force, object: Citation) -> 
   // "Except as set out in this clause" ranks nothing. But "clause 5 is subject to this clause" was
   // meant to, so if that turns out to be clause 5 it's kept, for the review list to show.
   is_same = object.is_own and subject.labels == object.labels and not subject.is_everything
-  if is_same and subject.is_own { return none }
+  if is_same and subject.is_own {
+    // The rest of a top-level clause can't be ranked against it, though it's a reading to check.
+    if object.guess != :rest_of_clause { return none }
+    return Reading { subjects: subject.labels, force: :mentions, targets: object.labels }
+  }
 
   is_turned = subject.is_everything or (object.is_own and not subject.is_own)
   own = if is_turned { object } else { subject }

@@ -58,7 +58,8 @@ test "words of priority that are about something else rank nothing" {
   expect readings("This survives notwithstanding termination of this Agreement.") == []
   expect readings("Nothing in this Agreement creates a partnership.") == []
   expect readings("This Agreement supersedes all other terms.") == []
-  expect readings("Pay, subject to section 3 of the Companies Act.") == ["2.2 mentions"]
+  expect readings("Pay, subject to section 3 of the Companies Act.")
+    == ["2.2 mentions  (named_document)"]
 }
 
 test "a reading that's a guess says so" {
@@ -104,11 +105,13 @@ test "a verb takes just the clauses that are its subject" {
 }
 
 test "a list that ends in another document is that document's, unless its words differ" {
-  expect readings("Subject to sections 1 and 3 of the Act, pay.") == ["2.2 mentions"]
+  expect readings("Subject to sections 1 and 3 of the Act, pay.")
+    == ["2.2 mentions  (named_document)"]
   expect readings("Subject to section 1 and section 3 of the Act, pay.")
     == ["2.2 mentions  (all_outside)"]
   expect readings("See section 1 and section 3 of the Act.") == ["2.2 mentions"]
-  expect readings("Subject to clause 1 and section 3 of the Act, pay.") == ["2.2 yields 1"]
+  expect readings("Subject to clause 1 and section 3 of the Act, pay.")
+    == ["2.2 yields 1 (named_document)"]
   expect readings("Subject to Section 3.1 and Section 365 of the Code, pay.") == ["2.2 yields 3.1"]
   expect readings("Subject to clause 1, clause 3 of the Order applies.")
     == ["2.2 yields 1", "2.2 mentions"]
