@@ -147,3 +147,10 @@ test "a claim to override everything is one in a list too, and is quoted with it
   expect memo.write(read, Review(read))
     .contains("“Notwithstanding: … any other provision of this Agreement, it shall pay.”")
 }
+
+test "a list's own \"1)\" is no clause, and a list doesn't reach out of its brackets" {
+  expect ranked("Subject to: 1) clause 2.1; and 2) clause 2.3, pay.") == "under 2.1 2.3"
+  expect ranked("Subject to a) clause 2.1, b) notice or c) clause 2.3, pay.") == "under 2.1 2.3"
+  expect ranked("No fee: 1) for goods (except as agreed) or work; or 2) under a lease.") == ""
+  expect ranked("It covers goods (subject to clause 2.1) and work; and clause 2.2.") == "under 2.1"
+}

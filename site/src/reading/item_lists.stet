@@ -37,7 +37,7 @@ pub fn marked_start(here: Here, sentence: Sentence, at: Int) -> Int? {
 // The "(a)" of "subject to (a) above" is a reference, and that of "(a) clause 4" isn't.
 fn begins_letters(here: Here, sentence: Sentence, at: Int) -> Bool {
   first = letter_at(sentence, at).first_where(place => place.ordinal == 1) else return false
-  if citations.starts_at(here, sentence, at + 1) { return true }
+  if citations.starts_at(here, sentence, after_letter(sentence, at)) { return true }
 
   for later in at + 1..sentence.tokens.size {
     if letter_at(sentence, later).has(first.next()) { return true }
@@ -48,12 +48,23 @@ fn begins_letters(here: Here, sentence: Sentence, at: Int) -> Bool {
 
 // The places that the token could have, if it's an item's letter and has that item's words next.
 fn letter_at(sentence: Sentence, at: Int) -> List<Place> {
-  next = sentence.at(at + 1)
-  is_cited = numbers.is_clause_word(sentence.at(at - 1))
-    or number_lists.after_joint(sentence, at + 1) is not none
-    or number_lists.places.has(next)
-    or next is "of" | ";" | ":" | "." | "(" | ")" | ""
-  if sentence.kind_at(at) != :item or is_cited { [] } else { places_of(sentence.at(at)) }
+  end = after_letter(sentence, at)
+  next = sentence.at(end)
+  if end == at
+      or numbers.is_clause_word(sentence.at(at - 1))
+      or number_lists.after_joint(sentence, end) is not none
+      or number_lists.places.has(next)
+      or next is "of" | ";" | ":" | "." | "(" | ")" | "" {
+    return []
+  }
+
+  places_of(sentence.at(at))
+}
+
+// Steps over an "(a)" or an "a)".
+fn after_letter(sentence: Sentence, at: Int) -> Int {
+  if sentence.kind_at(at) == :item { return at + 1 }
+  if sentence.at(at + 1) == ")" { at + 2 } else { at }
 }
 
 pub fn places_of(letter: Str) -> List<Place> {
@@ -70,11 +81,11 @@ pub fn divide(
   known: List<Place> = [],
 ) -> List<Item> {
   var items = List<Item>(), places = copy known, at = start, is_joined = false
-  bullet = if is_marked and bullets.has(sentence.at(start)) { sentence.at(start) } else { "" }
+  bullet = bullets.filter(it => is_marked and it == sentence.at(start))
   while at < sentence.tokens.size {
     letter = if is_marked { letter_at(sentence, at) } else { [] }
     if not letter.is_empty() { places = letter }
-    from = if not letter.is_empty() or sentence.at(at) == bullet { at + 1 } else { at }
+    from = if letter.is_empty() { sentence.skip(at, bullet) } else { after_letter(sentence, at) }
     to = item_end(here, sentence, from, is_marked, places, bullet)
     items.push(Item { from, to, is_marked, is_joined })
     at = sentence.skip(to, separators)
@@ -90,7 +101,7 @@ fn item_end(
   from: Int,
   is_marked: Bool,
   places: [Place],
-  bullet: Str,
+  bullet: [Text],
 ) -> Int {
   // Once the sentence has gone on from the list, its semicolons are no longer the list's.
   var at = from, has_gone_on = false
@@ -102,7 +113,7 @@ fn item_end(
       return at
     }
 
-    if word == bullet and here.outline.begins_line(sentence.tokens[at].extent) { return at }
+    if bullet.has(word) and here.outline.begins_line(sentence.tokens[at].extent) { return at }
     if letter_at(sentence, at)
         .any(it => it.ordinal == 1 and places.any(own => own.style == it.style)) {
       break
@@ -117,7 +128,7 @@ fn item_end(
 
 fn goes_on(here: Here, sentence: Sentence, at: Int, is_marked: Bool) -> Bool {
   word = sentence.at(at)
-  if word != "," { return word == ":" or is_main_verb(sentence, at) }
+  if word != "," { return word is ":" | ")" or is_main_verb(sentence, at) }
 
   not is_marked
     and sentence.kind_at(at + 1) == :word
@@ -150,6 +161,8 @@ pub fn clause_word(sentence: Sentence, from: Int, to: Int) -> Text? {
 // Reads what the item begins with, unless that's the subject of a new statement.
 pub fn cited(here: Here, whole: Sentence, item: Item, word: Text?) -> Citation? {
   sentence = whole.before(item.to)
+  if after_letter(sentence, item.from) == item.from + 2 { return none }
+
   role: Role = if item.is_marked or item.is_joined { :object } else { :subject }
   is_bare =
     sentence.kind_at(item.from) == :number and not number_lists.is_amount(sentence, item.from)

@@ -97,7 +97,7 @@ fn Reader.lists(self, carried: Opening?) -> List<ItemList> {
     })
   }
 
-  has_signs = @sentence.tokens.any(token => token.kind == :item or token.text is ":" | ";")
+  has_signs = @sentence.tokens.any(token => token.kind == :item or token.text is ":" | ";" | ")")
   if not has_signs and @sentence.at(@sentence.tokens.size - 1) == "." { return lists }
 
   while at < @sentence.tokens.size {
