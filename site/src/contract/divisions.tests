@@ -234,3 +234,8 @@ test "numbers that start afresh aren't taken for a table of contents" {
   contents = "ARTICLE I SERVICES\nSection 1. Services 2\nARTICLE II LIABILITY\nSection 1. Cap 3\n"
   expect pairs(contract_of(contents + articles)) == pairs(contract_of(articles))
 }
+
+test "a long run of owners is read without overflowing the stack" {
+  run = each("Schedule 1, Part 1 of ", "paragraph (a) of Section 1 of Article II of ", "Part 2 of ")
+  expect contract_of(parts.replace("paragraph 1 of ", run.repeat(3000))).links.size > 1
+}

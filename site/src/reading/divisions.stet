@@ -84,7 +84,7 @@ pub fn narrowed(here: Here, sentence: Sentence, start: Int, take whole: Citation
 
   // After a comma, that could instead be the next in a list, or the start of a statement.
   is_apart = if word == "part" or division_of(outer) is some(:article | :part) {
-    read_owner(here, sentence, inner.end, false)?.is_everything == false
+    has_owner(sentence, inner.end)
       or is_in_another_document(sentence, inner.end)
       or (predicates.begins_verb(sentence, inner.end)
         and at > whole.end
@@ -99,6 +99,12 @@ pub fn narrowed(here: Here, sentence: Sentence, start: Int, take whole: Citation
   if is_apart { return whole }
   if word == "part" { return narrowed(here, sentence, start, inner) }
   Citation { ..inner, end: sentence.skip(inner.end, number_lists.places) }
+}
+
+// This only looks ahead, so that a long run of "of"s can't overflow the stack.
+fn has_owner(sentence: Sentence, at: Int) -> Bool {
+  word = sentence.at(sentence.after_any(at, ["of", "in", "of this"]) else return false)
+  numbers.takes_number(word) or word == "part"
 }
 
 // Reads the numbers after the word at `at`, as ones that are counted within `outer`.
