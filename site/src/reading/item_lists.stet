@@ -1,5 +1,6 @@
 // Divides a list into its items, where they follow a colon, have letters or have semicolons between
 // them. Each is a reference of its own, since other words may come between them.
+import ../rules/priority { Force }
 import ./citations { Citation }
 import ./exceptions
 import ./general_words { after_lead_in }
@@ -7,12 +8,34 @@ import ./labels { Here }
 import ./list_ends { Role, verbs }
 import ./number_lists
 import ./numbers { Place }
+import ./outline { Extent, Outline }
 import ./predicates
+import ./references { Doubt }
 import ./sentences { Sentence }
 
 // An item's tokens, without its letter. It's marked if a colon or a letter shows that it's in a
 // list, and it's joined if an "and" or an "or" does.
 pub data Item { from: Int, to: Int, is_marked: Bool, is_joined: Bool }
+
+// The words of priority that open a list, and what they say of each item.
+pub data Opening {
+  extent: Extent,
+  subject: Citation,
+  cue: Text,
+  force: Force,
+  doubt: Doubt?,
+  clause_word: Text?,
+}
+
+// A list, and those of its items that are in this sentence.
+pub data ItemList { opening: Opening, items: List<Item> }
+
+// The clause whose list the paragraph at `index` could be an item of.
+pub fn owner_of(outline: Outline, index: Int) -> Int? {
+  paragraph = outline.paragraphs[index]
+  if paragraph.is_first { return outline.clauses[paragraph.clause].parent }
+  if outline.paragraphs[index - 1].clause == paragraph.clause { paragraph.clause } else { none }
+}
 
 const dashes: List<Text> = ["-", "–"]
 const bullets: List<Text> = dashes + ["•", "·", "▪", "*"]

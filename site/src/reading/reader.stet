@@ -6,7 +6,8 @@ import ./citations { Citation }
 import ./cues { Cue }
 import ./exceptions
 import ./general_words
-import ./item_lists { Item }
+import ./guesses
+import ./item_lists { ItemList, Opening }
 import ./labels { Here }
 import ./limiting
 import ./list_ends { Role }
@@ -22,7 +23,7 @@ pub fn read(outline: Outline) -> List<Reference> {
   var found = List<Reference>(), left_open = Map<Int, Opening>()
   for index, paragraph in outline.paragraphs {
     here = Here { outline, clause: paragraph.clause }
-    var carried = copy left_open.get(list_owner(outline, index) else -1)
+    var carried = copy left_open.get(item_lists.owner_of(outline, index) else -1)
     for sentence in sentences.split(outline.text, paragraph.extent) {
       reader = Reader { here, paragraph: index, sentence: sentence.plain() }
       lists = reader.lists(carried.take())
@@ -37,31 +38,11 @@ pub fn read(outline: Outline) -> List<Reference> {
   carve_outs.applied(outline, found)
 }
 
-// The clause whose list the paragraph at `index` could be an item of.
-fn list_owner(outline: Outline, index: Int) -> Int? {
-  paragraph = outline.paragraphs[index]
-  if paragraph.is_first { return outline.clauses[paragraph.clause].parent }
-  if outline.paragraphs[index - 1].clause == paragraph.clause { paragraph.clause } else { none }
-}
-
 type Reader { here: Here, paragraph: Int, sentence: Sentence }
 
 // Words that have been read, up to the token `end`. They may turn out to refer to no clause, as
 // with "this Agreement supersedes all other terms".
 data Found { reference: Reference?, end: Int }
-
-// The words of priority that open a list, and what they say of each item.
-data Opening {
-  extent: Extent,
-  subject: Citation,
-  cue: Text,
-  force: Force,
-  doubt: Doubt?,
-  clause_word: Text?,
-}
-
-// A list, and those of its items that are in this sentence.
-data ItemList { opening: Opening, items: List<Item> }
 
 fn Reader.references(self, lists: [ItemList]) -> List<Reference> {
   tiebreak = tiebreaks.read(@here, @sentence)
@@ -123,7 +104,11 @@ fn Reader.list_after(self, at: Int, cue: Cue) -> ItemList? {
     subject: subject else @own(at),
     cue: @words_of(cue),
     force: cue.force,
-    doubt: if subject is none { @doubt_without_subject(at, cue, false) } else { cue.doubt },
+    doubt: if subject is none {
+      guesses.doubt_without_subject(@here, @sentence, at, cue, false)
+    } else {
+      cue.doubt
+    },
     clause_word: item_lists.clause_word(@sentence, cue.end, items.first()?.to else start),
   }
 
@@ -133,7 +118,7 @@ fn Reader.list_after(self, at: Int, cue: Cue) -> ItemList? {
 fn Reader.subject_before(self, cue: Cue) -> Citation? {
   for at in 0..cue.from {
     subject = @subject_at(at) else continue
-    if @cue_of(subject)?.end == cue.end { return @as_subject(at, subject) }
+    if @cue_of(subject)?.end == cue.end { return guesses.as_subject(@sentence, at, subject) }
   }
 
   none
@@ -211,52 +196,8 @@ fn Reader.cued(self, at: Int) -> Found? {
   if @opens_list(cue) { return none }
 
   object = @object_of(cue) else return @loosely_cued(at, cue)
-  doubt = @doubt_without_subject(at, cue, object.is_outside)
+  doubt = guesses.doubt_without_subject(@here, @sentence, at, cue, object.is_outside)
   @found(at, object.end, @own(at), Cue { ..cue, doubt }, object)
-}
-
-// Why the words of priority at `at` may not be about the clause that they're in.
-fn Reader.doubt_without_subject(self, at: Int, cue: Cue, is_outside: Bool) -> Doubt? {
-  // A verb has a subject, and here that's something other than a clause, such as "the Order Form".
-  if cues.is_verb(@sentence, at) { return :unnamed }
-  if cue.doubt is none and not is_outside and @follows_other_clause(at) { return :nearby_clause }
-  if cue.doubt is none and not is_outside and @follows_unclear_name(at) { return :this_name }
-  cue.doubt
-}
-
-// Whether the verb before `cue` has a subject such as "THIS WARRANTY", that wasn't read as one.
-fn Reader.follows_unclear_name(self, cue: Int) -> Bool {
-  verb = predicates.verb_start(@sentence, cue)
-  var at = verb - 1
-  while @sentence.is_capitalized(at) and @sentence.at(at) != "this" { at -= 1 }
-  verb < cue and at + 1 < verb and names.is_unclear(@sentence, at)
-}
-
-// Whether the words of priority at `cue` come after another clause's number and a verb, as in "its
-// duties under clause 4 are subject to…". They may be about that clause.
-fn Reader.follows_other_clause(self, cue: Int) -> Bool {
-  var at = @sentence.tokens[..cue].find_last_where(token => token.text == ";") else 0
-  while at < cue {
-    cited = citations.read(@here, @sentence, at) else @bare_number(at) else Citation { end: at + 1 }
-    is_subject =
-      cited.is_numbered and cited.end < cue and predicates.begins_verb(@sentence, cited.end)
-    if is_subject and cited.labels != [@here.label()] { return true }
-    at = cited.end
-  }
-
-  false
-}
-
-fn Reader.bare_number(self, at: Int) -> Citation? {
-  word = @sentence.at(at)
-  if not word.has('.') or @sentence.kind_at(at) != :number { return none }
-
-  labels = @here.labels_of_number(word, "")
-  if @here.outline.has(labels[0]) {
-    Citation { end: at + 1, labels, is_numbered: true }
-  } else {
-    none
-  }
 }
 
 const most_loose_words = 10
@@ -287,7 +228,9 @@ fn Reader.mention(self, at: Int) -> Found? {
 
   // "Its duties under clause 4 are subject to this clause" has no other reference to carry a doubt.
   next = @sentence.skip(object.end, auxiliaries)
-  is_unread = @cued(next) is some(it) and it.reference is none and @follows_other_clause(next)
+  is_unread = @cued(next) is some(it)
+    and it.reference is none
+    and guesses.follows_other_clause(@here, @sentence, next)
   doubt = if is_unread {
     some(Doubt.nearby_clause)
   } else if object.guess == :named_document and @has_priority_after_name(object.end) {
@@ -329,16 +272,7 @@ fn Reader.statement(self, at: Int) -> Found? {
   cue = try @cue_of(subject)
   if @opens_list(cue) { return none }
   object = try @object_of(cue)
-  @found(at, object.end, @as_subject(at, subject), cue, object)
-}
-
-// "This Warranty" is read as the whole contract, which as a subject is a guess.
-fn Reader.as_subject(self, from: Int, take subject: Citation) -> Citation {
-  for at in from..subject.end {
-    if names.is_unclear(@sentence, at) { subject.guess = subject.guess else :this_name }
-  }
-
-  subject
+  @found(at, object.end, guesses.as_subject(@sentence, at, subject), cue, object)
 }
 
 fn Reader.begins_statement(self, at: Int) -> Bool {
@@ -439,23 +373,13 @@ fn Reader.has_reference(self, from: Int, to: Int) -> Bool {
 
 // The clause that has the words, as the subject of those that begin at `at`.
 fn Reader.own(self, at: Int) -> Citation {
-  guess = if @follows_list(at) { some(Doubt.after_list) } else { none }
-  Citation { end: 0, labels: [@here.label()], is_own: true, guess }
-}
-
-const connectives: List<Text> = ["and", "but", "all", "always", "in each case", ","]
-
-// Whether the words begin a line that follows a list's last item, and were taken as part of that.
-fn Reader.follows_list(self, at: Int) -> Bool {
-  outline = @here.outline
-  var start = at
-  while not outline.begins_line(@sentence.tokens[start].extent) {
-    start = @sentence.before_any(start, connectives) else return false
+  guess = if guesses.follows_list(@here, @sentence, @paragraph, at) {
+    some(Doubt.after_list)
+  } else {
+    none
   }
 
-  paragraph = outline.paragraphs[@paragraph]
-  is_opening = paragraph.is_first and paragraph.extent.from == @sentence.tokens[start].extent.from
-  not is_opening and outline.ends_list(@paragraph)
+  Citation { end: 0, labels: [@here.label()], is_own: true, guess }
 }
 
 fn Reader.found(self, from: Int, end: Int, subject: Citation, cue: Cue, object: Citation) -> Found {
@@ -471,7 +395,7 @@ fn Reader.found(self, from: Int, end: Int, subject: Citation, cue: Cue, object: 
     phrase: @sentence.extent(from, end),
     cue: @words_of(cue),
     reading,
-    doubt: doubt_of(subject, cue, object),
+    doubt: guesses.doubt_of(subject, cue, object),
   }
 
   Found { reference, end }
@@ -479,16 +403,6 @@ fn Reader.found(self, from: Int, end: Int, subject: Citation, cue: Cue, object: 
 
 fn Reader.words_of(self, cue: Cue) -> Text {
   @sentence.tokens[cue.from..cue.end].map(token => token.text).join(" ").replace(" ,", ",")
-}
-
-fn doubt_of(subject: Citation, cue: Cue, object: Citation) -> Doubt? {
-  if object.is_vague { return :foregoing }
-  if subject.guess == :unplaced or object.guess == :unplaced { return :unplaced }
-  if cue.force == :mentions { return cue.doubt }
-  if object.is_outside and not object.joints.is_empty() { return :all_outside }
-  if object.is_cut_short { return :cut_short }
-  if subject.has_loose_exception or object.has_loose_exception { return :exception }
-  cue.doubt else object.guess else if object.is_outside { none } else { subject.guess }
 }
 
 // "Clause 4 is subject to this clause" is turned around, so that the clause with the words is the
