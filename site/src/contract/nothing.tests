@@ -108,3 +108,12 @@ test "a reference on the way to the verb keeps its own force, and is excepted" {
   )
   expect said(words) == "3.1 overrides every other clause (except 2.1); 3.1 yields to 2.1"
 }
+
+test "its verb may begin any item of a list that's set out below it" {
+  for verb in limiting + others {
+    rest = verb.replace(" ASIDE ", " ").strip_prefix("shall ") else continue
+    words = "Nothing in this Agreement shall:\n(a) create a partnership; or\n(b) {rest} liability."
+    reading = if limiting.has(verb) { "3.1 overrides every other clause" } else { "" }
+    expect "{words} {said(words)}" == "{words} {reading}"
+  }
+}
