@@ -67,16 +67,16 @@ The proofs begin with the clauses and references that were found in the text, an
 - Each circle on the list is real. Every reading that takes part in any circle is in a listed circle or in that conflict.
 - Every number in a reading that no clause has is listed, and no other number is called missing. The only other references to nothing are the priorities that name clauses but rank no two.
 - There's something to settle whenever two clauses conflict or a number is missing.
-- Every reading that the page doubted as it read the sentence is listed, until you confirm or correct it. So is one that takes one number to mean two clauses.
+- Every reading that the page doubted as it read the sentence is listed, until you confirm or correct it. So is one that names two clauses which have the same name.
 - The list counts as clear only if it has no conflict, circle, reference to nothing or doubted reading.
 
 These are about calls that finish. It isn't proved that the page never panics or hangs. That a chosen clause is in the contract, and that two being compared are different, is checked on every call.
 
 ## What's only tested
-- **Dividing the text into clauses, nesting them, finding references, and reading them.** That goes by set English phrases, so it will miss or misread some wording. "Unranked" means only that no chain was found among the readings. It isn't legal advice. Lists, ranges and exceptions are generated in each style, and so are pairs of claims to override everything, and a PDF's layouts. Sets of verbs, denials, asides and ways to cite a clause are tried in combination.
-- The way from text to answers as a whole. Small contracts are written a sentence at a time, with lists, ranges, exceptions, blankets and missing clauses, while links are corrected, added and taken back. After each action, the links, verdicts, margin, differences, Follow, review list and memo's quotations are compared with a slow model. Numbers that are used twice, and schedules, are only in tests written by hand.
+- **Dividing the text into clauses, nesting them, finding references, and reading them.** That goes by set English phrases, so it will miss or misread some wording. "Unranked" means only that no chain was found among the readings. It isn't legal advice. Lists, ranges and exceptions are generated in each style, and so are pairs of claims to override everything, and a PDF's layouts. So are lists in each layout, and Articles and Parts in each style. Sets of verbs, denials, asides, set phrases and ways to cite a clause are tried in combination, and so is each kind of guess below.
+- The way from text to answers as a whole. Small contracts are written a sentence at a time, with lists, ranges, exceptions, blankets and missing clauses, while links are corrected, added and taken back. After each action, the links, verdicts, margin, differences, Follow, review list and memo's quotations are compared with a slow model. That model has no Articles, schedules or numbers that are used twice.
 - Which words a correction is saved for, and finding them again after an edit.
-- That quotations are exact. Each is a slice of the pasted text, in which only unusual spaces and Markdown's marks at the start of a line have been made plain. The memo and All links also close up line breaks and runs of spaces.
+- That quotations are exact. Each is a slice of the pasted text, in which only unusual spaces and Markdown's marks at the start of a line have been made plain. The memo and All links also close up line breaks and runs of spaces, and "…" stands between a list's opening words and an item on another line.
 - That a chain is a shortest one, that Follow leaves no priority out, that Compare lists no difference needlessly, and that a sound contract gets "Nothing to settle".
 - Everything that's drawn, saved or downloaded, including undo, two tabs that save at once, and the question before a reload.
 
@@ -85,13 +85,15 @@ The words can't always settle which clause yields. "The Supplier's obligations u
 Nor can the words settle these, so each is a reading to check:
 - **Whose clause it is,** where words of priority govern a number that this contract has, and "of" or "in" and a document's name follow it. "Clause 2 of the Lease" and "Section 2 in the Order Form" are taken as this contract's, and "Section 2 of the Master Services Agreement" as another's. "Of this…" and "of the Agreement" aren't doubted. After "in the", most capitalized names are taken for documents.
 - **What a subject such as "This Warranty" covers.** It's taken as the whole contract, or as the clause that it's in if it's in capitals or ends in a word such as Schedule. Only "This Agreement" and "This Contract" aren't doubted.
-- **Whether words of priority that begin a line after a list's last item are for the whole list.** They're taken as that item's. After a lettered item, a blank line gives them to the whole list, with no doubt.
+- **Whether words of priority that begin a line after a list's last item are for the whole list.** They're taken as that item's. Where the layout gives them to the whole list, as a blank line after a lettered item does, there's no doubt.
 - **How far "the other provisions of this clause" reach,** or "except as otherwise provided in this Section". They're taken to mean the top-level clause that they're in, which in a schedule is one of its paragraphs. In the top-level clause's own words they only mention it.
 
 It doesn't read text before the first clause, lists of documents in order of precedence, or defined terms, and an "(a)" in the middle of a line begins no clause. By hand, a generated contract of 1,500 clauses, nearly all with a priority, took about four seconds to paste and review in the test browser.
 
 These are known to be missed or misread with no doubt shown, and have to be corrected by hand:
-- "Nothing in this Agreement shall:", where the verbs are items on lines of their own.
+- A list within an item of a list that follows "subject to:", whose clauses are only mentioned.
+- "Neither clause 1 nor clause 2" with any verb but "apply", and a "latter" or a "former" whose clauses are named in an earlier sentence.
+- "Nothing in this Agreement", where the way to its verb is too unusual for the page to follow. It tells a verb from a noun only by the small words around it.
 
 Only a schedule has Parts, and a Roman numeral needs a word such as "Article", "Section" or "Part" before it.
 

@@ -3,6 +3,7 @@
 // limit" and "transfers any rights, excluding", another verb has taken an object first.
 import ./cues
 import ./exceptions
+import ./labels { Here }
 import ./predicates
 import ./sentences { Sentence }
 
@@ -43,6 +44,18 @@ pub fn verb_after(sentence: Sentence, subject_end: Int) -> Int? {
   }
 
   none
+}
+
+// Whether the sentence breaks off, as at "shall:", and one of its clause's items has the verb.
+pub fn has_verb_in_item(here: Here, sentence: Sentence, subject_end: Int) -> Bool {
+  outline = here.outline
+  sentence.at(sentence.tokens.size - 1) is ":" | "–" | "-" and outline.paragraphs.any(paragraph => {
+    paragraph.is_first
+      and outline.clauses[paragraph.clause].parent == here.clause
+      and sentences.split(outline.text, paragraph.extent).first() is some(item)
+      and verb_after(Sentence { tokens: sentence.tokens + item.plain().tokens }, subject_end)
+        is not none
+  })
 }
 
 // What the words so far have been.
@@ -188,7 +201,7 @@ fn after_aside(sentence: Sentence, at: Int) -> Int? {
   is_adverb = (word.ends_with("ly") and word is not "apply" | "imply" | "supply")
     or word.ends_with("ever")
     or word is "otherwise" | "not" | "itself"
-  if is_adverb or word == ":" or sentence.kind_at(at) == :item { return at + 1 }
+  if is_adverb or word is ":" | "–" | "-" or sentence.kind_at(at) == :item { return at + 1 }
   if word == "(" { return (try exceptions.closing(sentence, at + 1)) + 1 }
   if word != "," { return sentence.after_any(at, predicates.adverbs) }
 

@@ -341,23 +341,27 @@ const negators: List<Text> = ["nothing", "no provision", "no other provision"]
 fn Reader.nothing_in(self, at: Int) -> Found? {
   start = try @sentence.after_any(at, negators)
   limited = try citations.read_object(@here, @sentence, start, role: :subject)
-  verb = try limiting.verb_after(@sentence, limited.end)
-  end = @sentence.skip(verb, cues.limiting + ["or", "from"])
   cue = Cue { from: at, end: @sentence.after(start, "in") else start, force: :overrides }
-
-  // References can't overlap, so this one stops short of any that's on the way to its verb.
-  early_end = if @has_reference(limited.end, verb) { some(limited.end) } else { none }
-  if citations.read_object(@here, @sentence, end) is some(saved)
-      and (saved.is_numbered or saved.is_own) {
-    return @found(at, early_end else saved.end, saved, cue, limited)
-  }
 
   // Here "this clause" can't mean just these words, so it means the whole of the clause they're in.
   whole = @here.outermost_numbered()
   is_this_clause = limited.is_own
     and not limited.is_numbered
     and limited.labels.all(label => @here.outline.is_in(label, whole))
-  object = if is_this_clause { Citation { ..limited, labels: [whole] } } else { limited }
+  object = if is_this_clause { Citation { ..limited, labels: [whole] } } else { copy limited }
+
+  verb = limiting.verb_after(@sentence, limited.end) else {
+    if not limiting.has_verb_in_item(@here, @sentence, limited.end) { return none }
+    return @found(at, limited.end, @own(at), cue, object)
+  }
+
+  // References can't overlap, so this one stops short of any that's on the way to its verb.
+  early_end = if @has_reference(limited.end, verb) { some(limited.end) } else { none }
+  end = @sentence.skip(verb, cues.limiting + ["or", "from"])
+  if citations.read_object(@here, @sentence, end) is some(saved)
+      and (saved.is_numbered or saved.is_own) {
+    return @found(at, early_end else saved.end, saved, cue, limited)
+  }
 
   @found(at, early_end else end, @own(at), cue, object)
 }
