@@ -1,5 +1,7 @@
 // Checks contracts whose numbers start afresh in each Article, or in each Part of a schedule.
+import ../reading/references { Reading }
 import ./contract { Contract, contract_of, summary }
+import ./corrections { Draft }
 import ./review { Review }
 
 pub const articles = """
@@ -238,4 +240,12 @@ test "numbers that start afresh aren't taken for a table of contents" {
 test "a long run of owners is read without overflowing the stack" {
   run = each("Schedule 1, Part 1 of ", "paragraph (a) of Section 1 of Article II of ", "Part 2 of ")
   expect contract_of(parts.replace("paragraph 1 of ", run.repeat(3000))).links.size > 1
+}
+
+test "a correction that names a paragraph by its old number stays, as a reference to nothing" {
+  var draft = Draft { text: parts }
+  reading = Reading { subjects: ["1.1"], force: :overrides, targets: ["Schedule 1 para 2"] }
+  draft.correct(contract_of(parts).links[0].anchor, reading)
+  read = Contract(draft)
+  expect read.links[0].reading == reading and Review(read).missing_from(0) == ["Schedule 1 para 2"]
 }

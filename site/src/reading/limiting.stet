@@ -48,14 +48,19 @@ pub fn verb_after(sentence: Sentence, subject_end: Int) -> Int? {
 
 // Whether the sentence breaks off, as at "shall:", and one of its clause's items has the verb.
 pub fn has_verb_in_item(here: Here, sentence: Sentence, subject_end: Int) -> Bool {
+  if sentence.at(sentence.tokens.size - 1) is not ":" | "–" | "-" { return false }
+
   outline = here.outline
-  sentence.at(sentence.tokens.size - 1) is ":" | "–" | "-" and outline.paragraphs.any(paragraph => {
-    paragraph.is_first
-      and outline.clauses[paragraph.clause].parent == here.clause
-      and sentences.split(outline.text, paragraph.extent).first() is some(item)
-      and verb_after(Sentence { tokens: sentence.tokens + item.plain().tokens }, subject_end)
-        is not none
-  })
+  var whole = copy sentence
+  for paragraph in outline.paragraphs {
+    if not paragraph.is_first or outline.clauses[paragraph.clause].parent != here.clause { continue }
+    items = sentences.split(outline.text, paragraph.extent)
+    whole.tokens.truncate(sentence.tokens.size)
+    whole.tokens.append((items.first() else continue).plain().tokens)
+    if verb_after(whole, subject_end) is not none { return true }
+  }
+
+  false
 }
 
 // What the words so far have been.
