@@ -45,6 +45,7 @@ const governing: List<Text> = [
   "Clause 1 prevails over CITED.",
   "CITED is subject to clause 1.",
   "CITED shall not apply.",
+  "Neither clause 1 nor CITED shall apply.",
   "CITED notwithstanding, pay.",
   "Nothing in CITED limits liability.",
   "Nothing in clause 1 limits CITED.",

@@ -252,6 +252,8 @@ fn Reader.has_priority_after_name(self, at: Int) -> Bool {
     or cues.is_verb(@sentence, verb)
     or @sentence.after_any(verb, ["not apply", "notwithstanding ,"]) is not none
     or cues.after_provides_otherwise(@sentence, end) is not none
+    or (@sentence.at(verb - 1) is "apply" | "applies"
+      and @sentence.find_any(0, at, ["neither"]) is not none)
 }
 
 // Reads a sentence that names its subject, such as "clause 4 prevails over clause 5".
