@@ -88,9 +88,9 @@ pub proof fn ranks_nothing_else(contract: Contract, step: Step) {
 spec fn claims_over(contract: Contract, link: Int, own: Int, other: Int) -> Bool {
   claims_all(contract, link, own, other)
     and own != other
-    and every subject, it in contract.outline.clauses {
+    and every subject in 0..contract.outline.clauses.size {
       if subject != own and contract.outline.includes(subject, other) {
-        not contract.links[link].reading.subjects.has(it.label)
+        not is_subject(contract.outline.clauses, contract.spans, contract.links[link], subject)
       }
     }
 }

@@ -53,7 +53,10 @@ pub fn has_verb_in_item(here: Here, sentence: Sentence, subject_end: Int) -> Boo
   outline = here.outline
   var whole = copy sentence
   for paragraph in outline.paragraphs {
-    if not paragraph.is_first or outline.clauses[paragraph.clause].parent != here.clause { continue }
+    if not paragraph.is_first or outline.clauses[paragraph.clause].parent != here.clause {
+      continue
+    }
+
     items = sentences.split(outline.text, paragraph.extent)
     whole.tokens.truncate(sentence.tokens.size)
     whole.tokens.append((items.first() else continue).plain().tokens)
