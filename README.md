@@ -24,6 +24,9 @@ If another tab changed a correction's sentence, or the page now reads more or fe
 1. A reference to a clause, an Article or a Part includes its subclauses, unless they're expressly excepted.
 2. A mere mention never establishes priority.
 3. Two clauses that each claim to override everything are shown as a conflict, with their exact words quoted.
+4. An order of precedence never changes a verdict that the links give, and never hides or adds a conflict or a circle among them.
+5. A tier of an order includes the subclauses of what it names, unless they're excepted or more closely named. A clause that it merely mentions gains nothing.
+6. Compare, the margin and Review agree about every two clauses.
 
 Where the brief is silent, these were decided:
 - Words in a clause speak for its subclauses too, and for the whole of the clause even if they qualify only one sentence.
@@ -46,6 +49,20 @@ Where the brief is silent, these were decided:
 - A list stops short of a clause that begins a new statement, as in "subject to clause 2.1 and clause 2.2 applies to refunds". A last "clause" that has only a comma before it, and more words after it, is taken to begin one too.
 - A list may also follow a colon, have semicolons, or be lettered, on one line or several. Each item that begins with a clause's number takes the force of the words that open the list, for the clause that they speak for, and is quoted with them. Other items only mention, and one such as "the cap in clause 2.1" is a reading to check. But "any other provision" in a list after "notwithstanding" still overrides everything.
 - Any clause in a list may have its own bracketed exception, in which "thereof" means that clause. What's excepted is left out of the whole reference, even if another part of the list names it. A list ends at brackets that say more than that about a clause, such as "(except as provided in clause 2.3)", or at words such as "and, for fraud,". It's then a reading to check if it seems to go on.
+
+## Orders of precedence
+**What an order is.** It's a list that's introduced as an order of precedence or priority, on one line or several. Each item is a tier, highest first unless the order is called "ascending". A sentence is an order of two tiers if it ranks "the clauses" or "the body" against any schedules, or "this Agreement" against "the Schedules". Any other sentence is read for its links, in which "the Schedules" after words of priority names them all.
+
+**What's in a tier.** Just what its item begins by naming, with subclauses, less any exception:
+- Clauses, schedules, Parts or paragraphs by number, in lists and ranges. A missing number is a reference to nothing.
+- "The clauses", "the body of this Agreement" or "this Agreement": everything outside the schedules.
+- "The Schedules" or "the other Schedules": every Schedule. Likewise Exhibits, Annexes and Appendices.
+
+Any other item, such as "the Order Form", is an empty tier, and makes its order one reading to check. The remaining tiers still rank. A clause that several tiers include belongs to the one that names it most closely, so "Schedule 2" beats "the Schedules". If they're equally close, it belongs to the higher.
+
+**How it ranks.** An order is the fallback. It ranks two clauses in different tiers only where no chain of links ranks them either way, and it's never a step in a chain. It says nothing of two clauses in one tier, or of a clause in none. If two orders rank such a pair opposite ways, the pair conflicts, and those two orders are one thing to settle. A link that itself puts a clause above one from a higher tier is a *departure*. It may be deliberate, so it's listed once, and isn't a thing to settle.
+
+**Correcting.** Click an order's words to confirm it, move its tiers, change what a tier has, or say that it's no order. *Add an order*, at the foot of Follow, puts one on a sentence that you choose. These corrections are saved and undone like the others, and stay with their words in the same way. A link's correction whose words are now an order's is listed as no longer applying.
 
 ## What's proved
 The proofs begin with the clauses and references that were found in the text, and your corrections. They end with the answers that the page is given to draw. A clause's subclauses are the more deeply nested clauses that follow it. site/src/contract/promises.stet has the main rules in one place.
