@@ -3,6 +3,7 @@ import ./cues
 import ./divisions { narrowed, read_owner, read_parts, read_schedules }
 import ./exceptions { add_trailing, excepting, read_bracket }
 import ./general_words { after_lead_in, read_after_document, read_last_sweep, read_sweep }
+import ./groups
 import ./labels { Here }
 import ./list_ends { Joint, Role, joint_at, verbs }
 import ./names { after_contract, is_in_another_document }
@@ -24,6 +25,8 @@ pub data Citation {
   is_numbered: Bool = false,
   // It says "this clause".
   is_own: Bool = false,
+  // It says "the other Schedules", which leaves out the one that it's ranked against.
+  is_others: Bool = false,
   // It says "the foregoing", which could mean several things.
   is_vague: Bool = false,
   // It names part of another document, as "section 2 of the Act" does.
@@ -160,6 +163,7 @@ pub fn joined(take one: Citation, next: Citation) -> Citation {
     is_everything: one.is_everything or next.is_everything,
     is_numbered: one.is_numbered or next.is_numbered,
     is_own: one.is_own and next.is_own,
+    is_others: one.is_others or next.is_others,
     is_vague: one.is_vague or next.is_vague,
     guess: one.guess else next.guess,
     is_outside: one.is_outside and next.is_outside,
@@ -177,6 +181,7 @@ pub fn read_one(
   word = sentence.at(at)
   if after_contract(sentence, at) is some(end) { return Citation { end, is_everything: true } }
 
+  if here.follows_priority and groups.read_schedules(here, sentence, at) is some(all) { return all }
   if word == "this" { return read_own(here, sentence, at + 1) }
   if word is "foregoing" | "above" | "preceding" and sentence.at(at - 1) == "the" {
     return read_foregoing(here, sentence, at + 1)

@@ -107,7 +107,7 @@ pub fn read_unless(here: Here, sentence: Sentence, at: Int) -> Cue? {
 
 // Reads the rest of that.
 pub fn providing_otherwise(here: Here, sentence: Sentence, at: Int) -> Citation? {
-  cited = try citations.read_object(here, sentence, at, role: :subject)
+  cited = try citations.read_object(here.after_priority(), sentence, at, role: :subject)
   Citation { ..cited, end: try after_provides_otherwise(sentence, cited.end) }
 }
 

@@ -4,7 +4,10 @@ import ./outline { Outline }
 import ./sentences { Token }
 
 // The clause whose words are being read.
-pub data Here { outline: read Outline, clause: Int }
+pub data Here { outline: read Outline, clause: Int, follows_priority: Bool = false }
+
+// Only after words of priority is "the Schedules" a citation.
+pub fn Here.after_priority(self) -> Here { Here { ..self, follows_priority: true } }
 
 pub fn Here.label(self) -> Str { @outline.clauses[@clause].label }
 

@@ -6,6 +6,7 @@ import ./citations { Citation }
 import ./cues { Cue }
 import ./exceptions
 import ./general_words
+import ./groups
 import ./guesses
 import ./item_lists { ItemList, Opening }
 import ./labels { Here }
@@ -127,11 +128,12 @@ fn Reader.subject_before(self, cue: Cue) -> Citation? {
 fn Reader.item_at(self, lists: [ItemList], at: Int) -> Found? {
   list = try lists.first_where(it => it.items.any(item => item.from == at))
   (opening, item) = (list.opening, try list.items.first_where(it => it.from == at))
-  object = try item_lists.cited(@here, @sentence, item, opening.clause_word)
+  object = try item_lists.cited(@here.after_priority(), @sentence, item, opening.clause_word)
   if not object.is_numbered and not object.is_everything { return none }
 
   // Only a number at the very start has the list's force, but no claim over everything is lost.
-  start = if object.is_everything { at } else { general_words.after_lead_in(@here, @sentence, at) }
+  is_first = object.is_everything or groups.read_schedules(@here, @sentence, at) is not none
+  start = if is_first { at } else { general_words.after_lead_in(@here, @sentence, at) }
   has_force = if object.is_everything { opening.force == :overrides } else { start == at }
   cue = if has_force {
     Cue { from: at, end: at, force: opening.force, doubt: opening.doubt }
@@ -184,10 +186,11 @@ fn Reader.object_of(self, cue: Cue) -> Citation? {
     return cues.providing_otherwise(@here, @sentence, cue.end)
   }
 
-  object = citations.read_object(@here, @sentence, cue.end)
+  here = @here.after_priority()
+  object = citations.read_object(here, @sentence, cue.end)
   if object is not none or @sentence.at(cue.end - 1) != "to" { return object }
 
-  citations.read_object(@here, @sentence, try predicates.after_aside(@sentence, cue.end))
+  citations.read_object(here, @sentence, try predicates.after_aside(@sentence, cue.end))
 }
 
 // Reads "subject to clause 9", whose subject is the clause that it's in.
@@ -318,7 +321,8 @@ fn Reader.role_at(self, at: Int) -> Role {
 // Reads "clause 9.1 does not apply", which is overridden by this clause, or by the one that it
 // doesn't apply to.
 fn Reader.disapplied(self, at: Int, subject: Citation, cue: Cue, end: Int) -> Found? {
-  if @sentence.at(end) == "to" and citations.read_object(@here, @sentence, end + 1) is some(other) {
+  if @sentence.at(end) == "to"
+      and citations.read_object(@here.after_priority(), @sentence, end + 1) is some(other) {
     if other.is_numbered or other.is_own { return @found(at, other.end, other, cue, subject) }
   }
 
@@ -342,7 +346,7 @@ const negators: List<Text> = ["nothing", "no provision", "no other provision"]
 // Reads "nothing in this Agreement limits…", which overrides what it names.
 fn Reader.nothing_in(self, at: Int) -> Found? {
   start = try @sentence.after_any(at, negators)
-  limited = try citations.read_object(@here, @sentence, start, role: :subject)
+  limited = try citations.read_object(@here.after_priority(), @sentence, start, role: :subject)
   cue = Cue { from: at, end: @sentence.after(start, "in") else start, force: :overrides }
 
   // Here "this clause" can't mean just these words, so it means the whole of the clause they're in.
@@ -360,7 +364,7 @@ fn Reader.nothing_in(self, at: Int) -> Found? {
   // References can't overlap, so this one stops short of any that's on the way to its verb.
   early_end = if @has_reference(limited.end, verb) { some(limited.end) } else { none }
   end = @sentence.skip(verb, cues.limiting + ["or", "from"])
-  if citations.read_object(@here, @sentence, end) is some(saved)
+  if citations.read_object(@here.after_priority(), @sentence, end) is some(saved)
       and (saved.is_numbered or saved.is_own) {
     return @found(at, early_end else saved.end, saved, cue, limited)
   }
@@ -433,10 +437,14 @@ fn reading_of(here: Here, subject: Citation, force: Force, object: Citation) -> 
 
   // A reading's exceptions apply to both sides, so the subject's mustn't be taken from the targets.
   own_exceptions = own.exceptions.filter(label => not other.labels.has(label))
+  targets = other.labels.filter(label => {
+    not other.is_others or not subjects.any(inner => here.outline.is_in(inner, label))
+  })
+
   Reading {
     subjects,
     force: if other.is_outside { :mentions } else if is_turned { opposite(force) } else { force },
-    targets: other.labels,
+    targets,
     is_blanket: other.is_everything,
     exceptions: citations.merged(other.exceptions, own_exceptions),
   }

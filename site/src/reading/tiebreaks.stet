@@ -28,7 +28,7 @@ pub fn read(here: Here, sentence: Sentence) -> Tiebreak? {
       end = sentence.after_any(verb_end, ["over the former", "over the latter"]) else verb_end
       if sentence.at(end) == "over" {
         // A winner that's named is the subject of a statement, which is read in the usual way.
-        loser = try citations.read_object(here, sentence, end + 1)
+        loser = try citations.read_object(here.after_priority(), sentence, end + 1)
         return Tiebreak { from, verb, end: loser.end, winner: try pointed, loser }
       }
 

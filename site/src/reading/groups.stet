@@ -1,0 +1,101 @@
+// Reads the words that name many clauses with no number, such as "the Schedules".
+import ./citations { Citation }
+import ./exceptions { excepting }
+import ./labels { Here }
+import ./names { after_contract }
+import ./numbers { division_of }
+import ./outline { Outline }
+import ./predicates
+import ./sentences { Sentence }
+
+pub table Group | plural: Str   | word: Str? {
+  body          | "clauses"     | none
+  schedules     | "Schedules"   | "Schedule"
+  exhibits      | "Exhibits"    | "Exhibit"
+  annexes       | "Annexes"     | "Annex"
+  appendices    | "Appendices"  | "Appendix"
+  attachments   | "Attachments" | "Attachment"
+}
+
+// The kind of schedule that a word in lower case names.
+pub fn named_by(word: Str) -> Group? {
+  singular = try numbers.schedule_word(word)
+  Group.all.first_where(group => group.word == singular)
+}
+
+// The group of a top-level clause that has this label.
+pub fn group_of(label: Str) -> Group {
+  if division_of(label) != :schedule { return :body }
+  named_by(label.cut(' ').0.lower_ascii()) else panic("each kind of schedule has a group")
+}
+
+pub fn Group.labels(self, outline: Outline) -> List<Text> {
+  outline.clauses.filter(it => it.depth == 0 and group_of(it.label) == self).map(it => it.label)
+}
+
+// After one of these, the words mean only some of the group.
+const narrowing: List<Text> = [
+  "that", "which", "listed", "named", "specified", "identified", "referred", "agreed", "relating",
+  "dealing", "concerning", "about", "on", "set out", "'", "’",
+]
+
+// Steps over the "to this Agreement" that may follow a group's name. It's none if the words go on
+// to mean another document's, or only some of this one's.
+pub fn after_name(sentence: Sentence, at: Int) -> Int? {
+  place = sentence.after(at, "attached") else at
+  is_placed = sentence.at(place) is "of" | "in" | "to"
+  owner = sentence.skip(place + 1, ["the", "any", "each", "an", "a", "that", "such"])
+  end = (if is_placed { after_contract(sentence, owner) } else { none })
+    else sentence.after_any(place, ["hereto", "hereof", "herein"])
+  if end is none and is_placed {
+    is_elsewhere = sentence.at(place) == "of"
+      or numbers.takes_number(sentence.at(owner))
+      or (sentence.is_capitalized(owner) and not sentence.is_shouted(place))
+    if is_elsewhere { return none }
+  }
+
+  if sentence.after_any(end else at, narrowing) is none { end else at } else { none }
+}
+
+pub fn has_number(sentence: Sentence, word: Int) -> Bool {
+  sentence.tokens.get(word + 1) is some(next)
+    and (next.kind != :word or next.written == next.written.upper_ascii())
+    and (next.kind == :item or numbers.is_schedule_number(next.written.cut('(').0.trim()))
+}
+
+// Reads "the Schedules" or "the other Schedules" as each of them. `at` may be past the "the".
+pub fn read_schedules(here: Here, sentence: Sentence, at: Int) -> Citation? {
+  word = sentence.after_any(at, ["the", "the other"]) else at
+  start = try sentence.before_any(word, ["the", "the other", "and"])
+  group = try named_by(sentence.at(word))
+  if sentence.at(word) != group.plural.lower_ascii() or has_number(sentence, word) { return none }
+
+  end = try after_name(sentence, word + 1)
+  if not stands_alone(sentence, start, word, end) { return none }
+
+  // If the contract has none, the word itself stands for the label that's missing.
+  found = group.labels(here.outline)
+  Citation {
+    end,
+    labels: if found.is_empty() { [group.plural] } else { found },
+    is_numbered: true,
+    is_others: sentence.at(word - 1) == "other",
+  }
+}
+
+// In "subject to clause 4, the Schedules form part of it", they begin a new statement. And with a
+// small letter, "the schedules published each week" are something else.
+fn stands_alone(sentence: Sentence, start: Int, word: Int, end: Int) -> Bool {
+  if sentence.at(start - 1) == "," and sentence.at(start) == "the" {
+    return sentence.after_any(end, ["and", "or", ", and", ", or"]) is not none
+  }
+
+  is_joined = sentence.at(start) == "and" or sentence.at(start - 1) is "and" | "or"
+  is_ended = sentence.kind_at(end) != :word
+    or sentence.at(end) is "and" | "or" | "the" | "it" | "each" | "either" | "neither"
+    or sentence.after_any(end, excepting + ["to the contrary"]) is not none
+  is_ended
+    or (not is_joined and (sentence.is_capitalized(word) or predicates.begins_verb(sentence, end)))
+}
+
+expect numbers.schedule_words.all(word => named_by(word) is not none)
