@@ -1,4 +1,5 @@
 // Reads the words that name many clauses with no number, such as "the Schedules".
+import json { Json }
 import ./citations { Citation }
 import ./exceptions { excepting }
 import ./labels { Here }
@@ -16,6 +17,8 @@ pub table Group | plural: Str   | word: Str? {
   appendices    | "Appendices"  | "Appendix"
   attachments   | "Attachments" | "Attachment"
 }
+
+pub Group is Json
 
 // The kind of schedule that a word in lower case names.
 pub fn named_by(word: Str) -> Group? {
@@ -39,22 +42,27 @@ const narrowing: List<Text> = [
   "dealing", "concerning", "about", "on", "set out", "'", "’",
 ]
 
-// Steps over the "to this Agreement" that may follow a group's name. It's none if the words go on
-// to mean another document's, or only some of this one's.
-pub fn after_name(sentence: Sentence, at: Int) -> Int? {
+// Steps over words such as "to this Agreement".
+pub fn after_this_contract(sentence: Sentence, at: Int) -> Int? {
   place = sentence.after(at, "attached") else at
-  is_placed = sentence.at(place) is "of" | "in" | "to"
-  owner = sentence.skip(place + 1, ["the", "any", "each", "an", "a", "that", "such"])
-  end = (if is_placed { after_contract(sentence, owner) } else { none })
-    else sentence.after_any(place, ["hereto", "hereof", "herein"])
-  if end is none and is_placed {
-    is_elsewhere = sentence.at(place) == "of"
-      or numbers.takes_number(sentence.at(owner))
-      or (sentence.is_capitalized(owner) and not sentence.is_shouted(place))
-    if is_elsewhere { return none }
+  if sentence.at(place) is "of" | "in" | "to" {
+    after_contract(sentence, sentence.skip(place + 1, ["the"]))
+  } else {
+    sentence.after_any(place, ["hereto", "hereof", "herein"])
   }
+}
 
-  if sentence.after_any(end else at, narrowing) is none { end else at } else { none }
+// Returns where a group's name ends, given that its main word ends at `at`. It's none if the words
+// go on to mean another document's, or only some of this one's.
+pub fn after_name(sentence: Sentence, at: Int) -> Int? {
+  end = after_this_contract(sentence, at) else at
+  place = sentence.after(at, "attached") else at
+  owner = sentence.skip(place + 1, ["the", "any", "each", "an", "a", "that", "such"])
+  is_named = numbers.takes_number(sentence.at(owner))
+    or (sentence.is_capitalized(owner) and not sentence.is_shouted(place))
+  is_elsewhere = sentence.at(place) == "of" or (sentence.at(place) is "in" | "to" and is_named)
+  if (end == at and is_elsewhere) or sentence.after_any(end, narrowing) is not none { return none }
+  end
 }
 
 pub fn has_number(sentence: Sentence, word: Int) -> Bool {

@@ -18,6 +18,13 @@ pub fn doubt_of(subject: Citation, cue: Cue, object: Citation) -> Doubt? {
   cue.doubt else object.guess else if object.is_outside { none } else { subject.guess }
 }
 
+// The same for what a tier of an order names, which begins at `at`.
+pub fn doubt_of_tier(sentence: Sentence, at: Int, named: Citation) -> Doubt? {
+  if named.is_cut_short { return :cut_short }
+  if named.has_loose_exception { return :exception }
+  if names.is_unclear(sentence, at) { some(:tier_name) } else { named.guess }
+}
+
 // Why the words of priority at `at` may not be about the clause that they're in.
 pub fn doubt_without_subject(
   here: Here,

@@ -47,6 +47,8 @@ pub table Doubt  | explanation: Str {
   rest_of_clause | "“This clause” is taken as the top-level one, but could mean less than that."
   exception      | "Its exception is put in words that may mean less than the whole of that clause."
   all_outside    | "These are all read as parts of the other document, but the first could be this contract’s."
+  tier_name | "A tier’s name is taken as this contract’s clauses, but could mean something else."
+  unread_exception | "A tier has an exception that names no clause, so nothing has been left out for it."
 }
 
 pub data Reference {

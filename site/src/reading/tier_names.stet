@@ -1,0 +1,150 @@
+// Reads what one tier of an order names, such as "Schedule 2 (other than paragraph 2)".
+import json { Json }
+import ./citations { Citation, merged }
+import ./exceptions { add_roundabout, add_trailing, read_bracket }
+import ./groups { Group }
+import ./guesses
+import ./labels { Here }
+import ./list_ends { Role }
+import ./predicates
+import ./references { Doubt }
+import ./sentences { Sentence }
+
+// What a tier has. Any of its labels may name nothing.
+pub data TierReading {
+  groups: List<Group> = [],
+  labels: List<Text> = [],
+  exceptions: List<Text> = [],
+  // Which of the order's items has its words. It's none for a tier that was added by hand.
+  item: Int? = none,
+}
+
+pub TierReading is Json
+
+pub fn TierReading.is_empty(self) -> Bool { @groups.is_empty() and @labels.is_empty() }
+
+pub data Named {
+  // The token after its last.
+  end: Int,
+  tier: TierReading,
+  // It says "the clauses" or "the body", and not only "this Agreement".
+  says_body: Bool = false,
+  doubt: Doubt? = none,
+}
+
+// These are fewer than a link's, since "the cap in clause 2.1" only mentions that clause.
+const lead_ins: List<Text> = [
+  "the", "a", "an", "any", "anything", "all", "each", "every", "its", "other", "remaining", "rest",
+  "remainder", "main", "operative", "term", "terms", "and", "conditions", "provision", "provisions",
+  "of", "in", "set", "out", "forth", "contained",
+]
+
+pub fn after_lead_in(sentence: Sentence, at: Int) -> Int {
+  if sentence.at(at) == "and" { return at }
+
+  end = sentence.skip(at, lead_ins)
+  if sentence.at(end) == "these" and sentence.at(end + 1) == "clauses" { end + 1 } else { end }
+}
+
+const joints: List<Text> = [",", "and", "or", "and/or", ", and", ", or", "together with"]
+
+// Reads as many names as are joined together.
+pub fn read(here: Here, sentence: Sentence, at: Int, role: Role) -> Named? {
+  var named = try read_one(here, sentence, at, role)
+  while sentence.after_any(named.end, joints) is some(start) {
+    next = read_one(here, sentence, start, role) else break
+    goes_on = sentence.kind_at(next.end) == :word and sentence.at(next.end) is not "and" | "or"
+    is_subject = role == :object and predicates.begins_verb(sentence, next.end)
+    if is_subject or (goes_on and sentence.at(start - 1) == ",") { break }
+    named = joined(named, next)
+  }
+
+  named
+}
+
+pub fn joined(take one: Named, next: Named) -> Named {
+  tier = TierReading {
+    groups: one.tier.groups + next.tier.groups.filter(group => not one.tier.groups.has(group)),
+    labels: merged(one.tier.labels, next.tier.labels),
+    exceptions: merged(one.tier.exceptions, next.tier.exceptions),
+  }
+
+  says_body = one.says_body or next.says_body
+  Named { end: next.end, tier, says_body, doubt: one.doubt else next.doubt }
+}
+
+fn read_one(here: Here, sentence: Sentence, from: Int, role: Role) -> Named? {
+  at = after_lead_in(sentence, from)
+  group = group_at(sentence, at)
+  cited = if group is none {
+    try cited_at(here, sentence, at, role)
+  } else {
+    Citation { end: try groups.after_name(sentence, at + 1), is_everything: true }
+  }
+
+  open = groups.after_this_contract(sentence, cited.end) else cited.end
+  listed = add_trailing(here, sentence, Citation { ..cited, end: open }, role)
+  whole = add_roundabout(here, sentence, open, listed)
+  bracket = read_bracket(here, sentence, open, cited.labels)
+  end = max(whole.end, bracket?.end else open)
+  is_unread = bracket is some(it) and it.labels.is_empty() and not has_group(sentence, open, end)
+  own_groups: List<Group> = if group is some(it) {
+    [it]
+  } else if cited.is_everything {
+    [:body]
+  } else {
+    []
+  }
+
+  Named {
+    end: groups.after_this_contract(sentence, end) else end,
+    tier: TierReading { groups: own_groups, labels: cited.labels, exceptions: whole.exceptions },
+    says_body: group == :body and sentence.at(at - 1) is not "other" | "remaining" | "any" | "all",
+    doubt: if is_unread {
+      some(:unread_exception)
+    } else {
+      guesses.doubt_of_tier(sentence, at, whole)
+    },
+  }
+}
+
+fn group_at(sentence: Sentence, at: Int) -> Group? {
+  word = sentence.at(at)
+  if groups.has_number(sentence, at) or sentence.at(at + 1) == "[" { return none }
+  if word is "clauses" | "body" { return :body }
+
+  group = try groups.named_by(word)
+  is_any = sentence.at(at - 1) is "a" | "an" | "any" | "each" | "every"
+    or sentence.after(at - 2, "any other") is not none
+  is_longer_name = sentence.is_capitalized(at + 1) and not sentence.is_shouted(at + 1)
+  if word == group.plural.lower_ascii() or (is_any and not is_longer_name) { group } else { none }
+}
+
+fn has_group(sentence: Sentence, from: Int, to: Int) -> Bool {
+  for at in from..to {
+    if group_at(sentence, at) is not none { return true }
+  }
+
+  false
+}
+
+fn cited_at(here: Here, sentence: Sentence, at: Int, role: Role) -> Citation? {
+  if citations.read_one(here, sentence, at, true, none) is none { return none }
+
+  cited = try citations.read_object(here, sentence, at, role: role)
+  is_owner = sentence.at(cited.end) is "'" | "’"
+  if cited.is_outside or cited.is_vague or is_owner { none } else { cited }
+}
+
+// Takes in an exception that comes after a title, as in "Schedule 2 – Data (other than…)".
+pub fn with_later_exception(here: Here, sentence: Sentence, take named: Named) -> Named {
+  for at in named.end..sentence.tokens.size {
+    if citations.starts_at(here, sentence, at) { break }
+    bracket = read_bracket(here, sentence, at, named.tier.labels) else continue
+    named.tier.exceptions = merged(named.tier.exceptions, bracket.labels)
+    named.end = bracket.end
+    break
+  }
+
+  named
+}
