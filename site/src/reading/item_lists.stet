@@ -38,7 +38,7 @@ pub fn owner_of(outline: Outline, index: Int) -> Int? {
 }
 
 const dashes: List<Text> = ["-", "–"]
-const bullets: List<Text> = dashes + ["•", "·", "▪", "*"]
+pub const bullets: List<Text> = dashes + ["•", "·", "▪", "*"]
 const joints: List<Text> = ["and", "or", "and/or", "nor"]
 const separators: List<Text> = joints + [";", ","]
 
@@ -70,7 +70,7 @@ fn begins_letters(here: Here, sentence: Sentence, at: Int) -> Bool {
 }
 
 // The places that the token could have, if it's an item's letter and has that item's words next.
-fn letter_at(sentence: Sentence, at: Int) -> List<Place> {
+pub fn letter_at(sentence: Sentence, at: Int) -> List<Place> {
   end = after_letter(sentence, at)
   next = sentence.at(end)
   if end == at
@@ -85,7 +85,7 @@ fn letter_at(sentence: Sentence, at: Int) -> List<Place> {
 }
 
 // Steps over an "(a)" or an "a)".
-fn after_letter(sentence: Sentence, at: Int) -> Int {
+pub fn after_letter(sentence: Sentence, at: Int) -> Int {
   if sentence.kind_at(at) == :item { return at + 1 }
   if sentence.at(at + 1) == ")" { at + 2 } else { at }
 }

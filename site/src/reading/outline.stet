@@ -7,6 +7,8 @@ pub data Extent { from: Int, to: Int }
 
 pub fn Extent.covers(self, other: Extent) -> Bool { @from <= other.from and other.to <= @to }
 
+pub fn Extent.overlaps(self, other: Extent) -> Bool { @from < other.to and other.from < @to }
+
 pub data Clause {
   // What a reference would call it, such as "9.1(a)", "Schedule 1 para 2" or "Article 2 Section 1".
   label: Text,

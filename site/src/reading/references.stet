@@ -49,6 +49,9 @@ pub table Doubt  | explanation: Str {
   all_outside    | "These are all read as parts of the other document, but the first could be this contract’s."
   tier_name | "A tier’s name is taken as this contract’s clauses, but could mean something else."
   unread_exception | "A tier has an exception that names no clause, so nothing has been left out for it."
+  empty_tier | "An item doesn’t begin by naming any of this contract’s clauses, so its tier is empty."
+  no_list | "These words introduce an order, but fewer than two of its items were found."
+  direction | "It’s read with the highest first, but its words may mean the lowest."
 }
 
 pub data Reference {
