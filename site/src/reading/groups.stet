@@ -4,7 +4,7 @@ import ./citations { Citation }
 import ./exceptions { excepting }
 import ./labels { Here }
 import ./names { after_contract }
-import ./numbers { division_of }
+import ./numbers
 import ./outline { Outline }
 import ./predicates
 import ./sentences { Sentence }
@@ -26,11 +26,8 @@ pub fn named_by(word: Str) -> Group? {
   Group.all.first_where(group => group.word == singular)
 }
 
-// The group of a top-level clause that has this label.
-pub fn group_of(label: Str) -> Group {
-  if division_of(label) != :schedule { return :body }
-  named_by(label.cut(' ').0.lower_ascii()) else panic("each kind of schedule has a group")
-}
+// Every label in a schedule begins with that schedule's.
+pub fn group_of(label: Str) -> Group { named_by(label.cut(' ').0.lower_ascii()) else :body }
 
 pub fn Group.labels(self, outline: Outline) -> List<Text> {
   outline.clauses.filter(it => it.depth == 0 and group_of(it.label) == self).map(it => it.label)

@@ -55,7 +55,9 @@ fn with_heading(outline: Outline, heading: Str, words: Extent) -> Extent {
 pub fn in_sentence(here: Here, sentence: Sentence, start: Int) -> List<Sentence> {
   first = sentence.skip(start, bullets)
   letter = letter_at(sentence, first)
-  if not letter.is_empty() { return by_letters(sentence, after_letter(sentence, first), letter) }
+  if not letter.is_empty() {
+    return by_letters(sentence, after_letter(sentence, first), letter)
+  }
 
   outside = outside_brackets(sentence, first)
   line_starts = outside.filter(at => here.outline.begins_line(sentence.tokens[at].extent))
@@ -68,7 +70,9 @@ pub fn in_sentence(here: Here, sentence: Sentence, start: Int) -> List<Sentence>
     bulleted
   } else if not semicolons.is_empty() {
     semicolons
-  } else if line_starts.size > 1 and line_starts[0] == first and not has_running_comma(here, sentence, outside) {
+  } else if line_starts.size > 1
+      and line_starts[0] == first
+      and not has_running_comma(here, sentence, outside) {
     line_starts
   } else {
     comma_cuts(here, sentence, first)
@@ -98,7 +102,8 @@ fn outside_brackets(sentence: Sentence, from: Int) -> List<Int> {
   var outside = List<Int>(), at = from
   while at < sentence.tokens.size {
     outside.push(at)
-    at = (if sentence.at(at) == "(" { exceptions.closing(sentence, at + 1) else at } else { at }) + 1
+    at = (if sentence.at(at) == "(" { exceptions.closing(sentence, at + 1) else at } else { at })
+      + 1
   }
 
   outside
@@ -130,7 +135,8 @@ fn comma_cuts(here: Here, sentence: Sentence, start: Int) -> List<Int> {
     if is_comma or sentence.after_any(at, ["then", "followed by"]) is not none {
       cuts.push(at)
       last_and = none
-    } else if sentence.at(at) == "and" and groups.named_by(sentence.at(at + 1)) is some(_)
+    } else if sentence.at(at) == "and"
+        and groups.named_by(sentence.at(at + 1)) is not none
         and not groups.has_number(sentence, at + 1) {
       continue
     } else if sentence.at(at) == "and" {

@@ -25,11 +25,15 @@ pub fn read(here: Here, index: Int, first: Sentence) -> Passage? {
   if not is_order { return none }
 
   items = List.filled_by(list.size, item => item_of(list[item], names[item]))
-  tiers = List.filled_by(list.size, item => TierReading { ..names[item]?.tier else TierReading {}, item })
+  tiers =
+    List.filled_by(list.size, item => TierReading { ..names[item]?.tier else TierReading {}, item })
   end = max(sentence.whole().to, items.last()?.words.to else 0)
   Passage {
     clause: here.clause,
-    whole: Extent { ..sentence.whole(), to: if here.outline.text.get(end) == '.' { end + 1 } else { end } },
+    whole: Extent {
+      ..sentence.whole(),
+      to: if here.outline.text.get(end) == '.' { end + 1 } else { end },
+    },
     phrase: opening.phrase,
     items,
     reading: OrderReading { tiers: if opening.is_ascending { tiers.reversed() } else { tiers } },

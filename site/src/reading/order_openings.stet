@@ -23,8 +23,9 @@ pub data Opening {
 
 const precedence_words: List<Text> = ["precedence", "priority", "priorities"]
 const directions: List<Text> = ["ascending", "descending", "increasing", "decreasing", "reverse"]
-const ranking_words: List<Text> = conflict_words
-  + ["conflicting", "prevail", "prevails", "govern", "control", "rank", "ranked"]
+
+const ranking_words: List<Text> =
+  conflict_words + ["conflicting", "prevail", "prevails", "govern", "control", "rank", "ranked"]
 
 pub fn read(here: Here, sentence: Sentence) -> Opening? {
   for at, token in sentence.tokens {
@@ -140,7 +141,9 @@ fn is_subject(lead_up: Sentence, from: Int, end: Int) -> Bool {
     last = lead_up.tokens[..last].find_last_where(token => token.text == "(") else last
   }
 
-  endings: List<Text> = ["is", "be", "applies", "apply", "below", "is the following", "be the following"]
+  endings: List<Text> = [
+    "is", "be", "applies", "apply", "below", "is the following", "be the following",
+  ]
   last <= end
     or lead_up.before_any(last, endings) is not none
     or lead_up.find_any(end, last, ["as follows"]) is not none

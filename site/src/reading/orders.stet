@@ -1,6 +1,7 @@
 // Finds the contract's orders of precedence.
 import ./labels { Here }
 import ./order_lists
+import ./order_sentences
 import ./outline { Outline }
 import ./passages { Passage }
 import ./sentences
@@ -9,8 +10,17 @@ pub fn read(outline: Outline) -> List<Passage> {
   var found = List<Passage>()
   for index, paragraph in outline.paragraphs {
     here = Here { outline, clause: paragraph.clause }
-    for sentence in sentences.split(outline.text, paragraph.extent) {
-      if order_lists.read(here, index, sentence.plain()) is some(list) { found.push(list) }
+    for written in sentences.split(outline.text, paragraph.extent) {
+      sentence = written.plain()
+      stated = order_sentences.read(here, sentence)
+
+      // What follows the opening words may be a statement of the order, and not a list.
+      if order_lists.read(here, index, sentence) is some(list)
+          and (list.items.size > 1 or stated.is_empty()) {
+        found.push(list)
+      }
+
+      found.append(stated)
     }
   }
 

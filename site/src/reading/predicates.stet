@@ -1,6 +1,7 @@
 // Reads the verb that leads up to words of priority, such as the "shall not in any way be" before
 // "limited by". It says whether they're denied, and their subject comes just before it.
 import ./cues { Cue }
+import ./labels { Here }
 import ./list_ends { verbs }
 import ./number_lists
 import ./numbers
@@ -44,7 +45,7 @@ pub fn begins_verb(sentence: Sentence, at: Int) -> Bool {
   verbs.has(sentence.at(at)) or sentence.at(at) is "must" | "may" or cues.is_verb(sentence, at)
 }
 
-pub const most_verb_tokens = 20
+const most_verb_tokens = 20
 
 // Returns where the verb before the words at `cue` begins, which is `cue` if there's none.
 pub fn verb_start(sentence: Sentence, cue: Int) -> Int {
@@ -70,7 +71,7 @@ fn before_interruption(sentence: Sentence, at: Int) -> Int? {
 }
 
 // Whether the verb at `verb` is whole by the end of the cue. "Shall, on notice, subject to" isn't.
-pub fn is_complete(sentence: Sentence, verb: Int, cue: Cue) -> Bool {
+fn is_complete(sentence: Sentence, verb: Int, cue: Cue) -> Bool {
   if cue.doubt == :saving { return true }
 
   for at in verb..cue.end {
@@ -115,6 +116,36 @@ fn denied_subject(sentence: Sentence, verb: Int) -> Int? {
     if is_first and sentence.after_any(at, denying_subjects) is not none { return at }
     if breaks.has(sentence.at(at)) { return none }
     if begins_verb(sentence, at) and sentence.at(at - 3) is not "in" | "under" { return none }
+  }
+
+  none
+}
+
+pub fn begins_statement(sentence: Sentence, at: Int) -> Bool {
+  sentence.at(at - 1) is "" | "," | ";" | ":" | "and" | "but" | "that" | "then"
+}
+
+pub fn cue_at(here: Here, sentence: Sentence, at: Int) -> Cue? {
+  cue = cues.read(sentence, at)
+    else cues.read_interrupted(sentence, at)
+    else try cues.read_unless(here, sentence, at)
+  as_meant(sentence, cue)
+}
+
+// Reads the words of priority whose subject ends at `end`.
+pub fn cue_of(here: Here, sentence: Sentence, end: Int) -> Cue? {
+  // With no verb, as in "clause 4 subject to clause 5", the first number isn't the subject.
+  start = try cue_after_verb(here, sentence, end)
+  if start == end and not cues.is_verb(sentence, start) { return none }
+  cue_at(here, sentence, start)
+}
+
+// Finds the words of priority that the verb at `verb` leads up to.
+pub fn cue_after_verb(here: Here, sentence: Sentence, verb: Int) -> Int? {
+  for at in verb..verb + most_verb_tokens {
+    cue = cue_at(here, sentence, at) else continue
+    is_its_own = verb_start(sentence, at) == verb and is_complete(sentence, verb, cue)
+    return if is_its_own { some(at) } else { none }
   }
 
   none

@@ -83,7 +83,7 @@ fn Reader.lists(self, carried: Opening?) -> List<ItemList> {
   if not has_signs and @sentence.at(@sentence.tokens.size - 1) == "." { return lists }
 
   while at < @sentence.tokens.size {
-    cue = @cue_at(at)
+    cue = predicates.cue_at(@here, @sentence, at)
     if cue is some(it) and @list_after(at, it) is some(list) { lists.push(list) }
     at = cue?.end else (at + 1)
   }
@@ -119,7 +119,9 @@ fn Reader.list_after(self, at: Int, cue: Cue) -> ItemList? {
 fn Reader.subject_before(self, cue: Cue) -> Citation? {
   for at in 0..cue.from {
     subject = @subject_at(at) else continue
-    if @cue_of(subject)?.end == cue.end { return guesses.as_subject(@sentence, at, subject) }
+    if predicates.cue_of(@here, @sentence, subject.end)?.end == cue.end {
+      return guesses.as_subject(@sentence, at, subject)
+    }
   }
 
   none
@@ -170,13 +172,6 @@ fn Reader.tiebreak_at(self, tiebreak: Tiebreak?, at: Int) -> Found? {
   @found(at, it.end, it.winner, cue, it.loser)
 }
 
-fn Reader.cue_at(self, at: Int) -> Cue? {
-  cue = cues.read(@sentence, at)
-    else cues.read_interrupted(@sentence, at)
-    else try cues.read_unless(@here, @sentence, at)
-  predicates.as_meant(@sentence, cue)
-}
-
 fn Reader.opens_list(self, cue: Cue) -> Bool {
   item_lists.marked_start(@here, @sentence, cue.end) is not none
 }
@@ -195,7 +190,7 @@ fn Reader.object_of(self, cue: Cue) -> Citation? {
 
 // Reads "subject to clause 9", whose subject is the clause that it's in.
 fn Reader.cued(self, at: Int) -> Found? {
-  cue = try @cue_at(at)
+  cue = try predicates.cue_at(@here, @sentence, at)
   if @opens_list(cue) { return none }
 
   object = @object_of(cue) else return @loosely_cued(at, cue)
@@ -251,7 +246,7 @@ fn Reader.mention(self, at: Int) -> Found? {
 fn Reader.has_priority_after_name(self, at: Int) -> Bool {
   end = names.after_document(@sentence, at) else return false
   verb = @sentence.skip(end, auxiliaries)
-  @cue_after_verb(end) is not none
+  predicates.cue_after_verb(@here, @sentence, end) is not none
     or cues.is_verb(@sentence, verb)
     or @sentence.after_any(verb, ["not apply", "notwithstanding ,"]) is not none
     or cues.after_provides_otherwise(@sentence, end) is not none
@@ -274,39 +269,16 @@ fn Reader.statement(self, at: Int) -> Found? {
     return @found(at, cue.end, @own(at), cue, subject)
   }
 
-  cue = try @cue_of(subject)
+  cue = try predicates.cue_of(@here, @sentence, subject.end)
   if @opens_list(cue) { return none }
   object = try @object_of(cue)
   @found(at, object.end, guesses.as_subject(@sentence, at, subject), cue, object)
 }
 
-fn Reader.begins_statement(self, at: Int) -> Bool {
-  @sentence.at(at - 1) is "" | "," | ";" | ":" | "and" | "but" | "that" | "then"
-}
-
 // Reads the clauses that a statement could begin with here.
 fn Reader.subject_at(self, at: Int) -> Citation? {
-  if not @begins_statement(at) or @sentence.at(at) == "and" { return none }
+  if not predicates.begins_statement(@sentence, at) or @sentence.at(at) == "and" { return none }
   citations.read_object(@here, @sentence, at, role: @role_at(at))
-}
-
-fn Reader.cue_of(self, subject: Citation) -> Cue? {
-  // With no verb, as in "clause 4 subject to clause 5", the first number isn't the subject.
-  start = try @cue_after_verb(subject.end)
-  if start == subject.end and not cues.is_verb(@sentence, start) { return none }
-  @cue_at(start)
-}
-
-// Finds the words of priority that the verb at `verb` leads up to.
-fn Reader.cue_after_verb(self, verb: Int) -> Int? {
-  for at in verb..verb + predicates.most_verb_tokens {
-    cue = @cue_at(at) else continue
-    is_its_own =
-      predicates.verb_start(@sentence, at) == verb and predicates.is_complete(@sentence, verb, cue)
-    return if is_its_own { some(at) } else { none }
-  }
-
-  none
 }
 
 // The role of a list where a statement could begin. "Under clause 4, …" isn't the subject of one.
@@ -332,7 +304,7 @@ fn Reader.disapplied(self, at: Int, subject: Citation, cue: Cue, end: Int) -> Fo
 
 // Reads "neither clause 4 nor clause 5 shall apply" in the same way.
 fn Reader.neither(self, at: Int) -> Found? {
-  if @sentence.at(at) != "neither" or not @begins_statement(at) { return none }
+  if @sentence.at(at) != "neither" or not predicates.begins_statement(@sentence, at) { return none }
 
   subject = try citations.read_object(@here, @sentence, at + 1, role: :subject)
   modal = @sentence.skip(subject.end, ["shall", "will"])
@@ -341,11 +313,9 @@ fn Reader.neither(self, at: Int) -> Found? {
   @disapplied(at, subject, Cue { from: at, end: at + 1, force: :overrides }, end)
 }
 
-const negators: List<Text> = ["nothing", "no provision", "no other provision"]
-
 // Reads "nothing in this Agreement limits…", which overrides what it names.
 fn Reader.nothing_in(self, at: Int) -> Found? {
-  start = try @sentence.after_any(at, negators)
+  start = try @sentence.after_any(at, limiting.negators)
   limited = try citations.read_object(@here.after_priority(), @sentence, start, role: :subject)
   cue = Cue { from: at, end: @sentence.after(start, "in") else start, force: :overrides }
 

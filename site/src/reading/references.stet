@@ -30,28 +30,29 @@ pub fn Reading.problem(self) -> Text? {
 }
 
 // Why a reading deserves a second look.
-pub table Doubt  | explanation: Str {
-  loose_cue      | "Words of priority come before this, but they seem to be about something else."
-  saving         | "Wording like this is sometimes meant to give priority, and sometimes isn’t."
-  negated        | "The words are in the negative, so their direction is a guess."
-  foregoing      | "This could mean more than the one clause before it."
-  unnamed        | "The sentence names no clause as the one that prevails or yields, so this one is assumed."
-  nearby_clause  | "Another clause’s number comes before the words of priority, so they may be about that clause."
-  tiebreak       | "The sentence settles a conflict, and its two sides were inferred."
-  cut_short      | "The list seems to go on after these words, and that part of it hasn’t been ranked."
-  later_in_item  | "Words of priority open its list, but its item doesn’t begin with a clause’s number."
-  unplaced       | "It doesn’t say which Article, Part or schedule this number is in."
-  named_document | "A document’s name follows the number, so it could be this contract’s clause or that document’s."
-  this_name      | "Its subject could be the whole contract, or only the part of it that has that name."
-  after_list     | "These words follow a list’s last item, and may be meant for the whole list."
-  rest_of_clause | "“This clause” is taken as the top-level one, but could mean less than that."
-  exception      | "Its exception is put in words that may mean less than the whole of that clause."
-  all_outside    | "These are all read as parts of the other document, but the first could be this contract’s."
-  tier_name | "A tier’s name is taken as this contract’s clauses, but could mean something else."
+pub table Doubt    | explanation: Str {
+  loose_cue        | "Words of priority come before this, but they seem to be about something else."
+  saving           | "Wording like this is sometimes meant to give priority, and sometimes isn’t."
+  negated          | "The words are in the negative, so their direction is a guess."
+  foregoing        | "This could mean more than the one clause before it."
+  unnamed          | "The sentence names no clause as the one that prevails or yields, so this one is assumed."
+  nearby_clause    | "Another clause’s number comes before the words of priority, so they may be about that clause."
+  tiebreak         | "The sentence settles a conflict, and its two sides were inferred."
+  cut_short        | "The list seems to go on after these words, and that part of it hasn’t been ranked."
+  later_in_item    | "Words of priority open its list, but its item doesn’t begin with a clause’s number."
+  unplaced         | "It doesn’t say which Article, Part or schedule this number is in."
+  named_document   | "A document’s name follows the number, so it could be this contract’s clause or that document’s."
+  this_name        | "Its subject could be the whole contract, or only the part of it that has that name."
+  after_list       | "These words follow a list’s last item, and may be meant for the whole list."
+  rest_of_clause   | "“This clause” is taken as the top-level one, but could mean less than that."
+  exception        | "Its exception is put in words that may mean less than the whole of that clause."
+  all_outside      | "These are all read as parts of the other document, but the first could be this contract’s."
+  tier_name        | "A tier’s name is taken as this contract’s clauses, but could mean something else."
   unread_exception | "A tier has an exception that names no clause, so nothing has been left out for it."
-  empty_tier | "An item doesn’t begin by naming any of this contract’s clauses, so its tier is empty."
-  no_list | "These words introduce an order, but fewer than two of its items were found."
-  direction | "It’s read with the highest first, but its words may mean the lowest."
+  empty_tier       | "An item doesn’t begin by naming any of this contract’s clauses, so its tier is empty."
+  no_list          | "These words introduce an order, but fewer than two of its items were found."
+  direction        | "It’s read with the highest first, but its words may mean the lowest."
+  qualified        | "The sentence goes on to make an exception, and nothing has been left out for it."
 }
 
 pub data Reference {

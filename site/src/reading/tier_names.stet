@@ -36,7 +36,7 @@ pub data Named {
 const lead_ins: List<Text> = [
   "the", "a", "an", "any", "anything", "all", "each", "every", "its", "other", "remaining", "rest",
   "remainder", "main", "operative", "term", "terms", "and", "conditions", "provision", "provisions",
-  "of", "in", "set", "out", "forth", "contained",
+  "of", "in", "set", "out", "forth", "contained", "those",
 ]
 
 pub fn after_lead_in(sentence: Sentence, at: Int) -> Int {
