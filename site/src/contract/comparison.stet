@@ -1,7 +1,8 @@
 // What a lawyer needs to know about two clauses, besides the verdict on them.
 import ../rules/chains { Step }
+import ../rules/fallback { ranks_against }
 import ../rules/priority { Span, Wording }
-import ../rules/standings { Standing, standing_against }
+import ../rules/standings { Standing }
 import ./contract { Contract }
 
 part proofs/comparison
@@ -24,16 +25,16 @@ pub spec fn are_differences(
   if not (0 <= first < contract.spans.size and 0 <= second < contract.spans.size) { return false }
 
   (one, other) = (contract.spans[first], contract.spans[second])
-  verdict = standing_against(contract.ranking, second, first)
+  verdict = contract.standing(second, first)
   are_true = every it in found {
     one.has(it.first)
       and other.has(it.second)
-      and it.standing == standing_against(contract.ranking, it.second, it.first)
+      and it.standing == contract.standing(it.second, it.first)
   }
 
   are_true and are_needed(contract.spans, verdict, found) and every a in first..one.end {
     every b in second..other.end {
-      tells(contract.spans, verdict, found, a, b, standing_against(contract.ranking, b, a))
+      tells(contract.spans, verdict, found, a, b, contract.standing(b, a))
     }
   }
 }
@@ -108,13 +109,13 @@ fn differences_between(contract: Contract, first: Int, second: Int) -> List<Diff
   proved require contract.spans[first].end <= second or contract.spans[second].end <= first
   claim are_differences(contract, first, second, result)
 
-  verdict = standings.standings(contract.ranking, first)[second]
+  verdict = ranks_against(contract.ranking, contract.tierings, first)[second].standing
   var found = List<Difference>()
   for a in first..contract.spans[first].end {
     // Pairs are taken in the contract's order, so each comes after all those that include it.
     invariant is_done_up_to(contract, first, second, found, a, second)
 
-    row = standings.standings(contract.ranking, a)
+    row = ranks_against(contract.ranking, contract.tierings, a)
     var nearby = found.filter(it => contract.spans[it.first].has(a))
     for b in second..contract.spans[second].end {
       invariant is_done_up_to(contract, first, second, found, a, b)
@@ -122,7 +123,7 @@ fn differences_between(contract: Contract, first: Int, second: Int) -> List<Diff
         if a < contract.spans[it.first].end { nearby.has(it) }
       }
 
-      pair = Difference { first: a, second: b, standing: row[b] }
+      pair = Difference { first: a, second: b, standing: row[b].standing }
       proof tells_alike(contract.spans, verdict, found, nearby, pair)
       if is_implied(contract.spans, verdict, nearby, pair) { continue }
 

@@ -1,20 +1,28 @@
-// A contract that has been read: its clauses, its links, and the ranking that they make.
+// A contract that has been read: its clauses, its links and orders, and how those rank them.
+import ../reading/orders
 import ../reading/outline { Clause, Outline }
 import ../reading/parser
 import ../reading/reader
 import ../reading/references { Reading }
 import ../rules/chains { Ranking }
 import ../rules/conflicts
+import ../rules/fallback
 import ../rules/priority { Span, Wording }
+import ../rules/standings { Standing }
+import ../rules/tiers { Tiering }
 import ./corrections { Anchor, Correction, Draft }
 import ./links { Link, Origin }
+import ./precedence { Order, is_tiering_of }
 
-// A link and its wording have the same position, so a step in a chain leads back to its words.
+// A link and its wording have the same position, so a step in a chain leads back to its words. So
+// have an order and its tiering.
 pub type Contract {
   pub readonly outline: Outline,
   pub readonly spans: List<Span>,
   pub readonly links: List<Link>,
   pub readonly ranking: Ranking,
+  pub readonly orders: List<Order>,
+  pub readonly tierings: List<Tiering>,
   // The corrections whose words are gone, or are no longer read as one reference.
   pub readonly stranded: List<Correction>,
 }
@@ -25,6 +33,9 @@ pub type Contract {
   }
   claim every it in @ranking.wordings {
     conflicts.are_rival_parts(it, @ranking.wordings, it.rival_parts)
+  }
+  claim @tierings.size == @orders.size and every index, order in @orders {
+    is_tiering_of(@outline.clauses, @spans, order.reading, @tierings[index])
   }
 
 // The wording says all that the link's reading says, and no more.
@@ -73,7 +84,10 @@ spec fn is_meant(clauses: [Clause], spans: [Span], index: Int, own: Int) -> Bool
 
 pub fn Contract.new(draft: Draft) -> Contract {
   claim result.outline == parser.parse(draft.text)
-  claim links.are_links_of(result.outline, draft, reader.read(result.outline), result.links)
+  claim {
+    found = reader.read(result.outline, orders.read(result.outline))
+    links.are_links_of(result.outline, draft, found, result.links)
+  }
 
   // Each correction is on a link, or else is there to tell the lawyer about.
   claim every it in draft.corrections {
@@ -84,11 +98,14 @@ pub fn Contract.new(draft: Draft) -> Contract {
 
   outline = parser.parse(draft.text)
   spans = outline.spans()
-  all = links.all(outline, draft, reader.read(outline))
+  passages = orders.read(outline)
+  all = links.all(outline, draft, reader.read(outline, passages))
   wordings = conflicts.with_rival_parts(all.map(link => wording_of(outline, spans, link)))
   ranking = Ranking { clause_count: outline.clauses.size, wordings }
   stranded = draft.corrections.filter(it => all.all(link => link.anchor != it.anchor))
-  Contract { outline, spans, links: all, ranking, stranded }
+  all_orders = precedence.all(passages)
+  tierings = all_orders.map(order => precedence.tiering_of(outline.clauses, spans, order.reading))
+  Contract { outline, spans, links: all, ranking, orders: all_orders, tierings, stranded }
 }
 
 fn wording_of(outline: Outline, spans: [Span], link: Link) -> Wording {
@@ -131,7 +148,7 @@ fn subjects_named(clauses: [Clause], spans: [Span], label: Text, own: Int) -> Li
   if named.any(span => span.has(own)) { named.filter(span => span.has(own)) } else { named }
 }
 
-fn spans_named(clauses: [Clause], spans: [Span], labels: [Text]) -> List<Span> {
+pub fn spans_named(clauses: [Clause], spans: [Span], labels: [Text]) -> List<Span> {
   require spans.size == clauses.size
   claim are_named(clauses, spans, labels, result)
 
@@ -144,6 +161,10 @@ fn spans_named(clauses: [Clause], spans: [Span], labels: [Text]) -> List<Span> {
 }
 
 pub fn Contract.label(self, clause: Int) -> Str { @outline.clauses[clause].label }
+
+pub spec fn Contract.standing(self, clause: Int, center: Int) -> Standing {
+  fallback.final_standing(@ranking, @tierings, clause, center)
+}
 
 pub fn Contract.link_at(self, anchor: Anchor) -> Int? {
   @links.find_where(link => link.anchor == anchor)

@@ -20,6 +20,8 @@ pub table Group | plural: Str   | word: Str? {
 
 pub Group is Json
 
+pub fn Group.title(self) -> Text { "the {@plural}" }
+
 // The kind of schedule that a word in lower case names.
 pub fn named_by(word: Str) -> Group? {
   singular = try numbers.schedule_word(word)

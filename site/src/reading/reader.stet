@@ -14,12 +14,14 @@ import ./limiting
 import ./list_ends { Role }
 import ./names
 import ./outline { Extent, Outline }
+import ./passages { Passage }
 import ./predicates { auxiliaries }
 import ./references { Doubt, Reading, Reference }
 import ./sentences { Sentence }
 import ./tiebreaks { Tiebreak }
 
-pub fn read(outline: Outline) -> List<Reference> {
+// Words that state one of the `orders` are no reference.
+pub fn read(outline: Outline, orders: [Passage] = []) -> List<Reference> {
   // A clause's latest words may leave a list open, whose items are its subclauses or paragraphs.
   var found = List<Reference>(), left_open = Map<Int, Opening>()
   for index, paragraph in outline.paragraphs {
@@ -36,6 +38,7 @@ pub fn read(outline: Outline) -> List<Reference> {
     }
   }
 
+  found.retain(reference => not orders.any(order => order.takes(reference)))
   carve_outs.applied(outline, found)
 }
 

@@ -13,18 +13,18 @@ spec fn is_done_up_to(
   if not (0 <= first < contract.spans.size and 0 <= second < contract.spans.size) { return false }
 
   (one, other) = (contract.spans[first], contract.spans[second])
-  verdict = standing_against(contract.ranking, second, first)
+  verdict = contract.standing(second, first)
   are_true = every it in found {
     one.has(it.first)
       and other.has(it.second)
       and (it.first < a or (it.first == a and it.second < b))
-      and it.standing == standing_against(contract.ranking, it.second, it.first)
+      and it.standing == contract.standing(it.second, it.first)
   }
 
   are_true and are_needed(contract.spans, verdict, found) and every x in first..one.end {
     every y in second..other.end {
       if x < a or (x == a and y < b) {
-        tells(contract.spans, verdict, found, x, y, standing_against(contract.ranking, y, x))
+        tells(contract.spans, verdict, found, x, y, contract.standing(y, x))
       }
     }
   }
