@@ -13,6 +13,7 @@
 .yields { --ink: light-dark(#14628f, #86c6ee); --wash: light-dark(#e2f0f9, #1d3140); }
 .overrides { --ink: light-dark(#875000, #f0b860); --wash: light-dark(#fdf0cf, #3a2d15); }
 .mentions { --ink: light-dark(#66625b, #aaa59c); --wash: light-dark(#f0eee9, #2e2c29); }
+.ordered { --ink: light-dark(#2c6a45, #8fd3a8); --wash: light-dark(#e3f3e8, #1e3427); }
 .broken, .conflict { --ink: light-dark(#b3223a, #ff94a1); --wash: light-dark(#fde7e9, #432126); }
 
 .app { display: grid; grid-template: auto minmax(0, 1fr) / minmax(0, 1fr); height: 100dvh; }
@@ -101,6 +102,7 @@ blockquote::after { content: "”"; }
 }
 .words.overrides { border-bottom: 3px double var(--ink); }
 .words.mentions { color: inherit; background: none; border-bottom: 1.5px dotted var(--ink); }
+.words.ordered { border-bottom: none; box-shadow: 0 0 0 1px color-mix(in oklab, var(--ink) 45%, transparent); border-radius: 3px; }
 .words.broken { color: var(--ink); background: var(--wash); border-bottom: 2px dashed var(--ink); }
 
 .floating-panel [role="listbox"], .floating-panel[role="listbox"] { max-height: 18rem; overflow: auto; }

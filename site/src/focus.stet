@@ -1,7 +1,7 @@
 // What the lawyer is looking at.
 import ./contract/neighbors
 import ./desk
-import ./rules/standings { Standing }
+import ./rules/fallback { Rank }
 import ./screen
 
 // A clause that was chosen, which can be found again after the text has been edited.
@@ -46,8 +46,8 @@ pub live trail: List<Int> = {
 
 pub live center = @trail.last()
 
-pub live around: List<Standing> = if @center is some(clause) {
-  standings.standings(desk.contract.ranking, clause)
+pub live around: List<Rank> = if @center is some(clause) {
+  fallback.ranks_against(desk.contract.ranking, desk.contract.tierings, clause)
 } else {
   []
 }

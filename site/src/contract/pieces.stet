@@ -1,6 +1,7 @@
 // Cuts the contract's paragraphs at the edges of their references, so that those can be marked.
-import ../reading/outline { Extent, Paragraph }
+import ../reading/outline { Extent, Outline, Paragraph }
 import ./contract { Contract }
+import ./precedence { Order }
 
 pub data Piece { words: Text, link: Int? = none }
 pub data Block { paragraph: Paragraph, pieces: List<Piece> }
@@ -25,4 +26,19 @@ fn cut(contract: Contract, extent: Extent) -> List<Piece> {
 
   pieces.push(Piece { words: contract.outline.quote(Extent { from: at, to: extent.to }) })
   pieces
+}
+
+pub data Quoted { words: Text, is_picked: Bool = false }
+
+// Cuts an order's words at the edges of the items that some of its tiers came from.
+pub fn of_order(outline: Outline, order: Order, tiers: [Int]) -> List<Quoted> {
+  var pieces = List<Quoted>(), rest = order.passage.whole
+  for index, item in order.passage.items {
+    if not tiers.any(tier => order.reading.tiers[tier].item == index) { continue }
+    pieces.push(Quoted { words: outline.quote(Extent { ..rest, to: item.words.from }) })
+    pieces.push(Quoted { words: outline.quote(item.words), is_picked: true })
+    rest.from = item.words.to
+  }
+
+  pieces + [Quoted { words: outline.quote(rest) }]
 }

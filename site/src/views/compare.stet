@@ -1,10 +1,13 @@
 // Which of two clauses prevails, and the chain of wording that says so.
 import icons { Icon }
 import ../contract/comparison { Difference }
+import ../contract/contract { listed }
 import ../desk
 import ../focus
 import ../rules/chains { Chain }
+import ../rules/fallback
 import ./ladder { Ladder }
+import ./order_card { Orders }
 import ./parts { ClauseChip, LinkCard }
 import ./picker { ClausePicker }
 
@@ -29,10 +32,27 @@ pub view Compare() {
 view Outcome(first: Int, second: Int) {
   (one, other) = (desk.contract.label(first), desk.contract.label(second))
 
-  match desk.contract.ranking.compare(first, second) {
-    :first_prevails(chain) => <Prevails upper={one} lower={other} chain={chain}/>
-    :second_prevails(chain) => <Prevails upper={other} lower={one} chain={chain}/>
-    :conflict(down, up) => {
+  match fallback.rule(desk.contract.ranking, desk.contract.tierings, first, second) {
+    :by_chain(upper, lower, chain, against) => <Prevails
+      upper={upper}
+      lower={lower}
+      chain={chain}
+      against={against}
+    />
+    :by_orders(upper, lower, orders) => {
+      <Verdict tone="settled" title={prevailing(upper, lower)}>
+        "This rests on {cited(orders)}. No chain of links ranks these two."
+      </Verdict>
+      <Orders title="What the order says" orders={orders} clauses={[upper, lower]}/>
+    }
+    :orders_conflict(down, up) => {
+      <Verdict tone="conflict" title="{one} and {other} conflict">
+        "This rests on orders of precedence that rank them opposite ways. No chain of links ranks these two."
+      </Verdict>
+      <Orders title="For {one}" orders={down} clauses={[first, second]}/>
+      <Orders title="For {other}" orders={up} clauses={[first, second]}/>
+    }
+    :chains_conflict(down, up) => {
       <Verdict tone="conflict" title="{one} and {other} conflict">
         "The wording puts each above the other, so it doesn’t settle which prevails."
       </Verdict>
@@ -41,6 +61,9 @@ view Outcome(first: Int, second: Int) {
     }
     :unranked => <Verdict tone="mentions" title="Nothing ranks {one} against {other}">
       "No chain of wording, as it’s read here, leads from either to the other."
+      if desk.contract.orders.any(order => order.reading.is_order) {
+        " No order of precedence has them in different tiers."
+      }
     </Verdict>
   }
   <Differences first={first} second={second}/>
@@ -66,20 +89,33 @@ view ClauseText(clause: Int) {
   </div>
 }
 
-view Prevails(upper: Str, lower: Str, chain: Chain) {
+fn prevailing(upper: Int, lower: Int) -> Text {
+  "{desk.contract.label(upper)} prevails over {desk.contract.label(lower)}"
+}
+
+fn cited(orders: [Int]) -> Text {
+  places = orders.map(order => "{desk.contract.label(desk.contract.orders[order].passage.clause)}")
+  "the {if orders.size == 1 { "order" } else { "orders" }} of precedence in {listed(Set.of(places).keys())}"
+}
+
+view Prevails(upper: Int, lower: Int, chain: Chain, against: [Int]) {
   is_contested = chain.any(step => comparison.is_contested(desk.contract, step))
 
-  <Verdict tone="settled" title="{upper} prevails over {lower}">
+  <Verdict tone="settled" title={prevailing(upper, lower)}>
     if chain.size == 1 {
       "The wording says so directly."
     } else {
       "It takes a chain of {chain.size} steps."
+    }
+    if not against.is_empty() {
+      " That departs from {cited(against)}, and an order is only the fallback."
     }
     if is_contested {
       " The chain passes through a conflict, so check it with care."
     }
   </Verdict>
   <section class="group"><Ladder chain={chain} notes_contests/></section>
+  <Orders title="The order that it departs from" orders={against} clauses={[upper, lower]}/>
 }
 
 view Verdict(tone: Literal, title: Str, children: view()) {

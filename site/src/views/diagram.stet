@@ -64,7 +64,7 @@ fn wire(place: Int, count: Int) -> Text {
 fn tone(neighbor: Neighbor) -> Literal {
   match neighbor.end {
     :missing(_) => "broken"
-    :clause(clause) if focus.around.get(clause) == :conflict => "conflict"
+    :clause(clause) if focus.around.get(clause)?.standing == :conflict => "conflict"
     else => force_class(desk.contract.links[neighbor.link].reading.force)
   }
 }
@@ -84,7 +84,7 @@ view Node(neighbor: Neighbor) {
       >
         <b>{desk.contract.label(clause)}</b>
         <span>{desk.contract.outline.caption(clause)}</span>
-        if focus.around.get(clause) == :conflict { <em>"in conflict"</em> }
+        if focus.around.get(clause)?.standing == :conflict { <em>"in conflict"</em> }
       </button>
       :everything => <div class="node"><b>"All"</b><span>"Every other clause"</span></div>
       :missing(label) => <div class="node"><b>{label}</b><span>"No such clause"</span></div>

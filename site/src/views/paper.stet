@@ -78,17 +78,20 @@ const longest_in_margin = 6
 // Says in the margin how a clause stands against the central one, and leads to the reason.
 view StandingNote(clause: Int) {
   center = focus.center else return
-  standing = focus.around.get(clause) else return
-  (tone, sign, verb) = note_for(standing) else return
+  rank = focus.around.get(clause) else return
+  (tone, sign, verb) = note_for(rank.standing) else return
+  ground = if rank.is_by_order { ", by order" } else { "" }
   (own, other) = (desk.contract.label(clause), desk.contract.label(center))
 
   <button
     class="standing plain {tone}"
-    aria-label="Why {own} {verb} {other}"
-    data-tip="See why {own} {verb} {other}"
+    class.by-order={rank.is_by_order}
+    aria-label="Why {own} {verb} {other}{ground}"
+    data-tip="See why {own} {verb} {other}{ground}"
     on.click={focus.compare(clause, center)}
   >
     if other.size <= longest_in_margin { "{sign} {other}" } else { "{sign} it" }
+    if rank.is_by_order { " " <small>"by order"</small> }
   </button>
 }
 
