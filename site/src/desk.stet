@@ -24,7 +24,7 @@ pub fn set_text(text: Str) -> Int {
   before = newest()
   next = revised(before, text)
   save(next)
-  before.corrections.size - next.corrections.size
+  before.correction_count() - next.correction_count()
 }
 
 pub fn correct(anchor: Anchor, reading: Reading) {

@@ -10,7 +10,7 @@ import ../rules/fallback
 import ../rules/priority { Span, Wording }
 import ../rules/standings { Standing }
 import ../rules/tiers { Tiering }
-import ./corrections { Anchor, Correction, Draft }
+import ./corrections { Anchor, Correction, Draft, OrderCorrection }
 import ./links { Link, Origin }
 import ./precedence { Order, is_tiering_of }
 
@@ -25,6 +25,7 @@ pub type Contract {
   pub readonly tierings: List<Tiering>,
   // The corrections whose words are gone, or are no longer read as one reference.
   pub readonly stranded: List<Correction>,
+  pub readonly stranded_orders: List<OrderCorrection>,
 }
   claim @ranking.clause_count == @outline.clauses.size and @ranking.wordings.size == @links.size
   claim @outline.has_spans(@spans)
@@ -89,12 +90,19 @@ pub fn Contract.new(draft: Draft) -> Contract {
     links.are_links_of(result.outline, draft, found, result.links)
   }
 
-  // Each correction is on a link, or else is there to tell the lawyer about.
+  claim precedence.are_orders_of(result.outline, draft, orders.read(result.outline), result.orders)
+
+  // Each correction is on a link or an order, or else is there to tell the lawyer about.
   claim every it in draft.corrections {
     result.stranded.has(it) == every link in result.links { link.anchor != it.anchor }
   }
 
   claim every it in result.stranded { draft.corrections.has(it) }
+  claim every it in draft.orders {
+    result.stranded_orders.has(it) == every order in result.orders { order.anchor != it.anchor }
+  }
+
+  claim every it in result.stranded_orders { draft.orders.has(it) }
 
   outline = parser.parse(draft.text)
   spans = outline.spans()
@@ -103,9 +111,19 @@ pub fn Contract.new(draft: Draft) -> Contract {
   wordings = conflicts.with_rival_parts(all.map(link => wording_of(outline, spans, link)))
   ranking = Ranking { clause_count: outline.clauses.size, wordings }
   stranded = draft.corrections.filter(it => all.all(link => link.anchor != it.anchor))
-  all_orders = precedence.all(passages)
+  all_orders = precedence.all(outline, draft, passages)
   tierings = all_orders.map(order => precedence.tiering_of(outline.clauses, spans, order.reading))
-  Contract { outline, spans, links: all, ranking, orders: all_orders, tierings, stranded }
+  stranded_orders = draft.orders.filter(it => all_orders.all(order => order.anchor != it.anchor))
+  Contract {
+    outline,
+    spans,
+    links: all,
+    ranking,
+    orders: all_orders,
+    tierings,
+    stranded,
+    stranded_orders,
+  }
 }
 
 fn wording_of(outline: Outline, spans: [Span], link: Link) -> Wording {
@@ -170,19 +188,36 @@ pub fn Contract.link_at(self, anchor: Anchor) -> Int? {
   @links.find_where(link => link.anchor == anchor)
 }
 
+pub fn Contract.order_at(self, anchor: Anchor) -> Int? {
+  @orders.find_where(order => order.anchor == anchor)
+}
+
+pub fn Contract.stranded_count(self) -> Int { @stranded.size + @stranded_orders.size }
+
 // Returns the draft with a new text, and without the corrections to words that are no longer there.
 // A confirmation goes too if its words now mean something else, as a range does with a new clause.
 pub fn revised(draft: Draft, text: Str) -> Draft {
   (before, after) = (Contract(draft), Contract(Draft { ..draft, text }))
-  corrections = draft.corrections.filter(it => {
-    origin = after.origin_at(it.anchor) else return false
-    origin == :confirmed or before.origin_at(it.anchor) != :confirmed
-  })
+  Draft {
+    text,
+    corrections: draft.corrections.filter(
+      it => outlasts(before.origin_at(it.anchor), after.origin_at(it.anchor))
+    ),
+    orders: draft.orders.filter(
+      it => outlasts(before.order_origin_at(it.anchor), after.order_origin_at(it.anchor))
+    ),
+  }
+}
 
-  Draft { text, corrections }
+fn outlasts(before: Origin?, after: Origin?) -> Bool {
+  after is some(origin) and (origin == :confirmed or before != :confirmed)
 }
 
 fn Contract.origin_at(self, anchor: Anchor) -> Origin? { @links[try @link_at(anchor)].origin }
+
+fn Contract.order_origin_at(self, anchor: Anchor) -> Origin? {
+  @orders[try @order_at(anchor)].origin
+}
 
 // Puts a reading in a few words, such as "5.1 yields to 9 (except 9.3)".
 pub fn summary(reading: Reading) -> Text {

@@ -28,7 +28,7 @@ pub spec fn are_links_of(
   }
 
   is_added_kept = every correction in draft.corrections {
-    if applies(outline, correction) {
+    if applies(outline, correction.anchor) {
       any link in links { is_added_by(outline, correction, link) }
     }
   }
@@ -67,16 +67,20 @@ spec fn is_added_by(outline: Outline, correction: Correction, link: Link) -> Boo
     and is_sentence_of(outline, link.anchor, link.reference.clause, link.reference.sentence)
 }
 
-spec fn is_sentence_of(outline: Outline, anchor: Anchor, clause: Int, sentence: Extent) -> Bool {
+pub spec fn is_sentence_of(
+  outline: Outline,
+  anchor: Anchor,
+  clause: Int,
+  sentence: Extent,
+) -> Bool {
   0 <= clause < outline.clauses.size
     and outline.clauses[clause].label == anchor.label
     and sentence_in(outline, clause, anchor.sentence) == sentence
 }
 
-// Whether the correction adds a link to a sentence that the contract has.
-spec fn applies(outline: Outline, correction: Correction) -> Bool {
+// Whether the anchor adds something to a sentence that the contract has.
+pub spec fn applies(outline: Outline, anchor: Anchor) -> Bool {
   opaque
-  anchor = correction.anchor
   anchor.is_added and any clause, it in outline.clauses {
     it.label == anchor.label and sentence_in(outline, clause, anchor.sentence) is not none
   }
@@ -99,7 +103,7 @@ pub fn all(outline: Outline, draft: Draft, found: [Reference]) -> List<Link> {
 
 fn added_links(outline: Outline, draft: Draft) -> List<Link> {
   claim every correction in draft.corrections {
-    if applies(outline, correction) {
+    if applies(outline, correction.anchor) {
       any link in result { is_added_by(outline, correction, link) }
     }
   }
@@ -130,21 +134,32 @@ fn link_for(outline: Outline, draft: Draft, reference: Reference) -> Link {
 // A link that's added by hand rests on a whole sentence, and is marked at the end of that.
 fn added_link(outline: Outline, correction: Correction) -> Link? {
   claim if result is some(link) { is_added_by(outline, correction, link) }
-  claim (result is not none) == applies(outline, correction)
+  claim (result is not none) == applies(outline, correction.anchor)
 
   (anchor, reading) = (correction.anchor, correction.reading)
+  (clause, sentence) = try sentence_added_to(outline, anchor)
+  phrase = Extent { from: sentence.to, to: sentence.to }
+  Link {
+    anchor,
+    reference: Reference { clause, sentence, phrase, reading },
+    reading,
+    origin: :added,
+  }
+}
+
+// Finds the clause and the sentence that something was added to by hand.
+pub fn sentence_added_to(outline: Outline, anchor: Anchor) -> (Int, Extent)? {
+  claim if result is some((clause, sentence)) {
+    anchor.is_added and is_sentence_of(outline, anchor, clause, sentence)
+  }
+
+  claim (result is not none) == applies(outline, anchor)
+
   if not anchor.is_added { return none }
 
   for clause, it in outline.clauses {
     if it.label != anchor.label { continue }
-    sentence = sentence_in(outline, clause, anchor.sentence) else continue
-    phrase = Extent { from: sentence.to, to: sentence.to }
-    return Link {
-      anchor,
-      reference: Reference { clause, sentence, phrase, reading },
-      reading,
-      origin: :added,
-    }
+    if sentence_in(outline, clause, anchor.sentence) is some(sentence) { return (clause, sentence) }
   }
 
   none
@@ -161,9 +176,13 @@ pub fn sentences_of(outline: Outline, clause: Int) -> List<Extent> {
 }
 
 pub fn anchor_of(outline: Outline, reference: Reference) -> Anchor {
-  to = one_line(outline.quote(Extent { ..reference.sentence, to: reference.phrase.to })).size
-  words = Words { from: to - one_line(outline.quote(reference.phrase)).size, to }
-  Anchor { ..anchor_at(outline, reference.clause, reference.sentence, no_place), words }
+  anchor_within(outline, reference.clause, reference.sentence, reference.phrase)
+}
+
+pub fn anchor_within(outline: Outline, clause: Int, sentence: Extent, phrase: Extent) -> Anchor {
+  to = one_line(outline.quote(Extent { ..sentence, to: phrase.to })).size
+  words = Words { from: to - one_line(outline.quote(phrase)).size, to }
+  Anchor { ..anchor_at(outline, clause, sentence, no_place), words }
 }
 
 pub fn anchor_at(outline: Outline, clause: Int, sentence: Extent, place: Int) -> Anchor {
