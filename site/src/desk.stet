@@ -5,6 +5,7 @@ import ./contract/contract { Contract, revised }
 import ./contract/corrections { Anchor, Draft }
 import ./contract/review { Review }
 import ./contract/sample
+import ./reading/passages { OrderReading }
 import ./reading/references { Reading }
 
 var history = undo.History<Draft>.new(max_steps: 100)
@@ -43,6 +44,18 @@ pub fn add(sentence: Anchor, reading: Reading) {
 pub fn forget(anchor: Anchor) {
   var next = newest()
   next.forget(anchor)
+  save(next)
+}
+
+pub fn correct_order(anchor: Anchor, reading: OrderReading) {
+  var next = newest()
+  next.correct_order(anchor, reading)
+  save(next)
+}
+
+pub fn forget_order(anchor: Anchor) {
+  var next = newest()
+  next.forget_order(anchor)
   save(next)
 }
 

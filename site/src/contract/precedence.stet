@@ -176,11 +176,11 @@ fn spans_swept(clauses: [Clause], spans: [Span], named: [Group]) -> List<Span> {
   swept
 }
 
-// Puts an order in a few words, such as "Schedule 2, then the clauses".
+// Puts an order in a few words, such as "Order: Schedule 2, then the clauses".
 pub fn summary(reading: OrderReading) -> Text {
   if not reading.is_order { return "No order" }
-  if reading.tiers.is_empty() { return "No tiers" }
-  reading.tiers.map(tier => tier_summary(tier)).join(", then ")
+  if reading.tiers.is_empty() { return "Order with no tiers" }
+  "Order: {reading.tiers.map(tier => tier_summary(tier)).join(", then ")}"
 }
 
 pub fn tier_summary(tier: TierReading) -> Text {

@@ -1,11 +1,13 @@
 // Gathers what a lawyer should look at: priorities that contradict each other, references that lead
-// nowhere, and readings that the page is unsure of.
+// nowhere, readings that the page is unsure of, and departures from an order of precedence.
 import ../reading/outline { Clause }
 import ../reading/references { Reading }
 import ../rules/chains { Chain, Ranking }
+import ../rules/clashes { Clash, Departure }
 import ../rules/conflicts
 import ../rules/priority { Span }
 import ./contract { Contract }
+import ./order_review { Gap, UnsureOrder }
 
 // A link that claims to override everything, and the others that claim the same against it.
 pub data Rival { link: Int, against: List<Int> }
@@ -20,6 +22,10 @@ pub data Review {
   circles: List<Chain>,
   dead_ends: List<DeadEnd>,
   unsure: List<Unsure>,
+  clashes: List<Clash>,
+  gaps: List<Gap>,
+  unsure_orders: List<UnsureOrder>,
+  departures: List<Departure>,
 }
 
 pub fn Review.new(contract: Contract) -> Review {
@@ -31,24 +37,40 @@ pub fn Review.new(contract: Contract) -> Review {
 
   claim are_the_dead_ends(contract, result.dead_ends)
   claim are_the_doubts(contract, result.unsure)
+  claim clashes.are_the_clashes(contract.ranking, contract.tierings, result.clashes)
+  claim order_review.are_the_gaps(contract, result.gaps)
+  claim order_review.are_the_doubts(contract, result.unsure_orders)
+  claim clashes.are_the_departures(contract.ranking, contract.tierings, result.departures)
 
   Review {
     rivals: rivals_in(contract),
     circles: conflicts.circles(contract.ranking),
     dead_ends: dead_ends_in(contract),
     unsure: unsure_in(contract),
+    clashes: clashes.clashes(contract.ranking, contract.tierings),
+    gaps: order_review.gaps_in(contract),
+    unsure_orders: order_review.unsure_in(contract),
+    departures: clashes.departures(contract.ranking, contract.tierings),
   }
 }
 
-// However many rivals there are, they're one thing to settle.
+// However many rivals there are, they're one thing to settle. A departure may be deliberate, and
+// isn't one.
 pub fn Review.problem_count(self) -> Int {
-  claim (result == 0) == (@rivals.is_empty() and @circles.is_empty() and @dead_ends.is_empty())
+  claim (result == 0)
+    == (@rivals.is_empty()
+      and @circles.is_empty()
+      and @dead_ends.is_empty()
+      and @clashes.is_empty()
+      and @gaps.is_empty())
 
-  min(@rivals.size, 1) + @circles.size + @dead_ends.size
+  min(@rivals.size, 1) + @circles.size + @dead_ends.size + @clashes.size + @gaps.size
 }
 
+pub fn Review.doubt_count(self) -> Int { @unsure.size + @unsure_orders.size }
+
 // Whether the lawyer can be told that there's nothing to settle.
-pub fn Review.is_clear(self) -> Bool { @problem_count() == 0 and @unsure.is_empty() }
+pub fn Review.is_clear(self) -> Bool { @problem_count() == 0 and @doubt_count() == 0 }
 
 // Whether the link is quoted in a conflict or a circle.
 pub spec fn Review.quotes(self, link: Int) -> Bool {
@@ -67,8 +89,17 @@ pub fn Review.contradicts(self, link: Int) -> Bool {
   @contradicted().has(link)
 }
 
-pub fn Review.problem_links(self) -> List<Int> {
+fn Review.problem_links(self) -> List<Int> {
   @contradicted() + @dead_ends.map(dead_end => dead_end.link)
+}
+
+pub fn Review.clashing(self) -> List<Int> { @clashes.flat_map(it => [it.first, it.second]) }
+
+// The clauses whose words have something to settle.
+pub fn Review.problem_clauses(self, contract: Contract) -> List<Int> {
+  orders = @clashing() + @gaps.map(gap => gap.order)
+  @problem_links().map(link => contract.links[link].reference.clause)
+    + orders.map(order => contract.orders[order].passage.clause)
 }
 
 pub fn Review.missing_from(self, link: Int) -> List<Text> {
@@ -224,7 +255,7 @@ spec fn is_ambiguous(contract: Contract, link: Int) -> Bool {
       or has_twins(contract.outline.clauses, wording.exceptions))
 }
 
-spec fn has_twins(clauses: [Clause], named: [Span]) -> Bool {
+pub spec fn has_twins(clauses: [Clause], named: [Span]) -> Bool {
   any one in named {
     any other in named {
       0 <= one.clause < other.clause < clauses.size
@@ -247,17 +278,18 @@ fn unsure_in(contract: Contract) -> List<Unsure> {
     if it.reference.doubt is some(doubt) {
       unsure.push(Unsure { link, reason: doubt.explanation })
     } else if shared is some(label) {
-      unsure.push(Unsure {
-        link,
-        reason: "More than one clause is numbered {label}, so this is read as meaning them all.",
-      })
+      unsure.push(Unsure { link, reason: twins_note(label) })
     }
   }
 
   unsure
 }
 
-fn shared_label(clauses: [Clause], named: [Span]) -> Text? {
+pub fn twins_note(label: Str) -> Text {
+  "More than one clause is numbered {label}, so this is read as meaning them all."
+}
+
+pub fn shared_label(clauses: [Clause], named: [Span]) -> Text? {
   claim (result is not none) == has_twins(clauses, named)
 
   twin = try named.first_where(one => {

@@ -42,5 +42,5 @@ fn parent_id(clause: Int) -> Text? { "{try desk.contract.outline.clauses[clause]
 
 fn has_problem(clause: Int) -> Bool {
   span = desk.contract.spans.get(clause) else return false
-  desk.review.problem_links().any(link => span.has(desk.contract.links[link].reference.clause))
+  desk.review.problem_clauses(desk.contract).any(it => span.has(it))
 }

@@ -24,9 +24,9 @@ pub view Inspector() {
         if tab == :review and count > 0 { " " <span class="badge danger">"{count}"</span> }
       }
     </tabs.Tabs>
-    if not desk.contract.stranded.is_empty() and focus.tab != :review {
+    if desk.contract.stranded_count() > 0 and focus.tab != :review {
       <p class="alert warning" role="status">
-        "Review lists {desk.contract.stranded.size.with_noun("correction")} that the page can no longer apply."
+        "Review lists {desk.contract.stranded_count().with_noun("correction")} that the page can no longer apply."
       </p>
     }
     <tabs.Panel id="views" class="panel" key={focus.tab}>

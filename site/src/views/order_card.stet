@@ -15,17 +15,18 @@ pub view OrderQuote(order: Int, picked: [Int] = []) {
   </blockquote>
 }
 
-// The tiers that have these `clauses` are picked out.
-pub view OrderCard(order: Int, clauses: [Int] = [], children: view()) {
+// These `tiers` are picked out, and so are those that have these `clauses`.
+pub view OrderCard(order: Int, clauses: [Int] = [], tiers: [Int] = [], children: view()) {
   it = desk.contract.orders.get(order) else return
   tiering = desk.contract.tierings[order]
-  picked = clauses.filter_map(clause => tiering.place(clause))
+  picked = tiers + clauses.filter_map(clause => tiering.place(clause))
 
   <div class="link-card order-card ordered">
     <div class="card-top">
       <strong>
         if it.reading.is_order { "Order of precedence" } else { "No order" }
       </strong>
+      if it.origin != :found { <span class="badge">{it.origin.label}</span> }
       <span class="source">"in " <ClauseChip clause={it.passage.clause}/></span>
     </div>
     <OrderQuote order={order} picked={picked}/>

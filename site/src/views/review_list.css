@@ -4,6 +4,6 @@
 
 .finding { padding-top: 1.1rem; border-top: 1px solid var(--border); }
 .finding h3 { color: var(--destructive); }
-.finding.doubts h3 { color: inherit; }
+.finding.doubts h3, .finding.departures h3 { color: inherit; }
 hgroup p { margin: 0; color: var(--muted-foreground); }
 .agree { justify-self: start; }
