@@ -103,6 +103,20 @@ pub fn links_within(contract: Contract, center: Int) -> List<Int> {
   links
 }
 
+// The orders that have the clause in one of their tiers.
+pub fn orders_with(contract: Contract, center: Int) -> List<Int> {
+  claim every order: Int {
+    result.has(order) == (contract.tierings.get(order)?.place(center) is not none)
+  }
+
+  var orders = List<Int>()
+  for order, tiering in contract.tierings {
+    if tiering.place(center) is not none { orders.push(order) }
+  }
+
+  orders
+}
+
 // The clause that most references reach, which is a good place to start.
 pub fn busiest(contract: Contract) -> Int? {
   specific = contract.ranking.wordings.filter(wording => not wording.is_blanket)

@@ -1,10 +1,11 @@
-// Every reference in the contract, to search, sort and correct.
+// Every order and reference in the contract, to search, sort and correct.
 import fields
 import extra/data_table
 import ../contract/contract { objects }
 import ../contract/links { one_line }
 import ../correcting
 import ../desk
+import ./order_card { Orders }
 import ./overview { Overview }
 import ./parts { ClauseChip, force_label, link_class }
 
@@ -55,6 +56,10 @@ pub view AllLinks() {
       }
     }
   </data_table.Table>
+  <Orders
+    title="Orders of precedence"
+    orders={List.filled_by(desk.contract.orders.size, order => order)}
+  />
 }
 
 view ReadAs(row: Row) {

@@ -9,9 +9,16 @@ import ./parts { ClauseChip, force_class }
 // A row has room for this many. The rest are counted, and are all in the lists below the drawing.
 const most_in_row = 4
 
-pub view Diagram(center: Int, all: [Neighbor]) {
+// It draws only links, so it mustn't deny what an order may say.
+pub view Diagram(center: Int, all: [Neighbor], has_order: Bool) {
+  (none_above, none_below) = if has_order {
+    ("No link puts a clause over it", "No link puts a clause under it")
+  } else {
+    ("No clause prevails over it", "No clause yields to it")
+  }
+
   <div class="diagram">
-    <Tier all={all} side={:above} title="Prevails over it" empty="No clause prevails over it"/>
+    <Tier all={all} side={:above} title="Prevails over it" empty={none_above}/>
     <div class="middle">
       <Aside all={all} side={:mentioning} title="Mentioned by"/>
       <div class="node center">
@@ -20,7 +27,7 @@ pub view Diagram(center: Int, all: [Neighbor]) {
       </div>
       <Aside all={all} side={:mentioned} title="Mentions"/>
     </div>
-    <Tier all={all} side={:below} title="Yields to it" empty="No clause yields to it"/>
+    <Tier all={all} side={:below} title="Yields to it" empty={none_below}/>
   </div>
 }
 

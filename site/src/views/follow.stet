@@ -5,12 +5,14 @@ import ../correcting
 import ../desk
 import ../focus
 import ./diagram { Diagram }
+import ./order_card { Orders }
 import ./parts { ClauseChip, LinkCard }
 
 pub view Follow() {
   center = focus.center else return
   label = desk.contract.label(center)
   all = neighbors.of(desk.contract, center)
+  orders = neighbors.orders_with(desk.contract, center)
 
   <nav id="panel-top" class="trail" aria-label="Clauses followed">
     if focus.trail.size == 1 {
@@ -22,9 +24,10 @@ pub view Follow() {
       }
     }
   </nav>
-  <Diagram center={center} all={all}/>
+  <Diagram center={center} all={all} has_order={not orders.is_empty()}/>
   <Links title="What prevails over {label}" links={neighbors.links_on(all, [:above])}/>
   <Links title="What yields to {label}" links={neighbors.links_on(all, [:below])}/>
+  <Orders title="Where {label} comes in the order" orders={orders} clauses={[center]}/>
   <Links
     title="Priorities of its subclauses"
     links={neighbors.links_within(desk.contract, center)}

@@ -50,7 +50,13 @@ pub view Orders(title: Str, orders: [Int], clauses: [Int] = []) {
   if not orders.is_empty() {
     <section class="group" aria-label={title}>
       <h3>{title}</h3>
-      for order in orders { <OrderCard order={order} clauses={clauses}/> }
+      for order in orders {
+        <OrderCard order={order} clauses={clauses}>
+          if desk.review.clashing().has(order) {
+            <p class="danger">"Another order contradicts this. See Review."</p>
+          }
+        </OrderCard>
+      }
     </section>
   }
 }

@@ -1,4 +1,4 @@
-import test_tabs { BrowserTab, css }
+import test_tabs { BrowserTab, css, role }
 import ../contract/precedence { clashing, departing, excepting, usual }
 import ../contract/schedules { scheduled }
 import ../helpers { compare, open_with }
@@ -63,4 +63,25 @@ test "the margin ranks by orders, and marks that apart from a link's ranking" {
   expect tab.texts(css(".standing:not(.by-order)")) == ["▲ over 2.1"]
   tab.click("Why Schedule 1 yields to 2.1, by order")
   expect tab.texts(css(".verdict h2")) == ["2.1 prevails over Schedule 1"]
+}
+
+test "Follow shows each order that has the central clause, with its tier picked out" {
+  tab = open_with(clashing)
+  tab.click("Follow Schedule 1 para 1")
+  expect tab.texts(css(".tiers .picked > span")) == ["the Schedules", "the Schedules"]
+  expect tab.texts(css(".order-card .words")) == ["the other Schedules", "The Schedules"]
+  expect tab.is_visible("No link puts a clause over it")
+    and tab.count(css(".order-card .danger")) == 2
+
+  helpers.paste_contract(tab, scheduled("Schedule 1 prevails over the clauses."))
+  tab.click("Follow Schedule 2")
+  expect tab.count(css(".order-card")) == 0 and tab.is_visible("No clause prevails over it")
+}
+
+test "All links lists every order" {
+  tab = open_with(clashing)
+  tab.click(role(:tab, "All links"))
+  expect tab.texts(css(".order-card .source .tag")) == ["3.1", "Schedule 3 para 2"]
+  expect tab.texts(css(".tiers li > span"))
+    == ["Schedule 2", "the clauses", "the Schedules", "the Schedules", "the clauses"]
 }
