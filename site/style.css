@@ -125,3 +125,4 @@ blockquote::after { content: "”"; }
 .text-dialog textarea { width: 100%; height: 48dvh; max-height: none; font: 1rem/1.5 var(--font-serif); field-sizing: fixed; }
 .text-dialog [role="status"] { min-height: 1.5em; }
 dialog footer .end { margin-inline-start: auto; }
+.preview { margin: 0; padding: 0.6rem 0.8rem; font-weight: 600; color: var(--ink); background: var(--wash); border-radius: 8px; }

@@ -7,6 +7,7 @@ import ./correcting
 import ./screen
 import ./views/contents { Contents }
 import ./views/inspector { Inspector }
+import ./views/order_dialog { OrderDialog }
 import ./views/paper { Paper }
 import ./views/reading_dialog { ReadingDialog }
 import ./views/top_bar { TopBar }
@@ -34,6 +35,7 @@ view Page() {
       }
     </main>
     if correcting.open is some(case) { <ReadingDialog case={case}/> }
+    if correcting.open_order is some(case) { <OrderDialog case={case}/> }
     <dialog.ConfirmDialog/>
     <toasts.ToastList/>
     <tooltips.Tooltips/>

@@ -53,6 +53,12 @@ pub fn correct_order(anchor: Anchor, reading: OrderReading) {
   save(next)
 }
 
+pub fn add_order(sentence: Anchor, reading: OrderReading) {
+  var next = newest()
+  next.add_order(sentence, reading)
+  save(next)
+}
+
 pub fn forget_order(anchor: Anchor) {
   var next = newest()
   next.forget_order(anchor)

@@ -16,8 +16,8 @@ pub fn rivalry_note(contract: Contract, rival: Rival) -> Text {
 }
 
 pub fn clash_note(contract: Contract, clash: Clash) -> Text {
-  (upper, lower) = (contract.label(clash.upper), contract.label(clash.lower))
-  "The first puts {upper} above {lower}, for one, and the second does the opposite."
+  (upper, lower) = (named(contract.label(clash.upper)), named(contract.label(clash.lower)))
+  "For example, the first puts {upper} above {lower}, and the second does the opposite."
 }
 
 pub fn departure_note(contract: Contract, departure: Departure) -> Text {

@@ -40,6 +40,8 @@ pub view Follow() {
     <p class="missed">
       "Did the page miss something in {label}? "
       <button class="link" on.click={correcting.begin_adding(center)}>"Add a link"</button>
+      " · "
+      <button class="link" on.click={correcting.begin_adding_order(center)}>"Add an order"</button>
     </p>
   }
 }

@@ -1,6 +1,8 @@
 // An order of precedence in the contract's own words, and the tiers that it's read as.
+import icons { Icon }
 import ../contract/pieces
 import ../contract/precedence { tier_summary }
+import ../correcting
 import ../desk
 import ./parts { ClauseChip }
 
@@ -28,6 +30,13 @@ pub view OrderCard(order: Int, clauses: [Int] = [], tiers: [Int] = [], children:
       </strong>
       if it.origin != :found { <span class="badge">{it.origin.label}</span> }
       <span class="source">"in " <ClauseChip clause={it.passage.clause}/></span>
+      <button
+        class="ghost small"
+        aria-label="Correct the order in {desk.contract.label(it.passage.clause)}"
+        on.click={correcting.begin_order(order)}
+      >
+        <Icon name={icons.pencil}/>"Correct"
+      </button>
     </div>
     <OrderQuote order={order} picked={picked}/>
     if it.reading.is_order {
@@ -53,7 +62,7 @@ pub view Orders(title: Str, orders: [Int], clauses: [Int] = []) {
       for order in orders {
         <OrderCard order={order} clauses={clauses}>
           if desk.review.clashing().has(order) {
-            <p class="danger">"Another order contradicts this. See Review."</p>
+            <p class="danger">"Another order ranks some clauses the opposite way. See Review."</p>
           }
         </OrderCard>
       }

@@ -49,7 +49,7 @@ test "two orders that conflict are one thing to settle, and both are quoted" {
   other = "The Schedules take precedence over the clauses."
   expect tab.texts(css(".clash blockquote")) == [quoted, other]
   expect memo(tab) == [
-    "ORDERS OF PRECEDENCE THAT CONFLICT: The first puts 1 above Schedule 1, for one, and the second does the opposite.",
+    "ORDERS OF PRECEDENCE THAT CONFLICT: For example, the first puts clause 1 above Schedule 1, and the second does the opposite.",
     "Order: Schedule 2, then the clauses, then the Schedules.\n  3.1: “{quoted}”",
     "Order: the Schedules, then the clauses.\n  Schedule 3 para 2: “{other}”",
   ]

@@ -25,7 +25,7 @@
 
 .block {
   display: grid;
-  grid-template-columns: minmax(2.6rem, auto) minmax(0, 1fr) 7.5rem;
+  grid-template-columns: minmax(2.6rem, auto) minmax(0, 1fr) 6rem;
   column-gap: 0.4rem;
   align-items: baseline;
   padding: 0.25rem 0.5rem 0.25rem calc(0.25rem + clamp(0, var(--depth) - 1, 4) * 2rem);
@@ -66,12 +66,13 @@
   background: var(--wash);
   border-radius: 1rem;
 }
-.standing.by-order { padding-block: 0; font-weight: 500; background: none; border: 1px dashed var(--ink); }
-.standing small { font: italic 0.65rem var(--font-sans); color: inherit; }
+.standing.by-order { margin-bottom: -0.5rem; font-weight: 500; line-height: 1.05; text-align: center; background: none; border: 1px dashed var(--ink); border-radius: 6px; }
+.standing small { display: block; font: italic 0.65rem/1.05 var(--font-sans); color: inherit; }
 .standing:hover, .standing.by-order:hover { color: var(--sheet); background: var(--ink); }
 
 /* A narrow page has no room for a margin, so the note goes under its clause. */
 @container (width < 30rem) {
   .block { grid-template-columns: minmax(2.2rem, auto) minmax(0, 1fr); padding-left: calc(clamp(0, var(--depth) - 1, 3) * 1rem); }
   .standing { grid-column: 2; justify-self: start; margin-top: 0.2rem; }
+  .standing.by-order { margin-bottom: 0; }
 }

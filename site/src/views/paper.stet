@@ -1,6 +1,7 @@
-// The contract itself, with its references marked.
+// The contract itself, with its references and orders marked.
 import ../contract/contract
 import ../contract/pieces { Block }
+import ../contract/precedence
 import ../correcting
 import ../desk
 import ../focus
@@ -30,6 +31,7 @@ pub view Paper() {
         <span class="words yields">"yields"</span>
         <span class="words overrides">"overrides"</span>
         <span class="words mentions">"only mentions"</span>
+        <span class="words ordered">"order of precedence"</span>
         <span class="words broken">"refers to nothing"</span>
       </p>
       for i, block in @blocks key i { <ClauseBlock block={block}/> }
@@ -63,7 +65,9 @@ view ClauseBlock(block: Block) {
       if is_first and not clause.heading.is_empty() { <b>"{clause.heading} "</b> }
       for i, piece in block.pieces key i {
         if piece.link is some(link) {
-          <Marked link={link} words={piece.words}/>
+          <MarkedLink link={link} words={piece.words}/>
+        } else if piece.order is some(order) {
+          <MarkedOrder order={order} tiers={piece.tiers} words={piece.words}/>
         } else {
           {piece.words}
         }
@@ -102,20 +106,51 @@ table note_for(standing: Standing) -> (Literal, Str, Str)? {
   :unranked => none
 }
 
-// A real button can't break across lines, so this is a span that acts as one.
-view Marked(link: Int, words: Str) {
-  reading = (desk.contract.links.get(link) else return).reading
+view MarkedLink(link: Int, words: Str) {
+  said = contract.summary((desk.contract.links.get(link) else return).reading)
 
+  <Marked
+    words={words}
+    tone={link_class(link)}
+    tip={said}
+    added={said}
+    on.open={correcting.begin(link)}
+  />
+}
+
+view MarkedOrder(order: Int, tiers: [Int], words: Str) {
+  reading = (desk.contract.orders.get(order) else return).reading
+  is_broken = desk.review.gaps.any(gap => gap.order == order and tiers.has(gap.tier))
+  tone: Literal = if is_broken {
+    "broken"
+  } else if reading.is_order {
+    "ordered"
+  } else {
+    "mentions"
+  }
+
+  <Marked
+    words={words}
+    tone={tone}
+    tip={precedence.summary(reading)}
+    added="order"
+    on.open={correcting.begin_order(order)}
+  />
+}
+
+// A real button can't break across lines, so this is a span that acts as one. What was added by
+// hand has no words of its own.
+view Marked(words: Str, tone: Literal, tip: Str, added: Str, on.open) {
   <span
-    class="words {link_class(link)}"
+    class="words {tone}"
     class.added={words.is_empty()}
     role="button"
     tabindex="0"
-    data-tip="{contract.summary(reading)}. Click to correct."
-    on.click={correcting.begin(link)}
-    on.keydown.enter.prevent={correcting.begin(link)}
-    on.keydown.space.prevent={correcting.begin(link)}
+    data-tip="{tip}. Click to correct."
+    on.click={on.open()}
+    on.keydown.enter.prevent={on.open()}
+    on.keydown.space.prevent={on.open()}
   >
-    if words.is_empty() { "added: {contract.summary(reading)}" } else { {words} }
+    if words.is_empty() { "added: {added}" } else { {words} }
   </span>
 }

@@ -9,8 +9,6 @@
 .sentences { max-height: 12rem; overflow: auto; }
 .sentences label { font: 1rem/1.45 var(--font-serif); }
 
-.preview { margin: 0; padding: 0.6rem 0.8rem; font-weight: 600; color: var(--ink); background: var(--wash); border-radius: 8px; }
-
 @media (width < 30rem) {
   .fields { grid-template-columns: minmax(0, 1fr); gap: 0.35rem; }
   .blanket { grid-column: 1; }

@@ -2,6 +2,8 @@
 import widgets/combobox { Option }
 import widgets/dialog
 import ../contract/contract
+import ../contract/corrections { Anchor }
+import ../contract/order_form
 import ../contract/search
 import ../correcting { Case }
 import ../desk
@@ -37,15 +39,7 @@ pub view ReadingDialog(case: Case) {
     if case.origin is not none and desk.contract.link_at(@anchor) is some(link) {
       <Quote link={link}/>
     } else {
-      <fieldset class="sentences">
-        <legend>"The sentence that says so"</legend>
-        for i, choice in case.anchors key i {
-          <label>
-            <input type="radio" name="sentence" checked={@sentence == i} on.change={@sentence = i}/>
-            {choice.sentence}
-          </label>
-        }
-      </fieldset>
+      <SentenceChoice anchors={case.anchors} chosen={edit @sentence}/>
     }
     <ReadingFields reading={edit @reading}/>
     <p class="preview {force_class(@reading.force)}" role="status">
@@ -63,6 +57,18 @@ pub view ReadingDialog(case: Case) {
       </button>
     </footer>
   </dialog.AlertDialog>
+}
+
+pub view SentenceChoice(anchors: [Anchor], edit chosen: Int) {
+  <fieldset class="sentences">
+    <legend>"The sentence that says so"</legend>
+    for i, choice in anchors key i {
+      <label>
+        <input type="radio" name="sentence" checked={@chosen == i} on.change={@chosen = i}/>
+        {choice.sentence}
+      </label>
+    }
+  </fieldset>
 }
 
 view ReadingFields(edit reading: Reading) {
@@ -90,14 +96,27 @@ view ReadingFields(edit reading: Reading) {
   </div>
 }
 
-view Clauses(label: Str, edit labels: List<Text>) {
+// `name` tells apart fields that have the same label.
+pub view Clauses(
+  label: Str,
+  edit labels: List<Text>,
+  name: Str? = none,
+  offers_groups: Bool = false,
+) {
   var typed = ""
-  live options = search.matches(desk.contract.outline, @typed).map(clause => option_for(clause))
+  live groups = if offers_groups {
+    order_form.groups_matching(desk.contract.outline, @typed)
+  } else {
+    []
+  }
+
+  live options = @groups.map(it => Option { value: it.title(), label: order_form.description(it) })
+    + search.matches(desk.contract.outline, @typed).map(clause => option_for(clause))
 
   <span>{label}</span>
   <div>
     <combobox.MultiSelect
-      aria-label={label}
+      aria-label={name else label}
       no_options="No such clause"
       chosen={@labels.map(it => Option { value: it, label: it })}
       options={@options}
@@ -106,7 +125,8 @@ view Clauses(label: Str, edit labels: List<Text>) {
     >
       view chip(option) {
         {option.value}
-        if desk.contract.outline.find(option.value) is none {
+        if not desk.contract.outline.has(option.value)
+            and order_form.group_titled(option.value) is none {
           " " <span class="danger">"(missing)"</span>
         }
       }
