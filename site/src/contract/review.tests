@@ -3,7 +3,7 @@ import ./contract { contract_of, summary }
 import ./corrections { Draft }
 import ./sample
 
-test "the sample has one conflict, one circle, one dead end and two doubts" {
+test "the sample has one conflict, one circle, one dead end, two doubts and a departure" {
   read = contract_of(sample.text)
   review = Review(read)
   said = read.links.map(link => summary(link.reading))
@@ -13,6 +13,8 @@ test "the sample has one conflict, one circle, one dead end and two doubts" {
     == [["7.2 yields to 3.2", "3.3 yields to 7.2", "3.2 yields to 3.3"]]
   expect review.dead_ends.map(it => (said[it.link], it.missing)) == [("5.2 yields to 5.4", ["5.4"])]
   expect review.unsure.map(it => said[it.link]) == ["1.2 mentions 8.1", "7.1 mentions 2.1"]
+  expect read.orders.size == 1 and review.unsure_orders == []
+  expect review.departures.map(it => said[it.step.wording]) == ["Schedule 1 para 2 overrides 1.1"]
   expect review.problem_count() == 3
 }
 

@@ -37,7 +37,10 @@ Between Harbourlight Systems Ltd (the Supplier) and Marlow & Finch LLP (the Cust
 8. General
 8.1 Notices. Notices and approvals must be given in writing.
 8.2 Survival. Clauses 4 to 6 survive termination.
+8.3 Precedence. If there is a conflict, the following order of precedence applies:
+(a) the clauses; and
+(b) the Schedules.
 
 Schedule 1 – Service Levels
 1. Availability. Subject to paragraph 2, the platform shall be available for 99.9% of each month.
-2. Maintenance. The Supplier may take the platform offline for four hours each month.
+2. Maintenance. Notwithstanding clause 1.1, the Supplier may take the platform offline for four hours each month.

@@ -25,6 +25,7 @@ test "every reference in the sample is listed as it's read" {
     "7.2 yields to 3.2",
     "8.2 mentions 4, 5 and 6",
     "Schedule 1 para 1 yields to Schedule 1 para 2",
+    "Schedule 1 para 2 overrides 1.1",
   ]
   expect tab.count(css(".arcs.conflict")) == 5 and tab.count(css(".flag")) == 2
 }

@@ -61,7 +61,10 @@ test "a chain that passes through a circle says which step is contested" {
 test "the margin ranks every clause against the center, and leads to the reason" {
   tab = open_tab("/")
   tab.click("Follow 3.3")
-  expect tab.texts(css(".block:has(.standing.yields) .clause-number")) == ["1.1", "3.1"]
+  expect tab.texts(css(".block:has(.standing.yields:not(.by-order)) .clause-number"))
+    == ["1.1", "3.1"]
+  expect tab.texts(css(".block:has(.standing.yields.by-order) .clause-number"))
+    == ["Schedule 1", "1", "2"]
   expect tab.texts(css(".block:has(.standing.conflict) .clause-number")) == ["3.2", "7.2"]
   expect tab.texts(css(".block:has(.standing.overrides) .clause-number")) == ["4.2", "6.4"]
   tab.click("Why 3.1 yields to 3.3")

@@ -28,7 +28,7 @@ test "links are followed from clause to clause, and back along the trail" {
   expect tier(tab, "Yields to it") == ["2.2", "6.1", "6.3"] and tier(tab, "Mentions") == ["5.1"]
   tab.click("Follow 6.3(a)")
   expect tier(tab, "Prevails over it") == ["6.1", "6.2", "4.2", "6.4"]
-  expect tab.is_visible("No clause yields to it")
+  expect tab.is_visible("No link puts a clause under it")
   expect tab.texts(css(".trail .tag")) == ["6.1", "6.2", "6.3(a)"]
   tab.click(css(".trail .tag", text: "6.2"))
   expect tab.texts(css(".trail .tag")) == ["6.1", "6.2"]

@@ -101,7 +101,7 @@ test "two tabs' corrections are both kept, even with a form open in each" {
   open_words(other, "Notwithstanding clause 3.1")
   for it in [tab, other] { it.click("Only mentions") }
   for it in [tab, other] { it.click("Save reading") }
-  for it in [tab, other] { expect it.count(css(".block .overrides.words")) == 2 }
+  for it in [tab, other] { expect it.count(css(".block .overrides.words")) == 3 }
 }
 
 test "two tabs that each add a link to the same sentence keep both" {
