@@ -20,13 +20,14 @@ pub fn blocks(contract: Contract) -> List<Block> {
   })
 }
 
-// An order gets just those of its words that aren't marked already.
+// An order gets just those of its words that aren't marked already. A list's item may hold
+// another order, so the later ones are marked first.
 fn marks_of(contract: Contract) -> List<Mark> {
   var marks = List.filled_by(contract.links.size, link => {
     Mark { extent: contract.links[link].reference.phrase, link }
   })
 
-  for order, it in contract.orders {
+  for order, it in reverse contract.orders {
     var free = words_of(contract.outline, it.passage)
     for mark in marks {
       if it.passage.whole.overlaps(mark.extent) {

@@ -4,6 +4,7 @@ import ./order_items
 import ./order_openings
 import ./outline { Extent }
 import ./passages { Item, OrderReading, Passage }
+import ./predicates
 import ./references { Doubt }
 import ./sentences { Sentence }
 import ./tier_names { Named, TierReading }
@@ -42,7 +43,8 @@ pub fn read(here: Here, index: Int, first: Sentence) -> Passage? {
 }
 
 fn named_by(here: Here, item: Sentence) -> Named? {
-  named = try tier_names.read(here, item, order_items.after_ordinal(item), :subject)
+  var named = try tier_names.read(here, item, order_items.after_ordinal(item), :subject)
+  if predicates.cue_of(here, item, named.end) is not none { named.doubt = :item_statement }
   tier_names.with_later_exception(here, item, named)
 }
 

@@ -50,6 +50,7 @@ pub table Doubt    | explanation: Str {
   tier_name        | "A tier’s name is taken as this contract’s clauses, but could mean something else."
   unread_exception | "A tier has an exception that names no clause, so nothing has been left out for it."
   empty_tier       | "An item doesn’t begin by naming any of this contract’s clauses, so its tier is empty."
+  item_statement   | "An item has words of priority of its own, so the list may be of rules, and not of tiers."
   no_list          | "These words introduce an order, but fewer than two of its items were found."
   direction        | "It’s read with the highest first, but its words may mean the lowest."
   qualified        | "The sentence goes on to make an exception, and nothing has been left out for it."
