@@ -6,9 +6,10 @@ import ./groups { Group }
 import ./guesses
 import ./labels { Here }
 import ./list_ends { Role }
+import ./numbers
 import ./predicates
 import ./references { Doubt }
-import ./sentences { Sentence }
+import ./sentences { Sentence, Token }
 
 // What a tier has. Any of its labels may name nothing.
 pub data TierReading {
@@ -52,6 +53,9 @@ const joints: List<Text> = [",", "and", "or", "and/or", ", and", ", or", "togeth
 pub fn read(here: Here, sentence: Sentence, at: Int, role: Role) -> Named? {
   var named = try read_one(here, sentence, at, role)
   while sentence.after_any(named.end, joints) is some(start) {
+    // In "Schedule 2 and its Annexes", those aren't the contract's Annexes.
+    if sentence.at(start) == "its" and not named.tier.groups.has(:body) { break }
+
     next = read_one(here, sentence, start, role) else break
     goes_on = sentence.kind_at(next.end) == :word and sentence.at(next.end) is not "and" | "or"
     is_subject = role == :object and predicates.begins_verb(sentence, next.end)
@@ -98,7 +102,11 @@ fn read_one(here: Here, sentence: Sentence, from: Int, role: Role) -> Named? {
 
   Named {
     end: groups.after_this_contract(sentence, end) else end,
-    tier: TierReading { groups: own_groups, labels: cited.labels, exceptions: whole.exceptions },
+    tier: TierReading {
+      groups: own_groups,
+      labels: cited.labels,
+      exceptions: counted_in(cited.labels, sentence.tokens[at..end], whole.exceptions),
+    },
     says_body: group == :body and sentence.at(at - 1) is not "other" | "remaining" | "any" | "all",
     doubt: if is_unread {
       some(:unread_exception)
@@ -106,6 +114,18 @@ fn read_one(here: Here, sentence: Sentence, from: Int, role: Role) -> Named? {
       guesses.doubt_of_tier(sentence, at, whole)
     },
   }
+}
+
+// If Schedule 2 has no paragraph 3, then "(other than paragraph 3)" is missing, and isn't clause 3.
+fn counted_in(labels: [Text], words: [Token], excepted: [Text]) -> List<Text> {
+  is_paragraph = words.last_where(it => numbers.is_clause_word(it.text)) is some(word)
+    and word.text.starts_with("para")
+  outer = labels.last() else return excepted
+  if not is_paragraph or numbers.division_of(outer) is not some(:schedule | :part) {
+    return excepted
+  }
+
+  excepted.map(label => if label.has(' ') { label } else { numbers.label_in(outer, label) })
 }
 
 fn group_at(sentence: Sentence, at: Int) -> Group? {
@@ -141,7 +161,8 @@ pub fn with_later_exception(here: Here, sentence: Sentence, take named: Named) -
   for at in named.end..sentence.tokens.size {
     if citations.starts_at(here, sentence, at) { break }
     bracket = read_bracket(here, sentence, at, named.tier.labels) else continue
-    named.tier.exceptions = merged(named.tier.exceptions, bracket.labels)
+    excepted = counted_in(named.tier.labels, sentence.tokens[at..bracket.end], bracket.labels)
+    named.tier.exceptions = merged(named.tier.exceptions, excepted)
     named.end = bracket.end
     break
   }

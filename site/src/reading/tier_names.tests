@@ -54,6 +54,17 @@ test "an exception is left out" {
   expect named("the clauses, other than clause 2.2") == "clauses, -2.2"
 }
 
+test "a paragraph that a schedule lacks isn't taken for a clause" {
+  title = each("", " – Data")
+  expect named("Schedule 2{title} (other than paragraphs 2 and 3)")
+    == "Schedule 2, -Schedule 2 para 2, -Schedule 2 para 3"
+}
+
+test "a schedule's own annexes aren't the contract's" {
+  expect named("Schedule 2 and its Annexes") == "Schedule 2"
+  expect named("this Agreement and its Annexes") == "clauses, Annexes"
+}
+
 test "what's only mentioned isn't named" {
   expect named("Schedule 2, as varied under clause 1 (other than clause 1.1)") == "Schedule 2"
   expect named("Schedule 2, clause 1.1 being ignored") == "Schedule 2"
