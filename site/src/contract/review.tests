@@ -78,3 +78,24 @@ test "a long contract with a priority in every clause is reviewed in good time" 
 
   expect Review(contract_of(text)).circles.size > 100
 }
+
+// Every pair that the orders rank opposite ways has to be tried, since a link ranks each.
+test "a long contract whose orders are all overridden is reviewed in good time" {
+  set_time_limit(60s)
+  var text = ""
+  for outer in 1..=100 {
+    for inner in 1..=10 {
+      text += "{outer}.{inner} Subject to clause {outer + 1}, pay.\n"
+    }
+  }
+
+  text += "101.1 The clauses prevail over the Schedules.\n"
+  for number in 1..=10 {
+    text += "Schedule {number}\n1. This Schedule prevails over the clauses.\n"
+    text += "2. This Schedule prevails over clauses 1 to 101.\n"
+  }
+
+  read = contract_of(text)
+  review = Review(read)
+  expect read.orders.size == 11 and review.is_clear() and review.departures.size == 10
+}

@@ -1,7 +1,7 @@
 // Finds the orders of precedence that contradict each other, and the links that depart from one.
 import ./chains { Ranking, Step }
 import ./priority { Wording }
-import ./standings { standing_against }
+import ./standings { Reach, standing_against }
 import ./tiers { Tiering }
 
 // Two orders, and two clauses that no chain ranks. The first order puts `upper` above `lower`, and
@@ -40,10 +40,10 @@ pub spec fn are_the_clashes(ranking: Ranking, orders: [Tiering], found: [Clash])
 pub fn clashes(ranking: Ranking, orders: [Tiering]) -> List<Clash> {
   claim are_the_clashes(ranking, orders, result)
 
-  var found = List<Clash>()
+  var found = List<Clash>(), reach = Reach()
   for first, one in orders {
     for second in first + 1..orders.size {
-      (upper, lower) = disagreement(ranking, one, orders[second]) else continue
+      (upper, lower) = disagreement(ranking, one, orders[second], edit reach) else continue
       found.push(Clash { first, second, upper, lower })
     }
   }
@@ -51,7 +51,9 @@ pub fn clashes(ranking: Ranking, orders: [Tiering]) -> List<Clash> {
   found
 }
 
-fn disagreement(ranking: Ranking, one: Tiering, other: Tiering) -> (Int, Int)? {
+fn disagreement(ranking: Ranking, one: Tiering, other: Tiering, edit reach: Reach) -> (Int, Int)? {
+  proved require reach.is_of(ranking)
+  claim reach.is_of(ranking)
   claim match result {
     some((upper, lower)) => disagree(ranking, one, other, upper, lower)
     none => every upper in 0..ranking.clause_count {
@@ -59,15 +61,14 @@ fn disagreement(ranking: Ranking, one: Tiering, other: Tiering) -> (Int, Int)? {
     }
   }
 
-  // A search is slow, so a clause gets one only if the two orders differ about it.
+  // Most orders agree, which shows without trying every two clauses.
   kinds = one_of_each_kind(ranking.clause_count, one, other)
   for upper in 0..ranking.clause_count {
     if not kinds.any(lower => one.ranks(upper, lower) and other.ranks(lower, upper)) { continue }
 
-    for lower, standing in standings.standings(ranking, upper) {
-      if standing == :unranked and one.ranks(upper, lower) and other.ranks(lower, upper) {
-        return (upper, lower)
-      }
+    for lower in 0..ranking.clause_count {
+      if not one.ranks(upper, lower) or not other.ranks(lower, upper) { continue }
+      if reach.is_unranked(ranking, lower, upper) { return (upper, lower) }
     }
   }
 

@@ -32,7 +32,8 @@ pub fn standings(ranking: Ranking, center: Int) -> List<Standing> {
   }
 
   turned = upside_down(ranking)
-  (is_above, is_below) = (outranked(turned, center), outranked(ranking, center))
+  var up = Routes(), down = Routes()
+  (is_above, is_below) = (outranked(turned, center, edit up), outranked(ranking, center, edit down))
   prove every clause in 0..ranking.clause_count {
     turned.outranks(center, clause) == ranking.outranks(clause, center)
   } by {
@@ -44,12 +45,44 @@ pub fn standings(ranking: Ranking, center: Int) -> List<Standing> {
   })
 }
 
-fn outranked(ranking: Ranking, upper: Int) -> List<Bool> {
-  proved require 0 <= upper < ranking.clause_count
-  claim result.size == ranking.clause_count
-  claim every lower, is_below in result { is_below == ranking.outranks(upper, lower) }
+// Remembers what each clause outranks, so that asking about many pairs takes one search for each.
+pub type Reach { routes: Routes = Routes(), below: Map<Int, List<Bool>> = Map() }
 
-  var routes = Routes()
+pub fn Reach.new() -> Reach { Reach {} }
+
+pub spec fn Reach.is_of(self, ranking: Ranking) -> Bool {
+  @routes.are_of(ranking) and every upper, row in @below { are_outranked(ranking, upper, row) }
+}
+
+pub fn Reach.is_unranked(edit self, ranking: Ranking, clause: Int, center: Int) -> Bool {
+  proved require @is_of(ranking)
+  proved require 0 <= clause < ranking.clause_count and 0 <= center < ranking.clause_count
+  claim @is_of(ranking) and result == (standing_against(ranking, clause, center) == :unranked)
+
+  not @outranks(ranking, clause, center) and not @outranks(ranking, center, clause)
+}
+
+fn Reach.outranks(edit self, ranking: Ranking, upper: Int, lower: Int) -> Bool {
+  proved require @is_of(ranking)
+  proved require 0 <= upper < ranking.clause_count and 0 <= lower < ranking.clause_count
+  claim @is_of(ranking) and result == ranking.outranks(upper, lower)
+
+  if @below.get(upper) is some(known) { return known[lower] }
+
+  row = outranked(ranking, upper, edit @routes)
+  @below[upper] = row
+  row[lower]
+}
+
+spec fn are_outranked(ranking: Ranking, upper: Int, row: [Bool]) -> Bool {
+  row.size == ranking.clause_count
+    and every lower, is_below in row { is_below == ranking.outranks(upper, lower) }
+}
+
+fn outranked(ranking: Ranking, upper: Int, edit routes: Routes) -> List<Bool> {
+  proved require 0 <= upper < ranking.clause_count and routes.are_of(ranking)
+  claim are_outranked(ranking, upper, result) and routes.are_of(ranking)
+
   found = ranking.descend([upper], edit routes)
   prove every lower in 0..found.size {
     every steps: Chain {
