@@ -109,6 +109,14 @@ pub fn is_heading(words: Str) -> Bool {
     and each_word.size <= most_heading_words
     and not each_word.any(word => sentence_words.has(word.lower_ascii()))
     and not names_lettered_part(each_word)
+    and not ranks_schedules(each_word)
+}
+
+// "The clauses prevail over the Schedules" is short, and has no number.
+fn ranks_schedules(words: [Str]) -> Bool {
+  lower = words.map(word => word.lower_ascii())
+  lower.any(word => numbers.schedule_word(word) is not none)
+    and lower.any(word => word is "over" | "override" | "supersede" | "supersedes")
 }
 
 fn is_hyphenated(line: Str) -> Bool {

@@ -82,3 +82,13 @@ test "an exception that isn't read makes it a reading to check" {
   expect orders_in(scheduled("The clauses prevail over the Schedules unless one says otherwise."))
     == ["clauses > Schedules?"]
 }
+
+test "a short order isn't taken for its clause's heading" {
+  words = each(
+    "The clauses prevail over the Schedules. Both bind the parties.",
+    "The clauses override the Schedules. Both bind the parties.",
+    "The clauses take precedence over the Schedules\n",
+    "Precedence of Schedules. The clauses take precedence over the Schedules.",
+  )
+  expect orders_in(scheduled(words)) == ["clauses > Schedules"]
+}
