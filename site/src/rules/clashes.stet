@@ -23,18 +23,32 @@ spec fn disagree(ranking: Ranking, one: Tiering, other: Tiering, upper: Int, low
 
 // Any two orders that clash are listed just once, however many clauses they clash over.
 pub spec fn are_the_clashes(ranking: Ranking, orders: [Tiering], found: [Clash]) -> Bool {
+  are_clashes_before(ranking, orders, found, orders.size, 0)
+}
+
+// The same, for the pairs of orders that come before (first, second).
+spec fn are_clashes_before(
+  ranking: Ranking,
+  orders: [Tiering],
+  found: [Clash],
+  first: Int,
+  second: Int,
+) -> Bool {
   is_complete = every it: Clash {
-    if is_clash(ranking, orders, it) {
+    if is_clash(ranking, orders, it) and is_before(it, first, second) {
       any listed in found { listed.first == it.first and listed.second == it.second }
     }
   }
 
   is_complete
-    and (every it in found { is_clash(ranking, orders, it) })
-    and every i in 1..found.size {
-      found[i - 1].first < found[i].first
-        or (found[i - 1].first == found[i].first and found[i - 1].second < found[i].second)
-    }
+    and (every it in found {
+      is_clash(ranking, orders, it) and is_before(it, first, second)
+    })
+    and every i in 1..found.size { is_before(found[i - 1], found[i].first, found[i].second) }
+}
+
+spec fn is_before(it: Clash, first: Int, second: Int) -> Bool {
+  it.first < first or (it.first == first and it.second < second)
 }
 
 pub fn clashes(ranking: Ranking, orders: [Tiering]) -> List<Clash> {
@@ -42,7 +56,11 @@ pub fn clashes(ranking: Ranking, orders: [Tiering]) -> List<Clash> {
 
   var found = List<Clash>(), reach = Reach()
   for first, one in orders {
+    invariant are_clashes_before(ranking, orders, found, first, 0)
+
     for second in first + 1..orders.size {
+      invariant are_clashes_before(ranking, orders, found, first, second)
+
       (upper, lower) = disagreement(ranking, one, orders[second], edit reach) else continue
       found.push(Clash { first, second, upper, lower })
     }

@@ -15,6 +15,16 @@ pub const in_general = -1
 // Says how closely the tier names a clause, if it includes it. Of the clauses that one is part of,
 // the closest comes last in the contract, so a number's closeness is its position.
 pub fn Tier.closeness(self, clause: Int) -> Int? {
+  claim (result is none)
+    == ((any span in @exceptions { span.has(clause) })
+      or ((every span in @numbered { not span.has(clause) })
+        and every span in @swept { not span.has(clause) }))
+  claim if result is some(it) {
+    (every span in @numbered { not span.has(clause) or span.clause <= it })
+      and ((any span in @numbered { span.has(clause) and span.clause == it })
+        or (it == in_general and any span in @swept { span.has(clause) }))
+  }
+
   if @exceptions.any(span => span.has(clause)) { return none }
 
   var closest = if @swept.any(span => span.has(clause)) { some(in_general) } else { none }
@@ -41,6 +51,9 @@ fn place_among(tiers: [Tier], clause: Int) -> Int? {
 
   var place: Int? = none, closest = in_general
   for index, tier in tiers {
+    invariant is_place(tiers[..index], clause, place)
+    invariant if place is some(it) { tiers[it].closeness(clause) == closest }
+
     closeness = tier.closeness(clause) else continue
     if place is none or closeness > closest { (place, closest) = (index, closeness) }
   }
