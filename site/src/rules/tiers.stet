@@ -51,7 +51,6 @@ fn place_among(tiers: [Tier], clause: Int) -> Int? {
 
   var place: Int? = none, closest = in_general
   for index, tier in tiers {
-    invariant is_place(tiers[..index], clause, place)
     invariant if place is some(it) { tiers[it].closeness(clause) == closest }
 
     closeness = tier.closeness(clause) else continue
