@@ -1,6 +1,6 @@
 # Subject to Which Clause
 
-A contract browser that follows phrases such as *subject to* and *notwithstanding* to show which clause prevails, and where the priorities contradict each other. It's a web page with no server, so a contract never leaves the browser. It's written in Stet, whose pages are experimental, and has been tried only in Chromium.
+A contract browser that follows phrases such as *subject to* and *notwithstanding*, and the contract's order of precedence, to show which clause prevails, and where the priorities contradict each other. It's a web page with no server, so a contract never leaves the browser. It's written in Stet, whose pages are experimental, and has been tried only in Chromium.
 
     stet run --watch    # serves it at http://127.0.0.1:8080
     stet test           # some of the page's tests need Chromium
@@ -10,11 +10,11 @@ A contract browser that follows phrases such as *subject to* and *notwithstandin
 ## Using it
 The page opens on an invented contract. **Paste a contract** replaces that with your own, in which each clause begins a line with its number, such as `9`, `9.1`, `9.1a`, `(a)`, `Section 9`, `Article IX`, `Schedule 1` or, in a schedule, `Part 2`.
 
-- **Follow.** Click a clause's number to see what prevails over it, what yields to it and what only mentions it. The margin ranks the other clauses against it, and a click there shows why.
-- **Compare.** Choose two clauses to see the chain of wording that ranks them, and any subclauses that rank differently. Two subclauses that aren't listed rank as the closest entry that includes them does, or else as the two clauses do. None are listed if one of the two clauses is part of the other.
-- **Review** lists conflicts, circular priorities, references to nothing, and readings that the page is unsure of. Those download as a memo. It also lists any correction that no longer applies.
-- **All links** draws every priority across the contract, and lists every reference.
-- **Correct** a reading by clicking its marked words. If the page missed one, use *Add a link* at the foot of Follow.
+- **Follow.** Click a clause's number to see what prevails over it, what yields to it and what only mentions it, and its tier in each order that has it. The margin ranks the other clauses against it, says "by order" where that's the ground, and a click there shows why.
+- **Compare.** Choose two clauses to see the chain of wording or the order that ranks them, and any subclauses that rank differently. A chain that goes against an order is shown with that order. Two subclauses that aren't listed rank as the closest entry that includes them does, or else as the two clauses do. None are listed if one of the two clauses is part of the other.
+- **Review** lists conflicts, circular priorities, references to nothing, readings that the page is unsure of, and departures from the order. Those download as a memo. It also lists any correction that no longer applies.
+- **All links** draws every priority across the contract, and lists every reference and every order.
+- **Correct** a link or an order by clicking its marked words. If the page missed one, use *Add a link* or *Add an order* at the foot of Follow.
 
 One contract and its corrections are saved in the browser. A correction stays with the words that it was made for, until their sentence or their clause's number is edited. A sentence that's repeated word for word under the same number shares one correction, and a link that's added to it rests on the first. A confirmation also goes if an edit changes what its words mean, as a new clause in a range does. A reading that you changed keeps just the clauses that you gave it.
 
@@ -53,7 +53,7 @@ Where the brief is silent, these were decided:
 ## Orders of precedence
 **What an order is.** It's a list that's introduced as an order of precedence or priority, on one line or several. Each item is a tier, highest first unless the order is called "ascending". A sentence is an order of two tiers if it ranks "the clauses" or "the body" against any schedules, or "this Agreement" against "the Schedules". Any other sentence is read for its links, in which "the Schedules" after words of priority names them all.
 
-**What's in a tier.** Just what its item begins by naming, with subclauses, less any exception:
+**What's in a tier.** Just what its item begins by naming, with subclauses, less any exception, bracketed or not:
 - Clauses, schedules, Parts or paragraphs by number, in lists and ranges. A missing number is a reference to nothing.
 - "The clauses", "the body of this Agreement" or "this Agreement": everything outside the schedules.
 - "The Schedules" or "the other Schedules": every Schedule. Likewise Exhibits, Annexes and Appendices.
@@ -64,8 +64,18 @@ Any other item, such as "the Order Form", is an empty tier, and makes its order 
 
 **Correcting.** Click an order's words to confirm it, move its tiers, change what a tier has, or say that it's no order. *Add an order*, at the foot of Follow, puts one on a sentence that you choose. These corrections are saved and undone like the others, and stay with their words in the same way. A link's correction whose words are now an order's is listed as no longer applying.
 
+These were decided:
+- A list is also an order if the parts prevail, or a conflict is settled, "in the following order", and some item names a clause. An order that's announced with no list to be found is a reading to check. So is one that says "lowest first" or "increasing", which is still read highest first.
+- Items may be subclauses, or have letters, bullets, semicolons or only commas. With only commas, a last "and" begins the last tier. A list's words run from its opening sentence to its last item, so editing any of that has it read afresh.
+- A tier may join several names, as "the clauses and Schedule 1" does. It may be "this Schedule", "any Schedule" or "the Attachments". A group that the contract has none of is just empty. "The cap in clause 2.1" only mentions that clause, and "this Order Form" is the body, as a reading to check.
+- A number is closer than a group, and a part's number is closer than the whole's. A range names each of its members as closely as its own number would.
+- The words that name a tier aren't also a link, even once it's said to be no order. Its missing numbers then stay listed, as a mention's do, one entry for each tier. Other references in an item or in the opening words are links as before.
+- A sentence that's an order isn't a reading to check merely because it settles a conflict. It is one if it says "the latter", or goes on with "unless" or an exception that isn't read.
+- In a link, "the Exhibits" and the like name them all too. "The other Schedules" leaves out the one that they're ranked against, and if the contract has none, that's a reference to nothing.
+- A tier that has "the clauses" or "the Schedules" takes in new ones, even after you've changed the order.
+
 ## What's proved
-The proofs begin with the clauses and references that were found in the text, and your corrections. They end with the answers that the page is given to draw. A clause's subclauses are the more deeply nested clauses that follow it. site/src/contract/promises.stet has the main rules in one place.
+The proofs begin with the clauses, references and orders that were found in the text, and your corrections. They end with the answers that the page is given to draw. A clause's subclauses are the more deeply nested clauses that follow it. promises.stet and order_promises.stet, in site/src/contract, have the main rules in one place.
 
 **Links**
 - Every reference that was found is a link, just once. It has your reading if one is saved for its words, and otherwise the page's. A link that you added is there if its sentence is found, and there are no others.
@@ -75,23 +85,33 @@ The proofs begin with the clauses and references that were found in the text, an
 **Ranking**
 - A reading that yields or overrides ranks each clause that it names and all of its subclauses, in the direction that it gives, apart from its exceptions and the clauses that it speaks for. It never reaches an excepted clause or any part of one. Unless it refers to everything, it never ranks a clause outside those that it names or speaks for.
 - A mention ranks nothing, and is never a step in a chain.
-- Each step of a chain rests on a reading, and joins the next. One clause is said to prevail only if there's no chain the other way, and two are said to be unranked only if there's no chain either way. The margin's rankings follow the same rule.
+- Each step of a chain rests on a reading, and joins the next. One clause is said to prevail only if there's no chain the other way, and two are said to be unranked only if there's no chain either way and no order ranks them. The margin's rankings follow the same rule.
 - Each of Compare's differences is true. Any two parts of two separate clauses rank as the closest entries that include them say, or if there's none, as the verdict says. What's shown as "wording that doesn't rank these two" ranks neither over the other.
 - Follow puts a clause above or below the central one only if that link ranks them so, and never for a mention.
+
+**Orders**
+- Every order that was found is there, with your reading if one is saved for its words. An order that you added is there if its sentence is found, and there are no others. Each correction to an order is either on one or among those that no longer apply, and saving one changes no other correction.
+- A clause is in a tier only if the tier's reading names it or a clause that it's part of, and doesn't except it. Each such clause is in that tier, or in one that names it more closely, or as closely and higher. What's no order has no tiers. Telling from a label which kind of schedule it's in is only tested.
+- If a chain ranks two clauses, no order changes that verdict or conflict. Otherwise one prevails just if an order has it in a higher tier and none has it in a lower, and they conflict just if both are so. Chains, circles and claims to override everything rest on links alone.
+- Compare, its differences and the margin give the same answer for every two clauses. The margin says "by order" just where no chain gives its answer. Compare has every order that its verdict rests on, or that its chain goes against.
+- Two orders are listed as conflicting, once, just if they rank opposite ways some pair that no chain ranks. A link is a departure, once, just if it puts a clause above one from a higher tier.
+- Every number in a tier that no clause has is listed. An order is a reading to check, once, just if the page doubted it or it names two clauses that have the same name, until you confirm or correct it.
+- Follow has just the orders that have the central clause in a tier.
 
 **Review**
 - Two clauses that each override everything, and don't except each other, are a conflict when compared, and are listed against each other, even if one is part of the other. That leaves out two that the same words speak for, as in "clauses 1 and 2 override everything". Whatever is listed in that way does claim to override everything, and does conflict.
 - Each circle on the list is real. Every reading that takes part in any circle is in a listed circle or in that conflict.
-- Every number in a reading that no clause has is listed, and no other number is called missing. The only other references to nothing are the priorities that name clauses but rank no two.
+- Every number in a reading that no clause has is listed, and no other number is called missing. The only other links among the references to nothing are the priorities that name clauses but rank no two.
 - There's something to settle whenever two clauses conflict or a number is missing.
 - Every reading that the page doubted as it read the sentence is listed, until you confirm or correct it. So is one that names two clauses which have the same name.
-- The list counts as clear only if it has no conflict, circle, reference to nothing or doubted reading.
+- The list counts as clear only if it has no conflict, circle, reference to nothing or doubted reading, among links or orders.
 
 These are about calls that finish. It isn't proved that the page never panics or hangs. That a chosen clause is in the contract, and that two being compared are different, is checked on every call.
 
 ## What's only tested
 - **Dividing the text into clauses, nesting them, finding references, and reading them.** That goes by set English phrases, so it will miss or misread some wording. "Unranked" means only that no chain was found among the readings. It isn't legal advice. Lists, ranges and exceptions are generated in each style, and so are pairs of claims to override everything, and a PDF's layouts. So are lists in each layout, and Articles and Parts in each style. Sets of verbs, denials, asides, set phrases and ways to cite a clause are tried in combination, and so is each kind of guess below.
 - The way from text to answers as a whole. Small contracts are written a sentence at a time, with lists, ranges, exceptions, blankets and missing clauses, while links are corrected, added and taken back. After each action, the links, verdicts, margin, differences, Follow, review list and memo's quotations are compared with a slow model. That model has no Articles, schedules or numbers that are used twice.
+- **Finding orders, dividing them into items, and reading what each names,** and which references their words replace. Lists are generated in each layout, and sentences are tried in each form with each pair of sides. A second slow model writes contracts with schedules, up to three orders and a few links, moves tiers, and checks Compare, the margin and Review for every two clauses.
 - Which words a correction is saved for, and finding them again after an edit.
 - That quotations are exact. Each is a slice of the pasted text, in which only unusual spaces and Markdown's marks at the start of a line have been made plain. The memo and All links also close up line breaks and runs of spaces, and "…" stands between a list's opening words and an item on another line.
 - That a chain is a shortest one, that Follow leaves no priority out, that Compare lists no difference needlessly, and that a sound contract gets "Nothing to settle".
@@ -105,22 +125,29 @@ Nor can the words settle these, so each is a reading to check:
 - **Whether words of priority that begin a line after a list's last item are for the whole list.** They're taken as that item's. Where the layout gives them to the whole list, as a blank line after a lettered item does, there's no doubt.
 - **How far "the other provisions of this clause" reach,** or "except as otherwise provided in this Section". They're taken to mean the top-level clause that they're in, which in a schedule is one of its paragraphs. In the top-level clause's own words they only mention it.
 
-It doesn't read text before the first clause, lists of documents in order of precedence, or defined terms, and an "(a)" in the middle of a line begins no clause. By hand, a generated contract of 1,500 clauses, nearly all with a priority, took about four seconds to paste and review in the test browser.
+It doesn't read text before the first clause, or defined terms, and an "(a)" in the middle of a line begins no clause. By hand, a generated contract of 1,500 clauses, nearly all with a priority, took about four seconds to paste and review in the test browser. Adding 21 orders, all overridden by links, added about two.
 
 These are known to be missed or misread with no doubt shown, and have to be corrected by hand:
 - A list within an item of a list that follows "subject to:", whose clauses are only mentioned.
 - "Neither clause 1 nor clause 2" with any verb but "apply", and a "latter" or a "former" whose clauses are named in an earlier sentence.
 - "Nothing in this Agreement", where the way to its verb is too unusual for the page to follow. It tells a verb from a noun only by the small words around it.
+- A list that's called an order only afterwards, as by "in that order of precedence", or only by its clause's heading.
+- An order within a tier, such as "the Schedules, in numerical order", and what an item adds in passing, as "this Agreement (including the Schedules)" does.
+- A sentence whose side is only a pronoun, as in "if they conflict with the clauses", or that opens with its words of priority, as in "Notwithstanding the clauses, Schedule 2 applies".
+- "The Schedules" before the words of priority, in a sentence that's no order, such as "If clause 2.1 conflicts with the Schedules, clause 2.1 prevails".
+- A limit on an order, such as "for data protection" or an "except as…" before it. The order ranks its tiers for every purpose.
+
+An order whose items are numbered "1." and "2." on lines of their own is found without its tiers, since those lines begin clauses. It's a reading to check, where you can give it them.
 
 Only a schedule has Parts, and a Roman numeral needs a word such as "Article", "Section" or "Part" before it.
 
 ## The code
 | In site/src | What it has |
 |-|-|
-| rules/ | What wording ranks, chains, standings and conflicts, with their proofs |
-| reading/ | From text to clauses, sentences, citations and references |
-| contract/ | Corrections, the review list, and what each tab shows, with their proofs and the slow model |
+| rules/ | What wording ranks, chains, standings, conflicts, tiers and departures, with their proofs |
+| reading/ | From text to clauses, sentences, citations, references and orders |
+| contract/ | Corrections, the review list, and what each tab shows, with their proofs and the slow models |
 | desk, focus, correcting, screen | The page's state |
 | views/ | The page |
 
-It uses Stet's look, panes, tree_view, data_table, undo, uploads, icons, dialog, tabs, combobox, toasts and tooltips. It leaves out zoomable, since both drawings fit their pane; code_view, since a contract is prose with words to click; and menus and shortcuts, since there are few enough commands for each to have a button.
+It uses Stet's look, panes, tree_view, data_table, sortable, undo, uploads, icons, dialog, tabs, combobox, toasts and tooltips. It leaves out zoomable, since both drawings fit their pane; code_view, since a contract is prose with words to click; and menus and shortcuts, since there are few enough commands for each to have a button.
