@@ -70,7 +70,7 @@ These were decided:
 - A tier may join several names, as "the clauses and Schedule 1" does. It may be "this Schedule", "any Schedule" or "the Attachments". A group that the contract has none of is just empty. "The cap in clause 2.1" only mentions that clause, and "this Order Form" is the body, as a reading to check.
 - A number is closer than a group, and a part's number is closer than the whole's. A range names each of its members as closely as its own number would.
 - The words that name a tier aren't also a link, even once it's said to be no order. Its missing numbers then stay listed, as a mention's do, one entry for each tier. Other references in an item or in the opening words are links as before.
-- A sentence that's an order isn't a reading to check merely because it settles a conflict. It is one if it says "the latter", or goes on with "unless" or an exception that isn't read.
+- A sentence that's an order isn't a reading to check merely because it settles a conflict. It is one if it says "the latter", or opens or goes on with "unless" or an exception that isn't read.
 - In a link, "the Exhibits" and the like name them all too. "The other Schedules" leaves out the one that they're ranked against, and if the contract has none, that's a reference to nothing.
 - A tier that has "the clauses" or "the Schedules" takes in new ones, even after you've changed the order.
 
@@ -135,7 +135,7 @@ These are known to be missed or misread with no doubt shown, and have to be corr
 - An order within a tier, such as "the Schedules, in numerical order", and what an item adds in passing, as "this Agreement (including the Schedules)" does.
 - A sentence whose side is only a pronoun, as in "if they conflict with the clauses", or that opens with its words of priority, as in "Notwithstanding the clauses, Schedule 2 applies".
 - "The Schedules" before the words of priority, in a sentence that's no order, such as "If clause 2.1 conflicts with the Schedules, clause 2.1 prevails".
-- A limit on an order, such as "for data protection" or an "except as…" before it. The order ranks its tiers for every purpose.
+- A limit on an order, such as "for data protection", or an "except as…" before a list. The order ranks its tiers for every purpose.
 
 An order whose items are numbered "1." and "2." on lines of their own is found without its tiers, since those lines begin clauses. It's a reading to check, where you can give it them.
 

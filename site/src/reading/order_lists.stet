@@ -43,7 +43,7 @@ pub fn read(here: Here, index: Int, first: Sentence) -> Passage? {
 }
 
 fn named_by(here: Here, item: Sentence) -> Named? {
-  var named = try tier_names.read(here, item, order_items.after_ordinal(item), :subject)
+  var named = try tier_names.read(here, item, order_items.after_ordinal(item), :possible_subject)
   if predicates.cue_of(here, item, named.end) is not none { named.doubt = :item_statement }
   tier_names.with_later_exception(here, item, named)
 }

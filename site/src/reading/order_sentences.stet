@@ -102,8 +102,9 @@ fn passage_of(here: Here, sentence: Sentence, pair: Pair) -> Passage {
   })
 
   end = max(pair.cue.end, max(pair.upper.named.end, pair.lower.named.end))
-  stop = sentence.tokens.size
-  is_qualified = sentence.find_any(end, stop, excepting + ["unless"]) is not none
+  qualifiers = excepting + ["unless"]
+  is_qualified = sentence.after_any(0, qualifiers) is not none
+    or sentence.find_any(end, sentence.tokens.size, qualifiers) is not none
   Passage {
     clause: here.clause,
     whole: sentence.whole(),

@@ -79,8 +79,11 @@ test "the winner may point back to a side, whose exception it keeps" {
 }
 
 test "an exception that isn't read makes it a reading to check" {
-  expect orders_in(scheduled("The clauses prevail over the Schedules unless one says otherwise."))
-    == ["clauses > Schedules?"]
+  words = each(
+    "The clauses prevail over the Schedules unless one says otherwise.",
+    "Except as provided in Schedule 2, the clauses prevail over the Schedules.",
+  )
+  expect orders_in(scheduled(words)) == ["clauses > Schedules?"]
 }
 
 test "a short order isn't taken for its clause's heading" {

@@ -124,3 +124,13 @@ test "a list that isn't introduced as an order is none" {
 test "an order whose list can't be found is a reading to check" {
   expect orders_in(scheduled(opening)) == ["?"]
 }
+
+test "a clause that an item goes on to mention isn't in its tier" {
+  rest = each(
+    ", clause 1.1 being ignored",
+    " and any terms required by clause 1.1",
+    " and the cap in clause 1.1",
+    " (which implements clause 1.1)",
+  )
+  expect orders_in(scheduled(opening + pair.replace("2;", "2{rest};"))) == ["Schedule 2 > clauses"]
+}

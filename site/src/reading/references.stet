@@ -53,7 +53,7 @@ pub table Doubt    | explanation: Str {
   item_statement   | "An item has words of priority of its own, so the list may be of rules, and not of tiers."
   no_list          | "These words introduce an order, but fewer than two of its items were found."
   direction        | "It’s read with the highest first, but its words may mean the lowest."
-  qualified        | "The sentence goes on to make an exception, and nothing has been left out for it."
+  qualified        | "The sentence makes an exception to its order, and nothing has been left out for it."
 }
 
 pub data Reference {

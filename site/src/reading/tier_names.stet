@@ -2,10 +2,11 @@
 import json { Json }
 import ./citations { Citation, merged }
 import ./exceptions { add_roundabout, add_trailing, read_bracket }
+import ./general_words
 import ./groups { Group }
 import ./guesses
 import ./labels { Here }
-import ./list_ends { Role }
+import ./list_ends { Joint, Role }
 import ./numbers
 import ./predicates
 import ./references { Doubt }
@@ -152,8 +153,19 @@ fn cited_at(here: Here, sentence: Sentence, at: Int, role: Role) -> Citation? {
   if citations.read_one(here, sentence, at, true, none) is none { return none }
 
   cited = try citations.read_object(here, sentence, at, role: role)
+  if cited.joints.first_where(it => leads_to_mention(here, sentence, it)) is some(joint) {
+    return cited_at(here, sentence.before(joint.at), at, role)
+  }
+
   is_owner = sentence.at(cited.end) is "'" | "’"
   if cited.is_outside or cited.is_vague or is_owner { none } else { cited }
+}
+
+// A link's list goes on through "and the cap in clause 2.1", but a tier's doesn't.
+fn leads_to_mention(here: Here, sentence: Sentence, joint: Joint) -> Bool {
+  next = joint.at + if joint.has_comma { 2 } else { 1 }
+  joint.has_word
+    and general_words.after_lead_in(here, sentence, next) > after_lead_in(sentence, next)
 }
 
 // Takes in an exception that comes after a title, as in "Schedule 2 – Data (other than…)".
