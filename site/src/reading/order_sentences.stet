@@ -5,6 +5,7 @@ import ./groups
 import ./labels { Here }
 import ./limiting
 import ./list_ends { Role }
+import ./names
 import ./numbers
 import ./order_conflicts
 import ./passages { Item, OrderReading, Passage }
@@ -22,11 +23,7 @@ pub fn side_at(here: Here, sentence: Sentence, from: Int, role: Role) -> Side? {
 }
 
 pub fn read(here: Here, sentence: Sentence) -> List<Passage> {
-  if not sentence.tokens.any(
-    it => it.text == "part" or numbers.schedule_word(it.text) is not none
-  ) {
-    return []
-  }
+  if not may_name_both(sentence) { return [] }
 
   var found = List<Passage>(), at = 0
   while at < sentence.tokens.size {
@@ -44,6 +41,23 @@ pub fn read(here: Here, sentence: Sentence) -> List<Passage> {
   }
 
   found
+}
+
+// Most sentences needn't be read, since they lack a word for the body or for a schedule.
+fn may_name_both(sentence: Sentence) -> Bool {
+  if not sentence.tokens.any(
+    it => it.text == "part" or numbers.schedule_word(it.text) is not none
+  ) {
+    return false
+  }
+
+  for at, token in sentence.tokens {
+    if token.text is "clauses" | "body" or names.after_contract(sentence, at) is not none {
+      return true
+    }
+  }
+
+  false
 }
 
 // Reads "the clauses take precedence over the Schedules", or "…are subject to…".
