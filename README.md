@@ -27,11 +27,13 @@ If another tab changed a correction's sentence, or the page now reads more or fe
 4. An order of precedence never changes a verdict that the links give, and never hides or adds a conflict or a circle among them.
 5. A tier of an order includes the subclauses of what it names, unless they're excepted or more closely named. A clause that it merely mentions gains nothing.
 6. Compare, the margin and Review agree about every two clauses.
+7. A link never gives way for a clause that it names, so a circle made only of such links is still listed.
+8. General wording ranks any two clauses that the links, as they're written, don't put in a circle together.
 
 Where the brief is silent, these were decided:
 - Words in a clause speak for its subclauses too, and for the whole of the clause even if they qualify only one sentence.
 - Priority carries along a chain. So a clause that one reference excepts may still be ranked by way of another, and Compare then shows both the chain and the exception.
-- The page never breaks a tie. A specific override against a blanket one is a circle, and so are two clauses that are each "subject to this Agreement".
+- General wording gives way rather than make a circle, as the next section says.
 - Two claims to override everything don't conflict if one excepts the other, as "but subject to clause 4" does. Otherwise they do, even if one clause is part of the other, and the outer one's claim then doesn't speak for the inner.
 - A priority that names clauses but ranks no two, such as "subject to clause 5" or "clause 5 is subject to this clause" in clause 5, is listed with the references to nothing.
 - "Nothing in this Agreement" overrides everything if its own verb is one such as "limit" or "exclude", however many words lead up to that. With any other verb, as in "transfers any rights, excluding the licence", it ranks nothing.
@@ -49,6 +51,20 @@ Where the brief is silent, these were decided:
 - A list stops short of a clause that begins a new statement, as in "subject to clause 2.1 and clause 2.2 applies to refunds". A last "clause" that has only a comma before it, and more words after it, is taken to begin one too.
 - A list may also follow a colon, have semicolons, or be lettered, on one line or several. Each item that begins with a clause's number takes the force of the words that open the list, for the clause that they speak for, and is quoted with them. Other items only mention, and one such as "the cap in clause 2.1" is a reading to check. But "any other provision" in a list after "notwithstanding" still overrides everything.
 - Any clause in a list may have its own bracketed exception, in which "thereof" means that clause. What's excepted is left out of the whole reference, even if another part of the list names it. A list ends at brackets that say more than that about a clause, such as "(except as provided in clause 2.3)", or at words such as "and, for fraud,". It's then a reading to check if it seems to go on.
+
+## General wording
+*General wording* is a link that refers to every other clause, with or without exceptions. It may yield or override, and may have been found, corrected or added.
+
+**It gives way rather than make a circle.** It doesn't rank two clauses that the links, taken as they're written, put in a circle together. It still ranks all the others. Chains are made from what's left, and a pair that they leave unranked falls to any order of precedence. So nothing ranks two clauses that are each "subject to this Agreement", and "notwithstanding clause 2.1" prevails over a 2.1 that applies "notwithstanding any other provision".
+
+**It never gives way for a clause that it also names,** as "subject to clause 2.1 and the other terms of this Agreement" does, or for that clause's subclauses.
+
+If it gave way between the two clauses in Compare, Compare quotes it and says so. The margin, Follow, Review and the memo go by the ranking that's left. Giving way isn't a thing to settle or a reading to check.
+
+These were decided:
+- Two claims to override everything don't give way to each other, since rule 3 comes first. They still conflict, and so do the subclauses that they speak for. Each gives way for any other clause in their circle.
+- "Any other provision, including clause 2.1" and "this Agreement, and in particular clause 2.1" name that clause. A clause that's mentioned elsewhere in the sentence isn't named.
+- The form for general wording that names clauses shows them, and keeps them unless you take them out. Any other reading that you make general lets go of its clauses.
 
 ## Orders of precedence
 **What an order is.** It's a list that's introduced as an order of precedence or priority, on one line or several. Each item is a tier, highest first unless the order is called "ascending". A sentence is an order of two tiers if it ranks "the clauses" or "the body" against any schedules, or "this Agreement" against "the Schedules". Any other sentence is read for its links, in which "the Schedules" after words of priority names them all.
