@@ -14,9 +14,17 @@ pub data Reading {
 
 pub Reading is Json
 
-// A blanket names no clauses of its own, whatever was chosen before it was made one.
-pub fn Reading.settled(self) -> Reading {
-  if @is_blanket { Reading { ..self, targets: [] } } else { self }
+// Whether it's like "subject to clause 2.1 and the other terms of this Agreement".
+pub fn Reading.is_blanket_with_names(self) -> Bool { @is_blanket and not @targets.is_empty() }
+
+// A reading that's made a blanket lets go of the clauses that were chosen before. One that `was` a
+// blanket with names keeps them, since it never gives way for those.
+pub fn Reading.settled(self, was: Reading) -> Reading {
+  if @is_blanket and not was.is_blanket_with_names() {
+    Reading { ..self, targets: [] }
+  } else {
+    self
+  }
 }
 
 // What stops a reading from being saved. A mention may name nothing, if it's of another document.

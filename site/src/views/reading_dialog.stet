@@ -15,7 +15,7 @@ pub view ReadingDialog(case: Case) {
   var reading = copy case.reading
   var sentence = 0
   live anchor = case.anchors[@sentence]
-  live settled = @reading.settled()
+  live settled = @reading.settled(case.reading)
   live problem = @settled.problem()
 
   fn save() {
@@ -41,7 +41,7 @@ pub view ReadingDialog(case: Case) {
     } else {
       <SentenceChoice anchors={case.anchors} chosen={edit @sentence}/>
     }
-    <ReadingFields reading={edit @reading}/>
+    <ReadingFields reading={edit @reading} keeps_names={case.reading.is_blanket_with_names()}/>
     <p class="preview {force_class(@reading.force)}" role="status">
       if @problem is some(words) { {words} } else { "{contract.summary(@settled)}." }
     </p>
@@ -71,7 +71,7 @@ pub view SentenceChoice(anchors: [Anchor], edit chosen: Int) {
   </fieldset>
 }
 
-view ReadingFields(edit reading: Reading) {
+view ReadingFields(edit reading: Reading, keeps_names: Bool) {
   <div class="fields">
     <Clauses label="Clause" labels={edit @reading.subjects}/>
     <span>"Effect"</span>
@@ -86,7 +86,7 @@ view ReadingFields(edit reading: Reading) {
         </button>
       }
     </div>
-    if not @reading.is_blanket {
+    if keeps_names or not @reading.is_blanket {
       <Clauses label="These clauses" labels={edit @reading.targets}/>
     }
     <label class="blanket">

@@ -129,6 +129,21 @@ test "a reading that's made a blanket lets go of the clause that it named" {
   expect compare(tab, "1", "2") == "2 prevails over 1"
 }
 
+test "a blanket that names a clause keeps it when it's saved, until it's taken out" {
+  words = "Subject to clause 1 and the other terms of this Agreement"
+  tab = open_with("1. Pay now.\n2. {words}, wait.")
+  open_words(tab, words)
+  tab.click("Save reading")
+  expect compare(tab, "1", "2") == "1 prevails over 2"
+  expect tab.texts(css(".ladder .badge")) == ["Confirmed"]
+
+  open_words(tab, words)
+  expect tab.texts(css("dialog .chip")) == ["2 ×", "1 ×"] and tab.is_checked("Every other clause")
+  tab.click(css("dialog .chip-remove[aria-label$='1']"))
+  tab.click("Save reading")
+  expect tab.texts(css(".ladder .badge")) == ["Corrected"]
+}
+
 test "a correction whose words have gone is shown, until it's dismissed" {
   tab = open_with("1. Pay.\n2. Despite clause 1, go.")
   tab.click("Correct 2 overrides 1")
