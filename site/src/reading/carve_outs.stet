@@ -1,10 +1,11 @@
-// Finds the exceptions that one reference makes to another in the same sentence. A list's items
-// count as part of the sentence that opens it.
+// Finds the exceptions and examples that one reference gives another in the same sentence. A list's
+// items count as part of the sentence that opens it.
 import ../rules/priority { opposite }
 import ./citations
 import ./exceptions
+import ./general_words
 import ./labels
-import ./outline { Outline }
+import ./outline { Extent, Outline }
 import ./references { Reference }
 import ./sentences
 
@@ -19,6 +20,7 @@ pub fn applied(outline: Outline, found: [Reference]) -> List<Reference> {
     for start in starts_of(reference) {
       for other in by_sentence.get(start) else continue {
         carve(outline, edit narrowed, found[other])
+        name_examples(outline, edit narrowed, found[other])
       }
     }
 
@@ -63,6 +65,24 @@ fn carve(outline: Outline, edit reference: Reference, other: Reference) {
       reference.doubt = reference.doubt else :exception
     }
   }
+}
+
+// "Any other provision, including clause 4" names clause 4, and so never gives way for it. The
+// mention is still a link, and is the one that's listed if its number is missing.
+fn name_examples(outline: Outline, edit reference: Reference, other: Reference) {
+  if not reference.reading.is_blanket or other.reading.force != :mentions { return }
+  if other.sentence != reference.sentence or other.phrase.from <= reference.phrase.to { return }
+
+  between = sentences.split(outline.text, Extent { from: reference.phrase.to, to: other.phrase.from })
+  if not general_words.lead_to_example(between.flat_map(it => it.tokens.map(token => token.text))) {
+    return
+  }
+
+  named = other.reading.targets.filter(label => {
+    outline.has(label) and not reference.reading.subjects.any(own => outline.is_in(label, own))
+  })
+
+  reference.reading.targets = citations.merged(reference.reading.targets, named)
 }
 
 fn overlaps(outline: Outline, reference: Reference, label: Str) -> Bool {
