@@ -15,15 +15,15 @@ pub fn applied(outline: Outline, found: [Reference]) -> List<Reference> {
     for start in starts_of(reference) { by_sentence.get_or_insert(start, []).push(index) }
   }
 
-  found.map(reference => {
-    var narrowed = copy reference
-    for start in starts_of(reference) {
+  List.filled_by(found.size, index => {
+    var narrowed = copy found[index]
+    for start in starts_of(found[index]) {
       for other in by_sentence.get(start) else continue {
         carve(outline, edit narrowed, found[other])
-        name_examples(outline, edit narrowed, found[other])
       }
     }
 
+    if found.get(index + 1) is some(next) { name_examples(outline, edit narrowed, next) }
     narrowed
   })
 }
@@ -73,7 +73,8 @@ fn name_examples(outline: Outline, edit reference: Reference, other: Reference) 
   if not reference.reading.is_blanket or other.reading.force != :mentions { return }
   if other.sentence != reference.sentence or other.phrase.from <= reference.phrase.to { return }
 
-  between = sentences.split(outline.text, Extent { from: reference.phrase.to, to: other.phrase.from })
+  between =
+    sentences.split(outline.text, Extent { from: reference.phrase.to, to: other.phrase.from })
   if not general_words.lead_to_example(between.flat_map(it => it.tokens.map(token => token.text))) {
     return
   }
