@@ -7,6 +7,7 @@ import ../reading/references { Reading }
 import ../rules/chains { Ranking }
 import ../rules/conflicts
 import ../rules/fallback
+import ../rules/giving_way
 import ../rules/priority { Span, Wording }
 import ../rules/standings { Standing }
 import ../rules/tiers { Tiering }
@@ -109,7 +110,7 @@ pub fn Contract.new(draft: Draft) -> Contract {
   passages = orders.read(outline)
   all = links.all(outline, draft, reader.read(outline, passages))
   wordings = conflicts.with_rival_parts(all.map(link => wording_of(outline, spans, link)))
-  ranking = Ranking { clause_count: outline.clauses.size, wordings }
+  ranking = giving_way.applied(Ranking { clause_count: outline.clauses.size, wordings })
   stranded = draft.corrections.filter(it => all.all(link => link.anchor != it.anchor))
   all_orders = precedence.all(outline, draft, passages)
   tierings = all_orders.map(order => precedence.tiering_of(outline.clauses, spans, order.reading))

@@ -29,7 +29,8 @@ pub table Frame   | words: Str                                         | force: 
 
 pub type Runs = List<Run> where it.size <= 3
 
-// With no targets, it's a blanket.
+// With no targets, it's a blanket. One that `adds_the_rest` is a blanket that names its targets
+// too.
 pub data Said {
   own: Label,
   frame: Frame,
@@ -37,12 +38,18 @@ pub data Said {
   targets: Runs,
   exceptions: Runs,
   names_absent: Bool,
+  adds_the_rest: Bool,
   style: Style,
+}
+
+fn Said.is_blanket(self) -> Bool {
+  @targets.is_empty() or (@adds_the_rest and @frame.takes_blanket)
 }
 
 fn Said.sentence(self) -> Text {
   members = @targets.map(run => @style.run(run)) + if @names_absent { ["{absent}"] } else { [] }
   var list = if @targets.is_empty() { "Any other provision" } else { @style.list(members) }
+  if @is_blanket() and not @targets.is_empty() { list += " and the other terms of this Agreement" }
   if not @exceptions.is_empty() {
     list += " (other than {@style.list(@exceptions.map(run => @style.run(run)))})"
   }
@@ -65,7 +72,7 @@ fn Said.meaning(self) -> Reading? {
     subjects,
     force: @frame.force,
     targets: named_by(@targets) + if is_absent { ["{absent}"] } else { [] },
-    is_blanket: @targets.is_empty(),
+    is_blanket: @is_blanket(),
     exceptions: named_by(@exceptions),
   }
 }
@@ -79,7 +86,13 @@ fn named_by(runs: [Run]) -> List<Text> {
 }
 
 // What the lawyer chooses in the form, in which none is a number that no clause has.
-pub data Chosen { subjects: Subjects, force: Force, targets: Names, exceptions: Names }
+pub data Chosen {
+  subjects: Subjects,
+  force: Force,
+  targets: Names,
+  adds_the_rest: Bool,
+  exceptions: Names,
+}
 
 pub type Subjects = List<Label> where 1 <= it.size <= 2
 pub type Names = List<Label?> where it.size <= 2
@@ -89,7 +102,7 @@ fn Chosen.reading(self) -> Reading {
     subjects: @subjects.map(clause => labels[clause]),
     force: @force,
     targets: spelled(@targets),
-    is_blanket: @targets.is_empty(),
+    is_blanket: @targets.is_empty() or @adds_the_rest,
     exceptions: spelled(@exceptions),
   }
 }

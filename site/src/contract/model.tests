@@ -55,12 +55,43 @@ fn ranks(reading: Reading, all: [Reading], upper: Int, lower: Int) -> Bool {
   reading.force != :mentions and is_own(reading, all, own) and is_other(reading, all, other)
 }
 
-// The pairs that each link ranks, and the fewest steps from each clause down to each other.
-data Model { readings: List<Reading>, pairs: List<List<(Int, Int)>>, steps: List<List<Int>> }
+type Pairs = List<(Int, Int)>
+
+const every_pair: Pairs = List.filled_by(count * count, index => (index / count, index % count))
+
+// The pairs that each link ranks as it's written, those that it still ranks, and the fewest steps
+// from each clause down to each other.
+data Model {
+  readings: List<Reading>,
+  written: List<Pairs>,
+  pairs: List<Pairs>,
+  steps: List<List<Int>>,
+}
 
 fn Model.new(readings: [Reading]) -> Model {
-  every_pair = List.filled_by(count * count, index => (index / count, index % count))
-  pairs = readings.map(reading => every_pair.filter(((a, b)) => ranks(reading, readings, a, b)))
+  written = readings.map(reading => every_pair.filter(((a, b)) => ranks(reading, readings, a, b)))
+  before = Model { readings, written, pairs: written, steps: fewest_steps(written) }
+  pairs = List.filled_by(readings.size, link => {
+    written[link].filter(((a, b)) => not before.gives_way(link, a, b))
+  })
+
+  Model { readings, written, pairs, steps: fewest_steps(pairs) }
+}
+
+fn Model.gives_way(self, link: Int, upper: Int, lower: Int) -> Bool {
+  reading = @readings[link]
+  other = if reading.force == :overrides { lower } else { upper }
+  is_conflict = List.filled_by(@readings.size, it => it).any(rival => {
+    @written[rival].has((lower, upper)) and @are_rivals(link, rival)
+  })
+
+  reading.is_blanket
+    and @is_above(lower, upper)
+    and not is_named(other, reading.targets)
+    and not is_conflict
+}
+
+fn fewest_steps(pairs: [Pairs]) -> List<List<Int>> {
   var steps = List.filled(count, List.filled(count, far))
   for ranked in pairs {
     for (a, b) in ranked { steps[a][b] = 1 }
@@ -72,7 +103,7 @@ fn Model.new(readings: [Reading]) -> Model {
     }
   }
 
-  Model { readings, pairs, steps }
+  steps
 }
 
 fn Model.is_above(self, upper: Int, lower: Int) -> Bool { @steps[upper][lower] < far }

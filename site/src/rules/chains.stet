@@ -2,19 +2,47 @@
 import ./priority { Wording }
 import ./routing { Routes }
 
-// All the wording of a contract that has `clause_count` clauses.
-pub data Ranking { clause_count: Size, wordings: List<Wording> }
+// All the wording of a contract that has `clause_count` clauses. With no knots, it ranks them just
+// as it's written.
+pub data Ranking {
+  clause_count: Size,
+  wordings: List<Wording>,
+  // General wording gives way between any two clauses of a knot.
+  knots: List<Knot> = [],
+  // For each wording that claims to override everything, those that claim the same against it.
+  rivals: List<List<Int>> = [],
+}
+
+// Clauses that the wording, as it's written, puts in a circle together.
+pub data Knot { members: List<Bool> }
+
+pub fn Knot.has(self, clause: Int) -> Bool { @members.get(clause) == true }
 
 // The wording at this position puts one clause directly above another.
 pub data Step { wording: Int, upper: Int, lower: Int }
 
 pub type Chain = List<Step>
 
+// Whether a step that the wording takes as it's written is left out.
+pub fn Ranking.gives_way(self, step: Step) -> Bool {
+  @knots.any(knot => knot.has(step.upper) and knot.has(step.lower))
+    and @wordings.get(step.wording) is some(wording)
+    and (wording.sweeps_in(step.upper) or wording.sweeps_in(step.lower))
+    and not @is_answered(step)
+}
+
+// Two claims to override everything stay a conflict, so neither gives way to the other.
+fn Ranking.is_answered(self, step: Step) -> Bool {
+  @rivals.get(step.wording) is some(rivals)
+    and rivals.any(rival => @wordings.get(rival) is some(it) and it.ranks(step.lower, step.upper))
+}
+
 pub spec fn Ranking.supports(self, step: Step) -> Bool {
   0 <= step.upper < @clause_count
     and 0 <= step.lower < @clause_count
     and 0 <= step.wording < @wordings.size
     and @wordings[step.wording].ranks(step.upper, step.lower)
+    and not @gives_way(step)
 }
 
 // Whether the steps lead down from one clause to another, each by the contract's own wording.
@@ -48,8 +76,8 @@ pub spec fn Ranking.all_lead(self, chains: [Chain?], starts: [Int]) -> Bool {
   }
 }
 
-// A breadth-first search. A wording puts the same clauses below, whichever clause it's reached
-// from, so each is used only once.
+// A breadth-first search. A wording is used up once all the clauses that it puts below have chains.
+// Unless it gives way, that takes just one use.
 type Search { chains: List<Chain?>, queue: List<Int>, is_used: List<Bool> }
 
 spec fn Search.is_sound(self, ranking: Ranking, starts: [Int]) -> Bool {
@@ -86,11 +114,11 @@ pub fn Ranking.descend(self, starts: [Int], edit routes: Routes) -> List<Chain?>
 
   var done = 0
   while done < search.queue.size {
-    // All the wording that leads on from a visited clause has been used, so once every clause in
-    // the queue has been visited, no step leads anywhere new.
+    // Each step from a visited clause has been taken, so once every clause in the queue has been
+    // visited, no step leads anywhere new.
     invariant every earlier in 0..done {
-      every index, wording in @wordings {
-        if wording.puts_above(search.queue[earlier]) { search.is_used[index] }
+      every step: Step {
+        if @supports(step) and step.upper == search.queue[earlier] { search.queue.has(step.lower) }
       }
     }
 
@@ -104,14 +132,16 @@ pub fn Ranking.descend(self, starts: [Int], edit routes: Routes) -> List<Chain?>
 fn Search.visit(edit self, ranking: Ranking, starts: [Int], upper: Int, edit routes: Routes) {
   proved require @is_sound(ranking, starts) and @queue.has(upper) and routes.are_of(ranking)
   claim @is_sound(ranking, starts) and (old @queue).is_prefix_of(@queue) and routes.are_of(ranking)
-  claim every index, wording in ranking.wordings {
-    @is_used[index] == (old @is_used[index] or wording.puts_above(upper))
+  claim every step: Step {
+    if ranking.supports(step) and step.upper == upper { @queue.has(step.lower) }
   }
 
   leading = routes.wordings_from(ranking, upper)
   for done, index in leading {
-    invariant every other in 0..@is_used.size {
-      @is_used[other] == (old @is_used[other] or leading[..done].has(other))
+    invariant every step: Step {
+      if ranking.supports(step) and step.upper == upper and leading[..done].has(step.wording) {
+        @queue.has(step.lower)
+      }
     }
 
     if not @is_used[index] {
@@ -132,19 +162,27 @@ fn Search.follow(
   proved require 0 <= wording < @is_used.size and ranking.wordings[wording].puts_above(upper)
   proved require routing.are_below(ranking, wording, lowers)
   claim @is_sound(ranking, starts) and (old @queue).is_prefix_of(@queue)
-  claim @is_used == (old @is_used).with_item_at(wording, true)
+  claim every lower in lowers {
+    ranking.gives_way(Step { wording, upper, lower }) or @queue.has(lower)
+  }
 
   so_far = copy (@chains[upper] else panic("a clause is queued with its chain"))
+  var is_used_up = true
   for lower in lowers {
     invariant @is_sound(ranking, starts) and (old @queue).is_prefix_of(@queue)
 
-    if @chains[lower] is none {
-      @chains[lower] = so_far + [Step { wording, upper, lower }]
+    if @chains[lower] is not none { continue }
+
+    step = Step { wording, upper, lower }
+    if ranking.gives_way(step) {
+      is_used_up = false
+    } else {
+      @chains[lower] = so_far + [step]
       @queue.push(lower)
     }
   }
 
-  @is_used[wording] = true
+  @is_used[wording] = is_used_up
 }
 
 // A search that's closed has missed nothing that a chain leads to.

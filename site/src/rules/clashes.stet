@@ -160,9 +160,17 @@ fn departure_of(ranking: Ranking, orders: [Tiering], wording: Int) -> Departure?
   (uppers, lowers) = sides_of(ranking.wordings[wording], ranking.clause_count)
   for order, tiering in orders {
     // If any of the lower clauses is in a higher tier than an upper one, the highest of them is.
-    lower = highest(tiering, lowers) else continue
-    upper = uppers.first_where(it => tiering.ranks(lower, it)) else continue
-    return Departure { step: Step { wording, upper, lower }, order }
+    top = highest(tiering, lowers) else continue
+    for upper in uppers {
+      if not tiering.ranks(top, upper) { continue }
+
+      // The wording may have given way for that one, and not for another.
+      lower = ([top] + lowers).first_where(it => {
+        tiering.ranks(it, upper) and not ranking.gives_way(Step { wording, upper, lower: it })
+      }) else continue
+
+      return Departure { step: Step { wording, upper, lower }, order }
+    }
   }
 
   none

@@ -131,7 +131,8 @@ pub proof fn closes_circle(ranking: Ranking, down: Chain, up: Chain, top: Int, e
 // This is the language's limit on a list, which is far more than any browser has room for.
 pub spec fn fit_in_a_list(one: Chain, other: Chain) -> Bool { one.size + other.size <= 1 << 48 }
 
-// Returns a shortest circle that ends with this wording.
+// Returns a shortest circle that ends with this wording, between clauses that it names. Where it
+// only sweeps a clause in, it gives way rather than make one.
 fn circle_through(ranking: Ranking, index: Int, edit routes: Routes) -> Chain? {
   proved require 0 <= index < ranking.wordings.size and routes.are_of(ranking)
   claim routes.are_of(ranking)
@@ -141,7 +142,7 @@ fn circle_through(ranking: Ranking, index: Int, edit routes: Routes) -> Chain? {
   wording = ranking.wordings[index]
   if wording.force == :mentions { return none }
 
-  starts = routes.clauses_below(ranking, index)
+  starts = routes.clauses_below(ranking, index).filter(lower => not wording.sweeps_in(lower))
   chains = ranking.descend(starts, edit routes)
   var shortest: Chain? = none
   for upper, found in chains {
@@ -150,7 +151,7 @@ fn circle_through(ranking: Ranking, index: Int, edit routes: Routes) -> Chain? {
     }
 
     chain = found else continue
-    if not wording.puts_above(upper) { continue }
+    if not wording.puts_above(upper) or wording.sweeps_in(upper) { continue }
     if shortest is some(circle) and circle.size <= chain.size + 1 { continue }
     shortest = chain + [Step { wording: index, upper, lower: chain[0].upper }]
   }

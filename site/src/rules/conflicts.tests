@@ -1,4 +1,5 @@
 import ./chains { flat }
+import ./giving_way
 
 fn blanket(own: Span, exceptions: List<Span> = []) -> Wording {
   Wording { subjects: [own], force: :overrides, is_blanket: true, exceptions }
@@ -38,10 +39,12 @@ test "a clause is a rival of its own subclause, unless one excepts the other" {
   expect are_rivals(wordings[0], wordings[1]) == (not of_whole and not of_part)
 }
 
-test "a clause that overrides a blanket makes a circle with it" {
+test "a clause that overrides a blanket makes a circle with it only if the blanket names it" {
   specific = Wording { subjects: [second], force: :overrides, targets: [first] }
-  ranking = Ranking { clause_count: 4, wordings: [blanket(first), specific] }
-  expect wordings_in(circles(ranking)) == [[1, 0]]
+  is_named = each(false, true)
+  general = Wording { ..blanket(first), targets: if is_named { [second] } else { [] } }
+  ranking = giving_way.applied(Ranking { clause_count: 4, wordings: [general, specific] })
+  expect wordings_in(circles(ranking)) == if is_named { [[1, 0]] } else { [] }
 }
 
 test "a circle is listed once, and a second one through the same clause is listed too" {

@@ -71,6 +71,11 @@ pub fn Wording.refers_to(self, clause: Int) -> Bool {
     and not @speaks_for(clause)
 }
 
+// Whether it refers to the clause only in general words, and doesn't name it or one that it's in.
+pub fn Wording.sweeps_in(self, clause: Int) -> Bool {
+  @is_blanket and not covers(@targets, clause) and @refers_to(clause)
+}
+
 // A target may be out of reach, as 3 is in "clauses 2 to 4 (other than clause 3)".
 pub fn Wording.reached_targets(self) -> List<Span> {
   @targets.filter(target => @refers_to(target.clause))
