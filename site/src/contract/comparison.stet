@@ -1,6 +1,7 @@
 // What a lawyer needs to know about two clauses, besides the verdict on them.
 import ../rules/chains { Step }
 import ../rules/fallback { ranks_against }
+import ../rules/giving_way
 import ../rules/priority { Span, Wording }
 import ../rules/standings { Standing }
 import ./contract { Contract }
@@ -150,6 +151,16 @@ fn is_implied(spans: [Span], verdict: Standing, found: [Difference], pair: Diffe
         and it.covers(spans, closer.first, closer.second)
     })
   })
+}
+
+// The general wording that gave way between two clauses.
+pub fn given_way(contract: Contract, first: Int, second: Int) -> List<Int> {
+  var links = List<Int>()
+  for link in 0..contract.links.size {
+    if giving_way.gave_way(contract.ranking, link, first, second) { links.push(link) }
+  }
+
+  links
 }
 
 // The links by which one of two clauses mentions the other or excepts it. They rank neither, though

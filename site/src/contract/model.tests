@@ -173,6 +173,10 @@ fn check_verdicts(read: Contract, model: Model) {
 
       expect (down.size, up.size) == (model.steps[a][b] % far, model.steps[b][a] % far)
       expect (down + up).all(step => model.pairs[step.wording].has((step.upper, step.lower)))
+      expect comparison.given_way(read, a, b)
+        == List.filled_by(model.pairs.size, link => link).filter(link => {
+          [(a, b), (b, a)].any(it => model.written[link].has(it) and not model.pairs[link].has(it))
+        })
     }
   }
 }

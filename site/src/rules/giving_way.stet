@@ -1,5 +1,5 @@
 // Has general wording, such as "subject to this Agreement", give way rather than make a circle.
-import ./chains { Knot, Ranking }
+import ./chains { Knot, Ranking, Step }
 import ./conflicts { claims_everything, rivals_of }
 import ./routing { Routes }
 import ./standings
@@ -12,6 +12,13 @@ pub fn applied(written: Ranking) -> Ranking {
   })
 
   Ranking { ..written, knots, rivals }
+}
+
+// Whether the wording would have ranked these two clauses, either way round, but gave way.
+pub fn gave_way(ranking: Ranking, wording: Int, one: Int, other: Int) -> Bool {
+  [(one, other), (other, one)].any(((upper, lower)) => {
+    ranking.gives_way(Step { wording, upper, lower }) and ranking.wordings[wording].ranks(upper, lower)
+  })
 }
 
 // Finds each knot that general wording takes part in. That takes one search for each wording, and

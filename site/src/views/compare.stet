@@ -66,6 +66,7 @@ view Outcome(first: Int, second: Int) {
       }
     </Verdict>
   }
+  <GivenWay first={first} second={second}/>
   <Differences first={first} second={second}/>
   <Asides first={first} second={second}/>
   <section class="group">
@@ -120,6 +121,22 @@ view Prevails(upper: Int, lower: Int, chain: Chain, against: [Int]) {
 
 view Verdict(tone: Literal, title: Str, children: view()) {
   <div class="verdict {tone}" role="status"><h2>{title}</h2><p>children()</p></div>
+}
+
+view GivenWay(first: Int, second: Int) {
+  links = comparison.given_way(desk.contract, first, second)
+  (one, other) = (desk.contract.label(first), desk.contract.label(second))
+
+  if not links.is_empty() {
+    <section class="group given-way">
+      <h3>"General wording that gave way"</h3>
+      for link in links {
+        <LinkCard link={link}>
+          <p>"This gave way between {one} and {other}, rather than make a circle."</p>
+        </LinkCard>
+      }
+    </section>
+  }
 }
 
 view Differences(first: Int, second: Int) {
