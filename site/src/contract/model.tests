@@ -256,6 +256,11 @@ fn check_follow(read: Contract, model: Model, center: Int) {
 
   drawn = neighbors.of(read, center)
   for link, pairs in model.pairs {
+    // Nothing is drawn for wording that gave way wherever it touched the center.
+    if model.written[link].any(((a, b)) => center == a or center == b) {
+      expect drawn.any(it => it.link == link) == pairs.any(((a, b)) => center == a or center == b)
+    }
+
     for (upper, lower) in pairs {
       if center != upper and center != lower { continue }
       (side, other) = if center == lower { (Side.above, upper) } else { (Side.below, lower) }

@@ -1,4 +1,6 @@
 // The links that touch one clause, seen from that clause.
+import ../rules/chains { Step }
+import ../rules/giving_way { gave_way }
 import ../rules/priority { Force }
 import ./contract { Contract }
 
@@ -9,7 +11,8 @@ pub type End = clause(Int) | everything | missing(label: Text)
 
 pub data Neighbor { side: Side, end: End, link: Int }
 
-// A clause is drawn above or below the center only if the link ranks it so, and a mention never is.
+// A clause is drawn above or below the center only if the link ranks it so and hasn't given way, and a
+// mention never is.
 pub spec fn is_drawn_truly(contract: Contract, center: Int, neighbor: Neighbor) -> Bool {
   if not (0 <= neighbor.link < contract.links.size) { return false }
 
@@ -17,7 +20,9 @@ pub spec fn is_drawn_truly(contract: Contract, center: Int, neighbor: Neighbor) 
   match (neighbor.side, neighbor.end) {
     (:mentioned | :mentioning, _) => wording.force == :mentions
     (:above, :clause(other)) => wording.ranks(other, center)
+      and not contract.ranking.gives_way(Step { wording: neighbor.link, upper: other, lower: center })
     (:below, :clause(other)) => wording.ranks(center, other)
+      and not contract.ranking.gives_way(Step { wording: neighbor.link, upper: center, lower: other })
     (:above, _) => wording.puts_below(center)
     (:below, _) => wording.puts_above(center)
   }
@@ -29,11 +34,13 @@ pub fn of(contract: Contract, center: Int) -> List<Neighbor> {
   var found = List<Neighbor>()
   for link, wording in contract.ranking.wordings {
     if wording.speaks_for(center) {
+      if gave_way_to_all(contract, link, center) { continue }
       side = side_of(wording.force, is_subject: true)
       found.append(ends_of(contract, link).map(end => Neighbor { side, end, link }))
     } else if wording.refers_to(center) {
       side = side_of(wording.force, is_subject: false)
-      found.append(wording.subjects.map(span => Neighbor { side, end: :clause(span.clause), link }))
+      subjects = subjects_against(contract, link, center)
+      found.append(subjects.map(clause => Neighbor { side, end: :clause(clause), link }))
     }
   }
 
@@ -52,7 +59,9 @@ table side_of(force: Force, is_subject: Bool) -> Side {
 
 fn ends_of(contract: Contract, link: Int) -> List<End> {
   claim every end in result {
-    if end is :clause(other) { contract.ranking.wordings[link].refers_to(other) }
+    if end is :clause(other) {
+      contract.ranking.wordings[link].refers_to(other) and not contract.ranking.wordings[link].is_blanket
+    }
   }
 
   wording = contract.ranking.wordings[link]
@@ -62,6 +71,42 @@ fn ends_of(contract: Contract, link: Int) -> List<End> {
     contract.links[link].reading.targets.filter(label => contract.outline.find(label) is none)
   wording.reached_targets().map(span => End.clause(span.clause))
     + missing.map(label => End.missing(label))
+}
+
+// The clauses that a link would have ranked against the center, had it not given way.
+pub fn spared(contract: Contract, link: Int, center: Int) -> List<Int> {
+  contract.spans.map(span => span.clause).filter(it => gave_way(contract.ranking, link, center, it))
+}
+
+fn gave_way_to_all(contract: Contract, link: Int, center: Int) -> Bool {
+  wording = contract.ranking.wordings[link]
+  count = spared(contract, link, center).size
+  count > 0 and count == contract.spans.count(it => {
+    wording.ranks(center, it.clause) or wording.ranks(it.clause, center)
+  })
+}
+
+// A link's subjects. In place of one that gave way to the center, it has any parts that didn't.
+fn subjects_against(contract: Contract, link: Int, center: Int) -> List<Int> {
+  claim every it in result {
+    contract.ranking.wordings[link].speaks_for(it) and not gave_way(contract.ranking, link, center, it)
+  }
+
+  wording = contract.ranking.wordings[link]
+  var found = List<Int>()
+  for subject in wording.subjects {
+    var clause = subject.clause
+    while clause < subject.end {
+      if wording.speaks_for(clause) and not gave_way(contract.ranking, link, center, clause) {
+        found.push(clause)
+        clause = contract.spans[clause].end
+      } else {
+        clause += 1
+      }
+    }
+  }
+
+  found
 }
 
 // Two links may lead to the same clause, which is drawn once.
@@ -91,9 +136,8 @@ pub fn links_within(contract: Contract, center: Int) -> List<Int> {
   span = contract.spans[center]
   var links = List<Int>()
   for link, wording in contract.ranking.wordings {
-    if wording.force == :mentions or wording.speaks_for(center) or wording.refers_to(center) {
-      continue
-    }
+    if wording.force == :mentions or wording.speaks_for(center) { continue }
+    if wording.refers_to(center) and not gave_way_to_all(contract, link, center) { continue }
 
     if (wording.subjects + wording.targets).any(named => span.has(named.clause)) {
       links.push(link)

@@ -18,7 +18,7 @@ pub view Diagram(center: Int, all: [Neighbor], has_order: Bool) {
   }
 
   <div class="diagram">
-    <Tier all={all} side={:above} title="Prevails over it" empty={none_above}/>
+    <Tier center={center} all={all} side={:above} title="Prevails over it" empty={none_above}/>
     <div class="middle">
       <Aside all={all} side={:mentioning} title="Mentioned by"/>
       <div class="node center">
@@ -27,11 +27,11 @@ pub view Diagram(center: Int, all: [Neighbor], has_order: Bool) {
       </div>
       <Aside all={all} side={:mentioned} title="Mentions"/>
     </div>
-    <Tier all={all} side={:below} title="Yields to it" empty={none_below}/>
+    <Tier center={center} all={all} side={:below} title="Yields to it" empty={none_below}/>
   </div>
 }
 
-view Tier(all: [Neighbor], side: Side, title: Str, empty: Str) {
+view Tier(center: Int, all: [Neighbor], side: Side, title: Str, empty: Str) {
   row = neighbors.one_for_each_end(all, side)
   shown = row[..min(row.size, most_in_row)]
 
@@ -44,7 +44,7 @@ view Tier(all: [Neighbor], side: Side, title: Str, empty: Str) {
         if row.size > shown.size { " · {row.size - shown.size} more listed below" }
       </p>
       <div class="nodes">
-        for i, neighbor in shown key i { <Node neighbor={neighbor}/> }
+        for i, neighbor in shown key i { <Node center={center} neighbor={neighbor}/> }
       </div>
       <div class="wires" aria-hidden="true">
         <svg viewBox="0 0 100 100" preserveAspectRatio="none">
@@ -76,10 +76,10 @@ fn tone(neighbor: Neighbor) -> Literal {
   }
 }
 
-view Node(neighbor: Neighbor) {
+view Node(center: Int, neighbor: Neighbor) {
   link = desk.contract.links.get(neighbor.link) else return
   is_target =
-    neighbor.end is not :clause(it) or not link.reading.subjects.has(desk.contract.label(it))
+    neighbor.end is not :clause(it) or not desk.contract.ranking.wordings[neighbor.link].speaks_for(it)
   exceptions = if is_target { link.reading.exceptions } else { [] }
 
   <div class="spoke {tone(neighbor)}">
@@ -100,6 +100,7 @@ view Node(neighbor: Neighbor) {
       if link.origin is :corrected | :added { "your reading" } else { "“{link.reference.cue}”" }
       if link.reading.is_blanket and not is_target { " all" }
       if not exceptions.is_empty() { ", except {listed(exceptions)}" }
+      if not neighbors.spared(desk.contract, neighbor.link, center).is_empty() { ", but partly gave way" }
     </small>
   </div>
 }

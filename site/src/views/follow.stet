@@ -1,4 +1,5 @@
 // The links of the clause at the center, as a drawing and then in the contract's own words.
+import ../contract/contract { listed }
 import ../contract/links { sentences_of }
 import ../contract/neighbors
 import ../correcting
@@ -25,14 +26,20 @@ pub view Follow() {
     }
   </nav>
   <Diagram center={center} all={all} has_order={not orders.is_empty()}/>
-  <Links title="What prevails over {label}" links={neighbors.links_on(all, [:above])}/>
-  <Links title="What yields to {label}" links={neighbors.links_on(all, [:below])}/>
+  <Links
+    center={center}
+    title="What prevails over {label}"
+    links={neighbors.links_on(all, [:above])}
+  />
+  <Links center={center} title="What yields to {label}" links={neighbors.links_on(all, [:below])}/>
   <Orders title="Where {label} comes in the order" orders={orders} clauses={[center]}/>
   <Links
+    center={center}
     title="Priorities of its subclauses"
     links={neighbors.links_within(desk.contract, center)}
   />
   <Links
+    center={center}
     title="Mentions, which rank nothing"
     links={neighbors.links_on(all, [:mentioned, :mentioning])}
   />
@@ -46,12 +53,19 @@ pub view Follow() {
   }
 }
 
-view Links(title: Str, links: [Int]) {
+view Links(center: Int, title: Str, links: [Int]) {
   if not links.is_empty() {
     <section class="group" aria-label={title}>
       <h3>{title}</h3>
       for link in links {
+        spared =
+          neighbors.spared(desk.contract, link, center).map(it => "{desk.contract.label(it)}")
         <LinkCard link={link}>
+          if not spared.is_empty() {
+            <p>
+              "It gave way, and doesn’t rank {desk.contract.label(center)} against {listed(spared)}."
+            </p>
+          }
           if desk.review.contradicts(link) {
             <p class="danger">"Other wording contradicts this. See Review."</p>
           }

@@ -3,11 +3,11 @@ import ../helpers { open_with }
 
 with test_tabs
 
-fn tier(tab: BrowserTab, title: Str) -> List<Text> {
+pub fn tier(tab: BrowserTab, title: Str) -> List<Text> {
   tab.texts(css(`.diagram [aria-label="` + title + `"] :is(.node b, .tag)`))
 }
 
-fn cards(tab: BrowserTab, title: Str) -> List<Text> {
+pub fn cards(tab: BrowserTab, title: Str) -> List<Text> {
   tab.texts(css(`section[aria-label="` + title + `"] strong`))
 }
 

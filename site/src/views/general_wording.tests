@@ -1,7 +1,8 @@
 import test_tabs { BrowserTab, css }
-import ../contract/general_wording { all_subject, overridden_cap, subject, with_order }
+import ../contract/general_wording { all_subject, beginning, overridden_cap, subject, with_order }
 import ../contract/precedence { sweeping }
 import ../helpers { compare, open_review, open_with }
+import ./follow { cards, tier }
 
 with test_tabs
 
@@ -51,4 +52,43 @@ test "a verdict that's left to the order says so" {
   expect compare(tab, "1.1", "Schedule 1 para 1") == "1.1 prevails over Schedule 1 para 1"
   expect tab.has_text(css(".verdict"), "This rests on the order of precedence in 3.1.")
   expect given_way(tab).size == 2 and is_clear(tab)
+}
+
+test "neither Follow nor the margin has wording over a clause that it gave way for" {
+  tab = open_with(overridden_cap)
+  tab.click("Follow 2.2")
+  expect tier(tab, "Prevails over it") == [] and cards(tab, "What prevails over 2.2") == []
+  expect tab.is_visible("No clause prevails over it") and tier(tab, "Yields to it") == ["2.1"]
+  expect tab.count(css(".standing.overrides, .standing.conflict")) == 0
+
+  tab.click("Follow 2.1")
+  expect tier(tab, "Prevails over it") == ["2.2"] and tier(tab, "Yields to it") == ["All"]
+  expect tab.texts(css(".below .spoke small")) == ["“notwithstanding”, but partly gave way"]
+  expect tab.texts(css(".link-card p"))
+    == ["It gave way, and doesn’t rank 2.1 against 2.2, 2.2(a) and 2.2(b)."]
+  expect tab.texts(css(".block:has(.standing.overrides) .clause-number")) == ["2.2", "(a)", "(b)"]
+}
+
+test "Follow draws a subclause that still ranks, in place of its clause that gave way" {
+  tab = open_with(beginning([
+    ("2.2", sweeping),
+    ("3.1", "Notwithstanding clause 2.2 (other than clause 2.2(a)),"),
+  ]))
+  tab.click("Follow 3.1")
+  expect tier(tab, "Prevails over it") == ["2.2(a)"]
+  expect tab.texts(css(".tier:not(.below) .spoke small"))
+    == ["“notwithstanding” all, but partly gave way"]
+}
+
+test "Follow draws nothing for wording that gave way for every clause" {
+  tab = open_with("1. {subject} pay.\n2. {subject} host.")
+  tab.click("Follow 1")
+  expect tier(tab, "Prevails over it") == [] and tier(tab, "Yields to it") == []
+}
+
+test "a subclause's wording that gave way to its clause is still listed with that clause" {
+  tab = open_with("1. Despite clause 1.1, pay.\n1.1 {sweeping} host.\n2. Stop.")
+  tab.click("Follow 1")
+  expect tier(tab, "Prevails over it") == []
+  expect cards(tab, "Priorities of its subclauses") == ["1.1 overrides every other clause"]
 }
