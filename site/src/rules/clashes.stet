@@ -161,11 +161,12 @@ fn departure_of(ranking: Ranking, orders: [Tiering], wording: Int) -> Departure?
   for order, tiering in orders {
     // If any of the lower clauses is in a higher tier than an upper one, the highest of them is.
     top = highest(tiering, lowers) else continue
+    highest_first = [top] + copy lowers
     for upper in uppers {
       if not tiering.ranks(top, upper) { continue }
 
       // The wording may have given way for that one, and not for another.
-      lower = ([top] + lowers).first_where(it => {
+      lower = highest_first.first_where(it => {
         tiering.ranks(it, upper) and not ranking.gives_way(Step { wording, upper, lower: it })
       }) else continue
 

@@ -1,5 +1,5 @@
 // Remembers where each clause and each wording leads, so that many searches work it out only once.
-import ./chains { Ranking }
+import ./chains { Ranking, Step }
 
 pub type Routes {
   from_clause: Map<Int, List<Int>> = Map(),
@@ -14,10 +14,12 @@ pub spec fn Routes.are_of(self, ranking: Ranking) -> Bool {
 }
 
 pub spec fn lead_from(ranking: Ranking, upper: Int, wordings: [Int]) -> Bool {
-  every index: Int {
-    wordings.has(index)
-      == (0 <= index < ranking.wordings.size and ranking.wordings[index].puts_above(upper))
-  }
+  (every index in wordings {
+    0 <= index < ranking.wordings.size and ranking.wordings[index].puts_above(upper)
+  })
+    and every step: Step {
+      if ranking.supports(step) and step.upper == upper { wordings.has(step.wording) }
+    }
 }
 
 pub spec fn are_below(ranking: Ranking, wording: Int, clauses: [Int]) -> Bool {
@@ -33,13 +35,23 @@ pub fn Routes.wordings_from(edit self, ranking: Ranking, upper: Int) -> List<Int
 
   if @from_clause.get(upper) is some(known) { return known }
 
+  is_knotted = ranking.knots.any(knot => knot.has(upper))
   var wordings = List<Int>()
   for index, wording in ranking.wordings {
-    invariant every other: Int {
-      wordings.has(other) == (0 <= other < index and ranking.wordings[other].puts_above(upper))
+    invariant every step: Step {
+      if ranking.supports(step) and step.upper == upper and step.wording < index {
+        wordings.has(step.wording)
+      }
     }
 
-    if wording.puts_above(upper) { wordings.push(index) }
+    if not wording.puts_above(upper) { continue }
+
+    // Wording that gives way for all that's below would be tried in vain by every search.
+    is_idle = is_knotted and @clauses_below(ranking, index).all(lower => {
+      ranking.gives_way(Step { wording: index, upper, lower })
+    })
+
+    if not is_idle { wordings.push(index) }
   }
 
   @from_clause[upper] = wordings
