@@ -155,8 +155,26 @@ fn is_implied(spans: [Span], verdict: Standing, found: [Difference], pair: Diffe
 
 // The general wording that gave way between two clauses.
 pub fn given_way(contract: Contract, first: Int, second: Int) -> List<Int> {
+  claim every link: Int {
+    result.has(link)
+      == (giving_way.is_left_out(contract.ranking, Step {
+        wording: link,
+        upper: first,
+        lower: second,
+      })
+        or giving_way.is_left_out(contract.ranking, Step {
+          wording: link,
+          upper: second,
+          lower: first,
+        }))
+  }
+
   var links = List<Int>()
   for link in 0..contract.links.size {
+    invariant every it: Int {
+      links.has(it) == (0 <= it < link and giving_way.gave_way(contract.ranking, it, first, second))
+    }
+
     if giving_way.gave_way(contract.ranking, link, first, second) { links.push(link) }
   }
 

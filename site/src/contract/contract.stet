@@ -36,6 +36,7 @@ pub type Contract {
   claim every it in @ranking.wordings {
     conflicts.are_rival_parts(it, @ranking.wordings, it.rival_parts)
   }
+  claim giving_way.has_given_way(@ranking) and conflicts.has_no_general_circle(@ranking)
   claim @tierings.size == @orders.size and every index, order in @orders {
     is_tiering_of(@outline.clauses, @spans, order.reading, @tierings[index])
   }

@@ -11,8 +11,8 @@ pub type End = clause(Int) | everything | missing(label: Text)
 
 pub data Neighbor { side: Side, end: End, link: Int }
 
-// A clause is drawn above or below the center only if the link ranks it so and hasn't given way, and a
-// mention never is.
+// A clause is drawn above or below the center only if the link ranks it so and hasn't given way,
+// and a mention never is.
 pub spec fn is_drawn_truly(contract: Contract, center: Int, neighbor: Neighbor) -> Bool {
   if not (0 <= neighbor.link < contract.links.size) { return false }
 
@@ -20,9 +20,17 @@ pub spec fn is_drawn_truly(contract: Contract, center: Int, neighbor: Neighbor) 
   match (neighbor.side, neighbor.end) {
     (:mentioned | :mentioning, _) => wording.force == :mentions
     (:above, :clause(other)) => wording.ranks(other, center)
-      and not contract.ranking.gives_way(Step { wording: neighbor.link, upper: other, lower: center })
+      and not contract.ranking.gives_way(Step {
+        wording: neighbor.link,
+        upper: other,
+        lower: center,
+      })
     (:below, :clause(other)) => wording.ranks(center, other)
-      and not contract.ranking.gives_way(Step { wording: neighbor.link, upper: center, lower: other })
+      and not contract.ranking.gives_way(Step {
+        wording: neighbor.link,
+        upper: center,
+        lower: other,
+      })
     (:above, _) => wording.puts_below(center)
     (:below, _) => wording.puts_above(center)
   }
@@ -60,7 +68,8 @@ table side_of(force: Force, is_subject: Bool) -> Side {
 fn ends_of(contract: Contract, link: Int) -> List<End> {
   claim every end in result {
     if end is :clause(other) {
-      contract.ranking.wordings[link].refers_to(other) and not contract.ranking.wordings[link].is_blanket
+      contract.ranking.wordings[link].refers_to(other)
+        and not contract.ranking.wordings[link].is_blanket
     }
   }
 
@@ -81,15 +90,17 @@ pub fn spared(contract: Contract, link: Int, center: Int) -> List<Int> {
 fn gave_way_to_all(contract: Contract, link: Int, center: Int) -> Bool {
   wording = contract.ranking.wordings[link]
   count = spared(contract, link, center).size
-  count > 0 and count == contract.spans.count(it => {
-    wording.ranks(center, it.clause) or wording.ranks(it.clause, center)
-  })
+  count > 0
+    and count == contract.spans.count(it => {
+      wording.ranks(center, it.clause) or wording.ranks(it.clause, center)
+    })
 }
 
 // A link's subjects. In place of one that gave way to the center, it has any parts that didn't.
 fn subjects_against(contract: Contract, link: Int, center: Int) -> List<Int> {
   claim every it in result {
-    contract.ranking.wordings[link].speaks_for(it) and not gave_way(contract.ranking, link, center, it)
+    contract.ranking.wordings[link].speaks_for(it)
+      and not gave_way(contract.ranking, link, center, it)
   }
 
   wording = contract.ranking.wordings[link]

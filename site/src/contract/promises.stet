@@ -3,6 +3,8 @@
 import ../reading/outline { Outline }
 import ../rules/chains { Chain, Step }
 import ../rules/conflicts
+import ../rules/giving_way { as_written }
+import ./comparison
 import ./contract { Contract, is_subject }
 import ./review { Review, Rival }
 
@@ -50,8 +52,9 @@ spec fn is_spoken_for(contract: Contract, link: Int, subject: Int, own: Int) -> 
     }
 }
 
-// A reading ranks every clause that it names, and each subclause that it doesn't except, against
-// every clause that it speaks for.
+// As it's written, a reading ranks every clause that it refers to, and each subclause that it
+// doesn't except, against every clause that it speaks for. `keeps_what_it_names` and
+// `keeps_the_rest` say which of those steps are kept.
 pub proof fn ranks_all_it_names(contract: Contract, link: Int, subject: Int, own: Int, other: Int) {
   require is_spoken_for(contract, link, subject, own) and 0 <= other < contract.outline.clauses.size
   require contract.links[link].reading.is_blanket
@@ -59,14 +62,85 @@ pub proof fn ranks_all_it_names(contract: Contract, link: Int, subject: Int, own
   require not is_under(contract.outline, contract.links[link].reading.exceptions, other)
   require not is_under(contract.outline, contract.links[link].reading.subjects, other)
   claim match contract.links[link].reading.force {
-    :overrides => contract.ranking.supports(Step { wording: link, upper: own, lower: other })
-    :yields => contract.ranking.supports(Step { wording: link, upper: other, lower: own })
+    :overrides =>
+      as_written(contract.ranking).supports(Step { wording: link, upper: own, lower: other })
+    :yields =>
+      as_written(contract.ranking).supports(Step { wording: link, upper: other, lower: own })
     :mentions => true
   }
 
   prove every part in contract.ranking.wordings[link].rival_parts {
     contract.spans.get(part.clause) == part and is_rival_part(contract, link, part.clause)
   }
+
+  // Taking the two sides apart keeps the search short.
+  prove contract.ranking.wordings[link].speaks_for(own)
+    and contract.ranking.wordings[link].refers_to(other)
+}
+
+// The step's link refers to every other clause, and doesn't name the one that it reaches here, or a
+// clause that that's part of.
+spec fn is_general(contract: Contract, step: Step) -> Bool {
+  contract.links.get(step.wording) is some(link)
+    and link.reading.is_blanket
+    and not is_under(
+      contract.outline,
+      link.reading.targets,
+      if link.reading.force == :overrides { step.lower } else { step.upper },
+    )
+}
+
+// A link never gives way for a clause that it names.
+pub proof fn keeps_what_it_names(contract: Contract, step: Step) {
+  require as_written(contract.ranking).supports(step) and not is_general(contract, step)
+  claim contract.ranking.supports(step)
+}
+
+// Nor between two clauses that weren't in a circle together.
+pub proof fn keeps_the_rest(contract: Contract, step: Step) {
+  require as_written(contract.ranking).supports(step)
+  require not as_written(contract.ranking).outranks(step.lower, step.upper)
+  claim contract.ranking.supports(step)
+}
+
+// Otherwise it does give way, unless the two clauses each claim to override everything.
+pub proof fn gives_way_in_a_circle(contract: Contract, step: Step) {
+  require contract.ranking.supports(step) and is_general(contract, step)
+  require as_written(contract.ranking).outranks(step.lower, step.upper)
+  claim any other in 0..contract.links.size {
+    contract.ranking.wordings[other].ranks(step.lower, step.upper)
+      and every link in [step.wording, other] {
+        contract.links[link].reading.is_blanket and contract.links[link].reading.force == :overrides
+      }
+  }
+}
+
+// Giving way never hides a circle of links that name their clauses.
+pub proof fn lists_named_circles(contract: Contract, circle: Chain) {
+  require conflicts.is_circle(as_written(contract.ranking), circle)
+  require every step in circle { not is_general(contract, step) }
+  claim every step in circle { Review(contract).quotes(step.wording) }
+  claim Review(contract).problem_count() > 0
+
+  prove every step in circle { contract.ranking.supports(step) } by {
+    keeps_what_it_names(contract, step)
+  }
+
+  prove every i, step in circle { conflicts.is_circular(contract.ranking, step.wording) } by {
+    conflicts.closes_circle(contract.ranking, circle, [], circle[0].upper, circle[0].upper, i)
+  }
+}
+
+// Compare says that a link gave way just if it ranks the two as it's written, and no longer does.
+pub proof fn tells_what_gave_way(contract: Contract, first: Int, second: Int, link: Int) {
+  require 0 <= first < contract.spans.size and 0 <= second < contract.spans.size
+  claim comparison.given_way(contract, first, second).has(link)
+    == any step in [
+      Step { wording: link, upper: first, lower: second },
+      Step { wording: link, upper: second, lower: first },
+    ] {
+      as_written(contract.ranking).supports(step) and not contract.ranking.supports(step)
+    }
 }
 
 // No step of any chain rests on a mention, goes against its reading's direction, reaches a clause
@@ -134,9 +208,13 @@ pub proof fn lists_no_false_rivals(contract: Contract, rival: Rival, other: Int)
       (a, b) = (first.clause, second.clause)
       if contract.ranking.wordings[rival.link].ranks(a, b)
           and contract.ranking.wordings[other].ranks(b, a) {
-        contract.ranking.leads([Step { wording: rival.link, upper: a, lower: b }], a, b)
-          and contract.ranking.leads([Step { wording: other, upper: b, lower: a }], b, a)
+        are_in_conflict(contract, a, b)
       }
+    }
+  } by {
+    if contract.ranking.wordings[rival.link].ranks(first.clause, second.clause)
+        and contract.ranking.wordings[other].ranks(second.clause, first.clause) {
+      conflicts.rivals_hold(contract.ranking, rival.link, other, first.clause, second.clause)
     }
   }
 }

@@ -168,8 +168,12 @@ fn Search.follow(
 
   so_far = copy (@chains[upper] else panic("a clause is queued with its chain"))
   var is_used_up = true
-  for lower in lowers {
+  for done, lower in lowers {
     invariant @is_sound(ranking, starts) and (old @queue).is_prefix_of(@queue)
+    invariant every earlier in lowers[..done] {
+      @chains[earlier] is not none
+        or (not is_used_up and ranking.gives_way(Step { wording, upper, lower: earlier }))
+    }
 
     if @chains[lower] is not none { continue }
 
@@ -197,8 +201,23 @@ pub proof fn stays_within(ranking: Ranking, chains: [Chain?], steps: [Step], fro
   }
 }
 
+// Unlike a Chain, this has no limit to its size, so any two can be joined.
+pub spec data Walk { steps: List<Step> }
+
 pub spec fn Ranking.outranks(self, upper: Int, lower: Int) -> Bool {
-  any steps: Chain { @leads(steps, upper, lower) }
+  any walk: Walk { @leads(walk.steps, upper, lower) }
+}
+
+proof fn is_walk(ranking: Ranking, walk: Walk, upper: Int, lower: Int) {
+  require ranking.leads(walk.steps, upper, lower)
+  claim ranking.outranks(upper, lower)
+}
+
+proof fn leads_down(ranking: Ranking, steps: [Step], upper: Int, lower: Int) {
+  about ranking.leads(steps, upper, lower)
+  claim if ranking.leads(steps, upper, lower) { ranking.outranks(upper, lower) }
+
+  if ranking.leads(steps, upper, lower) { is_walk(ranking, Walk { steps }, upper, lower) }
 }
 
 pub fn Ranking.chain(self, upper: Int, lower: Int) -> Chain? {
@@ -208,13 +227,31 @@ pub fn Ranking.chain(self, upper: Int, lower: Int) -> Chain? {
 
   var routes = Routes()
   chains = @descend([upper], edit routes)
-  prove every steps: Chain {
-    if @leads(steps, upper, lower) { chains[lower] is not none }
+  prove every walk: Walk {
+    if @leads(walk.steps, upper, lower) { chains[lower] is not none }
   } by {
-    if @leads(steps, upper, lower) { stays_within(self, chains, steps, upper, lower) }
+    if @leads(walk.steps, upper, lower) { stays_within(self, chains, walk.steps, upper, lower) }
   }
 
   chains[lower]
+}
+
+// Priority carries along a chain.
+pub proof fn carries_on(ranking: Ranking, top: Int, middle: Int, end: Int) {
+  require ranking.outranks(top, middle) and ranking.outranks(middle, end)
+  claim ranking.outranks(top, end)
+
+  prove every first: Walk {
+    every second: Walk {
+      if ranking.leads(first.steps, top, middle) and ranking.leads(second.steps, middle, end) {
+        ranking.outranks(top, end)
+      }
+    }
+  } by {
+    if ranking.leads(first.steps, top, middle) and ranking.leads(second.steps, middle, end) {
+      is_walk(ranking, Walk { steps: first.steps + second.steps }, top, end)
+    }
+  }
 }
 
 pub type Verdict =

@@ -142,6 +142,12 @@ pub fn departures(ranking: Ranking, orders: [Tiering]) -> List<Departure> {
   if orders.is_empty() { return found }
 
   for wording in 0..ranking.wordings.size {
+    invariant every it: Departure {
+      if is_departure(ranking, orders, it) and it.step.wording < wording {
+        any listed in found { listed.step.wording == it.step.wording }
+      }
+    }
+
     if departure_of(ranking, orders, wording) is some(it) { found.push(it) }
   }
 
@@ -159,22 +165,54 @@ fn departure_of(ranking: Ranking, orders: [Tiering], wording: Int) -> Departure?
 
   (uppers, lowers) = sides_of(ranking.wordings[wording], ranking.clause_count)
   for order, tiering in orders {
-    // If any of the lower clauses is in a higher tier than an upper one, the highest of them is.
-    top = highest(tiering, lowers) else continue
-    highest_first = [top] + copy lowers
-    for upper in uppers {
-      if not tiering.ranks(top, upper) { continue }
-
-      // The wording may have given way for that one, and not for another.
-      lower = highest_first.first_where(it => {
-        tiering.ranks(it, upper) and not ranking.gives_way(Step { wording, upper, lower: it })
-      }) else continue
-
-      return Departure { step: Step { wording, upper, lower }, order }
+    if step_against(ranking, wording, tiering, uppers, lowers) is some(step) {
+      return Departure { step, order }
     }
   }
 
   none
+}
+
+// Finds a step of this wording, from one of `uppers` to one of `lowers`, that goes against the
+// order.
+fn step_against(
+  ranking: Ranking,
+  wording: Int,
+  order: Tiering,
+  uppers: [Int],
+  lowers: [Int],
+) -> Step? {
+  claim match result {
+    some(it) => it.wording == wording
+      and uppers.has(it.upper)
+      and lowers.has(it.lower)
+      and goes_against(ranking, order, it)
+    none => every upper in uppers {
+      every lower in lowers {
+        not goes_against(ranking, order, Step { wording, upper, lower })
+      }
+    }
+  }
+
+  // If any of the lower clauses is in a higher tier than an upper one, the highest of them is.
+  top = try highest(order, lowers)
+  for upper in uppers {
+    if not order.ranks(top, upper) { continue }
+    if not ranking.gives_way(Step { wording, upper, lower: top }) {
+      return Step { wording, upper, lower: top }
+    }
+
+    for lower in lowers {
+      step = Step { wording, upper, lower }
+      if goes_against(ranking, order, step) { return step }
+    }
+  }
+
+  none
+}
+
+fn goes_against(ranking: Ranking, order: Tiering, step: Step) -> Bool {
+  order.ranks(step.lower, step.upper) and not ranking.gives_way(step)
 }
 
 fn sides_of(wording: Wording, clause_count: Size) -> (List<Int>, List<Int>) {

@@ -1,5 +1,6 @@
 // Finds the priorities that contradict each other.
-import ./chains { Chain, Ranking, Step, stays_within, top_of }
+import ./chains { Chain, Ranking, Step, Walk, stays_within, top_of }
+import ./giving_way
 import ./priority { Span, Wording }
 import ./routing { Routes }
 
@@ -96,13 +97,26 @@ spec fn claims_over(wording: Wording, own: Span, other: Span) -> Bool {
 pub proof fn rivals_conflict(ranking: Ranking, one: Int, other: Int, first: Span, second: Span) {
   require 0 <= one < ranking.wordings.size and 0 <= other < ranking.wordings.size
   require 0 <= first.clause < ranking.clause_count and 0 <= second.clause < ranking.clause_count
+  require giving_way.has_given_way(ranking)
   require claims_over(ranking.wordings[one], first, second)
   require claims_over(ranking.wordings[other], second, first)
   claim are_rivals(ranking.wordings[one], ranking.wordings[other])
   claim ranking.outranks(first.clause, second.clause)
   claim ranking.outranks(second.clause, first.clause)
 
-  (a, b) = (first.clause, second.clause)
+  rivals_hold(ranking, one, other, first.clause, second.clause)
+}
+
+// Neither of two rivals gives way to the other.
+pub proof fn rivals_hold(ranking: Ranking, one: Int, other: Int, a: Int, b: Int) {
+  require 0 <= one < ranking.wordings.size and 0 <= other < ranking.wordings.size
+  require 0 <= a < ranking.clause_count and 0 <= b < ranking.clause_count
+  require giving_way.has_given_way(ranking)
+  require are_rivals(ranking.wordings[one], ranking.wordings[other])
+  require ranking.wordings[one].ranks(a, b) and ranking.wordings[other].ranks(b, a)
+  claim ranking.outranks(a, b) and ranking.outranks(b, a)
+
+  prove are_rivals(ranking.wordings[other], ranking.wordings[one])
   prove ranking.leads([Step { wording: one, upper: a, lower: b }], a, b)
   prove ranking.leads([Step { wording: other, upper: b, lower: a }], b, a)
 }
@@ -115,6 +129,17 @@ pub spec fn is_circle(ranking: Ranking, steps: [Step]) -> Bool {
 pub spec fn is_circular(ranking: Ranking, wording: Int) -> Bool {
   any step: Step {
     step.wording == wording and ranking.supports(step) and ranking.outranks(step.lower, step.upper)
+  }
+}
+
+// No step of a circle rests on general words alone, unless they have a rival.
+pub spec fn has_no_general_circle(ranking: Ranking) -> Bool {
+  every step: Step {
+    if ranking.supports(step) and ranking.outranks(step.lower, step.upper) {
+      wording = ranking.wordings[step.wording]
+      not (wording.sweeps_in(step.upper) or wording.sweeps_in(step.lower))
+        or any other in ranking.wordings { are_rivals(wording, other) }
+    }
   }
 }
 
@@ -135,6 +160,8 @@ pub spec fn fit_in_a_list(one: Chain, other: Chain) -> Bool { one.size + other.s
 // only sweeps a clause in, it gives way rather than make one.
 fn circle_through(ranking: Ranking, index: Int, edit routes: Routes) -> Chain? {
   proved require 0 <= index < ranking.wordings.size and routes.are_of(ranking)
+  proved require has_no_general_circle(ranking)
+  proved require every other in ranking.wordings { not are_rivals(ranking.wordings[index], other) }
   claim routes.are_of(ranking)
   claim if result is some(circle) { is_circle(ranking, circle) and uses(circle, index) }
   claim if result is none { not is_circular(ranking, index) }
@@ -147,7 +174,9 @@ fn circle_through(ranking: Ranking, index: Int, edit routes: Routes) -> Chain? {
   var shortest: Chain? = none
   for upper, found in chains {
     invariant every earlier in 0..upper {
-      if shortest is none and wording.puts_above(earlier) { chains[earlier] is none }
+      if shortest is none and wording.puts_above(earlier) and not wording.sweeps_in(earlier) {
+        chains[earlier] is none
+      }
     }
 
     chain = found else continue
@@ -157,18 +186,20 @@ fn circle_through(ranking: Ranking, index: Int, edit routes: Routes) -> Chain? {
   }
 
   prove every step: Step {
-    every steps: Chain {
+    every walk: Walk {
       if ranking.supports(step)
           and step.wording == index
-          and ranking.leads(steps, step.lower, step.upper) {
+          and starts.has(step.lower)
+          and ranking.leads(walk.steps, step.lower, step.upper) {
         chains[step.upper] is not none
       }
     }
   } by {
     if ranking.supports(step)
         and step.wording == index
-        and ranking.leads(steps, step.lower, step.upper) {
-      stays_within(ranking, chains, steps, step.lower, step.upper)
+        and starts.has(step.lower)
+        and ranking.leads(walk.steps, step.lower, step.upper) {
+      stays_within(ranking, chains, walk.steps, step.lower, step.upper)
     }
   }
 
@@ -180,6 +211,7 @@ fn uses(steps: [Step], wording: Int) -> Bool { steps.any(step => step.wording ==
 // A contract can have more circles than anyone could read, so this returns just enough to show all
 // the wording that takes part in one. Rivals are shown as rivals, and get no circle of their own.
 pub fn circles(ranking: Ranking) -> List<Chain> {
+  proved require has_no_general_circle(ranking)
   claim every circle in result { is_circle(ranking, circle) }
   claim every index in 0..ranking.wordings.size { is_shown(ranking, result, index) }
 

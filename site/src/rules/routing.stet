@@ -47,9 +47,8 @@ pub fn Routes.wordings_from(edit self, ranking: Ranking, upper: Int) -> List<Int
     if not wording.puts_above(upper) { continue }
 
     // Wording that gives way for all that's below would be tried in vain by every search.
-    is_idle = is_knotted and @clauses_below(ranking, index).all(lower => {
-      ranking.gives_way(Step { wording: index, upper, lower })
-    })
+    is_idle = is_knotted and @clauses_below(ranking, index)
+      .all(lower => { ranking.gives_way(Step { wording: index, upper, lower }) })
 
     if not is_idle { wordings.push(index) }
   }

@@ -1,5 +1,5 @@
 // Ranks every clause against one, in two searches and not two for each clause.
-import ./chains { Chain, Ranking, Step, stays_within }
+import ./chains { Ranking, Step, Walk, stays_within }
 import ./priority { Wording, opposite }
 import ./routing { Routes }
 
@@ -85,11 +85,13 @@ fn outranked(ranking: Ranking, upper: Int, edit routes: Routes) -> List<Bool> {
 
   found = ranking.descend([upper], edit routes)
   prove every lower in 0..found.size {
-    every steps: Chain {
-      if ranking.leads(steps, upper, lower) { found[lower] is not none }
+    every walk: Walk {
+      if ranking.leads(walk.steps, upper, lower) { found[lower] is not none }
     }
   } by {
-    if ranking.leads(steps, upper, lower) { stays_within(ranking, found, steps, upper, lower) }
+    if ranking.leads(walk.steps, upper, lower) {
+      stays_within(ranking, found, walk.steps, upper, lower)
+    }
   }
 
   found.map(chain => chain is not none)
@@ -113,9 +115,9 @@ proof fn turns_over(ranking: Ranking, turned: Ranking, upper: Int, lower: Int) {
   require are_opposite(ranking, turned)
   claim if ranking.outranks(upper, lower) { turned.outranks(lower, upper) }
 
-  prove every steps: Chain {
-    if ranking.leads(steps, upper, lower) {
-      turned.leads(steps.reversed().map(turned_step), lower, upper)
+  prove every walk: Walk {
+    if ranking.leads(walk.steps, upper, lower) {
+      turned.leads(walk.steps.reversed().map(turned_step), lower, upper)
     }
   }
 }

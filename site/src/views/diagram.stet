@@ -78,8 +78,8 @@ fn tone(neighbor: Neighbor) -> Literal {
 
 view Node(center: Int, neighbor: Neighbor) {
   link = desk.contract.links.get(neighbor.link) else return
-  is_target =
-    neighbor.end is not :clause(it) or not desk.contract.ranking.wordings[neighbor.link].speaks_for(it)
+  is_target = neighbor.end is not :clause(it)
+    or not desk.contract.ranking.wordings[neighbor.link].speaks_for(it)
   exceptions = if is_target { link.reading.exceptions } else { [] }
 
   <div class="spoke {tone(neighbor)}">
@@ -100,7 +100,9 @@ view Node(center: Int, neighbor: Neighbor) {
       if link.origin is :corrected | :added { "your reading" } else { "“{link.reference.cue}”" }
       if link.reading.is_blanket and not is_target { " all" }
       if not exceptions.is_empty() { ", except {listed(exceptions)}" }
-      if not neighbors.spared(desk.contract, neighbor.link, center).is_empty() { ", but partly gave way" }
+      if not neighbors.spared(desk.contract, neighbor.link, center).is_empty() {
+        ", but partly gave way"
+      }
     </small>
   </div>
 }
