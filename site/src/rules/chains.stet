@@ -216,8 +216,6 @@ proof fn is_walk(ranking: Ranking, walk: Walk, upper: Int, lower: Int) {
 proof fn leads_down(ranking: Ranking, steps: [Step], upper: Int, lower: Int) {
   about ranking.leads(steps, upper, lower)
   claim if ranking.leads(steps, upper, lower) { ranking.outranks(upper, lower) }
-
-  if ranking.leads(steps, upper, lower) { is_walk(ranking, Walk { steps }, upper, lower) }
 }
 
 pub fn Ranking.chain(self, upper: Int, lower: Int) -> Chain? {

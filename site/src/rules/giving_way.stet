@@ -48,6 +48,7 @@ pub fn applied(written: Ranking) -> Ranking {
     if written.supports(step) { gives_way_as_it_should(written, left, step) }
   }
 
+  // This is why Review needs to look for circles only among the clauses that a link names.
   proof leaves_no_general_circle(left)
   left
 }
@@ -138,7 +139,6 @@ fn knot_around(written: Ranking, center: Int) -> Knot {
     members: List.filled_by(around.size, it => it == center or around[it] == :conflict),
   }
 
-  prove written.leads([], center, center)
   proof is_knot_around(written, knot, center)
   knot
 }

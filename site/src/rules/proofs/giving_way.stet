@@ -37,11 +37,13 @@ proof fn is_knot_around(written: Ranking, knot: Knot, center: Int) {
       if knot.has(one) { knot.has(other) == are_together(written, one, other) }
     }
   } by {
+    // Two members reach each other by way of the center.
     if knot.has(one) and knot.has(other) {
       chains.carries_on(written, one, center, other)
       chains.carries_on(written, other, center, one)
     }
 
+    // What's in a circle with a member is in one with the center, by way of that member.
     if knot.has(one) and are_together(written, one, other) {
       chains.carries_on(written, other, one, center)
       chains.carries_on(written, center, one, other)
