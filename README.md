@@ -11,7 +11,7 @@ A contract browser that follows phrases such as *subject to* and *notwithstandin
 The page opens on an invented contract. **Paste a contract** replaces that with your own, in which each clause begins a line with its number, such as `9`, `9.1`, `9.1a`, `(a)`, `Section 9`, `Article IX`, `Schedule 1` or, in a schedule, `Part 2`.
 
 - **Follow.** Click a clause's number to see what prevails over it, what yields to it and what only mentions it, and its tier in each order that has it. The margin ranks the other clauses against it, says "by order" where that's the ground, and a click there shows why.
-- **Compare.** Choose two clauses to see the chain of wording or the order that ranks them, and any subclauses that rank differently. A chain that goes against an order is shown with that order. Two subclauses that aren't listed rank as the closest entry that includes them does, or else as the two clauses do. None are listed if one of the two clauses is part of the other.
+- **Compare.** Choose two clauses to see the chain of wording or the order that ranks them, and any subclauses that rank differently. A chain that goes against an order is shown with that order, and any general wording that gave way between the two is quoted. Two subclauses that aren't listed rank as the closest entry that includes them does, or else as the two clauses do. None are listed if one of the two clauses is part of the other.
 - **Review** lists conflicts, circular priorities, references to nothing, readings that the page is unsure of, and departures from the order. Those download as a memo. It also lists any correction that no longer applies.
 - **All links** draws every priority across the contract, and lists every reference and every order.
 - **Correct** a link or an order by clicking its marked words. If the page missed one, use *Add a link* or *Add an order* at the foot of Follow.
@@ -28,7 +28,7 @@ If another tab changed a correction's sentence, or the page now reads more or fe
 5. A tier of an order includes the subclauses of what it names, unless they're excepted or more closely named. A clause that it merely mentions gains nothing.
 6. Compare, the margin and Review agree about every two clauses.
 7. A link never gives way for a clause that it names, so a circle made only of such links is still listed.
-8. General wording ranks any two clauses that the links, as they're written, don't put in a circle together.
+8. General wording gives way only between two clauses that the links, as they're written, put in a circle together.
 
 Where the brief is silent, these were decided:
 - Words in a clause speak for its subclauses too, and for the whole of the clause even if they qualify only one sentence.
@@ -64,7 +64,8 @@ If it gave way between the two clauses in Compare, Compare quotes it and says so
 These were decided:
 - Two claims to override everything don't give way to each other, since rule 3 comes first. They still conflict, and so do the subclauses that they speak for. Each gives way for any other clause in their circle.
 - "Any other provision, including clause 2.1" and "this Agreement, and in particular clause 2.1" name that clause. A clause that's mentioned elsewhere in the sentence isn't named.
-- The form for general wording that names clauses shows them, and keeps them unless you take them out. Any other reading that you make general lets go of its clauses.
+- The form for general wording that names clauses shows them, and keeps them unless you take them out. Any other reading that you make general lets go of its clauses. The form used to drop them, so a correction that was saved then names none until you go back to the page's reading.
+- Follow leaves out general wording that gave way for the central clause. Where only some of it did, Follow says so, and lists the clauses. A departure from an order is listed only where the link still ranks.
 
 ## Orders of precedence
 **What an order is.** It's a list that's introduced as an order of precedence or priority, on one line or several. Each item is a tier, highest first unless the order is called "ascending". A sentence is an order of two tiers if it ranks "the clauses" or "the body" against any schedules, or "this Agreement" against "the Schedules". Any other sentence is read for its links, in which "the Schedules" after words of priority names them all.
@@ -99,11 +100,13 @@ The proofs begin with the clauses, references and orders that were found in the 
 - Saving or taking back one correction changes no other, and adding a link replaces none.
 
 **Ranking**
-- A reading that yields or overrides ranks each clause that it names and all of its subclauses, in the direction that it gives, apart from its exceptions and the clauses that it speaks for. It never reaches an excepted clause or any part of one. Unless it refers to everything, it never ranks a clause outside those that it names or speaks for.
+- As it's written, a reading that yields or overrides ranks each clause that it names and all of its subclauses, in the direction that it gives, apart from its exceptions and the clauses that it speaks for. It never reaches an excepted clause or any part of one. Unless it refers to everything, it never ranks a clause outside those that it names or speaks for.
+- A link still ranks all of that, except where it gives way. It never does so unless it's general wording, nor for a clause that it names or any part of one, nor between two clauses that weren't in a circle together. Otherwise it always does, unless it and another claim to override everything rank the two opposite ways. The chains, circles and departures below are made of what's left.
+- Compare says that a link gave way just if, as it's written, it ranks the two clauses, and it no longer does.
 - A mention ranks nothing, and is never a step in a chain.
 - Each step of a chain rests on a reading, and joins the next. One clause is said to prevail only if there's no chain the other way, and two are said to be unranked only if there's no chain either way and no order ranks them. The margin's rankings follow the same rule.
 - Each of Compare's differences is true. Any two parts of two separate clauses rank as the closest entries that include them say, or if there's none, as the verdict says. What's shown as "wording that doesn't rank these two" ranks neither over the other.
-- Follow puts a clause above or below the central one only if that link ranks them so, and never for a mention.
+- Follow puts a clause above or below the central one only if that link ranks them so and hasn't given way between them, and never for a mention. When it draws "All" is only tested.
 
 **Orders**
 - Every order that was found is there, with your reading if one is saved for its words. An order that you added is there if its sentence is found, and there are no others. Each correction to an order is either on one or among those that no longer apply, and saving one changes no other correction.
@@ -116,7 +119,7 @@ The proofs begin with the clauses, references and orders that were found in the 
 
 **Review**
 - Two clauses that each override everything, and don't except each other, are a conflict when compared, and are listed against each other, even if one is part of the other. That leaves out two that the same words speak for, as in "clauses 1 and 2 override everything". Whatever is listed in that way does claim to override everything, and does conflict.
-- Each circle on the list is real. Every reading that takes part in any circle is in a listed circle or in that conflict.
+- Each circle on the list is real. Every reading that takes part in any circle is in a listed circle or in that conflict. That includes each link of any circle, as it's written, whose links name their clauses.
 - Every number in a reading that no clause has is listed, and no other number is called missing. The only other links among the references to nothing are the priorities that name clauses but rank no two.
 - There's something to settle whenever two clauses conflict or a number is missing.
 - Every reading that the page doubted as it read the sentence is listed, until you confirm or correct it. So is one that names two clauses which have the same name.
@@ -126,8 +129,9 @@ These are about calls that finish. It isn't proved that the page never panics or
 
 ## What's only tested
 - **Dividing the text into clauses, nesting them, finding references, and reading them.** That goes by set English phrases, so it will miss or misread some wording. "Unranked" means only that no chain was found among the readings. It isn't legal advice. Lists, ranges and exceptions are generated in each style, and so are pairs of claims to override everything, and a PDF's layouts. So are lists in each layout, and Articles and Parts in each style. Sets of verbs, denials, asides, set phrases and ways to cite a clause are tried in combination, and so is each kind of guess below.
-- The way from text to answers as a whole. Small contracts are written a sentence at a time, with lists, ranges, exceptions, blankets and missing clauses, while links are corrected, added and taken back. After each action, the links, verdicts, margin, differences, Follow, review list and memo's quotations are compared with a slow model. That model has no Articles, schedules or numbers that are used twice.
+- The way from text to answers as a whole. Small contracts are written a sentence at a time, with lists, ranges, exceptions, missing clauses and general wording that may name clauses too, while links are corrected, added and taken back. After each action, the links, verdicts, what gave way, margin, differences, Follow, review list and memo's quotations are compared with a slow model. That model has no Articles, schedules or numbers that are used twice.
 - **Finding orders, dividing them into items, and reading what each names,** and which references their words replace. Lists are generated in each layout, and sentences are tried in each form with each pair of sides. A second slow model writes contracts with schedules, up to three orders and a few links, moves tiers, and checks Compare, the margin and Review for every two clauses.
+- Which clauses general wording names, and that its form keeps them.
 - Which words a correction is saved for, and finding them again after an edit.
 - That quotations are exact. Each is a slice of the pasted text, in which only unusual spaces and Markdown's marks at the start of a line have been made plain. The memo and All links also close up line breaks and runs of spaces, and "…" stands between a list's opening words and an item on another line.
 - That a chain is a shortest one, that Follow leaves no priority out, that Compare lists no difference needlessly, and that a sound contract gets "Nothing to settle".
@@ -141,9 +145,10 @@ Nor can the words settle these, so each is a reading to check:
 - **Whether words of priority that begin a line after a list's last item are for the whole list.** They're taken as that item's. Where the layout gives them to the whole list, as a blank line after a lettered item does, there's no doubt.
 - **How far "the other provisions of this clause" reach,** or "except as otherwise provided in this Section". They're taken to mean the top-level clause that they're in, which in a schedule is one of its paragraphs. In the top-level clause's own words they only mention it.
 
-It doesn't read text before the first clause, or defined terms, and an "(a)" in the middle of a line begins no clause. By hand, a generated contract of 1,500 clauses, nearly all with a priority, took about four seconds to paste and review in the test browser. Adding 21 orders, all overridden by links, added about two.
+It doesn't read text before the first clause, or defined terms, and an "(a)" in the middle of a line begins no clause. By hand, a generated contract of 1,500 clauses, nearly all with a priority, took about four seconds to paste and review in the test browser. Adding 21 orders, all overridden by links, added about two. One with 300 clauses that are "subject to this Agreement" took about seven. Compare is slow on a very long chain, and took over two minutes on one of 1,300 steps.
 
 These are known to be missed or misread with no doubt shown, and have to be corrected by hand:
+- A clause that general wording gives as an example in roundabout words, as in "including the rights granted by clause 2.1". It's only mentioned, so the wording may give way for it, unless you make the mention a priority.
 - A list within an item of a list that follows "subject to:", whose clauses are only mentioned.
 - "Neither clause 1 nor clause 2" with any verb but "apply", and a "latter" or a "former" whose clauses are named in an earlier sentence.
 - "Nothing in this Agreement", where the way to its verb is too unusual for the page to follow. It tells a verb from a noun only by the small words around it.
@@ -160,7 +165,7 @@ Only a schedule has Parts, and a Roman numeral needs a word such as "Article", "
 ## The code
 | In site/src | What it has |
 |-|-|
-| rules/ | What wording ranks, chains, standings, conflicts, tiers and departures, with their proofs |
+| rules/ | What wording ranks, where it gives way, chains, standings, conflicts, tiers and departures, with their proofs |
 | reading/ | From text to clauses, sentences, citations, references and orders |
 | contract/ | Corrections, the review list, and what each tab shows, with their proofs and the slow models |
 | desk, focus, correcting, screen | The page's state |
