@@ -106,7 +106,7 @@ The proofs begin with the clauses, references and orders that were found in the 
 - A mention ranks nothing, and is never a step in a chain.
 - Each step of a chain rests on a reading, and joins the next. One clause is said to prevail only if there's no chain the other way, and two are said to be unranked only if there's no chain either way and no order ranks them. The margin's rankings follow the same rule.
 - Each of Compare's differences is true. Any two parts of two separate clauses rank as the closest entries that include them say, or if there's none, as the verdict says. What's shown as "wording that doesn't rank these two" ranks neither over the other.
-- Follow puts a clause above or below the central one only if that link ranks them so and hasn't given way between them, and never for a mention. When it draws "All" is only tested.
+- Follow puts a clause above or below the central one only if that link ranks them so and hasn't given way between them, and never for a mention. Leaving out "All", where wording gave way for every clause, is only tested.
 
 **Orders**
 - Every order that was found is there, with your reading if one is saved for its words. An order that you added is there if its sentence is found, and there are no others. Each correction to an order is either on one or among those that no longer apply, and saving one changes no other correction.
