@@ -92,25 +92,31 @@ These were decided:
 - A tier that has "the clauses" or "the Schedules" takes in new ones, even after you've changed the order.
 
 ## What's proved
-The proofs begin with the clauses, references and orders that were found in the text, and your corrections. They end with the answers that the page is given to draw. A clause's subclauses are the more deeply nested clauses that follow it. promises.stet and order_promises.stet, in site/src/contract, have the main rules in one place.
+The proofs begin with the clauses, references and orders that were found in the text, and your corrections. They end with the answers that the page is given to draw.
+
+**Reading the words is only tested.** A *reading* is what the page, or your correction, takes some words to mean. Below, a link or a tier names, excepts or overrides just what its reading says. So if the page misses a name or an exception, it can give a wrong verdict and still say "Nothing to settle".
+
+A clause's subclauses are the more deeply nested clauses that follow it. promises.stet and order_promises.stet, in site/src/contract, have the main rules in one place.
 
 **Links**
 - Every reference that was found is a link, just once. It has your reading if one is saved for its words, and otherwise the page's. A link that you added is there if its sentence is found, and there are no others.
-- Each correction is either on a link or among those that no longer apply, and never both.
+- Each saved correction is either on a link or among those that no longer apply, and never both. Changing the text deletes some corrections, and which ones is only tested.
 - Saving or taking back one correction changes no other, and adding a link replaces none.
 
 **Ranking**
-- As it's written, a reading that yields or overrides ranks each clause that it names and all of its subclauses, in the direction that it gives, apart from its exceptions and the clauses that it speaks for. It never reaches an excepted clause or any part of one. Unless it refers to everything, it never ranks a clause outside those that it names or speaks for.
-- A link still ranks all of that, except where it gives way. It never does so unless it's general wording, nor for a clause that it names or any part of one, nor between two clauses that weren't in a circle together. Otherwise it always does, unless it and another claim to override everything rank the two opposite ways. The chains, circles and departures below are made of what's left.
-- Compare says that a link gave way just if, as it's written, it ranks the two clauses, and it no longer does.
+- A link that yields or overrides ranks the clauses that it speaks for against each other clause that it refers to, subclauses included, except where it gives way. It ranks no others.
+- A link never yields to or overrides a clause that it excepts, or any part of one. A chain through other links still may.
+- Only general wording gives way, and only between two clauses that the links, as they're written, put in a circle together. It never gives way for a clause that it names, or any part of one.
+- In such a circle it gives way for every other clause, except that two claims to override everything don't give way to each other. The chains, circles and departures below are made of what's left.
+- Compare says that a link gave way between two clauses just if it did.
 - A mention ranks nothing, and is never a step in a chain.
 - Each step of a chain rests on a reading, and joins the next. One clause is said to prevail only if there's no chain the other way, and two are said to be unranked only if there's no chain either way and no order ranks them. The margin's rankings follow the same rule.
-- Each of Compare's differences is true. Any two parts of two separate clauses rank as the closest entries that include them say, or if there's none, as the verdict says. What's shown as "wording that doesn't rank these two" ranks neither over the other.
+- Compare's *differences*, the "subclauses that rank differently", are true. Unless one of the two clauses is part of the other, any pair of their subclauses ranks as the closest difference that includes it, or else as the two clauses do. What's shown as "wording that doesn't rank these two" ranks neither over the other.
 - Follow puts a clause above or below the central one only if that link ranks them so and hasn't given way between them, and never for a mention. Leaving out "All", where wording gave way for every clause, is only tested.
 
 **Orders**
 - Every order that was found is there, with your reading if one is saved for its words. An order that you added is there if its sentence is found, and there are no others. Each correction to an order is either on one or among those that no longer apply, and saving one changes no other correction.
-- A clause is in a tier only if the tier's reading names it or a clause that it's part of, and doesn't except it. Each such clause is in that tier, or in one that names it more closely, or as closely and higher. What's no order has no tiers. Telling from a label which kind of schedule it's in is only tested.
+- A clause is in a tier only if the tier's reading names it or a clause that it's part of, and doesn't except it. If several tiers have it, it belongs to the one that names it most closely, and of those, to the highest. Words that you mark as no order have no tiers. Telling from a label which kind of schedule it's in is only tested.
 - If a chain ranks two clauses, no order changes that verdict or conflict. Otherwise one prevails just if an order has it in a higher tier and none has it in a lower, and they conflict just if both are so. Chains, circles and claims to override everything rest on links alone.
 - Compare, its differences and the margin give the same answer for every two clauses. The margin says "by order" just where no chain gives its answer. Compare has every order that its verdict rests on, or that its chain goes against.
 - Two orders are listed as conflicting, once, just if they rank opposite ways some pair that no chain ranks. A link is a departure, once, just if it puts a clause above one from a higher tier.
@@ -119,9 +125,9 @@ The proofs begin with the clauses, references and orders that were found in the 
 
 **Review**
 - Two clauses that each override everything, and don't except each other, are a conflict when compared, and are listed against each other, even if one is part of the other. That leaves out two that the same words speak for, as in "clauses 1 and 2 override everything". Whatever is listed in that way does claim to override everything, and does conflict.
-- Each circle on the list is real. Every reading that takes part in any circle is in a listed circle or in that conflict. That includes each link of any circle, as it's written, whose links name their clauses.
+- Each circle on the list is real. Every link that's in a circle is quoted, either in a listed circle or in that conflict. Giving way never breaks a circle whose links all name their clauses. But a circle may not get an entry of its own if all of its links are quoted already.
 - Every number in a reading that no clause has is listed, and no other number is called missing. The only other links among the references to nothing are the priorities that name clauses but rank no two.
-- There's something to settle whenever two clauses conflict or a number is missing.
+- There's something to settle whenever two clauses conflict, or a reading has a number that no clause has.
 - Every reading that the page doubted as it read the sentence is listed, until you confirm or correct it. So is one that names two clauses which have the same name.
 - The list counts as clear only if it has no conflict, circle, reference to nothing or doubted reading, among links or orders.
 
