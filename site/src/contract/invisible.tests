@@ -1,5 +1,6 @@
 // Checks that a character which can't be seen changes no reading.
-import ./licence { check, despite_all }
+import ./licence { all_read, check, despite_all }
+import ./sample
 
 test "a mark before a number hides no circle, missing clause or exception" {
   check(
@@ -27,4 +28,48 @@ test "nor does one in a word, or before a clause's own number" {
     ],
     ["3.1 >> 2.2", "2.1A >> 3.2"],
   )
+}
+
+table Mark        | text: Str {
+  left_to_right   | "\u{200e}"
+  right_to_left   | "\u{200f}"
+  arabic_letter   | "\u{61c}"
+  embedding       | "\u{202a}"
+  pop             | "\u{202c}"
+  forced          | "\u{202e}"
+  isolate         | "\u{2066}"
+  pop_isolate     | "\u{2069}"
+  joiner          | "\u{200d}"
+  non_joiner      | "\u{200c}"
+  word_joiner     | "\u{2060}"
+  grapheme_joiner | "\u{34f}"
+  soft_hyphen     | "\u{ad}"
+}
+
+// A soft hyphen that ends a line, between two letters, is a word's hyphen.
+fn marked(text: Str, at: Int, mark: Mark) -> Text {
+  is_hyphen = mark == :soft_hyphen
+    and text[..at].lower_ascii().bytes.last() is some('a'..='z')
+    and text[at..].trim_start().lower_ascii().get(0) is some('a'..='z')
+    and text[at..].trim_start_chars(ascii_set(" \r")).starts_with("\n")
+  if is_hyphen or not text.is_boundary(at) { text } else { "{text[..at]}{mark.text}{text[at..]}" }
+}
+
+test "a contract reads the same with any one mark, wherever that falls" {
+  mark = Mark.all[each(0..Mark.all.size)]
+  text = "## 1. Fees\r\n1.1 Not-\nwithstanding 2(a), pay.\n\n2 Despite Part A,\r\n(a) go.\nAnnex 1\nPart A"
+  for at in 0..=text.size {
+    expect (at, all_read(marked(text, at, mark))) == (at, all_read(text))
+  }
+}
+
+test "and with any number of them" (marks: List<(u16, Mark)>) {
+  var text = "{sample.text}"
+  for (at, mark) in marks
+      .map(((at, mark)) => (Int(at) % sample.text.size, mark))
+      .sorted_by(it => -it.0) {
+    if mark != :soft_hyphen or sample.text[at] != '\n' { text = marked(text, at, mark) }
+  }
+
+  expect all_read(text) == all_read(sample.text)
 }
