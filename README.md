@@ -18,7 +18,7 @@ The page opens on an invented contract. **Paste a contract** replaces that with 
 
 One contract and its corrections are saved in the browser. A correction stays with the words that it was made for, until their sentence or their clause's number is edited. A sentence that's repeated word for word under the same number shares one correction, and a link that's added to it rests on the first. A confirmation also goes if an edit changes what its words mean, as a new clause in a range does. A reading that you changed keeps just the clauses that you gave it.
 
-If another tab changed a correction's sentence, or the page now reads more or fewer of its words, or now names its clause by an Article or a Part, it's listed in Review until you dismiss it or next change the text. One that names another clause by such an old number is listed as a reference to nothing. A correction that the page's first edition saved is listed as no longer applying, though a link that was added in it still applies. Undo takes back corrections and changes of text, until the page is reloaded or another tab makes a change. The text form asks before Escape or a reload discards an edit, and before it replaces text that another tab has changed.
+If another tab changed a correction's sentence, or the page now reads more or fewer of its words, or now names its clause by an Article or a Part, it's listed in Review until you dismiss it or next change the text. One that names another clause by such an old number is listed as a reference to nothing. A correction that the page's first edition saved is listed as no longer applying, though a link that was added in it still applies. So is one that was saved with an invisible character in its sentence, before the page left those out. Undo takes back corrections and changes of text, until the page is reloaded or another tab makes a change. The text form asks before Escape or a reload discards an edit, and before it replaces text that another tab has changed.
 
 ## The rules that it keeps
 1. A reference to a clause, an Article or a Part includes its subclauses, unless they're expressly excepted.
@@ -44,6 +44,7 @@ Where the brief is silent, these were decided:
 - "Clause [●]", and Word's "clause Error! Reference source not found", are references to nothing.
 - "This" and a capitalized name, such as "this Amendment" or "this DPA", means the whole contract, unless it's a word for a part of one, such as Section or Schedule. Where a sentence is all in capitals, the name needs a word such as AGREEMENT, or has to follow IN or OF.
 - A word that's hyphenated across lines is read whole, and quoted as it was pasted.
+- A character that can't be seen, such as a direction mark, a joiner or a soft hyphen within a line, changes no reading, and is left out of quotations.
 - Sections in an Article, and paragraphs in a schedule's Part, are its subclauses. Where they have numbers of their own, they're named as "Article 2 Section 1" and "Schedule 1 Part 2 para 1", and that Article as "Article 2". One that has 2.1 and 2.2 is just "2".
 - A bare number means the one in the same Article or Part, if there is one. Otherwise it means each that has that number, and is a reading to check if there are several. But anywhere in a schedule, "clause 1" is the contract's if the contract has one. A Part that's cited with no schedule is that of the schedule it's cited in, or else is a reading to check.
 - A section of another document, such as a statute, is a mention, and isn't a reference to nothing.
@@ -139,7 +140,7 @@ These are about calls that finish. It isn't proved that the page never panics or
 - **Finding orders, dividing them into items, and reading what each names,** and which references their words replace. Lists are generated in each layout, and sentences are tried in each form with each pair of sides. A second slow model writes contracts with schedules, up to three orders and a few links, moves tiers, and checks Compare, the margin and Review for every two clauses.
 - Which clauses general wording names, and that its form keeps them.
 - Which words a correction is saved for, and finding them again after an edit.
-- That quotations are exact. Each is a slice of the pasted text, in which only unusual spaces and Markdown's marks at the start of a line have been made plain. The memo and All links also close up line breaks and runs of spaces, and "…" stands between a list's opening words and an item on another line.
+- That quotations are exact. Each is a slice of the pasted text, in which only unusual spaces and Markdown's marks at the start of a line have been made plain, and invisible characters left out. The memo and All links also close up line breaks and runs of spaces, and "…" stands between a list's opening words and an item on another line.
 - That a chain is a shortest one, that Follow leaves no priority out, that Compare lists no difference needlessly, and that a sound contract gets "Nothing to settle".
 - Everything that's drawn, saved or downloaded, including undo, two tabs that save at once, and the question before a reload.
 

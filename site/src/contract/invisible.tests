@@ -1,5 +1,8 @@
 // Checks that a character which can't be seen changes no reading.
-import ./licence { all_read, check, despite_all }
+import ../reading/references { Reading }
+import ./contract { Contract }
+import ./corrections { Anchor, Draft }
+import ./licence { all_read, check, despite_all, licence }
 import ./sample
 
 test "a mark before a number hides no circle, missing clause or exception" {
@@ -72,4 +75,14 @@ test "and with any number of them" (marks: List<(u16, Mark)>) {
   }
 
   expect all_read(text) == all_read(sample.text)
+}
+
+test "a correction that was saved with a mark in its words is listed as no longer applying" {
+  sentence = "Subject to clause \u{200e}2.1, it shall pay."
+  var draft = Draft { text: licence(["3.1 {sentence}"]) }
+  draft.add(
+    Anchor { label: "3.1", sentence, place: 0, is_added: true },
+    Reading { subjects: ["3.1"], force: :yields, targets: ["2.1"] },
+  )
+  expect Contract(draft).stranded == draft.corrections
 }

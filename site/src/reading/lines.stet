@@ -1,5 +1,6 @@
 // What a line of pasted text looks like. Text from a PDF has a break at the end of every printed
 // line, so a line may start with a number and still be the middle of a sentence.
+import unicode
 import ./markers { Marker }
 import ./numbers
 import ./outline { Extent }
@@ -8,14 +9,42 @@ import ./sentences { hyphens }
 // A line that isn't blank, without the spaces around it.
 pub data Line { words: Str, extent: Extent, follows_gap: Bool }
 
+// Drops each character that can't be seen, such as a direction mark or a joiner.
+pub fn without_invisibles(text: Str) -> Text {
+  var visible = "", rest = text
+  while rest.next_char() is some(char) {
+    if not unicode.is_default_ignorable(char) or (char == '\u{ad}' and breaks_word(visible, rest)) {
+      visible.push_char(char)
+    }
+  }
+
+  visible
+}
+
+// A soft hyphen shows only where a word goes on to the next line.
+fn breaks_word(before: Str, after: Str) -> Bool {
+  var start = before, rest = after, is_broken = false
+  if start.next_back() is not some(last) or not unicode.is_letter(last) { return false }
+  while rest.next_char() is some(char) {
+    if char.is_space() or unicode.is_default_ignorable(char) {
+      is_broken = is_broken or is_line_break(char)
+    } else {
+      return is_broken and unicode.is_letter(char)
+    }
+  }
+
+  false
+}
+
+fn is_line_break(char: Char) -> Bool { char is '\n' | '\r' | '\u{c}' | '\u{2028}' | '\u{2029}' }
+
 // Makes every kind of space and line break plain, and leaves the words alone.
 pub fn with_plain_spaces(text: Str) -> Text {
   var plain = ""
   for char in text.replace("\r\n", "\n").chars {
     match char {
-      '\r' | '\u{c}' | '\u{2028}' | '\u{2029}' => plain.push('\n')
+      _ if is_line_break(char) => plain.push('\n')
       '\u{a0}' | '\u{2002}'..='\u{200a}' | '\u{202f}' => plain.push(' ')
-      '\u{200b}' | '\u{feff}' => continue
       else => plain.push_char(char)
     }
   }

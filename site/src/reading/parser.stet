@@ -37,7 +37,7 @@ data Context {
 }
 
 pub fn parse(pasted: Str) -> Outline {
-  text = lines.without_markdown(lines.with_plain_spaces(pasted))
+  text = lines.without_markdown(lines.with_plain_spaces(lines.without_invisibles(pasted)))
   all = lines.split(text)
   var parser = Parser { outline: Outline { text: copy text }, is_wrapped: lines.are_wrapped(all) }
   body = lines.after_contents(all)
