@@ -27,7 +27,7 @@ data Layout {
   has_own_heading: Bool,
 }
 
-fn wrapped(paragraph: Str, width: Int) -> Text {
+pub fn wrapped(paragraph: Str, width: Int) -> Text {
   var lines = List<Text>()
   for word in paragraph.words() {
     if lines.last() is some(line) and line.size + word.size < width {
