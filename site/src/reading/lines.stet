@@ -1,6 +1,7 @@
 // What a line of pasted text looks like. Text from a PDF has a break at the end of every printed
 // line, so a line may start with a number and still be the middle of a sentence.
 import unicode
+import ./breaks
 import ./markers { Marker }
 import ./numbers
 import ./outline { Extent }
@@ -87,12 +88,16 @@ pub fn are_wrapped(lines: [Line]) -> Bool {
   lines.all(line => line.words.size <= most_wrapped_size)
 }
 
+pub fn is_full(line: Str) -> Bool { line.size >= least_wrapped_size }
+
 pub fn breaks_off(line: Str) -> Bool {
-  if line.cut_last(' ').1 is some("to" | "in" | "of" | "under" | "with" | "notwithstanding") {
+  last = (line.cut_last(' ').1 else "").lower_ascii()
+  if last is "to" | "in" | "of" | "under" | "with" | "notwithstanding"
+      and (last != "in" or breaks.ends_open(line)) {
     return true
   }
 
-  line.size >= least_wrapped_size
+  is_full(line)
     and line[line.size - 1] is 'a'..='z' | ','
     and not line.ends_with("; and")
     and not line.ends_with("; or")
@@ -167,12 +172,16 @@ const singular_verbs: List<Text> = [
   "shall", "will", "is", "does", "applies", "prevails", "overrides", "takes",
 ]
 
+pub fn after_captions(rest: Str) -> Str {
+  var words = rest
+  while words.starts_with("(") and words.cut(')').1 is some(after) { words = after.trim_start() }
+  words
+}
+
 // Whether the words that follow a clause's number say something about it, as in "SECTION 9 SHALL
 // NOT APPLY" and "Clause 9 (Fees) is void".
 pub fn is_predicate(rest: Str) -> Bool {
-  var words = rest
-  while words.starts_with("(") and words.cut(')').1 is some(after) { words = after.trim_start() }
-  first = words.cut(' ').0
+  first = after_captions(rest).cut(' ').0
   singular_verbs.has(first.lower_ascii())
     and (first == first.lower_ascii() or first == first.upper_ascii())
 }

@@ -1,4 +1,5 @@
 // Divides a pasted contract into clauses, a line at a time.
+import ./breaks
 import ./lines { Line }
 import ./markers { Form, Marked }
 import ./numbers { Place }
@@ -26,14 +27,18 @@ type Parser {
 // What's around the line that's being read.
 data Context {
   follows_gap: Bool,
-  follows_pause: Bool,
+  previous: Str,
+  previous_end: Int,
   is_mid_sentence: Bool,
+  // The line before has no stop, and isn't plainly a heading.
+  may_be_mid_sentence: Bool,
   is_mid_reference: Bool,
   is_mid_list: Bool,
   // The places that the next numbered line could have in a list.
   next_places: List<Place>,
   // The next line's number that is one such as "9" or "9.1".
   next_parts: List<Int>,
+  ahead: [Line],
 }
 
 pub fn parse(pasted: Str) -> Outline {
@@ -58,18 +63,29 @@ const lines_ahead = 30
 
 fn context_of(all: [Line], index: Int) -> Context {
   previous = all.get(index - 1)?.words else ""
-  follows_heading = markers.read(previous) is some(marked) and lines.is_heading(marked.rest)
+  is_mid_list = [":", ";", "; and", "; or"].any(ending => previous.ends_with(ending))
+  marked = markers.read(previous)
+  words = marked?.rest else previous
+  is_heading =
+    lines.is_heading(words) and not breaks.has_priority(words) and lines.cut_heading(words) is none
+  follows_heading = marked is not none and is_heading
+  is_unfinished = words.bytes.last() is some('a'..='z' | 'A'..='Z' | ',') and not is_mid_list
   ahead = all[index + 1..min(index + 1 + lines_ahead, all.size)]
   Context {
     follows_gap: all[index].follows_gap,
-    follows_pause: lines.ends_with_stop(previous) or previous.ends_with(","),
+    previous,
+    previous_end: all.get(index - 1)?.extent.to else 0,
     is_mid_sentence: not follows_heading
       and not all[index].follows_gap
       and lines.breaks_off(previous),
+    may_be_mid_sentence: breaks.ends_open(words)
+      or breaks.ends_in_noun_for_number(words)
+      or (is_unfinished and not is_heading and not all[index].follows_gap),
     is_mid_reference: not follows_heading and lines.awaits_number(previous),
-    is_mid_list: [":", ";", "; and", "; or"].any(ending => previous.ends_with(ending)),
+    is_mid_list,
     next_places: first_places(ahead),
-    next_parts: first_parts(ahead),
+    next_parts: first_parts(all[index].words, ahead),
+    ahead,
   }
 }
 
@@ -82,9 +98,13 @@ fn first_places(ahead: [Line]) -> List<Place> {
   []
 }
 
-fn first_parts(ahead: [Line]) -> List<Int> {
-  for line in ahead {
-    if markers.read(line.words)?.marker is some(:decimal(_, parts, _)) { return parts }
+fn first_parts(current: Str, ahead: [Line]) -> List<Int> {
+  for index, line in ahead {
+    some(Marked { marker: :decimal(_, parts, form), rest }) = markers.read(line.words) else continue
+    previous = ahead.get(index - 1)?.words else current
+    is_cited = lines.awaits_number(previous)
+      or (form != :dotted and (breaks.ends_open(previous) or breaks.has_verb(rest)))
+    if not is_cited { return parts }
   }
 
   []
@@ -153,10 +173,26 @@ fn Parser.begin(edit self, marked: Marked, context: Context) -> Bool {
 
 // Whether these words, after "Schedule 1" or "Part 1", make the line a title.
 fn is_title(rest: Str, context: Context) -> Bool {
-  is_sentence = lines.starts_in_lower_case(rest) or lines.ends_with_stop(rest)
+  is_sentence = lines.starts_in_lower_case(rest)
+    or lines.ends_with_stop(rest)
+    or is_wrapped_sentence(rest, context)
   not context.is_mid_sentence
     and (not is_sentence or (context.follows_gap and lines.is_heading(rest.trim_suffix("."))))
 }
+
+// A title may be wrapped too, as "Exhibit A" and "to the Lease" are, but then it comes to no stop.
+fn is_wrapped_sentence(rest: Str, context: Context) -> Bool {
+  (next, after) = (context.next_line(), lines.after_captions(rest))
+  goes_on = (breaks.ends_open(context.previous) and not context.follows_gap)
+    or breaks.ends_open(rest)
+    or rest.ends_with(",")
+    or [after, next].any(words => breaks.carries_on(words) and words.cut(' ').0 != "to")
+    or (0 < after.size < rest.size and next == next.upper_ascii())
+    or breaks.has_verb("{rest} {next}".trim())
+  breaks.has_verb(rest) or (goes_on and breaks.finish_sentence(context.ahead))
+}
+
+fn Context.next_line(self) -> Str { @ahead.first()?.words else "" }
 
 fn part_in(rest: Str) -> Marked? {
   marked = try markers.read(rest)
@@ -207,12 +243,19 @@ fn Parser.divide_article(edit self) {
   @open[@open.size - 1].kind = :divided_article(parts)
 }
 
-// A clause may list the schedules by their titles, and then the contract's own numbers carry on.
+// A clause may list the schedules by their titles, or a sentence in capitals may name one, and then
+// the contract's own numbers carry on.
 fn Parser.only_lists_schedule(self, context: Context) -> Bool {
   is_introduced = @outline.words_of(@innermost()).has(':')
-  is_introduced and @open[0].kind is not :schedule and [Form.named, Form.article].any(form => {
-    numbers.comes_next(@numbers_before(form, false)[0], context.next_parts)
-  })
+  next = context.next_line()
+  may_be_sentence = not context.follows_gap
+    and (next == next.upper_ascii() or lines.starts_in_lower_case(next))
+    and breaks.finish_sentence(context.ahead)
+  (is_introduced or may_be_sentence)
+    and @open[0].kind is not :schedule
+    and [Form.named, Form.article].any(form => {
+      numbers.comes_next(@numbers_before(form, false)[0], context.next_parts)
+    })
 }
 
 fn Parser.takes_decimal(
@@ -224,6 +267,9 @@ fn Parser.takes_decimal(
   context: Context,
 ) -> Bool {
   if context.is_mid_reference { return false }
+  if @may_be_cited(form, rest, context) and @is_stray(current, parts, context.next_parts) {
+    return false
+  }
 
   is_next = numbers.comes_next(current, parts)
   starts_afresh = not context.is_mid_sentence and not lines.starts_in_lower_case(rest)
@@ -237,6 +283,33 @@ fn Parser.takes_decimal(
       and (is_next or not (rest.starts_with("(") or is_listed))
     :bare => starts_afresh and @takes_bare(parts[0] - (current.first() else 0), rest)
   }
+}
+
+// Whether the number could be in a sentence, and begin the line only because that's wrapped.
+fn Parser.may_be_cited(self, form: Form, rest: Str, context: Context) -> Bool {
+  if @open.is_empty() or markers.read_item(rest) is not none { return false }
+  match form {
+    :dotted => context.may_be_mid_sentence
+      and (lines.is_full(context.previous)
+        or breaks.ends_open(context.previous)
+        or breaks.ends_in_noun_for_number(context.previous))
+    :bare => context.may_be_mid_sentence
+    :named | :article => context.may_be_mid_sentence
+      or breaks.carries_on(rest)
+      or breaks.has_verb("{rest} {context.next_line()}".trim())
+  }
+}
+
+// Whether the contract's numbers run on better without this one, from `current` to `next`.
+fn Parser.is_stray(self, current: [Int], parts: [Int], next: [Int]) -> Bool {
+  (skips, follows) = (numbers.comes_next(current, next), numbers.comes_next(parts, next))
+  if numbers.comes_next(current, parts) {
+    // The next number may be another schedule's first, or an Article's.
+    return skips and not follows and not current.is_empty() and @open_article() is none
+  }
+
+  is_subclause = current.size < parts.size and parts[..current.size] == current
+  not follows or (skips and not is_subclause)
 }
 
 // Whether the rest of a line, after "Section 9", is no more than the end of a reference.
@@ -360,9 +433,18 @@ fn Parser.add_words(edit self, line: Line, context: Context) {
   is_untitled = is_blank and @outline.clauses[last.clause].heading.is_empty()
   is_apart = context.follows_gap or not @is_wrapped or line.words.starts_with("in each case")
 
-  if is_untitled and lines.is_heading(line.words) and not lines.breaks_off(line.words) {
+  // After a comma, only a gap or the end of a list starts a paragraph.
+  is_in_item = @open[@open.size - 1].kind is :item(_)
+  follows_pause = lines.ends_with_stop(context.previous)
+    or (context.previous.ends_with(",") and (context.follows_gap or is_in_item))
+
+  heading = @outline.clauses[last.clause].heading
+  if is_blank and not heading.is_empty() and breaks.runs_on(heading, line.words) {
+    @extend_paragraph(Extent { from: context.previous_end - heading.size, to: line.extent.to })
+    @outline.clauses[last.clause].heading = ""
+  } else if is_untitled and lines.is_heading(line.words) and not lines.breaks_off(line.words) {
     @outline.clauses[last.clause].heading = line.words
-  } else if is_apart and not is_blank and context.follows_pause {
+  } else if is_apart and not is_blank and follows_pause {
     @leave_finished_list(context)
     @outline.paragraphs.push(Paragraph {
       clause: @innermost(),
