@@ -37,6 +37,8 @@ Where the brief is silent, these were decided:
 - Two claims to override everything don't conflict if one excepts the other, as "but subject to clause 4" does. Otherwise they do, even if one clause is part of the other, and the outer one's claim then doesn't speak for the inner.
 - A priority that names clauses but ranks no two, such as "subject to clause 5" or "clause 5 is subject to this clause" in clause 5, is listed with the references to nothing.
 - "Nothing in this Agreement" overrides everything if its own verb is one such as "limit" or "exclude", however many words lead up to that. With any other verb, as in "transfers any rights, excluding the licence", it ranks nothing.
+- Where "Nothing in…" protects just someone's rights, obligations, duties, remedies or liability under a clause, it's read as if that clause were named, so that clause prevails. If it cites a clause and protects other things too, as "liability for fraud or under clause 3.1" does, the clause with the words prevails. Either is a reading to check. "Liability under clause 2.3 or for fraud" is read as naming 2.3, and is one too.
+- A clause that says it limits no other provision yields to every other clause. That's a reading to check if it's put as "This clause does not limit…" or "limits no…", or as someone's rights under them.
 - "Unless clause 2 provides otherwise" and "subject as provided in" yield. "Neither clause 1 nor clause 2 shall apply" overrides both. "The latter prevails" and "the former prevails" settle a conflict as if that clause were named, which is a reading to check.
 - "Without prejudice to" and "without limiting" are read as mentions, and are listed as readings to check.
 - What's said not to be subject to a clause overrides it, and what's said not to override a clause only mentions it. Both are readings to check.

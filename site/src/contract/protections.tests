@@ -85,6 +85,10 @@ test "with anything else beside it, it reads as that does alone, and is a readin
     "its statutory rights or its rights under clause 2.3",
     "its liability for death, for fraud, or for breach of clause 2.3",
     "its rights under clause 2.3 or at law",
+    "its rights under clause 2.3 or section 12 of the Act",
+    "its rights under clause 2.3 as well as its statutory rights",
+    "its rights (including those under clause 2.3)",
+    "liability for fraud as defined in clause 2.3",
     "its rights under clause 2.3, its right to sue or any indemnity",
     "its liability under clause 2.3 for theft or for fraud",
     "liability for: (a) fraud; or (b) sums due under clause 2.3",
@@ -120,4 +124,10 @@ test "however a clause says that it limits no other, it prevails over none" {
   ] {
     expect (words, said(words).trim_suffix("?")) == (words, "3.1 yields to every other clause")
   }
+}
+
+test "what the sentence is subject to is excepted from the clause that it protects" {
+  expect said(
+    "Subject to clause 2.1, nothing in this Agreement limits its rights under clause 2.3."
+  ) == "3.1 yields to 2.1; 2.3 overrides every other clause (except 2.1)?"
 }

@@ -48,20 +48,21 @@ pub fn verb_after(sentence: Sentence, subject_end: Int) -> Int? {
   none
 }
 
-// Whether the sentence breaks off, as at "shall:", and one of its clause's items has the verb.
-pub fn has_verb_in_item(here: Here, sentence: Sentence, subject_end: Int) -> Bool {
-  if sentence.at(sentence.tokens.size - 1) is not ":" | "–" | "-" { return false }
+// If the sentence breaks off, as at "shall:", this returns how each of its clause's items goes on.
+pub fn items_after(here: Here, sentence: Sentence) -> List<Sentence> {
+  if sentence.at(sentence.tokens.size - 1) is not ":" | "–" | "-" { return [] }
 
   outline = here.outline
-  var whole = copy sentence
-  for paragraph in outline.paragraphs {
-    if not paragraph.is_first or outline.clauses[paragraph.clause].parent != here.clause {
-      continue
-    }
+  outline.paragraphs
+    .filter(it => it.is_first and outline.clauses[it.clause].parent == here.clause)
+    .filter_map(it => sentences.split(outline.text, it.extent).first()?.plain())
+}
 
-    items = sentences.split(outline.text, paragraph.extent)
+pub fn has_verb_in_item(here: Here, sentence: Sentence, subject_end: Int) -> Bool {
+  var whole = copy sentence
+  for item in items_after(here, sentence) {
     whole.tokens.truncate(sentence.tokens.size)
-    whole.tokens.append((items.first() else continue).plain().tokens)
+    whole.tokens.extend(item.tokens)
     if verb_after(whole, subject_end) is not none { return true }
   }
 
@@ -172,8 +173,11 @@ fn follows_determiner(sentence: Sentence, at: Int) -> Bool {
 
 // Whether the word could be a verb or a noun.
 fn is_plain(bare: Sentence, at: Int) -> Bool {
-  bare.kind_at(at) == :word
-    and not [modals, determiners, prepositions, conditions, joints].any(it => it.has(bare.at(at)))
+  bare.kind_at(at) == :word and not is_small_word(bare.at(at))
+}
+
+pub fn is_small_word(word: Str) -> Bool {
+  [modals, determiners, prepositions, conditions, joints].any(it => it.has(word))
 }
 
 // In "or in any document that is attached to it shall", the subject goes on as far as "shall".

@@ -10,6 +10,7 @@ import ./numbers
 import ./order_conflicts
 import ./passages { Item, OrderReading, Passage }
 import ./predicates
+import ./protections
 import ./sentences { Sentence }
 import ./tier_names { Named, TierReading }
 
@@ -83,12 +84,18 @@ fn nothing_in(here: Here, sentence: Sentence, at: Int) -> Pair? {
   lower = try side_at(here, sentence, try sentence.after_any(at, limiting.negators), :subject)
   verb = try limiting.verb_after(sentence, lower.named.end)
   end = sentence.skip(verb, cues.limiting + ["or", "from"])
-  upper = try side_at(here, sentence, end, :object)
-  if verb == end {
-    none
-  } else {
-    Pair { upper, lower, cue: Cue { from: verb, end, force: :overrides } }
+  start = protections.after_verbs(sentence, verb)
+  cue = Cue { from: verb, end, force: :overrides }
+  if side_at(here, sentence, start, :object) is some(upper) { return Pair { upper, lower, cue } }
+
+  for under in start..sentence.tokens.size {
+    from = protections.after_holding(sentence, start, under) else continue
+    upper = side_at(here, sentence, from, :object) else continue
+    if not protections.is_last(protections.protected(here, sentence, upper.named.end), 0) { break }
+    return Pair { upper, lower, cue: Cue { ..cue, doubt: :held_under } }
   }
+
+  none
 }
 
 fn is_order(pair: Pair) -> Bool {

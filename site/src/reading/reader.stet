@@ -16,6 +16,7 @@ import ./names
 import ./outline { Extent, Outline }
 import ./passages { Passage }
 import ./predicates { auxiliaries }
+import ./protections
 import ./references { Doubt, Reading, Reference }
 import ./sentences { Sentence }
 import ./tiebreaks { Tiebreak }
@@ -265,6 +266,12 @@ fn Reader.statement(self, at: Int) -> Found? {
     return @disapplied(at, subject, Cue { from: subject.end, end, force: :overrides }, end)
   }
 
+  if not subject.is_everything
+      and protections.after_denied_verb(@here, @sentence, verb) is some(all) {
+    cue = Cue { from: verb, end: verb + 2, force: :yields, doubt: :negated }
+    return @found(at, all.end, subject, cue, all)
+  }
+
   // "Clause 5 notwithstanding, …" is the usual phrase back to front.
   last = @sentence.after(subject.end, "to the contrary") else subject.end
   if @sentence.after(last, "notwithstanding ,") is not none {
@@ -329,20 +336,25 @@ fn Reader.nothing_in(self, at: Int) -> Found? {
     and limited.labels.all(label => @here.outline.is_in(label, whole))
   object = if is_this_clause { Citation { ..limited, labels: [whole] } } else { copy limited }
 
-  verb = limiting.verb_after(@sentence, limited.end) else {
-    if not limiting.has_verb_in_item(@here, @sentence, limited.end) { return none }
-    return @found(at, limited.end, @own(at), cue, object)
-  }
+  verb = limiting.verb_after(@sentence, limited.end)
+  if verb is none and not limiting.has_verb_in_item(@here, @sentence, limited.end) { return none }
 
   // References can't overlap, so this one stops short of any that's on the way to its verb.
-  early_end = if @has_reference(limited.end, verb) { some(limited.end) } else { none }
-  end = @sentence.skip(verb, cues.limiting + ["or", "from"])
-  if citations.read_object(@here.after_priority(), @sentence, end) is some(saved)
-      and (saved.is_numbered or saved.is_own) {
-    return @found(at, early_end else saved.end, saved, cue, limited)
+  early_end = if verb is some(it) and not @has_reference(limited.end, it) {
+    none
+  } else {
+    some(limited.end)
   }
 
-  @found(at, early_end else end, @own(at), cue, object)
+  end = early_end else @sentence.skip(verb else limited.end, cues.limiting + ["or", "from"])
+  after = verb.map(it => protections.after_verbs(@sentence, it)) else limited.end
+  match protections.read(@here.after_priority(), @sentence, after, limited) {
+    (some(saved), doubt) => {
+      saved_end = if saved.end > after { saved.end } else { end }
+      @found(at, early_end else saved_end, saved, Cue { ..cue, doubt }, limited)
+    }
+    (none, doubt) => @found(at, end, @own(at), Cue { ..cue, doubt }, object)
+  }
 }
 
 // Whether a reference could begin at one of these tokens.

@@ -1,0 +1,207 @@
+// Reads what "nothing in this clause limits…" protects. That may be just what someone has under a
+// clause, as "the Customer's rights under clause 4" is, or may be other things too.
+import ./citations { Citation }
+import ./cues
+import ./exceptions { excepting }
+import ./item_lists
+import ./labels { Here }
+import ./limiting
+import ./names
+import ./predicates
+import ./references { Doubt }
+import ./sentences { Sentence, Token }
+
+const holdings: List<Text> = [
+  "right", "rights", "obligation", "obligations", "liability", "liabilities", "duty", "duties",
+  "remedy", "remedies",
+]
+
+const holding_under: List<Text> = ["under", "pursuant to"]
+
+// After "liability for", these say only where that thing is described.
+const holding_in: List<Text> = ["in", "granted by", "conferred by", "imposed by"]
+
+// What follows these is only an example, or isn't protected.
+const partings: List<Text> = excepting + ["including", "such as", "as well as", "together with"]
+
+const joints: List<Text> = ["or", "nor", "and", "and/or", ","]
+
+// Returns the clauses that are protected from `limited` by the words at `start`, if it's clauses
+// that are, and why that's a guess. If they're cited in a later item, their words end at `start`.
+pub fn read(here: Here, sentence: Sentence, start: Int, limited: Citation) -> (Citation?, Doubt?) {
+  words = protected(here, sentence, start)
+  if held_under(here, words) is some(held) and not (held.is_everything and limited.is_everything) {
+    last = sentence.tokens.find_where(it => it.extent == words.tokens[held.end - 1].extent)
+    return (Citation { ..held, end: last.map(it => it + 1) else start }, :held_under)
+  }
+
+  doubt = if cites_clause(here, words) { some(Doubt.also_protected) } else { none }
+  if citations.read_object(here, sentence, start) is some(it) and (it.is_numbered or it.is_own) {
+    return (it, if has_holding(sentence, start, it.end) { doubt } else { none })
+  }
+
+  others = if limited.is_everything { none } else { other_provisions(here, sentence, start) }
+  (others, if others is none { doubt } else { none })
+}
+
+// Steps over the verbs that begin at `verb`, such as "limit, waive or otherwise affect".
+pub fn after_verbs(sentence: Sentence, verb: Int) -> Int {
+  var end = verb + 1
+  while joints.has(sentence.at(end)) {
+    next = sentence.skip(sentence.skip(end, joints), ["otherwise"])
+    if limiting.is_small_word(sentence.at(next)) { break }
+    end = (sentence.after_any(next, predicates.adverbs) else next) + 1
+  }
+
+  min(sentence.skip(end, ["from"]), sentence.tokens.size)
+}
+
+// Returns the rest of the statement from `start` on, in running words. A list's items are part of
+// it, even those that are subclauses.
+pub fn protected(here: Here, sentence: Sentence, start: Int) -> Sentence {
+  all = Sentence {
+    tokens: sentence.tokens[start..]
+      + limiting.items_after(here, sentence).flat_map(it => it.tokens),
+  }
+
+  var tokens = List<Token>(), is_listed = false
+  for at, token in all.tokens {
+    is_letter = not item_lists.letter_at(all, at).is_empty() and all.kind_at(at) == :item
+    is_listed = is_listed or is_letter or token.text == ":"
+    if (token.text == ";" and not is_listed) or begins_statement(all, at) { break }
+    if is_letter or token.text == ":" { continue }
+    tokens.push(if token.text == ";" { Token { ..token, text: "," } } else { token })
+  }
+
+  Sentence { tokens }
+}
+
+// Whether this is the "and" of "…for fraud, and the Customer shall pay".
+fn begins_statement(sentence: Sentence, at: Int) -> Bool {
+  if sentence.after(at, "provided that") is not none { return true }
+  if sentence.at(at) is not "and" | "but" { return false }
+
+  for next in at + 1..sentence.tokens.size {
+    if joints.has(sentence.at(next)) or sentence.at(next) is "that" | "which" | "(" { break }
+    if predicates.begins_verb(sentence, next) { return true }
+  }
+
+  false
+}
+
+// Reads the clauses, if the protected words are just what someone has under those.
+fn held_under(here: Here, words: Sentence) -> Citation? {
+  var held = try cited_after_holding(here, words, 0)
+  while not is_last(words, held.end) {
+    if not joints.has(words.at(held.end)) { return none }
+    held =
+      citations.joined(held, try cited_after_holding(here, words, words.skip(held.end, joints)))
+  }
+
+  // "Its liability under this Agreement for fraud" is about fraud, and about no clause.
+  if held.is_everything and words.kind_at(held.end) == :word { none } else { held }
+}
+
+fn cited_after_holding(here: Here, words: Sentence, from: Int) -> Citation? {
+  for at in from..words.tokens.size {
+    if citations.starts_at(here, words, at) { break }
+    start = after_holding(words, from, at) else continue
+    cited = citations.read_object(here, words, start) else continue
+    return if cited.is_outside or cited.is_vague { none } else { cited }
+  }
+
+  none
+}
+
+// Returns where a clause would be named, if the words from `from` to `at` are such as "its rights
+// or remedies", and have an "under" next.
+pub fn after_holding(words: Sentence, from: Int, at: Int) -> Int? {
+  end = try words.after_any(at, holding_under + holding_in)
+  noun = try words.find_any(from, at, holdings)
+  is_described =
+    words.after_any(at, holding_in) is not none and words.find_any(noun, at, ["for"]) is not none
+  if is_described or words.find_any(from, at, partings) is not none { return none }
+
+  for joint in from..at {
+    if joints.has(words.at(joint)) and not joins_within(words, noun, joint, at) { return none }
+  }
+
+  end
+}
+
+// Whether a joint keeps to one thing that's protected, whose first noun is at `noun`.
+fn joins_within(words: Sentence, noun: Int, joint: Int, end: Int) -> Bool {
+  next = words.skip(joint, joints)
+  if joint < noun {
+    return [1, 2].any(back => words.at(joint - back) is "'" | "’")
+  }
+
+  if holdings.has(words.at(next)) {
+    return holdings.has(words.at(joint - 1)) or joints.has(words.at(joint - 1))
+  }
+
+  // It may join two owners, or two verbs, as in "its right to suspend or terminate".
+  lead = words.tokens[noun..joint].last_where(it => it.text is "of" | "to" | "for")?.text else ""
+  is_owner = lead == "of" and words.is_capitalized(words.skip(next, ["the"]))
+  is_verb = lead == "to" and not limiting.is_small_word(words.at(next))
+  (is_owner or is_verb) and words.find_any(next, end, holdings) is none
+}
+
+// Whether nothing else is protected from `at` on. "To pay or refund the Fees" only says more of the
+// same, unlike "or at law".
+pub fn is_last(words: Sentence, at: Int) -> Bool {
+  is_added = words.after_any(words.skip(at, [","]), ["as well as", "together with"]) is not none
+  if is_added or names.is_in_another_document(words, at) { return false }
+
+  for joint in at..words.tokens.size {
+    next = words.skip(joint, joints)
+    if next == joint or next == words.tokens.size { continue }
+    if words.at(next - 1) == "," and not is_in_list(words, next) { return true }
+    if joint == at or limiting.is_small_word(words.at(next)) { return false }
+  }
+
+  true
+}
+
+// Whether the words after a comma lead up to an "or", and aren't such as "which survive".
+fn is_in_list(words: Sentence, at: Int) -> Bool {
+  words.at(at) is not "which" | "whether" | "including"
+    and cues.read(words, at) is none
+    and words.find_any(at, words.tokens.size, ["or", "and"]) is not none
+}
+
+fn has_holding(sentence: Sentence, from: Int, to: Int) -> Bool {
+  sentence.find_any(from, to, holdings) is not none
+}
+
+// Whether one of this contract's clauses is among what's protected.
+fn cites_clause(here: Here, words: Sentence) -> Bool {
+  for at in 0..words.tokens.size {
+    if cues.read(words, at) is not none { break }
+    if citations.read(here, words, at) is some(it) and it.is_numbered and not it.is_outside {
+      return true
+    }
+  }
+
+  false
+}
+
+// Reads "any other provision of this Agreement", but not "any other liability under" it.
+fn other_provisions(here: Here, sentence: Sentence, at: Int) -> Citation? {
+  cited = try citations.read_object(here, sentence, at)
+  is_other = sentence.find_any(at, cited.end, ["other", "else", "rest", "remainder"]) is not none
+  if cited.is_everything and is_other and not has_holding(sentence, at, cited.end) {
+    cited
+  } else {
+    none
+  }
+}
+
+// Reads the same where it follows a verb, as in "does not limit any…" and "limits no…".
+pub fn after_denied_verb(here: Here, sentence: Sentence, at: Int) -> Citation? {
+  verb = sentence.after(at, "not") else at
+  if not cues.limiting.has(sentence.at(verb)) or cues.is_verb(sentence, verb) { return none }
+
+  end = after_verbs(sentence, verb)
+  other_provisions(here, sentence, if verb > at { end } else { try sentence.after(end, "no") })
+}
