@@ -56,6 +56,11 @@ pub fn readings_of(read: Contract) -> Text {
 // The same for the contract that has these words as its 3.1.
 pub fn said(words: Str) -> Text { readings_of(contract_of(licence(["3.1 {words}"]))) }
 
+// The words' priorities, without what they only mention.
+pub fn priorities(words: Str) -> Text {
+  said(words).split_text("; ").filter(it => not it.contains("mentions")).join("; ")
+}
+
 // All that's read in a text: its clauses, their headings, its links and its orders.
 pub fn all_read(text: Str) -> Text {
   read = contract_of(text)

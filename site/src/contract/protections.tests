@@ -1,5 +1,5 @@
 // Checks which clause prevails where "Nothing in…" protects another.
-import ./licence { check, said }
+import ./licence { check, priorities, said }
 
 test "a clause yields to one whose obligations it doesn't affect" {
   words = "Nothing in this clause affects the Customer's obligations under clause 3.1."
@@ -27,11 +27,6 @@ test "one that protects other things prevails, and is a reading to check if it c
     to_check: 1,
   )
   check(["2.3 Nothing in this clause limits liability for fraud."], ["2.3 >> 2.1", "2.3 ? 3.1"])
-}
-
-// The words' priorities, without what they only mention.
-fn priorities(words: Str) -> Text {
-  said(words).split_text("; ").filter(it => not it.contains("mentions")).join("; ")
 }
 
 const denials: List<Text> = [
