@@ -40,6 +40,8 @@ Where the brief is silent, these were decided:
 - Where "Nothing in…" protects just someone's rights, obligations, duties, remedies or liability under a clause, it's read as if that clause were named, so that clause prevails. If it cites a clause and protects other things too, as "liability for fraud or under clause 3.1" does, the clause with the words prevails. Either is a reading to check. "Liability under clause 2.3 or for fraud" is read as naming 2.3, and is one too.
 - A clause that says it limits no other provision yields to every other clause. That's a reading to check if it's put as "This clause does not limit…" or "limits no…", or as someone's rights under them.
 - "Unless clause 2 provides otherwise" and "subject as provided in" yield. "Neither clause 1 nor clause 2 shall apply" overrides both. "The latter prevails" and "the former prevails" settle a conflict as if that clause were named, which is a reading to check.
+- A clause that's said to prevail, with no "over", overrides what that sentence's "notwithstanding" refers to, and the clause that says so gains nothing. With only "in the event of any conflict", first or last, it overrides every other clause. Each is a reading to check, except where "this clause" is all that's said to prevail and no conflict is mentioned. A "notwithstanding" in another statement, as in "…it shall pay, and clause 2.1 shall prevail", still speaks for its own clause.
+- Where a sentence gives priority to another clause in that way, or by protecting someone's rights under it, what the sentence is "subject to" is excepted.
 - "Without prejudice to" and "without limiting" are read as mentions, and are listed as readings to check.
 - What's said not to be subject to a clause overrides it, and what's said not to override a clause only mentions it. Both are readings to check.
 - A clause that's named in roundabout words inside an exception's brackets, as in "(other than in respect of clause 2.1)", is wholly excepted, and that's a reading to check.

@@ -54,6 +54,7 @@ const verbs: List<Text> = [
   "will take precedence",
   "shall in all cases have priority",
   "shall, however, control",
+  "shall apply and prevail",
 ]
 
 test "it reads as it would with \"over\" and what's withstood, and is a reading to check" {
@@ -117,6 +118,7 @@ test "other words leave \"notwithstanding\" to the clause that has it" {
     "it shall pay unless clause 2.1 prevails",
     "it shall pay, and clause 2.1 shall prevail",
     "it pays; clause 2.1 shall prevail",
+    "it pays, but the terms of clause 2.1 shall prevail",
   )
   expect priorities("{despite_all}, {rest}.") == "3.1 overrides every other clause"
   expect priorities("{despite_all}, clause 2.1 prevails over clause 2.2.")

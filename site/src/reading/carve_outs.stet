@@ -52,7 +52,7 @@ fn carve(outline: Outline, edit reference: Reference, other: Reference) {
 
   // Where the sentence gives its priority to another clause, its own "subject to" still limits
   // that.
-  is_given = reference.doubt == :held_under
+  is_given = reference.doubt is some(:held_under | :said_to_prevail | :tiebreak)
     and other.reading.subjects == [outline.clauses[reference.clause].label]
   is_opposed = other.reading.force == opposite(reference.reading.force)
     and (other.reading.subjects == reference.reading.subjects or is_in_item or is_given)

@@ -17,7 +17,7 @@ const yielding: List<Text> = [
 
 const yielding_verbs: List<Text> = ["yield to", "yields to", "give way to", "gives way to"]
 
-const overriding: List<Text> = [
+pub const overriding: List<Text> = [
   "notwithstanding", "despite", "in spite of", "regardless of", "irrespective of",
 ]
 

@@ -14,7 +14,7 @@ const modals: List<Text> = [
   "be",
 ]
 
-const determiners: List<Text> = [
+pub const determiners: List<Text> = [
   "a", "an", "the", "any", "each", "either", "every", "all", "both", "no", "such", "this", "these",
   "it", "its", "their", "you", "your", "our",
 ]

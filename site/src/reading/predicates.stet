@@ -1,8 +1,9 @@
 // Reads the verb that leads up to words of priority, such as the "shall not in any way be" before
 // "limited by". It says whether they're denied, and their subject comes just before it.
+import ./citations { Citation }
 import ./cues { Cue }
 import ./labels { Here }
-import ./list_ends { verbs }
+import ./list_ends { Role, verbs }
 import ./number_lists
 import ./numbers
 import ./sentences { Sentence }
@@ -45,7 +46,7 @@ pub fn begins_verb(sentence: Sentence, at: Int) -> Bool {
   verbs.has(sentence.at(at)) or sentence.at(at) is "must" | "may" or cues.is_verb(sentence, at)
 }
 
-const most_verb_tokens = 20
+pub const most_verb_tokens = 20
 
 // Returns where the verb before the words at `cue` begins, which is `cue` if there's none.
 pub fn verb_start(sentence: Sentence, cue: Int) -> Int {
@@ -123,6 +124,21 @@ fn denied_subject(sentence: Sentence, verb: Int) -> Int? {
 
 pub fn begins_statement(sentence: Sentence, at: Int) -> Bool {
   sentence.at(at - 1) is "" | "," | ";" | ":" | "and" | "but" | "that" | "then"
+}
+
+// Reads the clauses that a statement could begin with here.
+pub fn subject_at(here: Here, sentence: Sentence, at: Int) -> Citation? {
+  if not begins_statement(sentence, at) or sentence.at(at) == "and" { return none }
+  citations.read_object(here, sentence, at, role: role_at(sentence, at))
+}
+
+// The role of a list where a statement could begin. "Under clause 4, …" isn't the subject of one.
+fn role_at(sentence: Sentence, at: Int) -> Role {
+  if sentence.at(at) is "in" | "under" | "for" | "by" | "on" | "to" | "of" | "contrary" {
+    return :object
+  }
+
+  if sentence.at(at - 1) is "," | "and" | "but" { :possible_subject } else { :subject }
 }
 
 pub fn cue_at(here: Here, sentence: Sentence, at: Int) -> Cue? {

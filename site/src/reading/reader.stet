@@ -11,7 +11,6 @@ import ./guesses
 import ./item_lists { ItemList, Opening }
 import ./labels { Here }
 import ./limiting
-import ./list_ends { Role }
 import ./names
 import ./outline { Extent, Outline }
 import ./passages { Passage }
@@ -19,7 +18,8 @@ import ./predicates { auxiliaries }
 import ./protections
 import ./references { Doubt, Reading, Reference }
 import ./sentences { Sentence }
-import ./tiebreaks { Tiebreak }
+import ./tiebreaks { Tiebreak, conflict_words }
+import ./winners { Winner }
 
 // Words that state one of the `orders` are no reference.
 pub fn read(outline: Outline, orders: [Passage] = []) -> List<Reference> {
@@ -29,7 +29,7 @@ pub fn read(outline: Outline, orders: [Passage] = []) -> List<Reference> {
     here = Here { outline, clause: paragraph.clause }
     var carried = copy left_open.get(item_lists.owner_of(outline, index) else -1)
     for sentence in sentences.split(outline.text, paragraph.extent) {
-      reader = Reader { here, paragraph: index, sentence: sentence.plain() }
+      reader = Reader(here, index, sentence.plain())
       lists = reader.lists(carried.take())
       found.append(reader.references(lists))
       _ = left_open.swap_remove(paragraph.clause)
@@ -43,17 +43,63 @@ pub fn read(outline: Outline, orders: [Passage] = []) -> List<Reference> {
   carve_outs.applied(outline, found)
 }
 
-type Reader { here: Here, paragraph: Int, sentence: Sentence }
+type Reader {
+  here: Here,
+  paragraph: Int,
+  sentence: Sentence,
+  tiebreak: Tiebreak?,
+  // The clause that "notwithstanding" speaks for, in "notwithstanding clause 4, clause 5 prevails".
+  winner: Winner?,
+}
+
+fn Reader.new(here: Here, paragraph: Int, take sentence: Sentence) -> Reader {
+  tiebreak = tiebreaks.read(here, sentence)
+  winner = winners.read(here, sentence) else tiebreak?.as_winner(sentence)
+  var reader = Reader { here, paragraph, sentence, tiebreak, winner }
+  if not reader.is_withstood() {
+    reader.winner = none
+  } else if reader.tiebreak?.is_sideless == true {
+    reader.tiebreak = none
+  }
+
+  reader
+}
+
+// Whether a "notwithstanding" says what the winner prevails over.
+fn Reader.is_withstood(self) -> Bool {
+  if @winner is none { return false }
+
+  for at in 0..@sentence.tokens.size {
+    cue = cues.read(@sentence, at) else continue
+    has_object = @opens_list(cue)
+      or @sentence.at(cue.end) == ","
+      or (@object_of(cue) is some(it) and not it.is_outside)
+    if has_object and @winner_for(cue) is not none { return true }
+  }
+
+  false
+}
+
+fn Reader.winner_for(self, cue: Cue) -> Citation? {
+  winner = try @winner
+  if @sentence.after_any(cue.from, cues.overriding) is none or not winner.has(@sentence, cue.from) {
+    return none
+  }
+
+  // "Despite clause 4, this clause prevails" leaves nothing to guess.
+  is_plain = winner.cited.labels == [@here.label()]
+    and not @sentence.tokens.any(token => conflict_words.has(token.text))
+  Citation { ..winner.cited, guess: if is_plain { none } else { some(:said_to_prevail) } }
+}
 
 // Words that have been read, up to the token `end`. They may turn out to refer to no clause, as
 // with "this Agreement supersedes all other terms".
 data Found { reference: Reference?, end: Int }
 
 fn Reader.references(self, lists: [ItemList]) -> List<Reference> {
-  tiebreak = tiebreaks.read(@here, @sentence)
   var found = List<Reference>(), at = 0
   while at < @sentence.tokens.size {
-    next = @tiebreak_at(tiebreak, at) else @item_at(lists, at) else @reference_in(lists, at) else {
+    next = @tiebreak_at(at) else @item_at(lists, at) else @reference_in(lists, at) else {
       at += 1
       continue
     }
@@ -103,7 +149,7 @@ fn Reader.list_after(self, at: Int, cue: Cue) -> ItemList? {
     return none
   }
 
-  subject = @subject_before(cue)
+  subject = @subject_before(cue) else @winner_for(cue)
   opening = Opening {
     extent: @sentence.extent(0, start),
     subject: subject else @own(at),
@@ -122,7 +168,7 @@ fn Reader.list_after(self, at: Int, cue: Cue) -> ItemList? {
 
 fn Reader.subject_before(self, cue: Cue) -> Citation? {
   for at in 0..cue.from {
-    subject = @subject_at(at) else continue
+    subject = predicates.subject_at(@here, @sentence, at) else continue
     if predicates.cue_of(@here, @sentence, subject.end)?.end == cue.end {
       return guesses.as_subject(@sentence, at, subject)
     }
@@ -169,8 +215,8 @@ fn Reader.reference_at(self, at: Int) -> Found? {
   @nothing_in(at) else @neither(at) else @statement(at) else @cued(at) else @mention(at)
 }
 
-fn Reader.tiebreak_at(self, tiebreak: Tiebreak?, at: Int) -> Found? {
-  it = try tiebreak
+fn Reader.tiebreak_at(self, at: Int) -> Found? {
+  it = try @tiebreak
   if at != it.from { return none }
   cue = Cue { from: it.verb, end: it.end, force: :overrides, doubt: :tiebreak }
   @found(at, it.end, it.winner, cue, it.loser)
@@ -198,6 +244,10 @@ fn Reader.cued(self, at: Int) -> Found? {
   if @opens_list(cue) { return none }
 
   object = @object_of(cue) else return @loosely_cued(at, cue)
+  if @winner_for(cue) is some(winner) and not object.is_outside {
+    return @found(at, object.end, winner, cue, object)
+  }
+
   doubt = guesses.doubt_without_subject(@here, @sentence, at, cue, object.is_outside)
   @found(at, object.end, @own(at), Cue { ..cue, doubt }, object)
 }
@@ -227,6 +277,13 @@ fn Reader.mention(self, at: Int) -> Found? {
   }
 
   if not object.is_numbered { return none }
+
+  // A winner that's missing is listed with its priority, and needn't be again.
+  if @winner is some(it)
+      and it.from <= at < it.verb
+      and not object.labels.all(label => @here.outline.has(label)) {
+    return Found { reference: none, end: object.end }
+  }
 
   // "Its duties under clause 4 are subject to this clause" has no other reference to carry a doubt.
   next = @sentence.skip(object.end, auxiliaries)
@@ -260,7 +317,7 @@ fn Reader.has_priority_after_name(self, at: Int) -> Bool {
 
 // Reads a sentence that names its subject, such as "clause 4 prevails over clause 5".
 fn Reader.statement(self, at: Int) -> Found? {
-  subject = try @subject_at(at)
+  subject = try predicates.subject_at(@here, @sentence, at)
   verb = @sentence.skip(subject.end, auxiliaries)
   if @sentence.after(verb, "not apply") is some(end) {
     return @disapplied(at, subject, Cue { from: subject.end, end, force: :overrides }, end)
@@ -276,28 +333,13 @@ fn Reader.statement(self, at: Int) -> Found? {
   last = @sentence.after(subject.end, "to the contrary") else subject.end
   if @sentence.after(last, "notwithstanding ,") is not none {
     cue = Cue { from: last, end: last + 1, force: :overrides }
-    return @found(at, cue.end, @own(at), cue, subject)
+    return @found(at, cue.end, @winner_for(cue) else @own(at), cue, subject)
   }
 
   cue = try predicates.cue_of(@here, @sentence, subject.end)
   if @opens_list(cue) { return none }
   object = try @object_of(cue)
   @found(at, object.end, guesses.as_subject(@sentence, at, subject), cue, object)
-}
-
-// Reads the clauses that a statement could begin with here.
-fn Reader.subject_at(self, at: Int) -> Citation? {
-  if not predicates.begins_statement(@sentence, at) or @sentence.at(at) == "and" { return none }
-  citations.read_object(@here, @sentence, at, role: @role_at(at))
-}
-
-// The role of a list where a statement could begin. "Under clause 4, …" isn't the subject of one.
-fn Reader.role_at(self, at: Int) -> Role {
-  if @sentence.at(at) is "in" | "under" | "for" | "by" | "on" | "to" | "of" | "contrary" {
-    return :object
-  }
-
-  if @sentence.at(at - 1) is "," | "and" | "but" { :possible_subject } else { :subject }
 }
 
 // Reads "clause 9.1 does not apply", which is overridden by this clause, or by the one that it

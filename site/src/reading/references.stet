@@ -46,6 +46,7 @@ pub table Doubt    | explanation: Str {
   unnamed          | "The sentence names no clause as the one that prevails or yields, so this one is assumed."
   nearby_clause    | "Another clause’s number comes before the words of priority, so they may be about that clause."
   tiebreak         | "The sentence settles a conflict, and its two sides were inferred."
+  said_to_prevail  | "A clause is said to prevail, and is taken to override what “notwithstanding” refers to."
   held_under       | "It protects what someone has under a clause, and is read as protecting that clause."
   also_protected   | "A clause is cited among the things that it protects, and which one prevails is a guess."
   cut_short        | "The list seems to go on after these words, and that part of it hasn’t been ranked."

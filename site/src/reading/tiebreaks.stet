@@ -4,10 +4,29 @@ import ./citations { Citation }
 import ./cues
 import ./labels { Here }
 import ./numbers
+import ./predicates
 import ./sentences { Sentence }
+import ./winners { Winner }
 
 // Its tokens run from `from` to `end`, and its verb begins at `verb`.
-pub data Tiebreak { from: Int, verb: Int, end: Int, winner: Citation, loser: Citation }
+pub data Tiebreak {
+  from: Int,
+  verb: Int,
+  end: Int,
+  winner: Citation,
+  loser: Citation,
+  // "In the event of conflict" names no side, and so means a conflict with anything.
+  is_sideless: Bool = false,
+}
+
+// The winner may be only "the latter".
+pub fn Tiebreak.as_winner(self, sentence: Sentence) -> Winner? {
+  if @winner.is_everything or sentence.find_any(@verb, sentence.tokens.size, ["over"]) is not none {
+    return none
+  }
+
+  Winner { from: @from, verb: @verb, end: @end, cited: @winner }
+}
 
 pub const conflict_words: List<Text> = [
   "conflict", "conflicts", "inconsistent", "inconsistency", "inconsistencies", "discrepancy",
@@ -15,6 +34,11 @@ pub const conflict_words: List<Text> = [
 
 pub fn read(here: Here, sentence: Sentence) -> Tiebreak? {
   conflict = try sentence.tokens.find_where(token => conflict_words.has(token.text))
+  after_conflict(here, sentence, conflict) else before_conflict(here, sentence, conflict)
+}
+
+// Reads one whose winner comes last.
+fn after_conflict(here: Here, sentence: Sentence, conflict: Int) -> Tiebreak? {
   var sides = Citation { end: 0 }, starts = List<Int>(), from = conflict, at = 0
   while at < sentence.tokens.size {
     pointed = if at > conflict { pointed_at(here, sentence, at, starts, conflict) } else { none }
@@ -23,8 +47,7 @@ pub fn read(here: Here, sentence: Sentence) -> Tiebreak? {
       continue
     }
 
-    verb = sentence.skip(cited.end, ["shall", "will"])
-    if at > conflict and sentence.after_any(verb, cues.prevailing) is some(verb_end) {
+    if at > conflict and winners.verb_after(sentence, cited.end) is some((verb, verb_end)) {
       end = sentence.after_any(verb_end, ["over the former", "over the latter"]) else verb_end
       if sentence.at(end) == "over" {
         // A winner that's named is the subject of a statement, which is read in the usual way.
@@ -32,11 +55,11 @@ pub fn read(here: Here, sentence: Sentence) -> Tiebreak? {
         return Tiebreak { from, verb, end: loser.end, winner: try pointed, loser }
       }
 
-      // "In the event of conflict," names no side, and so means a conflict with anything.
-      if from == conflict and sentence.at(conflict + 1) == "," { sides.is_everything = true }
+      is_sideless = from == conflict and names_no_side(sentence, conflict, at)
+      if is_sideless { sides.is_everything = true }
       is_implied = from == conflict and sentence.at(conflict + 1) == "with"
       loser = try loser_of(here, sides, cited, is_implied)
-      return Tiebreak { from, verb, end, winner: cited, loser }
+      return Tiebreak { from, verb, end, winner: cited, loser, is_sideless }
     }
 
     // Words with a force of their own would be lost inside the tiebreak.
@@ -52,6 +75,49 @@ pub fn read(here: Here, sentence: Sentence) -> Tiebreak? {
   }
 
   none
+}
+
+// Reads "clause 5 prevails in the event of any conflict".
+fn before_conflict(here: Here, sentence: Sentence, conflict: Int) -> Tiebreak? {
+  won = try winners.read(here, sentence)
+
+  // "Prevails in any conflict with clause 4" is read as "prevails over" is.
+  if conflict < won.from or predicates.cue_at(here, sentence, won.verb) is not none { return none }
+
+  opener = try sentence.find_any(won.cited.end, conflict, ["if", "in", "where", "to the extent"])
+  if sentence.find_any(won.end, conflict, [";", "but", "no"]) is not none { return none }
+
+  var sides = Citation { end: won.end }, at = opener
+  while at < sentence.tokens.size and not has_cue(here, sentence, at, at + 1) {
+    if at > conflict and sentence.at(at) is "," | ";" { break }
+    cited = cited_at(here, sentence, at)
+    if cited is some(it) { sides = citations.joined(sides, it) }
+    at = cited?.end else (at + 1)
+  }
+
+  is_sideless = sides.end == won.end
+    and sentence.at(conflict - 1) is "a" | "an" | "any" | "of" | "it" | "they"
+    and names_no_side(sentence, conflict, sentence.tokens.size)
+  if is_sideless { sides.is_everything = true }
+
+  end = max(won.end, sides.end)
+  if has_cue(here, sentence, won.from, end) { return none }
+  loser = try loser_of(here, sides, won.cited, false)
+  Tiebreak { from: won.from, verb: won.verb, end, winner: won.cited, loser, is_sideless }
+}
+
+const conflict_fillers: List<Text> = conflict_words + ["or", "and", "ambiguity", "arises"]
+
+// Whether nothing such as "with" or "between" follows the conflict, before the token `end`.
+fn names_no_side(sentence: Sentence, conflict: Int, end: Int) -> Bool {
+  var next = sentence.skip(conflict, conflict_fillers)
+  while sentence.at(next) == ","
+      and conflict_fillers.has(sentence.at(next + 1))
+      and sentence.at(next + 1) != "and" {
+    next = sentence.skip(next + 1, conflict_fillers)
+  }
+
+  next == end or sentence.at(next) is "," | ";" | "." | "then"
 }
 
 fn cited_at(here: Here, sentence: Sentence, at: Int) -> Citation? {

@@ -1,0 +1,105 @@
+// Finds the clause that a sentence says is to prevail, where no "over" says over what.
+import ./citations { Citation }
+import ./cues { Cue }
+import ./labels { Here }
+import ./limiting
+import ./predicates
+import ./sentences { Sentence }
+import ./tiebreaks { conflict_words }
+
+// Its tokens run from `from` to `end`, and a word such as "prevail" is at `verb`.
+pub data Winner { from: Int, verb: Int, end: Int, cited: Citation }
+
+pub fn read(here: Here, sentence: Sentence) -> Winner? {
+  if sentence.find_any(0, sentence.tokens.size, cues.prevailing) is none { return none }
+
+  var at = 0
+  while at < sentence.tokens.size {
+    // In "despite clause 4, clause 5 prevails", the first clause is no part of the subject.
+    lead = cues.read(sentence, at)?.end else sentence.after(at, "including")
+    if lead is some(end) and citations.read_object(here, sentence, end) is some(object) {
+      at = object.end
+      continue
+    }
+
+    cited = predicates.subject_at(here, sentence, at)
+      else citations.read(here, sentence, at)
+      else Citation { end: at + 1 }
+    if not cited.labels.is_empty() and verb_after(sentence, cited.end) is some((verb, end)) {
+      is_stated = not is_supposed(sentence, at) and not has_object(sentence, end)
+      if is_stated and not cited.is_everything { return Winner { from: at, verb, end, cited } }
+    }
+
+    at = cited.end
+  }
+
+  none
+}
+
+// Returns where words such as "take precedence" begin and end, if they're said of a subject that
+// ends at `subject_end`, and aren't denied.
+pub fn verb_after(sentence: Sentence, subject_end: Int) -> (Int, Int)? {
+  verb =
+    try sentence.find_any(subject_end, subject_end + predicates.most_verb_tokens, cues.prevailing)
+  end = try sentence.after_any(verb, cues.prevailing)
+  var start = predicates.verb_start(sentence, verb)
+  if sentence.before_any(start, ["apply and", "applies and"]) is not none {
+    start = predicates.verb_start(sentence, start - 1)
+  }
+
+  if start != subject_end and predicates.after_aside(sentence, subject_end) != start { return none }
+
+  cue = predicates.as_meant(sentence, Cue { from: verb, end, force: :overrides })
+  if cue.force == :overrides { (verb, end) } else { none }
+}
+
+// "Unless clause 4 prevails" doesn't say that it does, though "if they conflict it prevails" does.
+fn is_supposed(sentence: Sentence, at: Int) -> Bool {
+  latest = sentence.tokens[..at].last_where(token => {
+    token.text is "," | ";" | "if" | "unless" | "where" | "when" | "whether"
+      or conflict_words.has(token.text)
+  })
+
+  latest?.text is some("if" | "unless" | "where" | "when" | "whether")
+}
+
+// Whether the verb that ends at `end` goes on to an "over", or is one such as "governs refunds".
+fn has_object(sentence: Sentence, end: Int) -> Bool {
+  stop = sentence.find_any(end, sentence.tokens.size, [";"]) else sentence.tokens.size
+  over = sentence.find_any(end, stop, ["over"])
+  if over is some(at) and (at == end or sentence.kind_at(at + 1) == :word) { return true }
+
+  sentence.at(end - 1).trim_suffix("s") is "govern" | "control"
+    and sentence.kind_at(end) == :word
+    and cues.read(sentence, end) is none
+    and (limiting.determiners.has(sentence.at(end)) or not limiting.is_small_word(sentence.at(end)))
+}
+
+// Whether the "notwithstanding" at `cue` is in the winner's statement, and not in another.
+pub fn Winner.has(self, sentence: Sentence, cue: Int) -> Bool {
+  if cue >= @end {
+    end = sentence.after_any(@end, ["and apply", "and applies", "and control", "and govern"])
+      else @end
+    return sentence.find_any(end, cue, [";", "and", "but"]) is none
+  }
+
+  // In "despite clause 4 it shall pay, and clause 5 prevails", the first statement has its verb.
+  var has_verb = false
+  for at in cue..@from {
+    if sentence.at(at) == ";" and not citations_follow(sentence, at + 1, @from) { return false }
+    if has_verb
+        and sentence.after_any(at, [", and", "but", "provided that", "save that", "except that"])
+          is not none {
+      return false
+    }
+
+    has_verb = has_verb or sentence.at(at) is "shall" | "will" | "must" | "may"
+  }
+
+  sentence.at(@from - 1) is not "and" | "but"
+}
+
+// A semicolon may be only a list's, as in "despite clause 4; and clause 5, clause 6 prevails".
+fn citations_follow(sentence: Sentence, from: Int, to: Int) -> Bool {
+  sentence.tokens[from..to].any(token => token.kind == :number)
+}
