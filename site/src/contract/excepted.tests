@@ -1,5 +1,7 @@
 // Checks that a clause which is expressly excepted isn't ranked, however that's put.
-import ./licence { check, despite_all }
+import ./contract { contract_of }
+import ./licence { check, despite_all, licence }
+import ./review { Review }
 
 test "an exception counts after \"including\", across an aside, and in the words \"aside from\"" {
   for rest in [
@@ -24,4 +26,79 @@ test "an exception counts after \"including\", across an aside, and in the words
 test "it counts in a tier of an order too" {
   items = "(a) the Schedules (including Schedule 2 but excluding Schedule 1); and\n(b) the clauses."
   check(["3.1 The following order of precedence applies:\n{items}"], ["S2 > 2.1", "S1 ? 2.1"])
+}
+
+const excepting: List<Text> = [
+  "other than", "excluding", "but excluding", "but not", "and not", "except for", "aside from",
+  "apart from", "with the exception of",
+]
+
+const asides: List<Text> = [" ", ", however, ", ", for the avoidance of doubt, ", " in each case "]
+
+// In each, EXCEPT is an exception, and EXAMPLE is a clause that isn't excepted.
+const placings: List<Text> = [
+  " (EXCEPT)",
+  ", EXCEPT",
+  ", however, EXCEPT",
+  " (for the avoidance of doubt, EXCEPT)",
+  " (including EXAMPLE EXCEPT)",
+  " (including, without limitation, EXAMPLE, EXCEPT)",
+  " (including but not limited to the cap, EXCEPT)",
+  " (including EXAMPLE) EXCEPT",
+  " (including EXAMPLE) (EXCEPT)",
+  ", including EXAMPLE EXCEPT",
+  ", including EXAMPLE, EXCEPT",
+]
+
+fn exceptions(words: Str, aside: Str, example: Str, excepted: Str) -> List<Text> {
+  placings.map(it => it.replace("EXCEPT", "{words}{aside}{excepted}").replace("EXAMPLE", example))
+}
+
+test "wherever an exception comes, a link ranks all but what it excepts" {
+  (words, aside) = (excepting[each(0..excepting.size)], asides[each(0..asides.size)])
+  for exception in exceptions(words, aside, "clause 2.1", "clause 2.3") {
+    for (frame, sign) in [
+      ("{despite_all}REST, it shall pay.", "<<"),
+      ("Subject to clause 2REST, it shall pay.", ">>"),
+      ("This clause prevails over clauses 2.1 to 2.3REST.", "<<"),
+    ] {
+      check(
+        ["3.1 {frame.replace("REST", exception)}"],
+        ["2.1 {sign} 3.1", "2.2 {sign} 3.1", "2.3 ? 3.1"],
+      )
+    }
+  }
+}
+
+test "and so does a tier, in a list or a sentence" {
+  (words, aside) = (excepting[each(0..excepting.size)], asides[each(0..asides.size)])
+  for exception in exceptions(words, aside, "Schedule 2", "Schedule 1") {
+    for frame in [
+      "The order of precedence is:\n(a) the clauses; and\n(b) the SchedulesREST.",
+      "The order of precedence is: the clauses, and the SchedulesREST.",
+      "The clauses prevail over the SchedulesREST.",
+    ] {
+      check(["3.1 {frame.replace("REST", exception)}"], ["2.1 > S2", "2.1 ? S1"])
+    }
+  }
+}
+
+test "a number that's missing is listed once, as an example or an exception" {
+  (example, excepted) = each(("Schedule 9", "Schedule 1"), ("Schedule 2", "Schedule 9"))
+  rest = "(including {example} but not {excepted})"
+  for words in ["{despite_all} {rest}, pay.", "The clauses prevail over the Schedules {rest}."] {
+    review = Review(contract_of(licence(["3.1 {words}"])))
+    expect review.dead_ends.map(it => it.missing) + review.gaps.map(it => it.missing)
+      == [["Schedule 9"]]
+  }
+}
+
+test "words that only look like one except nothing" {
+  rest = each(
+    " (including but not limited to clause 2.3), it shall pay",
+    " (including, but not limited to, clause 2.3), it shall pay",
+    ", including clause 2.1, clause 1 (other than clause 2.3) applies",
+    " (including clause 2.1), it shall obey clause 1 but not clause 2.3",
+  )
+  check(["3.1 Subject to clause 2{rest}."], ["2.3 >> 3.1"])
 }
