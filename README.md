@@ -45,6 +45,7 @@ Where the brief is silent, these were decided:
 - "Without prejudice to" and "without limiting" are read as mentions, and are listed as readings to check.
 - What's said not to be subject to a clause overrides it, and what's said not to override a clause only mentions it. Both are readings to check.
 - A clause that's named in roundabout words inside an exception's brackets, as in "(other than in respect of clause 2.1)", is wholly excepted, and that's a reading to check.
+- An exception counts after "including", as in "(including clause 2.1 but not clause 2.3)", across an aside such as "however" or "for the avoidance of doubt", and in the words "aside from". An aside that may narrow it, such as ", for fraud,", makes it a reading to check. The same goes for a tier of an order.
 - "Clause [●]", and Word's "clause Error! Reference source not found", are references to nothing.
 - "This" and a capitalized name, such as "this Amendment" or "this DPA", means the whole contract, unless it's a word for a part of one, such as Section or Schedule. Where a sentence is all in capitals, the name needs a word such as AGREEMENT, or has to follow IN or OF.
 - A word that's hyphenated across lines is read whole, and quoted as it was pasted.

@@ -18,6 +18,8 @@ test "it names a clause that's joined to it, or is given as an example" {
     "Notwithstanding clause 2.1 or any other provision,",
     "Subject to the terms of this Agreement (including clause 2.1),",
     "Subject to this Agreement, and in particular clause 2.1,",
+    "Notwithstanding any other provision (including clause 2.1 but not clause 2.3),",
+    "Nothing in this Agreement (including clause 2.1 but not clause 2.3) limits what",
     "Notwithstanding any other provision, including without limitation clause 2.1,",
     "Notwithstanding any other provision (including, but not limited to, the cap in clause 2.1),",
     "Notwithstanding anything in this Agreement to the contrary, including Section 2.1,",

@@ -61,7 +61,12 @@ pub fn read_object(here: Here, sentence: Sentence, at: Int, role: Role = :object
   is_cut_short =
     exceptions.cuts_list_short(here, sentence, list.end) or may_go_on(here, sentence, list)
   whole = add_trailing(here, sentence, Citation { ..list, is_cut_short }, role)
-  exceptions.add_roundabout(here, sentence, list.end, whole)
+  exceptions.add_later(
+    here,
+    sentence,
+    exceptions.add_roundabout(here, sentence, list.end, whole),
+    role,
+  )
 }
 
 // Whether another clause seems to be joined on, as by "and, for fraud," or "of the Act and".
@@ -90,7 +95,8 @@ pub fn read_excepted(
   role: Role,
   within: [Text],
 ) -> Citation? {
-  read_list(here, sentence, after_lead_in(here, sentence, at), role, within)
+  start = after_lead_in(here, sentence, exceptions.after_words(sentence, at))
+  read_list(here, sentence, start, role, within)
 }
 
 pub fn starts_at(here: Here, sentence: Sentence, at: Int) -> Bool {

@@ -5,12 +5,44 @@ import ./labels { Here }
 import ./list_ends { Role }
 import ./number_lists
 import ./numbers
+import ./predicates
 import ./sentences { Sentence }
 
 pub const excepting: List<Text> = [
-  "other than", "except", "excepting", "excluding", "save", "apart from", "but not",
+  "other than", "except", "excepting", "excluding", "save", "apart from", "aside from", "but not",
   "and not", "but excluding", "not including", "with the exception of", "exclusive of",
 ]
+
+// These take nothing from an exception or an example.
+const asides: List<Text> = predicates.adverbs + [
+  "for the avoidance of doubt", "for avoidance of doubt", "to avoid doubt", "for clarity",
+  "for the sake of clarity", "for certainty", "for greater certainty", "in any case", "of course",
+  "nevertheless", "in particular", "specifically", "expressly", "without limitation",
+  "but not limited to", "but not only",
+]
+
+// Steps over any such words, and the commas or brackets around them.
+pub fn after_asides(sentence: Sentence, at: Int) -> Int {
+  var end = at
+  loop {
+    open = sentence.at(end)
+    after =
+      sentence.after_any(if open is "," | "(" { end + 1 } else { end }, asides) else return end
+    end = if open == "(" {
+      sentence.after(after, ")") else return end
+    } else {
+      sentence.skip(after, [","])
+    }
+  }
+}
+
+// Returns where what's excepted begins, given where words such as "except" end.
+pub fn after_words(sentence: Sentence, end: Int) -> Int {
+  after_asides(
+    sentence,
+    if sentence.after(end, "for the") is none { sentence.skip(end, ["for"]) } else { end },
+  )
+}
 
 // Adds the exceptions that follow the whole of a list, with or without brackets.
 pub fn add_trailing(here: Here, sentence: Sentence, take list: Citation, role: Role) -> Citation {
@@ -41,18 +73,124 @@ pub fn add_roundabout(here: Here, sentence: Sentence, at: Int, take list: Citati
     or sentence.at(close - 1) is "excepted" | "excluded"
   if not is_excepting or cues.read(sentence, start) is not none { return list }
 
-  var inner = max(start, list.end)
-  while inner < close {
-    cited = citations.read(here, sentence, inner) else Citation { end: inner + 1 }
-    for label in cited.labels {
-      is_inside = list.is_everything or list.labels.any(outer => here.outline.is_in(label, outer))
-      if is_inside and not list.exceptions.has(label) {
-        list.exceptions.push(label)
-        list.has_loose_exception = true
-      }
+  for label in cited_between(here, sentence, max(start, list.end), close) {
+    if takes_in(here, list, label) {
+      list.exceptions.push(label)
+      list.has_loose_exception = true
     }
+  }
 
-    inner = cited.end
+  list
+}
+
+fn cited_between(here: Here, sentence: Sentence, from: Int, to: Int) -> List<Text> {
+  var labels = List<Text>(), at = from
+  while at < to {
+    cited = citations.read(here, sentence, at) else Citation { end: at + 1 }
+    labels.extend(cited.labels)
+    at = cited.end
+  }
+
+  labels
+}
+
+fn takes_in(here: Here, list: Citation, label: Str) -> Bool {
+  (list.is_everything or list.labels.any(outer => here.outline.is_in(label, outer)))
+    and not list.exceptions.has(label)
+}
+
+// An exception that other words come before, as in "(including clause 9.1 but not clause 9.3)".
+pub data Later {
+  labels: List<Text> = [],
+  examples: List<Text> = [],
+  end: Int,
+  // It's put in words that could mean less than the whole of a clause.
+  is_loose: Bool = false,
+}
+
+// Reads one that follows the clauses `within`, whose words end at `from`.
+pub fn read_later(here: Here, sentence: Sentence, from: Int, within: [Text]) -> Later? {
+  var later = Later { end: from }, at = sentence.after(from, "to the contrary") else from
+  var close: Int? = none, is_example = false
+  while at < sentence.tokens.size and cues.read(sentence, at) is none {
+    word = sentence.at(at)
+    if after_asides(sentence, at) > at {
+      at = after_asides(sentence, at)
+    } else if after_opening(sentence, at) is some(start) {
+      excepted = try read_rest(here, sentence, start, close, within)
+      return Later {
+        ..excepted,
+        labels: citations.merged(later.labels, excepted.labels),
+        examples: later.examples,
+      }
+    } else if word == "including" {
+      (at, is_example) = (at + 1, true)
+    } else if word == "(" and close is none {
+      (at, close) = (at + 1, some(try closing(sentence, at + 1)))
+    } else if close == at {
+      (at, close, is_example) = (at + 1, none, false)
+      if not later.labels.is_empty() { later.end = at }
+    } else if word is "," | "–" | "and" | "but" {
+      // With no brackets, the examples end at a comma.
+      (at, is_example) = (at + 1, is_example and (close is not none or word is "and" | "but"))
+    } else if not is_example
+        or word == ";"
+        or (close is none and predicates.begins_verb(sentence, at)) {
+      break
+    } else if citations.read_excepted(here, sentence, at, :object, within) is some(example) {
+      later.examples.extend(example.labels)
+      later.labels.extend(example.exceptions)
+      at = example.end
+      if not example.exceptions.is_empty() { later.end = at }
+    } else {
+      at += 1
+    }
+  }
+
+  if later.labels.is_empty() { none } else { later }
+}
+
+// Steps over words such as "excluding", or "but, however, not".
+fn after_opening(sentence: Sentence, at: Int) -> Int? {
+  if sentence.at(at) is "but" | "and"
+      and sentence.after(after_asides(sentence, at + 1), "not") is some(end) {
+    return end
+  }
+
+  sentence.after_any(at, excepting)
+}
+
+// Reads what follows those words. If they're in brackets, `close` is where those end.
+fn read_rest(here: Here, sentence: Sentence, start: Int, close: Int?, within: [Text]) -> Later? {
+  plain = citations.read_excepted(here, sentence, start, :object, within)
+  after = predicates.after_aside(sentence, start) else start
+  excepted = plain else citations.read_excepted(here, sentence, after, :object, within)
+  if close is some(end) {
+    rest = cited_between(here, sentence, excepted?.end else start, end)
+    labels = citations.merged(excepted?.labels else [], rest)
+    if labels.is_empty() { return none }
+    return Later { labels, end: end + 1, is_loose: plain is none or not rest.is_empty() }
+  }
+
+  cited = try excepted
+  if cited.labels.is_empty() or predicates.begins_verb(sentence, cited.end) { return none }
+  Later { labels: cited.labels, end: cited.end, is_loose: plain is none }
+}
+
+// Adds such an exception. Its words are left to be read as mentions, which list any number that's
+// missing, unless they part a subject from its verb.
+pub fn add_later(here: Here, sentence: Sentence, take list: Citation, role: Role) -> Citation {
+  later = read_later(here, sentence, list.end, list.labels) else return list
+  for label in later.labels {
+    if here.outline.has(label) and takes_in(here, list, label) {
+      list.exceptions.push(label)
+      list.has_loose_exception = list.has_loose_exception or later.is_loose
+    }
+  }
+
+  is_subject = role != :object and not list.is_everything
+  if is_subject and (later.labels + later.examples).all(label => here.outline.has(label)) {
+    list.end = later.end
   }
 
   list

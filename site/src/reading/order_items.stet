@@ -132,7 +132,9 @@ fn comma_cuts(here: Here, sentence: Sentence, start: Int) -> List<Int> {
     if at < resume { continue }
 
     is_comma = sentence.at(at) == "," and sentence.after_any(at + 1, excepting) is none
-    if is_comma or sentence.after_any(at, ["then", "followed by"]) is not none {
+    if exceptions.read_later(here, sentence, at, []) is some(later) {
+      resume = later.end
+    } else if is_comma or sentence.after_any(at, ["then", "followed by"]) is not none {
       cuts.push(at)
       last_and = none
     } else if sentence.at(at) == "and"

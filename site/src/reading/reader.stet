@@ -271,7 +271,7 @@ fn Reader.loosely_cued(self, from: Int, cue: Cue) -> Found? {
 fn Reader.mention(self, at: Int) -> Found? {
   excepting = @sentence.after_any(at, exceptions.excepting)
   object = if excepting is some(end) {
-    try citations.read_object(@here, @sentence, end)
+    try citations.read_object(@here, @sentence, exceptions.after_words(@sentence, end))
   } else {
     try citations.read(@here, @sentence, at)
   }

@@ -101,7 +101,7 @@ fn read_one(here: Here, sentence: Sentence, from: Int, role: Role) -> Named? {
     []
   }
 
-  Named {
+  named = Named {
     end: groups.after_this_contract(sentence, end) else end,
     tier: TierReading {
       groups: own_groups,
@@ -115,6 +115,23 @@ fn read_one(here: Here, sentence: Sentence, from: Int, role: Role) -> Named? {
       guesses.doubt_of_tier(sentence, at, whole)
     },
   }
+
+  with_later(here, sentence, named.end, named) else named
+}
+
+// Takes in an exception such as "(including Schedule 2 but not Schedule 1)", if one is at `at`. An
+// example adds nothing to the tier, unless it's missing, and so has to be listed.
+fn with_later(here: Here, sentence: Sentence, at: Int, named: Named) -> Named? {
+  later = try exceptions.read_later(here, sentence, at, named.tier.labels)
+  excepted = counted_in(named.tier.labels, sentence.tokens[at..later.end], later.labels)
+  tier = TierReading {
+    ..named.tier,
+    labels: merged(named.tier.labels, later.examples.filter(label => not here.outline.has(label))),
+    exceptions: merged(named.tier.exceptions, excepted),
+  }
+
+  doubt = named.doubt else if later.is_loose { some(Doubt.exception) } else { none }
+  Named { ..named, end: later.end, tier, doubt }
 }
 
 // If Schedule 2 has no paragraph 3, then "(other than paragraph 3)" is missing, and isn't clause 3.
@@ -172,7 +189,14 @@ fn leads_to_mention(here: Here, sentence: Sentence, joint: Joint) -> Bool {
 pub fn with_later_exception(here: Here, sentence: Sentence, take named: Named) -> Named {
   for at in named.end..sentence.tokens.size {
     if citations.starts_at(here, sentence, at) { break }
-    bracket = read_bracket(here, sentence, at, named.tier.labels) else continue
+    bracket = read_bracket(here, sentence, at, named.tier.labels) else {
+      if sentence.at(at) == "(" and with_later(here, sentence, at, named) is some(whole) {
+        return whole
+      }
+
+      continue
+    }
+
     excepted = counted_in(named.tier.labels, sentence.tokens[at..bracket.end], bracket.labels)
     named.tier.exceptions = merged(named.tier.exceptions, excepted)
     named.end = bracket.end
