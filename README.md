@@ -76,7 +76,7 @@ These were decided:
 - Follow leaves out general wording that gave way for the central clause. Where only some of it did, Follow says so, and lists the clauses. A departure from an order is listed only where the link still ranks.
 
 ## Orders of precedence
-**What an order is.** It's a list that's introduced as an order of precedence or priority, on one line or several. Each item is a tier, highest first unless the order is called "ascending". A sentence is an order of two tiers if it ranks "the clauses" or "the body" against any schedules, or "this Agreement" against "the Schedules". Any other sentence is read for its links, in which "the Schedules" after words of priority names them all.
+**What an order is.** It's a list that's introduced as an order of precedence or priority, or in which what's "higher in the list" has priority, on one line or several. Each item is a tier, highest first unless the order is called "ascending". A sentence is an order of two tiers if it ranks "the clauses" or "the body" against any schedules, or "this Agreement" against "the Schedules". Any other sentence is read for its links, in which "the Schedules" after words of priority names them all.
 
 **What's in a tier.** Just what its item begins by naming, with subclauses, less any exception, bracketed or not:
 - Clauses, schedules, Parts or paragraphs by number, in lists and ranges. A missing number is a reference to nothing.
@@ -91,6 +91,9 @@ Any other item, such as "the Order Form", is an empty tier, and makes its order 
 
 These were decided:
 - A list is also an order if the parts prevail, or a conflict is settled, "in the following order", and some item names a clause. An order that's announced with no list to be found is a reading to check. So is one that says "lowest first" or "increasing", which is still read highest first.
+- "Higher in the list" may follow its list, in the same clause, or in the next if that cites it. With the list anywhere else, it's an order with no tiers, and a reading to check.
+- In an order, "the other Schedules" leaves out a schedule that the same clause has already ranked by number, in an order or a link. A clause's lettered items are part of it, but 3.1 and 3.2 are two clauses, whose orders can conflict.
+- An order that follows "save that", "except that", "provided that" or "but" is an exception to its clause's earlier orders. They stand, less the schedules that it names by number.
 - Items may be subclauses, or have letters, bullets, semicolons or only commas. With only commas, a last "and" begins the last tier. A list's words run from its opening sentence to its last item, so editing any of that has it read afresh.
 - A tier may join several names, as "the clauses and Schedule 1" does. It may be "this Schedule", "any Schedule" or "the Attachments". A group that the contract has none of is just empty. "The cap in clause 2.1" only mentions that clause, and "this Order Form" is the body, as a reading to check.
 - A number is closer than a group, and a part's number is closer than the whole's. A range names each of its members as closely as its own number would.

@@ -105,6 +105,18 @@ test "a list is an order wherever it says that what's higher in it has priority"
   check(["3.1 If the documents in clause 1.1 conflict, {rule}."], ["S2 ? 2.1"], to_check: 1)
 }
 
+test "the list may be in the clause before, and is only one order" {
+  (list, rule) =
+    ("\n(a) Schedule 2; and\n(b) the clauses.", "a term higher in the list has priority.")
+  for words in [
+    "It consists of:{list}\n3.1A If the documents in clause 3.1 conflict, {rule}",
+    "The order of precedence is:{list}\nIf they conflict, {rule}",
+  ] {
+    expect said(words).ends_with("Order: Schedule 2, then the clauses")
+      and said(words).count("Order") == 1
+  }
+}
+
 test "but not if that's denied, or isn't about priority" {
   rule = each(
     "A term higher in the list shall not have priority",
@@ -113,4 +125,5 @@ test "but not if that's denied, or isn't about priority" {
     "A document higher in the list shall be signed first",
   )
   expect not said("{rule}:\n(a) Schedule 2; and\n(b) the clauses.").contains("Order")
+  expect said("Creditors higher in the list have priority for payment.") == ""
 }

@@ -21,7 +21,7 @@ pub const overriding: List<Text> = [
   "notwithstanding", "despite", "in spite of", "regardless of", "irrespective of",
 ]
 
-const overriding_verbs: List<Text> = ["override", "overrides", "supersede", "supersedes"]
+pub const overriding_verbs: List<Text> = ["override", "overrides", "supersede", "supersedes"]
 
 // These override too when "over" follows them.
 pub const prevailing: List<Text> = [

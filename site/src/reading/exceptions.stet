@@ -83,7 +83,7 @@ pub fn add_roundabout(here: Here, sentence: Sentence, at: Int, take list: Citati
   list
 }
 
-fn cited_between(here: Here, sentence: Sentence, from: Int, to: Int) -> List<Text> {
+pub fn cited_between(here: Here, sentence: Sentence, from: Int, to: Int) -> List<Text> {
   var labels = List<Text>(), at = from
   while at < to {
     cited = citations.read(here, sentence, at) else Citation { end: at + 1 }

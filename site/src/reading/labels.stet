@@ -22,8 +22,12 @@ pub fn Here.around(self, division: Division) -> Text? {
 }
 
 // What "this clause" means in 9.1(a), which is 9.1.
-pub fn Here.numbered(self) -> Text {
-  @lineage().first_where(label => not label.ends_with(")")) else @label()
+pub fn Here.numbered(self) -> Text { @outline.clauses[@numbered_clause()].label }
+
+// The same clause, by its position.
+pub fn Here.numbered_clause(self) -> Int {
+  @outline.lineage(@clause).first_where(it => not @outline.clauses[it].label.ends_with(")"))
+    else @clause
 }
 
 // What "this Article" means in 9.1(a), which is 9.

@@ -115,7 +115,7 @@ fn winner_at(here: Here, sentence: Sentence, from: Int, sides: Sides) -> Side? {
       labels: sides.both.named.tier.labels.filter(label => groups.group_of(label) != :body),
     }
 
-    return Side { from, named: Named { end: at + 1, tier } }
+    return Side { from, named: Named { end: at + 1, tier, others: sides.both.named.others } }
   }
 
   (former, latter) = try sides.halves

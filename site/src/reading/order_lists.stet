@@ -1,4 +1,5 @@
 // Reads a list that's introduced as an order of precedence, on one line or several.
+import ./exceptions
 import ./labels { Here }
 import ./order_items
 import ./order_openings
@@ -15,14 +16,20 @@ pub fn read(here: Here, index: Int, first: Sentence) -> Passage? {
 
   sentence = order_items.run_on(here.outline, index, first)
   opening = try order_openings.read(here, sentence)
-  var list = order_items.in_sentence(here, sentence, opening.start)
-  if list.is_empty() and sentence.whole().to == here.outline.paragraphs[index].extent.to {
-    list = order_items.subclauses(here, index, not opening.promises_list)
+  later = listed(here, index, sentence, opening.start, opening.promises_list)
+  earlier = if opening.says_higher and later.items.is_empty() {
+    list_before(here, index, sentence, opening.phrase)
+  } else {
+    none
   }
+
+  chosen = earlier else later
+  list = chosen.items
 
   names = list.map(item => named_by(here, item))
   is_order = names.any(it => it is not none)
-    or (opening.is_express and (opening.promises_list or not list.is_empty()))
+    or (opening.is_express
+      and (opening.promises_list or opening.says_higher or not list.is_empty()))
   if not is_order { return none }
 
   items = List.filled_by(list.size, item => item_of(list[item], names[item]))
@@ -30,9 +37,9 @@ pub fn read(here: Here, index: Int, first: Sentence) -> Passage? {
     List.filled_by(list.size, item => TierReading { ..names[item]?.tier else TierReading {}, item })
   end = max(sentence.whole().to, items.last()?.words.to else 0)
   Passage {
-    clause: here.clause,
+    clause: chosen.clause,
     whole: Extent {
-      ..sentence.whole(),
+      from: chosen.from,
       to: if here.outline.text.get(end) == '.' { end + 1 } else { end },
     },
     phrase: opening.phrase,
@@ -40,6 +47,42 @@ pub fn read(here: Here, index: Int, first: Sentence) -> Passage? {
     reading: OrderReading { tiers: if opening.is_ascending { tiers.reversed() } else { tiers } },
     doubt: doubt_of(names) else opening.doubt,
   }
+}
+
+// A list's items, and the clause and the place in the text where its opening sentence begins.
+data Listed { clause: Int, from: Int, items: List<Sentence> }
+
+// The list begins at the token `start`, or else after the paragraph at `index`.
+fn listed(here: Here, index: Int, sentence: Sentence, start: Int, is_promised: Bool) -> Listed {
+  var items = order_items.in_sentence(here, sentence, start)
+  if items.is_empty() and sentence.whole().to == here.outline.paragraphs[index].extent.to {
+    items = order_items.subclauses(here, index, not is_promised)
+  }
+
+  Listed { clause: here.clause, from: sentence.whole().from, items }
+}
+
+// Finds the last list before `phrase` in its own clause, or in the one before if it cites that.
+fn list_before(here: Here, index: Int, sentence: Sentence, phrase: Extent) -> Listed? {
+  outline = here.outline
+  own = Here { ..here, clause: here.numbered_clause() }
+  cited = exceptions.cited_between(here, sentence, 0, sentence.tokens.size)
+  owners = [here.numbered()] + cited.filter(label => label == own.previous())
+  for at in reverse 0..=index {
+    paragraph = outline.paragraphs[at]
+    there = Here { ..here, clause: paragraph.clause }
+    if not owners.any(label => there.is_within(label)) { break }
+
+    for _, written in reverse sentences.split(outline.text, paragraph.extent) {
+      opening = order_items.run_on(outline, at, written)
+      colon =
+        opening.tokens.find_where(it => it.text == ":" and it.extent.to < phrase.from) else continue
+      list = listed(there, at, opening, colon + 1, true)
+      return if list.items.size > 1 { list } else { none }
+    }
+  }
+
+  none
 }
 
 fn named_by(here: Here, item: Sentence) -> Named? {
@@ -50,7 +93,8 @@ fn named_by(here: Here, item: Sentence) -> Named? {
 
 fn item_of(item: Sentence, named: Named?) -> Item {
   words = item.whole()
-  Item { words, named_to: if named is some(it) { item.extent(0, it.end).to } else { words.from } }
+  it = named else return Item { words, named_to: words.from }
+  Item { words, named_to: item.extent(0, it.end).to, others: it.others }
 }
 
 fn doubt_of(names: [Named?]) -> Doubt? {

@@ -1,9 +1,10 @@
 // Reads the words that introduce a list as an order of precedence.
 import ./citations
-import ./cues
+import ./cues { Cue }
 import ./item_lists
 import ./labels { Here }
 import ./outline { Extent }
+import ./predicates
 import ./references { Doubt }
 import ./sentences { Sentence }
 import ./tier_names
@@ -15,8 +16,10 @@ pub data Opening {
   start: Int,
   // It says "following" or has a colon, so there's a list even if none can be read.
   promises_list: Bool,
-  // It says "precedence" or "priority", and not only that conflicts are settled in this order.
+  // It's plainly about precedence, and doesn't only say that conflicts are settled in this order.
   is_express: Bool,
+  // It says that what's higher in the list has priority, and that list may have come before.
+  says_higher: Bool = false,
   is_ascending: Bool,
   doubt: Doubt?,
 }
@@ -30,6 +33,9 @@ const ranking_words: List<Text> =
 pub fn read(here: Here, sentence: Sentence) -> Opening? {
   for at, token in sentence.tokens {
     if token.text == "order" and read_at(here, sentence, at) is some(opening) { return opening }
+    if token.text == "higher" and read_higher(here, sentence, at) is some(opening) {
+      return opening
+    }
   }
 
   none
@@ -70,6 +76,48 @@ fn read_at(here: Here, sentence: Sentence, at: Int) -> Opening? {
     is_ascending,
     doubt: if not is_ascending and may_ascend(lead_up) { some(:direction) } else { none },
   }
+}
+
+// Reads "a term that's higher in the list has priority", whose "higher" is at `at`.
+fn read_higher(here: Here, sentence: Sentence, at: Int) -> Opening? {
+  list = sentence.skip(at + 1, ["up", "in", "on", "the", "this", "that", "following", "above"])
+  (from, end) = if sentence.at(list) == "list" {
+    (at, list + 1)
+  } else {
+    (try sentence.before_any(at, ["listed"]), at + 1)
+  }
+
+  if not prevails_after(sentence, end) and not is_yielded_to(sentence, from) { return none }
+
+  start = list_start(here, sentence, end) else sentence.tokens.size
+  Opening {
+    phrase: sentence.extent(from, end),
+    start,
+    promises_list: sentence.at(start - 1) == ":",
+    is_express: has_any(sentence, conflict_words + ["term", "terms", "provision", "document"]),
+    says_higher: true,
+    is_ascending: false,
+    doubt: none,
+  }
+}
+
+fn prevails_after(sentence: Sentence, from: Int) -> Bool {
+  stop =
+    sentence.find_any(from, sentence.tokens.size, ["lower", ":", ";"]) else sentence.tokens.size
+  verb = sentence.find_any(from, stop, cues.prevailing + cues.overriding_verbs) else return false
+  predicates.as_meant(sentence, Cue { from: verb, end: verb + 1, force: :overrides }).force
+    == :overrides
+}
+
+// Whether the words before `to` are such as "a term lower in the list is subject to one".
+fn is_yielded_to(sentence: Sentence, to: Int) -> Bool {
+  for at in (sentence.find_any(0, to, ["lower"]) else to)..to {
+    if cues.read(sentence, at) is some(cue) {
+      return predicates.as_meant(sentence, cue).force == :yields
+    }
+  }
+
+  false
 }
 
 fn has_any(sentence: Sentence, words: [Text]) -> Bool {

@@ -1,5 +1,6 @@
 // An order of precedence that was found in the contract, and what it's taken to mean.
 import json { Json }
+import ./groups { Group }
 import ./outline { Extent }
 import ./references { Doubt, Reference }
 import ./tier_names { TierReading }
@@ -10,7 +11,12 @@ pub data OrderReading { tiers: List<TierReading>, is_order: Bool = true }
 pub OrderReading is Json
 
 // A tier's words, and where the part of them that names its clauses ends.
-pub data Item { words: Extent, named_to: Int }
+pub data Item {
+  words: Extent,
+  named_to: Int,
+  // The groups that it names as "the other Schedules" does.
+  others: List<Group> = [],
+}
 
 pub data Passage {
   // The clause that it begins in.
@@ -23,6 +29,8 @@ pub data Passage {
   items: List<Item> = [],
   reading: OrderReading,
   doubt: Doubt? = none,
+  // It follows words such as "save that", and so is an exception to its clause's other orders.
+  is_proviso: Bool = false,
 }
 
 // Whether a reference's words are the order's own. An item may go on to other things, as "any form

@@ -23,9 +23,16 @@ import ./winners { Winner }
 
 // Words that state one of the `orders` are no reference.
 pub fn read(outline: Outline, orders: [Passage] = []) -> List<Reference> {
+  read_within(outline, orders, Extent { from: 0, to: outline.text.size })
+}
+
+// Reads just the paragraphs that begin in this part of the text.
+pub fn read_within(outline: Outline, orders: [Passage], part: Extent) -> List<Reference> {
   // A clause's latest words may leave a list open, whose items are its subclauses or paragraphs.
   var found = List<Reference>(), left_open = Map<Int, Opening>()
   for index, paragraph in outline.paragraphs {
+    if not (part.from <= paragraph.extent.from <= part.to) { continue }
+
     here = Here { outline, clause: paragraph.clause }
     var carried = copy left_open.get(item_lists.owner_of(outline, index) else -1)
     for sentence in sentences.split(outline.text, paragraph.extent) {

@@ -34,6 +34,10 @@ pub fn Sentence.whole(self) -> Extent { @extent(0, @tokens.size) }
 // The sentence as it would be if it stopped at `end`.
 pub fn Sentence.before(self, end: Int) -> Sentence { Sentence { tokens: @tokens[..end] } }
 
+pub fn Sentence.between(self, from: Int, to: Int) -> Sentence {
+  Sentence { tokens: @tokens[from..to] }
+}
+
 // Reads a typesetter's signs as their plain forms. What's written, and so quoted, stays as it is.
 pub fn Sentence.plain(self) -> Sentence {
   Sentence { tokens: @tokens.map(token => Token { ..token, text: plain_form(token.text) }) }

@@ -31,6 +31,8 @@ pub data Named {
   tier: TierReading,
   // It says "the clauses" or "the body", and not only "this Agreement".
   says_body: Bool = false,
+  // The groups that it names as "the other Schedules" does.
+  others: List<Group> = [],
   doubt: Doubt? = none,
 }
 
@@ -40,6 +42,8 @@ const lead_ins: List<Text> = [
   "remainder", "main", "operative", "term", "terms", "and", "conditions", "provision", "provisions",
   "of", "in", "set", "out", "forth", "contained", "those",
 ]
+
+const rest_words: List<Text> = ["other", "remaining", "rest", "remainder"]
 
 pub fn after_lead_in(sentence: Sentence, at: Int) -> Int {
   if sentence.at(at) == "and" { return at }
@@ -75,7 +79,13 @@ pub fn joined(take one: Named, next: Named) -> Named {
   }
 
   says_body = one.says_body or next.says_body
-  Named { end: next.end, tier, says_body, doubt: one.doubt else next.doubt }
+  Named {
+    end: next.end,
+    tier,
+    says_body,
+    others: one.others + next.others,
+    doubt: one.doubt else next.doubt,
+  }
 }
 
 fn read_one(here: Here, sentence: Sentence, from: Int, role: Role) -> Named? {
@@ -109,6 +119,7 @@ fn read_one(here: Here, sentence: Sentence, from: Int, role: Role) -> Named? {
       exceptions: counted_in(cited.labels, sentence.tokens[at..end], whole.exceptions),
     },
     says_body: group == :body and sentence.at(at - 1) is not "other" | "remaining" | "any" | "all",
+    others: if sentence.find_any(from, at, rest_words) is none { [] } else { own_groups },
     doubt: if is_unread {
       some(:unread_exception)
     } else {
