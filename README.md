@@ -39,6 +39,7 @@ Where the brief is silent, these were decided:
 - "Nothing in this Agreement" overrides everything if its own verb is one such as "limit" or "exclude", however many words lead up to that. With any other verb, as in "transfers any rights, excluding the licence", it ranks nothing.
 - Where "Nothing in…" protects just someone's rights, obligations, duties, remedies or liability under a clause, it's read as if that clause were named, so that clause prevails. If it cites a clause and protects other things too, as "liability for fraud or under clause 3.1" does, the clause with the words prevails. Either is a reading to check. "Liability under clause 2.3 or for fraud" is read as naming 2.3, and is one too.
 - A clause that says it limits no other provision yields to every other clause. That's a reading to check if it's put as "This clause does not limit…" or "limits no…", or as someone's rights under them.
+- "Except under" and "except in accordance with" yield, as "except as provided in" does, and so they do with "save". But in "subject to clause 2 (except under clause 2.3)", or in a tier, they except a part of what's named.
 - "Unless clause 2 provides otherwise" and "subject as provided in" yield. "Neither clause 1 nor clause 2 shall apply" overrides both. "The latter prevails" and "the former prevails" settle a conflict as if that clause were named, which is a reading to check.
 - A clause that's said to prevail, with no "over", overrides what that sentence's "notwithstanding" refers to, and the clause that says so gains nothing. With only "in the event of any conflict", first or last, it overrides every other clause. Each is a reading to check, except where "this clause" is all that's said to prevail and no conflict is mentioned. A "notwithstanding" in another statement, as in "…it shall pay, and clause 2.1 shall prevail", still speaks for its own clause.
 - Where a sentence gives priority to another clause in that way, or by protecting someone's rights under it, what the sentence is "subject to" is excepted.
@@ -76,7 +77,7 @@ These were decided:
 - Follow leaves out general wording that gave way for the central clause. Where only some of it did, Follow says so, and lists the clauses. A departure from an order is listed only where the link still ranks.
 
 ## Orders of precedence
-**What an order is.** It's a list that's introduced as an order of precedence or priority, or in which what's "higher in the list" has priority, on one line or several. Each item is a tier, highest first unless the order is called "ascending". A sentence is an order of two tiers if it ranks "the clauses" or "the body" against any schedules, or "this Agreement" against "the Schedules". Any other sentence is read for its links, in which "the Schedules" after words of priority names them all.
+**What an order is.** It's a list that's introduced as an order of precedence or priority, or in which what's "higher in the list" has priority, on one line or several. Each item is a tier, highest first unless the order is called "ascending". A sentence is an order of two tiers if it ranks "the clauses" or "the body" against any schedules, or "this Agreement" against "the Schedules". Any other sentence is read for its links, in which "the Schedules" names them all, before words of priority or after them.
 
 **What's in a tier.** Just what its item begins by naming, with subclauses, less any exception, bracketed or not:
 - Clauses, schedules, Parts or paragraphs by number, in lists and ranges. A missing number is a reference to nothing.
@@ -172,7 +173,6 @@ These are known to be missed or misread with no doubt shown, and have to be corr
 - A list that's called an order only afterwards, as by "in that order of precedence", or only by its clause's heading.
 - An order within a tier, such as "the Schedules, in numerical order", and what an item adds in passing, as "this Agreement (including the Schedules)" does.
 - A sentence whose side is only a pronoun, as in "if they conflict with the clauses", or that opens with its words of priority, as in "Notwithstanding the clauses, Schedule 2 applies".
-- "The Schedules" before the words of priority, in a sentence that's no order, such as "If clause 2.1 conflicts with the Schedules, clause 2.1 prevails".
 - A limit on an order, such as "for data protection", or an "except as…" before a list. The order ranks its tiers for every purpose.
 
 An order whose items are numbered "1." and "2." on lines of their own is found without its tiers, since those lines begin clauses. It's a reading to check, where you can give it them.

@@ -57,7 +57,11 @@ test "as a subject too, they leave out the one that they're ranked against" {
     == "Schedule 1 yields to Schedule 2"
 }
 
-test "they're no side of a conflict that this Agreement wins against something else" {
+test "they're no side of a conflict that this Agreement wins, or that an order settles" {
+  order =
+    "If the clauses conflict with the Schedules, the clauses prevail, save that clause 9 prevails."
+  expect said(order) == "3.1 mentions 9; Order: the clauses, then the Schedules?"
+
   words =
     "If this Agreement or the Schedules conflict with the Order Form, this Agreement prevails."
   expect said(words) == ""

@@ -34,9 +34,26 @@ pub fn ends_in_noun_for_number(line: Str) -> Bool {
 
 // A heading isn't searched for words of priority, so one with more words after it mustn't have any.
 const priority_phrases: List<Text> = [
-  "except", "save as", "save where", "unless", "regardless", "irrespective", "in spite", "neither",
-  "without prejudice to", "without limiting", "no provision", "any other provision", "anything",
-  "herein", "hereof", "any conflict", "a conflict", "any inconsistency",
+  "except",
+  "save as",
+  "save where",
+  "save under",
+  "save in",
+  "unless",
+  "regardless",
+  "irrespective",
+  "in spite",
+  "neither",
+  "without prejudice to",
+  "without limiting",
+  "no provision",
+  "any other provision",
+  "anything",
+  "herein",
+  "hereof",
+  "any conflict",
+  "a conflict",
+  "any inconsistency",
 ]
 
 pub fn has_priority(words: Str) -> Bool {

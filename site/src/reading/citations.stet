@@ -25,6 +25,8 @@ pub data Citation {
   is_numbered: Bool = false,
   // It says "this clause".
   is_own: Bool = false,
+  // It says "the Schedules" or the like.
+  is_group: Bool = false,
   // It says "the other Schedules", which leaves out the one that it's ranked against.
   is_others: Bool = false,
   // It says "the foregoing", which could mean several things.
@@ -169,6 +171,7 @@ pub fn joined(take one: Citation, next: Citation) -> Citation {
     is_everything: one.is_everything or next.is_everything,
     is_numbered: one.is_numbered or next.is_numbered,
     is_own: one.is_own and next.is_own,
+    is_group: one.is_group or next.is_group,
     is_others: one.is_others or next.is_others,
     is_vague: one.is_vague or next.is_vague,
     guess: one.guess else next.guess,
@@ -187,7 +190,7 @@ pub fn read_one(
   word = sentence.at(at)
   if after_contract(sentence, at) is some(end) { return Citation { end, is_everything: true } }
 
-  if here.follows_priority and groups.read_schedules(here, sentence, at) is some(all) { return all }
+  if here.side is not none and groups.read_schedules(here, sentence, at) is some(all) { return all }
   if word == "this" { return read_own(here, sentence, at + 1) }
   if word is "foregoing" | "above" | "preceding" and sentence.at(at - 1) == "the" {
     return read_foregoing(here, sentence, at + 1)

@@ -7,7 +7,15 @@ import ./references { Doubt }
 import ./sentences { Sentence }
 import ./tiebreaks { conflict_words }
 
-const yielding: List<Text> = [
+// These can make an exception instead, as in "subject to clause 4 (except under clause 4.2)".
+pub const excepting_under: List<Text> = [
+  "except under",
+  "except in accordance with",
+  "save under",
+  "save in accordance with",
+]
+
+const yielding: List<Text> = excepting_under + [
   "subject to", "subject always to", "subject only to", "subject , however , to",
   "subject in all cases to", "subject in each case to", "subject at all times to",
   "subject to and in accordance with", "subordinate to", "except as", "save as", "other than as",

@@ -48,12 +48,14 @@ pub fn after_words(sentence: Sentence, end: Int) -> Int {
 pub fn add_trailing(here: Here, sentence: Sentence, take list: Citation, role: Role) -> Citation {
   at = sentence.after(list.end, "to the contrary") else list.end
   open = sentence.at(at)
-  after =
-    sentence.after_any(if open is "(" | "," { at + 1 } else { at }, excepting) else return list
+  start = if open is "(" | "," { at + 1 } else { at }
+  after = sentence.after_any(start, excepting) else return list
   excepted = citations.read_excepted(here, sentence, after, role, list.labels) else return list
   if excepted.labels.is_empty() {
     return Citation { ..list, guess: list.guess else excepted.guess }
   }
+
+  if is_yielding(here, sentence, start, list.labels, excepted) { return list }
 
   is_closed = open == "(" and sentence.at(excepted.end) == ")"
   Citation {
@@ -62,6 +64,17 @@ pub fn add_trailing(here: Here, sentence: Sentence, take list: Citation, role: R
     guess: list.guess else excepted.guess,
     end: excepted.end + if is_closed { 1 } else { 0 },
   }
+}
+
+// Whether the words at `at` are an "except under" that has a force of its own. It has if what it
+// cites is no part of the clauses `within`.
+fn is_yielding(here: Here, sentence: Sentence, at: Int, within: [Text], cited: Citation) -> Bool {
+  if cited.labels.is_empty() or sentence.after_any(at, cues.excepting_under) is none {
+    return false
+  }
+
+  is_inside = cited.labels.any(label => within.any(outer => here.outline.is_in(label, outer)))
+  here.leaves_yielding or not (is_inside or within.is_empty())
 }
 
 // Adds the rest of the list's clauses that are named in excepting brackets at `at`, as in "(other
@@ -208,6 +221,8 @@ pub fn read_bracket(here: Here, sentence: Sentence, at: Int, within: [Text]) -> 
   close = try closing(sentence, start)
   excepted = citations.read_excepted(here, sentence, start, :object, within)
     else Citation { end: start }
+  if is_yielding(here, sentence, at + 1, within, excepted) { return none }
+
   for rest in excepted.end..close {
     if citations.starts_at(here, sentence, rest) { return none }
   }

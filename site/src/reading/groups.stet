@@ -78,7 +78,7 @@ pub fn read_schedules(here: Here, sentence: Sentence, at: Int) -> Citation? {
   if sentence.at(word) != group.plural.lower_ascii() or has_number(sentence, word) { return none }
 
   end = try after_name(sentence, word + 1)
-  if not stands_alone(sentence, start, word, end) { return none }
+  if not stands_alone(here, sentence, start, word, end) { return none }
 
   // If the contract has none, the word itself stands for the label that's missing.
   found = group.labels(here.outline)
@@ -86,18 +86,21 @@ pub fn read_schedules(here: Here, sentence: Sentence, at: Int) -> Citation? {
     end,
     labels: if found.is_empty() { [group.plural] } else { found },
     is_numbered: true,
+    is_group: true,
     is_others: sentence.at(word - 1) == "other",
   }
 }
 
 // In "subject to clause 4, the Schedules form part of it", they begin a new statement. And with a
 // small letter, "the schedules published each week" are something else.
-fn stands_alone(sentence: Sentence, start: Int, word: Int, end: Int) -> Bool {
-  if sentence.at(start - 1) == "," and sentence.at(start) == "the" {
+fn stands_alone(here: Here, sentence: Sentence, start: Int, word: Int, end: Int) -> Bool {
+  may_be_subject = here.side == :before_priority
+  if not may_be_subject and sentence.at(start - 1) == "," and sentence.at(start) == "the" {
     return sentence.after_any(end, ["and", "or", ", and", ", or"]) is not none
   }
 
-  is_joined = sentence.at(start) == "and" or sentence.at(start - 1) is "and" | "or"
+  is_joined =
+    not may_be_subject and (sentence.at(start) == "and" or sentence.at(start - 1) is "and" | "or")
   is_ended = sentence.kind_at(end) != :word
     or sentence.at(end) is "and" | "or" | "the" | "it" | "each" | "either" | "neither"
     or sentence.after_any(end, excepting + ["to the contrary"]) is not none

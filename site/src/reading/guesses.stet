@@ -51,7 +51,7 @@ pub fn doubt_without_subject(
 pub fn follows_other_clause(here: Here, sentence: Sentence, cue: Int) -> Bool {
   var at = sentence.tokens[..cue].find_last_where(token => token.text == ";") else 0
   while at < cue {
-    cited = citations.read(here, sentence, at)
+    cited = citations.read(here.before_priority(), sentence, at)
       else bare_number(here, sentence, at)
       else Citation { end: at + 1 }
     is_subject =

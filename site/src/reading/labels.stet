@@ -4,10 +4,20 @@ import ./outline { Outline }
 import ./sentences { Token }
 
 // The clause whose words are being read.
-pub data Here { outline: read Outline, clause: Int, follows_priority: Bool = false }
+pub data Here {
+  outline: read Outline,
+  clause: Int,
+  // Only beside words of priority is "the Schedules" a citation.
+  side: Side? = none,
+  // "Except under clause 4" is left to be read as a priority, even where it could be an exception.
+  leaves_yielding: Bool = false,
+}
 
-// Only after words of priority is "the Schedules" a citation.
-pub fn Here.after_priority(self) -> Here { Here { ..self, follows_priority: true } }
+pub type Side = before_priority | after_priority
+
+pub fn Here.before_priority(self) -> Here { Here { ..self, side: :before_priority } }
+
+pub fn Here.after_priority(self) -> Here { Here { ..self, side: :after_priority } }
 
 pub fn Here.label(self) -> Str { @outline.clauses[@clause].label }
 

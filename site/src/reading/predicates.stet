@@ -129,7 +129,7 @@ pub fn begins_statement(sentence: Sentence, at: Int) -> Bool {
 // Reads the clauses that a statement could begin with here.
 pub fn subject_at(here: Here, sentence: Sentence, at: Int) -> Citation? {
   if not begins_statement(sentence, at) or sentence.at(at) == "and" { return none }
-  citations.read_object(here, sentence, at, role: role_at(sentence, at))
+  citations.read_object(here.before_priority(), sentence, at, role: role_at(sentence, at))
 }
 
 // The role of a list where a statement could begin. "Under clause 4, …" isn't the subject of one.

@@ -238,7 +238,7 @@ fn Reader.object_of(self, cue: Cue) -> Citation? {
     return cues.providing_otherwise(@here, @sentence, cue.end)
   }
 
-  here = @here.after_priority()
+  here = Here { ..@here.after_priority(), leaves_yielding: cue.force != :yields }
   object = citations.read_object(here, @sentence, cue.end)
   if object is not none or @sentence.at(cue.end - 1) != "to" { return object }
 
@@ -280,7 +280,7 @@ fn Reader.mention(self, at: Int) -> Found? {
   object = if excepting is some(end) {
     try citations.read_object(@here, @sentence, exceptions.after_words(@sentence, end))
   } else {
-    try citations.read(@here, @sentence, at)
+    try citations.read(Here { ..@here, leaves_yielding: true }, @sentence, at)
   }
 
   if not object.is_numbered { return none }
@@ -365,7 +365,7 @@ fn Reader.disapplied(self, at: Int, subject: Citation, cue: Cue, end: Int) -> Fo
 fn Reader.neither(self, at: Int) -> Found? {
   if @sentence.at(at) != "neither" or not predicates.begins_statement(@sentence, at) { return none }
 
-  subject = try citations.read_object(@here, @sentence, at + 1, role: :subject)
+  subject = try citations.read_object(@here.before_priority(), @sentence, at + 1, role: :subject)
   modal = @sentence.skip(subject.end, ["shall", "will"])
   verb = predicates.after_aside(@sentence, modal) else modal
   end = try @sentence.after_any(verb, ["apply", "applies"])
@@ -466,8 +466,12 @@ fn reading_of(here: Here, subject: Citation, force: Force, object: Citation) -> 
   is_turned = subject.is_everything or (object.is_own and not subject.is_own)
   own = if is_turned { object } else { subject }
   other = if is_turned { subject } else { object }
-  subjects =
-    own.labels.filter(label => not own.exceptions.any(outer => here.outline.is_in(label, outer)))
+  subjects = own.labels.filter(label => {
+    is_opposite =
+      other.labels.any(it => it == label or (own.is_others and here.outline.is_in(it, label)))
+    not (own.is_group and is_opposite)
+      and not own.exceptions.any(outer => here.outline.is_in(label, outer))
+  })
 
   // A reading's exceptions apply to both sides, so the subject's mustn't be taken from the targets.
   own_exceptions = own.exceptions.filter(label => not other.labels.has(label))

@@ -34,6 +34,22 @@ pub const conflict_words: List<Text> = [
 
 pub fn read(here: Here, sentence: Sentence) -> Tiebreak? {
   conflict = try sentence.tokens.find_where(token => conflict_words.has(token.text))
+  tiebreak = try around(here.before_priority(), sentence, conflict)
+
+  // Only an order of precedence sets "this Agreement" against its schedules.
+  if tiebreak.winner.is_everything or is_settled(sentence, conflict, tiebreak.verb) {
+    around(here, sentence, conflict)
+  } else {
+    tiebreak
+  }
+}
+
+// Whether the conflict has had a winner before `verb`, as in "…the clauses prevail, save that…".
+fn is_settled(sentence: Sentence, conflict: Int, verb: Int) -> Bool {
+  sentence.find_any(conflict, verb, cues.prevailing) is not none
+}
+
+fn around(here: Here, sentence: Sentence, conflict: Int) -> Tiebreak? {
   after_conflict(here, sentence, conflict) else before_conflict(here, sentence, conflict)
 }
 
@@ -57,7 +73,9 @@ fn after_conflict(here: Here, sentence: Sentence, conflict: Int) -> Tiebreak? {
 
       is_sideless = from == conflict and names_no_side(sentence, conflict, at)
       if is_sideless { sides.is_everything = true }
-      is_implied = from == conflict and sentence.at(conflict + 1) == "with"
+      is_implied = from == conflict
+        and sentence.at(conflict + 1) == "with"
+        and not is_settled(sentence, conflict, verb)
       loser = try loser_of(here, sides, cited, is_implied)
       return Tiebreak { from, verb, end, winner: cited, loser, is_sideless }
     }

@@ -17,13 +17,14 @@ pub fn read(here: Here, sentence: Sentence) -> Winner? {
   while at < sentence.tokens.size {
     // In "despite clause 4, clause 5 prevails", the first clause is no part of the subject.
     lead = cues.read(sentence, at)?.end else sentence.after(at, "including")
-    if lead is some(end) and citations.read_object(here, sentence, end) is some(object) {
+    if lead is some(end)
+        and citations.read_object(here.after_priority(), sentence, end) is some(object) {
       at = object.end
       continue
     }
 
     cited = predicates.subject_at(here, sentence, at)
-      else citations.read(here, sentence, at)
+      else citations.read(here.before_priority(), sentence, at)
       else Citation { end: at + 1 }
     if not cited.labels.is_empty() and verb_after(sentence, cited.end) is some((verb, end)) {
       is_stated = not is_supposed(sentence, at) and not has_object(sentence, end)
