@@ -36,8 +36,7 @@ data Context {
   is_mid_list: Bool,
   // The places that the next numbered line could have in a list.
   next_places: List<Place>,
-  // The next line's number that is one such as "9" or "9.1".
-  next_parts: List<Int>,
+  words: Str,
   ahead: [Line],
 }
 
@@ -84,7 +83,7 @@ fn context_of(all: [Line], index: Int) -> Context {
     is_mid_reference: not follows_heading and lines.awaits_number(previous),
     is_mid_list,
     next_places: first_places(ahead),
-    next_parts: first_parts(all[index].words, ahead),
+    words: all[index].words,
     ahead,
   }
 }
@@ -98,10 +97,11 @@ fn first_places(ahead: [Line]) -> List<Place> {
   []
 }
 
-fn first_parts(current: Str, ahead: [Line]) -> List<Int> {
-  for index, line in ahead {
+// The next line's number that is one such as "9" or "9.1".
+fn Context.next_parts(self) -> List<Int> {
+  for index, line in @ahead {
     some(Marked { marker: :decimal(_, parts, form), rest }) = markers.read(line.words) else continue
-    previous = ahead.get(index - 1)?.words else current
+    previous = @ahead.get(index - 1)?.words else @words
     is_cited = lines.awaits_number(previous)
       or (form != :dotted and (breaks.ends_open(previous) or breaks.has_verb(rest)))
     if not is_cited { return parts }
@@ -254,7 +254,7 @@ fn Parser.only_lists_schedule(self, context: Context) -> Bool {
   (is_introduced or may_be_sentence)
     and @open[0].kind is not :schedule
     and [Form.named, Form.article].any(form => {
-      numbers.comes_next(@numbers_before(form, false)[0], context.next_parts)
+      numbers.comes_next(@numbers_before(form, false)[0], context.next_parts())
     })
 }
 
@@ -267,7 +267,7 @@ fn Parser.takes_decimal(
   context: Context,
 ) -> Bool {
   if context.is_mid_reference { return false }
-  if @may_be_cited(form, rest, context) and @is_stray(current, parts, context.next_parts) {
+  if @may_be_cited(form, rest, context) and @is_stray(current, parts, context.next_parts()) {
     return false
   }
 

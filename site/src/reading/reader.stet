@@ -61,7 +61,12 @@ type Reader {
 
 fn Reader.new(here: Here, paragraph: Int, take sentence: Sentence) -> Reader {
   tiebreak = tiebreaks.read(here, sentence)
-  winner = winners.read(here, sentence) else tiebreak?.as_winner(sentence)
+  winner = if sentence.find_any(0, sentence.tokens.size, cues.overriding) is none {
+    none
+  } else {
+    winners.read(here, sentence) else tiebreak?.as_winner(sentence)
+  }
+
   var reader = Reader { here, paragraph, sentence, tiebreak, winner }
   if not reader.is_withstood() {
     reader.winner = none
