@@ -65,6 +65,9 @@ const sentences: List<Text> = [
   "The clauses take precedence over the Schedules.",
   "Schedule 1 (Services) describes the Software and the uses that are licensed.",
   "The Supplier shall obey Section 2.2.",
+  "The Customer shall pay, subject to Sections 2.2 and 2.3 and Schedule 2.",
+  "This clause overrides Schedule 2.",
+  "The following order of precedence applies: Schedule 2, the clauses and Schedule 1.",
 ]
 
 // The sentence begins its clause, or follows a heading or another sentence.
@@ -138,6 +141,7 @@ test "a schedule is still found if its title is wrapped, or follows a signature"
     "SCHEDULE 1\nto\nthe Master Agreement",
     "Schedule 1\nto the Master Services Agreement between Acme and Best",
     "Schedule 1 (Services) to the Agreement",
+    "Signed by its director\nSCHEDULE 1.\nSERVICES",
     "SIGNED FOR AND ON BEHALF OF THE CUSTOMER BY ITS DIRECTOR\nSCHEDULE 1 SERVICES",
   )
   rest = each("1. Hosting is daily.", "The Supplier shall host it.")
