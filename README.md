@@ -51,7 +51,7 @@ Where the brief is silent, these were decided:
 - "This" and a capitalized name, such as "this Amendment" or "this DPA", means the whole contract, unless it's a word for a part of one, such as Section or Schedule. Where a sentence is all in capitals, the name needs a word such as AGREEMENT, or has to follow IN or OF.
 - A word that's hyphenated across lines is read whole, and quoted as it was pasted.
 - A sentence that's wrapped reads as it does on one line, except where the layout can't tell it from a heading. The rule there is that **a short line with no stop is a heading, or a schedule's title, unless something shows that it runs on.** That may be a verb or words of priority in it, a last word such as "the" or "of", or a next line that no sentence could begin as, such as one in lower case. So "2.1 No Customer", above "Claim is subject to clause 2.2", is a heading, and its "No" isn't read. Join such lines with Edit text.
-- A number such as "Section 2.2" that begins a line in the middle of a sentence begins no clause if the contract's numbers run on better without it.
+- A number such as "Section 2.2" that begins a line in the middle of a sentence begins no clause if the contract's numbers run on better without it. An "(a)" that a line break leaves at the start of a line may still be taken for an item.
 - A character that can't be seen, such as a direction mark, a joiner or a soft hyphen within a line, changes no reading, and is left out of quotations.
 - Sections in an Article, and paragraphs in a schedule's Part, are its subclauses. Where they have numbers of their own, they're named as "Article 2 Section 1" and "Schedule 1 Part 2 para 1", and that Article as "Article 2". One that has 2.1 and 2.2 is just "2".
 - A bare number means the one in the same Article or Part, if there is one. Otherwise it means each that has that number, and is a reading to check if there are several. But anywhere in a schedule, "clause 1" is the contract's if the contract has one. A Part that's cited with no schedule is that of the schedule it's cited in, or else is a reading to check.

@@ -54,6 +54,7 @@ const priority_phrases: List<Text> = [
   "any conflict",
   "a conflict",
   "any inconsistency",
+  "the following",
 ]
 
 pub fn has_priority(words: Str) -> Bool {

@@ -176,6 +176,7 @@ fn is_title(rest: Str, context: Context) -> Bool {
   is_sentence = lines.starts_in_lower_case(rest)
     or lines.ends_with_stop(rest)
     or is_wrapped_sentence(rest, context)
+    or ends_sentence(context)
   not context.is_mid_sentence
     and (not is_sentence or (context.follows_gap and lines.is_heading(rest.trim_suffix("."))))
 }
@@ -190,6 +191,17 @@ fn is_wrapped_sentence(rest: Str, context: Context) -> Bool {
     or (0 < after.size < rest.size and next == next.upper_ascii())
     or breaks.has_verb("{rest} {next}".trim())
   breaks.has_verb(rest) or (goes_on and breaks.finish_sentence(context.ahead))
+}
+
+// "Schedule 1." may be a title after a line with no stop, but then has a heading or a "1" next.
+fn ends_sentence(context: Context) -> Bool {
+  next = context.next_line()
+  is_titled =
+    lines.is_heading(next) or markers.read(next)?.marker is some(:decimal("1", _, _) | :part(_))
+  context.may_be_mid_sentence
+    and not context.follows_gap
+    and lines.ends_with_stop(context.words)
+    and (breaks.ends_open(context.previous) or not is_titled)
 }
 
 fn Context.next_line(self) -> Str { @ahead.first()?.words else "" }
