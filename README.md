@@ -146,9 +146,9 @@ A clause's subclauses are the more deeply nested clauses that follow it. promise
 These are about calls that finish. It isn't proved that the page never panics or hangs. That a chosen clause is in the contract, and that two being compared are different, is checked on every call.
 
 ## What's only tested
-- **Dividing the text into clauses, nesting them, finding references, and reading them.** That goes by set English phrases, so it will miss or misread some wording. "Unranked" means only that no chain was found among the readings. It isn't legal advice. Lists, ranges and exceptions are generated in each style, and so are pairs of claims to override everything, and a PDF's layouts. So are lists in each layout, and Articles and Parts in each style. Sets of verbs, denials, asides, set phrases and ways to cite a clause are tried in combination, and so is each kind of guess below.
+- **Dividing the text into clauses, nesting them, finding references, and reading them.** That goes by set English phrases, so it will miss or misread some wording. "Unranked" means only that no chain was found among the readings. It isn't legal advice. Lists, ranges and exceptions are generated in each style, and so are pairs of claims to override everything, and a PDF's layouts. So are lists in each layout, and Articles and Parts in each style. Sets of verbs, denials, asides, set phrases and ways to cite a clause are tried in combination, and so is each kind of guess below. So are what "Nothing in…" protects, the ways to say that a clause prevails, and the places where an exception may come. Invisible marks are put at every place in a short contract, and sentences are broken at every space. Jumbles of a contract's words are read, to see that none stops the page.
 - The way from text to answers as a whole. Small contracts are written a sentence at a time, with lists, ranges, exceptions, missing clauses and general wording that may name clauses too, while links are corrected, added and taken back. After each action, the links, verdicts, what gave way, margin, differences, Follow, review list and memo's quotations are compared with a slow model. That model has no Articles, schedules or numbers that are used twice.
-- **Finding orders, dividing them into items, and reading what each names,** and which references their words replace. Lists are generated in each layout, and sentences are tried in each form with each pair of sides. A second slow model writes contracts with schedules, up to three orders and a few links, moves tiers, and checks Compare, the margin and Review for every two clauses.
+- **Finding orders, dividing them into items, and reading what each names,** and which references their words replace. Lists are generated in each layout, and sentences are tried in each form with each pair of sides, and with one schedule set apart from the rest. A second slow model writes contracts with schedules, up to three orders and a few links, moves tiers, and checks Compare, the margin and Review for every two clauses.
 - Which clauses general wording names, and that its form keeps them.
 - Which words a correction is saved for, and finding them again after an edit.
 - That quotations are exact. Each is a slice of the pasted text, in which only unusual spaces and Markdown's marks at the start of a line have been made plain, and invisible characters left out. The memo and All links also close up line breaks and runs of spaces, and "…" stands between a list's opening words and an item on another line.
