@@ -51,11 +51,13 @@ table Mark        | text: Str {
 
 // A soft hyphen that ends a line, between two letters, is a word's hyphen.
 fn marked(text: Str, at: Int, mark: Mark) -> Text {
+  if not text.is_boundary(at) { return marked(text, at - 1, mark) }
+
   is_hyphen = mark == :soft_hyphen
     and text[..at].lower_ascii().bytes.last() is some('a'..='z')
     and text[at..].trim_start().lower_ascii().get(0) is some('a'..='z')
     and text[at..].trim_start_chars(ascii_set(" \r")).starts_with("\n")
-  if is_hyphen or not text.is_boundary(at) { text } else { "{text[..at]}{mark.text}{text[at..]}" }
+  if is_hyphen { text } else { "{text[..at]}{mark.text}{text[at..]}" }
 }
 
 test "a contract reads the same with any one mark, wherever that falls" {
