@@ -168,6 +168,8 @@ It doesn't read text before the first clause, or defined terms, and an "(a)" in 
 These are known to be missed or misread with no doubt shown, and have to be corrected by hand:
 - A clause that general wording gives as an example in roundabout words, as in "including the rights granted by clause 2.1". It's only mentioned, so the wording may give way for it, unless you make the mention a priority.
 - A list within an item of a list that follows "subject to:", whose clauses are only mentioned.
+- A list that goes on after brackets with an example, as "subject to clause 2 (including clause 2.1) and clause 1.1" does. The later clause is only mentioned.
+- An exception that follows "including" and names no clause, as in "the Schedules (including Schedule 2 but excluding the price list)".
 - "Neither clause 1 nor clause 2" with any verb but "apply", and a "latter" or a "former" whose clauses are named in an earlier sentence.
 - "Nothing in this Agreement", where the way to its verb is too unusual for the page to follow. It tells a verb from a noun only by the small words around it.
 - A list that's called an order only afterwards, as by "in that order of precedence", or only by its clause's heading.
