@@ -21,16 +21,37 @@ const usual = """
   1. Data is kept.
   """
 
+// Another, whose cap shares clause 3 with a carve-out.
+pub const capped = """
+  1. Charges
+  1.1 The Customer shall pay.
+  2. Indemnity
+  2.1 The Supplier shall indemnify.
+  3. Liability
+  3.1 Fraud is uncapped.
+  3.2 Liability is capped.
+  4. Notices
+  4.1 Notices are in writing.
+  """
+
+pub fn licence(reworded: [Text]) -> Text { reworded_in(usual, reworded) }
+
 // Each of `reworded` takes the place of the clause whose number it begins with.
-pub fn licence(reworded: [Text]) -> Text {
-  usual.lines()
+pub fn reworded_in(text: Str, reworded: [Text]) -> Text {
+  text.lines()
     .map(line => reworded.first_where(it => it.starts_with("{line.cut(' ').0} ")) else "{line}")
     .join("\n")
 }
 
 // Checks verdicts, which are written as for `precedence.check`, and how much Review lists.
-pub fn check(reworded: [Text], verdicts: [Text], to_settle: Int = 0, to_check: Int = 0) {
-  read = contract_of(licence(reworded))
+pub fn check(
+  reworded: [Text],
+  verdicts: [Text],
+  to_settle: Int = 0,
+  to_check: Int = 0,
+  text: Str = usual,
+) {
+  read = contract_of(reworded_in(text, reworded))
   precedence.check(read, verdicts)
   review = Review(read)
   expect (reworded, review.problem_count(), review.doubt_count()) == (reworded, to_settle, to_check)
