@@ -38,6 +38,8 @@ Where the brief is silent, these were decided:
 - A priority that names clauses but ranks no two, such as "subject to clause 5" or "clause 5 is subject to this clause" in clause 5, is listed with the references to nothing.
 - "Nothing in this Agreement" overrides everything if its own verb is one such as "limit" or "exclude", however many words lead up to that. With any other verb, as in "transfers any rights, excluding the licence", it ranks nothing.
 - Where "Nothing in…" protects just someone's rights, obligations, duties, remedies or liability under a clause, it's read as if that clause were named, so that clause prevails. If it cites a clause and protects other things too, as "liability for fraud or under clause 3.1" does, the clause with the words prevails. Either is a reading to check. "Liability under clause 2.3 or for fraud" is read as naming 2.3, and is one too.
+- **Rights, obligations or liability "under this Agreement" name no clause,** by any of the contract's names for itself. The link reads as it would without those words, and is a reading to check. So "Nothing in this clause 3 limits the Customer's payment obligations under this Agreement" prevails over the rest of clause 3, and ranks nothing outside it. There's no doubt after "Nothing in this Agreement", or where the words run on, as "under this Agreement for fraud" does.
+- That rule's limit is that it goes by the word "other", and not by what the rights are. "Its other rights under this Agreement" and "its rights under any other provision" mean every other clause, as do "remaining", "the rest", "otherwise" and "elsewhere", though "the other party's rights" and "its duty to pay other sums" don't. So a saving that was meant for every other clause, but says only "its rights under this Agreement", has to be corrected by hand. The rule isn't for orders, where "this Agreement" is still the body.
 - A clause that says it limits no other provision yields to every other clause. That's a reading to check if it's put as "This clause does not limit…" or "limits no…", or as someone's rights under them.
 - "Except under" and "except in accordance with" yield, as "except as provided in" does, and so they do with "save". But in "subject to clause 2 (except under clause 2.3)", or in a tier, they except a part of what's named.
 - "Unless clause 2 provides otherwise" and "subject as provided in" yield. "Neither clause 1 nor clause 2 shall apply" overrides both. "The latter prevails" and "the former prevails" settle a conflict as if that clause were named, which is a reading to check.

@@ -24,20 +24,33 @@ const holding_in: List<Text> = ["in", "granted by", "conferred by", "imposed by"
 // What follows these is only an example, or isn't protected.
 const partings: List<Text> = excepting + ["including", "such as", "as well as", "together with"]
 
+const other_words: List<Text> = ["other", "else", "rest", "remainder", "remaining"]
+
 const joints: List<Text> = ["or", "nor", "and", "and/or", ","]
 
 // Returns the clauses that are protected from `limited` by the words at `start`, if it's clauses
 // that are, and why that's a guess. If they're cited in a later item, their words end at `start`.
 pub fn read(here: Here, sentence: Sentence, start: Int, limited: Citation) -> (Citation?, Doubt?) {
   words = protected(here, sentence, start)
-  if held_under(here, words) is some(held) and not (held.is_everything and limited.is_everything) {
+  holding = held_under(here, words)
+  if holding is some(held)
+      and (not held.labels.is_empty() or held.is_everything)
+      and not (held.is_everything and limited.is_everything) {
     last = sentence.tokens.find_where(it => it.extent == words.tokens[held.end - 1].extent)
     return (Citation { ..held, end: last.map(it => it + 1) else start }, :held_under)
   }
 
-  doubt = if cites_clause(here, words) { some(Doubt.also_protected) } else { none }
+  doubt = if cites_clause(here, words) {
+    some(Doubt.also_protected)
+  } else if holding is not none and not limited.is_everything {
+    some(Doubt.under_contract)
+  } else {
+    none
+  }
+
   if citations.read_object(here, sentence, start) is some(it) and (it.is_numbered or it.is_own) {
-    return (it, if has_holding(sentence, start, it.end) { doubt } else { none })
+    if not has_holding(sentence, start, it.end) { return (it, none) }
+    return (without_contract(sentence, start, it), doubt)
   }
 
   others = if limited.is_everything { none } else { other_provisions(here, sentence, start) }
@@ -89,17 +102,23 @@ fn begins_statement(sentence: Sentence, at: Int) -> Bool {
   false
 }
 
-// Reads the clauses, if the protected words are just what someone has under those.
+// Reads the clauses, if the protected words are just what someone has under those. It names none if
+// some of that is only "under this Agreement", and so isn't under any clause in particular.
 fn held_under(here: Here, words: Sentence) -> Citation? {
   var held = try cited_after_holding(here, words, 0)
+  var is_each_named = not held.labels.is_empty()
   while not is_last(words, held.end) {
     if not joints.has(words.at(held.end)) { return none }
-    held =
-      citations.joined(held, try cited_after_holding(here, words, words.skip(held.end, joints)))
+    next = try cited_after_holding(here, words, words.skip(held.end, joints))
+    is_each_named = is_each_named and not next.labels.is_empty()
+    held = citations.joined(held, next)
   }
 
+  if is_each_named and not held.is_everything { return held }
+
   // "Its liability under this Agreement for fraud" is about fraud, and about no clause.
-  if held.is_everything and words.kind_at(held.end) == :word { none } else { held }
+  if words.kind_at(held.end) == :word { return none }
+  if held.is_everything { held } else { Citation { end: held.end } }
 }
 
 fn cited_after_holding(here: Here, words: Sentence, from: Int) -> Citation? {
@@ -107,10 +126,32 @@ fn cited_after_holding(here: Here, words: Sentence, from: Int) -> Citation? {
     if citations.starts_at(here, words, at) { break }
     start = after_holding(words, from, at) else continue
     cited = citations.read_object(here, words, start) else continue
-    return if cited.is_outside or cited.is_vague { none } else { cited }
+    if cited.is_outside or cited.is_vague { return none }
+    return without_contract(words, from, cited)
   }
 
   none
+}
+
+// What's had under the contract isn't every other clause, unless the words from `from` on say so.
+fn without_contract(words: Sentence, from: Int, cited: Citation) -> Citation {
+  Citation { ..cited, is_everything: cited.is_everything and says_other(words, from, cited.end) }
+}
+
+// Whether "other" is said of the rights, or of the provisions that they're under. In "the other
+// party's rights" and "its duty to pay other sums", it's said of something else.
+fn says_other(words: Sentence, from: Int, to: Int) -> Bool {
+  under = words.find_any(from, to, holding_under + holding_in) else from
+  for at in from..to {
+    if words.at(at) is "otherwise" | "elsewhere" { return true }
+    if not other_words.has(words.at(at)) or words.at(at + 1) == "than" { continue }
+    if at > under { return true }
+
+    noun = words.find_any(at, under, holdings) else continue
+    if words.find_any(at, noun, ["'", "’"]) is none { return true }
+  }
+
+  false
 }
 
 // Returns where a clause would be named, if the words from `from` to `at` are such as "its rights

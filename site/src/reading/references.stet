@@ -48,6 +48,7 @@ pub table Doubt    | explanation: Str {
   tiebreak         | "The sentence settles a conflict, and its two sides were inferred."
   said_to_prevail  | "A clause is said to prevail, and is taken to override what “notwithstanding” refers to."
   held_under       | "It protects what someone has under a clause, and is read as protecting that clause."
+  under_contract   | "It protects what someone has under the contract as a whole, which is taken to name no clause."
   also_protected   | "A clause is cited among the things that it protects, and which one prevails is a guess."
   cut_short        | "The list seems to go on after these words, and that part of it hasn’t been ranked."
   later_in_item    | "Words of priority open its list, but its item doesn’t begin with a clause’s number."
