@@ -178,3 +178,39 @@ test "any clause in a list can have an exception, which is never ranked" (
       and not members.any(it => it.exception is some(run) and run.has(clause))
   })
 }
+
+table Lead    | words: Str {
+  including   | "including"
+  unlimited   | "including, without limitation,"
+  not_limited | "including but not limited to"
+  roundabout  | "including the rights granted by"
+  doubtless   | "for the avoidance of doubt, including"
+  particular  | "and in particular"
+  such_as     | "such as"
+  for_example | "for example,"
+  abbreviated | "e.g."
+}
+
+// An example may be any clause, and needn't be a part of the run that it follows.
+data Exemplified { run: Run, lead: Lead, example: Run, exception: Run?, is_apart: Bool }
+
+type Examples = List<Exemplified> where 1 <= it.size <= 3
+
+fn Style.exemplified(self, it: Exemplified) -> Text {
+  words = "{@run(it.run)} ({it.lead.words} {@first()} {@run(it.example)}"
+  exception = it.exception else return "{words})"
+  "{words}{if it.is_apart { ") (other than" } else { " but not" }} {@first()} {@run(exception)})"
+}
+
+test "a list goes on after an example, which adds nothing but its exception" (
+  members: Examples,
+  last: Run,
+  style: Style,
+  frame: Frame,
+) {
+  list = style.list(members.map(member => style.exemplified(member)) + [style.run(last)])
+  check(frame, list, clause => {
+    (last.has(clause) or members.any(it => it.run.has(clause)))
+      and not members.any(it => it.exception is some(run) and run.has(clause))
+  })
+}
