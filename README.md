@@ -62,6 +62,7 @@ Where the brief is silent, these were decided:
 - A list stops short of a clause that begins a new statement, as in "subject to clause 2.1 and clause 2.2 applies to refunds". A last "clause" that has only a comma before it, and more words after it, is taken to begin one too.
 - A list may also follow a colon, have semicolons, or be lettered, on one line or several. Each item that begins with a clause's number takes the force of the words that open the list, for the clause that they speak for, and is quoted with them. Other items only mention, and one such as "the cap in clause 2.1" is a reading to check. But "any other provision" in a list after "notwithstanding" still overrides everything.
 - Any clause in a list may have its own bracketed exception, in which "thereof" means that clause. What's excepted is left out of the whole reference, even if another part of the list names it. A list ends at brackets that say more than that about a clause, such as "(except as provided in clause 2.3)", or at words such as "and, for fraud,". It's then a reading to check if it seems to go on.
+- A list goes on after an example in brackets, as it does without them, in a link or a tier. So "subject to clause 3 (including clause 3.2) and clause 1.1" yields to 3 and 1.1. The brackets may open with "including", "which includes", "such as", "for example", "for instance", "e.g.", "in particular" or "particularly". An exception in them counts. The example is then part of the list's words, and no link of its own. It gains no rank, though general wording names it and a list of exceptions excepts it, and a missing number is listed. Brackets that also have words of priority or a semicolon say more, and so end the list.
 
 ## General wording
 *General wording* is a link that refers to every other clause, with or without exceptions. It may yield or override, and may have been found, corrected or added.
@@ -148,7 +149,7 @@ A clause's subclauses are the more deeply nested clauses that follow it. promise
 These are about calls that finish. It isn't proved that the page never panics or hangs. That a chosen clause is in the contract, and that two being compared are different, is checked on every call.
 
 ## What's only tested
-- **Dividing the text into clauses, nesting them, finding references, and reading them.** That goes by set English phrases, so it will miss or misread some wording. "Unranked" means only that no chain was found among the readings. It isn't legal advice. Lists, ranges and exceptions are generated in each style, and so are pairs of claims to override everything, and a PDF's layouts. So are lists in each layout, and Articles and Parts in each style. Sets of verbs, denials, asides, set phrases and ways to cite a clause are tried in combination, and so is each kind of guess below. So are what "Nothing in…" protects, the ways to say that a clause prevails, and the places where an exception may come. Invisible marks are put at every place in a short contract, and sentences are broken at every space. Jumbles of a contract's words are read, to see that none stops the page.
+- **Dividing the text into clauses, nesting them, finding references, and reading them.** That goes by set English phrases, so it will miss or misread some wording. "Unranked" means only that no chain was found among the readings. It isn't legal advice. Lists, ranges, examples and exceptions are generated in each style, and so are pairs of claims to override everything, and a PDF's layouts. So are lists in each layout, and Articles and Parts in each style. Sets of verbs, denials, asides, set phrases and ways to cite a clause are tried in combination, and so is each kind of guess below. So are what "Nothing in…" protects, the ways to say that a clause prevails, and the places where an exception may come. Invisible marks are put at every place in a short contract, and sentences are broken at every space. Jumbles of a contract's words are read, to see that none stops the page.
 - The way from text to answers as a whole. Small contracts are written a sentence at a time, with lists, ranges, exceptions, missing clauses and general wording that may name clauses too, while links are corrected, added and taken back. After each action, the links, verdicts, what gave way, margin, differences, Follow, review list and memo's quotations are compared with a slow model. That model has no Articles, schedules or numbers that are used twice.
 - **Finding orders, dividing them into items, and reading what each names,** and which references their words replace. Lists are generated in each layout, and sentences are tried in each form with each pair of sides, and with one schedule set apart from the rest. A second slow model writes contracts with schedules, up to three orders and a few links, moves tiers, and checks Compare, the margin and Review for every two clauses.
 - Which clauses general wording names, and that its form keeps them.
@@ -170,7 +171,8 @@ It doesn't read text before the first clause, or defined terms, and an "(a)" in 
 These are known to be missed or misread with no doubt shown, and have to be corrected by hand:
 - A clause that general wording gives as an example in roundabout words, as in "including the rights granted by clause 2.1". It's only mentioned, so the wording may give way for it, unless you make the mention a priority.
 - A list within an item of a list that follows "subject to:", whose clauses are only mentioned.
-- A list that goes on after brackets with an example, as "subject to clause 2 (including clause 2.1) and clause 1.1" does. The later clause is only mentioned.
+- A new statement after a list, with a verb that the page doesn't know, as in "subject to clause 2 and clause 1.1 governs refunds". Its clause is taken into the list, with or without an example before it.
+- A subject that ends with an example, as in "clause 2 (including clause 2.1) shall not apply". It's only mentioned.
 - An exception that follows "including" and names no clause, as in "the Schedules (including Schedule 2 but excluding the price list)".
 - "Neither clause 1 nor clause 2" with any verb but "apply", and a "latter" or a "former" whose clauses are named in an earlier sentence.
 - "Nothing in this Agreement", where the way to its verb is too unusual for the page to follow. It tells a verb from a noun only by the small words around it.

@@ -96,6 +96,20 @@ test "a list that's only mentioned mentions its examples too" {
     == "3.1 mentions 2, 1.1 and Schedule 1"
 }
 
+test "exceptions count in an example's brackets and in the next, together" {
+  brackets = "(such as clause 2.1 but not clause 2.2) above (other than clause 2.3)"
+  expect said("Subject to clause 2 {brackets} and clause 1.1, it shall pay.")
+    == "3.1 yields to 2 and 1.1 (except 2.2 and 2.3)"
+}
+
+test "a list of exceptions goes on too, and excepts its examples" {
+  list = "clause 2 (including Schedule 1) and clause 1.1"
+  check(
+    ["3.1 {despite_all} (other than {list}), it shall pay."],
+    ["3.1 ? 2.1", "3.1 ? S1", "3.1 ? 1.1", "3.1 >> S2"],
+  )
+}
+
 test "a roundabout exception counts, and is a reading to check" {
   list = "clause 2 (including clause 2.1 but not in respect of clause 2.3) and clause 1.1"
   expect said("Subject to {list}, it shall pay.") == "3.1 yields to 2 and 1.1 (except 2.3)?"
@@ -105,6 +119,7 @@ test "brackets that say more end the list, as a reading to check, and are still 
   for (more, read) in [
     (", which is subject to clause 2.3", "3.1 yields to 2?; 3.1 yields to 2.3"),
     (", but clause 3.2 shall not apply", "3.1 yields to 2?; 3.1 overrides 3.2"),
+    (") (except under clause 3.2", "3.1 yields to 2?; 3.1 yields to 3.2"),
     ("; but not clause 2.3", "3.1 yields to 2 (except 2.3)?"),
   ] {
     words = "Subject to clause 2 (including clause 2.1{more}) and clause 1.1, it shall pay."

@@ -1,6 +1,7 @@
 // Reads the words that name clauses, such as "clauses 9.1 to 9.3 (other than 9.2(a))".
 import ./cues
 import ./divisions { narrowed, read_owner, read_parts, read_schedules }
+import ./examples
 import ./exceptions { add_trailing, excepting, read_bracket }
 import ./general_words { after_lead_in, read_after_document, read_last_sweep, read_sweep }
 import ./groups
@@ -19,6 +20,8 @@ pub data Citation {
   end: Int,
   labels: List<Text> = [],
   exceptions: List<Text> = [],
+  // What its brackets give as examples, before the end of the list.
+  examples: List<Text> = [],
   // It says "this Agreement" or the like.
   is_everything: Bool = false,
   // It has a number, so it's a reference even with no word such as "subject to" before it.
@@ -60,8 +63,9 @@ pub fn read_object(here: Here, sentence: Sentence, at: Int, role: Role = :object
   list = read_list(here, sentence, end, role, none)
     else read_sweep(sentence, at, end)
     else try read_after_document(here, sentence, end)
-  is_cut_short =
-    exceptions.cuts_list_short(here, sentence, list.end) or may_go_on(here, sentence, list)
+  is_cut_short = exceptions.cuts_list_short(here, sentence, list.end)
+    or examples.cuts_list_short(here, sentence, list.end)
+    or may_go_on(here, sentence, list)
   whole = add_trailing(here, sentence, Citation { ..list, is_cut_short }, role)
   exceptions.add_later(
     here,
@@ -81,12 +85,13 @@ fn may_go_on(here: Here, sentence: Sentence, list: Citation) -> Bool {
     at += 1
   }
 
+  at = examples.after(here, sentence, at)
   joint = sentence.after_any(at, ["and", "or", "as well as", "together with"]) else return false
   start = after_lead_in(here, sentence, sentence.after_commas(joint) else joint)
   read(here, sentence, start) is some(next)
     and next.is_numbered
     and not next.is_outside
-    and not verbs.has(sentence.at(next.end))
+    and not verbs.has(sentence.at(examples.after(here, sentence, next.end)))
 }
 
 // Reads what follows words such as "other than", which make an exception to `within`.
@@ -98,7 +103,13 @@ pub fn read_excepted(
   within: [Text],
 ) -> Citation? {
   start = after_lead_in(here, sentence, exceptions.after_words(sentence, at))
-  read_list(here, sentence, start, role, within)
+  list = try read_list(here, sentence, start, role, within)
+
+  // Its examples are excepted too. Its own exceptions count for nothing, but any that's missing has
+  // to be listed.
+  others = list.examples.filter(it => not list.labels.any(outer => here.outline.is_in(it, outer)))
+  missing = list.exceptions.filter(label => not here.outline.has(label))
+  Citation { ..list, labels: merged(merged(list.labels, others), missing) }
 }
 
 pub fn starts_at(here: Here, sentence: Sentence, at: Int) -> Bool {
@@ -111,7 +122,8 @@ fn read_list(here: Here, sentence: Sentence, at: Int, role: Role, within: [Text]
   if is_after_sweep and role == :object { return none }
 
   run = try read_run(here, sentence, at, role != :mention, within)
-  end = list_ends.early_end(sentence, run.joints, run.end, role) else return run
+  after = examples.after(here, sentence, run.end)
+  end = list_ends.early_end(sentence, run.joints, after, role) else return run
   read_run(here, sentence.before(end), at, role != :mention, within)
 }
 
@@ -135,7 +147,8 @@ fn read_run(
       continue
     }
 
-    joint = joint_at(sentence, bracket?.end else run.end)
+    example = bracket?.end else run.end
+    joint = joint_at(sentence, examples.after(here, sentence, example))
     if not joint.has_comma and not joint.has_word { return run }
 
     word = if joint.has_comma { joint.at + 1 } else { joint.at }
@@ -147,7 +160,7 @@ fn read_run(
       may_sweep and next.is_everything and sentence.at(word) == "or" and start > word + 2
     if joint.has_comma and not next.is_numbered and not is_the_rest { return run }
     run.joints.push(joint)
-    run = joined(run, next)
+    run = joined(examples.add(here, sentence, example, run.labels, run), next)
   }
 }
 
@@ -168,12 +181,14 @@ pub fn joined(take one: Citation, next: Citation) -> Citation {
     end: next.end,
     labels: merged(one.labels, next.labels),
     exceptions: merged(one.exceptions, next.exceptions),
+    examples: merged(one.examples, next.examples),
     is_everything: one.is_everything or next.is_everything,
     is_numbered: one.is_numbered or next.is_numbered,
     is_own: one.is_own and next.is_own,
     is_group: one.is_group or next.is_group,
     is_others: one.is_others or next.is_others,
     is_vague: one.is_vague or next.is_vague,
+    has_loose_exception: one.has_loose_exception or next.has_loose_exception,
     guess: one.guess else next.guess,
     is_outside: one.is_outside and next.is_outside,
     joints: one.joints + next.joints,
@@ -375,7 +390,7 @@ fn read_clauses(here: Here, sentence: Sentence, at: Int, word: Str, within: [Tex
 // after it.
 pub data Listed { labels: List<Text>, joint: Text, end: Int }
 
-// Spells out a list's ranges, and gathers the exceptions that come before its end.
+// Spells out a list's ranges, and gathers the exceptions and examples that come before its end.
 pub fn citation_of(here: Here, sentence: Sentence, listed: [Listed], end: Int) -> Citation {
   var citation = Citation { end, is_numbered: true, guess: guess_at(here, sentence, listed, end) }
   for index, it in listed {
@@ -386,9 +401,14 @@ pub fn citation_of(here: Here, sentence: Sentence, listed: [Listed], end: Int) -
     }
 
     citation.labels = merged(citation.labels, added)
-    open = number_lists.after_inclusive(sentence, it.end)
+    var open = number_lists.after_inclusive(sentence, it.end)
     if open < end and read_bracket(here, sentence, open, added) is some(bracket) {
       citation.exceptions = merged(citation.exceptions, bracket.labels)
+      open = bracket.end
+    }
+
+    if open < end {
+      citation = examples.add(here, sentence, open, added, citation)
     }
   }
 

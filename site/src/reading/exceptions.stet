@@ -1,6 +1,7 @@
 // Reads what a citation leaves out, as in "clause 9 (other than clause 9.3)".
 import ./citations { Citation }
 import ./cues
+import ./examples
 import ./labels { Here }
 import ./list_ends { Role }
 import ./number_lists
@@ -139,6 +140,7 @@ pub fn read_later(here: Here, sentence: Sentence, from: Int, within: [Text]) -> 
     } else if word == "including" {
       (at, is_example) = (at + 1, true)
     } else if word == "(" and close is none {
+      is_example = is_example or examples.opens(sentence, at)
       (at, close) = (at + 1, some(try closing(sentence, at + 1)))
     } else if close == at {
       (at, close, is_example) = (at + 1, none, false)
@@ -151,7 +153,7 @@ pub fn read_later(here: Here, sentence: Sentence, from: Int, within: [Text]) -> 
         or (close is none and predicates.begins_verb(sentence, at)) {
       break
     } else if citations.read_excepted(here, sentence, at, :object, within) is some(example) {
-      later.examples.extend(example.labels)
+      later.examples.extend(example.labels.filter(label => not example.exceptions.has(label)))
       later.labels.extend(example.exceptions)
       at = example.end
       if not example.exceptions.is_empty() { later.end = at }
@@ -235,8 +237,7 @@ pub fn cuts_list_short(here: Here, sentence: Sentence, at: Int) -> Bool {
   if sentence.at(at) != "(" or read_bracket(here, sentence, at, []) is not none { return false }
   start = sentence.after_any(at + 1, excepting) else return false
   close = closing(sentence, start) else return false
-  next = number_lists.after_joint(sentence, close + 1) else return false
-  sentence.kind_at(next) == :number or citations.starts_at(here, sentence, next)
+  number_lists.seems_to_go_on(here, sentence, close + 1)
 }
 
 // Reading brackets within brackets is recursive, so there's a limit to how deep they're followed.

@@ -1,5 +1,7 @@
 // Reads the numbers in a citation, such as the "4 (Fees), 5 and 7 to 9" that follows "clauses".
+import ./citations
 import ./cues
+import ./examples
 import ./exceptions { read_bracket }
 import ./labels { Here }
 import ./list_ends { Joint, joint_at }
@@ -63,14 +65,16 @@ pub fn after_inclusive(sentence: Sentence, at: Int) -> Int {
 
 pub const places: List<Text> = ["above", "below", "hereof", "herein"]
 
-// Skips what can follow a number without ending its list, such as an exception.
+// Skips what can follow a number without ending its list, such as an exception or an example.
 pub fn after_aside(here: Here, sentence: Sentence, at: Int) -> Int {
   place = sentence.after_any(at, places + ["thereof", "of this agreement"])
   if place is some(end) and is_range(sentence.at(end)) { return end }
   if sentence.after(at, "through to") is not none { return at + 1 }
 
   open = after_inclusive(sentence, at)
-  read_bracket(here, sentence, open, [])?.end else open
+  end = read_bracket(here, sentence, open, [])?.end else open
+  further = examples.after(here, sentence, end)
+  if after_joint(sentence, further) is none { end } else { further }
 }
 
 // `at` is the number that follows the word.
@@ -104,6 +108,11 @@ const joints: List<Text> = [
 ]
 
 pub fn after_joint(sentence: Sentence, at: Int) -> Int? { sentence.after_any(at, joints) }
+
+pub fn seems_to_go_on(here: Here, sentence: Sentence, at: Int) -> Bool {
+  next = after_joint(sentence, at) else return false
+  sentence.kind_at(next) == :number or citations.starts_at(here, sentence, next)
+}
 
 const units: List<Text> = [
   "%", "per", "percent", "times", "million", "business", "working", "calendar", "hour", "day",

@@ -480,7 +480,15 @@ fn reading_of(here: Here, subject: Citation, force: Force, object: Citation) -> 
 
   // A reading's exceptions apply to both sides, so the subject's mustn't be taken from the targets.
   own_exceptions = own.exceptions.filter(label => not other.labels.has(label))
-  targets = other.labels.filter(label => {
+
+  // General wording names its examples, and a mention mentions them. No other link ranks them.
+  examples = if other.is_everything or force == :mentions {
+    other.examples.filter(label => not subjects.any(outer => here.outline.is_in(label, outer)))
+  } else {
+    []
+  }
+
+  targets = citations.merged(other.labels, examples).filter(label => {
     not other.is_others or not subjects.any(inner => here.outline.is_in(inner, label))
   })
 

@@ -196,7 +196,13 @@ fn loser_of(here: Here, sides: Citation, winner: Citation, is_implied: Bool) -> 
   labels = sides.labels.filter(label => not winner.labels.has(label))
   is_everything = sides.is_everything and not winner.is_everything
   if is_everything or not labels.is_empty() {
-    return Citation { end: 0, labels, is_everything, exceptions: sides.exceptions }
+    return Citation {
+      end: 0,
+      labels,
+      is_everything,
+      exceptions: sides.exceptions,
+      examples: sides.examples,
+    }
   }
 
   if winner.is_everything or winner.is_own or not is_implied { return none }

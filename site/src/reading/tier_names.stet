@@ -1,6 +1,7 @@
 // Reads what one tier of an order names, such as "Schedule 2 (other than paragraph 2)".
 import json { Json }
 import ./citations { Citation, merged }
+import ./examples
 import ./exceptions { add_roundabout, add_trailing, read_bracket }
 import ./general_words
 import ./groups { Group }
@@ -57,14 +58,19 @@ const joints: List<Text> = [",", "and", "or", "and/or", ", and", ", or", "togeth
 // Reads as many names as are joined together.
 pub fn read(here: Here, sentence: Sentence, at: Int, role: Role) -> Named? {
   var named = try read_one(here, sentence, at, role)
-  while sentence.after_any(named.end, joints) is some(start) {
+  while sentence.after_any(examples.after(here, sentence, named.end), joints) is some(start) {
     // In "Schedule 2 and its Annexes", those aren't the contract's Annexes.
     if sentence.at(start) == "its" and not named.tier.groups.has(:body) { break }
 
     next = read_one(here, sentence, start, role) else break
-    goes_on = sentence.kind_at(next.end) == :word and sentence.at(next.end) is not "and" | "or"
-    is_subject = role == :object and predicates.begins_verb(sentence, next.end)
+    after = examples.after(here, sentence, next.end)
+    goes_on = sentence.kind_at(after) == :word and sentence.at(after) is not "and" | "or"
+    is_subject = role == :object and predicates.begins_verb(sentence, after)
     if is_subject or (goes_on and sentence.at(start - 1) == ",") { break }
+
+    example = examples.add(here, sentence, named.end, named.tier.labels, Citation { end: start })
+    named.tier.labels = merged(named.tier.labels, example.labels)
+    named.tier.exceptions = merged(named.tier.exceptions, example.exceptions)
     named = joined(named, next)
   }
 

@@ -1,0 +1,87 @@
+// Reads an example that a list goes on after, as in "clause 9 (including clause 9.1) and clause 4".
+// Its words become part of the list's. One at the end of a list is left to be read as a mention.
+import ./citations { Citation, merged }
+import ./cues
+import ./exceptions { Bracket, Later, closing, read_bracket }
+import ./labels { Here }
+import ./limiting
+import ./number_lists
+import ./sentences { Sentence }
+
+const openings: List<Text> = [
+  "including", "which includes", "such as", "for example", "for instance", "e . g", "in particular",
+  "particularly",
+]
+
+// Whether brackets open at `at` with words such as "including".
+pub fn opens(sentence: Sentence, at: Int) -> Bool {
+  if sentence.at(at) != "(" { return false }
+
+  start = sentence.skip(at + 1, ["and", ","])
+  [start, exceptions.after_asides(sentence, start)].any(
+    it => sentence.after_any(it, openings) is not none
+  )
+}
+
+// Like words of priority, these may say more of a clause than that it's an example.
+const statements: List<Text> = limiting.negators + [";", "not apply", "excepted )", "excluded )"]
+
+// Returns where such brackets close, unless they say more, which would be lost inside them.
+fn close_of(sentence: Sentence, at: Int) -> Int? {
+  if not opens(sentence, at) { return none }
+
+  close = try closing(sentence, at + 1)
+  for inner in at + 1..close {
+    cue = cues.read(sentence, inner) else cues.read_interrupted(sentence, inner)
+    if cue is not none or sentence.after_any(inner, statements) is not none { return none }
+  }
+
+  close
+}
+
+// Steps over any example at `at`, and any place or exception that follows it.
+pub fn after(here: Here, sentence: Sentence, at: Int) -> Int {
+  end = after_place(sentence, close_of(sentence, at) else return at)
+  exception_at(here, sentence, end, [])?.end else end
+}
+
+fn after_place(sentence: Sentence, close: Int) -> Int {
+  sentence.after_any(close + 1, number_lists.places + ["of this agreement"]) else (close + 1)
+}
+
+// "(Except under clause 4)" may have a force of its own, and so isn't stepped over.
+fn exception_at(here: Here, sentence: Sentence, at: Int, within: [Text]) -> Bracket? {
+  if cues.read(sentence, at + 1) is none { read_bracket(here, sentence, at, within) } else { none }
+}
+
+// Gives the list any example at `at`, which follows the clauses `within`, and its exceptions. An
+// example ranks nothing, but one that's missing goes among the labels, so that it's still listed.
+pub fn add(
+  here: Here,
+  sentence: Sentence,
+  at: Int,
+  within: [Text],
+  take list: Citation,
+) -> Citation {
+  close = close_of(sentence, at) else return list
+  words = sentence.before(close + 1)
+  inner = exceptions.read_later(here, words, at, within) else Later { end: at }
+  outer = exception_at(here, sentence, after_place(sentence, close), within)?.labels else []
+  cited = exceptions.cited_between(here, words, at, close).filter(it => not inner.labels.has(it))
+  Citation {
+    ..list,
+    labels: merged(list.labels, cited.filter(label => not here.outline.has(label))),
+    examples: merged(list.examples, cited),
+    exceptions: merged(merged(list.exceptions, inner.labels), outer),
+    has_loose_exception: list.has_loose_exception or inner.is_loose,
+  }
+}
+
+// Whether a list goes on past an example at `at` whose brackets, or those after them, say more.
+pub fn cuts_list_short(here: Here, sentence: Sentence, at: Int) -> Bool {
+  if not opens(sentence, at) { return false }
+
+  var end = at
+  while sentence.at(end) == "(" { end = (closing(sentence, end + 1) else return false) + 1 }
+  end > after(here, sentence, at) and number_lists.seems_to_go_on(here, sentence, end)
+}
