@@ -10,7 +10,7 @@ const phrases: List<Text> = [
   "save that", "higher in the list", "has priority", "this clause", "this Agreement", "clause 2.1",
   "clause 9", "Schedule 2", "the Schedules", "the other Schedules", "the clauses",
   "any other provision", "the latter", "and", "or", "for", ",", ",", ";", ":", "(", ")", ". The",
-  "\n", "\n(a)", "\n(b)", "\nSection 2.2", "\nSchedule 1",
+  "(including", "(such as", "\n", "\n(a)", "\n(b)", "\nSection 2.2", "\nSchedule 1",
 ]
 
 type Phrase = Int where 0 <= it < phrases.size

@@ -1,7 +1,12 @@
 // What the page shows for wording in which a priority is easily lost or reversed.
-import test_tabs { css }
-import ../contract/licence { despite_all, licence }
+import json
+import test_tabs { css, open_tab }
+import ../contract/corrections { Anchor, Correction, Draft, Words, no_place }
+import ../contract/examples { indemnity }
+import ../contract/licence { capped, despite_all, licence, reworded_in }
+import ../contract/under_contract { carve_out }
 import ../helpers { compare, open_review, open_with }
+import ../reading/references { Reading }
 
 with test_tabs
 
@@ -44,4 +49,39 @@ test "an order may put one schedule above the clauses, and the others below" {
   expect compare(tab, "2.1", "Schedule 1") == "2.1 prevails over Schedule 1"
   open_review(tab)
   expect tab.texts(css(".review-top h2")) == ["Nothing to settle"]
+}
+
+test "a payment carve-out prevails over the cap alone, as a reading to check" {
+  tab = open_with(reworded_in(capped, [carve_out]))
+  expect compare(tab, "3.1", "3.2") == "3.1 prevails over 3.2"
+  expect compare(tab, "2.1", "3.2") == "Nothing ranks 2.1 against 3.2"
+  open_review(tab)
+  expect tab.texts(css(".review-top h2")) == ["1 reading to check"]
+  expect tab.texts(css(".doubts strong")) == ["3.1 overrides 3"]
+}
+
+test "a circle is listed despite an example in a list, and the whole list is quoted" {
+  tab = open_with(reworded_in(capped, [indemnity, "1.1 Subject to clause 2.1, it shall pay."]))
+  open_review(tab)
+  expect tab.texts(css(".review-top h2")) == ["1 thing to settle"]
+  expect tab.texts(css(".circle blockquote .words")).sorted()
+    == ["Subject to clause 2.1", "Subject to clause 3 (including clause 3.2) and clause 1.1"]
+}
+
+test "a correction that was saved on more or fewer of a link's words no longer applies" {
+  (clause, words) =
+    each((carve_out, carve_out[4..carve_out.size - 1]), (indemnity, "Subject to clause 3"))
+  (label, sentence) = (clause[..3], clause[4..])
+  correction = Correction {
+    anchor: Anchor { label, sentence, place: no_place, words: Words { from: 0, to: words.size } },
+    reading: Reading { subjects: [label], force: :overrides, targets: ["4"] },
+  }
+
+  tab = open_tab("/")
+  draft = Draft { text: reworded_in(capped, [clause]), corrections: [correction] }
+  tab.store(:local, "draft", json.encode(draft))
+  tab.reload()
+  expect compare(tab, label, "4.1") == "Nothing ranks {label} against 4.1"
+  open_review(tab)
+  expect tab.texts(css(".stranded strong")) == ["{label} overrides 4"]
 }
