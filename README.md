@@ -172,6 +172,8 @@ These are known to be missed or misread with no doubt shown, and have to be corr
 - A clause that general wording gives as an example in roundabout words, as in "including the rights granted by clause 2.1". It's only mentioned, so the wording may give way for it, unless you make the mention a priority.
 - A list within an item of a list that follows "subject to:", whose clauses are only mentioned.
 - A new statement after a list, with a verb that the page doesn't know, as in "subject to clause 2 and clause 1.1 governs refunds". Its clause is taken into the list, with or without an example before it.
+- "Subject to clause 2 (except under clause 1.1) and clause 3.2" doesn't yield to 1.1.
+- "Notwithstanding any other provision and clause 1.1" overrides only 1.1.
 - A subject that ends with an example, as in "clause 2 (including clause 2.1) shall not apply". It's only mentioned.
 - An exception that follows "including" and names no clause, as in "the Schedules (including Schedule 2 but excluding the price list)".
 - "Neither clause 1 nor clause 2" with any verb but "apply", and a "latter" or a "former" whose clauses are named in an earlier sentence.
