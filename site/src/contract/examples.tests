@@ -126,3 +126,20 @@ test "brackets that say more end the list, as a reading to check, and are still 
     expect (words, priorities(words)) == (words, read)
   }
 }
+
+test "a range may have an example, and the group after it an exception" {
+  list = "clauses 1.1 to 2.2 (such as clause 2.1) and the Schedules (other than Schedule 2)"
+  check(
+    ["3.1 Notwithstanding {list}, it shall pay."],
+    ["3.1 >> 1.1", "3.1 >> 2.1", "3.1 >> 2.2", "3.1 >> S1", "3.1 ? 2.3", "3.1 ? S2"],
+  )
+}
+
+test "a tier goes on after an example, whose exception falls to a later tier" {
+  first = "clause 2 (including clause 2.1 but not clause 2.3) and Schedule 2"
+  items = "(a) {first}; (b) Schedule 1; and (c) the clauses"
+  check(
+    ["3.2 The following order of precedence applies: {items}."],
+    ["2.1 > S1", "S2 > S1", "S1 > 2.3", "2.1 > 2.3", "2.1 ? S2"],
+  )
+}

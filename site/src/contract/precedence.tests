@@ -2,6 +2,8 @@ import ../reading/orders { opening }
 import ../rules/fallback
 import ./comparison
 import ./contract { Contract, contract_of }
+import ./licence { licence }
+import ./review { Review }
 import ./schedules { links_in, scheduled }
 
 pub const usual = "{opening}\n(a) Schedule 2;\n(b) the clauses; and\n(c) the other Schedules."
@@ -21,10 +23,12 @@ pub const rivalled = scheduled(usual)
 
 pub const clashing = scheduled(usual) + "\n2. The Schedules take precedence over the clauses."
 
-// In a label, "S2.1" is short for "Schedule 2 para 1".
+// In a label, "S2.1" is short for "Schedule 2 para 1", and "A1" for "Attachment 1".
 fn find(contract: Contract, short: Str) -> Int {
   label: Text = if short.starts_with("S") {
     "Schedule {short[1..].replace(".", " para ")}"
+  } else if short.starts_with("A") {
+    "Attachment {short[1..]}"
   } else {
     short
   }
@@ -92,6 +96,13 @@ test "a schedule that it leaves out is in no tier" {
   check(read, ["S1.1 > 1.1", "S1.1 > 2.1"])
   expect fallback.ranks_against(read.ranking, read.tierings, find(read, "S2"))
     .all(rank => rank.standing == :unranked)
+}
+
+test "the Attachments are a tier, which has no Schedule" {
+  order = "The following order of precedence applies: (a) the Attachments; and (b) the clauses."
+  read = contract_of(licence(["3.2 {order}"]) + "\nAttachment 1 Prices\n1. Prices are fixed.")
+  check(read, ["A1 > 2.1", "S1 ? A1", "S1 ? 2.1"])
+  expect Review(read).is_clear()
 }
 
 test "other sentences are links" {

@@ -1,6 +1,7 @@
 import random
 import ./contract { contract_of, summary }
 import ./corrections { Draft }
+import ./licence { check, licence }
 import ./sample
 
 test "the sample has one conflict, one circle, one dead end, two doubts and a departure" {
@@ -56,6 +57,20 @@ test "so is one whose subject or exception is such a number, but not words that 
   sentence =
     each("Clause 2 is subject to clause 1.", "Despite anything else (other than clause 2), pay.")
   expect Review(contract_of(opening + sentence)).unsure.map(it => it.link) == [1]
+}
+
+test "links of three kinds make one circle, and the one that settles a conflict is to be checked" {
+  reworded: List<Text> = [
+    "1.1 Notwithstanding clause 2.1, it grants a licence.",
+    "2.1 Clause 3.1 shall not apply to the cap.",
+    "3.1 In the event of a conflict between clause 1.1 and this clause, the latter prevails.",
+  ]
+  check(reworded, ["1.1 xx 2.1", "2.1 xx 3.1", "1.1 xx 3.1"], to_settle: 1, to_check: 1)
+
+  read = contract_of(licence(reworded))
+  review = Review(read)
+  expect review.circles.map(circle => circle.size) == [3]
+  expect review.unsure.map(it => summary(read.links[it.link].reading)) == ["3.1 overrides 1.1"]
 }
 
 // The page works the list out again at every correction. This takes a few seconds, and would take

@@ -1,5 +1,7 @@
 // Checks that each way to cite a clause finds it, and that a broken citation is listed.
 import ./contract { Contract, contract_of, summary }
+import ./licence { check, licence }
+import ./memo
 import ./review { Review }
 import ./wording
 
@@ -65,6 +67,15 @@ test "each kind of gap where a number should be is listed, in its own words" {
     read = contract_with(frame.replace("CITED", "clause {gap}"))
     expect Review(read).dead_ends.flat_map(it => it.missing) == ["clause {gap}"]
   }
+}
+
+test "a list goes on after such a gap" {
+  reworded: List<Text> = ["3.1 Subject to clause [●] and clause 2.1, it shall pay."]
+  check(reworded, ["2.1 >> 3.1"], to_settle: 1)
+
+  read = contract_of(licence(reworded))
+  expect Review(read).dead_ends.map(it => memo.dead_end_note(read, it.missing))
+    == ["The contract has no clause [●]."]
 }
 
 test "a number that ends in a small letter is a clause, or else a reference to nothing" {

@@ -1,5 +1,7 @@
 // Checks that what someone has "under this Agreement" names no clause.
-import ./licence { capped, check, despite_all, priorities, said }
+import ./contract { contract_of }
+import ./licence { capped, check, despite_all, licence, priorities, said }
+import ./review { Review }
 
 pub const carve_out = "3.1 Nothing in this clause 3 shall limit the Customer's payment obligations under this agreement."
 
@@ -109,4 +111,13 @@ test "the words still name the body in an order, and raise no doubt after \"this
     == "Order: the clauses, then the Schedules?"
   expect said("Nothing in this Agreement limits the Customer's rights under this Agreement.")
     == "3.1 overrides every other clause"
+}
+
+test "a carve-out doesn't depart from an order that puts the Schedules first" {
+  reworded: List<Text> = [
+    "2.3 Nothing in this clause 2 limits the Customer's payment obligations under this Agreement.",
+    "3.2 The Schedules take precedence over the clauses.",
+  ]
+  check(reworded, ["2.3 >> 2.1", "S1 > 2.3", "S1 > 2.1", "1.1 ? 2.1"], to_check: 1)
+  expect Review(contract_of(licence(reworded))).departures == []
 }

@@ -147,3 +147,11 @@ test "a schedule is still found if its title is wrapped, or follows a signature"
   rest = each("1. Hosting is daily.", "The Supplier shall host it.")
   expect contract_of("1. Pay.\n{title}\n{rest}").outline.has("Schedule 1")
 }
+
+test "each of a list's exceptions counts, though it's in capitals and broken across lines" {
+  list = "CLAUSES 2.1 TO 2.3 (OTHER THAN\nCLAUSE 2.2) AND SCHEDULE 1 (EXCLUDING\nPARAGRAPH 1)"
+  check(
+    ["3.1 SUBJECT TO {list}, IT SHALL PAY."],
+    ["2.1 >> 3.1", "2.3 >> 3.1", "S1 >> 3.1", "2.2 ? 3.1", "S1.1 ? 3.1"],
+  )
+}
