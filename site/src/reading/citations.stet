@@ -1,4 +1,5 @@
 // Reads the words that name clauses, such as "clauses 9.1 to 9.3 (other than 9.2(a))".
+import ./contexts { Context }
 import ./cues
 import ./divisions { narrowed, read_owner, read_parts, read_schedules }
 import ./examples
@@ -47,36 +48,41 @@ pub data Citation {
 }
 
 // Reads a list of citations, and the exceptions that follow it.
-pub fn read(here: Here, sentence: Sentence, at: Int) -> Citation? {
-  add_trailing(here, sentence, try read_list(here, sentence, at, :mention, none), :object)
+pub fn read(context: Context, sentence: Sentence, at: Int) -> Citation? {
+  add_trailing(context, sentence, try read_list(context, sentence, at, :mention, none), :object)
 }
 
 // Reads numbers whose `word`, such as "clauses", came earlier in the sentence.
-pub fn read_after(here: Here, sentence: Sentence, at: Int, word: Str) -> Citation? {
-  add_trailing(here, sentence, try read_clauses(here, sentence, at, word, none), :object)
+pub fn read_after(context: Context, sentence: Sentence, at: Int, word: Str) -> Citation? {
+  add_trailing(context, sentence, try read_clauses(context, sentence, at, word, none), :object)
 }
 
 // Reads what a phrase such as "subject to" is about. That may have words leading up to it, or be a
 // number with no "clause" before it, or sweep in the whole contract without naming it.
-pub fn read_object(here: Here, sentence: Sentence, at: Int, role: Role = :object) -> Citation? {
-  end = after_lead_in(here, sentence, at)
-  list = read_list(here, sentence, end, role, none)
+pub fn read_object(
+  context: Context,
+  sentence: Sentence,
+  at: Int,
+  role: Role = :object,
+) -> Citation? {
+  end = after_lead_in(context, sentence, at)
+  list = read_list(context, sentence, end, role, none)
     else read_sweep(sentence, at, end)
-    else try read_after_document(here, sentence, end)
-  is_cut_short = exceptions.cuts_list_short(here, sentence, list.end)
-    or examples.cuts_list_short(here, sentence, list.end)
-    or may_go_on(here, sentence, list)
-  whole = add_trailing(here, sentence, Citation { ..list, is_cut_short }, role)
+    else try read_after_document(context, sentence, end)
+  is_cut_short = exceptions.cuts_list_short(context, sentence, list.end)
+    or examples.cuts_list_short(context, sentence, list.end)
+    or may_go_on(context, sentence, list)
+  whole = add_trailing(context, sentence, Citation { ..list, is_cut_short }, role)
   exceptions.add_later(
-    here,
+    context,
     sentence,
-    exceptions.add_roundabout(here, sentence, list.end, whole),
+    exceptions.add_roundabout(context, sentence, list.end, whole),
     role,
   )
 }
 
 // Whether another clause seems to be joined on, as by "and, for fraud," or "of the Act and".
-fn may_go_on(here: Here, sentence: Sentence, list: Citation) -> Bool {
+fn may_go_on(context: Context, sentence: Sentence, list: Citation) -> Bool {
   var at = list.end
   while list.is_outside
       and (sentence.at(at) is "of" | "the"
@@ -85,90 +91,97 @@ fn may_go_on(here: Here, sentence: Sentence, list: Citation) -> Bool {
     at += 1
   }
 
-  at = examples.after(here, sentence, at)
+  at = examples.after(context, sentence, at)
   joint = sentence.after_any(at, ["and", "or", "as well as", "together with"]) else return false
-  start = after_lead_in(here, sentence, sentence.after_commas(joint) else joint)
-  read(here, sentence, start) is some(next)
+  start = after_lead_in(context, sentence, sentence.after_commas(joint) else joint)
+  read(context, sentence, start) is some(next)
     and next.is_numbered
     and not next.is_outside
-    and not verbs.has(sentence.at(examples.after(here, sentence, next.end)))
+    and not verbs.has(sentence.at(examples.after(context, sentence, next.end)))
 }
 
 // Reads what follows words such as "other than", which make an exception to `within`.
 pub fn read_excepted(
-  here: Here,
+  context: Context,
   sentence: Sentence,
   at: Int,
   role: Role,
   within: [Text],
 ) -> Citation? {
-  start = after_lead_in(here, sentence, exceptions.after_words(sentence, at))
-  list = try read_list(here, sentence, start, role, within)
+  start = after_lead_in(context, sentence, exceptions.after_words(sentence, at))
+  list = try read_list(context, sentence, start, role, within)
 
   // Its examples are excepted too. Its own exceptions count for nothing, but any that's missing has
   // to be listed.
-  others = list.examples.filter(it => not list.labels.any(outer => here.outline.is_in(it, outer)))
-  missing = list.exceptions.filter(label => not here.outline.has(label))
+  others =
+    list.examples.filter(it => not list.labels.any(outer => context.here.outline.is_in(it, outer)))
+  missing = list.exceptions.filter(label => not context.here.outline.has(label))
   Citation { ..list, labels: merged(merged(list.labels, others), missing) }
 }
 
-pub fn starts_at(here: Here, sentence: Sentence, at: Int) -> Bool {
-  read_one(here, sentence, at, false, none) is not none
+pub fn starts_at(context: Context, sentence: Sentence, at: Int) -> Bool {
+  read_one(context, sentence, at, false, none) is not none
 }
 
-fn read_list(here: Here, sentence: Sentence, at: Int, role: Role, within: [Text]?) -> Citation? {
+fn read_list(
+  context: Context,
+  sentence: Sentence,
+  at: Int,
+  role: Role,
+  within: [Text]?,
+) -> Citation? {
   // In "despite anything to the contrary clause 4 applies", the clause begins a new statement.
   is_after_sweep = sentence.at(at - 1) == "contrary" and sentence.at(at) is not "herein" | "hereof"
   if is_after_sweep and role == :object { return none }
 
-  run = try read_run(here, sentence, at, role != :mention, within)
-  after = examples.after(here, sentence, run.end)
+  run = try read_run(context, sentence, at, role != :mention, within)
+  after = examples.after(context, sentence, run.end)
   end = list_ends.early_end(sentence, run.joints, after, role) else return run
-  read_run(here, sentence.before(end), at, role != :mention, within)
+  read_run(context, sentence.before(end), at, role != :mention, within)
 }
 
 // Reads as many citations as are joined together, whether or not they're all one list.
 fn read_run(
-  here: Here,
+  context: Context,
   sentence: Sentence,
   at: Int,
   allows_bare: Bool,
   within: [Text]?,
 ) -> Citation? {
-  var run = try read_one(here, sentence, at, allows_bare, within)
+  var run = try read_one(context, sentence, at, allows_bare, within)
   loop {
-    bracket = read_bracket(here, sentence, run.end, run.labels)
+    bracket = read_bracket(context, sentence, run.end, run.labels)
     if bracket is some(it) and not it.labels.is_empty() {
       run = Citation { ..run, end: it.end, exceptions: merged(run.exceptions, it.labels) }
     }
 
-    if read_addition(here, sentence, run.end, within) is some(added) {
+    if read_addition(context, sentence, run.end, within) is some(added) {
       run = joined(run, added)
       continue
     }
 
     example = bracket?.end else run.end
-    joint = joint_at(sentence, examples.after(here, sentence, example))
+    joint = joint_at(sentence, examples.after(context, sentence, example))
     if not joint.has_comma and not joint.has_word { return run }
 
     word = if joint.has_comma { joint.at + 1 } else { joint.at }
-    start = if joint.has_word { after_lead_in(here, sentence, word + 1) } else { word }
+    start = if joint.has_word { after_lead_in(context, sentence, word + 1) } else { word }
     may_sweep = allows_bare and joint.has_word and within is none
     sweep = if may_sweep { read_last_sweep(sentence, word + 1, start) } else { none }
-    next = read_one(here, sentence, start, false, within) else sweep else return run
+    next = read_one(context, sentence, start, false, within) else sweep else return run
     is_the_rest =
       may_sweep and next.is_everything and sentence.at(word) == "or" and start > word + 2
     if joint.has_comma and not next.is_numbered and not is_the_rest { return run }
     run.joints.push(joint)
-    run = joined(examples.add(here, sentence, example, run.labels, run), next)
+    run = joined(examples.add(context, sentence, example, run.labels, run), next)
   }
 }
 
 // Reads more of a list that's in brackets, as in "clause 4 (and clause 5)".
-fn read_addition(here: Here, sentence: Sentence, at: Int, within: [Text]?) -> Citation? {
+fn read_addition(context: Context, sentence: Sentence, at: Int, within: [Text]?) -> Citation? {
   start = try sentence.after_any(at, ["( and", "( or"])
-  end = after_lead_in(here, sentence, start)
-  added = read_one(here, sentence, end, true, within) else try read_sweep(sentence, start, end)
+  end = after_lead_in(context, sentence, start)
+  added = read_one(context, sentence, end, true, within) else try read_sweep(sentence, start, end)
   Citation { ..added, end: try sentence.after(added.end, ")") }
 }
 
@@ -196,7 +209,7 @@ pub fn joined(take one: Citation, next: Citation) -> Citation {
 }
 
 pub fn read_one(
-  here: Here,
+  context: Context,
   sentence: Sentence,
   at: Int,
   allows_bare: Bool,
@@ -205,29 +218,32 @@ pub fn read_one(
   word = sentence.at(at)
   if after_contract(sentence, at) is some(end) { return Citation { end, is_everything: true } }
 
-  if here.side is not none and groups.read_schedules(here, sentence, at) is some(all) { return all }
-  if word == "this" { return read_own(here, sentence, at + 1) }
+  if context.side is not none and groups.read_schedules(context, sentence, at) is some(all) {
+    return all
+  }
+
+  if word == "this" { return read_own(context, sentence, at + 1) }
   if word is "foregoing" | "above" | "preceding" and sentence.at(at - 1) == "the" {
-    return read_foregoing(here, sentence, at + 1)
+    return read_foregoing(context.here, sentence, at + 1)
   }
 
   if numbers.schedule_word(word) is some(name) {
-    return narrowed(here, sentence, at, try read_schedules(here, sentence, at + 1, name))
+    return narrowed(context, sentence, at, try read_schedules(context, sentence, at + 1, name))
   }
 
   if word is "part" | "parts" {
-    return narrowed(here, sentence, at, try read_parts(here, sentence, at + 1, within))
+    return narrowed(context, sentence, at, try read_parts(context, sentence, at + 1, within))
   }
 
   if numbers.is_clause_word(word) {
-    cited = read_clauses(here, sentence, after_clause_word(sentence, at), word, within)
-      else return read_gap(here, sentence, at)
-    return if word == "article" { narrowed(here, sentence, at, cited) } else { cited }
+    cited = read_clauses(context, sentence, after_clause_word(sentence, at), word, within)
+      else return read_gap(context, sentence, at)
+    return if word == "article" { narrowed(context, sentence, at, cited) } else { cited }
   }
 
   is_plainly_a_clause = word.has('.') or word.has('(') or sentence.at(at + 1) == ")"
   if allows_bare and is_plainly_a_clause and not is_amount(sentence, at) {
-    return read_clauses(here, sentence, at, "clause", within)
+    return read_clauses(context, sentence, at, "clause", within)
   }
 
   none
@@ -237,7 +253,7 @@ const most_gap_tokens = 4
 
 // Reads "clause [●]", or what Word leaves when a cross-reference has lost its target. The words
 // themselves stand for the label that's missing. A number in the brackets is read as that number.
-fn read_gap(here: Here, sentence: Sentence, at: Int) -> Citation? {
+fn read_gap(context: Context, sentence: Sentence, at: Int) -> Citation? {
   if sentence.after(at + 1, "error ! reference source not found") is some(end) {
     return Citation { end, labels: ["clause Error! Reference source not found"], is_numbered: true }
   }
@@ -249,7 +265,8 @@ fn read_gap(here: Here, sentence: Sentence, at: Int) -> Citation? {
   }
 
   if sentence.kind_at(start) != :word
-      and read_clauses(here, sentence.before(close), start, sentence.at(at), none) is some(cited) {
+      and read_clauses(context, sentence.before(close), start, sentence.at(at), none)
+        is some(cited) {
     return Citation { ..cited, end: close + 1 }
   }
 
@@ -263,11 +280,12 @@ fn read_gap(here: Here, sentence: Sentence, at: Int) -> Citation? {
 }
 
 // `at` is the word after "this".
-fn read_own(here: Here, sentence: Sentence, at: Int) -> Citation? {
+fn read_own(context: Context, sentence: Sentence, at: Int) -> Citation? {
+  here = context.here
   word = sentence.at(at)
   is_schedule = numbers.schedule_word(word) is not none
   if not numbers.takes_number(word) and word is not "provision" | "part" { return none }
-  if read_one(here, sentence, at, false, none) is some(numbered) {
+  if read_one(context, sentence, at, false, none) is some(numbered) {
     return Citation { ..numbered, is_own: numbered.labels.all(label => here.is_within(label)) }
   }
 
@@ -313,20 +331,27 @@ fn read_foregoing(here: Here, sentence: Sentence, at: Int) -> Citation? {
 
 // Reads the numbers that follow `word`, which is "clause" or the like. In an exception, `within`
 // has the clauses that it's an exception to.
-fn read_clauses(here: Here, sentence: Sentence, at: Int, word: Str, within: [Text]?) -> Citation? {
-  (written, after) = try read_numbers(here, sentence, at, word)
+fn read_clauses(
+  context: Context,
+  sentence: Sentence,
+  at: Int,
+  word: Str,
+  within: [Text]?,
+) -> Citation? {
+  here = context.here
+  (written, after) = try read_numbers(context, sentence, at, word)
   joints = written.filter_map(it => it.parting)
   is_thereof = within is not none and sentence.at(after) == "thereof"
 
   // This is the "Schedule 1" of "paragraph 2 of Schedule 1", or the "9.1" of "(a) of clause 9.1".
-  owner = read_owner(here, sentence, after, written[0].number.starts_with("("))
+  owner = read_owner(context, sentence, after, written[0].number.starts_with("("))
   is_in_part = owner is not none and sentence.at(after + 1) == "part"
   is_outside = is_in_another_document(sentence, after) and not is_thereof and not is_in_part
 
   // In "Section 2.1 and Section 365 of the Code", only the second is numbered as a statute is.
   dotted = written.find_last_where(it => it.number.has('.'))
   if is_outside and dotted is some(index) and written.get(index + 1)?.parting is some(joint) {
-    return read_clauses(here, sentence.before(joint.at), at, word, within)
+    return read_clauses(context, sentence.before(joint.at), at, word, within)
   }
 
   if owner is some(it) and it.is_outside { return Citation { ..it, joints } }
@@ -373,7 +398,7 @@ fn read_clauses(here: Here, sentence: Sentence, at: Int, word: Str, within: [Tex
     and not word.contains("para")
     and not here.outline.has(listed[0].labels[0])
   if is_astray and joints.first() is some(joint) {
-    return read_clauses(here, sentence.before(joint.at), at, word, within)
+    return read_clauses(context, sentence.before(joint.at), at, word, within)
   }
 
   end = if is_thereof {
@@ -382,7 +407,7 @@ fn read_clauses(here: Here, sentence: Sentence, at: Int, word: Str, within: [Tex
     sentence.skip(owner?.end else after, number_lists.places)
   }
 
-  cited = citation_of(here, sentence, listed, end)
+  cited = citation_of(context, sentence, listed, end)
   Citation { ..cited, joints, guess: cited.guess else owner?.guess }
 }
 
@@ -391,24 +416,32 @@ fn read_clauses(here: Here, sentence: Sentence, at: Int, word: Str, within: [Tex
 pub data Listed { labels: List<Text>, joint: Text, end: Int }
 
 // Spells out a list's ranges, and gathers the exceptions and examples that come before its end.
-pub fn citation_of(here: Here, sentence: Sentence, listed: [Listed], end: Int) -> Citation {
-  var citation = Citation { end, is_numbered: true, guess: guess_at(here, sentence, listed, end) }
+pub fn citation_of(context: Context, sentence: Sentence, listed: [Listed], end: Int) -> Citation {
+  var citation = Citation {
+    end,
+    is_numbered: true,
+    guess: guess_at(context.here, sentence, listed, end),
+  }
+
   for index, it in listed {
     added: List<Text> = if is_range(it.joint) {
-      merged(labels.through(here.outline, listed[index - 1].labels[0], it.labels[0]), it.labels)
+      merged(
+        labels.through(context.here.outline, listed[index - 1].labels[0], it.labels[0]),
+        it.labels,
+      )
     } else {
       it.labels
     }
 
     citation.labels = merged(citation.labels, added)
     var open = number_lists.after_inclusive(sentence, it.end)
-    if open < end and read_bracket(here, sentence, open, added) is some(bracket) {
+    if open < end and read_bracket(context, sentence, open, added) is some(bracket) {
       citation.exceptions = merged(citation.exceptions, bracket.labels)
       open = bracket.end
     }
 
     if open < end {
-      citation = examples.add(here, sentence, open, added, citation)
+      citation = examples.add(context, sentence, open, added, citation)
     }
   }
 

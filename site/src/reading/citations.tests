@@ -23,7 +23,7 @@ fn cited(words: Str, in_clause: Str = "3") -> Text {
   outline = parser.parse(contract)
   here = Here { outline, clause: outline.find(in_clause) else panic("no such clause") }
   sentence = copy sentences_in(words)[0]
-  citation = read_object(here, sentence, 0) else return "nothing"
+  citation = read_object(Context(here), sentence, 0) else return "nothing"
   var parts = copy citation.labels
   if citation.is_everything { parts.push("everything") }
   if citation.is_outside { parts.push("outside") }

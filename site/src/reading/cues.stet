@@ -1,6 +1,7 @@
 // The phrases that turn a reference into a priority.
 import ../rules/priority { Force }
 import ./citations { Citation }
+import ./contexts { Context }
 import ./labels { Here }
 import ./predicates
 import ./references { Doubt }
@@ -115,7 +116,7 @@ pub fn read_unless(here: Here, sentence: Sentence, at: Int) -> Cue? {
 
 // Reads the rest of that.
 pub fn providing_otherwise(here: Here, sentence: Sentence, at: Int) -> Citation? {
-  cited = try citations.read_object(here.after_priority(), sentence, at, role: :subject)
+  cited = try citations.read_object(Context.after_cue(here), sentence, at, role: :subject)
   Citation { ..cited, end: try after_provides_otherwise(sentence, cited.end) }
 }
 

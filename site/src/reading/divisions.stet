@@ -1,6 +1,7 @@
 // Reads citations of schedules, Parts and Articles, and of what's counted within them.
 import ./citations { Citation, Listed, citation_of }
-import ./labels { Here }
+import ./contexts { Context }
+import ./labels
 import ./names { is_in_another_document }
 import ./number_lists { after_aside, after_caption, after_joint, is_range, read_numbers }
 import ./numbers { division_of }
@@ -8,20 +9,23 @@ import ./predicates
 import ./sentences { Sentence }
 
 // `at` is the number after a word such as "Schedule", which is its `name`.
-pub fn read_schedules(here: Here, sentence: Sentence, at: Int, name: Str) -> Citation? {
-  listed = read_names(here, sentence, at, name)
+pub fn read_schedules(context: Context, sentence: Sentence, at: Int, name: Str) -> Citation? {
+  listed = read_names(context, sentence, at, name)
   end = (try listed.last()).end
-  if is_in_another_document(sentence, end) { return citations.outside(here, sentence, listed, end) }
-  citation_of(here, sentence, listed, end)
+  if is_in_another_document(sentence, end) {
+    return citations.outside(context.here, sentence, listed, end)
+  }
+
+  citation_of(context, sentence, listed, end)
 }
 
-fn read_names(here: Here, sentence: Sentence, at: Int, name: Str) -> List<Listed> {
+fn read_names(context: Context, sentence: Sentence, at: Int, name: Str) -> List<Listed> {
   is_plural = sentence.at(at - 1).ends_with("s")
   var listed = List<Listed>(), next = at, joint = ""
   while sentence.tokens.get(next) is some(token) and numbers.is_schedule_number(token.written) {
-    end = after_caption(here, sentence, next + 1)
+    end = after_caption(context, sentence, next + 1)
     listed.push(Listed { labels: ["{name} {token.written}"], joint, end })
-    next = after_joint(sentence, after_aside(here, sentence, end)) else break
+    next = after_joint(sentence, after_aside(context, sentence, end)) else break
     joint = sentence.at(next - 1)
 
     // "Annex 1 to Annex 3" is a range, but "Annex 1 to Schedule 3" isn't.
@@ -35,49 +39,64 @@ fn read_names(here: Here, sentence: Sentence, at: Int, name: Str) -> List<Listed
 
 // Reads "Part 2 of Schedule 1", or just "Part 2". Only a schedule has Parts, so it's none for any
 // other kind. In an exception, `within` has the clauses that it's an exception to.
-pub fn read_parts(here: Here, sentence: Sentence, at: Int, within: [Text]?) -> Citation? {
-  names = read_names(here, sentence, at, "Part")
+pub fn read_parts(context: Context, sentence: Sentence, at: Int, within: [Text]?) -> Citation? {
+  names = read_names(context, sentence, at, "Part")
   end = (try names.last()).end
-  if read_schedule_after(here, sentence, end) is some(schedule) {
+  if read_schedule_after(context, sentence, end) is some(schedule) {
     label = schedule.labels.first() else return schedule
-    return parts_of(here, sentence, label, names, schedule.end)
+    return parts_of(context, sentence, label, names, schedule.end)
   }
 
   if sentence.at(end) == "of" { return none }
-  near = within?.last_where(label => division_of(label) == :schedule) else here.around(:schedule)
-  listed =
-    names.map(it => Listed { ..it, labels: labels.parts_named(here.outline, it.labels[0], near) })
+  near =
+    within?.last_where(label => division_of(label) == :schedule) else context.here.around(:schedule)
+  listed = names.map(it => Listed {
+    ..it,
+    labels: labels.parts_named(context.here.outline, it.labels[0], near),
+  })
+
   if listed.any(it => it.labels.is_empty()) { return none }
 
-  cited = citation_of(here, sentence, listed, sentence.skip(end, number_lists.places))
+  cited = citation_of(context, sentence, listed, sentence.skip(end, number_lists.places))
   is_near = near is some(schedule) and cited.labels.all(label => label.starts_with("{schedule} "))
   if is_near { cited } else { Citation { ..cited, guess: :unplaced } }
 }
 
-fn read_schedule_after(here: Here, sentence: Sentence, at: Int) -> Citation? {
+fn read_schedule_after(context: Context, sentence: Sentence, at: Int) -> Citation? {
   start = try sentence.after_any(at, ["of", "in", "to", "of this", "in this"])
   name = try numbers.schedule_word(sentence.at(start))
-  if read_schedules(here, sentence, start + 1, name) is some(numbered) { return numbered }
+  if read_schedules(context, sentence, start + 1, name) is some(numbered) { return numbered }
   if sentence.at(start - 1) != "this" { return none }
-  Citation { end: start + 1, labels: [try here.around(:schedule)] }
+  Citation { end: start + 1, labels: [try context.here.around(:schedule)] }
 }
 
-fn parts_of(here: Here, sentence: Sentence, schedule: Str, names: [Listed], end: Int) -> Citation {
+fn parts_of(
+  context: Context,
+  sentence: Sentence,
+  schedule: Str,
+  names: [Listed],
+  end: Int,
+) -> Citation {
   listed = names.map(it => Listed { ..it, labels: ["{schedule} {it.labels[0]}"] })
-  citation_of(here, sentence, listed, end)
+  citation_of(context, sentence, listed, end)
 }
 
 // Reads the rest of "Schedule 1, Part 2, paragraph 3" or "Article II, Section 3", whose first word
 // is at `start`.
-pub fn narrowed(here: Here, sentence: Sentence, start: Int, take whole: Citation) -> Citation {
+pub fn narrowed(
+  context: Context,
+  sentence: Sentence,
+  start: Int,
+  take whole: Citation,
+) -> Citation {
   [outer] = whole.labels else return whole
   at = sentence.after(whole.end, ",") else whole.end
   word = sentence.at(at).trim_suffix("s")
   inner = if word == "part" and division_of(outer) == :schedule {
-    names = read_names(here, sentence, at + 1, "Part")
-    parts_of(here, sentence, outer, names, (names.last() else return whole).end)
+    names = read_names(context, sentence, at + 1, "Part")
+    parts_of(context, sentence, outer, names, (names.last() else return whole).end)
   } else if word is "paragraph" | "para" | "section" {
-    read_within(here, sentence, at, outer) else return whole
+    read_within(context, sentence, at, outer) else return whole
   } else {
     return whole
   }
@@ -91,13 +110,13 @@ pub fn narrowed(here: Here, sentence: Sentence, start: Int, take whole: Citation
         and sentence.at(start - 1) is not "" | "," | ";" | ":" | "and" | "that")
   } else {
     sentence.at(at) != word
-      or inner.end > after_caption(here, sentence, at + 2)
-      or not here.outline.has(inner.labels[0])
+      or inner.end > after_caption(context, sentence, at + 2)
+      or not context.here.outline.has(inner.labels[0])
       or (at > whole.end and sentence.kind_at(inner.end) == :word)
   }
 
   if is_apart { return whole }
-  if word == "part" { return narrowed(here, sentence, start, inner) }
+  if word == "part" { return narrowed(context, sentence, start, inner) }
   Citation { ..inner, end: sentence.skip(inner.end, number_lists.places) }
 }
 
@@ -108,38 +127,38 @@ fn has_owner(sentence: Sentence, at: Int) -> Bool {
 }
 
 // Reads the numbers after the word at `at`, as ones that are counted within `outer`.
-fn read_within(here: Here, sentence: Sentence, at: Int, outer: Str) -> Citation? {
-  (written, end) = try read_numbers(here, sentence, at + 1, sentence.at(at))
+fn read_within(context: Context, sentence: Sentence, at: Int, outer: Str) -> Citation? {
+  (written, end) = try read_numbers(context, sentence, at + 1, sentence.at(at))
   var listed = List<Listed>()
   for each in written {
-    number = here.as_numbered(each.number, sentence.is_shouted(at))
+    number = context.here.as_numbered(each.number, sentence.is_shouted(at))
     found: List<Text> = if number.starts_with("(") {
-      [here.label_of_item(number, (try listed.last()).labels[0])]
+      [context.here.label_of_item(number, (try listed.last()).labels[0])]
     } else {
-      try here.labels_within(outer, number, sentence.at(at))
+      try context.here.labels_within(outer, number, sentence.at(at))
     }
 
     listed.push(Listed { labels: found, joint: each.joint, end: each.end })
   }
 
-  citation_of(here, sentence, listed, end)
+  citation_of(context, sentence, listed, end)
 }
 
 // Reads the "of Schedule 1" or "of clause 9.1" that says where the numbers before it are.
-pub fn read_owner(here: Here, sentence: Sentence, at: Int, is_item: Bool) -> Citation? {
+pub fn read_owner(context: Context, sentence: Sentence, at: Int, is_item: Bool) -> Citation? {
   word = sentence.at(at + 1)
   is_division = numbers.schedule_word(word) is not none or word is "part" | "article"
   if sentence.at(at) != "of" and (sentence.at(at) != "in" or not is_division) { return none }
 
   if not numbers.is_clause_word(word) and not numbers.is_clause_word(sentence.at(at + 2)) {
-    return citations.read_one(here, sentence, at + 1, false, none)
+    return citations.read_one(context, sentence, at + 1, false, none)
   }
 
   start = if word == "this" { at + 2 } else { at + 1 }
   noun = sentence.at(start)
-  (written, end) = read_numbers(here, sentence, start + 1, none) else {
+  (written, end) = read_numbers(context, sentence, start + 1, none) else {
     if word != "this" { return none }
-    article = if noun == "article" { here.around(:article) } else { none }
+    article = if noun == "article" { context.here.around(:article) } else { none }
     return Citation { end: start + 1, labels: if article is some(it) { [it] } else { [] } }
   }
 
@@ -150,10 +169,11 @@ pub fn read_owner(here: Here, sentence: Sentence, at: Int, is_item: Bool) -> Cit
   is_larger = numbers.schedule_word(next) is not none
     or next == "part"
     or (next == "article" and noun != "article")
-  outer = if is_larger { read_owner(here, sentence, end, false) } else { none }
+  outer = if is_larger { read_owner(context, sentence, end, false) } else { none }
   number = written[0].number
-  found = outer?.labels.flat_map(label => here.labels_within(label, number, noun) else []) else []
-  labels = if found.is_empty() { here.labels_of_number(number, noun) } else { found }
+  found =
+    outer?.labels.flat_map(label => context.here.labels_within(label, number, noun) else []) else []
+  labels = if found.is_empty() { context.here.labels_of_number(number, noun) } else { found }
   if outer is some(it) and it.is_outside { return it }
   Citation {
     end: outer?.end else end,

@@ -1,9 +1,9 @@
 // Reads an example that a list goes on after, as in "clause 9 (including clause 9.1) and clause 4".
 // Its words become part of the list's. One at the end of a list is left to be read as a mention.
 import ./citations { Citation, merged }
+import ./contexts { Context }
 import ./cues
 import ./exceptions { Bracket, Later, closing, read_bracket }
-import ./labels { Here }
 import ./limiting
 import ./number_lists
 import ./sentences { Sentence }
@@ -40,9 +40,9 @@ fn close_of(sentence: Sentence, at: Int) -> Int? {
 }
 
 // Steps over any example at `at`, and any place or exception that follows it.
-pub fn after(here: Here, sentence: Sentence, at: Int) -> Int {
+pub fn after(context: Context, sentence: Sentence, at: Int) -> Int {
   end = after_place(sentence, close_of(sentence, at) else return at)
-  exception_at(here, sentence, end, [])?.end else end
+  exception_at(context, sentence, end, [])?.end else end
 }
 
 fn after_place(sentence: Sentence, close: Int) -> Int {
@@ -50,14 +50,18 @@ fn after_place(sentence: Sentence, close: Int) -> Int {
 }
 
 // "(Except under clause 4)" may have a force of its own, and so isn't stepped over.
-fn exception_at(here: Here, sentence: Sentence, at: Int, within: [Text]) -> Bracket? {
-  if cues.read(sentence, at + 1) is none { read_bracket(here, sentence, at, within) } else { none }
+fn exception_at(context: Context, sentence: Sentence, at: Int, within: [Text]) -> Bracket? {
+  if cues.read(sentence, at + 1) is none {
+    read_bracket(context, sentence, at, within)
+  } else {
+    none
+  }
 }
 
 // Gives the list any example at `at`, which follows the clauses `within`, and its exceptions. An
 // example ranks nothing, but one that's missing goes among the labels, so that it's still listed.
 pub fn add(
-  here: Here,
+  context: Context,
   sentence: Sentence,
   at: Int,
   within: [Text],
@@ -65,12 +69,12 @@ pub fn add(
 ) -> Citation {
   close = close_of(sentence, at) else return list
   words = sentence.before(close + 1)
-  inner = exceptions.read_later(here, words, at, within) else Later { end: at }
-  outer = exception_at(here, sentence, after_place(sentence, close), within)?.labels else []
-  cited = exceptions.cited_between(here, words, at, close).filter(it => not inner.labels.has(it))
+  inner = exceptions.read_later(context, words, at, within) else Later { end: at }
+  outer = exception_at(context, sentence, after_place(sentence, close), within)?.labels else []
+  cited = exceptions.cited_between(context, words, at, close).filter(it => not inner.labels.has(it))
   Citation {
     ..list,
-    labels: merged(list.labels, cited.filter(label => not here.outline.has(label))),
+    labels: merged(list.labels, cited.filter(label => not context.here.outline.has(label))),
     examples: merged(list.examples, cited),
     exceptions: merged(merged(list.exceptions, inner.labels), outer),
     has_loose_exception: list.has_loose_exception or inner.is_loose,
@@ -78,10 +82,10 @@ pub fn add(
 }
 
 // Whether a list goes on past an example at `at` whose brackets, or those after them, say more.
-pub fn cuts_list_short(here: Here, sentence: Sentence, at: Int) -> Bool {
+pub fn cuts_list_short(context: Context, sentence: Sentence, at: Int) -> Bool {
   if not opens(sentence, at) { return false }
 
   var end = at
   while sentence.at(end) == "(" { end = (closing(sentence, end + 1) else return false) + 1 }
-  end > after(here, sentence, at) and number_lists.seems_to_go_on(here, sentence, end)
+  end > after(context, sentence, at) and number_lists.seems_to_go_on(context, sentence, end)
 }

@@ -1,5 +1,6 @@
 // Reads what a citation leaves out, as in "clause 9 (other than clause 9.3)".
 import ./citations { Citation }
+import ./contexts { Context }
 import ./cues
 import ./examples
 import ./labels { Here }
@@ -46,17 +47,22 @@ pub fn after_words(sentence: Sentence, end: Int) -> Int {
 }
 
 // Adds the exceptions that follow the whole of a list, with or without brackets.
-pub fn add_trailing(here: Here, sentence: Sentence, take list: Citation, role: Role) -> Citation {
+pub fn add_trailing(
+  context: Context,
+  sentence: Sentence,
+  take list: Citation,
+  role: Role,
+) -> Citation {
   at = sentence.after(list.end, "to the contrary") else list.end
   open = sentence.at(at)
   start = if open is "(" | "," { at + 1 } else { at }
   after = sentence.after_any(start, excepting) else return list
-  excepted = citations.read_excepted(here, sentence, after, role, list.labels) else return list
+  excepted = citations.read_excepted(context, sentence, after, role, list.labels) else return list
   if excepted.labels.is_empty() {
     return Citation { ..list, guess: list.guess else excepted.guess }
   }
 
-  if is_yielding(here, sentence, start, list.labels, excepted) { return list }
+  if is_yielding(context, sentence, start, list.labels, excepted) { return list }
 
   is_closed = open == "(" and sentence.at(excepted.end) == ")"
   Citation {
@@ -69,26 +75,38 @@ pub fn add_trailing(here: Here, sentence: Sentence, take list: Citation, role: R
 
 // Whether the words at `at` are an "except under" that has a force of its own. It has if what it
 // cites is no part of the clauses `within`.
-fn is_yielding(here: Here, sentence: Sentence, at: Int, within: [Text], cited: Citation) -> Bool {
+fn is_yielding(
+  context: Context,
+  sentence: Sentence,
+  at: Int,
+  within: [Text],
+  cited: Citation,
+) -> Bool {
   if cited.labels.is_empty() or sentence.after_any(at, cues.excepting_under) is none {
     return false
   }
 
-  is_inside = cited.labels.any(label => within.any(outer => here.outline.is_in(label, outer)))
-  here.leaves_yielding or not (is_inside or within.is_empty())
+  is_inside =
+    cited.labels.any(label => within.any(outer => context.here.outline.is_in(label, outer)))
+  context.except_under == :yields or not (is_inside or within.is_empty())
 }
 
 // Adds the rest of the list's clauses that are named in excepting brackets at `at`, as in "(other
 // than in respect of clause 9.3)". Brackets such as "(except as…)" have a force of their own.
-pub fn add_roundabout(here: Here, sentence: Sentence, at: Int, take list: Citation) -> Citation {
+pub fn add_roundabout(
+  context: Context,
+  sentence: Sentence,
+  at: Int,
+  take list: Citation,
+) -> Citation {
   start = sentence.after_any(at, ["(", "to the contrary ("]) else return list
   close = closing(sentence, start) else return list
   is_excepting = sentence.after_any(start, excepting) is not none
     or sentence.at(close - 1) is "excepted" | "excluded"
   if not is_excepting or cues.read(sentence, start) is not none { return list }
 
-  for label in cited_between(here, sentence, max(start, list.end), close) {
-    if takes_in(here, list, label) {
+  for label in cited_between(context, sentence, max(start, list.end), close) {
+    if takes_in(context.here, list, label) {
       list.exceptions.push(label)
       list.has_loose_exception = true
     }
@@ -97,10 +115,10 @@ pub fn add_roundabout(here: Here, sentence: Sentence, at: Int, take list: Citati
   list
 }
 
-pub fn cited_between(here: Here, sentence: Sentence, from: Int, to: Int) -> List<Text> {
+pub fn cited_between(context: Context, sentence: Sentence, from: Int, to: Int) -> List<Text> {
   var labels = List<Text>(), at = from
   while at < to {
-    cited = citations.read(here, sentence, at) else Citation { end: at + 1 }
+    cited = citations.read(context, sentence, at) else Citation { end: at + 1 }
     labels.extend(cited.labels)
     at = cited.end
   }
@@ -123,7 +141,7 @@ pub data Later {
 }
 
 // Reads one that follows the clauses `within`, whose words end at `from`.
-pub fn read_later(here: Here, sentence: Sentence, from: Int, within: [Text]) -> Later? {
+pub fn read_later(context: Context, sentence: Sentence, from: Int, within: [Text]) -> Later? {
   var later = Later { end: from }, at = sentence.after(from, "to the contrary") else from
   var close: Int? = none, is_example = false
   while at < sentence.tokens.size and cues.read(sentence, at) is none {
@@ -131,7 +149,7 @@ pub fn read_later(here: Here, sentence: Sentence, from: Int, within: [Text]) -> 
     if after_asides(sentence, at) > at {
       at = after_asides(sentence, at)
     } else if after_opening(sentence, at) is some(start) {
-      excepted = try read_rest(here, sentence, start, close, within)
+      excepted = try read_rest(context, sentence, start, close, within)
       return Later {
         ..excepted,
         labels: citations.merged(later.labels, excepted.labels),
@@ -152,7 +170,7 @@ pub fn read_later(here: Here, sentence: Sentence, from: Int, within: [Text]) -> 
         or word == ";"
         or (close is none and predicates.begins_verb(sentence, at)) {
       break
-    } else if citations.read_excepted(here, sentence, at, :object, within) is some(example) {
+    } else if citations.read_excepted(context, sentence, at, :object, within) is some(example) {
       later.examples.extend(example.labels.filter(label => not example.exceptions.has(label)))
       later.labels.extend(example.exceptions)
       at = example.end
@@ -176,12 +194,18 @@ fn after_opening(sentence: Sentence, at: Int) -> Int? {
 }
 
 // Reads what follows those words. If they're in brackets, `close` is where those end.
-fn read_rest(here: Here, sentence: Sentence, start: Int, close: Int?, within: [Text]) -> Later? {
-  plain = citations.read_excepted(here, sentence, start, :object, within)
+fn read_rest(
+  context: Context,
+  sentence: Sentence,
+  start: Int,
+  close: Int?,
+  within: [Text],
+) -> Later? {
+  plain = citations.read_excepted(context, sentence, start, :object, within)
   after = predicates.after_aside(sentence, start) else start
-  excepted = plain else citations.read_excepted(here, sentence, after, :object, within)
+  excepted = plain else citations.read_excepted(context, sentence, after, :object, within)
   if close is some(end) {
-    rest = cited_between(here, sentence, excepted?.end else start, end)
+    rest = cited_between(context, sentence, excepted?.end else start, end)
     labels = citations.merged(excepted?.labels else [], rest)
     if labels.is_empty() { return none }
     return Later { labels, end: end + 1, is_loose: plain is none or not rest.is_empty() }
@@ -194,17 +218,22 @@ fn read_rest(here: Here, sentence: Sentence, start: Int, close: Int?, within: [T
 
 // Adds such an exception. Its words are left to be read as mentions, which list any number that's
 // missing, unless they part a subject from its verb.
-pub fn add_later(here: Here, sentence: Sentence, take list: Citation, role: Role) -> Citation {
-  later = read_later(here, sentence, list.end, list.labels) else return list
+pub fn add_later(
+  context: Context,
+  sentence: Sentence,
+  take list: Citation,
+  role: Role,
+) -> Citation {
+  later = read_later(context, sentence, list.end, list.labels) else return list
   for label in later.labels {
-    if here.outline.has(label) and takes_in(here, list, label) {
+    if context.here.outline.has(label) and takes_in(context.here, list, label) {
       list.exceptions.push(label)
       list.has_loose_exception = list.has_loose_exception or later.is_loose
     }
   }
 
   is_subject = role != :object and not list.is_everything
-  if is_subject and (later.labels + later.examples).all(label => here.outline.has(label)) {
+  if is_subject and (later.labels + later.examples).all(label => context.here.outline.has(label)) {
     list.end = later.end
   }
 
@@ -216,28 +245,28 @@ pub data Bracket { labels: List<Text>, end: Int }
 
 // Reads one that opens at `at`, and follows the clauses `within`. It's none if the brackets go on
 // to cite something else, which would be lost inside them.
-pub fn read_bracket(here: Here, sentence: Sentence, at: Int, within: [Text]) -> Bracket? {
+pub fn read_bracket(context: Context, sentence: Sentence, at: Int, within: [Text]) -> Bracket? {
   if sentence.at(at) != "(" { return none }
 
   start = try sentence.after_any(at + 1, excepting)
   close = try closing(sentence, start)
-  excepted = citations.read_excepted(here, sentence, start, :object, within)
+  excepted = citations.read_excepted(context, sentence, start, :object, within)
     else Citation { end: start }
-  if is_yielding(here, sentence, at + 1, within, excepted) { return none }
+  if is_yielding(context, sentence, at + 1, within, excepted) { return none }
 
   for rest in excepted.end..close {
-    if citations.starts_at(here, sentence, rest) { return none }
+    if citations.starts_at(context, sentence, rest) { return none }
   }
 
   Bracket { labels: excepted.labels, end: close + 1 }
 }
 
 // Whether a list goes on past brackets at `at` that open as an exception, but can't be read as one.
-pub fn cuts_list_short(here: Here, sentence: Sentence, at: Int) -> Bool {
-  if sentence.at(at) != "(" or read_bracket(here, sentence, at, []) is not none { return false }
+pub fn cuts_list_short(context: Context, sentence: Sentence, at: Int) -> Bool {
+  if sentence.at(at) != "(" or read_bracket(context, sentence, at, []) is not none { return false }
   start = sentence.after_any(at + 1, excepting) else return false
   close = closing(sentence, start) else return false
-  number_lists.seems_to_go_on(here, sentence, close + 1)
+  number_lists.seems_to_go_on(context, sentence, close + 1)
 }
 
 // Reading brackets within brackets is recursive, so there's a limit to how deep they're followed.

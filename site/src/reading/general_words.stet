@@ -1,8 +1,8 @@
 // Reads general words, such as "anything to the contrary in". They lead up to a citation, or else
 // sweep in the whole contract.
 import ./citations { Citation, starts_at }
+import ./contexts { Context }
 import ./exceptions { excepting }
-import ./labels { Here }
 import ./list_ends { verbs }
 import ./names { after_contract }
 import ./numbers
@@ -28,10 +28,10 @@ const linking_lead_ins: List<Text> = [
   "( express or implied )", ", whether express or implied ,", "( whether express or implied )",
 ]
 
-pub fn after_lead_in(here: Here, sentence: Sentence, at: Int) -> Int {
+pub fn after_lead_in(context: Context, sentence: Sentence, at: Int) -> Int {
   var end = at
   while sentence.after(end, "other than") is none {
-    if sentence.at(end) is "part" | "parts" and starts_at(here, sentence, end) { break }
+    if sentence.at(end) is "part" | "parts" and starts_at(context, sentence, end) { break }
 
     is_any_clause = is_bare_clause_word(sentence, end) and sentence.at(end - 1) is "other" | "any"
     if end > at and after_linking(sentence, end) is some(after) {
@@ -39,7 +39,7 @@ pub fn after_lead_in(here: Here, sentence: Sentence, at: Int) -> Int {
     } else if lead_ins.has(sentence.at(end)) or is_any_clause {
       end += 1
     } else {
-      end = after_alternative(here, sentence, at, end) else break
+      end = after_alternative(context, sentence, at, end) else break
     }
   }
 
@@ -64,12 +64,12 @@ fn names_place(sentence: Sentence, at: Int) -> Bool {
 }
 
 // Reads the "Order Form or this Agreement" of "anything in any Order Form or this Agreement".
-pub fn read_after_document(here: Here, sentence: Sentence, at: Int) -> Citation? {
+pub fn read_after_document(context: Context, sentence: Sentence, at: Int) -> Citation? {
   if sentence.find_any(at - 2, at, ["in", "within", "of"]) is none { return none }
 
   var joint = sentence.skip(at, ["a", "an"])
   while sentence.is_capitalized(joint) and sentence.at(joint) != "or" { joint += 1 }
-  start = after_lead_in(here, sentence, try sentence.after(joint, "or"))
+  start = after_lead_in(context, sentence, try sentence.after(joint, "or"))
   Citation { end: try after_contract(sentence, start), is_everything: true }
 }
 
@@ -79,12 +79,12 @@ fn is_bare_clause_word(sentence: Sentence, at: Int) -> Bool {
 
 // Skips the "or condition" of "any term or condition of…". In "any other provision or any cap in
 // clause 4", the lead-in that began at `from` is complete, and the "or" starts something new.
-fn after_alternative(here: Here, sentence: Sentence, from: Int, at: Int) -> Int? {
+fn after_alternative(context: Context, sentence: Sentence, from: Int, at: Int) -> Int? {
   if at == from or sentence.at(at) is not "or" | "and/or" { return none }
 
   word = sentence.at(at + 1)
   if word.trim_suffix("s") is "term" | "condition" | "provision" { return at + 2 }
-  if is_bare_clause_word(sentence, at + 1) and not starts_at(here, sentence, at + 1) {
+  if is_bare_clause_word(sentence, at + 1) and not starts_at(context, sentence, at + 1) {
     return at + 2
   }
 

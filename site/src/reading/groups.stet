@@ -1,8 +1,8 @@
 // Reads the words that name many clauses with no number, such as "the Schedules".
 import json { Json }
 import ./citations { Citation }
+import ./contexts { Context }
 import ./exceptions { excepting }
-import ./labels { Here }
 import ./names { after_contract }
 import ./numbers
 import ./outline { Outline }
@@ -71,17 +71,17 @@ pub fn has_number(sentence: Sentence, word: Int) -> Bool {
 }
 
 // Reads "the Schedules" or "the other Schedules" as each of them. `at` may be past the "the".
-pub fn read_schedules(here: Here, sentence: Sentence, at: Int) -> Citation? {
+pub fn read_schedules(context: Context, sentence: Sentence, at: Int) -> Citation? {
   word = sentence.after_any(at, ["the", "the other"]) else at
   start = try sentence.before_any(word, ["the", "the other", "and"])
   group = try named_by(sentence.at(word))
   if sentence.at(word) != group.plural.lower_ascii() or has_number(sentence, word) { return none }
 
   end = try after_name(sentence, word + 1)
-  if not stands_alone(here, sentence, start, word, end) { return none }
+  if not stands_alone(context, sentence, start, word, end) { return none }
 
   // If the contract has none, the word itself stands for the label that's missing.
-  found = group.labels(here.outline)
+  found = group.labels(context.here.outline)
   Citation {
     end,
     labels: if found.is_empty() { [group.plural] } else { found },
@@ -93,8 +93,8 @@ pub fn read_schedules(here: Here, sentence: Sentence, at: Int) -> Citation? {
 
 // In "subject to clause 4, the Schedules form part of it", they begin a new statement. And with a
 // small letter, "the schedules published each week" are something else.
-fn stands_alone(here: Here, sentence: Sentence, start: Int, word: Int, end: Int) -> Bool {
-  may_be_subject = here.side == :before_priority
+fn stands_alone(context: Context, sentence: Sentence, start: Int, word: Int, end: Int) -> Bool {
+  may_be_subject = context.side == :before
   if not may_be_subject and sentence.at(start - 1) == "," and sentence.at(start) == "the" {
     return sentence.after_any(end, ["and", "or", ", and", ", or"]) is not none
   }

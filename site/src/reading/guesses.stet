@@ -1,5 +1,6 @@
 // Works out why a reading is a guess, which puts it among the readings to check.
 import ./citations { Citation }
+import ./contexts { Context }
 import ./cues { Cue }
 import ./labels { Here }
 import ./names
@@ -51,7 +52,7 @@ pub fn doubt_without_subject(
 pub fn follows_other_clause(here: Here, sentence: Sentence, cue: Int) -> Bool {
   var at = sentence.tokens[..cue].find_last_where(token => token.text == ";") else 0
   while at < cue {
-    cited = citations.read(here.before_priority(), sentence, at)
+    cited = citations.read(Context.before_cue(here), sentence, at)
       else bare_number(here, sentence, at)
       else Citation { end: at + 1 }
     is_subject =

@@ -2,6 +2,7 @@
 // them. Each is a reference of its own, since other words may come between them.
 import ../rules/priority { Force }
 import ./citations { Citation }
+import ./contexts { Context }
 import ./exceptions
 import ./general_words { after_lead_in }
 import ./labels { Here }
@@ -45,22 +46,22 @@ const separators: List<Text> = joints + [";", ","]
 // Returns where a marked list begins, if one follows the words of priority that end at `at`. It may
 // begin after the sentence's last token, in the paragraphs that follow.
 pub fn marked_start(here: Here, sentence: Sentence, at: Int) -> Int? {
-  var end = after_lead_in(here, sentence, at)
-  if sentence.at(end) == "following" { end = after_lead_in(here, sentence, end + 1) }
+  var end = after_lead_in(Context(here), sentence, at)
+  if sentence.at(end) == "following" { end = after_lead_in(Context(here), sentence, end + 1) }
   if numbers.is_clause_word(sentence.at(end)) and sentence.kind_at(end + 1) != :item { end += 1 }
   start = sentence.skip(sentence.skip(end, [":"]), dashes)
   is_opened = sentence.at(end) == ":" or start == sentence.tokens.size
   if not is_opened and not begins_letters(here, sentence, end) { return none }
 
   // In "despite anything to the contrary:", the words have their object already.
-  if citations.read_object(here, sentence.before(end), at) is not none { return none }
+  if citations.read_object(Context(here), sentence.before(end), at) is not none { return none }
   if start == sentence.tokens.size { start } else { sentence.skip(end, [":"]) }
 }
 
 // The "(a)" of "subject to (a) above" is a reference, and that of "(a) clause 4" isn't.
 fn begins_letters(here: Here, sentence: Sentence, at: Int) -> Bool {
   first = letter_at(sentence, at).first_where(place => place.ordinal == 1) else return false
-  if citations.starts_at(here, sentence, after_letter(sentence, at)) { return true }
+  if citations.starts_at(Context(here), sentence, after_letter(sentence, at)) { return true }
 
   for later in at + 1..sentence.tokens.size {
     if letter_at(sentence, later).has(first.next()) { return true }
@@ -156,7 +157,7 @@ fn goes_on(here: Here, sentence: Sentence, at: Int, is_marked: Bool) -> Bool {
   not is_marked
     and sentence.kind_at(at + 1) == :word
     and sentence.at(at + 1) is not "and" | "or" | "as" | "which"
-    and not citations.starts_at(here, sentence, at + 1)
+    and not citations.starts_at(Context(here), sentence, at + 1)
 }
 
 fn is_main_verb(sentence: Sentence, at: Int) -> Bool {
@@ -182,7 +183,7 @@ pub fn clause_word(sentence: Sentence, from: Int, to: Int) -> Text? {
 }
 
 // Reads what the item begins with, unless that's the subject of a new statement.
-pub fn cited(here: Here, whole: Sentence, item: Item, word: Text?) -> Citation? {
+pub fn cited(context: Context, whole: Sentence, item: Item, word: Text?) -> Citation? {
   sentence = whole.before(item.to)
   if after_letter(sentence, item.from) == item.from + 2 { return none }
 
@@ -192,9 +193,9 @@ pub fn cited(here: Here, whole: Sentence, item: Item, word: Text?) -> Citation? 
   citation = if is_bare
       and word is some(it)
       and (it.ends_with("s") or sentence.at(item.from).has('.')) {
-    try citations.read_after(here, sentence, item.from, it)
+    try citations.read_after(context, sentence, item.from, it)
   } else {
-    try citations.read_object(here, sentence, item.from, role: role)
+    try citations.read_object(context, sentence, item.from, role: role)
   }
 
   end = citation.end

@@ -4,20 +4,7 @@ import ./outline { Outline }
 import ./sentences { Token }
 
 // The clause whose words are being read.
-pub data Here {
-  outline: read Outline,
-  clause: Int,
-  // Only beside words of priority is "the Schedules" a citation.
-  side: Side? = none,
-  // "Except under clause 4" is left to be read as a priority, even where it could be an exception.
-  leaves_yielding: Bool = false,
-}
-
-pub type Side = before_priority | after_priority
-
-pub fn Here.before_priority(self) -> Here { Here { ..self, side: :before_priority } }
-
-pub fn Here.after_priority(self) -> Here { Here { ..self, side: :after_priority } }
+pub data Here { outline: read Outline, clause: Int }
 
 pub fn Here.label(self) -> Str { @outline.clauses[@clause].label }
 

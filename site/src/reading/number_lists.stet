@@ -1,9 +1,9 @@
 // Reads the numbers in a citation, such as the "4 (Fees), 5 and 7 to 9" that follows "clauses".
 import ./citations
+import ./contexts { Context }
 import ./cues
 import ./examples
 import ./exceptions { read_bracket }
-import ./labels { Here }
 import ./list_ends { Joint, joint_at }
 import ./names
 import ./numbers
@@ -22,12 +22,17 @@ pub data Written {
 
 // Returns the numbers that follow `word`, which is "clause" or the like, and the position after
 // them. With no word, they stop where another comes.
-pub fn read_numbers(here: Here, sentence: Sentence, at: Int, word: Str?) -> (List<Written>, Int)? {
-  var end = after_caption(here, sentence, at + 1)
+pub fn read_numbers(
+  context: Context,
+  sentence: Sentence,
+  at: Int,
+  word: Str?,
+) -> (List<Written>, Int)? {
+  var end = after_caption(context, sentence, at + 1)
   var written: List<Written> = [Written { number: try number_at(sentence, at), joint: "", end }]
   var is_plural = word is some(first) and names_several(sentence, at, first)
   loop {
-    start = if word is none { end } else { after_aside(here, sentence, end) }
+    start = if word is none { end } else { after_aside(context, sentence, end) }
     if sentence.at(start) == "of" { return (written, start) }
     next = after_joint(sentence, start) else break
     joint = sentence.at(next - 1)
@@ -52,7 +57,7 @@ pub fn read_numbers(here: Here, sentence: Sentence, at: Int, word: Str?) -> (Lis
       none
     }
 
-    end = after_caption(here, sentence, position + 1)
+    end = after_caption(context, sentence, position + 1)
     written.push(Written { number, joint, end, parting })
   }
 
@@ -66,14 +71,14 @@ pub fn after_inclusive(sentence: Sentence, at: Int) -> Int {
 pub const places: List<Text> = ["above", "below", "hereof", "herein"]
 
 // Skips what can follow a number without ending its list, such as an exception or an example.
-pub fn after_aside(here: Here, sentence: Sentence, at: Int) -> Int {
+pub fn after_aside(context: Context, sentence: Sentence, at: Int) -> Int {
   place = sentence.after_any(at, places + ["thereof", "of this agreement"])
   if place is some(end) and is_range(sentence.at(end)) { return end }
   if sentence.after(at, "through to") is not none { return at + 1 }
 
   open = after_inclusive(sentence, at)
-  end = read_bracket(here, sentence, open, [])?.end else open
-  further = examples.after(here, sentence, end)
+  end = read_bracket(context, sentence, open, [])?.end else open
+  further = examples.after(context, sentence, end)
   if after_joint(sentence, further) is none { end } else { further }
 }
 
@@ -109,9 +114,9 @@ const joints: List<Text> = [
 
 pub fn after_joint(sentence: Sentence, at: Int) -> Int? { sentence.after_any(at, joints) }
 
-pub fn seems_to_go_on(here: Here, sentence: Sentence, at: Int) -> Bool {
+pub fn seems_to_go_on(context: Context, sentence: Sentence, at: Int) -> Bool {
   next = after_joint(sentence, at) else return false
-  sentence.kind_at(next) == :number or citations.starts_at(here, sentence, next)
+  sentence.kind_at(next) == :number or citations.starts_at(context, sentence, next)
 }
 
 const units: List<Text> = [
@@ -128,8 +133,8 @@ const most_caption_tokens = 12
 
 // Skips a reminder of the clause's heading, as in "clause 9 (Liability)", and any other remark that
 // has a verb or more of the citation after it.
-pub fn after_caption(here: Here, sentence: Sentence, at: Int) -> Int {
-  end = after_heading(here, sentence, at)
+pub fn after_caption(context: Context, sentence: Sentence, at: Int) -> Int {
+  end = after_heading(context, sentence, at)
   further = after_remark(sentence, end) else return end
   if has_more(sentence, further) or names.is_in_another_document(sentence, further) {
     further
@@ -175,9 +180,9 @@ fn has_more(sentence: Sentence, at: Int) -> Bool {
     or sentence.at(next + 1) == "("
 }
 
-fn after_heading(here: Here, sentence: Sentence, at: Int) -> Int {
+fn after_heading(context: Context, sentence: Sentence, at: Int) -> Int {
   if sentence.at(at) != "(" or not sentence.is_capitalized(at + 1) { return at }
-  if read_bracket(here, sentence, at, []) is some(it) and not it.labels.is_empty() { return at }
+  if read_bracket(context, sentence, at, []) is some(it) and not it.labels.is_empty() { return at }
   for end in at + 1..at + most_caption_tokens {
     if sentence.kind_at(end) == :number { return at }
     if sentence.at(end) == ")" { return end + 1 }

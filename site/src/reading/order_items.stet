@@ -1,5 +1,6 @@
 // Divides an order's list into its items, each of which is returned as a sentence of its own.
 import ./citations
+import ./contexts { Context }
 import ./exceptions { excepting }
 import ./groups
 import ./item_lists { after_letter, bullets, letter_at }
@@ -132,7 +133,7 @@ fn comma_cuts(here: Here, sentence: Sentence, start: Int) -> List<Int> {
     if at < resume { continue }
 
     is_comma = sentence.at(at) == "," and sentence.after_any(at + 1, excepting) is none
-    if exceptions.read_later(here, sentence, at, []) is some(later) {
+    if exceptions.read_later(Context(here), sentence, at, []) is some(later) {
       resume = later.end
     } else if is_comma or sentence.after_any(at, ["then", "followed by"]) is not none {
       cuts.push(at)
@@ -143,7 +144,7 @@ fn comma_cuts(here: Here, sentence: Sentence, start: Int) -> List<Int> {
       continue
     } else if sentence.at(at) == "and" {
       last_and = at
-    } else if citations.read_one(here, sentence, at, false, none) is some(cited) {
+    } else if citations.read_one(Context(here), sentence, at, false, none) is some(cited) {
       resume = cited.joints.first()?.at else cited.end
     } else {
       resume = tier_names.after_lead_in(sentence, at)

@@ -1,4 +1,5 @@
 // Reads a list that's introduced as an order of precedence, on one line or several.
+import ./contexts { Context }
 import ./exceptions
 import ./labels { Here }
 import ./order_items
@@ -66,7 +67,7 @@ fn listed(here: Here, index: Int, sentence: Sentence, start: Int, is_promised: B
 fn list_before(here: Here, index: Int, sentence: Sentence, phrase: Extent) -> Listed? {
   outline = here.outline
   own = Here { ..here, clause: here.numbered_clause() }
-  cited = exceptions.cited_between(here, sentence, 0, sentence.tokens.size)
+  cited = exceptions.cited_between(Context(here), sentence, 0, sentence.tokens.size)
   owners = [here.numbered()] + cited.filter(label => label == own.previous())
   for at in reverse 0..=index {
     paragraph = outline.paragraphs[at]

@@ -1,5 +1,6 @@
 // Reads the words that introduce a list as an order of precedence.
 import ./citations
+import ./contexts { Context }
 import ./cues { Cue }
 import ./item_lists
 import ./labels { Here }
@@ -7,8 +8,8 @@ import ./outline { Extent }
 import ./predicates
 import ./references { Doubt }
 import ./sentences { Sentence }
-import ./tier_names
 import ./tiebreaks { conflict_words }
+import ./tier_names
 
 pub data Opening {
   phrase: Extent,
@@ -171,7 +172,7 @@ fn is_elsewhere(here: Here, sentence: Sentence, end: Int) -> Bool {
   place = sentence.skip(end, ["set", "out", "forth", "given", "stated", "specified", "listed"])
   sentence.at(place) == "above"
     or (sentence.at(place) is "in" | "under"
-      and citations.read(here, sentence, place + 1) is some(it)
+      and citations.read(Context(here), sentence, place + 1) is some(it)
       and it.is_numbered
       and not it.is_own)
 }

@@ -1,6 +1,7 @@
 // Reads the verb that leads up to words of priority, such as the "shall not in any way be" before
 // "limited by". It says whether they're denied, and their subject comes just before it.
 import ./citations { Citation }
+import ./contexts { Context }
 import ./cues { Cue }
 import ./labels { Here }
 import ./list_ends { Role, verbs }
@@ -129,7 +130,7 @@ pub fn begins_statement(sentence: Sentence, at: Int) -> Bool {
 // Reads the clauses that a statement could begin with here.
 pub fn subject_at(here: Here, sentence: Sentence, at: Int) -> Citation? {
   if not begins_statement(sentence, at) or sentence.at(at) == "and" { return none }
-  citations.read_object(here.before_priority(), sentence, at, role: role_at(sentence, at))
+  citations.read_object(Context.before_cue(here), sentence, at, role: role_at(sentence, at))
 }
 
 // The role of a list where a statement could begin. "Under clause 4, …" isn't the subject of one.

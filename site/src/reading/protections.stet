@@ -1,6 +1,7 @@
 // Reads what "nothing in this clause limits…" protects. That may be just what someone has under a
 // clause, as "the Customer's rights under clause 4" is, or may be other things too.
 import ./citations { Citation }
+import ./contexts { Context }
 import ./cues
 import ./exceptions { excepting }
 import ./item_lists
@@ -30,9 +31,14 @@ const joints: List<Text> = ["or", "nor", "and", "and/or", ","]
 
 // Returns the clauses that are protected from `limited` by the words at `start`, if it's clauses
 // that are, and why that's a guess. If they're cited in a later item, their words end at `start`.
-pub fn read(here: Here, sentence: Sentence, start: Int, limited: Citation) -> (Citation?, Doubt?) {
-  words = protected(here, sentence, start)
-  holding = held_under(here, words)
+pub fn read(
+  context: Context,
+  sentence: Sentence,
+  start: Int,
+  limited: Citation,
+) -> (Citation?, Doubt?) {
+  words = protected(context.here, sentence, start)
+  holding = held_under(context, words)
   if holding is some(held)
       and (not held.labels.is_empty() or held.is_everything)
       and not (held.is_everything and limited.is_everything) {
@@ -40,7 +46,7 @@ pub fn read(here: Here, sentence: Sentence, start: Int, limited: Citation) -> (C
     return (Citation { ..held, end: last.map(it => it + 1) else start }, :held_under)
   }
 
-  doubt = if cites_clause(here, words) {
+  doubt = if cites_clause(context, words) {
     some(Doubt.also_protected)
   } else if holding is not none and not limited.is_everything {
     some(Doubt.under_contract)
@@ -48,12 +54,12 @@ pub fn read(here: Here, sentence: Sentence, start: Int, limited: Citation) -> (C
     none
   }
 
-  if citations.read_object(here, sentence, start) is some(it) and (it.is_numbered or it.is_own) {
+  if citations.read_object(context, sentence, start) is some(it) and (it.is_numbered or it.is_own) {
     if not has_holding(sentence, start, it.end) { return (it, none) }
     return (without_contract(sentence, start, it), doubt)
   }
 
-  others = if limited.is_everything { none } else { other_provisions(here, sentence, start) }
+  others = if limited.is_everything { none } else { other_provisions(context, sentence, start) }
   (others, if others is none { doubt } else { none })
 }
 
@@ -104,12 +110,12 @@ fn begins_statement(sentence: Sentence, at: Int) -> Bool {
 
 // Reads the clauses, if the protected words are just what someone has under those. It names none if
 // some of that is only "under this Agreement", and so isn't under any clause in particular.
-fn held_under(here: Here, words: Sentence) -> Citation? {
-  var held = try cited_after_holding(here, words, 0)
+fn held_under(context: Context, words: Sentence) -> Citation? {
+  var held = try cited_after_holding(context, words, 0)
   var is_each_named = not held.labels.is_empty()
   while not is_last(words, held.end) {
     if not joints.has(words.at(held.end)) { return none }
-    next = try cited_after_holding(here, words, words.skip(held.end, joints))
+    next = try cited_after_holding(context, words, words.skip(held.end, joints))
     is_each_named = is_each_named and not next.labels.is_empty()
     held = citations.joined(held, next)
   }
@@ -121,11 +127,11 @@ fn held_under(here: Here, words: Sentence) -> Citation? {
   if held.is_everything { held } else { Citation { end: held.end } }
 }
 
-fn cited_after_holding(here: Here, words: Sentence, from: Int) -> Citation? {
+fn cited_after_holding(context: Context, words: Sentence, from: Int) -> Citation? {
   for at in from..words.tokens.size {
-    if citations.starts_at(here, words, at) { break }
+    if citations.starts_at(context, words, at) { break }
     start = after_holding(words, from, at) else continue
-    cited = citations.read_object(here, words, start) else continue
+    cited = citations.read_object(context, words, start) else continue
     if cited.is_outside or cited.is_vague { return none }
     return without_contract(words, from, cited)
   }
@@ -216,10 +222,10 @@ fn has_holding(sentence: Sentence, from: Int, to: Int) -> Bool {
 }
 
 // Whether one of this contract's clauses is among what's protected.
-fn cites_clause(here: Here, words: Sentence) -> Bool {
+fn cites_clause(context: Context, words: Sentence) -> Bool {
   for at in 0..words.tokens.size {
     if cues.read(words, at) is not none { break }
-    if citations.read(here, words, at) is some(it) and it.is_numbered and not it.is_outside {
+    if citations.read(context, words, at) is some(it) and it.is_numbered and not it.is_outside {
       return true
     }
   }
@@ -228,8 +234,8 @@ fn cites_clause(here: Here, words: Sentence) -> Bool {
 }
 
 // Reads "any other provision of this Agreement", but not "any other liability under" it.
-fn other_provisions(here: Here, sentence: Sentence, at: Int) -> Citation? {
-  cited = try citations.read_object(here, sentence, at)
+fn other_provisions(context: Context, sentence: Sentence, at: Int) -> Citation? {
+  cited = try citations.read_object(context, sentence, at)
   is_other = sentence.find_any(at, cited.end, ["other", "else", "rest", "remainder"]) is not none
   if cited.is_everything and is_other and not has_holding(sentence, at, cited.end) {
     cited
@@ -244,5 +250,9 @@ pub fn after_denied_verb(here: Here, sentence: Sentence, at: Int) -> Citation? {
   if not cues.limiting.has(sentence.at(verb)) or cues.is_verb(sentence, verb) { return none }
 
   end = after_verbs(sentence, verb)
-  other_provisions(here, sentence, if verb > at { end } else { try sentence.after(end, "no") })
+  other_provisions(
+    Context(here),
+    sentence,
+    if verb > at { end } else { try sentence.after(end, "no") },
+  )
 }

@@ -3,6 +3,7 @@
 import ../rules/priority { Force, opposite }
 import ./carve_outs
 import ./citations { Citation }
+import ./contexts { Context, ExceptUnder }
 import ./cues { Cue }
 import ./exceptions
 import ./general_words
@@ -192,12 +193,13 @@ fn Reader.subject_before(self, cue: Cue) -> Citation? {
 fn Reader.item_at(self, lists: [ItemList], at: Int) -> Found? {
   list = try lists.first_where(it => it.items.any(item => item.from == at))
   (opening, item) = (list.opening, try list.items.first_where(it => it.from == at))
-  object = try item_lists.cited(@here.after_priority(), @sentence, item, opening.clause_word)
+  object = try item_lists.cited(Context.after_cue(@here), @sentence, item, opening.clause_word)
   if not object.is_numbered and not object.is_everything { return none }
 
   // Only a number at the very start has the list's force, but no claim over everything is lost.
-  is_first = object.is_everything or groups.read_schedules(@here, @sentence, at) is not none
-  start = if is_first { at } else { general_words.after_lead_in(@here, @sentence, at) }
+  is_first =
+    object.is_everything or groups.read_schedules(Context(@here), @sentence, at) is not none
+  start = if is_first { at } else { general_words.after_lead_in(Context(@here), @sentence, at) }
   has_force = if object.is_everything { opening.force == :overrides } else { start == at }
   cue = if has_force {
     Cue { from: at, end: at, force: opening.force, doubt: opening.doubt }
@@ -243,11 +245,12 @@ fn Reader.object_of(self, cue: Cue) -> Citation? {
     return cues.providing_otherwise(@here, @sentence, cue.end)
   }
 
-  here = Here { ..@here.after_priority(), leaves_yielding: cue.force != :yields }
-  object = citations.read_object(here, @sentence, cue.end)
+  except_under: ExceptUnder = if cue.force == :yields { :may_except } else { :yields }
+  context = Context { ..Context.after_cue(@here), except_under }
+  object = citations.read_object(context, @sentence, cue.end)
   if object is not none or @sentence.at(cue.end - 1) != "to" { return object }
 
-  citations.read_object(here, @sentence, try predicates.after_aside(@sentence, cue.end))
+  citations.read_object(context, @sentence, try predicates.after_aside(@sentence, cue.end))
 }
 
 // Reads "subject to clause 9", whose subject is the clause that it's in.
@@ -270,7 +273,7 @@ const most_loose_words = 10
 fn Reader.loosely_cued(self, from: Int, cue: Cue) -> Found? {
   for at in cue.end..cue.end + most_loose_words {
     if @sentence.at(at) is "," | ";" | ":" or cues.read(@sentence, at) is not none { return none }
-    object = citations.read(@here, @sentence, at) else continue
+    object = citations.read(Context(@here), @sentence, at) else continue
     if not object.is_numbered { return none }
     doubted = Cue { ..cue, force: :mentions, doubt: cue.doubt else :loose_cue }
     return @found(from, object.end, @own(from), doubted, object)
@@ -283,9 +286,9 @@ fn Reader.loosely_cued(self, from: Int, cue: Cue) -> Found? {
 fn Reader.mention(self, at: Int) -> Found? {
   excepting = @sentence.after_any(at, exceptions.excepting)
   object = if excepting is some(end) {
-    try citations.read_object(@here, @sentence, exceptions.after_words(@sentence, end))
+    try citations.read_object(Context(@here), @sentence, exceptions.after_words(@sentence, end))
   } else {
-    try citations.read(Here { ..@here, leaves_yielding: true }, @sentence, at)
+    try citations.read(Context { here: @here, except_under: :yields }, @sentence, at)
   }
 
   if not object.is_numbered { return none }
@@ -358,7 +361,7 @@ fn Reader.statement(self, at: Int) -> Found? {
 // doesn't apply to.
 fn Reader.disapplied(self, at: Int, subject: Citation, cue: Cue, end: Int) -> Found? {
   if @sentence.at(end) == "to"
-      and citations.read_object(@here.after_priority(), @sentence, end + 1) is some(other) {
+      and citations.read_object(Context.after_cue(@here), @sentence, end + 1) is some(other) {
     if other.is_numbered or other.is_own { return @found(at, other.end, other, cue, subject) }
   }
 
@@ -370,7 +373,7 @@ fn Reader.disapplied(self, at: Int, subject: Citation, cue: Cue, end: Int) -> Fo
 fn Reader.neither(self, at: Int) -> Found? {
   if @sentence.at(at) != "neither" or not predicates.begins_statement(@sentence, at) { return none }
 
-  subject = try citations.read_object(@here.before_priority(), @sentence, at + 1, role: :subject)
+  subject = try citations.read_object(Context.before_cue(@here), @sentence, at + 1, role: :subject)
   modal = @sentence.skip(subject.end, ["shall", "will"])
   verb = predicates.after_aside(@sentence, modal) else modal
   end = try @sentence.after_any(verb, ["apply", "applies"])
@@ -380,7 +383,7 @@ fn Reader.neither(self, at: Int) -> Found? {
 // Reads "nothing in this Agreement limits…", which overrides what it names.
 fn Reader.nothing_in(self, at: Int) -> Found? {
   start = try @sentence.after_any(at, limiting.negators)
-  limited = try citations.read_object(@here.after_priority(), @sentence, start, role: :subject)
+  limited = try citations.read_object(Context.after_cue(@here), @sentence, start, role: :subject)
   cue = Cue { from: at, end: @sentence.after(start, "in") else start, force: :overrides }
 
   // Here "this clause" can't mean just these words, so it means the whole of the clause they're in.
@@ -402,7 +405,7 @@ fn Reader.nothing_in(self, at: Int) -> Found? {
 
   end = early_end else @sentence.skip(verb else limited.end, cues.limiting + ["or", "from"])
   after = verb.map(it => protections.after_verbs(@sentence, it)) else limited.end
-  match protections.read(@here.after_priority(), @sentence, after, limited) {
+  match protections.read(Context.after_cue(@here), @sentence, after, limited) {
     (some(saved), doubt) => {
       saved_end = if saved.end > after { saved.end } else { end }
       @found(at, early_end else saved_end, saved, Cue { ..cue, doubt }, limited)

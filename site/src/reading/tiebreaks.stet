@@ -1,6 +1,7 @@
 // Reads a sentence such as "if clause 4 conflicts with clause 5, clause 5 prevails", where the
 // clause that loses is named well before the verb.
 import ./citations { Citation }
+import ./contexts { Context }
 import ./cues
 import ./labels { Here }
 import ./numbers
@@ -34,11 +35,11 @@ pub const conflict_words: List<Text> = [
 
 pub fn read(here: Here, sentence: Sentence) -> Tiebreak? {
   conflict = try sentence.tokens.find_where(token => conflict_words.has(token.text))
-  tiebreak = try around(here.before_priority(), sentence, conflict)
+  tiebreak = try around(Context.before_cue(here), sentence, conflict)
 
   // Only an order of precedence sets "this Agreement" against its schedules.
   if tiebreak.winner.is_everything or is_settled(sentence, conflict, tiebreak.verb) {
-    around(here, sentence, conflict)
+    around(Context(here), sentence, conflict)
   } else {
     tiebreak
   }
@@ -49,16 +50,16 @@ fn is_settled(sentence: Sentence, conflict: Int, verb: Int) -> Bool {
   sentence.find_any(conflict, verb, cues.prevailing) is not none
 }
 
-fn around(here: Here, sentence: Sentence, conflict: Int) -> Tiebreak? {
-  after_conflict(here, sentence, conflict) else before_conflict(here, sentence, conflict)
+fn around(context: Context, sentence: Sentence, conflict: Int) -> Tiebreak? {
+  after_conflict(context, sentence, conflict) else before_conflict(context, sentence, conflict)
 }
 
 // Reads one whose winner comes last.
-fn after_conflict(here: Here, sentence: Sentence, conflict: Int) -> Tiebreak? {
+fn after_conflict(context: Context, sentence: Sentence, conflict: Int) -> Tiebreak? {
   var sides = Citation { end: 0 }, starts = List<Int>(), from = conflict, at = 0
   while at < sentence.tokens.size {
-    pointed = if at > conflict { pointed_at(here, sentence, at, starts, conflict) } else { none }
-    cited = pointed else cited_at(here, sentence, at) else {
+    pointed = if at > conflict { pointed_at(context, sentence, at, starts, conflict) } else { none }
+    cited = pointed else cited_at(context, sentence, at) else {
       at += 1
       continue
     }
@@ -67,7 +68,7 @@ fn after_conflict(here: Here, sentence: Sentence, conflict: Int) -> Tiebreak? {
       end = sentence.after_any(verb_end, ["over the former", "over the latter"]) else verb_end
       if sentence.at(end) == "over" {
         // A winner that's named is the subject of a statement, which is read in the usual way.
-        loser = try citations.read_object(here.after_priority(), sentence, end + 1)
+        loser = try citations.read_object(Context.after_cue(context.here), sentence, end + 1)
         return Tiebreak { from, verb, end: loser.end, winner: try pointed, loser }
       }
 
@@ -76,14 +77,14 @@ fn after_conflict(here: Here, sentence: Sentence, conflict: Int) -> Tiebreak? {
       is_implied = from == conflict
         and sentence.at(conflict + 1) == "with"
         and not is_settled(sentence, conflict, verb)
-      loser = try loser_of(here, sides, cited, is_implied)
+      loser = try loser_of(context.here, sides, cited, is_implied)
       return Tiebreak { from, verb, end, winner: cited, loser, is_sideless }
     }
 
     // Words with a force of their own would be lost inside the tiebreak.
-    if has_cue(here, sentence, from, at) { return none }
+    if has_cue(context.here, sentence, from, at) { return none }
     is_side = at > conflict or sentence.before_any(at, [", if", ", where"]) is not none
-    if is_side or not has_cue(here, sentence, 0, at) {
+    if is_side or not has_cue(context.here, sentence, 0, at) {
       sides = citations.joined(sides, cited)
       if pointed is none { starts.push(at) }
       from = min(from, at)
@@ -96,19 +97,21 @@ fn after_conflict(here: Here, sentence: Sentence, conflict: Int) -> Tiebreak? {
 }
 
 // Reads "clause 5 prevails in the event of any conflict".
-fn before_conflict(here: Here, sentence: Sentence, conflict: Int) -> Tiebreak? {
-  won = try winners.read(here, sentence)
+fn before_conflict(context: Context, sentence: Sentence, conflict: Int) -> Tiebreak? {
+  won = try winners.read(context.here, sentence)
 
   // "Prevails in any conflict with clause 4" is read as "prevails over" is.
-  if conflict < won.from or predicates.cue_at(here, sentence, won.verb) is not none { return none }
+  if conflict < won.from or predicates.cue_at(context.here, sentence, won.verb) is not none {
+    return none
+  }
 
   opener = try sentence.find_any(won.cited.end, conflict, ["if", "in", "where", "to the extent"])
   if sentence.find_any(won.end, conflict, [";", "but", "no"]) is not none { return none }
 
   var sides = Citation { end: won.end }, at = opener
-  while at < sentence.tokens.size and not has_cue(here, sentence, at, at + 1) {
+  while at < sentence.tokens.size and not has_cue(context.here, sentence, at, at + 1) {
     if at > conflict and sentence.at(at) is "," | ";" { break }
-    cited = cited_at(here, sentence, at)
+    cited = cited_at(context, sentence, at)
     if cited is some(it) { sides = citations.joined(sides, it) }
     at = cited?.end else (at + 1)
   }
@@ -119,8 +122,8 @@ fn before_conflict(here: Here, sentence: Sentence, conflict: Int) -> Tiebreak? {
   if is_sideless { sides.is_everything = true }
 
   end = max(won.end, sides.end)
-  if has_cue(here, sentence, won.from, end) { return none }
-  loser = try loser_of(here, sides, won.cited, false)
+  if has_cue(context.here, sentence, won.from, end) { return none }
+  loser = try loser_of(context.here, sides, won.cited, false)
   Tiebreak { from: won.from, verb: won.verb, end, winner: won.cited, loser, is_sideless }
 }
 
@@ -138,29 +141,35 @@ fn names_no_side(sentence: Sentence, conflict: Int, end: Int) -> Bool {
   next == end or sentence.at(next) is "," | ";" | "." | "then"
 }
 
-fn cited_at(here: Here, sentence: Sentence, at: Int) -> Citation? {
+fn cited_at(context: Context, sentence: Sentence, at: Int) -> Citation? {
   if sentence.at(at) is "any" | "all" | "other" | "anything" {
-    return citations.read_object(here, sentence, at)
+    return citations.read_object(context, sentence, at)
   }
 
-  citations.read(here, sentence, at)
+  citations.read(context, sentence, at)
 }
 
 // Reads "the former" or "the latter" as one of the last two sides, which begin at `starts`.
-fn pointed_at(here: Here, sentence: Sentence, at: Int, starts: [Int], conflict: Int) -> Citation? {
+fn pointed_at(
+  context: Context,
+  sentence: Sentence,
+  at: Int,
+  starts: [Int],
+  conflict: Int,
+) -> Citation? {
   after = try sentence.after_any(at, ["the former", "the latter"])
   start = try starts.last()
-  last = try cited_at(here, sentence, start)
+  last = try cited_at(context, sentence, start)
 
   // Both sides may have been read as one list, as in "if clauses 4 and 5 conflict".
   is_pair = sentence.at(last.end) != "and"
     and sentence.at(conflict + 1) != "with"
     and (starts.size == 1 or sentence.at(start - 1) == "between")
   (former, latter): (Citation?, Citation) = if is_pair
-      and halves(here, sentence, start, last) is some((first, second)) {
+      and halves(context, sentence, start, last) is some((first, second)) {
     (some(first), second)
   } else if starts.size > 1 {
-    (cited_at(here, sentence, starts[starts.size - 2]), last)
+    (cited_at(context, sentence, starts[starts.size - 2]), last)
   } else {
     (none, last)
   }
@@ -172,10 +181,15 @@ fn pointed_at(here: Here, sentence: Sentence, at: Int, starts: [Int], conflict: 
   }
 }
 
-fn halves(here: Here, sentence: Sentence, start: Int, both: Citation) -> (Citation, Citation)? {
+fn halves(
+  context: Context,
+  sentence: Sentence,
+  start: Int,
+  both: Citation,
+) -> (Citation, Citation)? {
   joint = start + try sentence.tokens[start..both.end].find_last_where(token => token.text == "and")
-  first = try cited_at(here, sentence.before(joint), start)
-  second = citations.read_object(here, sentence.before(both.end), joint + 1)
+  first = try cited_at(context, sentence.before(joint), start)
+  second = citations.read_object(context, sentence.before(both.end), joint + 1)
     else Citation { ..both, labels: both.labels.filter(label => not first.labels.has(label)) }
   (first, second)
 }

@@ -1,6 +1,7 @@
 // Reads what one tier of an order names, such as "Schedule 2 (other than paragraph 2)".
 import json { Json }
 import ./citations { Citation, merged }
+import ./contexts { Context }
 import ./examples
 import ./exceptions { add_roundabout, add_trailing, read_bracket }
 import ./general_words
@@ -58,17 +59,19 @@ const joints: List<Text> = [",", "and", "or", "and/or", ", and", ", or", "togeth
 // Reads as many names as are joined together.
 pub fn read(here: Here, sentence: Sentence, at: Int, role: Role) -> Named? {
   var named = try read_one(here, sentence, at, role)
-  while sentence.after_any(examples.after(here, sentence, named.end), joints) is some(start) {
+  while sentence.after_any(examples.after(Context(here), sentence, named.end), joints)
+      is some(start) {
     // In "Schedule 2 and its Annexes", those aren't the contract's Annexes.
     if sentence.at(start) == "its" and not named.tier.groups.has(:body) { break }
 
     next = read_one(here, sentence, start, role) else break
-    after = examples.after(here, sentence, next.end)
+    after = examples.after(Context(here), sentence, next.end)
     goes_on = sentence.kind_at(after) == :word and sentence.at(after) is not "and" | "or"
     is_subject = role == :object and predicates.begins_verb(sentence, after)
     if is_subject or (goes_on and sentence.at(start - 1) == ",") { break }
 
-    example = examples.add(here, sentence, named.end, named.tier.labels, Citation { end: start })
+    example =
+      examples.add(Context(here), sentence, named.end, named.tier.labels, Citation { end: start })
     named.tier.labels = merged(named.tier.labels, example.labels)
     named.tier.exceptions = merged(named.tier.exceptions, example.exceptions)
     named = joined(named, next)
@@ -104,9 +107,9 @@ fn read_one(here: Here, sentence: Sentence, from: Int, role: Role) -> Named? {
   }
 
   open = groups.after_this_contract(sentence, cited.end) else cited.end
-  listed = add_trailing(here, sentence, Citation { ..cited, end: open }, role)
-  whole = add_roundabout(here, sentence, open, listed)
-  bracket = read_bracket(here, sentence, open, cited.labels)
+  listed = add_trailing(Context(here), sentence, Citation { ..cited, end: open }, role)
+  whole = add_roundabout(Context(here), sentence, open, listed)
+  bracket = read_bracket(Context(here), sentence, open, cited.labels)
   end = max(whole.end, bracket?.end else open)
   is_unread = bracket is some(it) and it.labels.is_empty() and not has_group(sentence, open, end)
   own_groups: List<Group> = if group is some(it) {
@@ -139,7 +142,7 @@ fn read_one(here: Here, sentence: Sentence, from: Int, role: Role) -> Named? {
 // Takes in an exception such as "(including Schedule 2 but not Schedule 1)", if one is at `at`. An
 // example adds nothing to the tier, unless it's missing, and so has to be listed.
 fn with_later(here: Here, sentence: Sentence, at: Int, named: Named) -> Named? {
-  later = try exceptions.read_later(here, sentence, at, named.tier.labels)
+  later = try exceptions.read_later(Context(here), sentence, at, named.tier.labels)
   excepted = counted_in(named.tier.labels, sentence.tokens[at..later.end], later.labels)
   tier = TierReading {
     ..named.tier,
@@ -184,9 +187,9 @@ fn has_group(sentence: Sentence, from: Int, to: Int) -> Bool {
 }
 
 fn cited_at(here: Here, sentence: Sentence, at: Int, role: Role) -> Citation? {
-  if citations.read_one(here, sentence, at, true, none) is none { return none }
+  if citations.read_one(Context(here), sentence, at, true, none) is none { return none }
 
-  cited = try citations.read_object(here, sentence, at, role: role)
+  cited = try citations.read_object(Context(here), sentence, at, role: role)
   if cited.joints.first_where(it => leads_to_mention(here, sentence, it)) is some(joint) {
     return cited_at(here, sentence.before(joint.at), at, role)
   }
@@ -199,14 +202,14 @@ fn cited_at(here: Here, sentence: Sentence, at: Int, role: Role) -> Citation? {
 fn leads_to_mention(here: Here, sentence: Sentence, joint: Joint) -> Bool {
   next = joint.at + if joint.has_comma { 2 } else { 1 }
   joint.has_word
-    and general_words.after_lead_in(here, sentence, next) > after_lead_in(sentence, next)
+    and general_words.after_lead_in(Context(here), sentence, next) > after_lead_in(sentence, next)
 }
 
 // Takes in an exception that comes after a title, as in "Schedule 2 – Data (other than…)".
 pub fn with_later_exception(here: Here, sentence: Sentence, take named: Named) -> Named {
   for at in named.end..sentence.tokens.size {
-    if citations.starts_at(here, sentence, at) { break }
-    bracket = read_bracket(here, sentence, at, named.tier.labels) else {
+    if citations.starts_at(Context(here), sentence, at) { break }
+    bracket = read_bracket(Context(here), sentence, at, named.tier.labels) else {
       if sentence.at(at) == "(" and with_later(here, sentence, at, named) is some(whole) {
         return whole
       }

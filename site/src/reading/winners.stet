@@ -1,5 +1,6 @@
 // Finds the clause that a sentence says is to prevail, where no "over" says over what.
 import ./citations { Citation }
+import ./contexts { Context }
 import ./cues { Cue }
 import ./labels { Here }
 import ./limiting
@@ -18,13 +19,13 @@ pub fn read(here: Here, sentence: Sentence) -> Winner? {
     // In "despite clause 4, clause 5 prevails", the first clause is no part of the subject.
     lead = cues.read(sentence, at)?.end else sentence.after(at, "including")
     if lead is some(end)
-        and citations.read_object(here.after_priority(), sentence, end) is some(object) {
+        and citations.read_object(Context.after_cue(here), sentence, end) is some(object) {
       at = object.end
       continue
     }
 
     cited = predicates.subject_at(here, sentence, at)
-      else citations.read(here.before_priority(), sentence, at)
+      else citations.read(Context.before_cue(here), sentence, at)
       else Citation { end: at + 1 }
     if not cited.labels.is_empty() and verb_after(sentence, cited.end) is some((verb, end)) {
       is_stated = not is_supposed(sentence, at) and not has_object(sentence, end)
