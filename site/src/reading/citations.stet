@@ -3,11 +3,11 @@ import ./contexts { Context }
 import ./cues
 import ./divisions { narrowed, read_owner, read_parts, read_schedules }
 import ./examples
-import ./exceptions { add_trailing, excepting, read_bracket }
+import ./exceptions { read_bracket }
 import ./general_words { after_lead_in, read_after_document, read_last_sweep, read_sweep }
 import ./groups
 import ./labels { Here }
-import ./list_ends { Joint, Role, joint_at, verbs }
+import ./list_ends { Joint, Role, joint_at }
 import ./names { after_contract, is_in_another_document }
 import ./number_lists {
   after_aside, after_caption, after_clause_word, after_joint, is_amount, is_range, read_numbers,
@@ -15,6 +15,7 @@ import ./number_lists {
 import ./numbers
 import ./references { Doubt }
 import ./sentences { Sentence }
+import ./tails
 
 pub data Citation {
   // The token after its last.
@@ -49,12 +50,12 @@ pub data Citation {
 
 // Reads a list of citations, and the exceptions that follow it.
 pub fn read(context: Context, sentence: Sentence, at: Int) -> Citation? {
-  add_trailing(context, sentence, try read_list(context, sentence, at, :mention, none), :object)
+  tails.end_mention(context, sentence, try read_list(context, sentence, at, :mention, none))
 }
 
 // Reads numbers whose `word`, such as "clauses", came earlier in the sentence.
 pub fn read_after(context: Context, sentence: Sentence, at: Int, word: Str) -> Citation? {
-  add_trailing(context, sentence, try read_clauses(context, sentence, at, word, none), :object)
+  tails.end_mention(context, sentence, try read_clauses(context, sentence, at, word, none))
 }
 
 // Reads what a phrase such as "subject to" is about. That may have words leading up to it, or be a
@@ -69,35 +70,7 @@ pub fn read_object(
   list = read_list(context, sentence, end, role, none)
     else read_sweep(sentence, at, end)
     else try read_after_document(context, sentence, end)
-  is_cut_short = exceptions.cuts_list_short(context, sentence, list.end)
-    or examples.cuts_list_short(context, sentence, list.end)
-    or may_go_on(context, sentence, list)
-  whole = add_trailing(context, sentence, Citation { ..list, is_cut_short }, role)
-  exceptions.add_later(
-    context,
-    sentence,
-    exceptions.add_roundabout(context, sentence, list.end, whole),
-    role,
-  )
-}
-
-// Whether another clause seems to be joined on, as by "and, for fraud," or "of the Act and".
-fn may_go_on(context: Context, sentence: Sentence, list: Citation) -> Bool {
-  var at = list.end
-  while list.is_outside
-      and (sentence.at(at) is "of" | "the"
-        or sentence.is_capitalized(at)
-        or sentence.kind_at(at) == :number) {
-    at += 1
-  }
-
-  at = examples.after(context, sentence, at)
-  joint = sentence.after_any(at, ["and", "or", "as well as", "together with"]) else return false
-  start = after_lead_in(context, sentence, sentence.after_commas(joint) else joint)
-  read(context, sentence, start) is some(next)
-    and next.is_numbered
-    and not next.is_outside
-    and not verbs.has(sentence.at(examples.after(context, sentence, next.end)))
+  tails.end_link(context, sentence, list, role)
 }
 
 // Reads what follows words such as "other than", which make an exception to `within`.

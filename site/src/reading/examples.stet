@@ -3,7 +3,7 @@
 import ./citations { Citation, merged }
 import ./contexts { Context }
 import ./cues
-import ./exceptions { Bracket, Later, closing, read_bracket }
+import ./exceptions { Exception, closing, read_bracket }
 import ./limiting
 import ./number_lists
 import ./sentences { Sentence }
@@ -50,7 +50,7 @@ fn after_place(sentence: Sentence, close: Int) -> Int {
 }
 
 // "(Except under clause 4)" may have a force of its own, and so isn't stepped over.
-fn exception_at(context: Context, sentence: Sentence, at: Int, within: [Text]) -> Bracket? {
+fn exception_at(context: Context, sentence: Sentence, at: Int, within: [Text]) -> Exception? {
   if cues.read(sentence, at + 1) is none {
     read_bracket(context, sentence, at, within)
   } else {
@@ -69,7 +69,7 @@ pub fn add(
 ) -> Citation {
   close = close_of(sentence, at) else return list
   words = sentence.before(close + 1)
-  inner = exceptions.read_later(context, words, at, within) else Later { end: at }
+  inner = exceptions.read_later(context, words, at, within) else Exception { from: at, end: at }
   outer = exception_at(context, sentence, after_place(sentence, close), within)?.labels else []
   cited = exceptions.cited_between(context, words, at, close).filter(it => not inner.labels.has(it))
   Citation {
@@ -79,13 +79,4 @@ pub fn add(
     exceptions: merged(merged(list.exceptions, inner.labels), outer),
     has_loose_exception: list.has_loose_exception or inner.is_loose,
   }
-}
-
-// Whether a list goes on past an example at `at` whose brackets, or those after them, say more.
-pub fn cuts_list_short(context: Context, sentence: Sentence, at: Int) -> Bool {
-  if not opens(sentence, at) { return false }
-
-  var end = at
-  while sentence.at(end) == "(" { end = (closing(sentence, end + 1) else return false) + 1 }
-  end > after(context, sentence, at) and number_lists.seems_to_go_on(context, sentence, end)
 }

@@ -1,14 +1,29 @@
-// Reads what a citation leaves out, as in "clause 9 (other than clause 9.3)".
+// Reads the forms that an exception may take, as in "clause 9 (other than clause 9.3)". Which of
+// them count, and in what order, is for tails.stet to decide.
 import ./citations { Citation }
 import ./contexts { Context }
 import ./cues
 import ./examples
 import ./labels { Here }
 import ./list_ends { Role }
-import ./number_lists
 import ./numbers
 import ./predicates
+import ./references { Doubt }
 import ./sentences { Sentence }
+
+pub data Exception {
+  // Its words run from the token `from` up to `end`.
+  from: Int,
+  end: Int,
+  // It may name no clause, as "(except for fraud)" doesn't.
+  labels: List<Text> = [],
+  // The clauses that are given as examples on the way to it.
+  examples: List<Text> = [],
+  // It's put in words that could mean less than the whole of a clause.
+  is_loose: Bool = false,
+  // Why it may not mean the clauses that it's taken to.
+  guess: Doubt? = none,
+}
 
 pub const excepting: List<Text> = [
   "other than", "except", "excepting", "excluding", "save", "apart from", "aside from", "but not",
@@ -46,103 +61,63 @@ pub fn after_words(sentence: Sentence, end: Int) -> Int {
   )
 }
 
-// Adds the exceptions that follow the whole of a list, with or without brackets.
-pub fn add_trailing(
+// Reads the whole of one whose brackets open at `at`, and follow the clauses `within`. It's none if
+// they go on to cite something else, which would be lost inside them.
+pub fn read_bracket(context: Context, sentence: Sentence, at: Int, within: [Text]) -> Exception? {
+  if sentence.at(at) != "(" { return none }
+
+  start = try sentence.after_any(at + 1, excepting)
+  close = try closing(sentence, start)
+  excepted = citations.read_excepted(context, sentence, start, :object, within)
+    else Citation { end: start }
+  if is_yielding(context, sentence, at + 1, within, excepted) { return none }
+
+  for rest in excepted.end..close {
+    if citations.starts_at(context, sentence, rest) { return none }
+  }
+
+  Exception { from: at, end: close + 1, labels: excepted.labels }
+}
+
+// Reads one that comes straight after the list, with or without brackets, as far as its last
+// clause.
+pub fn read_adjoining(
   context: Context,
   sentence: Sentence,
-  take list: Citation,
+  list: Citation,
   role: Role,
-) -> Citation {
-  at = sentence.after(list.end, "to the contrary") else list.end
+) -> Exception? {
+  from = list.end
+  at = sentence.after(from, "to the contrary") else from
   open = sentence.at(at)
   start = if open is "(" | "," { at + 1 } else { at }
-  after = sentence.after_any(start, excepting) else return list
-  excepted = citations.read_excepted(context, sentence, after, role, list.labels) else return list
-  if excepted.labels.is_empty() {
-    return Citation { ..list, guess: list.guess else excepted.guess }
-  }
-
-  if is_yielding(context, sentence, start, list.labels, excepted) { return list }
+  after = try sentence.after_any(start, excepting)
+  excepted = try citations.read_excepted(context, sentence, after, role, list.labels)
+  if excepted.labels.is_empty() { return Exception { from, end: from, guess: excepted.guess } }
+  if is_yielding(context, sentence, start, list.labels, excepted) { return none }
 
   is_closed = open == "(" and sentence.at(excepted.end) == ")"
-  Citation {
-    ..list,
-    exceptions: citations.merged(list.exceptions, excepted.labels),
-    guess: list.guess else excepted.guess,
-    end: excepted.end + if is_closed { 1 } else { 0 },
-  }
+  end = excepted.end + if is_closed { 1 } else { 0 }
+  Exception { from, end, labels: excepted.labels, guess: excepted.guess }
 }
 
-// Whether the words at `at` are an "except under" that has a force of its own. It has if what it
-// cites is no part of the clauses `within`.
-fn is_yielding(
-  context: Context,
-  sentence: Sentence,
-  at: Int,
-  within: [Text],
-  cited: Citation,
-) -> Bool {
-  if cited.labels.is_empty() or sentence.after_any(at, cues.excepting_under) is none {
-    return false
-  }
-
-  is_inside =
-    cited.labels.any(label => within.any(outer => context.here.outline.is_in(label, outer)))
-  context.except_under == :yields or not (is_inside or within.is_empty())
-}
-
-// Adds the rest of the list's clauses that are named in excepting brackets at `at`, as in "(other
-// than in respect of clause 9.3)". Brackets such as "(except as…)" have a force of their own.
-pub fn add_roundabout(
-  context: Context,
-  sentence: Sentence,
-  at: Int,
-  take list: Citation,
-) -> Citation {
-  start = sentence.after_any(at, ["(", "to the contrary ("]) else return list
-  close = closing(sentence, start) else return list
+// Reads whatever is cited in excepting brackets at `at`, as in "(other than in respect of clause
+// 9.3)", from the token `unread` on. Brackets such as "(except as…)" have a force of their own.
+pub fn read_roundabout(context: Context, sentence: Sentence, at: Int, unread: Int) -> Exception? {
+  start = try sentence.after_any(at, ["(", "to the contrary ("])
+  close = try closing(sentence, start)
   is_excepting = sentence.after_any(start, excepting) is not none
     or sentence.at(close - 1) is "excepted" | "excluded"
-  if not is_excepting or cues.read(sentence, start) is not none { return list }
+  if not is_excepting or cues.read(sentence, start) is not none { return none }
 
-  for label in cited_between(context, sentence, max(start, list.end), close) {
-    if takes_in(context.here, list, label) {
-      list.exceptions.push(label)
-      list.has_loose_exception = true
-    }
-  }
-
-  list
+  labels = cited_between(context, sentence, max(start, unread), close)
+  Exception { from: at, end: close + 1, labels, is_loose: true }
 }
 
-pub fn cited_between(context: Context, sentence: Sentence, from: Int, to: Int) -> List<Text> {
-  var labels = List<Text>(), at = from
-  while at < to {
-    cited = citations.read(context, sentence, at) else Citation { end: at + 1 }
-    labels.extend(cited.labels)
-    at = cited.end
-  }
-
-  labels
-}
-
-fn takes_in(here: Here, list: Citation, label: Str) -> Bool {
-  (list.is_everything or list.labels.any(outer => here.outline.is_in(label, outer)))
-    and not list.exceptions.has(label)
-}
-
-// An exception that other words come before, as in "(including clause 9.1 but not clause 9.3)".
-pub data Later {
-  labels: List<Text> = [],
-  examples: List<Text> = [],
-  end: Int,
-  // It's put in words that could mean less than the whole of a clause.
-  is_loose: Bool = false,
-}
-
-// Reads one that follows the clauses `within`, whose words end at `from`.
-pub fn read_later(context: Context, sentence: Sentence, from: Int, within: [Text]) -> Later? {
-  var later = Later { end: from }, at = sentence.after(from, "to the contrary") else from
+// Reads one that other words come before, as in "(including clause 9.1 but not clause 9.3)". It
+// follows the clauses `within`, whose words end at `from`.
+pub fn read_later(context: Context, sentence: Sentence, from: Int, within: [Text]) -> Exception? {
+  var later = Exception { from, end: from }, at = sentence.after(from, "to the contrary") else from
   var close: Int? = none, is_example = false
   while at < sentence.tokens.size and cues.read(sentence, at) is none {
     word = sentence.at(at)
@@ -150,8 +125,9 @@ pub fn read_later(context: Context, sentence: Sentence, from: Int, within: [Text
       at = after_asides(sentence, at)
     } else if after_opening(sentence, at) is some(start) {
       excepted = try read_rest(context, sentence, start, close, within)
-      return Later {
+      return Exception {
         ..excepted,
+        from,
         labels: citations.merged(later.labels, excepted.labels),
         examples: later.examples,
       }
@@ -200,7 +176,7 @@ fn read_rest(
   start: Int,
   close: Int?,
   within: [Text],
-) -> Later? {
+) -> Exception? {
   plain = citations.read_excepted(context, sentence, start, :object, within)
   after = predicates.after_aside(sentence, start) else start
   excepted = plain else citations.read_excepted(context, sentence, after, :object, within)
@@ -208,65 +184,46 @@ fn read_rest(
     rest = cited_between(context, sentence, excepted?.end else start, end)
     labels = citations.merged(excepted?.labels else [], rest)
     if labels.is_empty() { return none }
-    return Later { labels, end: end + 1, is_loose: plain is none or not rest.is_empty() }
+    return Exception {
+      from: start,
+      end: end + 1,
+      labels,
+      is_loose: plain is none or not rest.is_empty(),
+    }
   }
 
   cited = try excepted
   if cited.labels.is_empty() or predicates.begins_verb(sentence, cited.end) { return none }
-  Later { labels: cited.labels, end: cited.end, is_loose: plain is none }
+  Exception { from: start, end: cited.end, labels: cited.labels, is_loose: plain is none }
 }
 
-// Adds such an exception. Its words are left to be read as mentions, which list any number that's
-// missing, unless they part a subject from its verb.
-pub fn add_later(
+// Whether the words at `at` are an "except under" that has a force of its own. It has if what it
+// cites is no part of the clauses `within`.
+fn is_yielding(
   context: Context,
   sentence: Sentence,
-  take list: Citation,
-  role: Role,
-) -> Citation {
-  later = read_later(context, sentence, list.end, list.labels) else return list
-  for label in later.labels {
-    if context.here.outline.has(label) and takes_in(context.here, list, label) {
-      list.exceptions.push(label)
-      list.has_loose_exception = list.has_loose_exception or later.is_loose
-    }
+  at: Int,
+  within: [Text],
+  cited: Citation,
+) -> Bool {
+  if cited.labels.is_empty() or sentence.after_any(at, cues.excepting_under) is none {
+    return false
   }
 
-  is_subject = role != :object and not list.is_everything
-  if is_subject and (later.labels + later.examples).all(label => context.here.outline.has(label)) {
-    list.end = later.end
-  }
-
-  list
+  is_inside =
+    cited.labels.any(label => within.any(outer => context.here.outline.is_in(label, outer)))
+  context.except_under == :yields or not (is_inside or within.is_empty())
 }
 
-// An exception in brackets. It may name no clause, as "(except for fraud)" doesn't.
-pub data Bracket { labels: List<Text>, end: Int }
-
-// Reads one that opens at `at`, and follows the clauses `within`. It's none if the brackets go on
-// to cite something else, which would be lost inside them.
-pub fn read_bracket(context: Context, sentence: Sentence, at: Int, within: [Text]) -> Bracket? {
-  if sentence.at(at) != "(" { return none }
-
-  start = try sentence.after_any(at + 1, excepting)
-  close = try closing(sentence, start)
-  excepted = citations.read_excepted(context, sentence, start, :object, within)
-    else Citation { end: start }
-  if is_yielding(context, sentence, at + 1, within, excepted) { return none }
-
-  for rest in excepted.end..close {
-    if citations.starts_at(context, sentence, rest) { return none }
+pub fn cited_between(context: Context, sentence: Sentence, from: Int, to: Int) -> List<Text> {
+  var labels = List<Text>(), at = from
+  while at < to {
+    cited = citations.read(context, sentence, at) else Citation { end: at + 1 }
+    labels.extend(cited.labels)
+    at = cited.end
   }
 
-  Bracket { labels: excepted.labels, end: close + 1 }
-}
-
-// Whether a list goes on past brackets at `at` that open as an exception, but can't be read as one.
-pub fn cuts_list_short(context: Context, sentence: Sentence, at: Int) -> Bool {
-  if sentence.at(at) != "(" or read_bracket(context, sentence, at, []) is not none { return false }
-  start = sentence.after_any(at + 1, excepting) else return false
-  close = closing(sentence, start) else return false
-  number_lists.seems_to_go_on(context, sentence, close + 1)
+  labels
 }
 
 // Reading brackets within brackets is recursive, so there's a limit to how deep they're followed.

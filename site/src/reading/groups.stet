@@ -70,6 +70,27 @@ pub fn has_number(sentence: Sentence, word: Int) -> Bool {
     and (next.kind == :item or numbers.is_schedule_number(next.written.cut('(').0.trim()))
 }
 
+// The group that a tier names by the word at `at`, as in "the clauses" or "any Schedule".
+pub fn named_at(sentence: Sentence, at: Int) -> Group? {
+  word = sentence.at(at)
+  if has_number(sentence, at) or sentence.at(at + 1) == "[" { return none }
+  if word is "clauses" | "body" { return :body }
+
+  group = try named_by(word)
+  is_any = sentence.at(at - 1) is "a" | "an" | "any" | "each" | "every"
+    or sentence.after(at - 2, "any other") is not none
+  is_longer_name = sentence.is_capitalized(at + 1) and not sentence.is_shouted(at + 1)
+  if word == group.plural.lower_ascii() or (is_any and not is_longer_name) { group } else { none }
+}
+
+pub fn is_named_between(sentence: Sentence, from: Int, to: Int) -> Bool {
+  for at in from..to {
+    if named_at(sentence, at) is not none { return true }
+  }
+
+  false
+}
+
 // Reads "the Schedules" or "the other Schedules" as each of them. `at` may be past the "the".
 pub fn read_schedules(context: Context, sentence: Sentence, at: Int) -> Citation? {
   word = sentence.after_any(at, ["the", "the other"]) else at

@@ -1,5 +1,4 @@
 // Reads the numbers in a citation, such as the "4 (Fees), 5 and 7 to 9" that follows "clauses".
-import ./citations
 import ./contexts { Context }
 import ./cues
 import ./examples
@@ -113,11 +112,6 @@ const joints: List<Text> = [
 ]
 
 pub fn after_joint(sentence: Sentence, at: Int) -> Int? { sentence.after_any(at, joints) }
-
-pub fn seems_to_go_on(context: Context, sentence: Sentence, at: Int) -> Bool {
-  next = after_joint(sentence, at) else return false
-  sentence.kind_at(next) == :number or citations.starts_at(context, sentence, next)
-}
 
 const units: List<Text> = [
   "%", "per", "percent", "times", "million", "business", "working", "calendar", "hour", "day",

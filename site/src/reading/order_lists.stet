@@ -89,7 +89,7 @@ fn list_before(here: Here, index: Int, sentence: Sentence, phrase: Extent) -> Li
 fn named_by(here: Here, item: Sentence) -> Named? {
   var named = try tier_names.read(here, item, order_items.after_ordinal(item), :possible_subject)
   if predicates.cue_of(here, item, named.end) is not none { named.doubt = :item_statement }
-  tier_names.with_later_exception(here, item, named)
+  named.past_title(here, item)
 }
 
 fn item_of(item: Sentence, named: Named?) -> Item {

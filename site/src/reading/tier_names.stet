@@ -3,7 +3,7 @@ import json { Json }
 import ./citations { Citation, merged }
 import ./contexts { Context }
 import ./examples
-import ./exceptions { add_roundabout, add_trailing, read_bracket }
+import ./exceptions { Exception }
 import ./general_words
 import ./groups { Group }
 import ./guesses
@@ -13,6 +13,7 @@ import ./numbers
 import ./predicates
 import ./references { Doubt }
 import ./sentences { Sentence, Token }
+import ./tails
 
 // What a tier has. Any of its labels may name nothing.
 pub data TierReading {
@@ -99,19 +100,14 @@ pub fn joined(take one: Named, next: Named) -> Named {
 
 fn read_one(here: Here, sentence: Sentence, from: Int, role: Role) -> Named? {
   at = after_lead_in(sentence, from)
-  group = group_at(sentence, at)
+  group = groups.named_at(sentence, at)
   cited = if group is none {
     try cited_at(here, sentence, at, role)
   } else {
     Citation { end: try groups.after_name(sentence, at + 1), is_everything: true }
   }
 
-  open = groups.after_this_contract(sentence, cited.end) else cited.end
-  listed = add_trailing(Context(here), sentence, Citation { ..cited, end: open }, role)
-  whole = add_roundabout(Context(here), sentence, open, listed)
-  bracket = read_bracket(Context(here), sentence, open, cited.labels)
-  end = max(whole.end, bracket?.end else open)
-  is_unread = bracket is some(it) and it.labels.is_empty() and not has_group(sentence, open, end)
+  tail = tails.end_tier(Context(here), sentence, cited, role)
   own_groups: List<Group> = if group is some(it) {
     [it]
   } else if cited.is_everything {
@@ -121,37 +117,46 @@ fn read_one(here: Here, sentence: Sentence, from: Int, role: Role) -> Named? {
   }
 
   named = Named {
-    end: groups.after_this_contract(sentence, end) else end,
+    end: tail.end,
     tier: TierReading {
       groups: own_groups,
       labels: cited.labels,
-      exceptions: counted_in(cited.labels, sentence.tokens[at..end], whole.exceptions),
+      exceptions: counted_in(
+        cited.labels,
+        sentence.tokens[at..tail.list.end],
+        tail.list.exceptions,
+      ),
     },
     says_body: group == :body and sentence.at(at - 1) is not "other" | "remaining" | "any" | "all",
     others: if sentence.find_any(from, at, rest_words) is none { [] } else { own_groups },
-    doubt: if is_unread {
+    doubt: if tail.has_unread_exception {
       some(:unread_exception)
     } else {
-      guesses.doubt_of_tier(sentence, at, whole)
+      guesses.doubt_of_tier(sentence, at, tail.list)
     },
   }
 
-  with_later(here, sentence, named.end, named) else named
+  named.without(here, sentence, tail.later else return named)
 }
 
-// Takes in an exception such as "(including Schedule 2 but not Schedule 1)", if one is at `at`. An
-// example adds nothing to the tier, unless it's missing, and so has to be listed.
-fn with_later(here: Here, sentence: Sentence, at: Int, named: Named) -> Named? {
-  later = try exceptions.read_later(Context(here), sentence, at, named.tier.labels)
-  excepted = counted_in(named.tier.labels, sentence.tokens[at..later.end], later.labels)
+// Takes in an exception that comes after a title, as in "Schedule 2 – Data (other than…)".
+pub fn Named.past_title(take self, here: Here, sentence: Sentence) -> Named {
+  exception = tails.exception_after_title(Context(here), sentence, @end, @tier.labels)
+  @without(here, sentence, exception else return self)
+}
+
+// An example on the way to the exception adds nothing, unless it's missing, and so has to be
+// listed.
+fn Named.without(self, here: Here, sentence: Sentence, exception: Exception) -> Named {
+  words = sentence.tokens[exception.from..exception.end]
   tier = TierReading {
-    ..named.tier,
-    labels: merged(named.tier.labels, later.examples.filter(label => not here.outline.has(label))),
-    exceptions: merged(named.tier.exceptions, excepted),
+    ..@tier,
+    labels: merged(@tier.labels, exception.examples.filter(label => not here.outline.has(label))),
+    exceptions: merged(@tier.exceptions, counted_in(@tier.labels, words, exception.labels)),
   }
 
-  doubt = named.doubt else if later.is_loose { some(Doubt.exception) } else { none }
-  Named { ..named, end: later.end, tier, doubt }
+  doubt = @doubt else if exception.is_loose { some(Doubt.exception) } else { none }
+  Named { ..self, end: exception.end, tier, doubt }
 }
 
 // If Schedule 2 has no paragraph 3, then "(other than paragraph 3)" is missing, and isn't clause 3.
@@ -164,26 +169,6 @@ fn counted_in(labels: [Text], words: [Token], excepted: [Text]) -> List<Text> {
   }
 
   excepted.map(label => if label.has(' ') { label } else { numbers.label_in(outer, label) })
-}
-
-fn group_at(sentence: Sentence, at: Int) -> Group? {
-  word = sentence.at(at)
-  if groups.has_number(sentence, at) or sentence.at(at + 1) == "[" { return none }
-  if word is "clauses" | "body" { return :body }
-
-  group = try groups.named_by(word)
-  is_any = sentence.at(at - 1) is "a" | "an" | "any" | "each" | "every"
-    or sentence.after(at - 2, "any other") is not none
-  is_longer_name = sentence.is_capitalized(at + 1) and not sentence.is_shouted(at + 1)
-  if word == group.plural.lower_ascii() or (is_any and not is_longer_name) { group } else { none }
-}
-
-fn has_group(sentence: Sentence, from: Int, to: Int) -> Bool {
-  for at in from..to {
-    if group_at(sentence, at) is not none { return true }
-  }
-
-  false
 }
 
 fn cited_at(here: Here, sentence: Sentence, at: Int, role: Role) -> Citation? {
@@ -203,25 +188,4 @@ fn leads_to_mention(here: Here, sentence: Sentence, joint: Joint) -> Bool {
   next = joint.at + if joint.has_comma { 2 } else { 1 }
   joint.has_word
     and general_words.after_lead_in(Context(here), sentence, next) > after_lead_in(sentence, next)
-}
-
-// Takes in an exception that comes after a title, as in "Schedule 2 – Data (other than…)".
-pub fn with_later_exception(here: Here, sentence: Sentence, take named: Named) -> Named {
-  for at in named.end..sentence.tokens.size {
-    if citations.starts_at(Context(here), sentence, at) { break }
-    bracket = read_bracket(Context(here), sentence, at, named.tier.labels) else {
-      if sentence.at(at) == "(" and with_later(here, sentence, at, named) is some(whole) {
-        return whole
-      }
-
-      continue
-    }
-
-    excepted = counted_in(named.tier.labels, sentence.tokens[at..bracket.end], bracket.labels)
-    named.tier.exceptions = merged(named.tier.exceptions, excepted)
-    named.end = bracket.end
-    break
-  }
-
-  named
 }

@@ -14,7 +14,7 @@ fn named(words: Str) -> Text {
   outline = parser.parse(scheduled("Pay."))
   here = Here { outline, clause: 6 }
   sentence = sentences.split(words, Extent { from: 0, to: words.size })[0].plain()
-  it = with_later_exception(here, sentence, read(here, sentence, 0, :object) else return "")
+  it = (read(here, sentence, 0, :object) else return "").past_title(here, sentence)
   spelled(it.tier) + if it.doubt is none { "" } else { "?" }
 }
 
