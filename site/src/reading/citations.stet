@@ -2,15 +2,14 @@
 import ./contexts { Context }
 import ./cues
 import ./divisions { narrowed, read_owner, read_parts, read_schedules }
-import ./examples
-import ./exceptions { read_bracket }
+import ./exceptions
 import ./general_words { after_lead_in, read_after_document, read_last_sweep, read_sweep }
 import ./groups
 import ./labels { Here }
 import ./list_ends { Joint, Role, joint_at }
 import ./names { after_contract, is_in_another_document }
 import ./number_lists {
-  after_aside, after_caption, after_clause_word, after_joint, is_amount, is_range, read_numbers,
+  after_caption, after_clause_word, after_joint, is_amount, is_range, read_numbers,
 }
 import ./numbers
 import ./references { Doubt }
@@ -108,7 +107,7 @@ fn read_list(
   if is_after_sweep and role == :object { return none }
 
   run = try read_run(context, sentence, at, role != :mention, within)
-  after = examples.after(context, sentence, run.end)
+  after = tails.read_rest(context, sentence, run.end).end
   end = list_ends.early_end(sentence, run.joints, after, role) else return run
   read_run(context, sentence.before(end), at, role != :mention, within)
 }
@@ -123,8 +122,8 @@ fn read_run(
 ) -> Citation? {
   var run = try read_one(context, sentence, at, allows_bare, within)
   loop {
-    bracket = read_bracket(context, sentence, run.end, run.labels)
-    if bracket is some(it) and not it.labels.is_empty() {
+    tail = tails.read(context, sentence, run.end, run.labels)
+    if tail.exception is some(it) and not it.labels.is_empty() {
       run = Citation { ..run, end: it.end, exceptions: merged(run.exceptions, it.labels) }
     }
 
@@ -133,8 +132,7 @@ fn read_run(
       continue
     }
 
-    example = bracket?.end else run.end
-    joint = joint_at(sentence, examples.after(context, sentence, example))
+    joint = joint_at(sentence, tail.end)
     if not joint.has_comma and not joint.has_word { return run }
 
     word = if joint.has_comma { joint.at + 1 } else { joint.at }
@@ -146,7 +144,8 @@ fn read_run(
       may_sweep and next.is_everything and sentence.at(word) == "or" and start > word + 2
     if joint.has_comma and not next.is_numbered and not is_the_rest { return run }
     run.joints.push(joint)
-    run = joined(examples.add(context, sentence, example, run.labels, run), next)
+    if tail.example is some(it) { it.add_to(context, sentence, copy run.labels, edit run) }
+    run = joined(run, next)
   }
 }
 
@@ -407,14 +406,16 @@ pub fn citation_of(context: Context, sentence: Sentence, listed: [Listed], end: 
     }
 
     citation.labels = merged(citation.labels, added)
-    var open = number_lists.after_inclusive(sentence, it.end)
-    if open < end and read_bracket(context, sentence, open, added) is some(bracket) {
-      citation.exceptions = merged(citation.exceptions, bracket.labels)
-      open = bracket.end
+    open = number_lists.after_inclusive(sentence, it.end)
+    if open >= end { continue }
+
+    tail = tails.read(context, sentence, open, added)
+    if tail.exception is some(exception) {
+      citation.exceptions = merged(citation.exceptions, exception.labels)
     }
 
-    if open < end {
-      citation = examples.add(context, sentence, open, added, citation)
+    if tail.example is some(example) and example.open < end {
+      example.add_to(context, sentence, added, edit citation)
     }
   }
 

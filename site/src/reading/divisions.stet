@@ -3,7 +3,7 @@ import ./citations { Citation, Listed, citation_of }
 import ./contexts { Context }
 import ./labels
 import ./names { is_in_another_document }
-import ./number_lists { after_aside, after_caption, after_joint, is_range, read_numbers }
+import ./number_lists { after_tail, after_caption, after_joint, is_range, read_numbers }
 import ./numbers { division_of }
 import ./predicates
 import ./sentences { Sentence }
@@ -25,7 +25,7 @@ fn read_names(context: Context, sentence: Sentence, at: Int, name: Str) -> List<
   while sentence.tokens.get(next) is some(token) and numbers.is_schedule_number(token.written) {
     end = after_caption(context, sentence, next + 1)
     listed.push(Listed { labels: ["{name} {token.written}"], joint, end })
-    next = after_joint(sentence, after_aside(context, sentence, end)) else break
+    next = after_joint(sentence, after_tail(context, sentence, end)) else break
     joint = sentence.at(next - 1)
 
     // "Annex 1 to Annex 3" is a range, but "Annex 1 to Schedule 3" isn't.

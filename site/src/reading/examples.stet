@@ -8,6 +8,10 @@ import ./limiting
 import ./number_lists
 import ./sentences { Sentence }
 
+// Its brackets are at `open` and `close`, and it ends after any place or exception that follows
+// them.
+pub data Example { open: Int, close: Int, end: Int }
+
 const openings: List<Text> = [
   "including", "which includes", "such as", "for example", "for instance", "e . g", "in particular",
   "particularly",
@@ -39,10 +43,10 @@ fn close_of(sentence: Sentence, at: Int) -> Int? {
   close
 }
 
-// Steps over any example at `at`, and any place or exception that follows it.
-pub fn after(context: Context, sentence: Sentence, at: Int) -> Int {
-  end = after_place(sentence, close_of(sentence, at) else return at)
-  exception_at(context, sentence, end, [])?.end else end
+pub fn read(context: Context, sentence: Sentence, open: Int) -> Example? {
+  close = try close_of(sentence, open)
+  end = after_place(sentence, close)
+  Example { open, close, end: exception_at(context, sentence, end, [])?.end else end }
 }
 
 fn after_place(sentence: Sentence, close: Int) -> Int {
@@ -58,25 +62,23 @@ fn exception_at(context: Context, sentence: Sentence, at: Int, within: [Text]) -
   }
 }
 
-// Gives the list any example at `at`, which follows the clauses `within`, and its exceptions. An
-// example ranks nothing, but one that's missing goes among the labels, so that it's still listed.
-pub fn add(
+// Gives the list this example, which follows the clauses `within`, and its exceptions. An example
+// ranks nothing, but one that's missing goes among the labels, so that it's still listed.
+pub fn Example.add_to(
+  self,
   context: Context,
   sentence: Sentence,
-  at: Int,
   within: [Text],
-  take list: Citation,
-) -> Citation {
-  close = close_of(sentence, at) else return list
-  words = sentence.before(close + 1)
-  inner = exceptions.read_later(context, words, at, within) else Exception { from: at, end: at }
-  outer = exception_at(context, sentence, after_place(sentence, close), within)?.labels else []
-  cited = exceptions.cited_between(context, words, at, close).filter(it => not inner.labels.has(it))
-  Citation {
-    ..list,
-    labels: merged(list.labels, cited.filter(label => not context.here.outline.has(label))),
-    examples: merged(list.examples, cited),
-    exceptions: merged(merged(list.exceptions, inner.labels), outer),
-    has_loose_exception: list.has_loose_exception or inner.is_loose,
-  }
+  edit list: Citation,
+) {
+  words = sentence.before(@close + 1)
+  inner = exceptions.read_later(context, words, @open, within)
+    else Exception { from: @open, end: @open }
+  outer = exception_at(context, sentence, after_place(sentence, @close), within)?.labels else []
+  cited =
+    exceptions.cited_between(context, words, @open, @close).filter(it => not inner.labels.has(it))
+  list.labels = merged(list.labels, cited.filter(label => not context.here.outline.has(label)))
+  list.examples = merged(list.examples, cited)
+  list.exceptions = merged(merged(list.exceptions, inner.labels), outer)
+  list.has_loose_exception = list.has_loose_exception or inner.is_loose
 }

@@ -1,13 +1,13 @@
 // Reads the numbers in a citation, such as the "4 (Fees), 5 and 7 to 9" that follows "clauses".
 import ./contexts { Context }
 import ./cues
-import ./examples
 import ./exceptions { read_bracket }
 import ./list_ends { Joint, joint_at }
 import ./names
 import ./numbers
 import ./predicates
 import ./sentences { Sentence }
+import ./tails
 
 // A number as it's written, and the word that joins it to the one before.
 pub data Written {
@@ -31,7 +31,7 @@ pub fn read_numbers(
   var written: List<Written> = [Written { number: try number_at(sentence, at), joint: "", end }]
   var is_plural = word is some(first) and names_several(sentence, at, first)
   loop {
-    start = if word is none { end } else { after_aside(context, sentence, end) }
+    start = if word is none { end } else { after_tail(context, sentence, end) }
     if sentence.at(start) == "of" { return (written, start) }
     next = after_joint(sentence, start) else break
     joint = sentence.at(next - 1)
@@ -70,15 +70,14 @@ pub fn after_inclusive(sentence: Sentence, at: Int) -> Int {
 pub const places: List<Text> = ["above", "below", "hereof", "herein"]
 
 // Skips what can follow a number without ending its list, such as an exception or an example.
-pub fn after_aside(context: Context, sentence: Sentence, at: Int) -> Int {
+pub fn after_tail(context: Context, sentence: Sentence, at: Int) -> Int {
   place = sentence.after_any(at, places + ["thereof", "of this agreement"])
   if place is some(end) and is_range(sentence.at(end)) { return end }
   if sentence.after(at, "through to") is not none { return at + 1 }
 
   open = after_inclusive(sentence, at)
-  end = read_bracket(context, sentence, open, [])?.end else open
-  further = examples.after(context, sentence, end)
-  if after_joint(sentence, further) is none { end } else { further }
+  tail = tails.read(context, sentence, open, [])
+  if after_joint(sentence, tail.end) is none { tail.exception?.end else open } else { tail.end }
 }
 
 // `at` is the number that follows the word.

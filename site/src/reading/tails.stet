@@ -1,15 +1,17 @@
-// Decides what the words after a citation do to it. exceptions.stet reads each form of exception.
+// Decides what the words after a citation do to it. exceptions.stet and examples.stet read them.
 //
-// At the end of a list, three forms are tried in turn, each on the words that the last one left:
-// 1. An adjoining one, as in "clause 9, other than clause 9.3". It's the plainest, so it comes
-//    first.
+// Any member of a list may have a tail: an exception in brackets, and then an example. The example
+// becomes part of the list only if the list goes on after it.
+//
+// At the end of a list, three forms of exception are tried, each on the words that the last left:
+// 1. An adjoining one, as in "clause 9, other than clause 9.3". It's the plainest, so it's first.
 // 2. A roundabout one, which is anything else that's cited in the same brackets. That's only a
 //    guess, so it adds no clause that the first has excepted already.
 // 3. A later one, as in "clause 9 (including clause 9.1) but not clause 9.3".
 // A mention takes just the first, and a link or a tier takes all three.
 import ./citations { Citation, merged }
 import ./contexts { Context }
-import ./examples
+import ./examples { Example }
 import ./exceptions { Exception, closing, excepting, read_bracket, read_later }
 import ./general_words
 import ./groups
@@ -17,6 +19,21 @@ import ./list_ends { Role, verbs }
 import ./number_lists
 import ./outline { Outline }
 import ./sentences { Sentence }
+
+// `end` is the token after both, where a word such as "and" would be, or a verb.
+pub data Tail { exception: Exception?, example: Example?, end: Int }
+
+// Reads the tail of the clauses `within`, whose words end at `at`.
+pub fn read(context: Context, sentence: Sentence, at: Int, within: [Text]) -> Tail {
+  exception = read_bracket(context, sentence, at, within)
+  Tail { ..read_rest(context, sentence, exception?.end else at), exception }
+}
+
+// Reads the rest of a tail whose exceptions have been read already.
+pub fn read_rest(context: Context, sentence: Sentence, at: Int) -> Tail {
+  example = examples.read(context, sentence, at)
+  Tail { exception: none, example, end: example?.end else at }
+}
 
 pub fn end_mention(context: Context, sentence: Sentence, take list: Citation) -> Citation {
   add_adjoining(context, sentence, edit list, :object)
@@ -134,7 +151,7 @@ fn after_unread_example(context: Context, sentence: Sentence, at: Int) -> Int? {
 
   var end = at
   while sentence.at(end) == "(" { end = (try closing(sentence, end + 1)) + 1 }
-  if end > examples.after(context, sentence, at) { end } else { none }
+  if end > read_rest(context, sentence, at).end { end } else { none }
 }
 
 // Whether another clause seems to be joined on, as by "and, for fraud," or "of the Act and".
@@ -147,11 +164,11 @@ fn is_loosely_joined(context: Context, sentence: Sentence, list: Citation) -> Bo
     at += 1
   }
 
-  at = examples.after(context, sentence, at)
+  at = read_rest(context, sentence, at).end
   joint = sentence.after_any(at, ["and", "or", "as well as", "together with"]) else return false
   start = general_words.after_lead_in(context, sentence, sentence.after_commas(joint) else joint)
   citations.read(context, sentence, start) is some(next)
     and next.is_numbered
     and not next.is_outside
-    and not verbs.has(sentence.at(examples.after(context, sentence, next.end)))
+    and not verbs.has(sentence.at(read_rest(context, sentence, next.end).end))
 }

@@ -2,7 +2,6 @@
 import json { Json }
 import ./citations { Citation, merged }
 import ./contexts { Context }
-import ./examples
 import ./exceptions { Exception }
 import ./general_words
 import ./groups { Group }
@@ -60,22 +59,26 @@ const joints: List<Text> = [",", "and", "or", "and/or", ", and", ", or", "togeth
 // Reads as many names as are joined together.
 pub fn read(here: Here, sentence: Sentence, at: Int, role: Role) -> Named? {
   var named = try read_one(here, sentence, at, role)
-  while sentence.after_any(examples.after(Context(here), sentence, named.end), joints)
-      is some(start) {
+  var tail = tails.read_rest(Context(here), sentence, named.end)
+  while sentence.after_any(tail.end, joints) is some(start) {
     // In "Schedule 2 and its Annexes", those aren't the contract's Annexes.
     if sentence.at(start) == "its" and not named.tier.groups.has(:body) { break }
 
     next = read_one(here, sentence, start, role) else break
-    after = examples.after(Context(here), sentence, next.end)
+    next_tail = tails.read_rest(Context(here), sentence, next.end)
+    after = next_tail.end
     goes_on = sentence.kind_at(after) == :word and sentence.at(after) is not "and" | "or"
     is_subject = role == :object and predicates.begins_verb(sentence, after)
     if is_subject or (goes_on and sentence.at(start - 1) == ",") { break }
 
-    example =
-      examples.add(Context(here), sentence, named.end, named.tier.labels, Citation { end: start })
-    named.tier.labels = merged(named.tier.labels, example.labels)
-    named.tier.exceptions = merged(named.tier.exceptions, example.exceptions)
-    named = joined(named, next)
+    if tail.example is some(example) {
+      var added = Citation { end: start }
+      example.add_to(Context(here), sentence, named.tier.labels, edit added)
+      named.tier.labels = merged(named.tier.labels, added.labels)
+      named.tier.exceptions = merged(named.tier.exceptions, added.exceptions)
+    }
+
+    (named, tail) = (joined(named, next), next_tail)
   }
 
   named
