@@ -1,68 +1,12 @@
 // What a line of pasted text looks like. Text from a PDF has a break at the end of every printed
 // line, so a line may start with a number and still be the middle of a sentence.
-import unicode
 import ./breaks
-import ./markers { Marker }
 import ./numbers
 import ./outline { Extent }
 import ./sentences { hyphens }
 
 // A line that isn't blank, without the spaces around it.
 pub data Line { words: Str, extent: Extent, follows_gap: Bool }
-
-// Drops each character that can't be seen, such as a direction mark or a joiner.
-pub fn without_invisibles(text: Str) -> Text {
-  var visible = "", rest = text
-  while rest.next_char() is some(char) {
-    if not unicode.is_default_ignorable(char) or (char == '\u{ad}' and breaks_word(visible, rest)) {
-      visible.push_char(char)
-    }
-  }
-
-  visible
-}
-
-// A soft hyphen shows only where a word goes on to the next line.
-fn breaks_word(before: Str, after: Str) -> Bool {
-  var start = before, rest = after, is_broken = false
-  if start.next_back() is not some(last) or not unicode.is_letter(last) { return false }
-  while rest.next_char() is some(char) {
-    if char.is_space() or unicode.is_default_ignorable(char) {
-      is_broken = is_broken or is_line_break(char)
-    } else {
-      return is_broken and unicode.is_letter(char)
-    }
-  }
-
-  false
-}
-
-fn is_line_break(char: Char) -> Bool { char is '\n' | '\r' | '\u{c}' | '\u{2028}' | '\u{2029}' }
-
-// Makes every kind of space and line break plain, and leaves the words alone.
-pub fn with_plain_spaces(text: Str) -> Text {
-  var plain = ""
-  for char in text.replace("\r\n", "\n").chars {
-    match char {
-      _ if is_line_break(char) => plain.push('\n')
-      '\u{a0}' | '\u{2002}'..='\u{200a}' | '\u{202f}' => plain.push(' ')
-      else => plain.push_char(char)
-    }
-  }
-
-  plain
-}
-
-// Drops the marks that make a line a heading or bold in Markdown, which would hide its number.
-pub fn without_markdown(text: Str) -> Text {
-  text.lines()
-    .map(line => {
-      unheaded = if line.starts_with("#") { line.trim_start_chars(ascii_set("# ")) } else { line }
-      is_bold = unheaded.starts_with("**") and not unheaded.starts_with("***")
-      if is_bold { unheaded[2..].replace_first("**", "") } else { "{unheaded}" }
-    })
-    .join("\n")
-}
 
 pub fn split(text: Str) -> List<Line> {
   var lines = List<Line>(), at = 0, follows_gap = true
@@ -191,51 +135,4 @@ pub fn cut_heading(words: Str) -> (Str, Str)? {
   (heading, some(rest)) = words.cut_text(". ") else return none
   if not is_heading(heading) or heading.has('.') or heading.words().list().size > 6 { return none }
   (heading, rest.trim_start())
-}
-
-// A table of contents numbers its lines just as the clauses are numbered. This returns the line
-// that comes after one, or 0 if there's none.
-pub fn after_contents(lines: [Line]) -> Int {
-  first = lines.find_where(line => first_heading(line) is not none) else return 0
-  if markers.read((lines.get(first + 1) else return 0).words) is none { return 0 }
-  if opens_division(lines[..first]) { return 0 }
-
-  // Sentences may follow a table of contents, as recitals do, but none comes among its entries.
-  var follows_sentence = false
-  for index in first + 1..lines.size {
-    // An Article's own Section 1 may begin with the same word as it does.
-    is_alike = is_article(lines[index]) or not is_article(lines[first])
-    if is_alike and first_heading(lines[index]) == first_heading(lines[first]) { return index }
-
-    is_sentence = ends_with_stop(lines[index].words)
-    match markers.read(lines[index].words)?.marker {
-      // A number with no dot may begin a party's address.
-      some(:decimal(_, _, :bare)) => if is_sentence { return 0 }
-      some(:decimal(_, _, _) | :schedule(_)) => if is_sentence or follows_sentence { return 0 }
-      else => {}
-    }
-
-    follows_sentence = follows_sentence or is_sentence
-  }
-
-  0
-}
-
-// Whether an Article or a Part has begun, as in an extract, so that a "1" is only the first of
-// that.
-fn opens_division(lines: [Line]) -> Bool {
-  all = lines.filter_map(line => markers.read(line.words)?.marker)
-  all.any(it => it is :decimal(_, _, :article))
-    or (all.any(it => it is :decimal(_, _, :dotted)) and all.any(it => it is :part(_)))
-}
-
-fn is_article(line: Line) -> Bool {
-  markers.read(line.words)?.marker is some(:decimal(_, _, :article))
-}
-
-// The first word of clause 1, if this line begins that.
-fn first_heading(line: Line) -> Text? {
-  marked = try markers.read(line.words)
-  if marked.marker is not :decimal("1", _, _) { return none }
-  marked.rest.cut_in(ascii_set(" \t.")).0.lower_ascii()
 }

@@ -1,5 +1,5 @@
 // Recognizes the number at the start of a line. Whether that really begins a clause depends on the
-// lines around it, which is for outline.stet to decide.
+// lines around it, which is for parser.stet to decide.
 import ./numbers
 
 pub type Marker =

@@ -1,5 +1,7 @@
 // Divides a pasted contract into clauses, a line at a time.
 import ./breaks
+import ./cleaning
+import ./contents_pages
 import ./lines { Line }
 import ./markers { Form, Marked }
 import ./numbers { Place }
@@ -41,10 +43,10 @@ data Context {
 }
 
 pub fn parse(pasted: Str) -> Outline {
-  text = lines.without_markdown(lines.with_plain_spaces(lines.without_invisibles(pasted)))
+  text = cleaning.cleaned(pasted)
   all = lines.split(text)
   var parser = Parser { outline: Outline { text: copy text }, is_wrapped: lines.are_wrapped(all) }
-  body = lines.after_contents(all)
+  body = contents_pages.end_of(all)
   for index, line in all {
     context = context_of(all, index)
     if index >= body and parser.begin_clauses(line, context) is some(rest) {
