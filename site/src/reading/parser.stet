@@ -1,5 +1,6 @@
-// Divides a pasted contract into clauses, a line at a time.
-import ./breaks
+// Divides a pasted contract into clauses, a line at a time. It goes by how the numbers follow each
+// other, and asks breaks.stet whether a line is only the rest of the one before.
+import ./breaks { Surroundings }
 import ./cleaning
 import ./contents_pages
 import ./lines { Line }
@@ -26,113 +27,42 @@ type Parser {
   carried: List<Int> = [],
 }
 
-// What's around the line that's being read.
-data Context {
-  follows_gap: Bool,
-  previous: Str,
-  previous_end: Int,
-  is_mid_sentence: Bool,
-  // The line before has no stop, and isn't plainly a heading.
-  may_be_mid_sentence: Bool,
-  is_mid_reference: Bool,
-  is_mid_list: Bool,
-  // The places that the next numbered line could have in a list.
-  next_places: List<Place>,
-  words: Str,
-  ahead: [Line],
-}
-
 pub fn parse(pasted: Str) -> Outline {
   text = cleaning.cleaned(pasted)
   all = lines.split(text)
   var parser = Parser { outline: Outline { text: copy text }, is_wrapped: lines.are_wrapped(all) }
   body = contents_pages.end_of(all)
   for index, line in all {
-    context = context_of(all, index)
-    if index >= body and parser.begin_clauses(line, context) is some(rest) {
+    around = Surroundings(all, index)
+    if index >= body and parser.begin_clauses(line, around) is some(rest) {
       parser.add_opening(line, rest, all.get(index + 1)?.words else "")
     } else {
-      parser.add_words(line, context)
+      parser.add_words(line, around)
     }
   }
 
   parser.outline
 }
 
-// An item's list is taken to have ended if it doesn't go on within this many lines.
-const lines_ahead = 30
-
-fn context_of(all: [Line], index: Int) -> Context {
-  previous = all.get(index - 1)?.words else ""
-  is_mid_list = [":", ";", "; and", "; or"].any(ending => previous.ends_with(ending))
-  marked = markers.read(previous)
-  words = marked?.rest else previous
-  is_heading =
-    lines.is_heading(words) and not breaks.has_priority(words) and lines.cut_heading(words) is none
-  follows_heading = marked is not none and is_heading
-  is_unfinished = words.bytes.last() is some('a'..='z' | 'A'..='Z' | ',') and not is_mid_list
-  ahead = all[index + 1..min(index + 1 + lines_ahead, all.size)]
-  Context {
-    follows_gap: all[index].follows_gap,
-    previous,
-    previous_end: all.get(index - 1)?.extent.to else 0,
-    is_mid_sentence: not follows_heading
-      and not all[index].follows_gap
-      and lines.breaks_off(previous),
-    may_be_mid_sentence: breaks.ends_open(words)
-      or breaks.ends_in_noun_for_number(words)
-      or (is_unfinished and not is_heading and not all[index].follows_gap),
-    is_mid_reference: not follows_heading and lines.awaits_number(previous),
-    is_mid_list,
-    next_places: first_places(ahead),
-    words: all[index].words,
-    ahead,
-  }
-}
-
-fn first_places(ahead: [Line]) -> List<Place> {
-  for line in ahead {
-    marker = markers.read(line.words)?.marker else continue
-    return if marker is :item(name, _) { numbers.places_of(name) } else { [] }
-  }
-
-  []
-}
-
-// The next line's number that is one such as "9" or "9.1".
-fn Context.next_parts(self) -> List<Int> {
-  for index, line in @ahead {
-    some(Marked { marker: :decimal(_, parts, form), rest }) = markers.read(line.words) else continue
-    previous = @ahead.get(index - 1)?.words else @words
-    is_cited = lines.awaits_number(previous)
-      or (form != :dotted and (breaks.ends_open(previous) or breaks.has_verb(rest)))
-    if not is_cited { return parts }
-  }
-
-  []
-}
-
 // Begins each clause that the line numbers, which is two for "5.2 (a)", and returns the size of
 // what's left of the line.
-fn Parser.begin_clauses(edit self, line: Line, context: Context) -> Int? {
+fn Parser.begin_clauses(edit self, line: Line, around: Surroundings) -> Int? {
   var marked = try markers.read(line.words)
-  if not @begin(marked, context) { return none }
-  if marked.marker is :schedule(_)
-      and part_in(marked.rest) is some(part)
-      and @begin(part, context) {
+  if not @begin(marked, around) { return none }
+  if marked.marker is :schedule(_) and part_in(marked.rest) is some(part) and @begin(part, around) {
     marked = part
   }
 
-  while markers.read_item(marked.rest) is some(inner) and @begin(inner, context) { marked = inner }
+  while markers.read_item(marked.rest) is some(inner) and @begin(inner, around) { marked = inner }
   marked.rest.size
 }
 
-fn Parser.begin(edit self, marked: Marked, context: Context) -> Bool {
+fn Parser.begin(edit self, marked: Marked, around: Surroundings) -> Bool {
   match marked.marker {
     :decimal(number, parts, form) => {
       is_first_section = @divides_article(parts, form, marked.rest)
       if not @numbers_before(form, is_first_section)
-          .any(current => @takes_decimal(current, parts, form, marked.rest, context)) {
+          .any(current => @takes_decimal(current, parts, form, marked.rest, around)) {
         return false
       }
 
@@ -145,12 +75,12 @@ fn Parser.begin(edit self, marked: Marked, context: Context) -> Bool {
       if form == :article { @outline.clauses[@innermost()].is_article = true }
     }
     :item(name, is_bracketed) => {
-      place = @place_for(name, is_bracketed, context) else return false
+      place = @place_for(name, is_bracketed, around) else return false
       @begin_item(name, place)
     }
     :schedule(label) => {
-      if @open.is_empty() or not is_title(marked.rest, context) { return false }
-      if @only_lists_schedule(context) { return false }
+      if @open.is_empty() or not around.is_title(marked.rest) { return false }
+      if @only_lists_schedule(around) { return false }
 
       // Some repeat the schedule before each of its Parts.
       if @outline.clauses[@open[0].clause].label == label and part_in(marked.rest) is not none {
@@ -161,7 +91,7 @@ fn Parser.begin(edit self, marked: Marked, context: Context) -> Bool {
       @push(label, label, :schedule)
     }
     :part(name) => {
-      if @open.first()?.kind is not some(:schedule) or not is_title(marked.rest, context) {
+      if @open.first()?.kind is not some(:schedule) or not around.is_title(marked.rest) {
         return false
       }
 
@@ -172,41 +102,6 @@ fn Parser.begin(edit self, marked: Marked, context: Context) -> Bool {
 
   true
 }
-
-// Whether these words, after "Schedule 1" or "Part 1", make the line a title.
-fn is_title(rest: Str, context: Context) -> Bool {
-  is_sentence = lines.starts_in_lower_case(rest)
-    or lines.ends_with_stop(rest)
-    or is_wrapped_sentence(rest, context)
-    or ends_sentence(context)
-  not context.is_mid_sentence
-    and (not is_sentence or (context.follows_gap and lines.is_heading(rest.trim_suffix("."))))
-}
-
-// A title may be wrapped too, as "Exhibit A" and "to the Lease" are, but then it comes to no stop.
-fn is_wrapped_sentence(rest: Str, context: Context) -> Bool {
-  (next, after) = (context.next_line(), lines.after_captions(rest))
-  goes_on = (breaks.ends_open(context.previous) and not context.follows_gap)
-    or breaks.ends_open(rest)
-    or rest.ends_with(",")
-    or [after, next].any(words => breaks.carries_on(words) and words.cut(' ').0 != "to")
-    or (0 < after.size < rest.size and next == next.upper_ascii())
-    or breaks.has_verb("{rest} {next}".trim())
-  breaks.has_verb(rest) or (goes_on and breaks.finish_sentence(context.ahead))
-}
-
-// "Schedule 1." may be a title after a line with no stop, but then has a heading or a "1" next.
-fn ends_sentence(context: Context) -> Bool {
-  next = context.next_line()
-  is_titled =
-    lines.is_heading(next) or markers.read(next)?.marker is some(:decimal("1", _, _) | :part(_))
-  context.may_be_mid_sentence
-    and not context.follows_gap
-    and lines.ends_with_stop(context.words)
-    and (breaks.ends_open(context.previous) or not is_titled)
-}
-
-fn Context.next_line(self) -> Str { @ahead.first()?.words else "" }
 
 fn part_in(rest: Str) -> Marked? {
   marked = try markers.read(rest)
@@ -241,7 +136,7 @@ fn Parser.divides_article(self, parts: [Int], form: Form, rest: Str) -> Bool {
 
   // A number with no dot may begin a date.
   form == :named
-    or ((parts == [1] or not @carried.is_empty()) and (form == :dotted or lines.is_heading(rest)))
+    or ((parts == [1] or not @carried.is_empty()) and (form == :dotted or breaks.is_heading(rest)))
 }
 
 // Renames the Article, since its number is no longer enough to tell it from a Section.
@@ -259,16 +154,12 @@ fn Parser.divide_article(edit self) {
 
 // A clause may list the schedules by their titles, or a sentence in capitals may name one, and then
 // the contract's own numbers carry on.
-fn Parser.only_lists_schedule(self, context: Context) -> Bool {
+fn Parser.only_lists_schedule(self, around: Surroundings) -> Bool {
   is_introduced = @outline.words_of(@innermost()).has(':')
-  next = context.next_line()
-  may_be_sentence = not context.follows_gap
-    and (next == next.upper_ascii() or lines.starts_in_lower_case(next))
-    and breaks.finish_sentence(context.ahead)
-  (is_introduced or may_be_sentence)
+  (is_introduced or around.may_be_sentence())
     and @open[0].kind is not :schedule
     and [Form.named, Form.article].any(form => {
-      numbers.comes_next(@numbers_before(form, false)[0], context.next_parts())
+      numbers.comes_next(@numbers_before(form, false)[0], around.next_parts())
     })
 }
 
@@ -278,39 +169,26 @@ fn Parser.takes_decimal(
   parts: [Int],
   form: Form,
   rest: Str,
-  context: Context,
+  around: Surroundings,
 ) -> Bool {
-  if context.is_mid_reference { return false }
-  if @may_be_cited(form, rest, context) and @is_stray(current, parts, context.next_parts()) {
+  if around.is_mid_reference { return false }
+  if not @open.is_empty()
+      and around.may_be_cited(form, rest)
+      and @is_stray(current, parts, around.next_parts()) {
     return false
   }
 
   is_next = numbers.comes_next(current, parts)
-  starts_afresh = not context.is_mid_sentence and not lines.starts_in_lower_case(rest)
-  is_listed = context.is_mid_list and not @open.is_empty() and only_cites(rest)
+  starts_afresh = not around.is_mid_sentence and not lines.starts_in_lower_case(rest)
+  is_listed = around.is_mid_list and not @open.is_empty() and only_cites(rest)
   match form {
     :dotted =>
       starts_afresh or (is_next and (parts.size > 1 or not lines.starts_in_lower_case(rest)))
     :named | :article => starts_afresh
       and parts != current
-      and not lines.is_predicate(rest)
+      and not breaks.is_predicate(rest)
       and (is_next or not (rest.starts_with("(") or is_listed))
     :bare => starts_afresh and @takes_bare(parts[0] - (current.first() else 0), rest)
-  }
-}
-
-// Whether the number could be in a sentence, and begin the line only because that's wrapped.
-fn Parser.may_be_cited(self, form: Form, rest: Str, context: Context) -> Bool {
-  if @open.is_empty() or markers.read_item(rest) is not none { return false }
-  match form {
-    :dotted => context.may_be_mid_sentence
-      and (lines.is_full(context.previous)
-        or breaks.ends_open(context.previous)
-        or breaks.ends_in_noun_for_number(context.previous))
-    :bare => context.may_be_mid_sentence
-    :named | :article => context.may_be_mid_sentence
-      or breaks.carries_on(rest)
-      or breaks.has_verb("{rest} {context.next_line()}".trim())
   }
 }
 
@@ -334,7 +212,7 @@ fn only_cites(rest: Str) -> Bool {
 // A number with no dot could be a date, an address or a page's number, so it has to look the part.
 // `jump` is how far it is past the current clause.
 fn Parser.takes_bare(self, jump: Int, rest: Str) -> Bool {
-  is_heading = lines.is_heading(rest) and not rest.has(',')
+  is_heading = breaks.is_heading(rest) and not rest.has(',')
   if @open.is_empty() {
     return jump == 1 and (is_heading or lines.ends_with_stop(rest))
   }
@@ -380,16 +258,26 @@ fn Parser.is_innermost(self, number: Str) -> Bool {
 }
 
 // Decides where an item stands, or returns none if it isn't one, like the "(30)" in "thirty (30)".
-fn Parser.place_for(self, name: Str, is_bracketed: Bool, context: Context) -> Place? {
+fn Parser.place_for(self, name: Str, is_bracketed: Bool, around: Surroundings) -> Place? {
   if @open.is_empty() { return none }
 
   places = numbers.places_of(name)
   first = places.first_where(place => place.ordinal == 1)
-  if first is some(place) and context.next_places.has(place.next()) { return place }
+  if first is some(place) and is_next_item(around.ahead, place.next()) { return place }
   if places.first_where(place => @continues_list(place)) is some(place) { return place }
-  if context.is_mid_sentence or context.is_mid_reference or not is_bracketed { return none }
+  if around.is_mid_sentence or around.is_mid_reference or not is_bracketed { return none }
 
   first else places.first_where(place => @open_list(place) is not none)
+}
+
+// Whether the next numbered line is an item that could have this place in a list.
+fn is_next_item(ahead: [Line], place: Place) -> Bool {
+  for line in ahead {
+    marker = markers.read(line.words)?.marker else continue
+    return marker is :item(name, _) and numbers.places_of(name).has(place)
+  }
+
+  false
 }
 
 fn Parser.continues_list(self, place: Place) -> Bool {
@@ -426,8 +314,14 @@ fn Parser.add_opening(edit self, line: Line, size: Int, next_line: Str) {
   }
 
   is_item = @open[@open.size - 1].kind is :item(_)
-  is_heading = not is_item and lines.is_heading(words) and not lines.starts_in_lower_case(next_line)
-  (heading, body) = if is_heading { (words, "") } else { lines.cut_heading(words) else ("", words) }
+  is_heading =
+    not is_item and breaks.is_heading(words) and not lines.starts_in_lower_case(next_line)
+  (heading, body) = if is_heading {
+    (words, "")
+  } else {
+    breaks.cut_heading(words) else ("", words)
+  }
+
   @outline.clauses[@innermost()].heading = heading
   @extend_paragraph(Extent { from: line.extent.to - body.size, to: line.extent.to })
 }
@@ -441,25 +335,25 @@ fn Parser.extend_paragraph(edit self, more: Extent) {
 }
 
 // Adds a line that has no number of its own.
-fn Parser.add_words(edit self, line: Line, context: Context) {
+fn Parser.add_words(edit self, line: Line, around: Surroundings) {
   last = @outline.paragraphs.last() else return @outline.front.push(line.extent)
   is_blank = last.extent.from == last.extent.to
   is_untitled = is_blank and @outline.clauses[last.clause].heading.is_empty()
-  is_apart = context.follows_gap or not @is_wrapped or line.words.starts_with("in each case")
+  is_apart = around.follows_gap or not @is_wrapped or line.words.starts_with("in each case")
 
   // After a comma, only a gap or the end of a list starts a paragraph.
   is_in_item = @open[@open.size - 1].kind is :item(_)
-  follows_pause = lines.ends_with_stop(context.previous)
-    or (context.previous.ends_with(",") and (context.follows_gap or is_in_item))
+  follows_pause = lines.ends_with_stop(around.previous)
+    or (around.previous.ends_with(",") and (around.follows_gap or is_in_item))
 
   heading = @outline.clauses[last.clause].heading
   if is_blank and not heading.is_empty() and breaks.runs_on(heading, line.words) {
-    @extend_paragraph(Extent { from: context.previous_end - heading.size, to: line.extent.to })
+    @extend_paragraph(Extent { from: around.previous_end - heading.size, to: line.extent.to })
     @outline.clauses[last.clause].heading = ""
-  } else if is_untitled and lines.is_heading(line.words) and not lines.breaks_off(line.words) {
+  } else if is_untitled and breaks.is_heading(line.words) and not breaks.breaks_off(line.words) {
     @outline.clauses[last.clause].heading = line.words
   } else if is_apart and not is_blank and follows_pause {
-    @leave_finished_list(context)
+    @leave_finished_list(around)
     @outline.paragraphs.push(Paragraph {
       clause: @innermost(),
       is_first: false,
@@ -471,7 +365,7 @@ fn Parser.add_words(edit self, line: Line, context: Context) {
 }
 
 // A paragraph that comes after a list's last item belongs to the clause that has the list.
-fn Parser.leave_finished_list(edit self, context: Context) {
+fn Parser.leave_finished_list(edit self, around: Surroundings) {
   :item(place) = @open[@open.size - 1].kind else return
-  if not context.next_places.has(place.next()) { _ = @open.pop() }
+  if not is_next_item(around.ahead, place.next()) { _ = @open.pop() }
 }
