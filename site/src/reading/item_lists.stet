@@ -3,6 +3,7 @@
 import ../rules/priority { Force }
 import ./citations { Citation }
 import ./contexts { Context }
+import ./cues { Cue }
 import ./exceptions
 import ./general_words { after_lead_in }
 import ./labels { Here }
@@ -42,6 +43,10 @@ const dashes: List<Text> = ["-", "–"]
 pub const bullets: List<Text> = dashes + ["•", "·", "▪", "*"]
 const joints: List<Text> = ["and", "or", "and/or", "nor"]
 const separators: List<Text> = joints + [";", ","]
+
+pub fn is_opened_by(here: Here, sentence: Sentence, cue: Cue) -> Bool {
+  marked_start(here, sentence, cue.end) is not none
+}
 
 // Returns where a marked list begins, if one follows the words of priority that end at `at`. It may
 // begin after the sentence's last token, in the paragraphs that follow.

@@ -1,7 +1,8 @@
 // Reads the verb that leads up to words of priority, such as the "shall not in any way be" before
-// "limited by". It says whether they're denied, and their subject comes just before it.
+// "limited by". It says whether they're denied. Their subject comes just before it, and their
+// object just after them.
 import ./citations { Citation }
-import ./contexts { Context }
+import ./contexts { Context, ExceptUnder }
 import ./cues { Cue }
 import ./labels { Here }
 import ./list_ends { Role, verbs }
@@ -166,4 +167,18 @@ pub fn cue_after_verb(here: Here, sentence: Sentence, verb: Int) -> Int? {
   }
 
   none
+}
+
+// Reads what the words of priority refer to.
+pub fn object_of(here: Here, sentence: Sentence, cue: Cue) -> Citation? {
+  if sentence.at(cue.end - 1) == "unless" {
+    return cues.providing_otherwise(here, sentence, cue.end)
+  }
+
+  except_under: ExceptUnder = if cue.force == :yields { :may_except } else { :yields }
+  context = Context { ..Context.after_cue(here), except_under }
+  object = citations.read_object(context, sentence, cue.end)
+  if object is not none or sentence.at(cue.end - 1) != "to" { return object }
+
+  citations.read_object(context, sentence, try after_aside(sentence, cue.end))
 }

@@ -3,7 +3,7 @@
 import ../rules/priority { Force, opposite }
 import ./carve_outs
 import ./citations { Citation }
-import ./contexts { Context, ExceptUnder }
+import ./contexts { Context }
 import ./cues { Cue }
 import ./exceptions
 import ./general_words
@@ -19,7 +19,7 @@ import ./predicates { auxiliaries }
 import ./protections
 import ./references { Doubt, Reading, Reference }
 import ./sentences { Sentence }
-import ./tiebreaks { Tiebreak, conflict_words }
+import ./tiebreaks { Tiebreak }
 import ./winners { Winner }
 
 // Words that state one of the `orders` are no reference.
@@ -61,48 +61,16 @@ type Reader {
 }
 
 fn Reader.new(here: Here, paragraph: Int, take sentence: Sentence) -> Reader {
-  tiebreak = tiebreaks.read(here, sentence)
-  winner = if sentence.find_any(0, sentence.tokens.size, cues.overriding) is none {
-    none
-  } else {
-    winners.read(here, sentence) else tiebreak?.as_winner(sentence)
-  }
+  found = tiebreaks.read(here, sentence)
+  winner = winners.withstanding(here, sentence, found?.winner)
 
-  var reader = Reader { here, paragraph, sentence, tiebreak, winner }
-  if not reader.is_withstood() {
-    reader.winner = none
-  } else if reader.tiebreak?.is_sideless == true {
-    reader.tiebreak = none
-  }
-
-  reader
-}
-
-// Whether a "notwithstanding" says what the winner prevails over.
-fn Reader.is_withstood(self) -> Bool {
-  if @winner is none { return false }
-
-  for at in 0..@sentence.tokens.size {
-    cue = cues.read(@sentence, at) else continue
-    has_object = @opens_list(cue)
-      or @sentence.at(cue.end) == ","
-      or (@object_of(cue) is some(it) and not it.is_outside)
-    if has_object and @winner_for(cue) is not none { return true }
-  }
-
-  false
+  // Once a "notwithstanding" says what's overridden, "in any conflict" doesn't mean everything.
+  tiebreak = if winner is not none and found?.is_sideless == true { none } else { found }
+  Reader { here, paragraph, sentence, tiebreak, winner }
 }
 
 fn Reader.winner_for(self, cue: Cue) -> Citation? {
-  winner = try @winner
-  if @sentence.after_any(cue.from, cues.overriding) is none or not winner.has(@sentence, cue.from) {
-    return none
-  }
-
-  // "Despite clause 4, this clause prevails" leaves nothing to guess.
-  is_plain = winner.cited.labels == [@here.label()]
-    and not @sentence.tokens.any(token => conflict_words.has(token.text))
-  Citation { ..winner.cited, guess: if is_plain { none } else { some(:said_to_prevail) } }
+  (try @winner).subject_of(@here, @sentence, cue)
 }
 
 // Words that have been read, up to the token `end`. They may turn out to refer to no clause, as
@@ -230,35 +198,18 @@ fn Reader.reference_at(self, at: Int) -> Found? {
 }
 
 fn Reader.tiebreak_at(self, at: Int) -> Found? {
-  it = try @tiebreak
-  if at != it.from { return none }
-  cue = Cue { from: it.verb, end: it.end, force: :overrides, doubt: :tiebreak }
-  @found(at, it.end, it.winner, cue, it.loser)
-}
-
-fn Reader.opens_list(self, cue: Cue) -> Bool {
-  item_lists.marked_start(@here, @sentence, cue.end) is not none
-}
-
-fn Reader.object_of(self, cue: Cue) -> Citation? {
-  if @sentence.at(cue.end - 1) == "unless" {
-    return cues.providing_otherwise(@here, @sentence, cue.end)
-  }
-
-  except_under: ExceptUnder = if cue.force == :yields { :may_except } else { :yields }
-  context = Context { ..Context.after_cue(@here), except_under }
-  object = citations.read_object(context, @sentence, cue.end)
-  if object is not none or @sentence.at(cue.end - 1) != "to" { return object }
-
-  citations.read_object(context, @sentence, try predicates.after_aside(@sentence, cue.end))
+  Tiebreak { winner, loser, .. } = try @tiebreak
+  if at != winner.from { return none }
+  cue = Cue { from: winner.verb, end: winner.end, force: :overrides, doubt: :tiebreak }
+  @found(at, winner.end, winner.cited, cue, loser)
 }
 
 // Reads "subject to clause 9", whose subject is the clause that it's in.
 fn Reader.cued(self, at: Int) -> Found? {
   cue = try predicates.cue_at(@here, @sentence, at)
-  if @opens_list(cue) { return none }
+  if item_lists.is_opened_by(@here, @sentence, cue) { return none }
 
-  object = @object_of(cue) else return @loosely_cued(at, cue)
+  object = predicates.object_of(@here, @sentence, cue) else return @loosely_cued(at, cue)
   if @winner_for(cue) is some(winner) and not object.is_outside {
     return @found(at, object.end, winner, cue, object)
   }
@@ -352,8 +303,8 @@ fn Reader.statement(self, at: Int) -> Found? {
   }
 
   cue = try predicates.cue_of(@here, @sentence, subject.end)
-  if @opens_list(cue) { return none }
-  object = try @object_of(cue)
+  if item_lists.is_opened_by(@here, @sentence, cue) { return none }
+  object = try predicates.object_of(@here, @sentence, cue)
   @found(at, object.end, guesses.as_subject(@sentence, at, subject), cue, object)
 }
 

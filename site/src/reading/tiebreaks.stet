@@ -9,24 +9,12 @@ import ./predicates
 import ./sentences { Sentence }
 import ./winners { Winner }
 
-// Its tokens run from `from` to `end`, and its verb begins at `verb`.
+// The winner's tokens are those of the whole tiebreak, and it may be only "the latter".
 pub data Tiebreak {
-  from: Int,
-  verb: Int,
-  end: Int,
-  winner: Citation,
+  winner: Winner,
   loser: Citation,
   // "In the event of conflict" names no side, and so means a conflict with anything.
   is_sideless: Bool = false,
-}
-
-// The winner may be only "the latter".
-pub fn Tiebreak.as_winner(self, sentence: Sentence) -> Winner? {
-  if @winner.is_everything or sentence.find_any(@verb, sentence.tokens.size, ["over"]) is not none {
-    return none
-  }
-
-  Winner { from: @from, verb: @verb, end: @end, cited: @winner }
 }
 
 pub const conflict_words: List<Text> = [
@@ -38,7 +26,8 @@ pub fn read(here: Here, sentence: Sentence) -> Tiebreak? {
   tiebreak = try around(Context.before_cue(here), sentence, conflict)
 
   // Only an order of precedence sets "this Agreement" against its schedules.
-  if tiebreak.winner.is_everything or is_settled(sentence, conflict, tiebreak.verb) {
+  winner = tiebreak.winner
+  if winner.cited.is_everything or is_settled(sentence, conflict, winner.verb) {
     around(Context(here), sentence, conflict)
   } else {
     tiebreak
@@ -69,7 +58,7 @@ fn after_conflict(context: Context, sentence: Sentence, conflict: Int) -> Tiebre
       if sentence.at(end) == "over" {
         // A winner that's named is the subject of a statement, which is read in the usual way.
         loser = try citations.read_object(Context.after_cue(context.here), sentence, end + 1)
-        return Tiebreak { from, verb, end: loser.end, winner: try pointed, loser }
+        return Tiebreak { winner: Winner { from, verb, end: loser.end, cited: try pointed }, loser }
       }
 
       is_sideless = from == conflict and names_no_side(sentence, conflict, at)
@@ -78,7 +67,7 @@ fn after_conflict(context: Context, sentence: Sentence, conflict: Int) -> Tiebre
         and sentence.at(conflict + 1) == "with"
         and not is_settled(sentence, conflict, verb)
       loser = try loser_of(context.here, sides, cited, is_implied)
-      return Tiebreak { from, verb, end, winner: cited, loser, is_sideless }
+      return Tiebreak { winner: Winner { from, verb, end, cited }, loser, is_sideless }
     }
 
     // Words with a force of their own would be lost inside the tiebreak.
@@ -124,7 +113,7 @@ fn before_conflict(context: Context, sentence: Sentence, conflict: Int) -> Tiebr
   end = max(won.end, sides.end)
   if has_cue(context.here, sentence, won.from, end) { return none }
   loser = try loser_of(context.here, sides, won.cited, false)
-  Tiebreak { from: won.from, verb: won.verb, end, winner: won.cited, loser, is_sideless }
+  Tiebreak { winner: Winner { ..won, end }, loser, is_sideless }
 }
 
 const conflict_fillers: List<Text> = conflict_words + ["or", "and", "ambiguity", "arises"]

@@ -2,6 +2,7 @@
 import ./citations { Citation }
 import ./contexts { Context }
 import ./cues { Cue }
+import ./item_lists
 import ./labels { Here }
 import ./limiting
 import ./predicates
@@ -77,8 +78,43 @@ fn has_object(sentence: Sentence, end: Int) -> Bool {
     and (limiting.determiners.has(sentence.at(end)) or not limiting.is_small_word(sentence.at(end)))
 }
 
+// The clause that a "notwithstanding" speaks for, as in "notwithstanding clause 4, clause 5
+// prevails". Failing any other, that may be the winner of the sentence's tiebreak.
+pub fn withstanding(here: Here, sentence: Sentence, of_tiebreak: Winner?) -> Winner? {
+  if sentence.find_any(0, sentence.tokens.size, cues.overriding) is none { return none }
+  winner = read(here, sentence) else try without_object(sentence, try of_tiebreak)
+
+  for at in 0..sentence.tokens.size {
+    cue = cues.read(sentence, at) else continue
+    says_what = item_lists.is_opened_by(here, sentence, cue)
+      or sentence.at(cue.end) == ","
+      or (predicates.object_of(here, sentence, cue) is some(it) and not it.is_outside)
+    if says_what and winner.subject_of(here, sentence, cue) is not none { return winner }
+  }
+
+  none
+}
+
+// A tiebreak's winner may be the whole contract, or have an "over" of its own.
+fn without_object(sentence: Sentence, winner: Winner) -> Winner? {
+  has_over = sentence.find_any(winner.verb, sentence.tokens.size, ["over"]) is not none
+  if winner.cited.is_everything or has_over { none } else { winner }
+}
+
+// The winner as the subject of these words of priority, if they're a "notwithstanding" of its own.
+pub fn Winner.subject_of(self, here: Here, sentence: Sentence, cue: Cue) -> Citation? {
+  if sentence.after_any(cue.from, cues.overriding) is none or not @has(sentence, cue.from) {
+    return none
+  }
+
+  // "Despite clause 4, this clause prevails" leaves nothing to guess.
+  is_plain = @cited.labels == [here.label()]
+    and not sentence.tokens.any(token => conflict_words.has(token.text))
+  Citation { ..@cited, guess: if is_plain { none } else { some(:said_to_prevail) } }
+}
+
 // Whether the "notwithstanding" at `cue` is in the winner's statement, and not in another.
-pub fn Winner.has(self, sentence: Sentence, cue: Int) -> Bool {
+fn Winner.has(self, sentence: Sentence, cue: Int) -> Bool {
   if cue >= @end {
     end = sentence.after_any(@end, ["and apply", "and applies", "and control", "and govern"])
       else @end
