@@ -55,6 +55,10 @@ pub const limiting: List<Text> = [
 
 pub data Cue { from: Int, end: Int, force: Force, doubt: Doubt? = none }
 
+pub fn Cue.words_in(self, sentence: Sentence) -> Text {
+  sentence.tokens[@from..@end].map(token => token.text).join(" ").replace(" ,", ",")
+}
+
 pub fn read(sentence: Sentence, at: Int) -> Cue? {
   if sentence.after_any(at, saving) is some(end) {
     return Cue { from: at, end, force: :mentions, doubt: :saving }

@@ -1,6 +1,5 @@
 // Finds the references in a contract, and takes a first view of what each means. It goes by set
 // phrases, and a reading that's a guess carries a doubt, which puts it on the review list.
-import ../rules/priority { Force, opposite }
 import ./carve_outs
 import ./citations { Citation }
 import ./contexts { Context }
@@ -15,10 +14,12 @@ import ./limiting
 import ./names
 import ./outline { Extent, Outline }
 import ./passages { Passage }
+import ./phrases { Phrase }
 import ./predicates { auxiliaries }
 import ./protections
-import ./references { Doubt, Reading, Reference }
+import ./references { Doubt, Reference }
 import ./sentences { Sentence }
+import ./statements
 import ./tiebreaks { Tiebreak }
 import ./winners { Winner }
 
@@ -73,9 +74,12 @@ fn Reader.winner_for(self, cue: Cue) -> Citation? {
   (try @winner).subject_of(@here, @sentence, cue)
 }
 
-// Words that have been read, up to the token `end`. They may turn out to refer to no clause, as
-// with "this Agreement supersedes all other terms".
+// Words that have been read, up to the token `end`, and the reference that they make, if any.
 data Found { reference: Reference?, end: Int }
+
+fn Reader.found(self, phrase: Phrase) -> Found {
+  Found { reference: phrase.reference(@here, @paragraph, @sentence), end: phrase.end }
+}
 
 fn Reader.references(self, lists: [ItemList]) -> List<Reference> {
   var found = List<Reference>(), at = 0
@@ -133,8 +137,8 @@ fn Reader.list_after(self, at: Int, cue: Cue) -> ItemList? {
   subject = @subject_before(cue) else @winner_for(cue)
   opening = Opening {
     extent: @sentence.extent(0, start),
-    subject: subject else @own(at),
-    cue: @words_of(cue),
+    subject: subject else phrases.own(@here, @paragraph, @sentence, at),
+    cue: cue.words_in(@sentence),
     force: cue.force,
     doubt: if subject is none {
       guesses.doubt_without_subject(@here, @sentence, at, cue, false)
@@ -175,7 +179,7 @@ fn Reader.item_at(self, lists: [ItemList], at: Int) -> Found? {
     Cue { from: at, end: at, force: :mentions, doubt: :later_in_item }
   }
 
-  read = @found(start, object.end, opening.subject, cue, object)
+  read = @found(Phrase { from: start, end: object.end, subject: opening.subject, cue, object })
   reference =
     read.reference.map(it => Reference { ..it, cue: opening.cue, opening: opening.extent })
   Found { ..read, reference }
@@ -194,40 +198,41 @@ fn Reader.reference_in(self, lists: [ItemList], at: Int) -> Found? {
 }
 
 fn Reader.reference_at(self, at: Int) -> Found? {
-  @nothing_in(at) else @neither(at) else @statement(at) else @cued(at) else @mention(at)
+  phrase = @nothing_in(at) else statements.read(@here, @sentence, at, @winner) else @cued(at)
+  if phrase is some(it) { @found(it) } else { @mention(at) }
 }
 
 fn Reader.tiebreak_at(self, at: Int) -> Found? {
   Tiebreak { winner, loser, .. } = try @tiebreak
   if at != winner.from { return none }
   cue = Cue { from: winner.verb, end: winner.end, force: :overrides, doubt: :tiebreak }
-  @found(at, winner.end, winner.cited, cue, loser)
+  @found(Phrase { from: at, end: winner.end, subject: winner.cited, cue, object: loser })
 }
 
 // Reads "subject to clause 9", whose subject is the clause that it's in.
-fn Reader.cued(self, at: Int) -> Found? {
+fn Reader.cued(self, at: Int) -> Phrase? {
   cue = try predicates.cue_at(@here, @sentence, at)
   if item_lists.is_opened_by(@here, @sentence, cue) { return none }
 
   object = predicates.object_of(@here, @sentence, cue) else return @loosely_cued(at, cue)
   if @winner_for(cue) is some(winner) and not object.is_outside {
-    return @found(at, object.end, winner, cue, object)
+    return Phrase { from: at, end: object.end, subject: winner, cue, object }
   }
 
   doubt = guesses.doubt_without_subject(@here, @sentence, at, cue, object.is_outside)
-  @found(at, object.end, @own(at), Cue { ..cue, doubt }, object)
+  Phrase { from: at, end: object.end, cue: Cue { ..cue, doubt }, object }
 }
 
 const most_loose_words = 10
 
 // In "subject to approval under clause 9", it's the approval that comes first, and not the clause.
-fn Reader.loosely_cued(self, from: Int, cue: Cue) -> Found? {
+fn Reader.loosely_cued(self, from: Int, cue: Cue) -> Phrase? {
   for at in cue.end..cue.end + most_loose_words {
     if @sentence.at(at) is "," | ";" | ":" or cues.read(@sentence, at) is not none { return none }
     object = citations.read(Context(@here), @sentence, at) else continue
     if not object.is_numbered { return none }
     doubted = Cue { ..cue, force: :mentions, doubt: cue.doubt else :loose_cue }
-    return @found(from, object.end, @own(from), doubted, object)
+    return Phrase { from, end: object.end, cue: doubted, object }
   }
 
   none
@@ -254,7 +259,7 @@ fn Reader.mention(self, at: Int) -> Found? {
   // "Its duties under clause 4 are subject to this clause" has no other reference to carry a doubt.
   next = @sentence.skip(object.end, auxiliaries)
   is_unread = @cued(next) is some(it)
-    and it.reference is none
+    and @found(it).reference is none
     and guesses.follows_other_clause(@here, @sentence, next)
   doubt = if is_unread {
     some(Doubt.nearby_clause)
@@ -265,7 +270,8 @@ fn Reader.mention(self, at: Int) -> Found? {
   }
 
   cue = Cue { from: at, end: excepting else at, force: :mentions, doubt }
-  @found(at, object.end, @own(at), cue, Citation { ..object, is_everything: false })
+  named = Citation { ..object, is_everything: false }
+  @found(Phrase { from: at, end: object.end, cue, object: named })
 }
 
 // In "clause 4 of the Lease shall not apply", the name keeps the number from being read as a
@@ -281,58 +287,8 @@ fn Reader.has_priority_after_name(self, at: Int) -> Bool {
       and @sentence.find_any(0, at, ["neither"]) is not none)
 }
 
-// Reads a sentence that names its subject, such as "clause 4 prevails over clause 5".
-fn Reader.statement(self, at: Int) -> Found? {
-  subject = try predicates.subject_at(@here, @sentence, at)
-  verb = @sentence.skip(subject.end, auxiliaries)
-  if @sentence.after(verb, "not apply") is some(end) {
-    return @disapplied(at, subject, Cue { from: subject.end, end, force: :overrides }, end)
-  }
-
-  if not subject.is_everything
-      and protections.after_denied_verb(@here, @sentence, verb) is some(all) {
-    cue = Cue { from: verb, end: verb + 2, force: :yields, doubt: :negated }
-    return @found(at, all.end, subject, cue, all)
-  }
-
-  // "Clause 5 notwithstanding, …" is the usual phrase back to front.
-  last = @sentence.after(subject.end, "to the contrary") else subject.end
-  if @sentence.after(last, "notwithstanding ,") is not none {
-    cue = Cue { from: last, end: last + 1, force: :overrides }
-    return @found(at, cue.end, @winner_for(cue) else @own(at), cue, subject)
-  }
-
-  cue = try predicates.cue_of(@here, @sentence, subject.end)
-  if item_lists.is_opened_by(@here, @sentence, cue) { return none }
-  object = try predicates.object_of(@here, @sentence, cue)
-  @found(at, object.end, guesses.as_subject(@sentence, at, subject), cue, object)
-}
-
-// Reads "clause 9.1 does not apply", which is overridden by this clause, or by the one that it
-// doesn't apply to.
-fn Reader.disapplied(self, at: Int, subject: Citation, cue: Cue, end: Int) -> Found? {
-  if @sentence.at(end) == "to"
-      and citations.read_object(Context.after_cue(@here), @sentence, end + 1) is some(other) {
-    if other.is_numbered or other.is_own { return @found(at, other.end, other, cue, subject) }
-  }
-
-  if subject.is_everything { return none }
-  @found(at, end, @own(at), cue, subject)
-}
-
-// Reads "neither clause 4 nor clause 5 shall apply" in the same way.
-fn Reader.neither(self, at: Int) -> Found? {
-  if @sentence.at(at) != "neither" or not predicates.begins_statement(@sentence, at) { return none }
-
-  subject = try citations.read_object(Context.before_cue(@here), @sentence, at + 1, role: :subject)
-  modal = @sentence.skip(subject.end, ["shall", "will"])
-  verb = predicates.after_aside(@sentence, modal) else modal
-  end = try @sentence.after_any(verb, ["apply", "applies"])
-  @disapplied(at, subject, Cue { from: at, end: at + 1, force: :overrides }, end)
-}
-
 // Reads "nothing in this Agreement limits…", which overrides what it names.
-fn Reader.nothing_in(self, at: Int) -> Found? {
+fn Reader.nothing_in(self, at: Int) -> Phrase? {
   start = try @sentence.after_any(at, limiting.negators)
   limited = try citations.read_object(Context.after_cue(@here), @sentence, start, role: :subject)
   cue = Cue { from: at, end: @sentence.after(start, "in") else start, force: :overrides }
@@ -359,9 +315,15 @@ fn Reader.nothing_in(self, at: Int) -> Found? {
   match protections.read(Context.after_cue(@here), @sentence, after, limited) {
     (some(saved), doubt) => {
       saved_end = if saved.end > after { saved.end } else { end }
-      @found(at, early_end else saved_end, saved, Cue { ..cue, doubt }, limited)
+      Phrase {
+        from: at,
+        end: early_end else saved_end,
+        subject: saved,
+        cue: Cue { ..cue, doubt },
+        object: limited,
+      }
     }
-    (none, doubt) => @found(at, end, @own(at), Cue { ..cue, doubt }, object)
+    (none, doubt) => Phrase { from: at, end, cue: Cue { ..cue, doubt }, object }
   }
 }
 
@@ -372,85 +334,4 @@ fn Reader.has_reference(self, from: Int, to: Int) -> Bool {
   }
 
   false
-}
-
-// The clause that has the words, as the subject of those that begin at `at`.
-fn Reader.own(self, at: Int) -> Citation {
-  guess = if guesses.follows_list(@here, @sentence, @paragraph, at) {
-    some(Doubt.after_list)
-  } else {
-    none
-  }
-
-  Citation { end: 0, labels: [@here.label()], is_own: true, guess }
-}
-
-fn Reader.found(self, from: Int, end: Int, subject: Citation, cue: Cue, object: Citation) -> Found {
-  // Another document's clause can't be a subject, but a guess that it's one still has to be listed.
-  if subject.is_outside and subject.guess is not none {
-    return @found(from, end, @own(from), cue, subject)
-  }
-
-  reading = reading_of(@here, subject, cue.force, object) else return Found { reference: none, end }
-  reference = Reference {
-    clause: @here.clause,
-    sentence: @sentence.whole(),
-    phrase: @sentence.extent(from, end),
-    cue: @words_of(cue),
-    reading,
-    doubt: guesses.doubt_of(subject, cue, object),
-  }
-
-  Found { reference, end }
-}
-
-fn Reader.words_of(self, cue: Cue) -> Text {
-  @sentence.tokens[cue.from..cue.end].map(token => token.text).join(" ").replace(" ,", ",")
-}
-
-// "Clause 4 is subject to this clause" is turned around, so that the clause with the words is the
-// subject wherever it can be. The whole contract is never the subject.
-fn reading_of(here: Here, subject: Citation, force: Force, object: Citation) -> Reading? {
-  if subject.is_outside or (subject.is_everything and object.labels.is_empty()) { return none }
-
-  // "Except as set out in this clause" ranks nothing. But "clause 5 is subject to this clause" was
-  // meant to, so if that turns out to be clause 5 it's kept, for the review list to show.
-  is_same = object.is_own and subject.labels == object.labels and not subject.is_everything
-  if is_same and subject.is_own {
-    // The rest of a top-level clause can't be ranked against it, though it's a reading to check.
-    if object.guess != :rest_of_clause { return none }
-    return Reading { subjects: subject.labels, force: :mentions, targets: object.labels }
-  }
-
-  is_turned = subject.is_everything or (object.is_own and not subject.is_own)
-  own = if is_turned { object } else { subject }
-  other = if is_turned { subject } else { object }
-  subjects = own.labels.filter(label => {
-    is_opposite =
-      other.labels.any(it => it == label or (own.is_others and here.outline.is_in(it, label)))
-    not (own.is_group and is_opposite)
-      and not own.exceptions.any(outer => here.outline.is_in(label, outer))
-  })
-
-  // A reading's exceptions apply to both sides, so the subject's mustn't be taken from the targets.
-  own_exceptions = own.exceptions.filter(label => not other.labels.has(label))
-
-  // General wording names its examples, and a mention mentions them. No other link ranks them.
-  examples = if other.is_everything or force == :mentions {
-    other.examples.filter(label => not subjects.any(outer => here.outline.is_in(label, outer)))
-  } else {
-    []
-  }
-
-  targets = citations.merged(other.labels, examples).filter(label => {
-    not other.is_others or not subjects.any(inner => here.outline.is_in(inner, label))
-  })
-
-  Reading {
-    subjects,
-    force: if other.is_outside { :mentions } else if is_turned { opposite(force) } else { force },
-    targets,
-    is_blanket: other.is_everything,
-    exceptions: citations.merged(other.exceptions, own_exceptions),
-  }
 }

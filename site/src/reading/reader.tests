@@ -158,34 +158,34 @@ test "a sentence that settles a conflict ranks its two sides" {
     == ["2.2 mentions 1", "2.2 mentions 1"]
 }
 
-table Phrase | text: Str {
-  subject_to | "subject to"
-  despite    | "notwithstanding"
-  nothing    | "nothing in"
-  limits     | "limits"
-  prevails   | "prevails"
-  over       | "over"
-  conflict   | "conflict with"
-  not_apply  | "does not apply"
-  clause     | "clause"
-  this       | "this"
-  agreement  | "Agreement"
-  three      | "3"
-  deep       | "3.1(a)"
-  item       | "(b)"
-  schedule   | "Schedule"
-  of         | "of"
-  to         | "to"
-  also       | "and"
-  other_than | "(other than"
-  anything   | "any other provision"
-  foregoing  | "the foregoing"
-  comma      | ","
-  stop       | ". The"
+table Snippet | text: Str {
+  subject_to  | "subject to"
+  despite     | "notwithstanding"
+  nothing     | "nothing in"
+  limits      | "limits"
+  prevails    | "prevails"
+  over        | "over"
+  conflict    | "conflict with"
+  not_apply   | "does not apply"
+  clause      | "clause"
+  this        | "this"
+  agreement   | "Agreement"
+  three       | "3"
+  deep        | "3.1(a)"
+  item        | "(b)"
+  schedule    | "Schedule"
+  of          | "of"
+  to          | "to"
+  also        | "and"
+  other_than  | "(other than"
+  anything    | "any other provision"
+  foregoing   | "the foregoing"
+  comma       | ","
+  stop        | ". The"
 }
 
-test "references never overlap, and each lies in its sentence" (phrases: List<Phrase>) {
-  outline = parser.parse("2. Two.\n3. Three\n3.1 So " + phrases.map(it => it.text).join(" "))
+test "references never overlap, and each lies in its sentence" (snippets: List<Snippet>) {
+  outline = parser.parse("2. Two.\n3. Three\n3.1 So " + snippets.map(it => it.text).join(" "))
   var reached = 0
   for reference in read(outline) {
     (phrase, sentence) = (reference.phrase, reference.sentence)
