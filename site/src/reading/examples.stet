@@ -4,7 +4,7 @@ import ./citations { Citation, merged }
 import ./contexts { Context }
 import ./cues
 import ./exceptions { Exception, closing, read_bracket }
-import ./limiting
+import ./nothing_in
 import ./number_lists
 import ./sentences { Sentence }
 
@@ -28,7 +28,7 @@ pub fn opens(sentence: Sentence, at: Int) -> Bool {
 }
 
 // Like words of priority, these may say more of a clause than that it's an example.
-const statements: List<Text> = limiting.negators + [";", "not apply", "excepted )", "excluded )"]
+const statements: List<Text> = nothing_in.negators + [";", "not apply", "excepted )", "excluded )"]
 
 // Returns where such brackets close, unless they say more, which would be lost inside them.
 fn close_of(sentence: Sentence, at: Int) -> Int? {

@@ -7,8 +7,6 @@ import ./labels { Here }
 import ./predicates
 import ./sentences { Sentence }
 
-pub const negators: List<Text> = ["nothing", "no provision", "no other provision"]
-
 const modals: List<Text> = [
   "shall", "will", "may", "must", "can", "should", "would", "could", "does", "do", "is", "are",
   "be",

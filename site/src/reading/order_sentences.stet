@@ -3,14 +3,13 @@ import ./cues { Cue }
 import ./exceptions { excepting }
 import ./groups
 import ./labels { Here }
-import ./limiting
 import ./list_ends { Role }
 import ./names
+import ./nothing_in
 import ./numbers
 import ./order_conflicts
 import ./passages { Item, OrderReading, Passage }
 import ./predicates
-import ./protections
 import ./sentences { Sentence }
 import ./tier_names { Named, TierReading }
 
@@ -31,7 +30,7 @@ pub fn read(here: Here, sentence: Sentence) -> List<Passage> {
 
   var found = List<Stated>(), at = 0, unread = 0
   while at < sentence.tokens.size {
-    pair = stated_at(here, sentence, at) else nothing_in(here, sentence, at)
+    pair = stated_at(here, sentence, at) else nothing_in.read_order(here, sentence, at)
     if pair is some(it) and is_order(it) {
       found.append(conflicts_in(here, sentence, unread, at))
       found.push(stated_by(here, sentence, it))
@@ -129,25 +128,6 @@ fn stated_at(here: Here, sentence: Sentence, at: Int) -> Pair? {
     :yields => Pair { upper: object, lower: subject, cue }
     :mentions => none
   }
-}
-
-// Reads "nothing in the Schedules overrides the clauses".
-fn nothing_in(here: Here, sentence: Sentence, at: Int) -> Pair? {
-  lower = try side_at(here, sentence, try sentence.after_any(at, limiting.negators), :subject)
-  verb = try limiting.verb_after(sentence, lower.named.end)
-  end = sentence.skip(verb, cues.limiting + ["or", "from"])
-  start = protections.after_verbs(sentence, verb)
-  cue = Cue { from: verb, end, force: :overrides }
-  if side_at(here, sentence, start, :object) is some(upper) { return Pair { upper, lower, cue } }
-
-  for under in start..sentence.tokens.size {
-    from = protections.after_holding(sentence, start, under) else continue
-    upper = side_at(here, sentence, from, :object) else continue
-    if not protections.is_last(protections.protected(here, sentence, upper.named.end), 0) { break }
-    return Pair { upper, lower, cue: Cue { ..cue, doubt: :held_under } }
-  }
-
-  none
 }
 
 fn is_order(pair: Pair) -> Bool {

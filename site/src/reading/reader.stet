@@ -10,13 +10,12 @@ import ./groups
 import ./guesses
 import ./item_lists { ItemList, Opening }
 import ./labels { Here }
-import ./limiting
 import ./names
+import ./nothing_in
 import ./outline { Extent, Outline }
 import ./passages { Passage }
 import ./phrases { Phrase }
 import ./predicates { auxiliaries }
-import ./protections
 import ./references { Doubt, Reference }
 import ./sentences { Sentence }
 import ./statements
@@ -198,8 +197,14 @@ fn Reader.reference_in(self, lists: [ItemList], at: Int) -> Found? {
 }
 
 fn Reader.reference_at(self, at: Int) -> Found? {
-  phrase = @nothing_in(at) else statements.read(@here, @sentence, at, @winner) else @cued(at)
+  phrase = nothing_in.read_link(@here, @sentence, at, from => @begins_reference(from))
+    else statements.read(@here, @sentence, at, @winner)
+    else @cued(at)
   if phrase is some(it) { @found(it) } else { @mention(at) }
+}
+
+fn Reader.begins_reference(self, at: Int) -> Bool {
+  @cued(at) is not none or @mention(at) is not none
 }
 
 fn Reader.tiebreak_at(self, at: Int) -> Found? {
@@ -285,53 +290,4 @@ fn Reader.has_priority_after_name(self, at: Int) -> Bool {
     or cues.after_provides_otherwise(@sentence, end) is not none
     or (@sentence.at(verb - 1) is "apply" | "applies"
       and @sentence.find_any(0, at, ["neither"]) is not none)
-}
-
-// Reads "nothing in this Agreement limits…", which overrides what it names.
-fn Reader.nothing_in(self, at: Int) -> Phrase? {
-  start = try @sentence.after_any(at, limiting.negators)
-  limited = try citations.read_object(Context.after_cue(@here), @sentence, start, role: :subject)
-  cue = Cue { from: at, end: @sentence.after(start, "in") else start, force: :overrides }
-
-  // Here "this clause" can't mean just these words, so it means the whole of the clause they're in.
-  whole = @here.outermost_numbered()
-  is_this_clause = limited.is_own
-    and not limited.is_numbered
-    and limited.labels.all(label => @here.outline.is_in(label, whole))
-  object = if is_this_clause { Citation { ..limited, labels: [whole] } } else { copy limited }
-
-  verb = limiting.verb_after(@sentence, limited.end)
-  if verb is none and not limiting.has_verb_in_item(@here, @sentence, limited.end) { return none }
-
-  // References can't overlap, so this one stops short of any that's on the way to its verb.
-  early_end = if verb is some(it) and not @has_reference(limited.end, it) {
-    none
-  } else {
-    some(limited.end)
-  }
-
-  end = early_end else @sentence.skip(verb else limited.end, cues.limiting + ["or", "from"])
-  after = verb.map(it => protections.after_verbs(@sentence, it)) else limited.end
-  match protections.read(Context.after_cue(@here), @sentence, after, limited) {
-    (some(saved), doubt) => {
-      saved_end = if saved.end > after { saved.end } else { end }
-      Phrase {
-        from: at,
-        end: early_end else saved_end,
-        subject: saved,
-        cue: Cue { ..cue, doubt },
-        object: limited,
-      }
-    }
-    (none, doubt) => Phrase { from: at, end, cue: Cue { ..cue, doubt }, object }
-  }
-}
-
-// Whether a reference could begin at one of these tokens.
-fn Reader.has_reference(self, from: Int, to: Int) -> Bool {
-  for at in from..to {
-    if @cued(at) is not none or @mention(at) is not none { return true }
-  }
-
-  false
 }
