@@ -1,15 +1,17 @@
 // Finds the references in a contract, and takes a first view of what each means. It goes by set
 // phrases, and a reading that's a guess carries a doubt, which puts it on the review list.
+//
+// At each token it tries a tiebreak, a list's item, "nothing in…", a statement with a subject,
+// words of priority with none, and last a mention. The first that fits takes those words.
 import ./carve_outs
 import ./citations { Citation }
 import ./contexts { Context }
 import ./cues { Cue }
 import ./exceptions
-import ./general_words
-import ./groups
 import ./guesses
 import ./item_lists { ItemList, Opening }
 import ./labels { Here }
+import ./list_links
 import ./names
 import ./nothing_in
 import ./outline { Extent, Outline }
@@ -38,7 +40,7 @@ pub fn read_within(outline: Outline, orders: [Passage], part: Extent) -> List<Re
     var carried = copy left_open.get(item_lists.owner_of(outline, index) else -1)
     for sentence in sentences.split(outline.text, paragraph.extent) {
       reader = Reader(here, index, sentence.plain())
-      lists = reader.lists(carried.take())
+      lists = list_links.find(here, index, reader.sentence, reader.winner, carried.take())
       found.append(reader.references(lists))
       _ = left_open.swap_remove(paragraph.clause)
       if lists.first_where(it => item_lists.is_left_open(reader.sentence, it.items)) is some(list) {
@@ -67,10 +69,6 @@ fn Reader.new(here: Here, paragraph: Int, take sentence: Sentence) -> Reader {
   // Once a "notwithstanding" says what's overridden, "in any conflict" doesn't mean everything.
   tiebreak = if winner is not none and found?.is_sideless == true { none } else { found }
   Reader { here, paragraph, sentence, tiebreak, winner }
-}
-
-fn Reader.winner_for(self, cue: Cue) -> Citation? {
-  (try @winner).subject_of(@here, @sentence, cue)
 }
 
 // Words that have been read, up to the token `end`, and the reference that they make, if any.
@@ -102,83 +100,10 @@ fn Reader.references(self, lists: [ItemList]) -> List<Reference> {
   found
 }
 
-// Finds the sentence's lists. It may carry on one that an earlier paragraph opened.
-fn Reader.lists(self, carried: Opening?) -> List<ItemList> {
-  var lists = List<ItemList>(), at = 0
-  if carried is some(opening) {
-    letter = item_lists.places_of(@here.outline.clauses[@here.clause].number)
-    lists.push(ItemList {
-      opening,
-      items: item_lists.divide(@here, @sentence, 0, true, known: letter),
-    })
-  }
-
-  has_signs = @sentence.tokens.any(token => token.kind == :item or token.text is ":" | ";" | ")")
-  if not has_signs and @sentence.at(@sentence.tokens.size - 1) == "." { return lists }
-
-  while at < @sentence.tokens.size {
-    cue = predicates.cue_at(@here, @sentence, at)
-    if cue is some(it) and @list_after(at, it) is some(list) { lists.push(list) }
-    at = cue?.end else (at + 1)
-  }
-
-  lists
-}
-
-fn Reader.list_after(self, at: Int, cue: Cue) -> ItemList? {
-  marked = item_lists.marked_start(@here, @sentence, cue.end)
-  start = marked else cue.end
-  items = item_lists.divide(@here, @sentence, start, marked is not none)
-  if marked is none and (items.size < 2 or item_lists.is_in_outer_list(@sentence, at)) {
-    return none
-  }
-
-  subject = @subject_before(cue) else @winner_for(cue)
-  opening = Opening {
-    extent: @sentence.extent(0, start),
-    subject: subject else phrases.own(@here, @paragraph, @sentence, at),
-    cue: cue.words_in(@sentence),
-    force: cue.force,
-    doubt: if subject is none {
-      guesses.doubt_without_subject(@here, @sentence, at, cue, false)
-    } else {
-      cue.doubt
-    },
-    clause_word: item_lists.clause_word(@sentence, cue.end, items.first()?.to else start),
-  }
-
-  ItemList { opening, items: if marked is none { items[1..] } else { items } }
-}
-
-fn Reader.subject_before(self, cue: Cue) -> Citation? {
-  for at in 0..cue.from {
-    subject = predicates.subject_at(@here, @sentence, at) else continue
-    if predicates.cue_of(@here, @sentence, subject.end)?.end == cue.end {
-      return guesses.as_subject(@sentence, at, subject)
-    }
-  }
-
-  none
-}
-
 fn Reader.item_at(self, lists: [ItemList], at: Int) -> Found? {
   list = try lists.first_where(it => it.items.any(item => item.from == at))
   (opening, item) = (list.opening, try list.items.first_where(it => it.from == at))
-  object = try item_lists.cited(Context.after_cue(@here), @sentence, item, opening.clause_word)
-  if not object.is_numbered and not object.is_everything { return none }
-
-  // Only a number at the very start has the list's force, but no claim over everything is lost.
-  is_first =
-    object.is_everything or groups.read_schedules(Context(@here), @sentence, at) is not none
-  start = if is_first { at } else { general_words.after_lead_in(Context(@here), @sentence, at) }
-  has_force = if object.is_everything { opening.force == :overrides } else { start == at }
-  cue = if has_force {
-    Cue { from: at, end: at, force: opening.force, doubt: opening.doubt }
-  } else {
-    Cue { from: at, end: at, force: :mentions, doubt: :later_in_item }
-  }
-
-  read = @found(Phrase { from: start, end: object.end, subject: opening.subject, cue, object })
+  read = @found(try list_links.read_item(@here, @sentence, opening, item))
   reference =
     read.reference.map(it => Reference { ..it, cue: opening.cue, opening: opening.extent })
   Found { ..read, reference }
@@ -220,7 +145,7 @@ fn Reader.cued(self, at: Int) -> Phrase? {
   if item_lists.is_opened_by(@here, @sentence, cue) { return none }
 
   object = predicates.object_of(@here, @sentence, cue) else return @loosely_cued(at, cue)
-  if @winner_for(cue) is some(winner) and not object.is_outside {
+  if @winner?.subject_of(@here, @sentence, cue) is some(winner) and not object.is_outside {
     return Phrase { from: at, end: object.end, subject: winner, cue, object }
   }
 
