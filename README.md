@@ -174,6 +174,7 @@ These are known to be missed or misread with no doubt shown, and have to be corr
 - A new statement after a list, with a verb that the page doesn't know, as in "subject to clause 2 and clause 1.1 governs refunds". Its clause is taken into the list, with or without an example before it.
 - "Subject to clause 2 (except under clause 1.1) and clause 3.2" doesn't yield to 1.1.
 - "Notwithstanding any other provision and clause 1.1" overrides only 1.1.
+- What a sentence is "subject to" isn't excepted from the priority that it hands to another clause, if that priority is a reading to check for some other reason.
 - A subject that ends with an example, as in "clause 2 (including clause 2.1) shall not apply". It's only mentioned.
 - An exception that follows "including" and names no clause, as in "the Schedules (including Schedule 2 but excluding the price list)".
 - "Neither clause 1 nor clause 2" with any verb but "apply", and a "latter" or a "former" whose clauses are named in an earlier sentence.

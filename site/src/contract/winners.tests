@@ -108,6 +108,15 @@ test "what the sentence is subject to is excepted, and a winner that's missing i
   check(["3.1 {words.replace("2.1", "2.9")}"], [], to_settle: 1, to_check: 1)
 }
 
+// This is one of README.md's limits.
+test "but that isn't excepted from a priority that's in doubt for another reason" {
+  words = "Subject to clause 2.3, clause 2.1 shall prevail notwithstanding any other provision"
+  expect priorities("{words}.")
+    == "3.1 yields to 2.3; 2.1 overrides every other clause (except 2.3)?"
+  expect priorities("{words} (other than in respect of clause 1.1).")
+    == "3.1 yields to 2.3; 2.1 overrides every other clause (except 1.1)?"
+}
+
 test "other words leave \"notwithstanding\" to the clause that has it" {
   rest = each(
     "this clause shall prevail",

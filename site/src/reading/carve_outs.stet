@@ -50,10 +50,9 @@ fn carve(outline: Outline, edit reference: Reference, other: Reference) {
 
   is_in_item = reference.earlier_opening() is not none and other.sentence == reference.sentence
 
-  // Where the sentence gives its priority to another clause, its own "subject to" still limits
-  // that.
-  is_given = reference.doubt is some(:held_under | :said_to_prevail | :tiebreak)
-    and other.reading.subjects == [outline.clauses[reference.clause].label]
+  // Where the sentence hands its priority to another clause, its own "subject to" still limits it.
+  is_given =
+    reference.is_handed_over and other.reading.subjects == [outline.clauses[reference.clause].label]
   is_opposed = other.reading.force == opposite(reference.reading.force)
     and (other.reading.subjects == reference.reading.subjects or is_in_item or is_given)
   if not is_opposed and not exceptions.excepting.has(other.cue) { return }

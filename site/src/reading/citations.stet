@@ -12,7 +12,7 @@ import ./number_lists {
   after_caption, after_clause_word, after_joint, is_amount, is_range, read_numbers,
 }
 import ./numbers
-import ./references { Doubt }
+import ./references { Doubt, Handover }
 import ./sentences { Sentence }
 import ./tails
 
@@ -43,6 +43,8 @@ pub data Citation {
   has_loose_exception: Bool = false,
   // Why it may not mean the clauses that it's taken to.
   guess: Doubt? = none,
+  // How it came to be a subject, if the sentence hands it the priority.
+  handover: Handover? = none,
   // The places where the list could have ended.
   joints: List<Joint> = [],
 }

@@ -33,13 +33,16 @@ fn Phrase.between(
   object: Citation,
 ) -> Reference? {
   reading = try reading_of(here, subject, @cue.force, object)
+  doubt = guesses.doubt_of(subject, @cue, object)
   Reference {
     clause: here.clause,
     sentence: sentence.whole(),
     phrase: sentence.extent(@from, @end),
     cue: @cue.words_in(sentence),
     reading,
-    doubt: guesses.doubt_of(subject, @cue, object),
+    doubt,
+    // One whose reading is in doubt for some other reason isn't counted. That's a known limit.
+    is_handed_over: subject.handover is some(it) and doubt == it.doubt,
   }
 }
 

@@ -43,7 +43,8 @@ pub fn read(
       and (not held.labels.is_empty() or held.is_everything)
       and not (held.is_everything and limited.is_everything) {
     last = sentence.tokens.find_where(it => it.extent == words.tokens[held.end - 1].extent)
-    return (Citation { ..held, end: last.map(it => it + 1) else start }, :held_under)
+    end = last.map(it => it + 1) else start
+    return (Citation { ..held, end, handover: :held_under }, :held_under)
   }
 
   doubt = if cites_clause(context, words) {

@@ -133,10 +133,7 @@ fn Reader.begins_reference(self, at: Int) -> Bool {
 }
 
 fn Reader.tiebreak_at(self, at: Int) -> Found? {
-  Tiebreak { winner, loser, .. } = try @tiebreak
-  if at != winner.from { return none }
-  cue = Cue { from: winner.verb, end: winner.end, force: :overrides, doubt: :tiebreak }
-  @found(Phrase { from: at, end: winner.end, subject: winner.cited, cue, object: loser })
+  if @tiebreak is some(it) and at == it.winner.from { @found(it.phrase()) } else { none }
 }
 
 // Reads "subject to clause 9", whose subject is the clause that it's in.

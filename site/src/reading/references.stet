@@ -68,6 +68,13 @@ pub table Doubt    | explanation: Str {
   qualified        | "The sentence makes an exception to its order, and nothing has been left out for it."
 }
 
+// The ways that a sentence hands its priority to a clause that it names, and the doubt of each.
+pub table Handover | doubt: Doubt {
+  tiebreak         | :tiebreak
+  said_to_prevail  | :said_to_prevail
+  held_under       | :held_under
+}
+
 pub data Reference {
   // The clause that the words are in.
   clause: Int,
@@ -79,6 +86,8 @@ pub data Reference {
   doubt: Doubt? = none,
   // For a list's item, the words that open the list, from the start of their sentence.
   opening: Extent? = none,
+  // Its sentence hands the priority to its subject, as "clause 4 shall prevail" does.
+  is_handed_over: Bool = false,
 }
 
 // The words that open its list, if they have to be quoted as well as its own sentence.

@@ -2,9 +2,10 @@
 // clause that loses is named well before the verb.
 import ./citations { Citation }
 import ./contexts { Context }
-import ./cues
+import ./cues { Cue }
 import ./labels { Here }
 import ./numbers
+import ./phrases { Phrase }
 import ./predicates
 import ./sentences { Sentence }
 import ./winners { Winner }
@@ -15,6 +16,12 @@ pub data Tiebreak {
   loser: Citation,
   // "In the event of conflict" names no side, and so means a conflict with anything.
   is_sideless: Bool = false,
+}
+
+pub fn Tiebreak.phrase(self) -> Phrase {
+  subject = Citation { ..@winner.cited, handover: :tiebreak }
+  cue = Cue { from: @winner.verb, end: @winner.end, force: :overrides, doubt: :tiebreak }
+  Phrase { from: @winner.from, end: @winner.end, subject, cue, object: @loser }
 }
 
 pub const conflict_words: List<Text> = [

@@ -6,6 +6,7 @@ import ./item_lists
 import ./labels { Here }
 import ./limiting
 import ./predicates
+import ./references { Doubt }
 import ./sentences { Sentence }
 import ./tiebreaks { conflict_words }
 
@@ -110,7 +111,8 @@ pub fn Winner.subject_of(self, here: Here, sentence: Sentence, cue: Cue) -> Cita
   // "Despite clause 4, this clause prevails" leaves nothing to guess.
   is_plain = @cited.labels == [here.label()]
     and not sentence.tokens.any(token => conflict_words.has(token.text))
-  Citation { ..@cited, guess: if is_plain { none } else { some(:said_to_prevail) } }
+  guess = if is_plain { none } else { some(Doubt.said_to_prevail) }
+  Citation { ..@cited, guess, handover: :said_to_prevail }
 }
 
 // Whether the "notwithstanding" at `cue` is in the winner's statement, and not in another.
