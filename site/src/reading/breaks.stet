@@ -167,9 +167,9 @@ table Ending      | is_open: Bool | leads_to_citation: Bool {
   notwithstanding | false         | true
 }
 
-const prepositions: List<Text> = ["of", "to", "with", "under"]
+const citing_prepositions: List<Text> = ["of", "to", "with", "under"]
 
-const joining_words: List<Text> = prepositions + [
+const joining_words: List<Text> = citing_prepositions + [
   "the", "an", "any", "its", "this", "that", "and", "or", "nor", "as", "by", "for", "from",
   "between", "than", "if", "including", "excluding",
 ]
@@ -187,7 +187,7 @@ fn ending_of(line: Str) -> Ending {
     "notwithstanding" => :notwithstanding
     // A list's "; and" ends its item.
     "and" | "or" if line.trim_suffix(last).trim_end().bytes.last() is some(';' | ',') => :plain
-    _ if last == "a" or joining_words.has(word) => if prepositions.has(word) {
+    _ if last == "a" or joining_words.has(word) => if citing_prepositions.has(word) {
       :preposition
     } else {
       :joining
@@ -266,7 +266,7 @@ pub fn is_heading(words: Str) -> Bool {
   each_word = words.words().list()
   words.get(0) is some('A'..='Z')
     and words.bytes.last() is not some('.' | ';' | ':' | ',')
-    and not is_hyphenated(words)
+    and not ends_in_hyphen(words)
     and not words.bytes.any(byte => byte.is_digit())
     and each_word.size <= most_heading_words
     and not each_word.any(word => sentence_words.has(word.lower_ascii()))
@@ -281,7 +281,7 @@ fn ranks_schedules(words: [Str]) -> Bool {
     and lower.any(word => word is "over" | "override" | "supersede" | "supersedes")
 }
 
-fn is_hyphenated(line: Str) -> Bool {
+fn ends_in_hyphen(line: Str) -> Bool {
   hyphens.any(hyphen => line.ends_with(hyphen) and not line.ends_with(" {hyphen}"))
 }
 

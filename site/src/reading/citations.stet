@@ -1,7 +1,7 @@
 // Reads the words that name clauses, such as "clauses 9.1 to 9.3 (other than 9.2(a))".
 import ./contexts { Context }
 import ./cues
-import ./divisions { narrowed, read_owner, read_parts, read_schedules }
+import ./divisions { narrowed, read_numbered_schedules, read_owner, read_parts }
 import ./exceptions
 import ./general_words { after_lead_in, read_after_document, read_last_sweep, read_sweep }
 import ./groups
@@ -202,7 +202,12 @@ pub fn read_one(
   }
 
   if numbers.schedule_word(word) is some(name) {
-    return narrowed(context, sentence, at, try read_schedules(context, sentence, at + 1, name))
+    return narrowed(
+      context,
+      sentence,
+      at,
+      try read_numbered_schedules(context, sentence, at + 1, name),
+    )
   }
 
   if word is "part" | "parts" {
@@ -342,7 +347,7 @@ fn read_clauses(
 
   owners = owner?.labels else []
   outer = if owner is none { within else [] } else { [] }
-  var listed = List<Listed>()
+  var listed = List<Member>()
   for each in written {
     number = here.as_numbered(each.number, sentence.is_shouted(at - 1))
     inner = owners.flat_map(label => here.labels_within(label, number, word) else [])
@@ -356,7 +361,7 @@ fn read_clauses(
         else here.labels_of_number(number, said)
     }
 
-    listed.push(Listed { labels: found, joint: each.joint, end: each.end })
+    listed.push(Member { labels: found, joint: each.joint, end: each.end })
   }
 
   if is_outside {
@@ -387,10 +392,10 @@ fn read_clauses(
 
 // What one of a list's numbers may mean, the word that joins it to the one before, and the token
 // after it.
-pub data Listed { labels: List<Text>, joint: Text, end: Int }
+pub data Member { labels: List<Text>, joint: Text, end: Int }
 
 // Spells out a list's ranges, and gathers the exceptions and examples that come before its end.
-pub fn citation_of(context: Context, sentence: Sentence, listed: [Listed], end: Int) -> Citation {
+pub fn citation_of(context: Context, sentence: Sentence, listed: [Member], end: Int) -> Citation {
   var citation = Citation {
     end,
     is_numbered: true,
@@ -425,7 +430,7 @@ pub fn citation_of(context: Context, sentence: Sentence, listed: [Listed], end: 
 }
 
 // The same for a list that's taken to be another document's.
-pub fn outside(here: Here, sentence: Sentence, listed: [Listed], end: Int) -> Citation {
+pub fn outside(here: Here, sentence: Sentence, listed: [Member], end: Int) -> Citation {
   guess = guess_at(here, sentence, listed, end)
   Citation {
     end,
@@ -435,7 +440,7 @@ pub fn outside(here: Here, sentence: Sentence, listed: [Listed], end: Int) -> Ci
   }
 }
 
-fn guess_at(here: Here, sentence: Sentence, listed: [Listed], end: Int) -> Doubt? {
+fn guess_at(here: Here, sentence: Sentence, listed: [Member], end: Int) -> Doubt? {
   if names.after_document(sentence, end) is not none
       and listed.any(it => here.outline.has(it.labels[0])) {
     return :named_document

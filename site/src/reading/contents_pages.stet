@@ -12,7 +12,7 @@ pub fn end_of(lines: [Line]) -> Int {
   var follows_sentence = false
   for index in first + 1..lines.size {
     // An Article's own Section 1 may begin with the same word as it does.
-    is_alike = is_article(lines[index]) or not is_article(lines[first])
+    is_alike = begins_article(lines[index]) or not begins_article(lines[first])
     if is_alike and first_heading(lines[index]) == first_heading(lines[first]) { return index }
 
     is_sentence = ends_with_stop(lines[index].words)
@@ -37,7 +37,7 @@ fn opens_division(lines: [Line]) -> Bool {
     or (all.any(it => it is :decimal(_, _, :dotted)) and all.any(it => it is :part(_)))
 }
 
-fn is_article(line: Line) -> Bool {
+fn begins_article(line: Line) -> Bool {
   markers.read(line.words)?.marker is some(:decimal(_, _, :article))
 }
 

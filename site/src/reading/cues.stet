@@ -136,13 +136,13 @@ pub fn after_provides_otherwise(sentence: Sentence, at: Int) -> Int? {
   sentence.after_any(verb + 1, ["otherwise", "to the contrary"])
 }
 
-const conditions: List<Text> = [
+const conflict_lead_ins: List<Text> = [
   "if", "where", "in", "the", "event", "case", "of", "to", "extent", "that", "any", "a", "an", "it",
   "they", "there", "is", "are", "or",
 ]
 
 fn after_conflict_with(sentence: Sentence, at: Int) -> Int? {
-  end = sentence.skip(at, conditions + conflict_words)
+  end = sentence.skip(at, conflict_lead_ins + conflict_words)
   if conflict_words.has(sentence.at(end - 1)) { sentence.after(end, "with") } else { none }
 }
 

@@ -1,15 +1,20 @@
 // Reads citations of schedules, Parts and Articles, and of what's counted within them.
-import ./citations { Citation, Listed, citation_of }
+import ./citations { Citation, Member, citation_of }
 import ./contexts { Context }
 import ./labels
 import ./names { is_in_another_document }
-import ./number_lists { after_tail, after_caption, after_joint, is_range, read_numbers }
+import ./number_lists { after_caption, after_joint, after_tail, is_range, read_numbers }
 import ./numbers { division_of }
 import ./predicates
 import ./sentences { Sentence }
 
 // `at` is the number after a word such as "Schedule", which is its `name`.
-pub fn read_schedules(context: Context, sentence: Sentence, at: Int, name: Str) -> Citation? {
+pub fn read_numbered_schedules(
+  context: Context,
+  sentence: Sentence,
+  at: Int,
+  name: Str,
+) -> Citation? {
   listed = read_names(context, sentence, at, name)
   end = (try listed.last()).end
   if is_in_another_document(sentence, end) {
@@ -19,12 +24,12 @@ pub fn read_schedules(context: Context, sentence: Sentence, at: Int, name: Str) 
   citation_of(context, sentence, listed, end)
 }
 
-fn read_names(context: Context, sentence: Sentence, at: Int, name: Str) -> List<Listed> {
+fn read_names(context: Context, sentence: Sentence, at: Int, name: Str) -> List<Member> {
   is_plural = sentence.at(at - 1).ends_with("s")
-  var listed = List<Listed>(), next = at, joint = ""
+  var listed = List<Member>(), next = at, joint = ""
   while sentence.tokens.get(next) is some(token) and numbers.is_schedule_number(token.written) {
     end = after_caption(context, sentence, next + 1)
-    listed.push(Listed { labels: ["{name} {token.written}"], joint, end })
+    listed.push(Member { labels: ["{name} {token.written}"], joint, end })
     next = after_joint(sentence, after_tail(context, sentence, end)) else break
     joint = sentence.at(next - 1)
 
@@ -50,7 +55,7 @@ pub fn read_parts(context: Context, sentence: Sentence, at: Int, within: [Text]?
   if sentence.at(end) == "of" { return none }
   near =
     within?.last_where(label => division_of(label) == :schedule) else context.here.around(:schedule)
-  listed = names.map(it => Listed {
+  listed = names.map(it => Member {
     ..it,
     labels: labels.parts_named(context.here.outline, it.labels[0], near),
   })
@@ -65,7 +70,10 @@ pub fn read_parts(context: Context, sentence: Sentence, at: Int, within: [Text]?
 fn read_schedule_after(context: Context, sentence: Sentence, at: Int) -> Citation? {
   start = try sentence.after_any(at, ["of", "in", "to", "of this", "in this"])
   name = try numbers.schedule_word(sentence.at(start))
-  if read_schedules(context, sentence, start + 1, name) is some(numbered) { return numbered }
+  if read_numbered_schedules(context, sentence, start + 1, name) is some(numbered) {
+    return numbered
+  }
+
   if sentence.at(start - 1) != "this" { return none }
   Citation { end: start + 1, labels: [try context.here.around(:schedule)] }
 }
@@ -74,10 +82,10 @@ fn parts_of(
   context: Context,
   sentence: Sentence,
   schedule: Str,
-  names: [Listed],
+  names: [Member],
   end: Int,
 ) -> Citation {
-  listed = names.map(it => Listed { ..it, labels: ["{schedule} {it.labels[0]}"] })
+  listed = names.map(it => Member { ..it, labels: ["{schedule} {it.labels[0]}"] })
   citation_of(context, sentence, listed, end)
 }
 
@@ -96,7 +104,7 @@ pub fn narrowed(
     names = read_names(context, sentence, at + 1, "Part")
     parts_of(context, sentence, outer, names, (names.last() else return whole).end)
   } else if word is "paragraph" | "para" | "section" {
-    read_within(context, sentence, at, outer) else return whole
+    read_counted_in(context, sentence, at, outer) else return whole
   } else {
     return whole
   }
@@ -127,9 +135,9 @@ fn has_owner(sentence: Sentence, at: Int) -> Bool {
 }
 
 // Reads the numbers after the word at `at`, as ones that are counted within `outer`.
-fn read_within(context: Context, sentence: Sentence, at: Int, outer: Str) -> Citation? {
+fn read_counted_in(context: Context, sentence: Sentence, at: Int, outer: Str) -> Citation? {
   (written, end) = try read_numbers(context, sentence, at + 1, sentence.at(at))
-  var listed = List<Listed>()
+  var listed = List<Member>()
   for each in written {
     number = context.here.as_numbered(each.number, sentence.is_shouted(at))
     found: List<Text> = if number.starts_with("(") {
@@ -138,7 +146,7 @@ fn read_within(context: Context, sentence: Sentence, at: Int, outer: Str) -> Cit
       try context.here.labels_within(outer, number, sentence.at(at))
     }
 
-    listed.push(Listed { labels: found, joint: each.joint, end: each.end })
+    listed.push(Member { labels: found, joint: each.joint, end: each.end })
   }
 
   citation_of(context, sentence, listed, end)

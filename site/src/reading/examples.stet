@@ -22,7 +22,7 @@ pub fn opens(sentence: Sentence, at: Int) -> Bool {
   if sentence.at(at) != "(" { return false }
 
   start = sentence.skip(at + 1, ["and", ","])
-  [start, exceptions.after_asides(sentence, start)].any(
+  [start, exceptions.after_emphasis(sentence, start)].any(
     it => sentence.after_any(it, openings) is not none
   )
 }

@@ -30,8 +30,8 @@ pub const excepting: List<Text> = [
   "and not", "but excluding", "not including", "with the exception of", "exclusive of",
 ]
 
-// These take nothing from an exception or an example.
-const asides: List<Text> = predicates.adverbs + [
+// Unlike an aside such as ", for fraud,", these take nothing from an exception or an example.
+const emphases: List<Text> = predicates.adverbs + [
   "for the avoidance of doubt", "for avoidance of doubt", "to avoid doubt", "for clarity",
   "for the sake of clarity", "for certainty", "for greater certainty", "in any case", "of course",
   "nevertheless", "in particular", "specifically", "expressly", "without limitation",
@@ -39,12 +39,12 @@ const asides: List<Text> = predicates.adverbs + [
 ]
 
 // Steps over any such words, and the commas or brackets around them.
-pub fn after_asides(sentence: Sentence, at: Int) -> Int {
+pub fn after_emphasis(sentence: Sentence, at: Int) -> Int {
   var end = at
   loop {
     open = sentence.at(end)
     after =
-      sentence.after_any(if open is "," | "(" { end + 1 } else { end }, asides) else return end
+      sentence.after_any(if open is "," | "(" { end + 1 } else { end }, emphases) else return end
     end = if open == "(" {
       sentence.after(after, ")") else return end
     } else {
@@ -55,7 +55,7 @@ pub fn after_asides(sentence: Sentence, at: Int) -> Int {
 
 // Returns where what's excepted begins, given where words such as "except" end.
 pub fn after_words(sentence: Sentence, end: Int) -> Int {
-  after_asides(
+  after_emphasis(
     sentence,
     if sentence.after(end, "for the") is none { sentence.skip(end, ["for"]) } else { end },
   )
@@ -121,10 +121,10 @@ pub fn read_later(context: Context, sentence: Sentence, from: Int, within: [Text
   var close: Int? = none, is_example = false
   while at < sentence.tokens.size and cues.read(sentence, at) is none {
     word = sentence.at(at)
-    if after_asides(sentence, at) > at {
-      at = after_asides(sentence, at)
+    if after_emphasis(sentence, at) > at {
+      at = after_emphasis(sentence, at)
     } else if after_opening(sentence, at) is some(start) {
-      excepted = try read_rest(context, sentence, start, close, within)
+      excepted = try read_after_words(context, sentence, start, close, within)
       return Exception {
         ..excepted,
         from,
@@ -162,7 +162,7 @@ pub fn read_later(context: Context, sentence: Sentence, from: Int, within: [Text
 // Steps over words such as "excluding", or "but, however, not".
 fn after_opening(sentence: Sentence, at: Int) -> Int? {
   if sentence.at(at) is "but" | "and"
-      and sentence.after(after_asides(sentence, at + 1), "not") is some(end) {
+      and sentence.after(after_emphasis(sentence, at + 1), "not") is some(end) {
     return end
   }
 
@@ -170,7 +170,7 @@ fn after_opening(sentence: Sentence, at: Int) -> Int? {
 }
 
 // Reads what follows those words. If they're in brackets, `close` is where those end.
-fn read_rest(
+fn read_after_words(
   context: Context,
   sentence: Sentence,
   start: Int,

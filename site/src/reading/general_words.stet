@@ -167,12 +167,12 @@ pub fn read_last_sweep(sentence: Sentence, from: Int, to: Int) -> Citation? {
   sweep
 }
 
-const asides: List<Text> = [
+const example_words: List<Text> = [
   "(", ",", "including", "particular", "without", "but", "not", "limited", "avoidance", "doubt",
 ]
 
 // Whether these words only lead up to an example, as ", including the cap in" does.
 pub fn lead_to_example(words: [Text]) -> Bool {
   (words.has("including") or words.has("particular"))
-    and words.all(word => asides.has(word) or lead_ins.has(word))
+    and words.all(word => example_words.has(word) or lead_ins.has(word))
 }

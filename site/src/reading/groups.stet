@@ -53,7 +53,7 @@ pub fn after_this_contract(sentence: Sentence, at: Int) -> Int? {
 
 // Returns where a group's name ends, given that its main word ends at `at`. It's none if the words
 // go on to mean another document's, or only some of this one's.
-pub fn after_name(sentence: Sentence, at: Int) -> Int? {
+pub fn after_group_name(sentence: Sentence, at: Int) -> Int? {
   end = after_this_contract(sentence, at) else at
   place = sentence.after(at, "attached") else at
   owner = sentence.skip(place + 1, ["the", "any", "each", "an", "a", "that", "such"])
@@ -98,7 +98,7 @@ pub fn read_schedules(context: Context, sentence: Sentence, at: Int) -> Citation
   group = try named_by(sentence.at(word))
   if sentence.at(word) != group.plural.lower_ascii() or has_number(sentence, word) { return none }
 
-  end = try after_name(sentence, word + 1)
+  end = try after_group_name(sentence, word + 1)
   if not stands_alone(context, sentence, start, word, end) { return none }
 
   // If the contract has none, the word itself stands for the label that's missing.

@@ -17,10 +17,10 @@ import ./sentences { Sentence }
 
 // An item's tokens, without its letter. It's marked if a colon or a letter shows that it's in a
 // list, and it's joined if an "and" or an "or" does.
-pub data Item { from: Int, to: Int, is_marked: Bool, is_joined: Bool }
+pub data ListItem { from: Int, to: Int, is_marked: Bool, is_joined: Bool }
 
 // The words of priority that open a list, and what they say of each item.
-pub data Opening {
+pub data ListOpening {
   extent: Extent,
   subject: Citation,
   cue: Text,
@@ -30,7 +30,7 @@ pub data Opening {
 }
 
 // A list, and those of its items that are in this sentence.
-pub data ItemList { opening: Opening, items: List<Item> }
+pub data ItemList { opening: ListOpening, items: List<ListItem> }
 
 // The clause whose list the paragraph at `index` could be an item of.
 pub fn owner_of(outline: Outline, index: Int) -> Int? {
@@ -41,8 +41,10 @@ pub fn owner_of(outline: Outline, index: Int) -> Int? {
 
 const dashes: List<Text> = ["-", "–"]
 pub const bullets: List<Text> = dashes + ["•", "·", "▪", "*"]
-const joints: List<Text> = ["and", "or", "and/or", "nor"]
-const separators: List<Text> = joints + [";", ","]
+
+// A comma alone only separates two items, and doesn't show that they're one list.
+const item_joints: List<Text> = ["and", "or", "and/or", "nor"]
+const separators: List<Text> = item_joints + [";", ","]
 
 pub fn is_opened_by(here: Here, sentence: Sentence, cue: Cue) -> Bool {
   marked_start(here, sentence, cue.end) is not none
@@ -87,7 +89,7 @@ pub fn letter_at(sentence: Sentence, at: Int) -> List<Place> {
     return []
   }
 
-  places_of(sentence.at(at))
+  places_of_letter(sentence.at(at))
 }
 
 // Steps over an "(a)" or an "a)".
@@ -96,7 +98,7 @@ pub fn after_letter(sentence: Sentence, at: Int) -> Int {
   if sentence.at(at + 1) == ")" { at + 2 } else { at }
 }
 
-pub fn places_of(letter: Str) -> List<Place> {
+pub fn places_of_letter(letter: Str) -> List<Place> {
   numbers.places_of(letter.trim_prefix("(").trim_suffix(")"))
 }
 
@@ -108,17 +110,17 @@ pub fn divide(
   start: Int,
   is_marked: Bool,
   known: List<Place> = [],
-) -> List<Item> {
-  var items = List<Item>(), places = copy known, at = start, is_joined = false
+) -> List<ListItem> {
+  var items = List<ListItem>(), places = copy known, at = start, is_joined = false
   bullet = bullets.filter(it => is_marked and it == sentence.at(start))
   while at < sentence.tokens.size {
     letter = if is_marked { letter_at(sentence, at) } else { [] }
     if not letter.is_empty() { places = letter }
     from = if letter.is_empty() { sentence.skip(at, bullet) } else { after_letter(sentence, at) }
     to = item_end(here, sentence, from, is_marked, places, bullet)
-    items.push(Item { from, to, is_marked, is_joined })
+    items.push(ListItem { from, to, is_marked, is_joined })
     at = sentence.skip(to, separators)
-    is_joined = joints.has(sentence.at(at - 1))
+    is_joined = item_joints.has(sentence.at(at - 1))
   }
 
   items
@@ -148,14 +150,14 @@ fn item_end(
       break
     }
 
-    has_gone_on = has_gone_on or goes_on(here, sentence, at, is_marked)
+    has_gone_on = has_gone_on or leaves_list(here, sentence, at, is_marked)
     at = (if word == "(" { exceptions.closing(sentence, at + 1) else at } else { at }) + 1
   }
 
   sentence.tokens.size
 }
 
-fn goes_on(here: Here, sentence: Sentence, at: Int, is_marked: Bool) -> Bool {
+fn leaves_list(here: Here, sentence: Sentence, at: Int, is_marked: Bool) -> Bool {
   word = sentence.at(at)
   if word != "," { return word is ":" | ")" or is_main_verb(sentence, at) }
 
@@ -177,7 +179,7 @@ pub fn is_in_outer_list(sentence: Sentence, at: Int) -> Bool {
 }
 
 // Whether the list may go on in the next paragraph.
-pub fn is_left_open(sentence: Sentence, items: [Item]) -> Bool {
+pub fn is_left_open(sentence: Sentence, items: [ListItem]) -> Bool {
   last = items.last() else return true
   last.is_marked and sentence.at(last.to) == ";"
 }
@@ -188,7 +190,7 @@ pub fn clause_word(sentence: Sentence, from: Int, to: Int) -> Text? {
 }
 
 // Reads what the item begins with, unless that's the subject of a new statement.
-pub fn cited(context: Context, whole: Sentence, item: Item, word: Text?) -> Citation? {
+pub fn cited(context: Context, whole: Sentence, item: ListItem, word: Text?) -> Citation? {
   sentence = whole.before(item.to)
   if after_letter(sentence, item.from) == item.from + 2 { return none }
 

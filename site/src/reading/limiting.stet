@@ -27,14 +27,15 @@ const conditions: List<Text> = [
   "save", "but", "who", "whose",
 ]
 
-const joints: List<Text> = ["or", "nor", "and", "and/or", ",", "that", "which"]
+// What comes before a further verb, which may be that of a "that" or a "which".
+const verb_joints: List<Text> = ["or", "nor", "and", "and/or", ",", "that", "which"]
 
 // These objects lead on to a further verb, as in "have the effect of".
 const leading_nouns: List<Text> = ["effect", "extent", "attempt"]
 
 // Returns the verb's position, given where its subject ends.
 pub fn verb_after(sentence: Sentence, subject_end: Int) -> Int? {
-  positions = without_asides(sentence, after_relative(sentence, subject_end))
+  positions = without_fillers(sentence, after_relative(sentence, subject_end))
   bare = Sentence { tokens: positions.map(at => sentence.tokens[at]) }
   var walk = Walk { has_verb: false }
   for at, position in positions {
@@ -88,8 +89,8 @@ fn Walk.is_limiting(self, bare: Sentence, at: Int) -> Bool {
     return @takes_gerund and (not @has_object or before is "or" | "nor")
   }
 
-  if word.ends_with("s") { return not @has_verb or joints.has(before) }
-  not @has_object or (joints.has(before) and not @has_infinitive)
+  if word.ends_with("s") { return not @has_verb or verb_joints.has(before) }
+  not @has_object or (verb_joints.has(before) and not @has_infinitive)
 }
 
 // Whether the sentence has gone on to say something of another subject.
@@ -107,7 +108,7 @@ fn Walk.is_over(self, bare: Sentence, at: Int) -> Bool {
       or (@has_object and determiners.has(next) and not follows(bare, at, "between"))
   }
 
-  is_verb = modals.has(word) and word != "be" and not joints.has(before)
+  is_verb = modals.has(word) and word != "be" and not verb_joints.has(before)
   is_verb and (@has_object or follows(bare, at, "and"))
 }
 
@@ -175,12 +176,12 @@ fn is_plain(bare: Sentence, at: Int) -> Bool {
 }
 
 pub fn is_small_word(word: Str) -> Bool {
-  [modals, determiners, prepositions, conditions, joints].any(it => it.has(word))
+  [modals, determiners, prepositions, conditions, verb_joints].any(it => it.has(word))
 }
 
 // In "or in any document that is attached to it shall", the subject goes on as far as "shall".
 fn after_relative(sentence: Sentence, at: Int) -> Int {
-  if not joints.has(sentence.at(at)) or sentence.at(at) == "," { return at }
+  if not verb_joints.has(sentence.at(at)) or sentence.at(at) == "," { return at }
   relative = sentence.find_any(at, sentence.tokens.size, ["that", "which"]) else return at
   if sentence.find_any(at, relative, modals + cues.limiting) is not none { return at }
   for verb in relative + 2..sentence.tokens.size {
@@ -194,10 +195,10 @@ fn after_relative(sentence: Sentence, at: Int) -> Int {
 }
 
 // The positions of the tokens from `from` on, other than adverbs, asides and a list's letters.
-fn without_asides(sentence: Sentence, from: Int) -> List<Int> {
+fn without_fillers(sentence: Sentence, from: Int) -> List<Int> {
   var positions = List<Int>(), at = from
   while at < sentence.tokens.size {
-    if after_aside(sentence, at) is some(end) {
+    if after_filler(sentence, at) is some(end) {
       at = end
     } else {
       positions.push(at)
@@ -208,7 +209,9 @@ fn without_asides(sentence: Sentence, from: Int) -> List<Int> {
   positions
 }
 
-fn after_aside(sentence: Sentence, at: Int) -> Int? {
+// This skips more than `predicates.after_aside` does, such as any word in "-ly", and brackets or
+// commas around words that cite a clause.
+fn after_filler(sentence: Sentence, at: Int) -> Int? {
   (word, next) = (sentence.at(at), sentence.at(at + 1))
   is_adverb = (word.ends_with("ly") and word is not "apply" | "imply" | "supply")
     or word.ends_with("ever")

@@ -6,7 +6,7 @@ import ./cues { Cue }
 import ./general_words
 import ./groups
 import ./guesses
-import ./item_lists { Item, ItemList, Opening }
+import ./item_lists { ItemList, ListItem, ListOpening }
 import ./labels { Here }
 import ./phrases { Phrase }
 import ./predicates
@@ -19,11 +19,11 @@ pub fn find(
   paragraph: Int,
   sentence: Sentence,
   winner: Winner?,
-  carried: Opening?,
+  carried: ListOpening?,
 ) -> List<ItemList> {
   var lists = List<ItemList>(), at = 0
   if carried is some(opening) {
-    letter = item_lists.places_of(here.outline.clauses[here.clause].number)
+    letter = item_lists.places_of_letter(here.outline.clauses[here.clause].number)
     lists.push(ItemList {
       opening,
       items: item_lists.divide(here, sentence, 0, true, known: letter),
@@ -61,7 +61,7 @@ fn list_after(
   }
 
   subject = subject_before(here, sentence, cue) else winner?.subject_of(here, sentence, cue)
-  opening = Opening {
+  opening = ListOpening {
     extent: sentence.extent(0, start),
     subject: subject else phrases.own(here, paragraph, sentence, at),
     cue: cue.words_in(sentence),
@@ -88,7 +88,7 @@ fn subject_before(here: Here, sentence: Sentence, cue: Cue) -> Citation? {
   none
 }
 
-pub fn read_item(here: Here, sentence: Sentence, opening: Opening, item: Item) -> Phrase? {
+pub fn phrase_of(here: Here, sentence: Sentence, opening: ListOpening, item: ListItem) -> Phrase? {
   object = try item_lists.cited(Context.after_cue(here), sentence, item, opening.clause_word)
   if not object.is_numbered and not object.is_everything { return none }
 

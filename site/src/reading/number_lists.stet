@@ -106,11 +106,12 @@ fn number_at(sentence: Sentence, at: Int) -> Text? {
   }
 }
 
-const joints: List<Text> = [
+// Only numbers can be joined as a range.
+const number_joints: List<Text> = [
   ",", "and", "or", "nor", "and/or", ", and", ", or", ", nor", "to", "through", "-", "–",
 ]
 
-pub fn after_joint(sentence: Sentence, at: Int) -> Int? { sentence.after_any(at, joints) }
+pub fn after_joint(sentence: Sentence, at: Int) -> Int? { sentence.after_any(at, number_joints) }
 
 const units: List<Text> = [
   "%", "per", "percent", "times", "million", "business", "working", "calendar", "hour", "day",

@@ -106,7 +106,7 @@ fn as_list(here: Here, sentence: Sentence, take both: Side) -> Sides {
 fn winner_at(here: Here, sentence: Sentence, from: Int, sides: Sides) -> Side? {
   if side_at(here, sentence, from, :subject) is some(named) { return named }
 
-  at = sentence.skip(tier_names.after_lead_in(sentence, from), [
+  at = sentence.skip(tier_names.after_tier_lead_in(sentence, from), [
     "that", "such", "relevant", "applicable",
   ])
   if is_one_schedule(sentence.at(at)) {

@@ -31,15 +31,15 @@ pub fn applied(outline: Outline, found: [Passage]) -> List<Passage> {
     for edit tier in order.reading.tiers {
       others = (tier.item.map(item => order.items[item].others) else [])
       ranked = earlier.filter(label => others.has(group_of(label)) and not tier.labels.has(label))
-      leave_out(outline, edit tier, ranked)
-      leave_out(outline, edit tier, saved)
+      except_schedules(outline, edit tier, ranked)
+      except_schedules(outline, edit tier, saved)
     }
 
     order
   })
 }
 
-fn leave_out(outline: Outline, edit tier: TierReading, labels: [Text]) {
+fn except_schedules(outline: Outline, edit tier: TierReading, labels: [Text]) {
   for label in labels {
     is_inside = tier.groups.has(group_of(label))
       or (tier.labels != [label] and tier.labels.any(outer => outline.is_in(label, outer)))
@@ -52,7 +52,7 @@ fn leave_out(outline: Outline, edit tier: TierReading, labels: [Text]) {
 // What the clause's links rank by its number, before the words `phrase`.
 fn ranked_by_links(outline: Outline, orders: [Passage], clause: Int, phrase: Extent) -> List<Text> {
   first = outline.paragraphs.first_where(it => it.clause == clause) else return []
-  reader.read_within(outline, orders, Extent { from: first.extent.from, to: phrase.from })
+  reader.read_extent(outline, orders, Extent { from: first.extent.from, to: phrase.from })
     .filter(it => it.reading.force != :mentions and it.phrase.to <= phrase.from)
     .flat_map(it => {
       tokens = sentences.split(outline.text, it.sentence).flat_map(words => words.tokens)

@@ -34,7 +34,7 @@ pub fn subclauses(here: Here, index: Int, only_lettered: Bool) -> List<Sentence>
     if only_lettered and not is_lettered { break }
 
     sentence = first_sentence(outline, with_heading(outline, clause.heading, paragraph.extent))
-    places = if is_lettered { item_lists.places_of(clause.number) } else { [] }
+    places = if is_lettered { item_lists.places_of_letter(clause.number) } else { [] }
     items.append(by_letters(sentence, 0, places))
 
     // After a list's full stop, the next subclause is about something else.
@@ -147,7 +147,7 @@ fn comma_cuts(here: Here, sentence: Sentence, start: Int) -> List<Int> {
     } else if citations.read_one(Context(here), sentence, at, false, none) is some(cited) {
       resume = cited.joints.first()?.at else cited.end
     } else {
-      resume = tier_names.after_lead_in(sentence, at)
+      resume = tier_names.after_tier_lead_in(sentence, at)
     }
   }
 

@@ -5,7 +5,7 @@ import ./labels { Here }
 import ./order_items
 import ./order_openings
 import ./outline { Extent }
-import ./passages { Item, OrderReading, Passage }
+import ./passages { OrderReading, Passage, TierWords }
 import ./predicates
 import ./references { Doubt }
 import ./sentences { Sentence }
@@ -27,7 +27,7 @@ pub fn read(here: Here, index: Int, first: Sentence) -> Passage? {
   chosen = earlier else later
   list = chosen.items
 
-  names = list.map(item => named_by(here, item))
+  names = list.map(item => tier_of(here, item))
   is_order = names.any(it => it is not none)
     or (opening.is_express
       and (opening.promises_list or opening.says_higher or not list.is_empty()))
@@ -46,25 +46,25 @@ pub fn read(here: Here, index: Int, first: Sentence) -> Passage? {
     phrase: opening.phrase,
     items,
     reading: OrderReading { tiers: if opening.is_ascending { tiers.reversed() } else { tiers } },
-    doubt: doubt_of(names) else opening.doubt,
+    doubt: doubt_of_list(names) else opening.doubt,
   }
 }
 
 // A list's items, and the clause and the place in the text where its opening sentence begins.
-data Listed { clause: Int, from: Int, items: List<Sentence> }
+data TierList { clause: Int, from: Int, items: List<Sentence> }
 
 // The list begins at the token `start`, or else after the paragraph at `index`.
-fn listed(here: Here, index: Int, sentence: Sentence, start: Int, is_promised: Bool) -> Listed {
+fn listed(here: Here, index: Int, sentence: Sentence, start: Int, is_promised: Bool) -> TierList {
   var items = order_items.in_sentence(here, sentence, start)
   if items.is_empty() and sentence.whole().to == here.outline.paragraphs[index].extent.to {
     items = order_items.subclauses(here, index, not is_promised)
   }
 
-  Listed { clause: here.clause, from: sentence.whole().from, items }
+  TierList { clause: here.clause, from: sentence.whole().from, items }
 }
 
 // Finds the last list before `phrase` in its own clause, or in the one before if it cites that.
-fn list_before(here: Here, index: Int, sentence: Sentence, phrase: Extent) -> Listed? {
+fn list_before(here: Here, index: Int, sentence: Sentence, phrase: Extent) -> TierList? {
   outline = here.outline
   own = Here { ..here, clause: here.numbered_clause() }
   cited = exceptions.cited_between(Context(here), sentence, 0, sentence.tokens.size)
@@ -86,19 +86,19 @@ fn list_before(here: Here, index: Int, sentence: Sentence, phrase: Extent) -> Li
   none
 }
 
-fn named_by(here: Here, item: Sentence) -> Named? {
+fn tier_of(here: Here, item: Sentence) -> Named? {
   var named = try tier_names.read(here, item, order_items.after_ordinal(item), :possible_subject)
   if predicates.cue_of(here, item, named.end) is not none { named.doubt = :item_statement }
   named.past_title(here, item)
 }
 
-fn item_of(item: Sentence, named: Named?) -> Item {
+fn item_of(item: Sentence, named: Named?) -> TierWords {
   words = item.whole()
-  it = named else return Item { words, named_to: words.from }
-  Item { words, named_to: item.extent(0, it.end).to, others: it.others }
+  it = named else return TierWords { words, named_to: words.from }
+  TierWords { words, named_to: item.extent(0, it.end).to, others: it.others }
 }
 
-fn doubt_of(names: [Named?]) -> Doubt? {
+fn doubt_of_list(names: [Named?]) -> Doubt? {
   if names.size < 2 { return :no_list }
   if names.any(it => it is none) { return :empty_tier }
   names.filter_map(it => it?.doubt).first()

@@ -11,7 +11,7 @@ import ./sentences { Sentence }
 import ./tiebreaks { conflict_words }
 import ./tier_names
 
-pub data Opening {
+pub data OrderOpening {
   phrase: Extent,
   // The token that its list begins at, which is past the last if the list is on later lines.
   start: Int,
@@ -31,7 +31,7 @@ const directions: List<Text> = ["ascending", "descending", "increasing", "decrea
 const ranking_words: List<Text> =
   conflict_words + ["conflicting", "prevail", "prevails", "govern", "control", "rank", "ranked"]
 
-pub fn read(here: Here, sentence: Sentence) -> Opening? {
+pub fn read(here: Here, sentence: Sentence) -> OrderOpening? {
   for at, token in sentence.tokens {
     if token.text == "order" and read_at(here, sentence, at) is some(opening) { return opening }
     if token.text == "higher" and read_higher(here, sentence, at) is some(opening) {
@@ -42,7 +42,7 @@ pub fn read(here: Here, sentence: Sentence) -> Opening? {
   none
 }
 
-fn read_at(here: Here, sentence: Sentence, at: Int) -> Opening? {
+fn read_at(here: Here, sentence: Sentence, at: Int) -> OrderOpening? {
   from = sentence.before_any(at, precedence_words) else at
   end = sentence.after_any(at + 1, precedence_words.map(word => "of {word}")) else (at + 1)
   is_named = from < at or end > at + 1
@@ -69,7 +69,7 @@ fn read_at(here: Here, sentence: Sentence, at: Int) -> Opening? {
   if not is_introduced or not is_about_rank { return none }
 
   is_ascending = has_any(lead_up, ["ascending"])
-  Opening {
+  OrderOpening {
     phrase: sentence.extent(before, end),
     start,
     promises_list: is_following or sentence.at(start - 1) == ":",
@@ -80,7 +80,7 @@ fn read_at(here: Here, sentence: Sentence, at: Int) -> Opening? {
 }
 
 // Reads "a term that's higher in the list has priority", whose "higher" is at `at`.
-fn read_higher(here: Here, sentence: Sentence, at: Int) -> Opening? {
+fn read_higher(here: Here, sentence: Sentence, at: Int) -> OrderOpening? {
   list = sentence.skip(at + 1, ["up", "in", "on", "the", "this", "that", "following", "above"])
   (from, end) = if sentence.at(list) == "list" {
     (at, list + 1)
@@ -91,7 +91,7 @@ fn read_higher(here: Here, sentence: Sentence, at: Int) -> Opening? {
   if not prevails_after(sentence, end) and not is_yielded_to(sentence, from) { return none }
 
   start = list_start(here, sentence, end) else sentence.tokens.size
-  Opening {
+  OrderOpening {
     phrase: sentence.extent(from, end),
     start,
     promises_list: sentence.at(start - 1) == ":",

@@ -8,7 +8,7 @@ import ./names
 import ./nothing_in
 import ./numbers
 import ./order_conflicts
-import ./passages { Item, OrderReading, Passage }
+import ./passages { OrderReading, Passage, TierWords }
 import ./predicates
 import ./sentences { Sentence }
 import ./tier_names { Named, TierReading }
@@ -147,7 +147,7 @@ fn stated_by(here: Here, sentence: Sentence, pair: Pair) -> Stated {
   sides = [pair.upper, pair.lower]
   items = sides.sorted_by(side => side.from).map(side => {
     words = sentence.extent(side.from, side.named.end)
-    Item { words, named_to: words.to, others: side.named.others }
+    TierWords { words, named_to: words.to, others: side.named.others }
   })
 
   tiers = sides.map(side => {

@@ -9,10 +9,10 @@ import ./numbers { Place }
 import ./outline { Clause, Extent, Outline, Paragraph }
 
 // A clause that later lines may still add to.
-data Open { clause: Int, kind: Kind }
+data Open { clause: Int, kind: OpenKind }
 
 // An Article is a decimal like any other, until a Section with a number of its own divides it.
-type Kind =
+type OpenKind =
   | schedule
   | part
   | divided_article(parts: List<Int>)
@@ -245,7 +245,7 @@ fn Parser.begin_decimal(edit self, number: Str, parts: [Int]) {
   @push(label, number, :decimal(number, parts))
 }
 
-fn holds(kind: Kind, number: Str) -> Bool {
+fn holds(kind: OpenKind, number: Str) -> Bool {
   match kind {
     :schedule | :part | :divided_article(_) => true
     :decimal(outer, _) => number.starts_with("{outer}.")
@@ -297,7 +297,7 @@ fn Parser.begin_item(edit self, name: Str, place: Place) {
 
 fn Parser.innermost(self) -> Int { @open[@open.size - 1].clause }
 
-fn Parser.push(edit self, label: Str, number: Str, take kind: Kind) {
+fn Parser.push(edit self, label: Str, number: Str, take kind: OpenKind) {
   clause = @outline.clauses.size
   @outline.clauses.push(Clause { label, number, parent: @open.last()?.clause, depth: @open.size })
   @outline.paragraphs.push(Paragraph { clause, is_first: true, extent: Extent { from: 0, to: 0 } })

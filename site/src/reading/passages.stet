@@ -11,7 +11,7 @@ pub data OrderReading { tiers: List<TierReading>, is_order: Bool = true }
 pub OrderReading is Json
 
 // A tier's words, and where the part of them that names its clauses ends.
-pub data Item {
+pub data TierWords {
   words: Extent,
   named_to: Int,
   // The groups that it names as "the other Schedules" does.
@@ -26,7 +26,7 @@ pub data Passage {
   // The words that make it an order, such as "order of precedence".
   phrase: Extent,
   // They're in the order of the text.
-  items: List<Item> = [],
+  items: List<TierWords> = [],
   reading: OrderReading,
   doubt: Doubt? = none,
   // It follows words such as "save that", and so is an exception to its clause's other orders.

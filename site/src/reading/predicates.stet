@@ -108,16 +108,16 @@ fn denial_of(sentence: Sentence, cue: Cue) -> Int? {
 
 const denying_subjects: List<Text> = ["no", "none", "nothing", "neither", "in no", "under no"]
 
-const breaks: List<Text> = [
+const statement_breaks: List<Text> = [
   "", ",", ";", ":", "and", "but", "that", "which", "if", "unless", "where",
 ]
 
 // Finds the "no" of "no claim is…", or of "in no event shall a claim be…".
 fn denied_subject(sentence: Sentence, verb: Int) -> Int? {
   for at in reverse 0..verb {
-    is_first = breaks.has(sentence.at(at - 1))
+    is_first = statement_breaks.has(sentence.at(at - 1))
     if is_first and sentence.after_any(at, denying_subjects) is not none { return at }
-    if breaks.has(sentence.at(at)) { return none }
+    if statement_breaks.has(sentence.at(at)) { return none }
     if begins_verb(sentence, at) and sentence.at(at - 3) is not "in" | "under" { return none }
   }
 

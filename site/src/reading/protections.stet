@@ -27,7 +27,8 @@ const partings: List<Text> = excepting + ["including", "such as", "as well as", 
 
 const other_words: List<Text> = ["other", "else", "rest", "remainder", "remaining"]
 
-const joints: List<Text> = ["or", "nor", "and", "and/or", ","]
+// What joins two things that are protected, or two verbs that protect them.
+const holding_joints: List<Text> = ["or", "nor", "and", "and/or", ","]
 
 // Returns the clauses that are protected from `limited` by the words at `start`, if it's clauses
 // that are, and why that's a guess. If they're cited in a later item, their words end at `start`.
@@ -67,8 +68,8 @@ pub fn read(
 // Steps over the verbs that begin at `verb`, such as "limit, waive or otherwise affect".
 pub fn after_verbs(sentence: Sentence, verb: Int) -> Int {
   var end = verb + 1
-  while joints.has(sentence.at(end)) {
-    next = sentence.skip(sentence.skip(end, joints), ["otherwise"])
+  while holding_joints.has(sentence.at(end)) {
+    next = sentence.skip(sentence.skip(end, holding_joints), ["otherwise"])
     if limiting.is_small_word(sentence.at(next)) { break }
     end = (sentence.after_any(next, predicates.adverbs) else next) + 1
   }
@@ -88,7 +89,7 @@ pub fn protected(here: Here, sentence: Sentence, start: Int) -> Sentence {
   for at, token in all.tokens {
     is_letter = not item_lists.letter_at(all, at).is_empty() and all.kind_at(at) == :item
     is_listed = is_listed or is_letter or token.text == ":"
-    if (token.text == ";" and not is_listed) or begins_statement(all, at) { break }
+    if (token.text == ";" and not is_listed) or joins_new_statement(all, at) { break }
     if is_letter or token.text == ":" { continue }
     tokens.push(if token.text == ";" { Token { ..token, text: "," } } else { token })
   }
@@ -96,13 +97,17 @@ pub fn protected(here: Here, sentence: Sentence, start: Int) -> Sentence {
   Sentence { tokens }
 }
 
-// Whether this is the "and" of "…for fraud, and the Customer shall pay".
-fn begins_statement(sentence: Sentence, at: Int) -> Bool {
+// Whether this is the "and" of "…for fraud, and the Customer shall pay". It looks ahead for a verb,
+// where `predicates.begins_statement` only says that one could begin.
+fn joins_new_statement(sentence: Sentence, at: Int) -> Bool {
   if sentence.after(at, "provided that") is not none { return true }
   if sentence.at(at) is not "and" | "but" { return false }
 
   for next in at + 1..sentence.tokens.size {
-    if joints.has(sentence.at(next)) or sentence.at(next) is "that" | "which" | "(" { break }
+    if holding_joints.has(sentence.at(next)) or sentence.at(next) is "that" | "which" | "(" {
+      break
+    }
+
     if predicates.begins_verb(sentence, next) { return true }
   }
 
@@ -115,8 +120,8 @@ fn held_under(context: Context, words: Sentence) -> Citation? {
   var held = try cited_after_holding(context, words, 0)
   var is_each_named = not held.labels.is_empty()
   while not is_last(words, held.end) {
-    if not joints.has(words.at(held.end)) { return none }
-    next = try cited_after_holding(context, words, words.skip(held.end, joints))
+    if not holding_joints.has(words.at(held.end)) { return none }
+    next = try cited_after_holding(context, words, words.skip(held.end, holding_joints))
     is_each_named = is_each_named and not next.labels.is_empty()
     held = citations.joined(held, next)
   }
@@ -171,7 +176,9 @@ pub fn after_holding(words: Sentence, from: Int, at: Int) -> Int? {
   if is_described or words.find_any(from, at, partings) is not none { return none }
 
   for joint in from..at {
-    if joints.has(words.at(joint)) and not joins_within(words, noun, joint, at) { return none }
+    if holding_joints.has(words.at(joint)) and not joins_within(words, noun, joint, at) {
+      return none
+    }
   }
 
   end
@@ -179,13 +186,13 @@ pub fn after_holding(words: Sentence, from: Int, at: Int) -> Int? {
 
 // Whether a joint keeps to one thing that's protected, whose first noun is at `noun`.
 fn joins_within(words: Sentence, noun: Int, joint: Int, end: Int) -> Bool {
-  next = words.skip(joint, joints)
+  next = words.skip(joint, holding_joints)
   if joint < noun {
     return [1, 2].any(back => words.at(joint - back) is "'" | "’")
   }
 
   if holdings.has(words.at(next)) {
-    return holdings.has(words.at(joint - 1)) or joints.has(words.at(joint - 1))
+    return holdings.has(words.at(joint - 1)) or holding_joints.has(words.at(joint - 1))
   }
 
   // It may join two owners, or two verbs, as in "its right to suspend or terminate".
@@ -202,7 +209,7 @@ pub fn is_last(words: Sentence, at: Int) -> Bool {
   if is_added or names.is_in_another_document(words, at) { return false }
 
   for joint in at..words.tokens.size {
-    next = words.skip(joint, joints)
+    next = words.skip(joint, holding_joints)
     if next == joint or next == words.tokens.size { continue }
     if words.at(next - 1) == "," and not is_in_list(words, next) { return true }
     if joint == at or limiting.is_small_word(words.at(next)) { return false }

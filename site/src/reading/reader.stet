@@ -9,7 +9,7 @@ import ./contexts { Context }
 import ./cues { Cue }
 import ./exceptions
 import ./guesses
-import ./item_lists { ItemList, Opening }
+import ./item_lists { ItemList, ListOpening }
 import ./labels { Here }
 import ./list_links
 import ./names
@@ -26,13 +26,13 @@ import ./winners { Winner }
 
 // Words that state one of the `orders` are no reference.
 pub fn read(outline: Outline, orders: [Passage] = []) -> List<Reference> {
-  read_within(outline, orders, Extent { from: 0, to: outline.text.size })
+  read_extent(outline, orders, Extent { from: 0, to: outline.text.size })
 }
 
 // Reads just the paragraphs that begin in this part of the text.
-pub fn read_within(outline: Outline, orders: [Passage], part: Extent) -> List<Reference> {
+pub fn read_extent(outline: Outline, orders: [Passage], part: Extent) -> List<Reference> {
   // A clause's latest words may leave a list open, whose items are its subclauses or paragraphs.
-  var found = List<Reference>(), left_open = Map<Int, Opening>()
+  var found = List<Reference>(), left_open = Map<Int, ListOpening>()
   for index, paragraph in outline.paragraphs {
     if not (part.from <= paragraph.extent.from <= part.to) { continue }
 
@@ -103,7 +103,7 @@ fn Reader.references(self, lists: [ItemList]) -> List<Reference> {
 fn Reader.item_at(self, lists: [ItemList], at: Int) -> Found? {
   list = try lists.first_where(it => it.items.any(item => item.from == at))
   (opening, item) = (list.opening, try list.items.first_where(it => it.from == at))
-  read = @found(try list_links.read_item(@here, @sentence, opening, item))
+  read = @found(try list_links.phrase_of(@here, @sentence, opening, item))
   reference =
     read.reference.map(it => Reference { ..it, cue: opening.cue, opening: opening.extent })
   Found { ..read, reference }

@@ -60,7 +60,7 @@ fn after_conflict(context: Context, sentence: Sentence, conflict: Int) -> Tiebre
       continue
     }
 
-    if at > conflict and winners.verb_after(sentence, cited.end) is some((verb, verb_end)) {
+    if at > conflict and winners.prevailing_after(sentence, cited.end) is some((verb, verb_end)) {
       end = sentence.after_any(verb_end, ["over the former", "over the latter"]) else verb_end
       if sentence.at(end) == "over" {
         // A winner that's named is the subject of a statement, which is read in the usual way.

@@ -39,7 +39,7 @@ pub data Named {
 }
 
 // These are fewer than a link's, since "the cap in clause 2.1" only mentions that clause.
-const lead_ins: List<Text> = [
+const tier_lead_ins: List<Text> = [
   "the", "a", "an", "any", "anything", "all", "each", "every", "its", "other", "remaining", "rest",
   "remainder", "main", "operative", "term", "terms", "and", "conditions", "provision", "provisions",
   "of", "in", "set", "out", "forth", "contained", "those",
@@ -47,20 +47,21 @@ const lead_ins: List<Text> = [
 
 const rest_words: List<Text> = ["other", "remaining", "rest", "remainder"]
 
-pub fn after_lead_in(sentence: Sentence, at: Int) -> Int {
+pub fn after_tier_lead_in(sentence: Sentence, at: Int) -> Int {
   if sentence.at(at) == "and" { return at }
 
-  end = sentence.skip(at, lead_ins)
+  end = sentence.skip(at, tier_lead_ins)
   if sentence.at(end) == "these" and sentence.at(end + 1) == "clauses" { end + 1 } else { end }
 }
 
-const joints: List<Text> = [",", "and", "or", "and/or", ", and", ", or", "together with"]
+// These add one name to another, so they have no "nor", and make no range.
+const name_joints: List<Text> = [",", "and", "or", "and/or", ", and", ", or", "together with"]
 
 // Reads as many names as are joined together.
 pub fn read(here: Here, sentence: Sentence, at: Int, role: Role) -> Named? {
   var named = try read_one(here, sentence, at, role)
   var tail = tails.read_rest(Context(here), sentence, named.end)
-  while sentence.after_any(tail.end, joints) is some(start) {
+  while sentence.after_any(tail.end, name_joints) is some(start) {
     // In "Schedule 2 and its Annexes", those aren't the contract's Annexes.
     if sentence.at(start) == "its" and not named.tier.groups.has(:body) { break }
 
@@ -102,12 +103,12 @@ pub fn joined(take one: Named, next: Named) -> Named {
 }
 
 fn read_one(here: Here, sentence: Sentence, from: Int, role: Role) -> Named? {
-  at = after_lead_in(sentence, from)
+  at = after_tier_lead_in(sentence, from)
   group = groups.named_at(sentence, at)
   cited = if group is none {
-    try cited_at(here, sentence, at, role)
+    try citation_at(here, sentence, at, role)
   } else {
-    Citation { end: try groups.after_name(sentence, at + 1), is_everything: true }
+    Citation { end: try groups.after_group_name(sentence, at + 1), is_everything: true }
   }
 
   tail = tails.end_tier(Context(here), sentence, cited, role)
@@ -124,7 +125,7 @@ fn read_one(here: Here, sentence: Sentence, from: Int, role: Role) -> Named? {
     tier: TierReading {
       groups: own_groups,
       labels: cited.labels,
-      exceptions: counted_in(
+      exceptions: as_paragraphs(
         cited.labels,
         sentence.tokens[at..tail.list.end],
         tail.list.exceptions,
@@ -155,7 +156,7 @@ fn Named.without(self, here: Here, sentence: Sentence, exception: Exception) -> 
   tier = TierReading {
     ..@tier,
     labels: merged(@tier.labels, exception.examples.filter(label => not here.outline.has(label))),
-    exceptions: merged(@tier.exceptions, counted_in(@tier.labels, words, exception.labels)),
+    exceptions: merged(@tier.exceptions, as_paragraphs(@tier.labels, words, exception.labels)),
   }
 
   doubt = @doubt else if exception.is_loose { some(Doubt.exception) } else { none }
@@ -163,7 +164,7 @@ fn Named.without(self, here: Here, sentence: Sentence, exception: Exception) -> 
 }
 
 // If Schedule 2 has no paragraph 3, then "(other than paragraph 3)" is missing, and isn't clause 3.
-fn counted_in(labels: [Text], words: [Token], excepted: [Text]) -> List<Text> {
+fn as_paragraphs(labels: [Text], words: [Token], excepted: [Text]) -> List<Text> {
   is_paragraph = words.last_where(it => numbers.is_clause_word(it.text)) is some(word)
     and word.text.starts_with("para")
   outer = labels.last() else return excepted
@@ -174,12 +175,12 @@ fn counted_in(labels: [Text], words: [Token], excepted: [Text]) -> List<Text> {
   excepted.map(label => if label.has(' ') { label } else { numbers.label_in(outer, label) })
 }
 
-fn cited_at(here: Here, sentence: Sentence, at: Int, role: Role) -> Citation? {
+fn citation_at(here: Here, sentence: Sentence, at: Int, role: Role) -> Citation? {
   if citations.read_one(Context(here), sentence, at, true, none) is none { return none }
 
   cited = try citations.read_object(Context(here), sentence, at, role: role)
   if cited.joints.first_where(it => leads_to_mention(here, sentence, it)) is some(joint) {
-    return cited_at(here, sentence.before(joint.at), at, role)
+    return citation_at(here, sentence.before(joint.at), at, role)
   }
 
   is_owner = sentence.at(cited.end) is "'" | "’"
@@ -190,5 +191,6 @@ fn cited_at(here: Here, sentence: Sentence, at: Int, role: Role) -> Citation? {
 fn leads_to_mention(here: Here, sentence: Sentence, joint: Joint) -> Bool {
   next = joint.at + if joint.has_comma { 2 } else { 1 }
   joint.has_word
-    and general_words.after_lead_in(Context(here), sentence, next) > after_lead_in(sentence, next)
+    and general_words.after_lead_in(Context(here), sentence, next)
+      > after_tier_lead_in(sentence, next)
 }

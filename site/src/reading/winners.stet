@@ -29,7 +29,7 @@ pub fn read(here: Here, sentence: Sentence) -> Winner? {
     cited = predicates.subject_at(here, sentence, at)
       else citations.read(Context.before_cue(here), sentence, at)
       else Citation { end: at + 1 }
-    if not cited.labels.is_empty() and verb_after(sentence, cited.end) is some((verb, end)) {
+    if not cited.labels.is_empty() and prevailing_after(sentence, cited.end) is some((verb, end)) {
       is_stated = not is_supposed(sentence, at) and not has_object(sentence, end)
       if is_stated and not cited.is_everything { return Winner { from: at, verb, end, cited } }
     }
@@ -42,7 +42,7 @@ pub fn read(here: Here, sentence: Sentence) -> Winner? {
 
 // Returns where words such as "take precedence" begin and end, if they're said of a subject that
 // ends at `subject_end`, and aren't denied.
-pub fn verb_after(sentence: Sentence, subject_end: Int) -> (Int, Int)? {
+pub fn prevailing_after(sentence: Sentence, subject_end: Int) -> (Int, Int)? {
   verb =
     try sentence.find_any(subject_end, subject_end + predicates.most_verb_tokens, cues.prevailing)
   end = try sentence.after_any(verb, cues.prevailing)
