@@ -45,7 +45,7 @@ pub type Contract {
 pub spec fn is_wording_of(clauses: [Clause], spans: [Span], link: Link, wording: Wording) -> Bool {
   spans.size == clauses.size
     and wording.force == link.reading.force
-    and wording.is_blanket == link.reading.is_blanket
+    and wording.is_general == link.reading.is_blanket
     and are_named(clauses, spans, link.reading.targets, wording.targets)
     and are_named(clauses, spans, link.reading.exceptions, wording.exceptions)
     and are_subjects(clauses, spans, link, wording.subjects)
@@ -135,7 +135,7 @@ fn wording_of(outline: Outline, spans: [Span], link: Link) -> Wording {
     subjects: subjects_of(outline.clauses, spans, link),
     force: link.reading.force,
     targets: spans_named(outline.clauses, spans, link.reading.targets),
-    is_blanket: link.reading.is_blanket,
+    is_general: link.reading.is_blanket,
     exceptions: spans_named(outline.clauses, spans, link.reading.exceptions),
   }
 }

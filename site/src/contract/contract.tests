@@ -96,7 +96,7 @@ test "a correction stays with its words when another reference is found before t
 table Remark | words: Str {
   foregoing  | "despite the foregoing"
   numbered   | "under clause 3"
-  blanket    | "despite anything else"
+  general    | "despite anything else"
 }
 
 // Corrects every link to name itself, by the words from its own to the end of its sentence.

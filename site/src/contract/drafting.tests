@@ -13,7 +13,7 @@ const absent = "9"
 const opening = "It shall pay."
 
 // A sentence. It speaks for the clause that it's in, unless it names a SUBJECT.
-pub table Frame   | words: Str                                         | force: Force | takes_blanket: Bool {
+pub table Frame   | words: Str                                         | force: Force | takes_general: Bool {
   subject_to      | "Subject to LIST, it shall act."                   | :yields      | true
   except_as       | "Except as provided in LIST, it shall act."        | :yields      | true
   named_yields    | "Clause SUBJECT is subject to LIST."               | :yields      | true
@@ -29,8 +29,7 @@ pub table Frame   | words: Str                                         | force: 
 
 pub type Runs = List<Run> where it.size <= 3
 
-// With no targets, it's a blanket. One that `adds_the_rest` is a blanket that names its targets
-// too.
+// With no targets, it's general wording. One that `adds_the_rest` is too, but names its targets.
 pub data Said {
   own: Label,
   frame: Frame,
@@ -42,14 +41,14 @@ pub data Said {
   style: Style,
 }
 
-fn Said.is_blanket(self) -> Bool {
-  @targets.is_empty() or (@adds_the_rest and @frame.takes_blanket)
+fn Said.is_general(self) -> Bool {
+  @targets.is_empty() or (@adds_the_rest and @frame.takes_general)
 }
 
 fn Said.sentence(self) -> Text {
   members = @targets.map(run => @style.run(run)) + if @names_absent { ["{absent}"] } else { [] }
   var list = if @targets.is_empty() { "Any other provision" } else { @style.list(members) }
-  if @is_blanket() and not @targets.is_empty() { list += " and the other terms of this Agreement" }
+  if @is_general() and not @targets.is_empty() { list += " and the other terms of this Agreement" }
   if not @exceptions.is_empty() {
     list += " (other than {@style.list(@exceptions.map(run => @style.run(run)))})"
   }
@@ -61,7 +60,7 @@ fn Said.sentence(self) -> Text {
 
 fn Said.meaning(self) -> Reading? {
   subjects: List<Text> = [labels[if @frame.words.contains("SUBJECT") { @subject } else { @own }]]
-  if @targets.is_empty() and not @frame.takes_blanket {
+  if @targets.is_empty() and not @frame.takes_general {
     // The words aren't a reference, though the numbers in their exception are mentioned.
     if @exceptions.is_empty() { return none }
     return Reading { subjects, force: :mentions, targets: named_by(@exceptions) }
@@ -72,7 +71,7 @@ fn Said.meaning(self) -> Reading? {
     subjects,
     force: @frame.force,
     targets: named_by(@targets) + if is_absent { ["{absent}"] } else { [] },
-    is_blanket: @is_blanket(),
+    is_blanket: @is_general(),
     exceptions: named_by(@exceptions),
   }
 }

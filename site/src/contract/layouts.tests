@@ -7,7 +7,7 @@ import ./wording { contract_with, ranked, said }
 table Body  | words: Str                               | said: Str {
   plain     | "The Supplier shall host the platform with all due care and skill at all times." | ""
   yielding  | "The Customer shall pay each of the invoices that it is sent, subject to clause 1." | "OWN yields to 1"
-  blanket   | "Notwithstanding any other provision of this Agreement, neither party is liable." | "OWN overrides every other clause"
+  general   | "Notwithstanding any other provision of this Agreement, neither party is liable." | "OWN overrides every other clause"
   listed    | "sums that fall due under clause 1; and" | "OWN mentions 1"
   shouted   | "It is liable for fraud.\nSECTION 1 SHALL NOT APPLY TO FRAUD." | "OWN overrides 1"
   captioned | "It is liable for theft.\nClause 2 (Duties) is subject to clause 1." | "2 yields to 1"

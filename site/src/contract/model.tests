@@ -265,8 +265,7 @@ fn check_follow(read: Contract, model: Model, center: Int) {
       if center != upper and center != lower { continue }
       (side, other) = if center == lower { (Side.above, upper) } else { (Side.below, lower) }
       expect drawn.any(it => {
-        is_shown =
-          it.end == :everything or (it.end is :clause(end) and is_within(other, labels[end]))
+        is_shown = it.end == :general or (it.end is :clause(end) and is_within(other, labels[end]))
         it.link == link and it.side == side and is_shown
       })
     }

@@ -7,7 +7,7 @@ import ./contract { Contract }
 pub type Side = above | below | mentioned | mentioning
 
 // What's at the far end of a link. A reference to a clause stands for its subclauses too.
-pub type End = clause(Int) | everything | missing(label: Text)
+pub type End = clause(Int) | general | missing(label: Text)
 
 pub data Neighbor { side: Side, end: End, link: Int }
 
@@ -52,7 +52,7 @@ pub fn of(contract: Contract, center: Int) -> List<Neighbor> {
     }
   }
 
-  // Wording that names a clause says more about it than a blanket does, so that comes first.
+  // Wording that names a clause says more about it than general wording does, so that comes first.
   found.sorted_by(neighbor => contract.links[neighbor.link].reading.is_blanket)
 }
 
@@ -69,12 +69,12 @@ fn ends_of(contract: Contract, link: Int) -> List<End> {
   claim every end in result {
     if end is :clause(other) {
       contract.ranking.wordings[link].refers_to(other)
-        and not contract.ranking.wordings[link].is_blanket
+        and not contract.ranking.wordings[link].is_general
     }
   }
 
   wording = contract.ranking.wordings[link]
-  if wording.is_blanket { return [:everything] }
+  if wording.is_general { return [:general] }
 
   missing =
     contract.links[link].reading.targets.filter(label => contract.outline.find(label) is none)
@@ -174,7 +174,7 @@ pub fn orders_with(contract: Contract, center: Int) -> List<Int> {
 
 // The clause that most references reach, which is a good place to start.
 pub fn busiest(contract: Contract) -> Int? {
-  specific = contract.ranking.wordings.filter(wording => not wording.is_blanket)
+  specific = contract.ranking.wordings.filter(wording => not wording.is_general)
   counts = contract.spans.map(span => specific.count(wording => wording.refers_to(span.clause)))
   counts.find(try counts.max())
 }

@@ -129,16 +129,16 @@ pub spec fn is_tiering_of(
 pub spec fn is_tier_of(clauses: [Clause], spans: [Span], reading: TierReading, tier: Tier) -> Bool {
   are_named(clauses, spans, reading.labels, tier.numbered)
     and are_named(clauses, spans, reading.exceptions, tier.exceptions)
-    and are_swept(clauses, spans, reading.groups, tier.swept)
+    and are_grouped(clauses, spans, reading.groups, tier.grouped)
 }
 
-// `swept` has the span of each top-level clause that's in one of these groups, and no other.
-spec fn are_swept(clauses: [Clause], spans: [Span], named: [Group], swept: [Span]) -> Bool {
+// `grouped` has the span of each top-level clause that's in one of these groups, and no other.
+spec fn are_grouped(clauses: [Clause], spans: [Span], named: [Group], grouped: [Span]) -> Bool {
   spans.size == clauses.size
     and (every index, clause in clauses {
-      if clause.depth == 0 and named.has(group_of(clause.label)) { swept.has(spans[index]) }
+      if clause.depth == 0 and named.has(group_of(clause.label)) { grouped.has(spans[index]) }
     })
-    and every span in swept {
+    and every span in grouped {
       any index, clause in clauses {
         span == spans[index] and clause.depth == 0 and named.has(group_of(clause.label))
       }
@@ -159,21 +159,21 @@ fn tier_of(clauses: [Clause], spans: [Span], reading: TierReading) -> Tier {
 
   Tier {
     numbered: spans_named(clauses, spans, reading.labels),
-    swept: spans_swept(clauses, spans, reading.groups),
+    grouped: spans_grouped(clauses, spans, reading.groups),
     exceptions: spans_named(clauses, spans, reading.exceptions),
   }
 }
 
-fn spans_swept(clauses: [Clause], spans: [Span], named: [Group]) -> List<Span> {
+fn spans_grouped(clauses: [Clause], spans: [Span], named: [Group]) -> List<Span> {
   require spans.size == clauses.size
-  claim are_swept(clauses, spans, named, result)
+  claim are_grouped(clauses, spans, named, result)
 
-  var swept = List<Span>()
+  var grouped = List<Span>()
   for index, clause in clauses {
-    if clause.depth == 0 and named.has(group_of(clause.label)) { swept.push(spans[index]) }
+    if clause.depth == 0 and named.has(group_of(clause.label)) { grouped.push(spans[index]) }
   }
 
-  swept
+  grouped
 }
 
 // Puts an order in a few words, such as "Order: Schedule 2, then the clauses".

@@ -176,7 +176,7 @@ spec fn are_in_conflict(contract: Contract, first: Int, second: Int) -> Bool {
 }
 
 // Two clauses that each claim to override everything conflict, and are listed against each other.
-pub proof fn lists_blankets(contract: Contract, one: Int, other: Int, first: Int, second: Int) {
+pub proof fn lists_rivals(contract: Contract, one: Int, other: Int, first: Int, second: Int) {
   require claims_over(contract, one, first, second) and claims_over(contract, other, second, first)
   claim are_in_conflict(contract, first, second)
   claim any rival in Review(contract).rivals { rival.link == one and rival.against.has(other) }

@@ -229,7 +229,7 @@ fn ranks_nothing(contract: Contract, link: Int) -> Bool {
 
   wording = contract.ranking.wordings[link]
   wording.force != :mentions
-    and not wording.is_blanket
+    and not wording.is_general
     and not (contract.spans.any(span => wording.puts_above(span.clause))
       and contract.spans.any(span => wording.puts_below(span.clause)))
 }

@@ -58,7 +58,7 @@ fn carve(outline: Outline, edit reference: Reference, other: Reference) {
   if not is_opposed and not exceptions.excepting.has(other.cue) { return }
 
   for label in other.reading.targets {
-    if not sweeps_in(outline, reference, label) or reference.reading.exceptions.has(label) {
+    if not includes_unnamed(outline, reference, label) or reference.reading.exceptions.has(label) {
       continue
     }
 
@@ -97,7 +97,7 @@ fn overlaps(outline: Outline, reference: Reference, label: Str) -> Bool {
 }
 
 // Whether a reference takes in this clause without naming it, as a part or the middle of a range.
-fn sweeps_in(outline: Outline, reference: Reference, label: Str) -> Bool {
+fn includes_unnamed(outline: Outline, reference: Reference, label: Str) -> Bool {
   is_named = sentences.split(outline.text, reference.phrase)
     .any(words => words.tokens.any(token => labels.is_written_as(label, token)))
   reference.reading.is_blanket or reference.reading.targets.any(outer => {

@@ -3,7 +3,7 @@ import ./contexts { Context }
 import ./cues
 import ./divisions { narrowed, read_numbered_schedules, read_owner, read_parts }
 import ./exceptions
-import ./general_words { after_lead_in, read_after_document, read_last_sweep, read_sweep }
+import ./general_words { after_lead_in, read_after_document, read_general, read_last_general }
 import ./groups
 import ./labels { Here }
 import ./list_ends { Joint, Role, joint_at }
@@ -23,8 +23,8 @@ pub data Citation {
   exceptions: List<Text> = [],
   // What its brackets give as examples, before the end of the list.
   examples: List<Text> = [],
-  // It says "this Agreement" or the like.
-  is_everything: Bool = false,
+  // It's general wording, such as "this Agreement" or "any other provision".
+  is_general: Bool = false,
   // It has a number, so it's a reference even with no word such as "subject to" before it.
   is_numbered: Bool = false,
   // It says "this clause".
@@ -60,7 +60,7 @@ pub fn read_after(context: Context, sentence: Sentence, at: Int, word: Str) -> C
 }
 
 // Reads what a phrase such as "subject to" is about. That may have words leading up to it, or be a
-// number with no "clause" before it, or sweep in the whole contract without naming it.
+// number with no "clause" before it, or be general wording that names no clause.
 pub fn read_object(
   context: Context,
   sentence: Sentence,
@@ -69,7 +69,7 @@ pub fn read_object(
 ) -> Citation? {
   end = after_lead_in(context, sentence, at)
   list = read_list(context, sentence, end, role, none)
-    else read_sweep(sentence, at, end)
+    else read_general(sentence, at, end)
     else try read_after_document(context, sentence, end)
   tails.end_link(context, sentence, list, role)
 }
@@ -105,8 +105,8 @@ fn read_list(
   within: [Text]?,
 ) -> Citation? {
   // In "despite anything to the contrary clause 4 applies", the clause begins a new statement.
-  is_after_sweep = sentence.at(at - 1) == "contrary" and sentence.at(at) is not "herein" | "hereof"
-  if is_after_sweep and role == :object { return none }
+  follows_general = sentence.at(at - 1) == "contrary" and sentence.at(at) is not "herein" | "hereof"
+  if follows_general and role == :object { return none }
 
   run = try read_run(context, sentence, at, role != :mention, within)
   after = tails.read_rest(context, sentence, run.end).end
@@ -139,11 +139,11 @@ fn read_run(
 
     word = if joint.has_comma { joint.at + 1 } else { joint.at }
     start = if joint.has_word { after_lead_in(context, sentence, word + 1) } else { word }
-    may_sweep = allows_bare and joint.has_word and within is none
-    sweep = if may_sweep { read_last_sweep(sentence, word + 1, start) } else { none }
-    next = read_one(context, sentence, start, false, within) else sweep else return run
+    may_be_general = allows_bare and joint.has_word and within is none
+    general = if may_be_general { read_last_general(sentence, word + 1, start) } else { none }
+    next = read_one(context, sentence, start, false, within) else general else return run
     is_the_rest =
-      may_sweep and next.is_everything and sentence.at(word) == "or" and start > word + 2
+      may_be_general and next.is_general and sentence.at(word) == "or" and start > word + 2
     if joint.has_comma and not next.is_numbered and not is_the_rest { return run }
     run.joints.push(joint)
     if tail.example is some(it) { it.add_to(context, sentence, copy run.labels, edit run) }
@@ -155,7 +155,7 @@ fn read_run(
 fn read_addition(context: Context, sentence: Sentence, at: Int, within: [Text]?) -> Citation? {
   start = try sentence.after_any(at, ["( and", "( or"])
   end = after_lead_in(context, sentence, start)
-  added = read_one(context, sentence, end, true, within) else try read_sweep(sentence, start, end)
+  added = read_one(context, sentence, end, true, within) else try read_general(sentence, start, end)
   Citation { ..added, end: try sentence.after(added.end, ")") }
 }
 
@@ -169,7 +169,7 @@ pub fn joined(take one: Citation, next: Citation) -> Citation {
     labels: merged(one.labels, next.labels),
     exceptions: merged(one.exceptions, next.exceptions),
     examples: merged(one.examples, next.examples),
-    is_everything: one.is_everything or next.is_everything,
+    is_general: one.is_general or next.is_general,
     is_numbered: one.is_numbered or next.is_numbered,
     is_own: one.is_own and next.is_own,
     is_group: one.is_group or next.is_group,
@@ -190,7 +190,7 @@ pub fn read_one(
   within: [Text]?,
 ) -> Citation? {
   word = sentence.at(at)
-  if after_contract(sentence, at) is some(end) { return Citation { end, is_everything: true } }
+  if after_contract(sentence, at) is some(end) { return Citation { end, is_general: true } }
 
   if context.side is not none and groups.read_schedules(context, sentence, at) is some(all) {
     return all
@@ -368,7 +368,7 @@ fn read_clauses(
     return Citation { ..outside(here, sentence, listed, after), joints }
   }
 
-  if owner is some(it) and not it.is_everything and is_in_another_document(sentence, it.end) {
+  if owner is some(it) and not it.is_general and is_in_another_document(sentence, it.end) {
     return Citation { ..outside(here, sentence, listed, it.end), joints }
   }
 

@@ -25,7 +25,7 @@ fn cited(words: Str, in_clause: Str = "3") -> Text {
   sentence = copy sentences_in(words)[0]
   citation = read_object(Context(here), sentence, 0) else return "nothing"
   var parts = copy citation.labels
-  if citation.is_everything { parts.push("everything") }
+  if citation.is_general { parts.push("everything") }
   if citation.is_outside { parts.push("outside") }
   parts.append(citation.exceptions.map(label => "not {label}"))
   rest = sentence.tokens[citation.end..].map(token => token.text)
@@ -135,7 +135,7 @@ test "a section of another document isn't one of this contract's" {
   expect cited("clause 2 of its intention") == "2 | of its intention"
 }
 
-test "some words sweep in the whole contract without naming it" {
+test "general wording refers to the whole contract without naming it" {
   expect cited("any other provision, it") == "everything | , it"
   expect cited("anything to the contrary the Supplier") == "everything | the supplier"
   expect cited("every other clause other than clause 2") == "everything, not 2"

@@ -1,5 +1,5 @@
 // Reads general words, such as "anything to the contrary in". They lead up to a citation, or else
-// sweep in the whole contract.
+// are general wording, which refers to every other clause.
 import ./citations { Citation, starts_at }
 import ./contexts { Context }
 import ./exceptions { excepting }
@@ -70,7 +70,7 @@ pub fn read_after_document(context: Context, sentence: Sentence, at: Int) -> Cit
   var joint = sentence.skip(at, ["a", "an"])
   while sentence.is_capitalized(joint) and sentence.at(joint) != "or" { joint += 1 }
   start = after_lead_in(context, sentence, try sentence.after(joint, "or"))
-  Citation { end: try after_contract(sentence, start), is_everything: true }
+  Citation { end: try after_contract(sentence, start), is_general: true }
 }
 
 fn is_bare_clause_word(sentence: Sentence, at: Int) -> Bool {
@@ -88,7 +88,7 @@ fn after_alternative(context: Context, sentence: Sentence, from: Int, at: Int) -
     return at + 2
   }
 
-  if word == "the" or not lead_ins.has(word) or read_sweep(sentence, from, at) is not none {
+  if word == "the" or not lead_ins.has(word) or read_general(sentence, from, at) is not none {
     return none
   }
 
@@ -126,7 +126,7 @@ pub fn is_set_word(sentence: Sentence, at: Int) -> Bool {
 
 // Reads "any other provision" or "anything to the contrary", unless that goes on to say where, as
 // with "in the Order Form".
-pub fn read_sweep(sentence: Sentence, from: Int, to: Int) -> Citation? {
+pub fn read_general(sentence: Sentence, from: Int, to: Int) -> Citation? {
   var end = to
   while end > from
       and sentence.at(end - 1) is "the" | "any" | "all" | "each" | "either" | "and" | "liability" {
@@ -136,15 +136,15 @@ pub fn read_sweep(sentence: Sentence, from: Int, to: Int) -> Citation? {
   if sentence.at(end - 1) is "in" | "within" | "of" | "under" | "by" | "on" { return none }
   if says_where(sentence, end) { return none }
   words = sentence.tokens[from..end].map(token => token.text)
-  is_general = words.any(word => word is "any" | "all" | "every" | "other")
+  says_any = words.any(word => word is "any" | "all" | "every" | "other")
   names_provisions =
     words.any(word => word is "provision" | "provisions" or numbers.is_clause_word(word))
   names_terms = words.any(word => word is "term" | "terms" | "language" | "wording")
   is_complete = sentence.kind_at(end) != :word or words.has("contrary") or words.has("else")
   is_anything = words.has("anything") or words.has("everything")
-  if (is_general and names_provisions)
-      or (is_complete and (is_anything or (is_general and names_terms))) {
-    return Citation { end, is_everything: true }
+  if (says_any and names_provisions)
+      or (is_complete and (is_anything or (says_any and names_terms))) {
+    return Citation { end, is_general: true }
   }
 
   none
@@ -158,13 +158,13 @@ fn says_where(sentence: Sentence, at: Int) -> Bool {
 }
 
 // Reads the "any other provision" that ends a list, unless the sentence goes on to say which.
-pub fn read_last_sweep(sentence: Sentence, from: Int, to: Int) -> Citation? {
-  sweep = try read_sweep(sentence, from, to)
-  if sentence.kind_at(sweep.end) == :word and sentence.at(sweep.end - 1) != "contrary" {
+pub fn read_last_general(sentence: Sentence, from: Int, to: Int) -> Citation? {
+  general = try read_general(sentence, from, to)
+  if sentence.kind_at(general.end) == :word and sentence.at(general.end - 1) != "contrary" {
     return none
   }
 
-  sweep
+  general
 }
 
 const example_words: List<Text> = [

@@ -90,13 +90,13 @@ fn subject_before(here: Here, sentence: Sentence, cue: Cue) -> Citation? {
 
 pub fn phrase_of(here: Here, sentence: Sentence, opening: ListOpening, item: ListItem) -> Phrase? {
   object = try item_lists.cited(Context.after_cue(here), sentence, item, opening.clause_word)
-  if not object.is_numbered and not object.is_everything { return none }
+  if not object.is_numbered and not object.is_general { return none }
 
   // Only a number at the very start has the list's force, but no claim over everything is lost.
   at = item.from
-  is_first = object.is_everything or groups.read_schedules(Context(here), sentence, at) is not none
+  is_first = object.is_general or groups.read_schedules(Context(here), sentence, at) is not none
   from = if is_first { at } else { general_words.after_lead_in(Context(here), sentence, at) }
-  has_force = if object.is_everything { opening.force == :overrides } else { from == at }
+  has_force = if object.is_general { opening.force == :overrides } else { from == at }
   cue = if has_force {
     Cue { from: at, end: at, force: opening.force, doubt: opening.doubt }
   } else {

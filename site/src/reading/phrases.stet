@@ -56,18 +56,18 @@ pub fn own(here: Here, paragraph: Int, sentence: Sentence, at: Int) -> Citation 
 // "Clause 4 is subject to this clause" is turned around, so that the clause with the words is the
 // subject wherever it can be. The whole contract is never the subject.
 fn reading_of(here: Here, subject: Citation, force: Force, object: Citation) -> Reading? {
-  if subject.is_outside or (subject.is_everything and object.labels.is_empty()) { return none }
+  if subject.is_outside or (subject.is_general and object.labels.is_empty()) { return none }
 
   // "Except as set out in this clause" ranks nothing. But "clause 5 is subject to this clause" was
   // meant to, so if that turns out to be clause 5 it's kept, for the review list to show.
-  is_same = object.is_own and subject.labels == object.labels and not subject.is_everything
+  is_same = object.is_own and subject.labels == object.labels and not subject.is_general
   if is_same and subject.is_own {
     // The rest of a top-level clause can't be ranked against it, though it's a reading to check.
     if object.guess != :rest_of_clause { return none }
     return Reading { subjects: subject.labels, force: :mentions, targets: object.labels }
   }
 
-  is_turned = subject.is_everything or (object.is_own and not subject.is_own)
+  is_turned = subject.is_general or (object.is_own and not subject.is_own)
   own = if is_turned { object } else { subject }
   other = if is_turned { subject } else { object }
   subjects = own.labels.filter(label => {
@@ -81,7 +81,7 @@ fn reading_of(here: Here, subject: Citation, force: Force, object: Citation) -> 
   own_exceptions = own.exceptions.filter(label => not other.labels.has(label))
 
   // General wording names its examples, and a mention mentions them. No other link ranks them.
-  examples = if other.is_everything or force == :mentions {
+  examples = if other.is_general or force == :mentions {
     other.examples.filter(label => not subjects.any(outer => here.outline.is_in(label, outer)))
   } else {
     []
@@ -95,7 +95,7 @@ fn reading_of(here: Here, subject: Citation, force: Force, object: Citation) -> 
     subjects,
     force: if other.is_outside { :mentions } else if is_turned { opposite(force) } else { force },
     targets,
-    is_blanket: other.is_everything,
+    is_blanket: other.is_general,
     exceptions: citations.merged(other.exceptions, own_exceptions),
   }
 }

@@ -41,8 +41,8 @@ pub fn read(
   words = protected(context.here, sentence, start)
   holding = held_under(context, words)
   if holding is some(held)
-      and (not held.labels.is_empty() or held.is_everything)
-      and not (held.is_everything and limited.is_everything) {
+      and (not held.labels.is_empty() or held.is_general)
+      and not (held.is_general and limited.is_general) {
     last = sentence.tokens.find_where(it => it.extent == words.tokens[held.end - 1].extent)
     end = last.map(it => it + 1) else start
     return (Citation { ..held, end, handover: :held_under }, :held_under)
@@ -50,7 +50,7 @@ pub fn read(
 
   doubt = if cites_clause(context, words) {
     some(Doubt.also_protected)
-  } else if holding is not none and not limited.is_everything {
+  } else if holding is not none and not limited.is_general {
     some(Doubt.under_contract)
   } else {
     none
@@ -61,7 +61,7 @@ pub fn read(
     return (without_contract(sentence, start, it), doubt)
   }
 
-  others = if limited.is_everything { none } else { other_provisions(context, sentence, start) }
+  others = if limited.is_general { none } else { other_provisions(context, sentence, start) }
   (others, if others is none { doubt } else { none })
 }
 
@@ -126,11 +126,11 @@ fn held_under(context: Context, words: Sentence) -> Citation? {
     held = citations.joined(held, next)
   }
 
-  if is_each_named and not held.is_everything { return held }
+  if is_each_named and not held.is_general { return held }
 
   // "Its liability under this Agreement for fraud" is about fraud, and about no clause.
   if words.kind_at(held.end) == :word { return none }
-  if held.is_everything { held } else { Citation { end: held.end } }
+  if held.is_general { held } else { Citation { end: held.end } }
 }
 
 fn cited_after_holding(context: Context, words: Sentence, from: Int) -> Citation? {
@@ -147,7 +147,7 @@ fn cited_after_holding(context: Context, words: Sentence, from: Int) -> Citation
 
 // What's had under the contract isn't every other clause, unless the words from `from` on say so.
 fn without_contract(words: Sentence, from: Int, cited: Citation) -> Citation {
-  Citation { ..cited, is_everything: cited.is_everything and says_other(words, from, cited.end) }
+  Citation { ..cited, is_general: cited.is_general and says_other(words, from, cited.end) }
 }
 
 // Whether "other" is said of the rights, or of the provisions that they're under. In "the other
@@ -245,7 +245,7 @@ fn cites_clause(context: Context, words: Sentence) -> Bool {
 fn other_provisions(context: Context, sentence: Sentence, at: Int) -> Citation? {
   cited = try citations.read_object(context, sentence, at)
   is_other = sentence.find_any(at, cited.end, ["other", "else", "rest", "remainder"]) is not none
-  if cited.is_everything and is_other and not has_holding(sentence, at, cited.end) {
+  if cited.is_general and is_other and not has_holding(sentence, at, cited.end) {
     cited
   } else {
     none

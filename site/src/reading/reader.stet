@@ -197,7 +197,7 @@ fn Reader.mention(self, at: Int) -> Found? {
   }
 
   cue = Cue { from: at, end: excepting else at, force: :mentions, doubt }
-  named = Citation { ..object, is_everything: false }
+  named = Citation { ..object, is_general: false }
   @found(Phrase { from: at, end: object.end, cue, object: named })
 }
 

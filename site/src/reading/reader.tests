@@ -25,7 +25,7 @@ test "references are sorted into those that yield, override and mention" {
   expect readings("Pay in accordance with clause 3.") == ["2.2 mentions 3"]
 }
 
-test "a blanket is read in each of its usual forms" {
+test "general wording is read in each of its usual forms" {
   words = each(
     "Notwithstanding any other provision of this Agreement, pay.",
     "Notwithstanding anything to the contrary contained herein, pay.",

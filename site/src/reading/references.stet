@@ -8,6 +8,7 @@ pub data Reading {
   subjects: List<Text>,
   force: Force,
   targets: List<Text> = [],
+  // It's general wording. The field is saved, and so keeps this older name.
   is_blanket: Bool = false,
   exceptions: List<Text> = [],
 }
@@ -15,12 +16,12 @@ pub data Reading {
 pub Reading is Json
 
 // Whether it's like "subject to clause 2.1 and the other terms of this Agreement".
-pub fn Reading.is_blanket_with_names(self) -> Bool { @is_blanket and not @targets.is_empty() }
+pub fn Reading.is_general_with_names(self) -> Bool { @is_blanket and not @targets.is_empty() }
 
-// A reading that's made a blanket lets go of the clauses that were chosen before. One that `was` a
-// blanket with names keeps them, since it never gives way for those.
+// A reading that's made general lets go of the clauses that were chosen before. One that `was`
+// general with names keeps them, since it never gives way for those.
 pub fn Reading.settled(self, was: Reading) -> Reading {
-  if @is_blanket and not was.is_blanket_with_names() {
+  if @is_blanket and not was.is_general_with_names() {
     Reading { ..self, targets: [] }
   } else {
     self

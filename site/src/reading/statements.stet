@@ -23,7 +23,7 @@ fn with_subject(here: Here, sentence: Sentence, from: Int, winner: Winner?) -> P
     return disapplied(here, sentence, Phrase { from, end, cue, object: subject })
   }
 
-  if not subject.is_everything
+  if not subject.is_general
       and protections.after_denied_verb(here, sentence, verb) is some(object) {
     cue = Cue { from: verb, end: verb + 2, force: :yields, doubt: :negated }
     return Phrase { from, end: object.end, subject, cue, object }
@@ -72,5 +72,5 @@ fn disapplied(here: Here, sentence: Sentence, take phrase: Phrase) -> Phrase? {
     return Phrase { ..phrase, end: other.end, subject: other }
   }
 
-  if phrase.object.is_everything { none } else { phrase }
+  if phrase.object.is_general { none } else { phrase }
 }

@@ -49,7 +49,7 @@ pub fn end_link(context: Context, sentence: Sentence, take list: Citation, role:
 
   later = read_later(context, sentence, list.end, list.labels) else return list
   leave_out(outline, edit list, later.labels.filter(label => outline.has(label)), later.is_loose)
-  is_subject = role != :object and not list.is_everything
+  is_subject = role != :object and not list.is_general
   if is_subject and (later.labels + later.examples).all(label => outline.has(label)) {
     list.end = later.end
   }
@@ -119,7 +119,7 @@ fn add_adjoining(context: Context, sentence: Sentence, edit list: Citation, role
 // Excepts those of the clauses that the list still has.
 fn leave_out(outline: Outline, edit list: Citation, labels: [Text], is_loose: Bool) {
   for label in labels {
-    is_in_list = list.is_everything or list.labels.any(outer => outline.is_in(label, outer))
+    is_in_list = list.is_general or list.labels.any(outer => outline.is_in(label, outer))
     if is_in_list and not list.exceptions.has(label) {
       list.exceptions.push(label)
       list.has_loose_exception = list.has_loose_exception or is_loose

@@ -34,7 +34,7 @@ pub fn read(here: Here, sentence: Sentence) -> Tiebreak? {
 
   // Only an order of precedence sets "this Agreement" against its schedules.
   winner = tiebreak.winner
-  if winner.cited.is_everything or is_settled(sentence, conflict, winner.verb) {
+  if winner.cited.is_general or is_settled(sentence, conflict, winner.verb) {
     around(Context(here), sentence, conflict)
   } else {
     tiebreak
@@ -69,7 +69,7 @@ fn after_conflict(context: Context, sentence: Sentence, conflict: Int) -> Tiebre
       }
 
       is_sideless = from == conflict and names_no_side(sentence, conflict, at)
-      if is_sideless { sides.is_everything = true }
+      if is_sideless { sides.is_general = true }
       is_implied = from == conflict
         and sentence.at(conflict + 1) == "with"
         and not is_settled(sentence, conflict, verb)
@@ -115,7 +115,7 @@ fn before_conflict(context: Context, sentence: Sentence, conflict: Int) -> Tiebr
   is_sideless = sides.end == won.end
     and sentence.at(conflict - 1) is "a" | "an" | "any" | "of" | "it" | "they"
     and names_no_side(sentence, conflict, sentence.tokens.size)
-  if is_sideless { sides.is_everything = true }
+  if is_sideless { sides.is_general = true }
 
   end = max(won.end, sides.end)
   if has_cue(context.here, sentence, won.from, end) { return none }
@@ -204,17 +204,17 @@ fn has_cue(here: Here, sentence: Sentence, from: Int, to: Int) -> Bool {
 // is implied, and is the clause with the words.
 fn loser_of(here: Here, sides: Citation, winner: Citation, is_implied: Bool) -> Citation? {
   labels = sides.labels.filter(label => not winner.labels.has(label))
-  is_everything = sides.is_everything and not winner.is_everything
-  if is_everything or not labels.is_empty() {
+  is_general = sides.is_general and not winner.is_general
+  if is_general or not labels.is_empty() {
     return Citation {
       end: 0,
       labels,
-      is_everything,
+      is_general,
       exceptions: sides.exceptions,
       examples: sides.examples,
     }
   }
 
-  if winner.is_everything or winner.is_own or not is_implied { return none }
+  if winner.is_general or winner.is_own or not is_implied { return none }
   Citation { end: 0, labels: [here.label()], is_own: true }
 }

@@ -108,13 +108,13 @@ fn read_one(here: Here, sentence: Sentence, from: Int, role: Role) -> Named? {
   cited = if group is none {
     try citation_at(here, sentence, at, role)
   } else {
-    Citation { end: try groups.after_group_name(sentence, at + 1), is_everything: true }
+    Citation { end: try groups.after_group_name(sentence, at + 1), is_general: true }
   }
 
   tail = tails.end_tier(Context(here), sentence, cited, role)
   own_groups: List<Group> = if group is some(it) {
     [it]
-  } else if cited.is_everything {
+  } else if cited.is_general {
     [:body]
   } else {
     []

@@ -31,7 +31,7 @@ pub fn read(here: Here, sentence: Sentence) -> Winner? {
       else Citation { end: at + 1 }
     if not cited.labels.is_empty() and prevailing_after(sentence, cited.end) is some((verb, end)) {
       is_stated = not is_supposed(sentence, at) and not has_object(sentence, end)
-      if is_stated and not cited.is_everything { return Winner { from: at, verb, end, cited } }
+      if is_stated and not cited.is_general { return Winner { from: at, verb, end, cited } }
     }
 
     at = cited.end
@@ -99,7 +99,7 @@ pub fn withstanding(here: Here, sentence: Sentence, of_tiebreak: Winner?) -> Win
 // A tiebreak's winner may be the whole contract, or have an "over" of its own.
 fn without_object(sentence: Sentence, winner: Winner) -> Winner? {
   has_over = sentence.find_any(winner.verb, sentence.tokens.size, ["over"]) is not none
-  if winner.cited.is_everything or has_over { none } else { winner }
+  if winner.cited.is_general or has_over { none } else { winner }
 }
 
 // The winner as the subject of these words of priority, if they're a "notwithstanding" of its own.

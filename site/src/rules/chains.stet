@@ -27,7 +27,7 @@ pub type Chain = List<Step>
 pub fn Ranking.gives_way(self, step: Step) -> Bool {
   @knots.any(knot => knot.has(step.upper) and knot.has(step.lower))
     and @wordings.get(step.wording) is some(wording)
-    and (wording.sweeps_in(step.upper) or wording.sweeps_in(step.lower))
+    and (wording.refers_generally(step.upper) or wording.refers_generally(step.lower))
     and not @is_answered(step)
 }
 

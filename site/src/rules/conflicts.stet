@@ -5,7 +5,7 @@ import ./priority { Span, Wording }
 import ./routing { Routes }
 
 pub fn claims_everything(wording: Wording) -> Bool {
-  wording.is_blanket and wording.force == :overrides
+  wording.is_general and wording.force == :overrides
 }
 
 // Whether `inner`, which `other` speaks for, is part of a clause that the wording speaks for, and
@@ -43,8 +43,8 @@ pub fn with_rival_parts(all: [Wording]) -> List<Wording> {
 
 // Whether each of two wordings claims to override everything, including the other's clause.
 pub fn are_rivals(one: Wording, other: Wording) -> Bool {
-  claim if result { one.is_blanket and one.force == :overrides }
-  claim if result { other.is_blanket and other.force == :overrides }
+  claim if result { one.is_general and one.force == :overrides }
+  claim if result { other.is_general and other.force == :overrides }
   claim if result {
     any own in one.subjects {
       any its in other.subjects {
@@ -80,7 +80,7 @@ pub fn rivals_of(ranking: Ranking, index: Int) -> List<Int> {
 // The wording speaks for this clause and not for `other`, claims to override everything, and makes
 // no exception of `other`.
 spec fn claims_over(wording: Wording, own: Span, other: Span) -> Bool {
-  wording.is_blanket
+  wording.is_general
     and wording.force == :overrides
     and wording.subjects.has(own)
     and own.has(own.clause)
@@ -137,7 +137,7 @@ pub spec fn has_no_general_circle(ranking: Ranking) -> Bool {
   every step: Step {
     if ranking.supports(step) and ranking.outranks(step.lower, step.upper) {
       wording = ranking.wordings[step.wording]
-      not (wording.sweeps_in(step.upper) or wording.sweeps_in(step.lower))
+      not (wording.refers_generally(step.upper) or wording.refers_generally(step.lower))
         or any other in ranking.wordings { are_rivals(wording, other) }
     }
   }
@@ -157,7 +157,7 @@ pub proof fn closes_circle(ranking: Ranking, down: Chain, up: Chain, top: Int, e
 pub spec fn fit_in_a_list(one: Chain, other: Chain) -> Bool { one.size + other.size <= 1 << 48 }
 
 // Returns a shortest circle that ends with this wording, between clauses that it names. Where it
-// only sweeps a clause in, it gives way rather than make one.
+// refers to a clause only generally, it gives way rather than make one.
 fn circle_through(ranking: Ranking, index: Int, edit routes: Routes) -> Chain? {
   proved require 0 <= index < ranking.wordings.size and routes.are_of(ranking)
   proved require has_no_general_circle(ranking)
@@ -169,18 +169,20 @@ fn circle_through(ranking: Ranking, index: Int, edit routes: Routes) -> Chain? {
   wording = ranking.wordings[index]
   if wording.force == :mentions { return none }
 
-  starts = routes.clauses_below(ranking, index).filter(lower => not wording.sweeps_in(lower))
+  starts = routes.clauses_below(ranking, index).filter(lower => not wording.refers_generally(lower))
   chains = ranking.descend(starts, edit routes)
   var shortest: Chain? = none
   for upper, found in chains {
     invariant every earlier in 0..upper {
-      if shortest is none and wording.puts_above(earlier) and not wording.sweeps_in(earlier) {
+      if shortest is none
+          and wording.puts_above(earlier)
+          and not wording.refers_generally(earlier) {
         chains[earlier] is none
       }
     }
 
     chain = found else continue
-    if not wording.puts_above(upper) or wording.sweeps_in(upper) { continue }
+    if not wording.puts_above(upper) or wording.refers_generally(upper) { continue }
     if shortest is some(circle) and circle.size <= chain.size + 1 { continue }
     shortest = chain + [Step { wording: index, upper, lower: chain[0].upper }]
   }

@@ -1,8 +1,8 @@
 import ./chains { flat }
 import ./giving_way
 
-fn blanket(own: Span, exceptions: List<Span> = []) -> Wording {
-  Wording { subjects: [own], force: :overrides, is_blanket: true, exceptions }
+fn overriding_all(own: Span, exceptions: List<Span> = []) -> Wording {
+  Wording { subjects: [own], force: :overrides, is_general: true, exceptions }
 }
 
 const first = Span { clause: 0, end: 2 }
@@ -13,8 +13,8 @@ fn wordings_in(found: [Chain]) -> List<List<Int>> {
   found.map(circle => circle.map(step => step.wording))
 }
 
-test "two blankets are rivals, and aren't listed again as a circle" {
-  ranking = Ranking { clause_count: 4, wordings: [blanket(first), blanket(second)] }
+test "two claims to override everything are rivals, and aren't listed again as a circle" {
+  ranking = Ranking { clause_count: 4, wordings: [overriding_all(first), overriding_all(second)] }
   expect rivals_of(ranking, 0) == [1] and rivals_of(ranking, 1) == [0]
   expect ranking.compare(0, 2) is :conflict(_, _)
   expect circles(ranking) == []
@@ -23,7 +23,7 @@ test "two blankets are rivals, and aren't listed again as a circle" {
 test "an exception settles a rivalry" {
   ranking = Ranking {
     clause_count: 4,
-    wordings: [blanket(first, exceptions: [second]), blanket(second)],
+    wordings: [overriding_all(first, exceptions: [second]), overriding_all(second)],
   }
 
   expect rivals_of(ranking, 0) == [] and circles(ranking) == []
@@ -33,16 +33,16 @@ test "an exception settles a rivalry" {
 test "a clause is a rival of its own subclause, unless one excepts the other" {
   (of_whole, of_part) = (each(false, true), each(false, true))
   wordings = with_rival_parts([
-    blanket(first, exceptions: if of_whole { [part_of_first] } else { [] }),
-    blanket(part_of_first, exceptions: if of_part { [first] } else { [] }),
+    overriding_all(first, exceptions: if of_whole { [part_of_first] } else { [] }),
+    overriding_all(part_of_first, exceptions: if of_part { [first] } else { [] }),
   ])
   expect are_rivals(wordings[0], wordings[1]) == (not of_whole and not of_part)
 }
 
-test "a clause that overrides a blanket makes a circle with it only if the blanket names it" {
+test "a clause that overrides general wording makes a circle with it only if that names it" {
   specific = Wording { subjects: [second], force: :overrides, targets: [first] }
   is_named = each(false, true)
-  general = Wording { ..blanket(first), targets: if is_named { [second] } else { [] } }
+  general = Wording { ..overriding_all(first), targets: if is_named { [second] } else { [] } }
   ranking = giving_way.applied(Ranking { clause_count: 4, wordings: [general, specific] })
   expect wordings_in(circles(ranking)) == if is_named { [[1, 0]] } else { [] }
 }

@@ -15,7 +15,7 @@ pub spec fn as_written(ranking: Ranking) -> Ranking {
 pub spec fn should_give_way(written: Ranking, step: Step) -> Bool {
   written.outranks(step.lower, step.upper)
     and written.wordings.get(step.wording) is some(wording)
-    and (wording.sweeps_in(step.upper) or wording.sweeps_in(step.lower))
+    and (wording.refers_generally(step.upper) or wording.refers_generally(step.lower))
     and every other in written.wordings {
       not (are_rivals(wording, other) and other.ranks(step.lower, step.upper))
     }
@@ -77,7 +77,7 @@ fn knots_of(written: Ranking) -> List<Knot> {
 
   var knots = List<Knot>(), routes = Routes()
   for index, wording in written.wordings {
-    if not wording.is_blanket or wording.force == :mentions { continue }
+    if not wording.is_general or wording.force == :mentions { continue }
 
     for upper in led_back_to(written, index, edit routes) {
       if not knots.any(knot => knot.has(upper)) { knots.push(knot_around(written, upper)) }

@@ -32,8 +32,8 @@ pub data Wording {
   subjects: List<Span>,
   force: Force,
   targets: List<Span> = [],
-  // A blanket refers to the whole contract, as "notwithstanding any other provision" does.
-  is_blanket: Bool = false,
+  // General wording refers to every other clause, as "notwithstanding any other provision" does.
+  is_general: Bool = false,
   exceptions: List<Span> = [],
   // Where it claims to override everything, the parts of its subjects that claim the same against
   // them. They're on the other side, so it doesn't speak for them.
@@ -66,14 +66,14 @@ fn singles_out(spans: [Span], subject: Span, clause: Int) -> Bool {
 }
 
 pub fn Wording.refers_to(self, clause: Int) -> Bool {
-  (@is_blanket or covers(@targets, clause))
+  (@is_general or covers(@targets, clause))
     and not covers(@exceptions, clause)
     and not @speaks_for(clause)
 }
 
 // Whether it refers to the clause only in general words, and doesn't name it or one that it's in.
-pub fn Wording.sweeps_in(self, clause: Int) -> Bool {
-  @is_blanket and not covers(@targets, clause) and @refers_to(clause)
+pub fn Wording.refers_generally(self, clause: Int) -> Bool {
+  @is_general and not covers(@targets, clause) and @refers_to(clause)
 }
 
 // A target may be out of reach, as 3 is in "clauses 2 to 4 (other than clause 3)".
@@ -117,9 +117,9 @@ pub proof fn includes_subclauses(wording: Wording, target: Span, own: Int, part:
   claim wording.ranks(part, own) == (wording.force == :yields)
 }
 
-// A blanket does the same for every clause of the contract.
+// General wording does the same for every clause of the contract.
 pub proof fn includes_everything(wording: Wording, own: Int, other: Int) {
-  require wording.is_blanket and wording.speaks_for(own)
+  require wording.is_general and wording.speaks_for(own)
   require every span in wording.subjects { other < span.clause or span.end <= other }
   require every span in wording.exceptions { other < span.clause or span.end <= other }
   claim wording.ranks(own, other) == (wording.force == :overrides)
@@ -135,7 +135,7 @@ pub proof fn spares_exceptions(wording: Wording, exception: Span, part: Int, oth
 
 // Words never rank a clause that they say nothing about.
 pub proof fn ignores_strangers(wording: Wording, stranger: Int, other: Int) {
-  require not wording.is_blanket
+  require not wording.is_general
   require every span in wording.subjects { stranger < span.clause or span.end <= stranger }
   require every span in wording.targets { stranger < span.clause or span.end <= stranger }
   claim not wording.ranks(stranger, other) and not wording.ranks(other, stranger)

@@ -33,11 +33,11 @@ test "an exception takes its own subclauses out with it" {
 }
 
 test "a mention ranks nothing" {
-  expect pairs(Wording { subjects: spans([0]), force: :mentions, is_blanket: true }) == []
+  expect pairs(Wording { subjects: spans([0]), force: :mentions, is_general: true }) == []
 }
 
-test "a blanket reaches everything but its own clause" {
-  wording = Wording { subjects: spans([1]), force: :overrides, is_blanket: true }
+test "general wording reaches everything but its own clause" {
+  wording = Wording { subjects: spans([1]), force: :overrides, is_general: true }
   expect pairs(wording) == [(1, 0), (1, 5), (2, 0), (2, 5), (3, 0), (3, 5), (4, 0), (4, 5)]
 }
 

@@ -4,13 +4,13 @@ import ./priority { Span }
 pub data Tier {
   // The clauses that it names by their numbers.
   numbered: List<Span> = [],
-  // Those that it names only in general words, such as "the Schedules".
-  swept: List<Span> = [],
+  // Those that it names only as a group, such as "the Schedules".
+  grouped: List<Span> = [],
   exceptions: List<Span> = [],
 }
 
-// General words are less close than any number.
-pub const in_general = -1
+// A group is less close than any number.
+pub const in_a_group = -1
 
 // Says how closely the tier names a clause, if it includes it. Of the clauses that one is part of,
 // the closest comes last in the contract, so a number's closeness is its position.
@@ -18,16 +18,16 @@ pub fn Tier.closeness(self, clause: Int) -> Int? {
   claim (result is none)
     == ((any span in @exceptions { span.has(clause) })
       or ((every span in @numbered { not span.has(clause) })
-        and every span in @swept { not span.has(clause) }))
+        and every span in @grouped { not span.has(clause) }))
   claim if result is some(it) {
     (every span in @numbered { not span.has(clause) or span.clause <= it })
       and ((any span in @numbered { span.has(clause) and span.clause == it })
-        or (it == in_general and any span in @swept { span.has(clause) }))
+        or (it == in_a_group and any span in @grouped { span.has(clause) }))
   }
 
   if @exceptions.any(span => span.has(clause)) { return none }
 
-  var closest = if @swept.any(span => span.has(clause)) { some(in_general) } else { none }
+  var closest = if @grouped.any(span => span.has(clause)) { some(in_a_group) } else { none }
   for span in @numbered {
     if span.has(clause) and (closest is not some(it) or it < span.clause) { closest = span.clause }
   }
@@ -49,7 +49,7 @@ pub spec fn is_place(tiers: [Tier], clause: Int, place: Int?) -> Bool {
 fn place_among(tiers: [Tier], clause: Int) -> Int? {
   claim is_place(tiers, clause, result)
 
-  var place: Int? = none, closest = in_general
+  var place: Int? = none, closest = in_a_group
   for index, tier in tiers {
     invariant if place is some(it) { tiers[it].closeness(clause) == closest }
 

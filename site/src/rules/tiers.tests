@@ -8,7 +8,7 @@ fn places(tiers: [Tier]) -> List<Int> { Tiering(tiers, 6).places.map(place => pl
 
 test "a number is closer than general words, and a part's is closer than the whole's" {
   (all, whole, part) =
-    (Tier { swept: [first, second] }, Tier { numbered: [first] }, Tier { numbered: [paragraph] })
+    (Tier { grouped: [first, second] }, Tier { numbered: [first] }, Tier { numbered: [paragraph] })
   expect places([all, whole, part]) == [9, 9, 1, 1, 2, 0]
   expect places([part, whole, all]) == [9, 9, 1, 1, 0, 2]
 }
@@ -16,11 +16,11 @@ test "a number is closer than general words, and a part's is closer than the who
 test "of two tiers that are equally close, the higher has the clause" {
   expect places([Tier {}, Tier { numbered: [body] }, Tier { numbered: [body, second] }])
     == [1, 1, 9, 9, 9, 2]
-  expect places([Tier { swept: [body] }, Tier { swept: [body] }]) == [0, 0, 9, 9, 9, 9]
+  expect places([Tier { grouped: [body] }, Tier { grouped: [body] }]) == [0, 0, 9, 9, 9, 9]
 }
 
 test "what a tier excepts falls to a looser one, or to none" {
   most = Tier { numbered: [first], exceptions: [paragraph] }
   expect places([most]) == [9, 9, 0, 0, 9, 9]
-  expect places([most, Tier { swept: [first, second] }]) == [9, 9, 0, 0, 1, 1]
+  expect places([most, Tier { grouped: [first, second] }]) == [9, 9, 0, 0, 1, 1]
 }

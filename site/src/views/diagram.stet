@@ -93,7 +93,7 @@ view Node(center: Int, neighbor: Neighbor) {
         <span>{desk.contract.outline.caption(clause)}</span>
         if focus.around.get(clause)?.standing == :conflict { <em>"in conflict"</em> }
       </button>
-      :everything => <div class="node"><b>"All"</b><span>"Every other clause"</span></div>
+      :general => <div class="node"><b>"All"</b><span>"Every other clause"</span></div>
       :missing(label) => <div class="node"><b>{label}</b><span>"No such clause"</span></div>
     }
     <small>
@@ -123,7 +123,7 @@ view Aside(all: [Neighbor], side: Side, title: Str) {
         for i, neighbor in row key i {
           match neighbor.end {
             :clause(clause) => <ClauseChip clause={clause}/>
-            :everything => <span class="tag">"All"</span>
+            :general => <span class="tag">"All"</span>
             :missing(label) => <span class="tag broken">{label}</span>
           }
         }

@@ -34,7 +34,7 @@ test "links are followed from clause to clause, and back along the trail" {
   expect tab.texts(css(".trail .tag")) == ["6.1", "6.2"]
 }
 
-test "a missing clause, a blanket and a conflict are each drawn as what they are" {
+test "a missing clause, general wording and a conflict are each drawn as what they are" {
   tab = open_tab("/")
   tab.click("Follow 5.2")
   expect tab.texts(css(".spoke.broken .node b")) == ["5.4"]

@@ -74,7 +74,7 @@ view Arcs(link: Int) {
   >
     for i, subject in wording.subjects key i {
       from = middle(subject.clause)
-      if wording.is_blanket { <path class="flag" d={flag(from, is_above)}/> }
+      if wording.is_general { <path class="flag" d={flag(from, is_above)}/> }
       for j, target in wording.reached_targets() key j {
         to = middle(target.clause)
         <path d={arc(from, to, is_above)}/>

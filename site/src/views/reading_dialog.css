@@ -4,12 +4,12 @@
 .fields { display: grid; grid-template-columns: auto minmax(0, 1fr); align-items: center; gap: 0.6rem 1rem; }
 .fields > span { font-weight: 500; }
 .fields .segmented { justify-self: start; }
-.blanket { grid-column: 2; }
+.general { grid-column: 2; }
 
 .sentences { max-height: 12rem; overflow: auto; }
 .sentences label { font: 1rem/1.45 var(--font-serif); }
 
 @media (width < 30rem) {
   .fields { grid-template-columns: minmax(0, 1fr); gap: 0.35rem; }
-  .blanket { grid-column: 1; }
+  .general { grid-column: 1; }
 }

@@ -41,7 +41,7 @@ pub view ReadingDialog(case: Case) {
     } else {
       <SentenceChoice anchors={case.anchors} chosen={edit @sentence}/>
     }
-    <ReadingFields reading={edit @reading} keeps_names={case.reading.is_blanket_with_names()}/>
+    <ReadingFields reading={edit @reading} keeps_names={case.reading.is_general_with_names()}/>
     <p class="preview {force_class(@reading.force)}" role="status">
       if @problem is some(words) { {words} } else { "{contract.summary(@settled)}." }
     </p>
@@ -89,7 +89,7 @@ view ReadingFields(edit reading: Reading, keeps_names: Bool) {
     if keeps_names or not @reading.is_blanket {
       <Clauses label="These clauses" labels={edit @reading.targets}/>
     }
-    <label class="blanket">
+    <label class="general">
       <input type="checkbox" checked={edit @reading.is_blanket}/>"Every other clause"
     </label>
     <Clauses label="Except" labels={edit @reading.exceptions}/>

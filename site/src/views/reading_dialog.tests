@@ -119,7 +119,7 @@ test "two tabs that each add a link to the same sentence keep both" {
   }
 }
 
-test "a reading that's made a blanket lets go of the clause that it named" {
+test "a reading that's made general lets go of the clause that it named" {
   tab = open_with("1. Pay now.\n2. Despite clause 9, wait.")
   open_words(tab, "Despite clause 9")
   tab.click("Every other clause")
@@ -129,7 +129,7 @@ test "a reading that's made a blanket lets go of the clause that it named" {
   expect compare(tab, "1", "2") == "2 prevails over 1"
 }
 
-test "a blanket that names a clause keeps it when it's saved, until it's taken out" {
+test "general wording that names a clause keeps it when it's saved, until it's taken out" {
   words = "Subject to clause 1 and the other terms of this Agreement"
   tab = open_with("1. Pay now.\n2. {words}, wait.")
   open_words(tab, words)

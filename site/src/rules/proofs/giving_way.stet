@@ -20,7 +20,7 @@ spec fn has_knots_of(written: Ranking, knots: [Knot], index: Int) -> Bool {
   every step: Step {
     if step.wording == index
         and written.supports(step)
-        and written.wordings[index].is_blanket
+        and written.wordings[index].is_general
         and written.outranks(step.lower, step.upper) {
       any knot in knots { knot.has(step.upper) }
     }
