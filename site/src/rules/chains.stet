@@ -274,9 +274,3 @@ pub fn Ranking.compare(self, first: Int, second: Int) -> Verdict {
     (some(down), some(up)) => :conflict(down, up)
   }
 }
-
-// However long a chain is, no link of it is a mere mention.
-pub proof fn never_rests_on_a_mention(ranking: Ranking, steps: [Step], from: Int, to: Int) {
-  require ranking.leads(steps, from, to)
-  claim every step in steps { ranking.wordings[step.wording].force != :mentions }
-}

@@ -108,7 +108,11 @@ pub fn Wording.ranks(self, upper: Int, lower: Int) -> Bool {
   @puts_above(upper) and @puts_below(lower)
 }
 
-// A reference includes a clause's subclauses, in the direction that its words give.
+// The next four overlap contract/promises.stet, and each says something that no promise does.
+
+// A reference includes a clause's subclauses, in the direction that its words give. This also holds
+// for a target inside the subject, as with "subject to clause 9.3" in clause 9, which
+// `ranks_all_it_names` leaves out.
 pub proof fn includes_subclauses(wording: Wording, target: Span, own: Int, part: Int) {
   require wording.targets.has(target) and target.clause <= part < target.end
   require every exception in wording.exceptions { part < exception.clause or exception.end <= part }
@@ -117,7 +121,8 @@ pub proof fn includes_subclauses(wording: Wording, target: Span, own: Int, part:
   claim wording.ranks(part, own) == (wording.force == :yields)
 }
 
-// General wording does the same for every clause of the contract.
+// General wording does the same for every clause of the contract. This goes by position, so it
+// also holds for a clause that has the subject's number, which `ranks_all_it_names` leaves out.
 pub proof fn includes_everything(wording: Wording, own: Int, other: Int) {
   require wording.is_general and wording.speaks_for(own)
   require every span in wording.subjects { other < span.clause or span.end <= other }
@@ -126,14 +131,18 @@ pub proof fn includes_everything(wording: Wording, own: Int, other: Int) {
   claim wording.ranks(other, own) == (wording.force == :yields)
 }
 
-// A reference never reaches what it excepts, nor any part of that.
+// A reference never reaches what it excepts, nor any part of that. This holds for the words as
+// they're written, and so for the circles that decide what gives way. `ranks_nothing_else` is only
+// about the steps that are left after that.
 pub proof fn spares_exceptions(wording: Wording, exception: Span, part: Int, other: Int) {
   require wording.exceptions.has(exception) and exception.clause <= part < exception.end
   claim if wording.force == :overrides { not wording.ranks(other, part) }
   claim if wording.force == :yields { not wording.ranks(part, other) }
 }
 
-// Words never rank a clause that they say nothing about.
+// Words never rank a clause that they say nothing about. This too holds as they're written, and it
+// goes by position, so a clause isn't ranked just for having the subject's number.
+// `ranks_nothing_else` would allow that.
 pub proof fn ignores_strangers(wording: Wording, stranger: Int, other: Int) {
   require not wording.is_general
   require every span in wording.subjects { stranger < span.clause or span.end <= stranger }
