@@ -46,3 +46,24 @@ pub fn open_first_edition(sentence: Str, places: [Int]) -> BrowserTab {
   tab.reload()
   tab
 }
+
+pub fn choose(tab: BrowserTab, field: Str, label: Str) {
+  tab.type(role(:field, field), label)
+  tab.press("enter")
+}
+
+pub fn open_words(tab: BrowserTab, words: Str) { tab.click(css(".block .words", text: words)) }
+
+pub fn edit_text(tab: BrowserTab, text: Str) {
+  tab.click("Edit text")
+  tab.type("Contract text", text)
+  tab.click("Read it")
+}
+
+pub fn tier(tab: BrowserTab, title: Str) -> List<Text> {
+  tab.texts(css(`.diagram [aria-label="` + title + `"] :is(.node b, .tag)`))
+}
+
+pub fn cards(tab: BrowserTab, title: Str) -> List<Text> {
+  tab.texts(css(`section[aria-label="` + title + `"] strong`))
+}

@@ -1,4 +1,4 @@
-import ./contract { contract_of }
+import ./helpers { contract_of }
 
 // Describes what's listed under the verdict on clauses 1 and 2.
 fn listed(text: Str) -> List<Text> {

@@ -1,6 +1,5 @@
 import ../reading/outline { Extent }
-
-pub fn contract_of(pasted: Str) -> Contract { Contract(Draft { text: pasted }) }
+import ./helpers { contract_of }
 
 // Says which of two clauses prevails.
 fn winner(contract: Contract, one: Str, other: Str) -> Text {

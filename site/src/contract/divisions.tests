@@ -1,28 +1,10 @@
 // Checks contracts whose numbers start afresh in each Article, or in each Part of a schedule.
 import ../reading/references { Reading }
-import ./contract { Contract, contract_of, summary }
+import ./contract { Contract, summary }
 import ./corrections { Draft }
+import ./fixtures { articles, parts }
+import ./helpers { contract_of }
 import ./review { Review }
-
-pub const articles = """
-  ARTICLE I SERVICES
-  Section 1. The Supplier shall host.
-  Section 2. Subject to Article II, it shall keep backups.
-  ARTICLE II LIABILITY
-  Section 1. Liability is capped.
-  Section 2. Notwithstanding Section 1, fraud is uncapped.
-  """
-
-pub const parts = """
-  1. Liability
-  1.1 Subject to paragraph 1 of Part 2 of Schedule 1, liability is capped.
-  Schedule 1 Charges
-  Part 1 Fees
-  1. Fees are monthly.
-  Part 2 Credits
-  1. Credits are uncapped.
-  2. Subject to paragraph 1, credits lapse.
-  """
 
 // Each pair of clauses that one link ranks.
 fn pairs(read: Contract) -> List<Text> {

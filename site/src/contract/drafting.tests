@@ -5,7 +5,7 @@ import ../rules/priority { Force }
 import ./contract { Contract }
 import ./corrections { Draft }
 import ./links
-import ./lists { Label, Run, Style, labels }
+import ./list_styles { Label, Run, Style, labels }
 
 // No clause has this number.
 const absent = "9"

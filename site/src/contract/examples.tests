@@ -1,10 +1,7 @@
 // Checks that a list goes on after an example in brackets.
-import ./contract { contract_of }
-import ./licence { capped, check, despite_all, licence, priorities, said }
+import ./fixtures { capped, despite_all, indemnity, licence }
+import ./helpers { check, contract_of, priorities, said }
 import ./review { Review }
-
-pub const indemnity =
-  "2.1 Subject to clause 3 (including clause 3.2) and clause 1.1, it shall indemnify."
 
 test "a list goes on after an example" {
   check([indemnity], ["1.1 >> 2.1", "3.1 >> 2.1", "3.2 >> 2.1"], text: capped)

@@ -1,6 +1,6 @@
 // Checks that a clause which is expressly excepted isn't ranked, however that's put.
-import ./contract { contract_of }
-import ./licence { check, despite_all, licence }
+import ./fixtures { despite_all, licence }
+import ./helpers { check, contract_of }
 import ./review { Review }
 
 test "an exception counts after \"including\", across an aside, and in the words \"aside from\"" {

@@ -1,7 +1,7 @@
 // Which clauses a piece of general wording also names, in clause 3.1.
-import ./contract { contract_of }
+import ./fixtures { contract_with }
+import ./helpers { contract_of }
 import ./review { Review }
-import ./wording { contract_with }
 
 fn named_by(words: Str) -> List<Text> {
   general =

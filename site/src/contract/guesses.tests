@@ -1,7 +1,7 @@
 // Checks that a reading which the words can't settle is listed as one to check, and no other is.
-import ./contract { contract_of }
+import ./fixtures { contract_with }
+import ./helpers { contract_of, is_over, ranked, said }
 import ./review { Review }
-import ./wording { contract_with, is_over, ranked, said }
 
 fn to_check(words: Str) -> Int { Review(contract_of(contract_with(words))).unsure.size }
 

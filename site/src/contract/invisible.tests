@@ -2,7 +2,8 @@
 import ../reading/references { Reading }
 import ./contract { Contract }
 import ./corrections { Anchor, Draft }
-import ./licence { all_read, check, despite_all, licence }
+import ./fixtures { despite_all, licence }
+import ./helpers { all_read, check }
 import ./sample
 
 test "a mark before a number hides no circle, missing clause or exception" {

@@ -1,9 +1,9 @@
 // Checks lists whose items are set out after a colon, divided by semicolons, or lettered.
-import ./contract { contract_of }
-import ./lists { Run, Style, labels, opening, own }
+import ./fixtures { contract_with }
+import ./helpers { contract_of, ranked, said }
+import ./list_styles { Run, Style, labels, opening, own }
 import ./memo
 import ./review { Review }
-import ./wording { contract_with, ranked, said }
 
 const set_out = """
   Payment is subject to:

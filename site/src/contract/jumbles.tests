@@ -1,6 +1,6 @@
 // Checks that words in any order can be read and marked.
-import ./contract { contract_of }
-import ./licence { licence }
+import ./fixtures { licence }
+import ./helpers { contract_of }
 import ./pieces
 
 const phrases: List<Text> = [

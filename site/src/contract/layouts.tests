@@ -1,7 +1,8 @@
 // Lays a known contract out in the ways that a word processor or a PDF might, and checks that it
 // has the same clauses and links in each.
-import ./contract { contract_of, summary }
-import ./wording { contract_with, ranked, said }
+import ./contract { summary }
+import ./fixtures { contract_with }
+import ./helpers { contract_of, ranked, said, wrapped }
 
 // A subclause's words, and what they say if OWN is its number.
 table Body  | words: Str                               | said: Str {
@@ -25,19 +26,6 @@ data Layout {
   has_recitals: Bool,
   // Otherwise the schedule opens with the same heading as the contract.
   has_own_heading: Bool,
-}
-
-pub fn wrapped(paragraph: Str, width: Int) -> Text {
-  var lines = List<Text>()
-  for word in paragraph.words() {
-    if lines.last() is some(line) and line.size + word.size < width {
-      lines[lines.size - 1] += " {word}"
-    } else {
-      lines.push(word)
-    }
-  }
-
-  lines.join("\n")
 }
 
 fn Layout.text(self, bodies: [Body]) -> Text {

@@ -6,7 +6,7 @@ import ../rules/standings { Standing }
 import ./comparison { Difference }
 import ./contract { Contract }
 import ./drafting { Action, Drafting, Expected, Said }
-import ./lists { labels }
+import ./list_styles { labels }
 import ./memo
 import ./neighbors { Side }
 import ./pieces

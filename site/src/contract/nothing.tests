@@ -1,7 +1,7 @@
 // Checks which sentences that begin "Nothing in this Agreement" claim to override everything.
-import ./contract { contract_of }
+import ./fixtures { contract_with }
+import ./helpers { contract_of, ranked, said }
 import ./review { Review }
-import ./wording { contract_with, ranked, said }
 
 test "a long way to its verb doesn't hide a claim to override everything" {
   claims: List<Text> = [

@@ -2,12 +2,12 @@ import ../reading/passages { OrderReading }
 import ../reading/tier_names { TierReading }
 import ./contract { Contract, revised }
 import ./corrections { Anchor, Draft }
+import ./fixtures { gappy_order, scheduled, usual_order }
+import ./helpers { check_verdicts, is_all_unranked }
 import ./links
-import ./precedence { check, gappy, is_all_unranked, usual }
-import ./schedules { scheduled }
 
 // Returns a draft in which the first order has been corrected.
-pub fn corrected(text: Str, change: fn(edit OrderReading)) -> Draft {
+fn corrected(text: Str, change: fn(edit OrderReading)) -> Draft {
   var draft = Draft { text }
   var order = copy Contract(draft).orders[0]
   change(edit order.reading)
@@ -16,12 +16,12 @@ pub fn corrected(text: Str, change: fn(edit OrderReading)) -> Draft {
 }
 
 test "moved tiers outlast an edit elsewhere, but not one to the order's words" {
-  draft = corrected(scheduled(usual), it => it.tiers.swap(0, 1))
-  check(Contract(draft), ["2.1 > S2.1", "S2.1 > S1"])
+  draft = corrected(scheduled(usual_order), it => it.tiers.swap(0, 1))
+  check_verdicts(Contract(draft), ["2.1 > S2.1", "S2.1 > S1"])
 
   elsewhere =
     draft.text.replace("platform.", "site.\n1.2 It is new.").replace("the other", "the\n other")
-  check(Contract(revised(draft, elsewhere)), ["2.1 > S2.1", "1.2 > S2.1"])
+  check_verdicts(Contract(revised(draft, elsewhere)), ["2.1 > S2.1", "1.2 > S2.1"])
 
   (words, others) = each(
     ("(a) Schedule 2", "(a) Schedule 3"),
@@ -31,16 +31,16 @@ test "moved tiers outlast an edit elsewhere, but not one to the order's words" {
   )
   afresh = revised(draft, draft.text.replace(words, others))
   expect afresh.orders == []
-  check(Contract(afresh), [if others.contains("3") { "S3 > 2.1" } else { "S2 > 2.1" }])
+  check_verdicts(Contract(afresh), [if others.contains("3") { "S3 > 2.1" } else { "S2 > 2.1" }])
 }
 
 test "a tier can be given clauses" {
-  draft = corrected(scheduled(gappy), it => it.tiers[1].labels.push("Schedule 3"))
-  check(Contract(draft), ["2.1 > S3", "S3 > S1"])
+  draft = corrected(scheduled(gappy_order), it => it.tiers[1].labels.push("Schedule 3"))
+  check_verdicts(Contract(draft), ["2.1 > S3", "S3 > S1"])
 }
 
 test "what's said to be no order ranks nothing, as an order or as a link" {
-  words = each(usual, "The clauses prevail over Schedule 1.")
+  words = each(usual_order, "The clauses prevail over Schedule 1.")
   expect is_all_unranked(Contract(corrected(scheduled(words), it => { it.is_order = false })))
 }
 
@@ -51,7 +51,7 @@ test "a confirmation goes if a range comes to mean more, but not if the Schedule
   expect Contract(draft).orders[0].origin == :confirmed
   later = revised(draft, draft.text.replace("Annex", "Schedule"))
   expect later.orders.size == kept
-  check(Contract(later), ["2.1 > S2"])
+  check_verdicts(Contract(later), ["2.1 > S2"])
 }
 
 test "orders can be added to a sentence, and go with it" {
@@ -67,7 +67,7 @@ test "orders can be added to a sentence, and go with it" {
     draft.add_order(anchor, OrderReading { tiers })
   }
 
-  check(Contract(draft), ["S2.1 > 2.1", "S3 > 2.1", "S1 ? 2.1"])
+  check_verdicts(Contract(draft), ["S2.1 > 2.1", "S3 > 2.1", "S1 ? 2.1"])
   edited = draft.text.replace("first", "last")
   expect Contract(Draft { ..draft, text: edited }).stranded_orders == draft.orders
   expect revised(draft, edited).orders == []

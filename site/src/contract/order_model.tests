@@ -5,10 +5,10 @@ import ../rules/standings { Standing }
 import ./comparison
 import ./contract { Contract }
 import ./corrections { Draft }
+import ./fixtures { scheduled }
 import ./memo
 import ./pieces
 import ./review { Review }
-import ./schedules
 
 // The orders and links are written in further subclauses of clause 3.
 const labels: List<Text> = [
@@ -210,7 +210,7 @@ fn check_differences(read: Contract, margins: [List<Rank>]) {
 }
 
 // The contract is shown word for word, and each link and order can be clicked.
-pub fn check_paper(read: Contract) {
+fn check_paper(read: Contract) {
   blocks = pieces.blocks(read)
   expect blocks.map(block => block.pieces.map(piece => piece.words).join(""))
     == read.outline.paragraphs.map(it => "{read.outline.quote(it.extent)}")
@@ -273,9 +273,7 @@ type Scrap = Int where 0 <= it < scraps.size
 test "jumbled words are read, reviewed and shown without loss" (jumble: List<Scrap>) {
   for start in ["", "The order of precedence is: ", "If the clauses conflict with "] {
     read = Contract(Draft {
-      text: schedules.scheduled(
-        start + jumble[..min(jumble.size, 40)].map(it => scraps[it]).join(" ")
-      ),
+      text: scheduled(start + jumble[..min(jumble.size, 40)].map(it => scraps[it]).join(" ")),
     })
 
     _ = memo.write(read, Review(read))
@@ -285,7 +283,7 @@ test "jumbled words are read, reviewed and shown without loss" (jumble: List<Scr
 
 test "an order in another's item can be clicked, and the list is a reading to check" {
   words = "The order of priority is: (a) the clauses prevail over the Schedules; (b) Schedule 2."
-  read = Contract(Draft { text: schedules.scheduled(words) })
+  read = Contract(Draft { text: scheduled(words) })
   expect read.orders.map(it => it.passage.doubt) == [some(:item_statement), none]
   check_paper(read)
 }

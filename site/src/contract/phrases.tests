@@ -1,5 +1,5 @@
 // Checks that a set phrase is read as the plainer words that it stands for are.
-import ./wording { ranked, said }
+import ./helpers { ranked, said }
 
 test "\"unless it provides otherwise\" and \"subject as provided in\" yield" {
   expect ranked("Unless clause 2.1 provides otherwise, the Supplier shall pay.") == "under 2.1"

@@ -1,5 +1,6 @@
 // Checks that plain wording reads as the set phrases that it stands for do.
-import ./licence { check, despite_all, priorities, said }
+import ./fixtures { despite_all }
+import ./helpers { check, priorities, said }
 
 test "\"the Schedules\" names them all before words of priority" {
   verdicts: List<Text> = ["2.1 >> S1", "2.1 >> S2", "2.1 ? 3.1"]

@@ -1,5 +1,5 @@
 // Checks which clause prevails where "Nothing in…" protects another.
-import ./licence { check, priorities, said }
+import ./helpers { check, priorities, said }
 
 test "a clause yields to one whose obligations it doesn't affect" {
   words = "Nothing in this clause affects the Customer's obligations under clause 3.1."

@@ -1,5 +1,5 @@
 // Checks the orders that put one schedule above the clauses, and the rest below.
-import ./licence { check, said }
+import ./helpers { check, said }
 
 test "Schedule 2 is above the clauses and Schedule 1 below, with no conflict" {
   words = each(

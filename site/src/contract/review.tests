@@ -1,7 +1,8 @@
 import random
-import ./contract { contract_of, summary }
+import ./contract { summary }
 import ./corrections { Draft }
-import ./licence { check, licence }
+import ./fixtures { licence }
+import ./helpers { check, contract_of }
 import ./sample
 
 test "the sample has one conflict, one circle, one dead end, two doubts and a departure" {

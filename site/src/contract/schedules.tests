@@ -1,27 +1,7 @@
 // "The Schedules" in a link, in clause 3.1 of a contract that has three.
-import ./contract { contract_of, summary }
+import ./fixtures { scheduled }
+import ./helpers { contract_of, links_in }
 import ./review { Review }
-
-pub fn scheduled(words: Str) -> Text {
-  """
-    1. Services
-    1.1 The Supplier shall host the platform.
-    2. Liability
-    2.1 Liability is capped.
-    2.2 Fraud is uncapped.
-    3. Conflicts
-    3.1 {words}
-    Schedule 1 Services
-    1. Hosting is daily.
-    Schedule 2 Data
-    1. Data loss is uncapped.
-    2. Backups are weekly.
-    Schedule 3 Charges
-    1. Fees are monthly.
-    """
-}
-
-pub fn links_in(text: Str) -> List<Text> { contract_of(text).links.map(it => summary(it.reading)) }
 
 test "after words of priority, the Schedules read as if each were named" {
   frame = each(

@@ -1,34 +1,32 @@
 // Checks that each way to cite a clause finds it, and that a broken citation is listed.
-import ./contract { Contract, contract_of, summary }
-import ./licence { check, licence }
+import ./contract { summary }
+import ./fixtures { contract_with, licence }
+import ./helpers { check, contract_of, is_over, links_in }
 import ./memo
 import ./review { Review }
-import ./wording
 
-fn contract_with(words: Str) -> Contract {
-  contract_of("1.0 Fees\n2.0 Caps\n2.1 A:\n(a) b.\n2.2 C.\n3.0 {words}\nSchedule 1\n1. D.\n2. E.")
-}
-
-fn said(words: Str) -> List<Text> {
-  contract_with(words).links.map(link => summary(link.reading))
+// Its top-level numbers are written as "2.0" is, and these words are clause 3's own.
+fn with_zeros(words: Str) -> Text {
+  "1.0 Fees\n2.0 Caps\n2.1 A:\n(a) b.\n2.2 C.\n3.0 {words}\nSchedule 1\n1. D.\n2. E."
 }
 
 test "a number that's counted within an article or a schedule isn't the contract's own" {
-  expect said("Subject to Schedule 1, paragraph 2, pay.") == ["3 yields to Schedule 1 para 2"]
-  expect said("Subject to Section 1 of Article II, pay.") == ["3 yields to 2.1"]
-  expect said("Subject to Schedule 1, Section 2 applies.")
+  expect links_in(with_zeros("Subject to Schedule 1, paragraph 2, pay."))
+    == ["3 yields to Schedule 1 para 2"]
+  expect links_in(with_zeros("Subject to Section 1 of Article II, pay.")) == ["3 yields to 2.1"]
+  expect links_in(with_zeros("Subject to Schedule 1, Section 2 applies."))
     == ["3 yields to Schedule 1", "3 mentions 2"]
-  expect said("Subject to Schedule 1, Section 1 and Section 2, pay.")
+  expect links_in(with_zeros("Subject to Schedule 1, Section 1 and Section 2, pay."))
     == ["3 yields to Schedule 1, 1 and 2"]
 }
 
 test "a clause that's there isn't called missing" {
-  expect said("NOTWITHSTANDING SECTION 2.1(A), PAY.") == ["3 overrides 2.1(a)"]
-  expect said("Subject to Section 2.0, pay.") == ["3 yields to 2"]
+  expect links_in(with_zeros("NOTWITHSTANDING SECTION 2.1(A), PAY.")) == ["3 overrides 2.1(a)"]
+  expect links_in(with_zeros("Subject to Section 2.0, pay.")) == ["3 yields to 2"]
 }
 
 test "a cross-reference that a word processor has lost is a reference to nothing" {
-  read = contract_with("Subject to clause Error! Reference source not found., pay.")
+  read = contract_of(with_zeros("Subject to clause Error! Reference source not found., pay."))
   expect Review(read).dead_ends.size == 1
 }
 
@@ -55,7 +53,7 @@ test "each way to cite a clause finds just that clause, in capitals or not" {
     for written in [words, words.upper_ascii()] {
       expect (
         written,
-        contract_with(written).links.flat_map(link => link.reading.targets).join("; "),
+        contract_of(with_zeros(written)).links.flat_map(link => link.reading.targets).join("; "),
       ) == (written, "{label}")
     }
   }
@@ -64,7 +62,7 @@ test "each way to cite a clause finds just that clause, in capitals or not" {
 test "each kind of gap where a number should be is listed, in its own words" {
   gap = each("Error! Reference source not found", "[●]", "[ ]", "[X]", "[insert number]")
   for frame in frames {
-    read = contract_with(frame.replace("CITED", "clause {gap}"))
+    read = contract_of(with_zeros(frame.replace("CITED", "clause {gap}")))
     expect Review(read).dead_ends.flat_map(it => it.missing) == ["clause {gap}"]
   }
 }
@@ -79,15 +77,15 @@ test "a list goes on after such a gap" {
 }
 
 test "a number that ends in a small letter is a clause, or else a reference to nothing" {
-  text = wording.contract_with("Subject to clause 2.1a, the Supplier shall pay.")
+  text = contract_with("Subject to clause 2.1a, the Supplier shall pay.")
   expect Review(contract_of(text)).dead_ends.map(it => it.missing) == [["2.1a"]]
 
   read = contract_of(text.replace("2.2 Lost", "2.1a Refunds are capped.\n2.2 Lost"))
-  expect Review(read).is_clear() and wording.is_over(read, "2.1a", "3.1")
+  expect Review(read).is_clear() and is_over(read, "2.1a", "3.1")
 }
 
 // Each clause's label and depth, and then each reading and each missing number.
-fn all_read(text: Str) -> Text {
+fn nested_and_read(text: Str) -> Text {
   read = contract_of(text)
   parts = read.outline.clauses.map(it => "{it.label} at {it.depth}")
     + read.links.map(link => summary(link.reading))
@@ -107,19 +105,19 @@ test "a small letter after a number reads just as a capital does" {
   )
   for frame in frames {
     text = "1. Fees.\n2. Caps.\n2.1 None.\n{clauses}2.2 Some.\n3. {frame.replace("CITED", cited)}"
-    expect all_read(text.replace("A", "a")) == all_read(text).replace("A", "a")
+    expect nested_and_read(text.replace("A", "a")) == nested_and_read(text).replace("A", "a")
   }
 }
 
 test "a reference finds such a clause in either case, but prefers its own" {
   (number, cited) = (each("1a", "1A"), each("1a", "1A"))
-  expect all_read("{number}. Pay.\n2. DESPITE CLAUSE {cited}, GO.")
+  expect nested_and_read("{number}. Pay.\n2. DESPITE CLAUSE {cited}, GO.")
     .ends_with("2 overrides {number}")
-  expect all_read("1a. Pay.\n1A. Stop.\n2. Despite clause {cited}, go.")
+  expect nested_and_read("1a. Pay.\n1A. Stop.\n2. Despite clause {cited}, go.")
     .ends_with("2 overrides {cited}")
 }
 
 test "an amount such as 2.5m is neither a clause nor a reference" {
-  expect all_read("1. It is capped,\n1.1m in all, subject to 1.5x the Fees.") == "1 at 0"
-  expect said("Pay subject to clause 2.1 and 2x the Fees.") == ["3 yields to 2.1"]
+  expect nested_and_read("1. It is capped,\n1.1m in all, subject to 1.5x the Fees.") == "1 at 0"
+  expect links_in(with_zeros("Pay subject to clause 2.1 and 2x the Fees.")) == ["3 yields to 2.1"]
 }

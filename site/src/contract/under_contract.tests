@@ -1,9 +1,7 @@
 // Checks that what someone has "under this Agreement" names no clause.
-import ./contract { contract_of }
-import ./licence { capped, check, despite_all, licence, priorities, said }
+import ./fixtures { capped, carve_out, despite_all, licence }
+import ./helpers { check, contract_of, priorities, said }
 import ./review { Review }
-
-pub const carve_out = "3.1 Nothing in this clause 3 shall limit the Customer's payment obligations under this agreement."
 
 test "a payment carve-out prevails over the cap, and ranks nothing outside its clause" {
   words = each(

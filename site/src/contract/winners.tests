@@ -1,5 +1,6 @@
 // Checks that a clause which is said to prevail, with no "over", is the one that does.
-import ./licence { check, despite_all, priorities, rival_words, said }
+import ./fixtures { despite_all }
+import ./helpers { check, priorities, rival_words, said }
 
 const over_all: List<Text> = [
   "{despite_all}, clause 2.1 shall prevail.",

@@ -1,46 +1,8 @@
 // Puts everyday wording into clause 3.1 of a small contract, and checks what that ranks.
-import ./contract { Contract, contract_of, summary }
+import ./contract { summary }
+import ./fixtures { contract_with }
+import ./helpers { contract_of, is_over, over_all, ranked, readings_of, said }
 import ./review { Review }
-
-pub fn contract_with(words: Str) -> Text {
-  """
-    1. Services
-    1.1 The Supplier shall host the platform.
-    2. Liability
-    2.1 Liability is capped.
-    2.2 Lost profit is excluded.
-    2.3 Fraud is uncapped.
-    3. Data
-    3.1 {words}
-    """
-}
-
-// Says which clauses prevail over 3.1, and which it prevails over.
-pub fn ranked(words: Str) -> Text {
-  read = contract_of(contract_with(words))
-  own = read.outline.find("3.1") else panic("no such clause")
-  var above = List<Text>(), below = List<Text>()
-  for other, clause in read.outline.clauses {
-    if other == own { continue }
-    if read.ranking.chain(other, own) is not none { above.push(clause.label) }
-    if read.ranking.chain(own, other) is not none { below.push(clause.label) }
-  }
-
-  var parts = List<Text>()
-  if not above.is_empty() { parts.push("under {above.join(" ")}") }
-  if not below.is_empty() { parts.push("over {below.join(" ")}") }
-  parts.join(", ")
-}
-
-// Gives each reading, with a question mark if it's one to check.
-pub fn said(words: Str) -> Text {
-  read = contract_of(contract_with(words))
-  read.links
-    .map(link => summary(link.reading) + if link.reference.doubt is none { "" } else { "?" })
-    .join("; ")
-}
-
-pub const over_all = "over 1 1.1 2 2.1 2.2 2.3 3"
 
 test "a claim to override everything is seen" {
   object = each(
@@ -299,13 +261,6 @@ test "an exception that may be about something else is a reading to check" {
     == "3.1 overrides every other clause (except 2)?; 3.1 mentions 2"
 }
 
-// Whether one link says that the first clause prevails over the second.
-pub fn is_over(read: Contract, upper: Str, lower: Str) -> Bool {
-  (some(a), some(b)) =
-    (read.outline.find(upper), read.outline.find(lower)) else panic("no such clause")
-  read.ranking.wordings.any(wording => wording.ranks(a, b))
-}
-
 test "however a clause is excepted, it's spared, the rest aren't, and there's nothing to settle" {
   whole =
     each("clause 2", "clauses 2.1 to 2.3", "any other provision", "this Agreement to the contrary")
@@ -438,7 +393,8 @@ test "any kind of part of another document is a mention of that, and nothing mor
   ] {
     // It's to be checked if "of" follows a number that this contract has too.
     is_guess = part.starts_with("section") and document.starts_with("of")
-    expect (document, said("Subject to {part} {document}, pay."))
+    read = contract_of(contract_with("Subject to {part} {document}, pay."))
+    expect (document, readings_of(read))
       == (document, "3.1 mentions another document{if is_guess { "?" } else { "" }}")
   }
 }

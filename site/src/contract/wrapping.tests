@@ -1,7 +1,6 @@
 // Checks that a sentence reads the same wherever a PDF breaks its lines.
-import ./contract { contract_of }
-import ./layouts { wrapped }
-import ./licence { check, despite_all, licence, readings_of, rival_words }
+import ./fixtures { despite_all, licence }
+import ./helpers { check, contract_of, readings_of, rival_words, wrapped }
 
 test "a line that begins with a reference doesn't begin a clause, even in capitals" {
   check(

@@ -1,5 +1,5 @@
+import ./helpers { sentences_in }
 import ./parser
-import ./sentences { sentences_in }
 
 const contract = """
   1. One.

@@ -1,5 +1,5 @@
-import ../contract/schedules { scheduled }
-import ./orders { opening, orders_in }
+import ../contract/fixtures { order_opening, scheduled }
+import ./helpers { orders_in }
 
 // In each, UPPER prevails over LOWER.
 const frames: List<Text> = [
@@ -17,10 +17,10 @@ const frames: List<Text> = [
   "Where UPPER and LOWER conflict, UPPER prevail.",
   "In the event of a conflict with LOWER, UPPER prevail.",
   "UPPER shall prevail in any conflict between UPPER and LOWER.",
-  "{opening} UPPER prevail over LOWER.",
+  "{order_opening} UPPER prevail over LOWER.",
 ]
 
-fn said(frame: Str, upper: Str, lower: Str) -> List<Text> {
+fn orders_with(frame: Str, upper: Str, lower: Str) -> List<Text> {
   orders_in(scheduled(frame.replace("UPPER", upper).replace("LOWER", lower)))
 }
 
@@ -34,8 +34,8 @@ test "a sentence that ranks the body against schedules is an order, whichever wa
     ("the clauses (other than clause 2.2)", "the Schedules", ("clauses, -2.2", "Schedules")),
   )
   for frame in frames {
-    expect (frame, said(frame, body, schedules)) == (frame, ["{tiers.0} > {tiers.1}"])
-    expect (frame, said(frame, schedules, body)) == (frame, ["{tiers.1} > {tiers.0}"])
+    expect (frame, orders_with(frame, body, schedules)) == (frame, ["{tiers.0} > {tiers.1}"])
+    expect (frame, orders_with(frame, schedules, body)) == (frame, ["{tiers.1} > {tiers.0}"])
   }
 }
 
@@ -51,7 +51,7 @@ test "any other two sides make no order" {
     ("any claim under this Agreement", "the Schedules"),
   )
   for frame in frames[..frames.size - 1] {
-    expect (frame, said(frame, one, other) + said(frame, other, one)) == (frame, [])
+    expect (frame, orders_with(frame, one, other) + orders_with(frame, other, one)) == (frame, [])
   }
 }
 

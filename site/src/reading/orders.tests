@@ -1,16 +1,6 @@
-import ../contract/schedules { scheduled }
+import ../contract/fixtures { order_opening, scheduled }
+import ./helpers { orders_in }
 import ./parser
-import ./tier_names { spelled }
-
-pub const opening = "If there is a conflict, the following order of precedence applies:"
-
-// Gives each order's tiers, highest first, with a question mark if it's a reading to check.
-pub fn orders_in(text: Str) -> List<Text> {
-  read(parser.parse(text)).map(it => {
-    tiers = it.reading.tiers.map(tier => spelled(tier)).join(" > ")
-    if it.doubt is none { tiers } else { "{tiers}?" }
-  })
-}
 
 fn items_in(text: Str) -> List<Text> {
   outline = parser.parse(text)
@@ -61,7 +51,7 @@ test "each item is a tier, in every layout" (one: Example, two: Example, three: 
 
     // A long line shows that the text isn't wrapped, which changes how its lines are joined.
     for front in ["DEAL", "DEAL ".repeat(40)] {
-      text = "{front}\n{scheduled(opening + list)}"
+      text = "{front}\n{scheduled(order_opening + list)}"
       expect (list, orders_in(text)) == (list, [expected])
       expect items_in(text) == chosen.map(it => it.0)
     }
@@ -75,7 +65,7 @@ test "an item may count itself off, or be taken for a heading" {
     "\n3.1.1 Schedule 2\n3.1.2 The Clauses\n3.1.3 The Schedules",
     "\n(a) Schedule 2:\n(i) its Part on data; and\n(ii) its forms;\n(b) the clauses;\n(c) the Schedules.",
   )
-  expect orders_in(scheduled(opening + list)) == ["Schedule 2 > clauses > Schedules"]
+  expect orders_in(scheduled(order_opening + list)) == ["Schedule 2 > clauses > Schedules"]
 }
 
 const pair = "\n(a) Schedule 2; and\n(b) the clauses."
@@ -96,7 +86,7 @@ test "an order is introduced in many ways" {
 }
 
 test "only \"ascending\" turns it over, and other such words make it a reading to check" {
-  expect orders_in(scheduled(opening.replace("order", "ascending order") + pair))
+  expect orders_in(scheduled(order_opening.replace("order", "ascending order") + pair))
     == ["clauses > Schedule 2"]
   words = each("In increasing order of priority:", "The order of priority (lowest first) is:")
   expect orders_in(scheduled(words + pair)) == ["Schedule 2 > clauses?"]
@@ -122,7 +112,7 @@ test "a list that isn't introduced as an order is none" {
 }
 
 test "an order whose list can't be found is a reading to check" {
-  expect orders_in(scheduled(opening)) == ["?"]
+  expect orders_in(scheduled(order_opening)) == ["?"]
 }
 
 test "a clause that an item goes on to mention isn't in its tier" {
@@ -132,5 +122,6 @@ test "a clause that an item goes on to mention isn't in its tier" {
     " and the cap in clause 1.1",
     " (which implements clause 1.1)",
   )
-  expect orders_in(scheduled(opening + pair.replace("2;", "2{rest};"))) == ["Schedule 2 > clauses"]
+  expect orders_in(scheduled(order_opening + pair.replace("2;", "2{rest};")))
+    == ["Schedule 2 > clauses"]
 }

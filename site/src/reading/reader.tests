@@ -1,7 +1,7 @@
 import ./parser
 
 // Reads the words as clause 2.2 of a small contract, and describes each reference in them.
-pub fn readings(words: Str) -> List<Text> {
+fn readings(words: Str) -> List<Text> {
   outline =
     parser.parse("1. One.\n2. Two\n2.1 First.\n2.2 {words}\n3. Three\n3.1 A.\n3.2 B.\n4. Four.")
   read(outline).map(reference => {

@@ -1,4 +1,4 @@
-pub fn sentences_in(text: Str) -> List<Sentence> { split(text, Extent { from: 0, to: text.size }) }
+import ./helpers { sentences_in }
 
 fn tokens_in(text: Str) -> List<Text> {
   sentences_in(text).map(sentence => sentence.tokens.map(token => token.text).join("|"))

@@ -1,13 +1,7 @@
-import ../contract/schedules { scheduled }
+import ../contract/fixtures { scheduled }
+import ./helpers { spelled }
 import ./outline { Extent }
 import ./parser
-
-// Spells out a tier, with its exceptions after a minus.
-pub fn spelled(tier: TierReading) -> Text {
-  (tier.groups.map(it => "{it.plural}") + tier.labels + tier.exceptions.map(it => "-{it}")).join(
-    ", "
-  )
-}
 
 // Says what the words begin by naming, with a question mark if that's a guess.
 fn named(words: Str) -> Text {

@@ -1,13 +1,5 @@
-import ./priority { Force, Span }
-
-fn one(clause: Int) -> List<Span> { [Span { clause, end: clause + 1 }] }
-
-// Builds a contract of five clauses that have no subclauses.
-pub fn flat(links: [(Int, Force, Int)]) -> Ranking {
-  wordings =
-    links.map(((own, force, other)) => Wording { subjects: one(own), force, targets: one(other) })
-  Ranking { clause_count: 5, wordings }
-}
+import ./helpers { flat }
+import ./priority { Force }
 
 test "a chain runs through words that yield and words that override" {
   ranking = flat([(2, :yields, 1), (0, :overrides, 1)])
@@ -29,7 +21,7 @@ test "a circle is a conflict between any two of its clauses" {
   expect ranking.compare(0, 1) is :conflict(down, up) and down.size == 2 and up.size == 1
 }
 
-pub type Five = Int where 0 <= it < 5
+type Five = Int where 0 <= it < 5
 
 test "a chain is as short as any" (links: List<(Five, Force, Five)>) {
   far = 99

@@ -1,5 +1,4 @@
-import ./chains { flat }
-import ./fallback { ordered }
+import ./helpers { flat, ordered }
 
 test "two orders clash once, however many pairs they rank opposite ways" {
   orders: List<Tiering> = [

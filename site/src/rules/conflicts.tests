@@ -1,5 +1,5 @@
-import ./chains { flat }
 import ./giving_way
+import ./helpers { flat }
 
 fn overriding_all(own: Span, exceptions: List<Span> = []) -> Wording {
   Wording { subjects: [own], force: :overrides, is_general: true, exceptions }

@@ -1,13 +1,5 @@
-import ./chains { Step, flat }
-import ./priority { Span }
-import ./tiers { Tier }
-
-fn only(clause: Int) -> Span { Span { clause, end: clause + 1 } }
-
-// Like `flat`, this is for five clauses that have no subclauses.
-pub fn ordered(all: [List<Int>]) -> Tiering {
-  Tiering(all.map(clauses => Tier { numbered: clauses.map(clause => only(clause)) }), 5)
-}
+import ./chains { Step }
+import ./helpers { flat, ordered }
 
 test "an order ranks only clauses that are in different tiers" {
   expect ranks_against(flat([]), [ordered([[0], [1, 2], [3]])], 1) == [

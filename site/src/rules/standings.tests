@@ -1,4 +1,4 @@
-import ./chains { flat }
+import ./helpers { flat }
 
 test "each clause is ranked against the center, directly or through a chain" {
   ranking = flat([

@@ -1,15 +1,7 @@
-import test_tabs { BrowserTab, css, open_tab }
-import ../helpers { open_with }
+import test_tabs { css, open_tab }
+import ../helpers { cards, open_with, tier }
 
 with test_tabs
-
-pub fn tier(tab: BrowserTab, title: Str) -> List<Text> {
-  tab.texts(css(`.diagram [aria-label="` + title + `"] :is(.node b, .tag)`))
-}
-
-pub fn cards(tab: BrowserTab, title: Str) -> List<Text> {
-  tab.texts(css(`section[aria-label="` + title + `"] strong`))
-}
 
 test "the sample opens on its cap, with what's above and below that" {
   tab = open_tab("/")

@@ -1,8 +1,8 @@
 import test_tabs { BrowserTab, css }
-import ../contract/general_wording { all_subject, beginning, overridden_cap, subject, with_order }
-import ../contract/precedence { sweeping }
-import ../helpers { compare, open_review, open_with }
-import ./follow { cards, tier }
+import ../contract/fixtures {
+  all_subject, beginning, overridden_cap, subject_to_all, sweeping, with_order,
+}
+import ../helpers { cards, compare, open_review, open_with, tier }
 
 with test_tabs
 
@@ -16,8 +16,10 @@ fn is_clear(tab: BrowserTab) -> Bool {
 test "Compare quotes both sentences that gave way, and only between those clauses" {
   tab = open_with(all_subject)
   expect compare(tab, "1.1", "1.2") == "Nothing ranks 1.1 against 1.2"
-  expect given_way(tab)
-    == ["{subject} The Supplier grants a licence.", "{subject} The Supplier shall give support."]
+  expect given_way(tab) == [
+    "{subject_to_all} The Supplier grants a licence.",
+    "{subject_to_all} The Supplier shall give support.",
+  ]
   expect tab.texts(css(".given-way p"))
     == List.filled(2, "This gave way between 1.1 and 1.2, rather than make a circle.")
   expect compare(tab, "1.1", "2.1") == "2.1 prevails over 1.1" and given_way(tab) == []
@@ -81,7 +83,7 @@ test "Follow draws a subclause that still ranks, in place of its clause that gav
 }
 
 test "Follow draws nothing for wording that gave way for every clause" {
-  tab = open_with("1. {subject} pay.\n2. {subject} host.")
+  tab = open_with("1. {subject_to_all} pay.\n2. {subject_to_all} host.")
   tab.click("Follow 1")
   expect tier(tab, "Prevails over it") == [] and tier(tab, "Yields to it") == []
 }

@@ -2,9 +2,7 @@
 import json
 import test_tabs { css, open_tab }
 import ../contract/corrections { Anchor, Correction, Draft, Words, no_place }
-import ../contract/examples { indemnity }
-import ../contract/licence { capped, despite_all, licence, reworded_in }
-import ../contract/under_contract { carve_out }
+import ../contract/fixtures { capped, carve_out, despite_all, indemnity, licence, reworded_in }
 import ../helpers { compare, open_review, open_with }
 import ../reading/references { Reading }
 

@@ -1,27 +1,13 @@
-import test_tabs { BrowserTab, css, open_tab, role }
-import ../contract/precedence { gappy, usual }
-import ../contract/schedules { scheduled }
-import ../helpers { compare, open_review, open_with, paste_contract }
+import test_tabs { BrowserTab, css, open_tab }
+import ../contract/fixtures { gappy_order, scheduled, usual_order }
+import ../helpers { choose, compare, edit_text, open_review, open_with, open_words, paste_contract }
 
 with test_tabs
-
-fn choose(tab: BrowserTab, field: Str, label: Str) {
-  tab.type(role(:field, field), label)
-  tab.press("enter")
-}
-
-fn open_words(tab: BrowserTab, words: Str) { tab.click(css(".block .words", text: words)) }
-
-fn edit_text(tab: BrowserTab, text: Str) {
-  tab.click("Edit text")
-  tab.type("Contract text", text)
-  tab.click("Read it")
-}
 
 fn verdict(tab: BrowserTab) -> Text { compare(tab, "2.1", "Schedule 2 para 1") }
 
 test "an order's words are marked, around any reference among them" {
-  tab = open_with(scheduled(gappy))
+  tab = open_with(scheduled(gappy_order))
   expect tab.texts(css(".block .ordered"))
     == ["order of precedence", "the clauses", "any Order Form signed under", "Schedule 1"]
   expect tab.texts(css(".block .broken")) == ["Schedule 9"]
@@ -32,7 +18,7 @@ test "an order's words are marked, around any reference among them" {
 
 test "a moved tier is undone, redone and saved, until the order's words are edited" {
   set_time_limit(120s)
-  tab = open_with(scheduled(usual))
+  tab = open_with(scheduled(usual_order))
   open_words(tab, "the clauses")
   tab.press_in("Move the clauses", "space")
   for key in ["up", "space"] { tab.press(key) }
@@ -46,16 +32,16 @@ test "a moved tier is undone, redone and saved, until the order's words are edit
   expect verdict(tab) == "Schedule 2 para 1 prevails over 2.1"
   tab.click("Redo")
   tab.reload()
-  edit_text(tab, scheduled(usual).replace("the platform", "the site"))
+  edit_text(tab, scheduled(usual_order).replace("the platform", "the site"))
   expect verdict(tab) == "2.1 prevails over Schedule 2 para 1"
 
-  edit_text(tab, scheduled(usual.replace("Schedule 2", "Schedule 3")))
+  edit_text(tab, scheduled(usual_order.replace("Schedule 2", "Schedule 3")))
   expect tab.is_visible("1 correction went with the wording that changed.")
   expect compare(tab, "2.1", "Schedule 3") == "Schedule 3 prevails over 2.1"
 }
 
 test "an empty tier can be given a schedule" {
-  tab = open_with(scheduled(gappy))
+  tab = open_with(scheduled(gappy_order))
   open_words(tab, "any Order Form signed under")
   choose(tab, "Tier 2 has", "Schedule 3")
   tab.click("Save reading")
@@ -67,7 +53,7 @@ test "an empty tier can be given a schedule" {
 }
 
 test "a tier can be given an exception, added or removed" {
-  tab = open_with(scheduled(usual))
+  tab = open_with(scheduled(usual_order))
   open_words(tab, "order of precedence")
   choose(tab, "Tier 1 excepts", "Schedule 2 para 2")
   tab.click("Remove tier 2")
@@ -78,7 +64,7 @@ test "a tier can be given an exception, added or removed" {
 }
 
 test "an order can be confirmed, or said to be none, and that taken back" {
-  tab = open_with(scheduled(usual))
+  tab = open_with(scheduled(usual_order))
   open_words(tab, "Schedule 2")
   tab.click("Confirm")
   expect tab.texts(css(".order-card .badge")) == ["Confirmed"]
@@ -125,9 +111,9 @@ test "two tabs that each add an order to the same sentence keep both" {
 }
 
 test "a correction to an order that another tab has reworded is listed until it's dismissed" {
-  tab = open_with(scheduled(usual))
+  tab = open_with(scheduled(usual_order))
   open_words(tab, "Schedule 2")
-  paste_contract(open_tab("/"), scheduled(usual.replace("a conflict", "any conflict")))
+  paste_contract(open_tab("/"), scheduled(usual_order.replace("a conflict", "any conflict")))
   tab.click("It’s no order")
   tab.click("Save reading")
   expect tab.is_visible("Review lists 1 correction that the page can no longer apply.")

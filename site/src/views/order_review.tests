@@ -1,11 +1,12 @@
 import test_tabs { BrowserTab, css }
-import ../contract/precedence { clashing, departing, gappy, rivalled, sweeping, usual }
-import ../contract/schedules { scheduled }
+import ../contract/fixtures {
+  clashing, departing, gappy_order, rivalled, scheduled, sweeping, usual_order,
+}
 import ../helpers { open_review, open_with }
 
 with test_tabs
 
-const quoted = usual.replace("\n", " ")
+const quoted = usual_order.replace("\n", " ")
 
 fn reviewed(text: Str, heading: Str) -> BrowserTab {
   tab = open_with(text)
@@ -20,7 +21,7 @@ fn memo(tab: BrowserTab) -> List<Text> {
 }
 
 test "a plain order leaves nothing to settle" {
-  expect reviewed(scheduled(usual), "Nothing to settle").count(css(".finding")) == 0
+  expect reviewed(scheduled(usual_order), "Nothing to settle").count(css(".finding")) == 0
 }
 
 test "a departure is listed, and isn't a thing to settle" {
@@ -56,7 +57,7 @@ test "two orders that conflict are one thing to settle, and both are quoted" {
 }
 
 test "an empty tier is a reading to check, and a missing number a reference to nothing" {
-  tab = reviewed(scheduled(gappy), "1 thing to settle")
+  tab = reviewed(scheduled(gappy_order), "1 thing to settle")
   expect tab.texts(css(".dead-ends .danger")) == ["The contract has no Schedule 9."]
   expect tab.texts(css(".dead-ends .words")) == ["Schedule 9"]
   expect tab.count(css(".doubts .link-card")) == 1
@@ -75,9 +76,11 @@ test "several empty tiers are one reading to check, and so is a number that's us
   _ = reviewed(
     each(
       scheduled(
-        usual.replace("Schedule 2", "the Order Form").replace("the other Schedules", "any Policy")
+        usual_order
+          .replace("Schedule 2", "the Order Form")
+          .replace("the other Schedules", "any Policy")
       ),
-      scheduled(usual).replace("Schedule 3", "Schedule 2"),
+      scheduled(usual_order).replace("Schedule 3", "Schedule 2"),
     ),
     "1 reading to check",
   )

@@ -1,6 +1,5 @@
 import test_tabs { BrowserTab, css, role }
-import ../contract/precedence { clashing, departing, excepting, usual }
-import ../contract/schedules { scheduled }
+import ../contract/fixtures { clashing, departing, excepting_order, scheduled, usual_order }
 import ../helpers { compare, open_with }
 
 with test_tabs
@@ -10,11 +9,11 @@ fn margin(tab: BrowserTab, kind: Str) -> List<Text> {
 }
 
 test "a verdict that rests on an order says so, and quotes it with the two tiers marked" {
-  words = each(usual, usual.replace("\n", " "))
+  words = each(usual_order, usual_order.replace("\n", " "))
   tab = open_with(scheduled(words))
   expect compare(tab, "2.1", "Schedule 2 para 1") == "Schedule 2 para 1 prevails over 2.1"
   expect tab.has_text(css(".verdict"), "This rests on the order of precedence in 3.1.")
-  expect tab.texts(css(".order-card blockquote")) == [usual.replace("\n", " ")]
+  expect tab.texts(css(".order-card blockquote")) == [usual_order.replace("\n", " ")]
   expect tab.texts(css(".order-card .words")) == ["Schedule 2", "the clauses"]
   expect tab.texts(css(".tiers .picked .tag")) == ["Schedule 2 para 1", "2.1"]
   expect compare(tab, "1.1", "2.1") == "Nothing ranks 1.1 against 2.1"
@@ -22,14 +21,14 @@ test "a verdict that rests on an order says so, and quotes it with the two tiers
 }
 
 test "an ascending order is shown highest first, each tier with its own words" {
-  tab = open_with(scheduled(usual.replace("order", "ascending order")))
+  tab = open_with(scheduled(usual_order.replace("order", "ascending order")))
   expect compare(tab, "2.1", "Schedule 1") == "Schedule 1 prevails over 2.1"
   expect tab.texts(css(".tiers li > span")) == ["the Schedules", "the clauses", "Schedule 2"]
   expect tab.texts(css(".order-card .words")) == ["the clauses", "the other Schedules"]
 }
 
 test "subclauses that an order ranks differently are listed" {
-  tab = open_with(scheduled(excepting))
+  tab = open_with(scheduled(excepting_order))
   expect compare(tab, "Schedule 2", "2") == "Schedule 2 prevails over 2"
   expect tab.texts(css(".differences button"))
     == ["2.2 prevails over Schedule 2", "2 prevails over Schedule 2 para 2"]
@@ -46,13 +45,13 @@ test "a chain that prevails against an order is shown with it" {
 test "two orders that conflict are both quoted" {
   tab = open_with(clashing)
   expect compare(tab, "2.1", "Schedule 1 para 1") == "2.1 and Schedule 1 para 1 conflict"
-  expect tab.texts(css(`[aria-label="For 2.1"] blockquote`)) == [usual.replace("\n", " ")]
+  expect tab.texts(css(`[aria-label="For 2.1"] blockquote`)) == [usual_order.replace("\n", " ")]
   expect tab.texts(css(`[aria-label="For Schedule 1 para 1"] blockquote`))
     == ["The Schedules take precedence over the clauses."]
 }
 
 test "the margin ranks by orders, and marks that apart from a link's ranking" {
-  tab = open_with(scheduled(usual))
+  tab = open_with(scheduled(usual_order))
   tab.click("Follow 2.1")
   expect margin(tab, ".overrides.by-order") == ["Schedule 2", "1", "2"]
   expect margin(tab, ".yields.by-order") == ["Schedule 1", "1", "Schedule 3", "1"]

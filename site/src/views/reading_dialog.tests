@@ -1,14 +1,9 @@
-import test_tabs { BrowserTab, css, open_tab, role }
-import ../helpers { compare, open_first_edition, open_review, open_with, paste_contract }
-
-with test_tabs
-
-fn choose(tab: BrowserTab, field: Str, label: Str) {
-  tab.type(role(:field, field), label)
-  tab.press("enter")
+import test_tabs { css, open_tab }
+import ../helpers {
+  choose, compare, open_first_edition, open_review, open_with, open_words, paste_contract,
 }
 
-fn open_words(tab: BrowserTab, words: Str) { tab.click(css(".block .words", text: words)) }
+with test_tabs
 
 test "a mention that's corrected to a priority ranks its clauses, and is remembered" {
   tab = open_tab("/")

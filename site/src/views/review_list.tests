@@ -1,6 +1,5 @@
-import test_tabs { BrowserTab, css, open_tab }
-import ../contract/divisions { articles, parts }
-import ../contract/wording { contract_with }
+import test_tabs { css, open_tab }
+import ../contract/fixtures { articles, contract_with, parts }
 import ../helpers { compare, open_review, open_with, paste_contract }
 
 with test_tabs

@@ -1,5 +1,5 @@
 import test_tabs { css, open_tab }
-import ../contract/wording { contract_with }
+import ../contract/fixtures { contract_with }
 import ../helpers { open_with, paste_contract }
 
 with test_tabs
