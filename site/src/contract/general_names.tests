@@ -1,11 +1,11 @@
 // Which clauses a piece of general wording also names, in clause 3.1.
-import ./fixtures { contract_with }
+import ./fixtures { ending_in }
 import ./helpers { contract_of }
 import ./review { Review }
 
 fn named_by(words: Str) -> List<Text> {
   general =
-    contract_of(contract_with("{words} it shall pay.")).links.filter(it => it.reading.is_blanket)
+    contract_of(ending_in("{words} it shall pay.")).links.filter(it => it.reading.is_blanket)
   expect general.size == 1
   general[0].reading.targets
 }
@@ -39,6 +39,6 @@ test "it doesn't name one that's only mentioned nearby, is excepted, or is its o
 }
 
 test "an example that's missing is listed once" {
-  read = contract_of(contract_with("Subject to this Agreement, including clause 9, it shall pay."))
+  read = contract_of(ending_in("Subject to this Agreement, including clause 9, it shall pay."))
   expect Review(read).dead_ends.map(it => it.missing) == [["9"]]
 }

@@ -2,7 +2,9 @@
 import ../reading/references { Reading }
 import ./contract { Contract }
 import ./corrections { Draft }
-import ./fixtures { all_subject, beginning, overridden_cap, subject_to_all, sweeping, with_order }
+import ./fixtures {
+  all_subject, beginning, despite_all, overridden_cap, subject_to_all, with_order,
+}
 import ./helpers { check_verdicts, contract_of }
 import ./links
 import ./memo
@@ -102,8 +104,8 @@ test "general wording departs from an order only where it still ranks" {
 
 test "two claims to override everything still conflict, and give way to a third clause" {
   read = contract_of(beginning([
-    ("2.1", sweeping),
-    ("2.2", sweeping),
+    ("2.1", "{despite_all},"),
+    ("2.2", "{despite_all},"),
     ("3.1", "Notwithstanding clause 2.1,"),
   ]))
   check_verdicts(read, ["2.1 xx 2.2", "2.1 xx 2.2(a)", "3.1 >> 2.1", "3.1 >> 2.2", "2.2 >> 1.1"])

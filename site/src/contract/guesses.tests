@@ -1,9 +1,9 @@
 // Checks that a reading which the words can't settle is listed as one to check, and no other is.
-import ./fixtures { contract_with }
+import ./fixtures { ending_in }
 import ./helpers { contract_of, is_over, ranked, said }
 import ./review { Review }
 
-fn to_check(words: Str) -> Int { Review(contract_of(contract_with(words))).unsure.size }
+fn to_check(words: Str) -> Int { Review(contract_of(ending_in(words))).unsure.size }
 
 test "a number of this contract's that has a document's name after it is a guess" {
   for (cited, reach, count) in [
@@ -20,7 +20,7 @@ test "a number of this contract's that has a document's name after it is a guess
 
 test "so is a subject such as \"This Warranty\"" {
   words = "This Warranty is subject to clause 2.1."
-  expect is_over(contract_of(contract_with(words)), "2.1", "1.1") and to_check(words) == 1
+  expect is_over(contract_of(ending_in(words)), "2.1", "1.1") and to_check(words) == 1
   expect to_check("This Agreement is subject to clause 2.1.") == 0
 }
 
@@ -75,7 +75,7 @@ test "a document's name is doubted just where a priority governs a number that t
       words = frame.replace("CITED", "Section {number} {place}")
       count = if is_document and is_had and governing.has(frame) { 1 } else { 0 }
       for written in [words, words.upper_ascii()] {
-        read = contract_of(contract_with("Pay. {written}"))
+        read = contract_of(ending_in("Pay. {written}"))
         expect (written, read.links.count(it => it.reference.doubt == :named_document))
           == (written, count)
       }
@@ -140,7 +140,7 @@ test "the rest of this clause is the top-level one, from any depth" {
 
   // In the top-level clause itself there's nothing to rank, but that's no reference to nothing.
   expect said("Go.\n4. {words}") == "4 mentions 4?"
-  expect Review(contract_of(contract_with("Go.\n4. {words}"))).problem_count() == 0
+  expect Review(contract_of(ending_in("Go.\n4. {words}"))).problem_count() == 0
 }
 
 test "a number, or another word for it, leaves no doubt which clause is meant" {

@@ -2,7 +2,7 @@
 import ../rules/fallback
 import ./contract { Contract, summary }
 import ./corrections { Draft }
-import ./fixtures { contract_with, licence, plain_licence, reworded_in }
+import ./fixtures { ending_in, licence, plain_licence, reworded_in }
 import ./precedence
 import ./review { Review }
 
@@ -44,7 +44,7 @@ pub fn rival_words(reworded: [Text]) -> List<Text> {
 
 // Says which clauses prevail over 3.1, and which it prevails over.
 pub fn ranked(words: Str) -> Text {
-  read = contract_of(contract_with(words))
+  read = contract_of(ending_in(words))
   own = read.outline.find("3.1") else panic("no such clause")
   var above = List<Text>(), below = List<Text>()
   for other, clause in read.outline.clauses {

@@ -1,5 +1,5 @@
 // Checks lists whose items are set out after a colon, divided by semicolons, or lettered.
-import ./fixtures { contract_with }
+import ./fixtures { ending_in }
 import ./helpers { contract_of, ranked, said }
 import ./list_styles { Run, Style, labels, opening, own }
 import ./memo
@@ -26,7 +26,7 @@ test "semicolons divide a list, unless a new statement follows" {
 test "a list's letters within a line aren't references" {
   words = "Subject to (a) clause 2.1 and (b) clause 2.3, the Supplier shall pay."
   expect ranked(words) == "under 2.1 2.3"
-  expect Review(contract_of(contract_with(words))).is_clear()
+  expect Review(contract_of(ending_in(words))).is_clear()
 }
 
 // What opens the list, what comes before each item if N is its number and L its letter, and what
@@ -133,11 +133,11 @@ test "a list's items make exceptions, and have them, without a circle" {
   ) == "under 2.1 2.2, over 1 1.1 2 2.3 3"
   words = "Despite:\n(a) clause 2 (except as provided in clause 2.2); and\n(b) clause 1.1, pay."
   expect ranked(words) == "over 1.1 2 2.1 2.3"
-  expect Review(contract_of(contract_with(words))).problem_count() == 0
+  expect Review(contract_of(ending_in(words))).problem_count() == 0
 }
 
 test "a claim to override everything is one in a list too, and is quoted with its opening" {
-  read = contract_of(contract_with("""
+  read = contract_of(ending_in("""
     Notwithstanding:
     (a) any Order Form; or
     (b) any other provision of this Agreement, it shall pay.

@@ -1,7 +1,7 @@
 // Lays a known contract out in the ways that a word processor or a PDF might, and checks that it
 // has the same clauses and links in each.
 import ./contract { summary }
-import ./fixtures { contract_with }
+import ./fixtures { ending_in }
 import ./helpers { contract_of, ranked, said, wrapped }
 
 // A subclause's words, and what they say if OWN is its number.
@@ -73,7 +73,7 @@ test "a word of priority that's hyphenated is read whole, and quoted as it was p
   words = "Not-\nwithstanding clause 2.1, the Supplier shall pay."
   expect ranked(words) == "over 2.1"
 
-  read = contract_of(contract_with(words))
+  read = contract_of(ending_in(words))
   expect read.outline.quote(read.links[0].reference.sentence) == words
 }
 
@@ -91,7 +91,7 @@ test "a sentence reads the same wherever one of its words is hyphenated" {
       broken = "{words[..at]}{hyphen}{words[at..]}"
       expect (broken, said(broken)) == (broken, said(words))
 
-      read = contract_of(contract_with(broken))
+      read = contract_of(ending_in(broken))
       expect read.outline.quote(read.links[0].reference.sentence) == broken
     }
   }

@@ -1,5 +1,5 @@
 // Checks which sentences that begin "Nothing in this Agreement" claim to override everything.
-import ./fixtures { contract_with }
+import ./fixtures { ending_in }
 import ./helpers { contract_of, ranked, said }
 import ./review { Review }
 
@@ -8,7 +8,7 @@ test "a long way to its verb doesn't hide a claim to override everything" {
     "Nothing in this Agreement shall operate or be construed so as to exclude or limit liability for death.",
     "Notwithstanding any other provision of this Agreement, nobody is liable.",
   ]
-  read = contract_of(contract_with(claims.join("\n3.2 ")))
+  read = contract_of(ending_in(claims.join("\n3.2 ")))
   expect Review(read).rivals
       .map(it => "{read.outline.quote(read.links[it.link].reference.sentence)}")
     == claims

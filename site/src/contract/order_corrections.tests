@@ -20,7 +20,7 @@ test "moved tiers outlast an edit elsewhere, but not one to the order's words" {
   check_verdicts(Contract(draft), ["2.1 > S2.1", "S2.1 > S1"])
 
   elsewhere =
-    draft.text.replace("platform.", "site.\n1.2 It is new.").replace("the other", "the\n other")
+    draft.text.replace("a licence.", "a lease.\n1.2 It is new.").replace("the other", "the\n other")
   check_verdicts(Contract(revised(draft, elsewhere)), ["2.1 > S2.1", "1.2 > S2.1"])
 
   (words, others) = each(
@@ -57,8 +57,9 @@ test "a confirmation goes if a range comes to mean more, but not if the Schedule
 test "orders can be added to a sentence, and go with it" {
   var draft = Draft { text: scheduled("Data terms come first.") }
   outline = copy Contract(draft).outline
+  own = outline.find("3.1") else panic("no such clause")
   anchor = Anchor {
-    ..links.anchor_at(outline, 6, links.sentences_of(outline, 6)[0], 0),
+    ..links.anchor_at(outline, own, links.sentences_of(outline, own)[0], 0),
     is_added: true,
   }
 

@@ -1,8 +1,8 @@
 import ../rules/fallback
 import ./comparison
 import ./fixtures {
-  clashing, departing, excepting_order, gappy_order, licence, order_opening, rivalled, scheduled,
-  sweeping, usual_order,
+  clashing, departing, despite_all, excepting_order, gappy_order, licence, order_opening, rivalled,
+  scheduled, usual_order,
 }
 import ./helpers { check_verdicts, contract_of, find, is_all_unranked, links_in }
 import ./review { Review }
@@ -65,7 +65,7 @@ test "a clause belongs to the tier that names it most closely and doesn't except
   check_verdicts(read, ["2.2 > S2.1", "S2.1 > 2.1", "2.1 > S2.2", "S2.2 ? S1", "S2 > 2"])
   expect comparison.differences(read, find(read, "2"), find(read, "S2"))
       .map(it => "{read.label(it.second)} {it.standing.name} {read.label(it.first)}")
-    == ["Schedule 2 para 2 yields 2", "Schedule 2 yields 2.2"]
+    == ["2.2 prevails Schedule 2", "2 prevails Schedule 2 para 2"]
 
   shorter = contract_of(scheduled(excepting_order.replace("; and\n(d) the Schedules", "")))
   expect fallback.ranks_against(shorter.ranking, shorter.tierings, find(shorter, "S2.2"))
@@ -95,7 +95,7 @@ test "links beside an order keep their meaning, and take no exception from its w
     == ["3.1 yields to 2.2"]
   expect links_in(
     scheduled(
-      "{sweeping} the order of precedence is: the Schedules (other than Schedule 2); the clauses."
+      "{despite_all}, the order of precedence is: the Schedules (other than Schedule 2); the clauses."
     )
   ) == ["3.1 overrides every other clause"]
   expect links_in(

@@ -1,13 +1,17 @@
 // Checks that each way to cite a clause finds it, and that a broken citation is listed.
 import ./contract { summary }
-import ./fixtures { contract_with, licence }
+import ./fixtures { ending_in, licence }
 import ./helpers { check, contract_of, is_over, links_in }
 import ./memo
 import ./review { Review }
 
-// Its top-level numbers are written as "2.0" is, and these words are clause 3's own.
+// The licence's top-level numbers are written as "2.0" is, and these words are clause 3's own.
 fn with_zeros(words: Str) -> Text {
-  "1.0 Fees\n2.0 Caps\n2.1 A:\n(a) b.\n2.2 C.\n3.0 {words}\nSchedule 1\n1. D.\n2. E."
+  licence(["2.1 Liability is capped for:\n(a) lost data."])
+    .replace("2. Liability", "2.0 Liability")
+    .replace("1. Licence", "1.0 Licence")
+    .replace("3. Fees", "3.0 {words}")
+    .replace("daily.", "daily.\n2. Backups are weekly.")
 }
 
 test "a number that's counted within an article or a schedule isn't the contract's own" {
@@ -77,7 +81,7 @@ test "a list goes on after such a gap" {
 }
 
 test "a number that ends in a small letter is a clause, or else a reference to nothing" {
-  text = contract_with("Subject to clause 2.1a, the Supplier shall pay.")
+  text = ending_in("Subject to clause 2.1a, the Supplier shall pay.")
   expect Review(contract_of(text)).dead_ends.map(it => it.missing) == [["2.1a"]]
 
   read = contract_of(text.replace("2.2 Lost", "2.1a Refunds are capped.\n2.2 Lost"))

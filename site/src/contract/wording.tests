@@ -1,6 +1,6 @@
 // Puts everyday wording into clause 3.1 of a small contract, and checks what that ranks.
 import ./contract { summary }
-import ./fixtures { contract_with }
+import ./fixtures { ending_in }
 import ./helpers { contract_of, is_over, over_all, ranked, readings_of, said }
 import ./review { Review }
 
@@ -65,7 +65,7 @@ test "any two claims to override everything are a conflict, and are quoted" (
   other: Style,
 ) {
   claims: List<Text> = [claim_over(whole_names, one), claim_over(whole_names, other)]
-  read = contract_of(contract_with(claims.join("\n3.2 ")))
+  read = contract_of(ending_in(claims.join("\n3.2 ")))
   review = Review(read)
   expect review.problem_count() == 1
   expect review.rivals.map(it => "{read.outline.quote(read.links[it.link].reference.sentence)}")
@@ -75,7 +75,7 @@ test "any two claims to override everything are a conflict, and are quoted" (
 test "a claim over a part, or over something else, is never one over everything" (style: Style) {
   // In capitals, there's no telling "this invoice" from a name.
   words = claim_over(other_names, Style { ..style, is_shouted: false })
-  expect not contract_of(contract_with(words)).links.any(link => link.reading.is_blanket)
+  expect not contract_of(ending_in(words)).links.any(link => link.reading.is_blanket)
 }
 
 test "a name or an \"or\" doesn't change wording that only looks like it" {
@@ -115,7 +115,7 @@ test "an exception neither cuts its list short nor is lost" {
 
   words = "Subject to Section 2 (other than Section 2.3 thereof), the Supplier shall pay."
   expect ranked(words) == "under 2 2.1 2.2"
-  expect contract_of(contract_with(words)).links.map(link => summary(link.reading))
+  expect contract_of(ending_in(words)).links.map(link => summary(link.reading))
     == ["3.1 yields to 2 (except 2.3)"]
 }
 
@@ -146,7 +146,7 @@ test "a number before \"is subject to\" is the subject, or else the reading is o
     picked(linking_verbs, verb),
     picked(priorities, priority),
   ]
-  read = contract_of(contract_with("{words.join(" ")} clause 2.1."))
+  read = contract_of(ending_in("{words.join(" ")} clause 2.1."))
   link = read.links.size - 1
   reading = read.links[link].reading
 
@@ -272,7 +272,7 @@ test "however a clause is excepted, it's spared, the rest aren't, and there's no
     "except as provided in clause 2.2",
     "clause 2.2 excepted",
   )
-  read = contract_of(contract_with("Despite {whole} ({exception}), pay."))
+  read = contract_of(ending_in("Despite {whole} ({exception}), pay."))
   expect ["2.1", "2.2", "2.3"].filter(label => is_over(read, "3.1", label)) == ["2.1", "2.3"]
   expect Review(read).problem_count() == 0
 }
@@ -282,8 +282,7 @@ test "an exception from one side of a statement takes nothing from the other" {
   parts: List<Text> = ["2.1", "2.2", "2.3"]
   part = parts[each(0..3)]
   (verb, is_above) = each(("be subject to", false), ("prevail over", true))
-  read =
-    contract_of(contract_with("{whole} (other than clause {part}) shall {verb} clause {part}."))
+  read = contract_of(ending_in("{whole} (other than clause {part}) shall {verb} clause {part}."))
   for other in parts.filter(label => label != part) {
     expect (is_over(read, other, part), is_over(read, part, other)) == (is_above, not is_above)
   }
@@ -393,7 +392,7 @@ test "any kind of part of another document is a mention of that, and nothing mor
   ] {
     // It's to be checked if "of" follows a number that this contract has too.
     is_guess = part.starts_with("section") and document.starts_with("of")
-    read = contract_of(contract_with("Subject to {part} {document}, pay."))
+    read = contract_of(ending_in("Subject to {part} {document}, pay."))
     expect (document, readings_of(read))
       == (document, "3.1 mentions another document{if is_guess { "?" } else { "" }}")
   }

@@ -1,6 +1,6 @@
 import test_tabs { BrowserTab, css }
 import ../contract/fixtures {
-  all_subject, beginning, overridden_cap, subject_to_all, sweeping, with_order,
+  all_subject, beginning, despite_all, overridden_cap, subject_to_all, with_order,
 }
 import ../helpers { cards, compare, open_review, open_with, tier }
 
@@ -31,7 +31,7 @@ test "the specific words are the chain, and the general ones gave way" {
   expect compare(tab, "2.1", "2.2") == "2.2 prevails over 2.1"
   expect tab.texts(css(".ladder blockquote"))
     == ["Notwithstanding clause 2.1, The Supplier shall pay in full for:"]
-  expect given_way(tab) == ["{sweeping} Liability is capped."]
+  expect given_way(tab) == ["{despite_all}, Liability is capped."]
   expect compare(tab, "2.2", "3.1") == "2.2 prevails over 3.1"
   expect tab.texts(css(".rung .tag")) == ["2.2", "2.1", "3.1"]
   expect tab.count(css(".ladder .danger")) == 0 and given_way(tab) == []
@@ -73,7 +73,7 @@ test "neither Follow nor the margin has wording over a clause that it gave way f
 
 test "Follow draws a subclause that still ranks, in place of its clause that gave way" {
   tab = open_with(beginning([
-    ("2.2", sweeping),
+    ("2.2", "{despite_all},"),
     ("3.1", "Notwithstanding clause 2.2 (other than clause 2.2(a)),"),
   ]))
   tab.click("Follow 3.1")
@@ -89,7 +89,7 @@ test "Follow draws nothing for wording that gave way for every clause" {
 }
 
 test "a subclause's wording that gave way to its clause is still listed with that clause" {
-  tab = open_with("1. Despite clause 1.1, pay.\n1.1 {sweeping} host.\n2. Stop.")
+  tab = open_with("1. Despite clause 1.1, pay.\n1.1 {despite_all}, host.\n2. Stop.")
   tab.click("Follow 1")
   expect tier(tab, "Prevails over it") == []
   expect cards(tab, "Priorities of its subclauses") == ["1.1 overrides every other clause"]

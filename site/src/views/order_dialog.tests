@@ -32,7 +32,7 @@ test "a moved tier is undone, redone and saved, until the order's words are edit
   expect verdict(tab) == "Schedule 2 para 1 prevails over 2.1"
   tab.click("Redo")
   tab.reload()
-  edit_text(tab, scheduled(usual_order).replace("the platform", "the site"))
+  edit_text(tab, scheduled(usual_order).replace("a licence", "a lease"))
   expect verdict(tab) == "2.1 prevails over Schedule 2 para 1"
 
   edit_text(tab, scheduled(usual_order.replace("Schedule 2", "Schedule 3")))

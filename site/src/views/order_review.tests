@@ -1,6 +1,6 @@
 import test_tabs { BrowserTab, css }
 import ../contract/fixtures {
-  clashing, departing, gappy_order, rivalled, scheduled, sweeping, usual_order,
+  clashing, departing, despite_all, gappy_order, rivalled, scheduled, usual_order,
 }
 import ../helpers { open_review, open_with }
 
@@ -41,7 +41,7 @@ test "a departure is listed, and isn't a thing to settle" {
 test "claims to override everything still conflict, and only the lower one departs" {
   tab = reviewed(rivalled, "1 thing to settle")
   expect tab.texts(css(".rivals blockquote"))
-    == ["{sweeping} liability is capped.", "{sweeping} data loss is uncapped."]
+    == ["{despite_all}, liability is capped.", "{despite_all}, data loss is uncapped."]
   expect tab.texts(css(".departures strong")) == ["2.1 overrides every other clause"]
 }
 

@@ -1,5 +1,5 @@
 import test_tabs { css, open_tab }
-import ../contract/fixtures { articles, contract_with, parts }
+import ../contract/fixtures { articles, ending_in, parts }
 import ../helpers { compare, open_review, open_with, paste_contract }
 
 with test_tabs
@@ -94,7 +94,7 @@ test "the memo quotes rivals, and lists what's doubtful" {
 test "claims to override everything conflict in everyday wording too" {
   first = "Notwithstanding any other term or condition of this Agreement, the Supplier shall pay for lost data."
   second = "Notwithstanding anything to the contrary in this Master Services Agreement, nobody pays for lost data."
-  tab = open_with(contract_with("{first}\n3.2 {second}"))
+  tab = open_with(ending_in("{first}\n3.2 {second}"))
   expect compare(tab, "3.1", "3.2") == "3.1 and 3.2 conflict"
   expect compare(tab, "3.1", "2.1") == "3.1 prevails over 2.1"
   open_review(tab)
@@ -104,7 +104,7 @@ test "claims to override everything conflict in everyday wording too" {
 
 test "a guess at which clause yields is a reading to check" {
   tab = open_with(
-    contract_with("The Supplier's obligations under clause 1.1 are subject to clause 2.1.")
+    ending_in("The Supplier's obligations under clause 1.1 are subject to clause 2.1.")
   )
   expect compare(tab, "3.1", "2.1") == "2.1 prevails over 3.1"
   open_review(tab)
@@ -118,7 +118,7 @@ test "a guess at which clause yields is a reading to check" {
 }
 
 test "a clause that's plainly the subject is no guess" {
-  tab = open_with(contract_with("Clause 1.1 is subject to clause 2.1."))
+  tab = open_with(ending_in("Clause 1.1 is subject to clause 2.1."))
   expect compare(tab, "1.1", "2.1") == "2.1 prevails over 1.1"
   open_review(tab)
   expect tab.texts(css(".review-top h2")) == ["Nothing to settle"]
@@ -132,7 +132,7 @@ const inner_claim =
   "Notwithstanding any other provision of this Agreement, nobody pays for lost email."
 
 test "a clause and its own subclause conflict if each claims to override everything" {
-  tab = open_with(contract_with("{outer_claim}\n3.1.1 {inner_claim}"))
+  tab = open_with(ending_in("{outer_claim}\n3.1.1 {inner_claim}"))
   expect compare(tab, "3.1", "3.1.1") == "3.1 and 3.1.1 conflict"
   expect compare(tab, "3.1", "2.1") == "3.1 prevails over 2.1"
   expect compare(tab, "3.1.1", "2.1") == "3.1.1 prevails over 2.1"
@@ -149,14 +149,14 @@ test "they don't if one excepts the other, or if the subclause claims less" {
     ("", "any other provision (other than clause 3.1)", "Nothing ranks 3.1 against 3.1.1"),
   )
   first = outer_claim.replace("Agreement", "Agreement{outer}")
-  tab = open_with(contract_with("{first}\n3.1.1 Notwithstanding {inner}, nobody pays."))
+  tab = open_with(ending_in("{first}\n3.1.1 Notwithstanding {inner}, nobody pays."))
   expect compare(tab, "3.1", "3.1.1") == verdict
   open_review(tab)
   expect tab.texts(css(".review-top h2")) == ["Nothing to settle"]
 }
 
 test "a list's item is quoted with the words that open the list" {
-  tab = open_with(contract_with("Payment is subject to:\n(a) clause 2.1; and\n(b) clause 9."))
+  tab = open_with(ending_in("Payment is subject to:\n(a) clause 2.1; and\n(b) clause 9."))
   expect compare(tab, "3.1", "2.1") == "2.1 prevails over 3.1"
   expect tab.texts(css(".ladder blockquote")) == ["Payment is subject to: … clause 2.1; and"]
   open_review(tab)

@@ -1,5 +1,5 @@
 import test_tabs { css, open_tab }
-import ../contract/fixtures { contract_with }
+import ../contract/fixtures { ending_in }
 import ../helpers { open_with, paste_contract }
 
 with test_tabs
@@ -46,13 +46,13 @@ test "the form asks just when closing it would lose someone's text, and a no los
 }
 
 test "a reload asks first if the form has an edit, and not otherwise" {
-  tab = open_with(contract_with("Pay."))
+  tab = open_with(ending_in("Pay."))
   tab.click("Edit text")
   tab.reload()
   expect tab.browser_messages() == []
 
   tab.click("Edit text")
-  tab.type("Contract text", contract_with("Pay now."))
+  tab.type("Contract text", ending_in("Pay now."))
   tab.reload()
   expect tab.browser_messages() == ["Leave site?"]
 }
