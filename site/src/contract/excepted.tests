@@ -1,6 +1,7 @@
 // Checks that a clause which is expressly excepted isn't ranked, however that's put.
-import ./fixtures { despite_all, licence }
-import ./helpers { check, contract_of }
+import ./contract { summary }
+import ./fixtures { despite_all, ending_in, licence }
+import ./helpers { check, contract_of, is_over, ranked, said }
 import ./review { Review }
 
 test "an exception counts after \"including\", across an aside, and in the words \"aside from\"" {
@@ -101,4 +102,68 @@ test "words that only look like one except nothing" {
     " (including clause 2.1), it shall obey clause 1 but not clause 2.3",
   )
   check(["3.1 Subject to clause 2{rest}."], ["2.3 >> 3.1"])
+}
+
+test "\"exclusive of\" makes an exception" {
+  expect ranked("Subject to clause 2 (exclusive of clause 2.1), the Supplier shall pay.")
+    == "under 2 2.2 2.3"
+}
+
+test "an exception neither cuts its list short nor is lost" {
+  expect ranked(
+    "Subject to clause 2 (other than clause 2.3) and clause 1.1, the Supplier shall pay."
+  ) == "under 1.1 2 2.1 2.2"
+
+  words = "Subject to Section 2 (other than Section 2.3 thereof), the Supplier shall pay."
+  expect ranked(words) == "under 2 2.1 2.2"
+  expect contract_of(ending_in(words)).links.map(link => summary(link.reading))
+    == ["3.1 yields to 2 (except 2.3)"]
+}
+
+test "a clause that's excepted in roundabout words is excepted" {
+  expect said("Subject to clause 2 (other than clause 2.1 and, for fraud, clause 2.2), pay.")
+    == "3.1 yields to 2 (except 2.1 and 2.2)?; 3.1 mentions 2.2"
+  expect ranked("Subject to clause 2 (other than in respect of clause 2.1), pay.")
+    == "under 2 2.2 2.3"
+}
+
+test "an exception from a range makes no circle" {
+  expect ranked("Despite clauses 2.1 to 2.3 (except as provided in clause 2.2), pay.")
+    == "under 2.2, over 2.1 2.3"
+}
+
+test "what's excepted from a subject can be its object" {
+  expect said("Clause 2 (other than clause 2.3) is subject to clause 2.3.") == "2 yields to 2.3"
+}
+
+test "an exception that may be about something else is a reading to check" {
+  expect said("Despite any other provision, it may not stop other than under clause 2.")
+    == "3.1 overrides every other clause (except 2)?; 3.1 mentions 2"
+}
+
+test "however a clause is excepted, it's spared, the rest aren't, and there's nothing to settle" {
+  whole =
+    each("clause 2", "clauses 2.1 to 2.3", "any other provision", "this Agreement to the contrary")
+  exception = each(
+    "other than in respect of clause 2.2",
+    "except for the Supplier's duties in clause 2.2",
+    "but not, for the avoidance of doubt, clause 2.2",
+    "other than clause 1.1 and, for fraud, clause 2.2",
+    "except as provided in clause 2.2",
+    "clause 2.2 excepted",
+  )
+  read = contract_of(ending_in("Despite {whole} ({exception}), pay."))
+  expect ["2.1", "2.2", "2.3"].filter(label => is_over(read, "3.1", label)) == ["2.1", "2.3"]
+  expect Review(read).problem_count() == 0
+}
+
+test "an exception from one side of a statement takes nothing from the other" {
+  whole = each("Clause 2", "Clauses 2.1 to 2.3", "This Agreement")
+  parts: List<Text> = ["2.1", "2.2", "2.3"]
+  part = parts[each(0..3)]
+  (verb, is_above) = each(("be subject to", false), ("prevail over", true))
+  read = contract_of(ending_in("{whole} (other than clause {part}) shall {verb} clause {part}."))
+  for other in parts.filter(label => label != part) {
+    expect (is_over(read, other, part), is_over(read, part, other)) == (is_above, not is_above)
+  }
 }

@@ -132,3 +132,7 @@ pub fn wrapped(paragraph: Str, width: Int) -> Text {
 
   lines.join("\n")
 }
+
+pub type Pick = Int where 0 <= it < 1000
+
+pub fn picked(choices: [Text], pick: Pick) -> Text { choices[pick % choices.size] }

@@ -1,6 +1,8 @@
 import test_tabs { BrowserTab, css, role }
-import ../contract/fixtures { clashing, departing, excepting_order, scheduled, usual_order }
-import ../helpers { compare, open_with }
+import ../contract/fixtures {
+  clashing, departing, excepting_order, licence, scheduled, usual_order,
+}
+import ../helpers { compare, open_review, open_with }
 
 with test_tabs
 
@@ -83,4 +85,14 @@ test "All links lists every order" {
   expect tab.texts(css(".order-card .source .tag")) == ["3.1", "Schedule 3 para 2"]
   expect tab.texts(css(".tiers li > span"))
     == ["Schedule 2", "the clauses", "the Schedules", "the Schedules", "the clauses"]
+}
+
+test "an order may put one schedule above the clauses, and the others below" {
+  tab = open_with(licence([
+    "3.1 Schedule 2 prevails over the clauses, and the clauses prevail over the other Schedules.",
+  ]))
+  expect compare(tab, "2.1", "Schedule 2") == "Schedule 2 prevails over 2.1"
+  expect compare(tab, "2.1", "Schedule 1") == "2.1 prevails over Schedule 1"
+  open_review(tab)
+  expect tab.texts(css(".review-top h2")) == ["Nothing to settle"]
 }

@@ -1,7 +1,11 @@
+import json
 import test_tabs { css, open_tab }
+import ../contract/corrections { Anchor, Correction, Draft, Words, no_place }
+import ../contract/fixtures { capped, carve_out, indemnity, reworded_in }
 import ../helpers {
   choose, compare, open_first_edition, open_review, open_with, open_words, paste_contract,
 }
+import ../reading/references { Reading }
 
 with test_tabs
 
@@ -176,4 +180,22 @@ test "a range that was confirmed takes in a clause that's put inside it, and is 
   tab.type("Contract text", text.replace("3. Go.", "2. Stop.\n3. Go."))
   tab.click("Read it")
   expect tab.texts(css(".doubts strong")) == ["4 overrides 1, 2 and 3"]
+}
+
+test "a correction that was saved on more or fewer of a link's words no longer applies" {
+  (clause, words) =
+    each((carve_out, carve_out[4..carve_out.size - 1]), (indemnity, "Subject to clause 3"))
+  (label, sentence) = (clause[..3], clause[4..])
+  correction = Correction {
+    anchor: Anchor { label, sentence, place: no_place, words: Words { from: 0, to: words.size } },
+    reading: Reading { subjects: [label], force: :overrides, targets: ["4"] },
+  }
+
+  tab = open_tab("/")
+  draft = Draft { text: reworded_in(capped, [clause]), corrections: [correction] }
+  tab.store(:local, "draft", json.encode(draft))
+  tab.reload()
+  expect compare(tab, label, "4.1") == "Nothing ranks {label} against 4.1"
+  open_review(tab)
+  expect tab.texts(css(".stranded strong")) == ["{label} overrides 4"]
 }

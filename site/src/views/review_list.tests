@@ -1,5 +1,7 @@
 import test_tabs { css, open_tab }
-import ../contract/fixtures { articles, ending_in, parts }
+import ../contract/fixtures {
+  articles, capped, despite_all, ending_in, indemnity, licence, parts, reworded_in,
+}
 import ../helpers { compare, open_review, open_with, paste_contract }
 
 with test_tabs
@@ -191,4 +193,33 @@ test "a correction that was saved under a Section's old number is listed, and ra
     == "Article 2 prevails over Article 1 Section 2"
   open_review(tab)
   expect tab.texts(css(".stranded strong")) == ["2 overrides 2"]
+}
+
+test "a circle is listed despite an invisible mark and a line break" {
+  tab = open_with(licence([
+    "2.1 LIABILITY IS CAPPED, EXCEPT AS PROVIDED IN\nSECTION 2.2.",
+    "2.2 Subject to clause \u{200E}2.1, lost profit is excluded.",
+  ]))
+  open_review(tab)
+  expect tab.texts(css(".review-top h2")) == ["1 thing to settle"]
+  expect tab.texts(css(".circle blockquote .words"))
+    == ["Subject to clause 2.1", "EXCEPT AS PROVIDED IN SECTION 2.2"]
+}
+
+test "a circle is listed despite an example in a list, and the whole list is quoted" {
+  tab = open_with(reworded_in(capped, [indemnity, "1.1 Subject to clause 2.1, it shall pay."]))
+  open_review(tab)
+  expect tab.texts(css(".review-top h2")) == ["1 thing to settle"]
+  expect tab.texts(css(".circle blockquote .words")).sorted()
+    == ["Subject to clause 2.1", "Subject to clause 3 (including clause 3.2) and clause 1.1"]
+}
+
+test "a clause that's said to prevail is a rival, and is quoted in the words that say so" {
+  said = "{despite_all}, clause 2.1 shall prevail."
+  claimed = "{despite_all}, fraud is uncapped."
+  tab = open_with(licence(["2.3 {claimed}", "3.1 {said}"]))
+  expect compare(tab, "2.1", "3.1") == "2.1 prevails over 3.1"
+  open_review(tab)
+  expect tab.texts(css(".rivals blockquote")) == [claimed, said]
+  expect tab.texts(css(".rivals .danger")) == ["Conflicts with 2.1.", "Conflicts with 2.3."]
 }

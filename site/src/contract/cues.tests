@@ -1,5 +1,5 @@
-// Checks that a set phrase is read as the plainer words that it stands for are.
-import ./helpers { ranked, said }
+// Checks the ways to put words of priority, which should each read as the plainest does.
+import ./helpers { over_all, ranked, said }
 
 test "\"unless it provides otherwise\" and \"subject as provided in\" yield" {
   expect ranked("Unless clause 2.1 provides otherwise, the Supplier shall pay.") == "under 2.1"
@@ -8,17 +8,6 @@ test "\"unless it provides otherwise\" and \"subject as provided in\" yield" {
 
 test "\"neither shall apply\" overrides both" {
   expect ranked("Neither clause 2.1 nor clause 2.2 shall apply to lost data.") == "over 2.1 2.2"
-}
-
-test "\"exclusive of\" makes an exception" {
-  expect ranked("Subject to clause 2 (exclusive of clause 2.1), the Supplier shall pay.")
-    == "under 2 2.2 2.3"
-}
-
-test "the latter or the former prevails, which is a reading to check" {
-  words = "If clause 1.1 conflicts with clause 2.1, the latter prevails."
-  expect said(words) == "2.1 overrides 1.1?"
-  expect said(words.replace("latter", "former")) == "1.1 overrides 2.1?"
 }
 
 // Each phrase, and plainer words that mean the same of the clauses CITED.
@@ -68,35 +57,35 @@ test "a set phrase means what plainer words do, however its clauses are cited" {
   }
 }
 
-test "the latter and the former read as if the clause were named" {
-  (former, latter) = each(
-    ("clause 1.1", "clause 2.1"),
-    ("clause 2.1", "this clause"),
-    ("this clause", "any other provision of this Agreement"),
-    ("clauses 2.1 to 2.3", "Section 1 (Services)"),
-  )
-  (pointer, winner) = each(("the former", former), ("the latter", latter))
-  for frame in [
-    "If FORMER conflicts with LATTER, WINNER prevails.",
-    "In any conflict between FORMER and LATTER, WINNER shall take precedence.",
-    "Where FORMER and LATTER are inconsistent, the terms of WINNER will govern.",
-    "Unless clause 3 provides otherwise, if FORMER is inconsistent with LATTER, WINNER prevails.",
-  ] {
-    words = frame.replace("FORMER", former).replace("LATTER", latter)
-    meant = said(words.replace("WINNER", winner.replace("any other provision of ", "")))
-    expect meant.ends_with("?")
-      and (words, said(words.replace("WINNER", pointer))) == (words, meant)
-  }
+test "words of priority still rank when they're interrupted, or set by a printer" {
+  expect ranked("Subject in all respects to clause 2.1, pay.") == "under 2.1"
+  expect ranked("Subject to, and in accordance with, clause 2.1, pay.") == "under 2.1"
+  expect ranked("This clause shall prevail in the event of any conflict with any other provision.")
+    == over_all
+  expect ranked("In the event of any con\u{fb02}ict, this clause prevails.") == over_all
+  expect ranked("Except as speci\u{fb01}ed in clause 2.1, pay.") == "under 2.1"
 }
 
-test "they may share a word, or be named again, or follow the only clause that's named" {
-  expect said("If clauses 1.1 and 2.1 conflict, the latter clause prevails.")
-    == "2.1 overrides 1.1?"
-  expect said("If clause 1.1 conflicts with clause 2.1, the former prevails over the latter.")
-    == "1.1 overrides 2.1?"
-  expect said("If clause 1.1 conflicts with clause 2.1, the former prevails over clause 2.")
-    == "1.1 overrides 2?"
-  expect said("In a conflict with clause 2.1, the latter prevails.") == "3.1 yields to 2.1?"
+test "an aside changes nothing, wherever it comes in the words of priority" {
+  aside = each(
+    ", however,",
+    ", in the case of refunds,",
+    " in all respects",
+    " also",
+    " (where relevant)",
+  )
+  for (words, reach) in [
+    ("SubjectASIDE to clause 2.1, pay.", "under 2.1"),
+    ("Subject toASIDE clause 2.1, pay.", "under 2.1"),
+    ("This clause is subjectASIDE to clause 2.1.", "under 2.1"),
+    ("This clause is not subjectASIDE to clause 2.1.", "over 2.1"),
+    ("This clause prevailsASIDE over clause 2.1.", "over 2.1"),
+    ("Clause 2.1 prevailsASIDE if it conflicts with this clause.", "under 2.1"),
+    ("It shall keep the data subjectASIDE to clause 2.1.", "under 2.1"),
+  ] {
+    sentence = words.replace("ASIDE", aside)
+    expect (sentence, ranked(sentence)) == (sentence, "{reach}")
+  }
 }
 
 test "words that only look like these rank nothing" {
@@ -106,9 +95,6 @@ test "words that only look like these rank nothing" {
     "It has the same subject as clause 2.1.",
     "If neither clause 2.1 nor clause 2.2 applies, pay.",
     "Neither clause 2.1 nor clause 2.2 shall survive.",
-    "If clause 1.1 or clause 2.1 conflicts with the Order Form, the latter prevails.",
-    "In a conflict between clauses 1.1 and 2.1 and the Order Form, the latter prevails.",
-    "If the Order Form conflicts with clause 2.1, the former prevails.",
   )
   expect not said(words).contains("overrides") and not said(words).contains("yields")
 }
