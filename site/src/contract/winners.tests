@@ -109,7 +109,7 @@ test "what the sentence is subject to is excepted, and a winner that's missing i
   check(["3.1 {words.replace("2.1", "2.9")}"], [], to_settle: 1, to_check: 1)
 }
 
-// This is one of README.md's limits.
+// README.md gives this as a known limit of the rule.
 test "but that isn't excepted from a priority that's in doubt for another reason" {
   words = "Subject to clause 2.3, clause 2.1 shall prevail notwithstanding any other provision"
   expect priorities("{words}.")
